@@ -1,0 +1,110 @@
+// A coded time gives only the day of the month. This module finds the date that it means, so that
+// all other code works with real moments. Everything is in UTC.
+import time { Date, Day, YearMonth }
+
+// A time as it's coded. Hour 24 is the midnight that ends the day.
+pub data CodedTime { day: Day, hour: CodedHour, minute: time.MinuteOrSecond = 0 }
+pub type CodedHour = Int where 0 <= it <= 24
+
+pub data NoSuchDay { month: YearMonth, day: Day }
+
+// A day number that's further than this from the reference's belongs to a neighboring month.
+const half_month = 15
+
+pub fn date_in(month: YearMonth, day: Day) -> Date {
+  Date.of(month.year, month.month, day) else fail NoSuchDay { month, day }
+}
+
+// Returns the date around `reference` that has this day of the month. The month is chosen first, so
+// that 29 on 28 February is refused, and isn't taken for a day in March.
+pub fn date_near(reference: Date, day: Day) -> Date {
+  gap = day - reference.day
+  step = if gap > half_month { -1 } else if gap < -half_month { 1 } else { 0 }
+  month = reference.year_month()
+  date_in(month.plus_months(step) else fail NoSuchDay { month, day }, day)
+}
+
+pub fn CodedTime.moment(self, issue_date: Date) -> Moment {
+  date_near(issue_date, @day).start_of_day() + 1h * @hour + 1m * @minute
+}
+
+// **Exact length.** A time within twelve days of the issue date is read as just that time, across
+// any midnight, month's end or year's end.
+pub fn is_read_exactly(
+  issue_date: Date,
+  date: Date,
+  hour: CodedHour,
+  minute: time.MinuteOrSecond,
+) -> Bool {
+  require -12 <= time.days_between(issue_date, date) <= 12
+
+  claim succeeds and result
+
+  moment = CodedTime { day: date.day, hour, minute }.moment(issue_date)
+  moment.micros() == ((date.day_number() * 24 + hour) * 60 + minute) * 60_000_000
+}
+
+// The time from `start` up to, but not including, `end`. An immediate change has an empty period.
+pub data Period { start: Moment, end: Moment } where start <= end
+
+pub fn Period.length(self) -> Duration { @end - @start }
+
+pub fn Period.has(self, moment: Moment) -> Bool { @start <= moment < @end }
+
+pub fn Period.encloses(self, other: Period) -> Bool { @start <= other.start and other.end <= @end }
+
+// Periods that only touch don't overlap. An empty one overlaps a period that it's strictly inside.
+pub fn Period.overlaps(self, other: Period) -> Bool { @start < other.end and other.start < @end }
+
+// Returns each hour that begins in this period.
+pub fn Period.hours(self) -> List<Period> {
+  var hours = List<Period>(), start = @start
+  while start < @end {
+    hours.push(Period { start, end: start + 1h })
+    start += 1h
+  }
+
+  hours
+}
+
+const weekday_names = ["Mon", "Tue", "Wed", "Thu", "Fri", "Sat", "Sun"]
+
+// As in "February 2027".
+pub fn month_text(month: YearMonth) -> Text { "{time.month_names[month.month - 1]} {month.year}" }
+
+pub fn NoSuchDay.message(self) -> Text { "{month_text(@month)} has no day {@day}." }
+
+// As in "Sun 31 Jan".
+pub fn day_text(moment: Moment) -> Text {
+  date = time.date(moment)
+  "{weekday_names[date.weekday() - 1]} {date.day} {time.month_names[date.month - 1].first_bytes(3)}"
+}
+
+// As in "18:30".
+pub fn clock_text(moment: Moment) -> Text {
+  clock = time.time_of_day(moment)
+  "{clock.hour.zero_pad(2)}:{clock.minute.zero_pad(2)}"
+}
+
+pub fn moment_text(moment: Moment) -> Text { "{day_text(moment)} {clock_text(moment)}" }
+
+// As in "2 hours 30 minutes".
+pub fn length_text(length: Duration) -> Text {
+  total_minutes = length.seconds() / 60
+  hours = (total_minutes / 60).with_noun("hour", "hours")
+  minutes = (total_minutes % 60).with_noun("minute", "minutes")
+  if total_minutes % 60 == 0 {
+    hours
+  } else if total_minutes < 60 {
+    minutes
+  } else {
+    "{hours} {minutes}"
+  }
+}
+
+// As in "Sun 31 Jan 22:00 to Mon 1 Feb 01:00 (3 hours)".
+pub fn Period.text(self) -> Text {
+  is_one_day = time.date(@start) == time.date(@end)
+  end = if is_one_day { clock_text(@end) } else { moment_text(@end) }
+  "{moment_text(@start)} to {end} ({length_text(@length())})"
+}
