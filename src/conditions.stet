@@ -1,0 +1,131 @@
+// The weather at one moment, and the figures in it that have limits. Values keep the units that
+// they were written in, and are compared in units so small that no conversion rounds.
+
+pub table SpeedUnit | code: Str | symbol: Str | meters_per_hour: Int {
+  knots             | "KT"      | "kt"        | 1852
+  meters_per_second | "MPS"     | "m/s"       | 3600
+}
+
+// The code has room for three digits.
+pub type ThreeDigits = Int where 0 <= it <= 999
+
+pub data Speed { amount: ThreeDigits, unit: SpeedUnit }
+
+// A wind with no direction is variable.
+pub data Wind { direction: Degrees?, speed: Speed, gust: Speed? = none }
+pub type Degrees = Int where 0 <= it <= 360
+
+pub type Visibility = meters(Meters) | miles(Sixteenths) | ten_kilometers_or_more | over_six_miles
+
+pub type Meters = Int where 0 <= it <= 10_000
+pub type Sixteenths = Int where 0 < it < 100 * 16
+
+// Rain, fog and the like, such as "-RA" and "light rain".
+pub data Weather { code: Text, description: Text }
+
+pub table Cover | code: Str | description: Str  | is_ceiling: Bool {
+  few           | "FEW"     | "a few clouds"    | false
+  scattered     | "SCT"     | "scattered cloud" | false
+  broken        | "BKN"     | "broken cloud"    | true
+  overcast      | "OVC"     | "overcast"        | true
+  obscured      | "VV"      | "sky obscured"    | true
+}
+
+pub table CloudType | code: Str | description: Str {
+  cumulonimbus      | "CB"      | "cumulonimbus"
+  towering_cumulus  | "TCU"     | "towering cumulus"
+}
+
+pub type Feet = Int where 0 <= it <= 99_900
+pub data Layer { cover: Cover, height: Feet, cloud_type: CloudType? = none }
+
+pub data Conditions {
+  wind: Wind,
+  visibility: Visibility,
+  weather: List<Weather> = [],
+  clouds: List<Layer> = [],
+}
+
+// What one part of a forecast says. It's silent about an element that is none.
+pub data Stated {
+  wind: Wind? = none,
+  visibility: Visibility? = none,
+  weather: List<Weather>? = none,
+  clouds: List<Layer>? = none,
+}
+
+pub fn Conditions.changed_by(self, stated: Stated) -> Conditions {
+  Conditions {
+    wind: stated.wind else @wind,
+    visibility: stated.visibility else @visibility,
+    weather: stated.weather else @weather,
+    clouds: stated.clouds else @clouds,
+  }
+}
+
+// Returns the height of the lowest layer that covers more than half of the sky.
+pub fn ceiling(clouds: [Layer]) -> Feet? {
+  claim (result is none) == every layer in clouds { layer.cover is :few | :scattered }
+  claim if result is some(height) {
+    every layer in clouds { layer.cover is :few | :scattered or height <= layer.height }
+      and any layer in clouds {
+        layer.cover is not :few | :scattered and height == layer.height
+      }
+  }
+
+  clouds.filter(layer => layer.cover.is_ceiling).min_by(layer => layer.height)?.height
+}
+
+// What an airline may set a limit on.
+pub table Measure | title: Str   | is_minimum: Bool {
+  visibility      | "Visibility" | true
+  ceiling         | "Ceiling"    | true
+  wind            | "Wind"       | false
+  gust            | "Gust"       | false
+}
+
+// The value of one measure.
+pub type Figure = visibility(Visibility) | ceiling(Feet?) | wind(Speed) | gust(Speed)
+
+// A wind with no gust is its own highest gust, so a steady gale can't slip past a limit on gusts.
+pub fn Conditions.figure(self, measure: Measure) -> Figure {
+  match measure {
+    :visibility => :visibility(@visibility)
+    :ceiling => :ceiling(ceiling(@clouds))
+    :wind => :wind(@wind.speed)
+    :gust => :gust(@wind.gust else @wind.speed)
+  }
+}
+
+pub fn Figure.measure(self) -> Measure {
+  match self {
+    :visibility(_) => :visibility
+    :ceiling(_) => :ceiling
+    :wind(_) => :wind
+    :gust(_) => :gust
+  }
+}
+
+const millimeters_per_sixteenth_mile = 100_584
+
+// An open-ended visibility counts as the least that it promises.
+pub fn Visibility.millimeters(self) -> Int {
+  match self {
+    :meters(meters) => meters * 1000
+    :miles(sixteenths) => sixteenths * millimeters_per_sixteenth_mile
+    :ten_kilometers_or_more => 10_000 * 1000
+    :over_six_miles => 6 * 16 * millimeters_per_sixteenth_mile + 1
+  }
+}
+
+// Orders the figures of one measure: the higher the number, the worse for flying.
+pub fn Figure.severity(self) -> Int {
+  match self {
+    :visibility(visibility) => -visibility.millimeters()
+    :ceiling(some(height)) => -height
+    :ceiling(none) => Int.min_value()
+    :wind(speed) | :gust(speed) => speed.amount * speed.unit.meters_per_hour
+  }
+}
+
+pub fn Conditions.severity(self, measure: Measure) -> Int { @figure(measure).severity() }
