@@ -54,7 +54,7 @@ pub data Stated {
   clouds: List<Layer>? = none,
 }
 
-pub fn Conditions.changed_by(self, stated: Stated) -> Conditions {
+pub fn Conditions.changed_by(take self, stated: Stated) -> Conditions {
   Conditions {
     wind: stated.wind else @wind,
     visibility: stated.visibility else @visibility,

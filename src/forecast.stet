@@ -1,0 +1,174 @@
+// A forecast, and how its changes unfold over time. Nothing here assumes that the changes are in
+// order or apart, since the editor draws a forecast while it still has mistakes.
+import ./calendar { Period }
+import ./conditions { Conditions, Measure, Stated }
+
+pub table Kind | code: Str      | title: Str                         | is_lasting: Bool {
+  immediate    | "FM"           | "Immediate change"                 | true
+  gradual      | "BECMG"        | "Gradual change"                   | true
+  temporary    | "TEMPO"        | "Temporary change"                 | false
+  chance_30    | "PROB30"       | "30% chance"                       | false
+  chance_40    | "PROB40"       | "40% chance"                       | false
+  temporary_30 | "PROB30 TEMPO" | "30% chance of a temporary change" | false
+  temporary_40 | "PROB40 TEMPO" | "40% chance of a temporary change" | false
+}
+
+// A lasting change is complete at the end of its period. An immediate one has an empty period.
+pub data Change { kind: Kind, period: Period, stated: Stated }
+
+pub data Forecast { validity: Period, initial: Conditions, changes: List<Change> }
+
+// Returns the conditions after every lasting change that is complete at this moment.
+pub fn Forecast.prevailing(self, moment: Moment) -> Conditions {
+  claim result == in_force(@initial, @changes, moment)
+
+  var conditions = @initial
+  for index, change in @changes {
+    invariant conditions == in_force(@initial, @changes[..index], moment)
+
+    if change.kind.is_lasting and change.period.end <= moment {
+      conditions = conditions.changed_by(change.stated)
+    }
+  }
+
+  conditions
+}
+
+spec fn in_force(initial: Conditions, changes: [Change], moment: Moment) -> Conditions {
+  last = changes.last() else return initial
+  earlier = in_force(initial, changes[..changes.size - 1], moment)
+  is_complete = last.kind is :immediate | :gradual and last.period.end <= moment
+  if is_complete { earlier.changed_by(last.stated) } else { earlier }
+}
+
+// **A temporary change never alters the conditions that follow it.** What prevails at any moment is
+// what would prevail if only the immediate and gradual changes had been written.
+pub proof fn only_lasting_changes_prevail(full: Forecast, lasting: Forecast, moment: Moment) {
+  require lasting.initial == full.initial
+  require lasting.changes == full.changes.filter(change => change.kind is :immediate | :gradual)
+
+  claim full.prevailing(moment) == lasting.prevailing(moment)
+
+  in_force_without_temporary(full.initial, full.changes, moment)
+}
+
+proof fn in_force_without_temporary(initial: Conditions, changes: [Change], moment: Moment) {
+  claim in_force(initial, changes, moment)
+    == in_force(initial, changes.filter(change => change.kind is :immediate | :gradual), moment)
+
+  if changes.size > 0 {
+    in_force_without_temporary(initial, changes[..changes.size - 1], moment)
+  }
+}
+
+// Conditions that may occur, and the change that brings them. It's none if they already prevail.
+pub data Outlook { conditions: Conditions, cause: Kind? }
+
+// Returns the conditions that are worst in one measure, among all that are stated for any part of
+// the period. Of two that are equally bad, it returns the one that prevails.
+pub fn Forecast.worst(self, period: Period, measure: Measure) -> Outlook {
+  // **Nothing is missed.**
+  claim every moment: Moment {
+    if period.has(moment) {
+      @is_no_worse_at(moment, measure, result.conditions.severity(measure))
+    }
+  }
+
+  // **Nothing is made up,** and a temporary change that has ended doesn't count.
+  claim result.conditions == in_force(@initial, @changes, period.start) or any change in @changes {
+    change.period.start < period.end
+      and period.start < change.period.end
+      and result.conditions == in_force(@initial, @changes, period.start).changed_by(change.stated)
+  }
+
+  prevailing = @prevailing(period.start)
+  var worst = Outlook { conditions: prevailing, cause: none }
+  for index, change in @changes {
+    invariant worst.conditions.severity(measure) >= prevailing.severity(measure)
+    invariant every earlier in @changes[..index] {
+      if earlier.period.overlaps(period) {
+        prevailing.changed_by(earlier.stated).severity(measure)
+          <= worst.conditions.severity(measure)
+      }
+    }
+
+    if not change.period.overlaps(period) { continue }
+
+    conditions = prevailing.changed_by(change.stated)
+    if conditions.severity(measure) > worst.conditions.severity(measure) {
+      worst = Outlook { conditions, cause: change.kind }
+    }
+  }
+
+  prove every moment: Moment {
+    if period.has(moment) {
+      @is_no_worse_at(moment, measure, worst.conditions.severity(measure))
+    }
+  } by {
+    bound_holds_throughout(self, period, moment, measure, worst.conditions.severity(measure))
+  }
+
+  worst
+}
+
+// Whether all that is stated for a moment is at most this severe. That's what prevails, and what
+// each change under way would make of it: for a gradual change, the old conditions and the new.
+pub spec fn Forecast.is_no_worse_at(self, moment: Moment, measure: Measure, severity: Int) -> Bool {
+  prevailing = in_force(@initial, @changes, moment)
+  prevailing.severity(measure) <= severity and every change in @changes {
+    if change.period.start <= moment < change.period.end {
+      prevailing.changed_by(change.stated).severity(measure) <= severity
+    }
+  }
+}
+
+proof fn bound_holds_throughout(
+  forecast: Forecast,
+  period: Period,
+  moment: Moment,
+  measure: Measure,
+  bound: Int,
+) {
+  require period.has(moment)
+  require in_force(forecast.initial, forecast.changes, period.start).severity(measure) <= bound
+  require every change in forecast.changes {
+    if change.period.overlaps(period) {
+      in_force(forecast.initial, forecast.changes, period.start)
+          .changed_by(change.stated)
+          .severity(measure)
+        <= bound
+    }
+  }
+
+  claim forecast.is_no_worse_at(moment, measure, bound)
+
+  at_start = in_force(forecast.initial, forecast.changes, period.start)
+  differs_only_by_a_change(
+    forecast.initial, forecast.changes, period.start, moment, measure, at_start,
+  )
+}
+
+// If a figure differs between two moments, a change that ended between them stated the later one,
+// and so gives that figure when it's applied to any `other` conditions.
+proof fn differs_only_by_a_change(
+  initial: Conditions,
+  changes: [Change],
+  start: Moment,
+  end: Moment,
+  measure: Measure,
+  other: Conditions,
+) {
+  require start <= end
+
+  claim in_force(initial, changes, end).severity(measure)
+      == in_force(initial, changes, start).severity(measure)
+    or any change in changes {
+      start < change.period.end <= end
+        and other.changed_by(change.stated).severity(measure)
+          == in_force(initial, changes, end).severity(measure)
+    }
+
+  if changes.size > 0 {
+    differs_only_by_a_change(initial, changes[..changes.size - 1], start, end, measure, other)
+  }
+}
