@@ -18,7 +18,7 @@ pub type Degrees = Int where 0 <= it <= 360
 pub type Visibility = meters(Meters) | miles(Sixteenths) | ten_kilometers_or_more | over_six_miles
 
 pub type Meters = Int where 0 <= it <= 10_000
-pub type Sixteenths = Int where 0 < it < 100 * 16
+pub type Sixteenths = Int where 0 <= it < 100 * 16
 
 // Rain, fog and the like, such as "-RA" and "light rain".
 pub data Weather { code: Text, description: Text }
