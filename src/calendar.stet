@@ -108,3 +108,14 @@ pub fn Period.text(self) -> Text {
   end = if is_one_day { clock_text(@end) } else { moment_text(@end) }
   "{moment_text(@start)} to {end} ({length_text(@length())})"
 }
+
+// What's known of the month in which a forecast is issued. `month` is the user's own choice, and
+// `saved` is the issue date that the forecast had when it was last saved.
+pub data Dating { today: Date, month: YearMonth? = none, saved: Date? = none }
+
+// A saved forecast keeps its month however late it's opened, until it's given another day.
+pub fn Dating.issue_date(self, day: Day) -> Date {
+  if @month is some(month) { return date_in(month, day) }
+  if @saved is some(saved) and saved.day == day { return saved }
+  date_near(@today, day)
+}

@@ -49,3 +49,11 @@ test "periods are put in words" {
   expect period("2027-01-09", (9, 6), (9, 7)).text() == "Sat 9 Jan 06:00 to 07:00 (1 hour)"
   expect length_text(150m) == "2 hours 30 minutes" and length_text(1m) == "1 minute"
 }
+
+test "the issue date follows the chosen month, then the saved date, then today" {
+  dating = Dating { today: date("2027-06-01"), saved: date("2027-02-28") }
+  expect dating.issue_date(28) == date("2027-02-28")
+  expect dating.issue_date(31) == date("2027-05-31") and dating.issue_date(2) == date("2027-06-02")
+  expect Dating { ..dating, month: YearMonth { year: 2028, month: 2 } }.issue_date(28)
+    == date("2028-02-28")
+}

@@ -1,0 +1,309 @@
+// Reads coded text as a forecast. It never gives up, since the text is usually half typed: it keeps
+// all that it can understand, and lists what's wrong with the rest.
+import time { Date }
+import ./calendar { CodedTime, Dating, Period, length_text, moment_text }
+import ./conditions { Conditions, Stated }
+import ./elements
+import ./forecast { Change, Forecast, Kind }
+import ./groups { Span, Token }
+import ./periods
+import ./problems { Problem, caution, mistake }
+import ./wording { listed }
+
+pub data Draft {
+  tokens: List<Token>,
+  airport: Text? = none,
+  issue_date: Date? = none,
+  issued: Moment? = none,
+  validity: Period? = none,
+  initial: Conditions? = none,
+  // The changes whose times could be read, as they're written.
+  entries: List<Entry> = [],
+  // In the order of the text.
+  problems: List<Problem> = [],
+}
+
+// The heading is the groups that give the kind and the time, such as "TEMPO 0912/0918".
+pub data Entry { change: Change, heading: Text, heading_span: Span, span: Span }
+
+// These limits are the code's own, from ICAO Annex 3.
+const longest_validity = 30h
+const longest_gradual_change = 4h
+
+pub fn read(text: Str, dating: Dating) -> Draft {
+  var draft = Draft { tokens: groups.tokens(text) }
+  body_start = draft.read_header(dating, Span { start: text.size, end: text.size })
+  draft.read_body(body_start)
+  draft.check_periods()
+  for token in draft.tokens {
+    if token.group is :invalid(reason) {
+      draft.problems.push(mistake(token.span, "{token.code}: {reason}"))
+    }
+  }
+
+  draft.problems.sort_by(problem => problem.span.start)
+  draft
+}
+
+pub fn Draft.forecast(self) -> Forecast? {
+  Forecast {
+    validity: try @validity,
+    initial: try @initial,
+    changes: @entries.map(entry => entry.change),
+  }
+}
+
+pub fn Draft.has_mistakes(self) -> Bool { @problems.any(problem => problem.severity is :mistake) }
+
+fn Draft.group_at(self, index: Size) -> groups.Group? { @tokens.get(index)?.group }
+
+// Returns the position of the first token after the header.
+fn Draft.read_header(edit self, dating: Dating, end_of_text: Span) -> Size {
+  var next: Size = 0
+  if @group_at(next) is some(:taf) { next += 1 }
+  if @group_at(next) is some(:amended | :corrected) { next += 1 }
+
+  if @tokens.get(next) is some(token) and is_airport(token.code) {
+    @airport = token.code
+    @tokens[next].group = :airport
+    next += 1
+  } else {
+    next = @report_missing(next, end_of_text, "the airport's four-letter code, as in EGLL")
+  }
+
+  if @group_at(next) is some(:issued(coded)) {
+    span = @tokens[next].span
+    @issue_date = some(dating.issue_date(coded.day)) catch e {
+      @problems.push(mistake(span, e.message()))
+      none
+    }
+
+    @issued = @moment(coded, span)
+    next += 1
+  } else {
+    next = @report_missing(next, end_of_text, "the day and time of issue, as in 091700Z")
+  }
+
+  if @group_at(next) is some(:period(start, end)) {
+    @validity = @period(start, end, @tokens[next].span)
+    @check_validity(@tokens[next].span)
+    next += 1
+  } else {
+    next = @report_missing(next, end_of_text, "the period of validity, as in 0918/1018")
+  }
+
+  if next == @tokens.size {
+    _ = @report_missing(next, end_of_text, "the wind, as in 24010KT")
+  }
+
+  next
+}
+
+fn is_airport(code: Str) -> Bool {
+  code.size == 4 and code[0] is 'A'..='Z' and code.bytes.all(byte => byte is 'A'..='Z' | '0'..='9')
+}
+
+// Reports that a group of the header is missing, and returns where to go on. A group that can't be
+// read is taken for an attempt at it. At the end of the text, only the next thing to type is named.
+fn Draft.report_missing(edit self, index: Size, end_of_text: Span, what: Str) -> Size {
+  if index == @tokens.size {
+    if not @problems.any(problem => problem.span == end_of_text) {
+      @problems.push(mistake(end_of_text, "Next comes {what}."))
+    }
+
+    return index
+  }
+
+  @problems.push(mistake(@tokens[index].span, "Expected {what}."))
+  if @tokens[index].group is :invalid(_) { index + 1 } else { index }
+}
+
+fn Draft.check_validity(edit self, span: Span) {
+  (some(validity), some(issued)) = (@validity, @issued) else return
+  if validity.length() > longest_validity {
+    @problems.push(
+      mistake(
+        span,
+        "The validity is {length_text(validity.length())}, but the most is {length_text(longest_validity)}.",
+      )
+    )
+  } else if validity.end <= issued {
+    @problems.push(mistake(span, "The validity is over when the forecast is issued."))
+  } else if validity.start - issued > 24h {
+    @problems.push(
+      caution(span, "The validity begins {length_text(validity.start - issued)} after the issue.")
+    )
+  }
+}
+
+// With no issue date there are no moments, and the header has a mistake that says why.
+fn Draft.moment(edit self, coded: CodedTime, span: Span) -> Moment? {
+  issue_date = try @issue_date
+  coded.moment(issue_date) catch e {
+    @problems.push(mistake(span, e.message()))
+    return none
+  }
+}
+
+fn Draft.period(edit self, coded_start: CodedTime, coded_end: CodedTime, span: Span) -> Period? {
+  start = try @moment(coded_start, span)
+  end = try @moment(coded_end, span)
+  if start < end { return Period { start, end } }
+  @problems.push(
+    mistake(
+      span,
+      "A period has to end after it starts, and this one runs from {moment_text(start)} to {moment_text(end)}.",
+    )
+  )
+  none
+}
+
+// The body is the opening conditions, and then a part for each change.
+fn Draft.read_body(edit self, start: Size) {
+  var body = copy @tokens[start..]
+  if body.find_where(token => token.group is :end) is some(end) and end + 1 < body.size {
+    @problems.push(
+      mistake(span_of(body[end + 1..]), "Nothing may follow the = that closes the forecast.")
+    )
+  }
+
+  var rest = body[..]
+  opening = rest[..part_size(rest, 0)]
+  if body.size > 0 { @read_opening(opening, body[0].span) }
+  rest = rest[opening.size..]
+  while not rest.is_empty() {
+    size = part_size(rest, 1)
+    @read_change(rest[..size])
+    rest = rest[size..]
+  }
+}
+
+// Returns where the first change at or after `from` begins, or else the end.
+fn part_size(tokens: [Token], from: Size) -> Size {
+  from
+    + (tokens[from..].find_where(token => token.group is :from(_) | :change(_))
+      else tokens.size - from)
+}
+
+fn span_of(tokens: [Token]) -> Span {
+  Span { start: tokens[0].span.start, end: tokens[tokens.size - 1].span.end }
+}
+
+fn Draft.read_opening(edit self, tokens: [Token], first_span: Span) {
+  stated = @read_elements(tokens)
+  if stated
+      is Stated { wind: some(wind), visibility: some(visibility), weather, clouds: some(clouds) } {
+    @initial = Conditions { wind, visibility, weather: weather else [], clouds }
+  } else {
+    span = if tokens.is_empty() { first_span } else { span_of(tokens) }
+    @report_incomplete(
+      tokens,
+      span,
+      "The opening conditions need {listed(elements.missing(stated))}.",
+    )
+  }
+}
+
+fn Draft.read_change(edit self, tokens: [Token]) {
+  var kind = Kind.immediate, period: Period? = none, heading = tokens[..1]
+  match (tokens[0].group, tokens.get(1)?.group) {
+    (:from(coded), _) =>
+      period = @moment(coded, tokens[0].span).map(at => Period { start: at, end: at })
+    (:change(named), some(:period(start, end))) => {
+      (kind, heading) = (named, tokens[..2])
+      period = @period(start, end, tokens[1].span)
+    }
+    (:change(named), _) => {
+      kind = named
+      @report_incomplete(tokens, tokens[0].span, "{named.code} needs a period, as in 0918/0921.")
+    }
+    else => panic("a part begins with a change")
+  }
+
+  heading_span = span_of(heading)
+  heading_code = heading.map(token => token.code).join(" ")
+  var stated = @read_elements(tokens[heading.size..])
+  if kind is :immediate {
+    // It replaces everything, so weather that it doesn't repeat has ended.
+    stated.weather = stated.weather else []
+    missing = elements.missing(stated)
+    if not missing.is_empty() {
+      @report_incomplete(
+        tokens,
+        heading_span,
+        "{heading_code} replaces all conditions, so it needs {listed(missing)}.",
+      )
+    }
+  } else if stated == Stated {} {
+    @report_incomplete(
+      tokens,
+      heading_span,
+      "{heading_code} needs a wind, visibility, weather or cloud.",
+    )
+  }
+
+  if period is some(known) {
+    @entries.push(Entry {
+      change: Change { kind, period: known, stated },
+      heading: heading_code,
+      heading_span,
+      span: span_of(tokens),
+    })
+  }
+}
+
+// A group that can't be read is a mistake already, and is likely the very one that's missing.
+fn Draft.report_incomplete(edit self, tokens: [Token], span: Span, message: Str) {
+  if not tokens.any(token => token.group is :invalid(_)) { @problems.push(mistake(span, message)) }
+}
+
+fn Draft.read_elements(edit self, tokens: [Token]) -> Stated {
+  for token in tokens {
+    match token.group {
+      :taf | :amended | :corrected | :issued(_) =>
+        @problems.push(mistake(token.span, "{token.code} belongs in the forecast's header."))
+      :period(_, _) =>
+        @problems.push(mistake(token.span, "{token.code} needs BECMG, TEMPO or PROB before it."))
+      :temperature(temperature) => @check_temperature(temperature.time, token)
+      else => {}
+    }
+  }
+
+  elements.read(tokens, edit @problems)
+}
+
+fn Draft.check_temperature(edit self, coded: CodedTime, token: Token) {
+  (some(moment), some(validity)) = (@moment(coded, token.span), @validity) else return
+  if not validity.start <= moment <= validity.end {
+    @problems.push(mistake(token.span, "{token.code} is outside the validity."))
+  }
+}
+
+fn Draft.check_periods(edit self) {
+  changes = @entries.map(entry => entry.change)
+  for index, Entry { change, heading, heading_span: span, .. } in @entries {
+    if @validity is some(validity) and not periods.is_in_range(validity, change) {
+      @problems.push(mistake(span, "{heading} isn't inside the validity, {validity.text()}."))
+    }
+
+    if periods.worst_clash(changes[..index], change) is some((clash, other)) {
+      message = clash_message(clash, heading, @entries[other].heading)
+      @problems.push(if clash.is_mistake { mistake(span, message) } else { caution(span, message) })
+    }
+
+    if change.kind is :gradual and change.period.length() > longest_gradual_change {
+      @problems.push(
+        caution(span, "{heading} takes more than {length_text(longest_gradual_change)}.")
+      )
+    }
+  }
+}
+
+fn clash_message(clash: periods.Clash, later: Str, earlier: Str) -> Text {
+  match clash {
+    :spans_immediate => "{later} overlaps {earlier}. No period may run across an FM."
+    :contradicts => "{later} overlaps {earlier}, and both state the same element."
+    :out_of_order => "{later} is written after {earlier}, but doesn't happen after it."
+    :overlaps => "{later} overlaps {earlier}. The worse of the two is tested."
+  }
+}

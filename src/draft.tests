@@ -1,0 +1,99 @@
+import ./samples { dating, foggy_night, opening }
+
+// Returns the text that each problem points at, and its message.
+fn problems_in(text: Str) -> List<Text> {
+  read(text, dating).problems.map(
+    problem => "{problem.severity.title} [{text[problem.span.start..problem.span.end]}] {problem.message}"
+  )
+}
+
+fn problem_in(text: Str) -> Text { problems_in(text).join("\n") }
+
+fn problem_after_opening(changes: Str) -> Text { problem_in("{opening} {changes}") }
+
+test "a whole forecast is read" {
+  draft = read(foggy_night, dating)
+  forecast = draft.forecast() else panic("no forecast")
+  expect draft.problems.is_empty() and draft.airport == "EGLL"
+  expect forecast.validity.text() == "Sun 31 Jan 18:00 to Tue 2 Feb 00:00 (30 hours)"
+  expect forecast.changes.map(change => (change.kind, change.period.length()))
+    == [(Kind.gradual, 3h), (Kind.temporary, 4h), (Kind.immediate, 0s), (Kind.temporary_30, 4h)]
+}
+
+test "other styles of forecast are read" {
+  text = each(
+    "TAF AMD KJFK 311738Z 3118/0124 31012G20KT P6SM SKC FM010230 VRB04KT 1 1/2SM BR OVC004",
+    "UUEE 311700Z 3118/0118 18005MPS CAVOK TXM02/0112Z TNM11/0103Z PROB40 0100/0106 0300 FZFG VV001 =",
+    "TAF COR TSRA 010020Z 0100/0106 00000KT CAVOK",
+  )
+  expect problem_in(text) == ""
+}
+
+test "an immediate change ends the weather, but a gradual one keeps it until NSW" {
+  forecast = read(
+    "{opening} BECMG 3118/3119 RA BECMG 3119/3120 5000 BECMG 3120/3121 NSW BECMG 3121/3122 SN FM312300 24010KT 9999 NSC",
+    dating,
+  ).forecast() else panic("no forecast")
+  weather = forecast.validity.hours()[..6]
+    .map(hour => forecast.prevailing(hour.start).weather.map(item => item.code).join(" "))
+  expect weather == ["", "RA", "RA", "", "SN", ""]
+}
+
+test problem_in {
+  ""                                     => "Mistake [] Next comes the airport's four-letter code, as in EGLL."
+  "TAF EGLL "                            => "Mistake [] Next comes the day and time of issue, as in 091700Z."
+  "EGLL 311700Z 3118/0124"               => "Mistake [] Next comes the wind, as in 24010KT."
+  "TAF 311700Z 3118/0124 24010KT CAVOK"  => "Mistake [311700Z] Expected the airport's four-letter code, as in EGLL."
+  "EGLL 311700Z 24010KT CAVOK"           => "Mistake [24010KT] Expected the period of validity, as in 0918/1018."
+  "EGLL 311700Z 3118/0201 24010KT CAVOK" => "Mistake [3118/0201] The validity is 31 hours, but the most is 30 hours."
+  "EGLL 311700Z 3106/3117 24010KT CAVOK" => "Mistake [3106/3117] The validity is over when the forecast is issued."
+  "EGLL 311700Z 0118/0124 24010KT CAVOK" => "Caution [0118/0124] The validity begins 25 hours after the issue."
+  "EGLL 311700Z 3118/0124 24010KT 9999"  => "Mistake [24010KT 9999] The opening conditions need cloud."
+  "EGLL 311700Z 3118/0124 TEMPO 3118/3120 RA" => "Mistake [TEMPO] The opening conditions need wind, visibility and cloud."
+  "EGLL 311700Z 3118/0124 2401KT CAVOK"  => "Mistake [2401KT] 2401KT: Write wind as in 24010KT, 24015G25KT or VRB03KT."
+}
+
+test problem_after_opening {
+  "TEMPO 4000"                                => "Mistake [TEMPO] TEMPO needs a period, as in 0918/0921."
+  "TEMPO 0102/0104"                           => "Mistake [TEMPO 0102/0104] TEMPO 0102/0104 needs a wind, visibility, weather or cloud."
+  "0102/0104 BKN040"                          => "Mistake [0102/0104] 0102/0104 needs BECMG, TEMPO or PROB before it."
+  "FM010200 4000 BR"                          => "Mistake [FM010200] FM010200 replaces all conditions, so it needs wind and cloud."
+  "AMD"                                       => "Mistake [AMD] AMD belongs in the forecast's header."
+  "= TEMPO 0102/0104 RA"                      => "Mistake [TEMPO 0102/0104 RA] Nothing may follow the = that closes the forecast."
+  "TX10/0201Z"                                => "Mistake [TX10/0201Z] TX10/0201Z is outside the validity."
+  "TEMPO 0104/0104 RA"                        => "Mistake [0104/0104] A period has to end after it starts, and this one runs from Mon 1 Feb 04:00 to Mon 1 Feb 04:00."
+  "TEMPO 3117/3120 RA"                        => "Mistake [TEMPO 3117/3120] TEMPO 3117/3120 isn't inside the validity, Sun 31 Jan 18:00 to Tue 2 Feb 00:00 (30 hours)."
+  "TEMPO 3122/0103 RA TEMPO 0102/0104 SN"     => "Mistake [TEMPO 0102/0104] TEMPO 0102/0104 overlaps TEMPO 3122/0103, and both state the same element."
+  "TEMPO 3122/0103 RA PROB30 0102/0104 SN"    => "Caution [PROB30 0102/0104] PROB30 0102/0104 overlaps TEMPO 3122/0103. The worse of the two is tested."
+  "TEMPO 3122/0103 RA FM010259 24010KT CAVOK" => "Mistake [FM010259] FM010259 overlaps TEMPO 3122/0103. No period may run across an FM."
+  "BECMG 0104/0106 RA BECMG 3122/3124 SN"     => "Mistake [BECMG 3122/3124] BECMG 3122/3124 is written after BECMG 0104/0106, but doesn't happen after it."
+  "BECMG 3122/0103 RA"                        => "Caution [BECMG 3122/0103] BECMG 3122/0103 takes more than 4 hours."
+  "BECMG 3122/0102 RA"                        => ""
+}
+
+test "a day that February doesn't have is a mistake, in the header or after it" {
+  february = Dating { today: Date { year: 2027, month: 2, day: 28 } }
+  text = each(
+    "EGLL 291700Z 0100/0106 24010KT CAVOK",
+    "EGLL 281700Z 2818/2918 24010KT CAVOK",
+    "EGLL 281700Z 2818/0118 24010KT CAVOK FM290300 24010KT CAVOK",
+  )
+  expect read(text, february).problems.map(problem => problem.message)
+    == ["February 2027 has no day 29."]
+}
+
+test "a draft has either a forecast or a mistake, at each key that's typed or removed" {
+  for index in 0..foggy_night.size {
+    for text in ["{foggy_night[..index]}", "{foggy_night[..index]}{foggy_night[index + 1..]}"] {
+      draft = read(text, dating)
+      expect draft.forecast() is not none or draft.has_mistakes()
+    }
+  }
+}
+
+test "with groups in any order, every change is either kept or a mistake" (choices: List<u8>) {
+  codes = foggy_night.words().list()
+  draft = read("{opening} {choices.map(choice => codes[choice % codes.size]).join(" ")}", dating)
+  written = draft.tokens.count(token => token.group is :from(_) | :change(_))
+  expect draft.entries.size == written or draft.has_mistakes()
+}
