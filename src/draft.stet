@@ -55,6 +55,10 @@ pub fn Draft.forecast(self) -> Forecast? {
 
 pub fn Draft.has_mistakes(self) -> Bool { @problems.any(problem => problem.severity is :mistake) }
 
+fn Draft.add_mistake(edit self, span: Span, message: Str) { @problems.push(mistake(span, message)) }
+
+fn Draft.add_caution(edit self, span: Span, message: Str) { @problems.push(caution(span, message)) }
+
 fn Draft.group_at(self, index: Size) -> groups.Group? { @tokens.get(index)?.group }
 
 // Returns the position of the first token after the header.
@@ -63,7 +67,7 @@ fn Draft.read_header(edit self, dating: Dating, end_of_text: Span) -> Size {
   if @group_at(next) is some(:taf) { next += 1 }
   if @group_at(next) is some(:amended | :corrected) { next += 1 }
 
-  if @tokens.get(next) is some(token) and is_airport(token.code) {
+  if @tokens.get(next) is some(token) and groups.is_airport(token.code) {
     @airport = token.code
     @tokens[next].group = :airport
     next += 1
@@ -74,7 +78,7 @@ fn Draft.read_header(edit self, dating: Dating, end_of_text: Span) -> Size {
   if @group_at(next) is some(:issued(coded)) {
     span = @tokens[next].span
     @issue_date = some(dating.issue_date(coded.day)) catch e {
-      @problems.push(mistake(span, e.message()))
+      @add_mistake(span, e.message())
       none
     }
 
@@ -99,39 +103,34 @@ fn Draft.read_header(edit self, dating: Dating, end_of_text: Span) -> Size {
   next
 }
 
-fn is_airport(code: Str) -> Bool {
-  code.size == 4 and code[0] is 'A'..='Z' and code.bytes.all(byte => byte is 'A'..='Z' | '0'..='9')
-}
-
 // Reports that a group of the header is missing, and returns where to go on. A group that can't be
 // read is taken for an attempt at it. At the end of the text, only the next thing to type is named.
 fn Draft.report_missing(edit self, index: Size, end_of_text: Span, what: Str) -> Size {
   if index == @tokens.size {
     if not @problems.any(problem => problem.span == end_of_text) {
-      @problems.push(mistake(end_of_text, "Next comes {what}."))
+      @add_mistake(end_of_text, "Next comes {what}.")
     }
 
     return index
   }
 
-  @problems.push(mistake(@tokens[index].span, "Expected {what}."))
+  @add_mistake(@tokens[index].span, "Expected {what}.")
   if @tokens[index].group is :invalid(_) { index + 1 } else { index }
 }
 
 fn Draft.check_validity(edit self, span: Span) {
   (some(validity), some(issued)) = (@validity, @issued) else return
   if validity.length() > longest_validity {
-    @problems.push(
-      mistake(
-        span,
-        "The validity is {length_text(validity.length())}, but the most is {length_text(longest_validity)}.",
-      )
+    @add_mistake(
+      span,
+      "The validity is {length_text(validity.length())}, but the most is {length_text(longest_validity)}.",
     )
   } else if validity.end <= issued {
-    @problems.push(mistake(span, "The validity is over when the forecast is issued."))
+    @add_mistake(span, "The validity is over when the forecast is issued.")
   } else if validity.start - issued > 24h {
-    @problems.push(
-      caution(span, "The validity begins {length_text(validity.start - issued)} after the issue.")
+    @add_caution(
+      span,
+      "The validity begins {length_text(validity.start - issued)} after the issue.",
     )
   }
 }
@@ -140,7 +139,7 @@ fn Draft.check_validity(edit self, span: Span) {
 fn Draft.moment(edit self, coded: CodedTime, span: Span) -> Moment? {
   issue_date = try @issue_date
   coded.moment(issue_date) catch e {
-    @problems.push(mistake(span, e.message()))
+    @add_mistake(span, e.message())
     return none
   }
 }
@@ -149,22 +148,18 @@ fn Draft.period(edit self, coded_start: CodedTime, coded_end: CodedTime, span: S
   start = try @moment(coded_start, span)
   end = try @moment(coded_end, span)
   if start < end { return Period { start, end } }
-  @problems.push(
-    mistake(
-      span,
-      "A period has to end after it starts, and this one runs from {moment_text(start)} to {moment_text(end)}.",
-    )
+  @add_mistake(
+    span,
+    "A period has to end after it starts, and this one runs from {moment_text(start)} to {moment_text(end)}.",
   )
   none
 }
 
 // The body is the opening conditions, and then a part for each change.
 fn Draft.read_body(edit self, start: Size) {
-  var body = copy @tokens[start..]
+  body = copy @tokens[start..]
   if body.find_where(token => token.group is :end) is some(end) and end + 1 < body.size {
-    @problems.push(
-      mistake(span_of(body[end + 1..]), "Nothing may follow the = that closes the forecast.")
-    )
+    @add_mistake(span_of(body[end + 1..]), "Nothing may follow the = that closes the forecast.")
   }
 
   var rest = body[..]
@@ -180,9 +175,8 @@ fn Draft.read_body(edit self, start: Size) {
 
 // Returns where the first change at or after `from` begins, or else the end.
 fn part_size(tokens: [Token], from: Size) -> Size {
-  from
-    + (tokens[from..].find_where(token => token.group is :from(_) | :change(_))
-      else tokens.size - from)
+  offset = tokens[from..].find_where(token => token.group is :from(_) | :change(_))
+  if offset is some(found) { from + found } else { tokens.size }
 }
 
 fn span_of(tokens: [Token]) -> Span {
@@ -254,16 +248,16 @@ fn Draft.read_change(edit self, tokens: [Token]) {
 
 // A group that can't be read is a mistake already, and is likely the very one that's missing.
 fn Draft.report_incomplete(edit self, tokens: [Token], span: Span, message: Str) {
-  if not tokens.any(token => token.group is :invalid(_)) { @problems.push(mistake(span, message)) }
+  if not tokens.any(token => token.group is :invalid(_)) { @add_mistake(span, message) }
 }
 
 fn Draft.read_elements(edit self, tokens: [Token]) -> Stated {
   for token in tokens {
     match token.group {
       :taf | :amended | :corrected | :issued(_) =>
-        @problems.push(mistake(token.span, "{token.code} belongs in the forecast's header."))
+        @add_mistake(token.span, "{token.code} belongs in the forecast's header.")
       :period(_, _) =>
-        @problems.push(mistake(token.span, "{token.code} needs BECMG, TEMPO or PROB before it."))
+        @add_mistake(token.span, "{token.code} needs BECMG, TEMPO or PROB before it.")
       :temperature(temperature) => @check_temperature(temperature.time, token)
       else => {}
     }
@@ -275,15 +269,16 @@ fn Draft.read_elements(edit self, tokens: [Token]) -> Stated {
 fn Draft.check_temperature(edit self, coded: CodedTime, token: Token) {
   (some(moment), some(validity)) = (@moment(coded, token.span), @validity) else return
   if not validity.start <= moment <= validity.end {
-    @problems.push(mistake(token.span, "{token.code} is outside the validity."))
+    @add_mistake(token.span, "{token.code} is outside the validity.")
   }
 }
 
 fn Draft.check_periods(edit self) {
   changes = @entries.map(entry => entry.change)
-  for index, Entry { change, heading, heading_span: span, .. } in @entries {
+  for index, change in changes {
+    (heading, span) = (copy @entries[index].heading, @entries[index].heading_span)
     if @validity is some(validity) and not periods.is_in_range(validity, change) {
-      @problems.push(mistake(span, "{heading} isn't inside the validity, {validity.text()}."))
+      @add_mistake(span, "{heading} isn't inside the validity, {validity.text()}.")
     }
 
     if periods.worst_clash(changes[..index], change) is some((clash, other)) {
@@ -292,9 +287,7 @@ fn Draft.check_periods(edit self) {
     }
 
     if change.kind is :gradual and change.period.length() > longest_gradual_change {
-      @problems.push(
-        caution(span, "{heading} takes more than {length_text(longest_gradual_change)}.")
-      )
+      @add_caution(span, "{heading} takes more than {length_text(longest_gradual_change)}.")
     }
   }
 }

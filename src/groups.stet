@@ -108,6 +108,10 @@ table keyword(code: Str) -> Group? {
   else           => none
 }
 
+pub fn is_airport(code: Str) -> Bool {
+  code.size == 4 and code[0] is 'A'..='Z' and code.bytes.all(byte => byte is 'A'..='Z' | '0'..='9')
+}
+
 fn hint(code: Str) -> Text {
   if code.starts_with("FM") {
     return "Write FM with a day, an hour and minutes, as in FM091830."

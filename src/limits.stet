@@ -1,0 +1,99 @@
+// The desk's file of limits. Lines at the top are for every airport, and those under a heading
+// replace them for one airport:
+//
+//     visibility 1500 m
+//     ceiling 400 ft     # A comment
+//
+//     [KJFK]
+//     visibility 1/2 SM
+import ./conditions { Feet, Figure, Measure, Meters, Speed, SpeedUnit, ThreeDigits }
+import ./groups
+
+// A limit is the worst figure that's still allowed.
+pub data Limits { general: List<Figure> = [], by_airport: Map<Text, List<Figure>> = Map() }
+
+pub data BadLine { number: Int, reason: Reason }
+
+pub table Reason   | message: LogLine {
+  unknown_measure  | "expected visibility, ceiling, wind, gust or an airport such as [EGLL]"
+  bad_visibility   | "expected a visibility of up to 10000 m, or miles such as 1 1/2 SM"
+  bad_ceiling      | "expected a ceiling of up to 99900 ft"
+  bad_speed        | "expected a whole speed of up to 999 kt or 999 m/s"
+  repeated_limit   | "this limit is already set"
+  repeated_airport | "this airport already has a heading"
+}
+
+// A line that can't be understood is refused, since skipping it would drop a limit unseen.
+pub fn read(text: Str) -> Limits {
+  var limits = Limits {}, airport: Text? = none
+  for index, full_line in text.trim_prefix("\u{feff}").lines() {
+    line = full_line.cut('#').0.trim().upper_ascii()
+    if line.is_empty() { continue }
+
+    number = index + 1
+    if line.strip_prefix("[")?.strip_suffix("]") is some(code) and groups.is_airport(code) {
+      if limits.by_airport.has(code) { fail BadLine { number, reason: :repeated_airport } }
+      limits.by_airport[code] = []
+      airport = code
+      continue
+    }
+
+    limit = read_limit(line.words().list()) catch reason { fail BadLine { number, reason } }
+    edit section = if airport is some(code) {
+      limits.by_airport.get_or_insert(code, [])
+    } else {
+      limits.general
+    }
+
+    if find(section, limit.measure()) is not none {
+      fail BadLine { number, reason: :repeated_limit }
+    }
+
+    section.push(limit)
+  }
+
+  limits
+}
+
+fn read_limit(words: [Str]) -> Figure {
+  measure = Measure.from_name(words[0].lower_ascii()) else fail Reason.unknown_measure
+  amount = if words.size > 2 { words[1..words.size - 1].join(" ") } else { "" }
+  unit = words[words.size - 1]
+  match measure {
+    :visibility => :visibility(visibility(amount, unit) else fail Reason.bad_visibility)
+    :ceiling => :ceiling(height(amount, unit) else fail Reason.bad_ceiling)
+    :wind => :wind(speed(amount, unit) else fail Reason.bad_speed)
+    :gust => :gust(speed(amount, unit) else fail Reason.bad_speed)
+  }
+}
+
+fn visibility(amount: Str, unit: Str) -> conditions.Visibility? {
+  match unit {
+    "M" => :meters(try Meters.of(try amount.parse_digits(10)))
+    "SM" => :miles(try groups.parse_miles(amount))
+    else => none
+  }
+}
+
+fn height(amount: Str, unit: Str) -> Feet? {
+  if unit == "FT" { Feet.of(try amount.parse_digits(10)) } else { none }
+}
+
+fn speed(amount: Str, unit: Str) -> Speed? {
+  Speed {
+    amount: try ThreeDigits.of(try amount.parse_digits(10)),
+    unit: try SpeedUnit.all.first_where(
+      known => unit == known.code or unit == known.symbol.upper_ascii()
+    ),
+  }
+}
+
+pub fn find(limits: [Figure], measure: Measure) -> Figure? {
+  limits.first_where(limit => limit.measure() == measure)
+}
+
+// Returns at most one limit for each measure.
+pub fn Limits.for_airport(self, airport: Str) -> List<Figure> {
+  own = @by_airport.get(airport) else []
+  Measure.all.filter_map(measure => find(own, measure) else find(@general, measure))
+}
