@@ -1,6 +1,9 @@
 // Forecasts that the tests of several modules share.
 import time { Date }
+import ./assessment { Assessment }
 import ./calendar { Dating }
+import ./draft
+import ./limits { Limits }
 
 pub const dating = Dating { today: Date { year: 2027, month: 1, day: 31 } }
 
@@ -14,3 +17,11 @@ pub const foggy_night = """
     FM010930 27022G38KT 8000 -SHRA BKN025CB
     PROB30 TEMPO 0114/0118 28030G48KT TSRA=
   """
+
+pub const desk_text = "visibility 1500 m\nceiling 400 ft\nwind 30 kt\ngust 40 kt\n"
+
+pub fn desk() -> Limits {
+  limits.read(desk_text) catch _ { panic("the sample is wrong") }
+}
+
+pub fn assessed(text: Str) -> Assessment { assessment.assess(draft.read(text, dating), desk()) }

@@ -1,0 +1,163 @@
+// Compares a draft with the airline's limits, hour by hour and as a whole.
+import ./calendar { Period }
+import ./conditions { Conditions, Figure, Measure }
+import ./draft { Draft }
+import ./forecast { Forecast, Kind }
+import ./limits { Limits }
+
+// A figure that equals its limit is still allowed.
+pub fn is_beyond(figure: Figure, limit: Figure) -> Bool {
+  claim match (figure, limit) {
+    (:visibility(seen), :visibility(least)) => result == (seen.millimeters() < least.millimeters())
+    (:ceiling(some(height)), :ceiling(some(least))) => result == (height < least)
+    (:ceiling(none), :ceiling(_)) => not result
+    (:wind(speed), :wind(most)) | (:gust(speed), :gust(most)) =>
+      result == (meters_per_hour(speed) > meters_per_hour(most))
+    else => true
+  }
+
+  figure.severity() > limit.severity()
+}
+
+spec fn meters_per_hour(speed: conditions.Speed) -> Int {
+  speed.amount * if speed.unit is :knots { 1852 } else { 3600 }
+}
+
+// Whether all that's stated for every moment of the period is within the limit.
+spec fn stays_within(forecast: Forecast, period: Period, limit: Figure) -> Bool {
+  every moment: Moment {
+    if period.start <= moment < period.end {
+      forecast.is_no_worse_at(moment, limit.measure(), limit.severity())
+    }
+  }
+}
+
+fn worst_figure(forecast: Forecast, period: Period, measure: Measure) -> Figure {
+  forecast.worst(period, measure).conditions.figure(measure)
+}
+
+fn crosses(forecast: Forecast, period: Period, limit: Figure) -> Bool {
+  claim result or stays_within(forecast, period, limit)
+
+  is_beyond(worst_figure(forecast, period, limit.measure()), limit)
+}
+
+pub data Hour {
+  period: Period,
+  // As the hour begins.
+  prevailing: Conditions,
+  // One for each measure, in the order of `Measure.all`.
+  worst: List<Figure>,
+  // The weather groups that prevail or are stated for any part of the hour.
+  weather: List<Text>,
+  changes: List<Kind>,
+  crossed: List<Figure>,
+}
+
+fn assess_hour(forecast: Forecast, period: Period, limits: [Figure]) -> Hour {
+  // **Nothing is missed.** An hour is marked if anything stated for any moment of it crosses a
+  // limit.
+  claim every limit in limits {
+    result.crossed.has(limit) or stays_within(forecast, period, limit)
+  }
+
+  prevailing = forecast.prevailing(period.start)
+  var weather = prevailing.weather.map(item => item.code), changes = List<Kind>()
+  for change in forecast.changes {
+    is_immediate_here = change.kind is :immediate and period.has(change.period.start)
+    if is_immediate_here or change.period.overlaps(period) {
+      changes.push_unique(change.kind)
+      for item in change.stated.weather else [] { weather.push_unique(item.code) }
+    }
+  }
+
+  Hour {
+    period,
+    prevailing,
+    worst: Measure.all.map(measure => worst_figure(forecast, period, measure)),
+    weather,
+    changes,
+    crossed: limits.filter(limit => crosses(forecast, period, limit)),
+  }
+}
+
+// A stretch of time, exact to the minute, in which one figure is beyond its limit.
+pub data Crossing { period: Period, limit: Figure, figure: Figure, cause: Kind? }
+
+// Cuts the validity wherever a change starts or ends, so that nothing changes within a piece.
+fn steady_periods(forecast: Forecast) -> List<Period> {
+  var cuts: List<Moment> = [forecast.validity.start, forecast.validity.end]
+  for change in forecast.changes {
+    for moment in [change.period.start, change.period.end] {
+      if forecast.validity.has(moment) { cuts.push(moment) }
+    }
+  }
+
+  cuts.sort()
+  cuts.dedup()
+  List.filled_by(cuts.size - 1, index => Period { start: cuts[index], end: cuts[index + 1] })
+}
+
+fn crossings(forecast: Forecast, limits: [Figure]) -> List<Crossing> {
+  var found = List<Crossing>()
+  pieces = steady_periods(forecast)
+  for limit in limits {
+    for period in pieces {
+      worst = forecast.worst(period, limit.measure())
+      figure = worst.conditions.figure(limit.measure())
+      if not is_beyond(figure, limit) { continue }
+
+      if edit found.last() is some(last)
+          and last.period.end == period.start
+          and last.figure == figure
+          and last.cause == worst.cause {
+        last.period = Period { start: last.period.start, end: period.end }
+      } else {
+        found.push(Crossing { period, limit, figure, cause: worst.cause })
+      }
+    }
+  }
+
+  found.sort_by(crossing => crossing.period.start)
+  found
+}
+
+pub type Verdict = has_mistakes | no_limits | crosses_limits | within_limits
+
+fn verdict(draft: Draft, forecast: Forecast, limits: [Figure]) -> Verdict {
+  // **Never wrongly called within limits.**
+  claim if result is :within_limits {
+    limits.size > 0
+      and every problem in draft.problems { problem.severity is :caution }
+      and every limit in limits { stays_within(forecast, forecast.validity, limit) }
+  }
+
+  if draft.has_mistakes() { return :has_mistakes }
+  if limits.is_empty() { return :no_limits }
+  if limits.any(limit => crosses(forecast, forecast.validity, limit)) {
+    :crosses_limits
+  } else {
+    :within_limits
+  }
+}
+
+pub data Assessment {
+  draft: Draft,
+  // Those that apply to the draft's airport.
+  limits: List<Figure>,
+  verdict: Verdict,
+  hours: List<Hour> = [],
+  crossings: List<Crossing> = [],
+}
+
+pub fn assess(take draft: Draft, desk: Limits) -> Assessment {
+  limits = if draft.airport is some(airport) { desk.for_airport(airport) } else { [] }
+  forecast = draft.forecast() else return Assessment { draft, limits, verdict: :has_mistakes }
+  Assessment {
+    verdict: verdict(draft, forecast, limits),
+    hours: forecast.validity.hours().map(period => assess_hour(forecast, period, limits)),
+    crossings: crossings(forecast, limits),
+    draft,
+    limits,
+  }
+}

@@ -1,0 +1,49 @@
+import ./samples { assessed, dating, foggy_night, opening }
+
+fn verdict_after_opening(changes: Str) -> Verdict { assessed("{opening} {changes}").verdict }
+
+// Has a character for each hour, which is X if it crosses a limit.
+fn marks(text: Str) -> Text {
+  assessed(text).hours.map(hour => if hour.crossed.is_empty() { "." } else { "X" }).join("")
+}
+
+test verdict_after_opening {
+  ""                                       => :within_limits
+  "TEMPO 0102/0104 24030G40KT 1500 OVC004" => :within_limits
+  "TEMPO 0102/0104 1400"                   => :crosses_limits
+  "TEMPO 0102/0104 OVC003"                 => :crosses_limits
+  "TEMPO 0102/0104 SCT001"                 => :within_limits
+  "PROB30 0102/0104 24016MPS"              => :crosses_limits
+  "PROB30 0102/0104 24020G41KT"            => :crosses_limits
+  "BECMG 0122/0124 3/4SM"                  => :crosses_limits
+  "FM012359 24010KT 9999 VV///"            => :crosses_limits
+  "TEMPO 0102/0104 8000 PROB30 0103/0104 5000" => :within_limits
+  "TEMPO 0102/0104 030"                    => :has_mistakes
+  "TEMPO 0202/0204 0300"                   => :has_mistakes
+}
+
+test "an airport that has no limits isn't called within them" {
+  expect assess(draft.read(opening, dating), limits.read("[KJFK]\nwind 30 kt")).verdict
+    is :no_limits
+}
+
+test "the hours that cross a limit are marked" {
+  expect marks(foggy_night) == "........XXXX........XXXX......"
+}
+
+test "one minute of fog marks its hour" {
+  text = "EGLL 311700Z 3118/3122 24010KT CAVOK FM311959 24010KT 0100 NSC FM312000 24010KT CAVOK"
+  expect marks(text) == ".X.."
+  expect assessed(text).crossings.map(crossing => crossing.period.length()) == [1m]
+}
+
+test "a crossing isn't split by a change that doesn't touch it" {
+  found = assessed("{opening} TEMPO 3122/0106 0600 BECMG 0101/0103 30015KT").crossings
+  expect found.map(crossing => (crossing.period.length(), crossing.cause))
+    == [(8h, some(Kind.temporary))]
+}
+
+test "an hour lists all of its weather and changes" {
+  hour = assessed(foggy_night).hours[15]
+  expect hour.weather == ["BR", "-SHRA"] and hour.changes == [Kind.immediate]
+}
