@@ -47,3 +47,8 @@ test "an hour lists all of its weather and changes" {
   hour = assessed(foggy_night).hours[15]
   expect hour.weather == ["BR", "-SHRA"] and hour.changes == [Kind.immediate]
 }
+
+test "changes that are written out of order take effect in the order of their times" {
+  text = "EGLL 311700Z 3118/3122 24010KT CAVOK FM312001 24045KT CAVOK FM311900 24010KT CAVOK"
+  expect marks(text) == "..XX" and assessed(text).verdict is :has_mistakes
+}

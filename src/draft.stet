@@ -45,11 +45,12 @@ pub fn read(text: Str, dating: Dating) -> Draft {
   draft
 }
 
+// Changes take effect in the order of their times, even if they're written in another by mistake.
 pub fn Draft.forecast(self) -> Forecast? {
   Forecast {
     validity: try @validity,
     initial: try @initial,
-    changes: @entries.map(entry => entry.change),
+    changes: @entries.map(entry => entry.change).sorted_by(change => change.period.end),
   }
 }
 
