@@ -1,0 +1,114 @@
+// Writes a whole forecast in plain language, with its problems and how it compares with the limits.
+import ./assessment { Assessment, Crossing }
+import ./calendar { moment_text }
+import ./conditions { Figure, Stated }
+import ./draft { Draft }
+import ./explanation
+import ./problems { Problem }
+import ./wording
+
+// A line that isn't indented is a heading, and an empty one comes between paragraphs.
+pub fn lines(assessed: Assessment) -> List<Text> {
+  draft = assessed.draft
+  var paragraphs = List<List<Text>>()
+  if draft.has_mistakes() {
+    paragraphs.push(["DRAFT WITH MISTAKES. This reading may be incomplete."])
+  }
+
+  if not draft.problems.is_empty() {
+    paragraphs.push(paragraph("Problems", draft.problems.map(problem_text)))
+  }
+
+  paragraphs.push(introduction(draft))
+  if (draft.validity, draft.initial) is (some(validity), some(initial)) {
+    stated = Stated {
+      wind: initial.wind,
+      visibility: initial.visibility,
+      weather: initial.weather,
+      clouds: initial.clouds,
+    }
+
+    paragraphs.push(
+      paragraph(
+        "From {moment_text(validity.start)}",
+        wording.phrases(stated).map(phrase => wording.sentence(phrase)),
+      )
+    )
+  }
+
+  for entry in draft.entries {
+    paragraphs.push(
+      paragraph(
+        wording.heading(entry.change),
+        wording.phrases(entry.change.stated).map(phrase => wording.sentence(phrase)),
+      )
+    )
+  }
+
+  temperatures = draft.tokens.filter(token => token.group is :temperature(_))
+  if not temperatures.is_empty() {
+    paragraphs.push(
+      paragraph("Temperatures", temperatures.map(token => explanation.meaning(draft, token)))
+    )
+  }
+
+  if not assessed.limits.is_empty() {
+    paragraphs.push(paragraph("Limits", assessed.limits.map(limit_text)))
+  }
+
+  paragraphs.push(comparison(assessed))
+  paragraphs.flat_map(each_paragraph => [Text()] + each_paragraph)[1..]
+}
+
+fn paragraph(heading: Str, items: [Text]) -> List<Text> {
+  var found: List<Text> = ["{heading}:"]
+  for item in items { found.push("  {item}") }
+  found
+}
+
+fn introduction(draft: Draft) -> List<Text> {
+  title = if draft.tokens.any(token => token.group is :amended) {
+    "Amended forecast"
+  } else if draft.tokens.any(token => token.group is :corrected) {
+    "Corrected forecast"
+  } else {
+    "Forecast"
+  }
+
+  var items = List<Text>()
+  if (draft.issued, draft.issue_date) is (some(issued), some(date)) {
+    items.push("Issued {calendar.day_text(issued)} {date.year} at {calendar.clock_text(issued)}.")
+  }
+
+  if draft.validity is some(validity) { items.push("Valid {validity.text()}.") }
+  items.push("All times are UTC.")
+  paragraph("{title} for {draft.airport else "an unnamed airport"}", items)
+}
+
+pub fn problem_text(problem: Problem) -> Text { "{problem.severity.title}: {problem.message}" }
+
+fn limit_text(limit: Figure) -> Text {
+  measure = limit.measure()
+  "{measure.title} at {if measure.is_minimum { "least" } else { "most" }} {wording.amount(limit)}."
+}
+
+fn comparison(assessed: Assessment) -> List<Text> {
+  crossings = assessed.crossings.map(crossing_text)
+  match assessed.verdict {
+    :within_limits => ["Within limits for the whole validity."]
+    :no_limits => ["Not compared with any limits, since the desk's file has none for this airport."]
+    :crosses_limits => paragraph("Crosses the limits", crossings)
+    :has_mistakes if crossings.is_empty() => [
+      "Not fully compared with the limits until the mistakes are mended.",
+    ]
+    :has_mistakes => paragraph("Crosses the limits at least at these times", crossings)
+  }
+}
+
+// As in "Mon 1 Feb 02:00 to 06:00 (4 hours): visibility 600 m, below 1500 m (temporary change)."
+pub fn crossing_text(crossing: Crossing) -> Text {
+  measure = crossing.limit.measure()
+  side = if measure.is_minimum { "below" } else { "above" }
+  cause = if crossing.cause is some(kind) { kind.title.lower_ascii() } else { "prevailing" }
+  "{crossing.period.text()}: {measure.name} {wording.amount(crossing.figure)}, {side} {wording.amount(crossing.limit)} ({cause})."
+}

@@ -1,0 +1,71 @@
+import ./samples { assessed, foggy_night, opening }
+
+fn reading_of(text: Str) -> Text { lines(assessed(text)).join("\n") }
+
+test "a whole forecast is put in words" {
+  expect reading_of(foggy_night) == """
+    Forecast for EGLL:
+      Issued Sun 31 Jan 2027 at 17:00.
+      Valid Sun 31 Jan 18:00 to Tue 2 Feb 00:00 (30 hours).
+      All times are UTC.
+
+    From Sun 31 Jan 18:00:
+      Wind from 240 degrees at 10 kt.
+      Visibility 10 km or more.
+      No significant weather.
+      Scattered cloud at 3000 ft.
+
+    Gradual change, Sun 31 Jan 22:00 to Mon 1 Feb 01:00 (3 hours):
+      Wind variable at 3 kt.
+      Visibility 4000 m.
+      Mist.
+      Broken cloud at 800 ft.
+
+    Temporary change, Mon 1 Feb 02:00 to 06:00 (4 hours):
+      Visibility 600 m.
+      Fog.
+      Overcast at 200 ft.
+
+    Immediate change at Mon 1 Feb 09:30:
+      Wind from 270 degrees at 22 kt, gusting to 38 kt.
+      Visibility 8000 m.
+      Light showers of rain.
+      Broken cloud at 2500 ft (cumulonimbus).
+
+    30% chance of a temporary change, Mon 1 Feb 14:00 to 18:00 (4 hours):
+      Wind from 280 degrees at 30 kt, gusting to 48 kt.
+      Thunderstorm with rain.
+
+    Limits:
+      Visibility at least 1500 m.
+      Ceiling at least 400 ft.
+      Wind at most 30 kt.
+      Gust at most 40 kt.
+
+    Crosses the limits:
+      Mon 1 Feb 02:00 to 06:00 (4 hours): visibility 600 m, below 1500 m (temporary change).
+      Mon 1 Feb 02:00 to 06:00 (4 hours): ceiling 200 ft, below 400 ft (temporary change).
+      Mon 1 Feb 14:00 to 18:00 (4 hours): gust 48 kt, above 40 kt (30% chance of a temporary change).
+    """
+}
+
+test "a gradual change crosses from its start, and then prevails" {
+  expect reading_of("{opening} BECMG 0120/0122 0800").ends_with("""
+    Crosses the limits:
+      Mon 1 Feb 20:00 to 22:00 (2 hours): visibility 800 m, below 1500 m (gradual change).
+      Mon 1 Feb 22:00 to Tue 2 Feb 00:00 (2 hours): visibility 800 m, below 1500 m (prevailing).
+    """)
+}
+
+test "a draft with a mistake says so first, and isn't called within limits" {
+  expect reading_of(opening).ends_with("Within limits for the whole validity.")
+  text = reading_of(each("", "{opening} TEMPO 0102/0104 030"))
+  expect text.starts_with("DRAFT WITH MISTAKES") and text.contains("\n  Mistake: ")
+  expect not text.contains("Within limits")
+}
+
+test "amendments and temperatures are named" {
+  text = reading_of("TAF AMD EGLL 311700Z 3118/0124 24010KT CAVOK TX08/0114Z")
+  expect text.starts_with("Amended forecast for EGLL:")
+  expect text.contains("Temperatures:\n  Highest temperature 8 C on Mon 1 Feb 14:00.")
+}
