@@ -8,6 +8,7 @@ pub const strong = Style { bold: true }
 pub const good = Style { color: :green }
 pub const doubtful = Style { color: :yellow }
 pub const bad = Style { color: :red, bold: true }
+pub const beyond_limit = Style { color: :red, reverse: true }
 pub const change = Style { color: :cyan }
 
 pub table of_severity(severity: Severity) -> Style {

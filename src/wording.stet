@@ -102,3 +102,17 @@ pub fn amount(figure: Figure) -> Text {
     :wind(value) | :gust(value) => speed(value)
   }
 }
+
+// For a chart or a table, where meters, feet and knots go without saying.
+pub fn short(figure: Figure) -> Text {
+  match figure {
+    :visibility(:meters(meters)) => "{meters}"
+    :visibility(:miles(sixteenths)) => "{miles(sixteenths)}SM"
+    :visibility(:ten_kilometers_or_more) => "10km+"
+    :visibility(:over_six_miles) => "6SM+"
+    :ceiling(some(height)) => "{height}"
+    :ceiling(none) => "none"
+    :wind(value) | :gust(value) =>
+      "{value.amount}{if value.unit is :knots { "" } else { value.unit.symbol }}"
+  }
+}

@@ -1,0 +1,179 @@
+// Draws the whole validity from left to right. Each measure has a row for what prevails and a row
+// for the worst that's stated. A figure is written where it begins, and goes on as a bar.
+import time
+import extra/tui { Frame, Run, Style }
+import ./assessment { Assessment, Hour }
+import ./calendar { Period }
+import ./conditions { Figure, Measure }
+import ./limits
+import ./styles
+import ./wording
+
+// With these, thirty hours get two columns each on a screen of eighty.
+const title_width = 11
+const limit_width = 7
+
+// What's drawn for one hour of one row. Neighbors that are equal are drawn as one band.
+data Cell { labels: List<Text> = [], fill: Text, style: Style }
+
+data Row { title: Text, cells: List<Cell>, limit: Text = "" }
+
+// `highlighted` is the period of the change at the caret.
+pub fn lines(assessed: Assessment, columns: Size, highlighted: Period?) -> List<List<Run>> {
+  require assessed.hours.size > 0
+
+  hours = assessed.hours
+  hour_width = max((columns - title_width - limit_width) / hours.size, 1)
+  right_edge = title_width + hour_width * hours.size
+  all_rows = rows(assessed)
+  var frame = Frame.new((right_edge + 2 * limit_width, 2 + all_rows.size))
+  draw_axis(edit frame, hours, hour_width, highlighted)
+  for index, row in all_rows {
+    frame.put(
+      0,
+      2 + index,
+      row.title,
+      if row.title.starts_with(" ") { styles.plain } else { styles.strong },
+    )
+    var column = title_width
+    for band in row.cells.chunks_by(cell => cell) {
+      width = band.size * hour_width
+      frame.put(column, 2 + index, band_text(band[0], width), band[0].style)
+      column += width
+    }
+
+    frame.put(right_edge + 1, 2 + index, row.limit, styles.muted)
+  }
+
+  frame.runs()
+}
+
+// A label is never cut short, since 1200 would read as 12. One that doesn't fit is left out.
+fn band_text(cell: Cell, width: Size) -> Text {
+  label = cell.labels.first_where(text => text.size < width) else ""
+  "{label}{cell.fill.repeat(width - label.size)}"
+}
+
+fn draw_axis(edit frame: Frame, hours: [Hour], hour_width: Size, highlighted: Period?) {
+  var column = title_width
+  for day in hours.chunks_by(hour => time.date(hour.period.start)) {
+    (name, width) = (calendar.day_text(day[0].period.start), day.size * hour_width)
+    frame.put(
+      column,
+      0,
+      band_text(
+        Cell { labels: [name, name.cut_last(' ').0, name[..3]], fill: " ", style: styles.plain },
+        width,
+      ),
+      styles.plain,
+    )
+    column += width
+  }
+
+  var axis = ""
+  hours_per_label = 3.ceil_div(hour_width)
+  for index, hour in hours {
+    clock_hour = time.time_of_day(hour.period.start).hour
+    if clock_hour % hours_per_label == 0 {
+      axis = axis.pad_end(index * hour_width) + clock_hour.zero_pad(2)
+    }
+  }
+
+  axis = axis.pad_end(hours.size * hour_width)
+  frame.put(0, 1, "UTC", styles.muted)
+  frame.put(title_width, 1, axis, styles.muted)
+  for index, hour in hours {
+    if highlighted is some(period)
+        and (hour.period.has(period.start) or hour.period.overlaps(period)) {
+      start = index * hour_width
+      frame.put(title_width + start, 1, axis[start..start + hour_width], Style {
+        ..styles.change,
+        reverse: true,
+      })
+    }
+  }
+}
+
+fn rows(assessed: Assessment) -> List<Row> {
+  hours = assessed.hours
+  var found: List<Row> = [Row { title: "Changes", cells: hours.map(change_cell) }]
+  for index, measure in Measure.all {
+    limit = limits.find(assessed.limits, measure)
+    found.push(Row {
+      title: measure.title,
+      cells: hours.map(hour => figure_cell(hour.prevailing.figure(measure), limit, styles.plain)),
+      limit: limit_text(limit),
+    })
+
+    found.push(Row {
+      title: " at worst",
+      cells: hours.map(hour => {
+        is_worse = hour.worst[index] != hour.prevailing.figure(measure)
+        figure_cell(hour.worst[index], limit, if is_worse { styles.change } else { styles.muted })
+      }),
+    })
+  }
+
+  found.push(Row {
+    title: "Limits",
+    cells: hours.map(hour => verdict_cell(hour, assessed.verdict)),
+  })
+
+  found
+}
+
+fn limit_text(limit: Figure?) -> Text {
+  figure = limit else return "any"
+  "{if figure.measure().is_minimum { "≥" } else { "≤" }}{wording.short(figure)}"
+}
+
+fn change_cell(hour: Hour) -> Cell {
+  Cell {
+    labels: [
+      hour.changes.map(kind => kind.code).join("+"),
+      hour.changes.map(kind => kind.code[..1]).join(""),
+    ],
+    fill: if hour.changes.is_empty() {
+      " "
+    } else if hour.changes.all(kind => kind.is_lasting) {
+      "─"
+    } else {
+      "┄"
+    },
+    style: styles.change,
+  }
+}
+
+fn figure_cell(figure: Figure, limit: Figure?, style: Style) -> Cell {
+  labels: List<Text> = [wording.short(figure)]
+  if limit is some(allowed) and assessment.is_beyond(figure, allowed) {
+    Cell { labels, fill: "░", style: styles.beyond_limit }
+  } else {
+    Cell { labels, fill: bar(figure), style }
+  }
+}
+
+// An hour is only shown as good if the comparison can be trusted.
+fn verdict_cell(hour: Hour, verdict: assessment.Verdict) -> Cell {
+  if not hour.crossed.is_empty() { return Cell { fill: "X", style: styles.bad } }
+  match verdict {
+    :within_limits | :crosses_limits => Cell { fill: "─", style: styles.good }
+    :has_mistakes | :no_limits => Cell { fill: "?", style: styles.muted }
+  }
+}
+
+// The steps are close together where the figures matter most to a pilot.
+fn bar(figure: Figure) -> Str {
+  steps_passed = match figure {
+    :visibility(visibility) =>
+      [400, 800, 1500, 3000, 5000, 9000].count(meters => visibility.millimeters() >= meters * 1000)
+    :ceiling(height) =>
+      [200, 500, 1000, 1500, 3000, 5000].count(feet => not (height is some(known) and known < feet))
+    :wind(speed) | :gust(speed) => [5, 10, 15, 25, 35, 45].count(
+      knots => speed.amount * speed.unit.meters_per_hour
+        >= knots * conditions.SpeedUnit.knots.meters_per_hour
+    )
+  }
+
+  ["▁", "▂", "▃", "▄", "▅", "▆", "▇"][steps_passed]
+}

@@ -1,0 +1,40 @@
+import ./samples { assessed, foggy_night, opening }
+
+fn drawn(text: Str, columns: Size = 79) -> List<Text> {
+  lines(assessed(text), columns, none).map(line => line.map(run => run.text).join("").trim_end())
+}
+
+test "thirty hours fit on a screen of eighty columns" {
+  expect drawn(foggy_night).join("\n") == """
+               Sun 31 Jan  Mon 1 Feb
+    UTC        18  20  22  00  02  04  06  08  10  12  14  16  18  20  22
+    Changes            BECMG─  TEMPO┄┄┄      F─        P┄┄┄┄┄┄┄
+    Visibility 10km+▇▇▇▇▇▇▇▇▇4000▅▅▅▅▅▅▅▅▅▅▅▅▅▅8000▆▆▆▆▆▆▆▆▆▆▆▆▆▆▆▆▆▆▆▆▆▆▆▆ ≥1500
+     at worst  10km+▇▇▇4000▅▅▅▅600░░░░░4000▅▅▅▅8000▆▆▆▆▆▆▆▆▆▆▆▆▆▆▆▆▆▆▆▆▆▆▆▆
+    Ceiling    none▇▇▇▇▇▇▇▇▇▇800▃▃▃▃▃▃▃▃▃▃▃▃▃▃▃2500▅▅▅▅▅▅▅▅▅▅▅▅▅▅▅▅▅▅▅▅▅▅▅▅ ≥400
+     at worst  none▇▇▇▇800▃▃▃▃▃200░░░░░800▃▃▃▃▃2500▅▅▅▅▅▅▅▅▅▅▅▅▅▅▅▅▅▅▅▅▅▅▅▅
+    Wind       10▃▃▃▃▃▃▃▃▃▃▃▃3▁▁▁▁▁▁▁▁▁▁▁▁▁▁▁▁▁22▄▄▄▄▄▄▄▄▄▄▄▄▄▄▄▄▄▄▄▄▄▄▄▄▄▄ ≤30
+     at worst  10▃▃▃▃▃▃▃▃▃▃▃▃3▁▁▁▁▁▁▁▁▁▁▁▁▁▁▁▄▄22▄▄▄▄▄▄30▅▅▅▅▅▅22▄▄▄▄▄▄▄▄▄▄
+    Gust       10▃▃▃▃▃▃▃▃▃▃▃▃3▁▁▁▁▁▁▁▁▁▁▁▁▁▁▁▁▁38▆▆▆▆▆▆▆▆▆▆▆▆▆▆▆▆▆▆▆▆▆▆▆▆▆▆ ≤40
+     at worst  10▃▃▃▃▃▃▃▃▃▃▃▃3▁▁▁▁▁▁▁▁▁▁▁▁▁▁▁▆▆38▆▆▆▆▆▆48░░░░░░38▆▆▆▆▆▆▆▆▆▆
+    Limits     ────────────────XXXXXXXX────────────────XXXXXXXX────────────
+    """
+}
+
+test "a figure that doesn't fit is left out, and never cut short" {
+  expect drawn("{opening} TEMPO 3119/3120 1200")[4].starts_with(" at worst  ▇▇░░10km+▇")
+  expect drawn("{opening} TEMPO 3119/3120 1200", 200)[4]
+    .starts_with(" at worst  10km+▇1200░░10km+▇")
+}
+
+test "no hour is shown as good while there's a mistake" {
+  expect drawn("{opening} TEMPO 3119/3120 0800 BKN00")[11].starts_with("Limits     ??XX????")
+}
+
+test "the hours of the change at the caret are highlighted" {
+  found = assessed(foggy_night)
+  for (entry, hours) in [(1, "02  04  "), (2, "  ")] {
+    axis = lines(found, 79, found.draft.entries[entry].change.period)[1]
+    expect axis.filter(run => run.style.reverse).map(run => run.text) == [hours]
+  }
+}
