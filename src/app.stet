@@ -7,10 +7,23 @@ import ./calendar { Dating }
 import ./draft
 import ./limits { Limits }
 
+// What the lower half of the screen shows.
+pub table Pane | title: Str {
+  chart        | "Chart"
+  hours        | "Hours"
+  reading      | "Reading"
+  help         | "Help"
+}
+
+pub fn Pane.step(self, steps: Int) -> Pane {
+  Pane.all[(Int(self) + steps).floor_mod(Pane.all.size)]
+}
+
 pub type App {
   pub readonly editor: Editor,
   // This is worked out again whenever the text changes.
   pub readonly assessed: Assessment,
+  pub pane: Pane = :chart,
   desk: Limits,
   dating: Dating,
 }

@@ -19,6 +19,10 @@ pub fn is_beyond(figure: Figure, limit: Figure) -> Bool {
   figure.severity() > limit.severity()
 }
 
+pub fn is_beyond_any(figure: Figure, limits: [Figure]) -> Bool {
+  limits.any(limit => limit.measure() == figure.measure() and is_beyond(figure, limit))
+}
+
 spec fn meters_per_hour(speed: conditions.Speed) -> Int {
   speed.amount * if speed.unit is :knots { 1852 } else { 3600 }
 }

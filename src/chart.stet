@@ -98,18 +98,23 @@ fn rows(assessed: Assessment) -> List<Row> {
   hours = assessed.hours
   var found: List<Row> = [Row { title: "Changes", cells: hours.map(change_cell) }]
   for index, measure in Measure.all {
-    limit = limits.find(assessed.limits, measure)
     found.push(Row {
       title: measure.title,
-      cells: hours.map(hour => figure_cell(hour.prevailing.figure(measure), limit, styles.plain)),
-      limit: limit_text(limit),
+      cells: hours.map(
+        hour => figure_cell(hour.prevailing.figure(measure), assessed.limits, styles.plain)
+      ),
+      limit: limit_text(limits.find(assessed.limits, measure)),
     })
 
     found.push(Row {
       title: " at worst",
       cells: hours.map(hour => {
         is_worse = hour.worst[index] != hour.prevailing.figure(measure)
-        figure_cell(hour.worst[index], limit, if is_worse { styles.change } else { styles.muted })
+        figure_cell(
+          hour.worst[index],
+          assessed.limits,
+          if is_worse { styles.change } else { styles.muted },
+        )
       }),
     })
   }
@@ -144,9 +149,9 @@ fn change_cell(hour: Hour) -> Cell {
   }
 }
 
-fn figure_cell(figure: Figure, limit: Figure?, style: Style) -> Cell {
+fn figure_cell(figure: Figure, allowed: [Figure], style: Style) -> Cell {
   labels: List<Text> = [wording.short(figure)]
-  if limit is some(allowed) and assessment.is_beyond(figure, allowed) {
+  if assessment.is_beyond_any(figure, allowed) {
     Cell { labels, fill: "░", style: styles.beyond_limit }
   } else {
     Cell { labels, fill: bar(figure), style }

@@ -5,24 +5,36 @@ import extra/tui { Frame, Run, Style, StyledRange }
 import ./app { App }
 import ./assessment { Assessment }
 import ./calendar
-import ./chart
 import ./explanation
 import ./groups
+import ./panes
 import ./reading
 import ./styles
 
-const scrollbar_width = 1
 const example = "TAF EGLL 091700Z 0918/1018 24010KT 9999 SCT030"
 
+// On 24 rows the code gets five lines, which leaves just enough for the chart. It gets a third of
+// any further rows.
+fn code_lines(screen_rows: Size) -> Size { max(5 + (screen_rows - 24) / 3, 1) }
+
 pub fn show(edit app: App) {
-  ui.panel(title(app), height: :fixed(7), () => code_editor(edit app))
-  ui.column(height: :fixed(3), padding: (1, 0), () => at_caret(app))
-  ui.styled_text(summary(app.assessed), wraps: false, align: :right)
-  chart_pane(app)
-  ui.key_help()
+  ui.with_size((_, rows) => {
+    ui.panel(title(app), height: :fixed(code_lines(rows) + 2), () => code_editor(edit app))
+    ui.column(height: :fixed(3), padding: (1, 0), () => at_caret(app))
+    ui.row(() => {
+      ui.styled_text(panes.titles(app.pane), wraps: false, width: :fill)
+      ui.styled_text(summary(app.assessed), wraps: false)
+    })
+
+    panes.show(app)
+    ui.key_help()
+  })
 
   if ui.is_pressed(:char('q'), mods: :ctrl, help: "quit") { ui.quit() }
+  if ui.is_pressed(:tab, help: "next view") { app.pane = app.pane.step(1) }
+  if ui.is_pressed(:tab, mods: :shift) { app.pane = app.pane.step(-1) }
   if ui.is_pressed(:char('g'), mods: :ctrl, help: "next problem") { app.go_to_next_problem() }
+  if ui.is_pressed(:function(1)) { app.pane = :help }
 }
 
 // The code has no month, so the one that's assumed is always in sight.
@@ -110,29 +122,4 @@ fn summary(assessed: Assessment) -> List<Run> {
   })
 
   runs
-}
-
-const no_hours =
-  "The hours appear once the header and the opening wind, visibility and cloud are there."
-
-// Below the chart are the problems and the crossings, in words.
-fn chart_pane(app: App) {
-  assessed = app.assessed
-  ui.with_size((columns, _) => ui.scroll("chart", takes_focus: false, () => {
-    if assessed.hours.is_empty() {
-      ui.text(no_hours, style: styles.muted)
-    } else {
-      highlighted = explanation.entry_at(assessed.draft, app.caret())?.change.period
-      for line in take chart.lines(assessed, max(columns - scrollbar_width, 0), highlighted) {
-        ui.styled_text(line, wraps: false)
-      }
-    }
-
-    ui.label("")
-    for problem in assessed.draft.problems {
-      ui.text(reading.problem_text(problem), style: styles.of_severity(problem.severity))
-    }
-
-    for crossing in assessed.crossings { ui.text(reading.crossing_text(crossing)) }
-  }))
 }

@@ -3,6 +3,8 @@ import ./samples { foggy_night, opening }
 
 const left = "\x1b[D"
 const up = "\x1b[A"
+const page_down = "\x1b[6~"
+const shift_tab = "\x1b[Z"
 const backspace = "\x7f"
 const ctrl_g = "\x07"
 const ctrl_r = "\x12"
@@ -93,5 +95,28 @@ test "whatever keys are pressed, the screen is about the text that's there" (cho
 
 test "a screen of any size can be drawn" (columns: u8, rows: u8) {
   var screen = editing(foggy_night, (Int(columns), Int(rows)))
-  _ = screen.press("{up}x")
+  for keys in ["{up}x", "\t", "\t", "\t"] { _ = screen.press(keys) }
+}
+
+test "the whole chart is in sight on 80 by 24, and the crossings are a page below" {
+  var screen = editing(foggy_night)
+  expect screen.press("").contains("Sun 31 Jan  Mon 1 Feb")
+    and screen.press("").contains("XXXXXXXX")
+  expect screen.press(page_down).contains("visibility 600 m, below 1500 m")
+}
+
+test "Tab goes round the views, and typing still edits the code" {
+  var screen = editing(opening)
+  expect screen.press("\t").contains("Worst stated")
+  expect screen.press("\t bkn040").contains("Scattered cloud at 3000 ft, broken cloud at 4000 ft.")
+  expect screen.press("\t").contains("Ctrl-Z undo")
+  expect screen.press("\t").contains("at worst")
+  expect screen.press(shift_tab).contains("Ctrl-Z undo")
+}
+
+test "the list of hours has exact figures, and scrolls to the last hour" {
+  var screen = editing(foggy_night)
+  expect screen.press("\t")
+    .contains("Mon 02 4000     800   3     3     VRB │ 600!     200!  3     3     BR FG")
+  expect screen.press(page_down.repeat(3)).contains("Mon 23 8000     2500  22    38    270 │")
 }

@@ -1,0 +1,22 @@
+Keys
+  Ctrl-Q quit    Ctrl-Z undo    Ctrl-R redo    Ctrl-G go to the next problem
+  Tab or Shift-Tab change this view, and Page Up or Page Down scroll it.
+  Ctrl-K cuts to the line's end, Ctrl-W cuts a group, and Ctrl-Y puts it back.
+The code
+  TAF EGLL 091700Z 0918/1018   Airport, time of issue, validity (day and hour)
+  24015G25KT  VRB03MPS         Wind: direction, speed and gust
+  0800  9999  1 1/2SM  P6SM    Visibility, in meters or statute miles
+  -RA  FZFG  +TSRA  NSW        Weather, or its end
+  SCT020CB  BKN008  VV002  NSC Cloud, in hundreds of feet
+  CAVOK                        10 km or more, no significant weather or cloud
+  FM092130                     Immediate change, which replaces everything
+  BECMG 0922/1001              Gradual change, which lasts
+  TEMPO 1002/1006              Temporary change
+  PROB30 1002/1006             A chance. Also PROB40, and either with TEMPO
+The chart
+  Each measure has a row for what prevails as the hour begins, and one for the
+  worst that's stated for any part of it. Its limit is on the right.
+  Figures are in meters, feet and knots, unless they have another unit.
+  A short change is B (BECMG), T (TEMPO), P (PROB) or F (FM).
+  ░ and X are beyond a limit, as is ! in the list of hours.
+  ? can't be judged, because there's a mistake or there are no limits.

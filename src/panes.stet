@@ -1,0 +1,67 @@
+// The lower half of the screen. The caret stays in the code, and Page Up and Page Down scroll here.
+import extra/term_ui as ui
+import extra/tui { Run, Style }
+import ./app { App, Pane }
+import ./assessment { Assessment }
+import ./chart
+import ./explanation
+import ./reading
+import ./styles
+import ./timetable
+
+const help: Str = embed "help.txt"
+const no_hours = "The hours appear once the header and the opening conditions are complete."
+const scrollbar_width = 1
+
+pub fn titles(shown: Pane) -> List<Run> {
+  Pane.all.map(pane => Run {
+    text: " {pane.title} ",
+    style: if pane == shown { Style { reverse: true } } else { styles.muted },
+  })
+}
+
+pub fn show(app: App) {
+  match app.pane {
+    :chart => chart_pane(app.assessed, app.caret())
+    :hours => hours_pane(app.assessed)
+    :reading => outline("reading", reading.lines(app.assessed))
+    :help => outline("help", help.lines().map(line => Text(line)))
+  }
+}
+
+// Below the chart are the problems and the crossings, in words.
+fn chart_pane(assessed: Assessment, caret: Size) {
+  ui.with_size((columns, _) => ui.scroll("chart", takes_focus: false, () => {
+    if assessed.hours.is_empty() {
+      ui.text(no_hours, style: styles.muted)
+    } else {
+      highlighted = explanation.entry_at(assessed.draft, caret)?.change.period
+      for line in take chart.lines(assessed, max(columns - scrollbar_width, 0), highlighted) {
+        ui.styled_text(line, wraps: false)
+      }
+    }
+
+    ui.label("")
+    for problem in assessed.draft.problems {
+      ui.text(reading.problem_text(problem), style: styles.of_severity(problem.severity))
+    }
+
+    for crossing in assessed.crossings { ui.text(reading.crossing_text(crossing)) }
+  }))
+}
+
+fn hours_pane(assessed: Assessment) {
+  for heading in timetable.headings() { ui.label(heading, style: styles.strong) }
+  if assessed.hours.is_empty() { ui.text(no_hours, style: styles.muted) }
+  ui.scroll_list("hours", assessed.hours.size, takes_focus: false, index => {
+    ui.styled_text(timetable.row(assessed.hours[index], assessed.limits), wraps: false)
+  })
+}
+
+// A line that isn't indented is a heading.
+fn outline(name: Str, lines: [Text]) {
+  ui.scroll_list(name, lines.size, takes_focus: false, index => {
+    line = lines[index]
+    ui.text(line, style: if line.starts_with(" ") { styles.plain } else { styles.strong })
+  })
+}
