@@ -1,9 +1,10 @@
 // The text that's being edited, and what the program makes of it. There are no ports here, so the
 // caller says what day it is.
-import time { Date }
+import time { Date, YearMonth }
 import extra/tui { Editor, Event }
 import ./assessment { Assessment }
 import ./calendar { Dating }
+import ./document
 import ./draft
 import ./limits { Limits }
 
@@ -19,22 +20,47 @@ pub fn Pane.step(self, steps: Int) -> Pane {
   Pane.all[(Int(self) + steps).floor_mod(Pane.all.size)]
 }
 
+// What a dialog is asking.
+pub type Question = quit_unsaved | overwrite
+
+// The outcome of a save, which is shown until the next key.
+pub data Notice { text: Text, is_failure: Bool = false }
+
 pub type App {
   pub readonly editor: Editor,
   // This is worked out again whenever the text changes.
   pub readonly assessed: Assessment,
+  // What the file held when it was last read or written. It's none if there was no file.
+  pub readonly file_text: Text?,
   pub pane: Pane = :chart,
+  pub question: Question? = none,
+  pub notice: Notice? = none,
+  saved_code: Text,
   desk: Limits,
   dating: Dating,
 }
 
-pub fn App.new(code: Str, take desk: Limits, dating: Dating) -> App {
+pub fn App.new(take file_text: Text?, take desk: Limits, today: Date, month: YearMonth?) -> App {
+  saved = document.parse(file_text else "")
+  dating = Dating { today, month, saved: saved.issue_date }
   App {
-    editor: Editor.with_text(code, []),
-    assessed: assessment.assess(draft.read(code, dating), desk),
+    editor: Editor.with_text(saved.code, []),
+    assessed: assessment.assess(draft.read(saved.code, dating), desk),
+    file_text,
+    saved_code: saved.code,
     desk,
     dating,
   }
+}
+
+pub fn App.has_unsaved_changes(self) -> Bool { @editor.text() != @saved_code }
+
+pub fn App.text_to_save(self) -> Text { document.contents(@editor.text(), @assessed) }
+
+pub fn App.mark_saved(edit self) {
+  @file_text = @text_to_save()
+  @saved_code = @editor.text()
+  @dating.saved = @assessed.draft.issue_date
 }
 
 pub fn App.caret(self) -> Size { @editor.before_cursor.size }

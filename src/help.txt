@@ -1,5 +1,5 @@
 Keys
-  Ctrl-Q quit    Ctrl-Z undo    Ctrl-R redo    Ctrl-G go to the next problem
+  Ctrl-S save   Ctrl-Q quit   Ctrl-Z undo   Ctrl-R redo   Ctrl-G next problem
   Tab or Shift-Tab change this view, and Page Up or Page Down scroll it.
   Ctrl-K cuts to the line's end, Ctrl-W cuts a group, and Ctrl-Y puts it back.
 The code

@@ -1,24 +1,28 @@
-// drafter --limits FILE [--month YYYY-MM]
+// drafter FORECAST --limits FILE [--month YYYY-MM]
 //
 // An editor for coded airport forecasts.
 import cli
 import io
+import printf
 import screen_io { ScreenIo }
 import terminal
 import time
 import extra/term_ui as ui
 import ./app { App }
-import ./calendar { Dating }
+import ./document
 import ./limits { Limits }
 import ./view
 
 // Edits a coded airport forecast (TAF), and compares it with the airline's limits.
 data Options {
+  forecast: cli.File,      // the file to edit, which needn't exist yet
   limits: cli.File,        // the desk's file of limits
   month: time.YearMonth?,  // the month of issue, if it isn't around today
 }
 
-Options is cli.Cli { limits as "-l --limits FILE", month as "--month YYYY-MM" }
+Options is cli.Cli {
+  forecast as "FORECAST", limits as "-l --limits FILE", month as "--month YYYY-MM"
+}
 
 // How long the program has to finish after a signal such as SIGTERM.
 const time_to_stop = 5s
@@ -32,13 +36,25 @@ fn load_limits(path: Path) -> Limits {
   }
 }
 
+fn load_forecast(path: Path, limits_path: Path) -> Text? {
+  {
+    if io.is_same_file(path, limits_path) {
+      fail Failure { message: "the forecast and the limits are the same file" }
+    }
+
+    document.load(path)
+  } catch io.Error(e) {
+    fail Failure { message: "can't read the forecast: {e}" }
+  }
+}
+
 // Takes over the terminal, runs the view until it ends, and then puts the terminal back.
-fn run_on_screen(edit app: App) -> ui.Ending {
+fn run_on_screen(edit app: App, path: Path) -> ui.Ending {
   // With the mouse off, the terminal lets the forecaster select and copy the code.
   options = ui.Options { uses_mouse: false }
   (ending, received) = terminal.full_screen(time_to_stop, screen => with ScreenIo = screen.io() {
     ui.run(edit app, options, (edit draft, edit provider) => with ui.View = edit provider {
-      view.show(edit draft)
+      view.show(edit draft, path)
     })
   }) catch e {
     fail Failure { message: "can't use the terminal: {e}" }
@@ -49,16 +65,22 @@ fn run_on_screen(edit app: App) -> ui.Ending {
   ending
 }
 
-fn run(options: Options) -> u8 {
-  desk = load_limits(options.limits.path())
-  var app = App.new("", desk, Dating { today: time.date(Clock.now()), month: options.month })
-  match run_on_screen(edit app) {
-    :quit => 0
-    :interrupted => 130
+fn run(options: Options) {
+  (path, limits_path) = (options.forecast.path(), options.limits.path())
+  desk = load_limits(limits_path)
+  file_text = load_forecast(path, limits_path)
+  var app = App.new(file_text, desk, time.date(Clock.now()), options.month)
+  ending = run_on_screen(edit app, path)
+
+  // There was no chance to ask, and a half-typed draft mustn't replace the saved forecast.
+  if ending is :interrupted and app.has_unsaved_changes() {
+    for line in app.editor.text().lines() { Console.print(printf.replace_control_chars(line)) }
+    fail Failure { message: "stopped before the forecast above was saved" }
   }
 }
 
 fn main() -> u8 {
   options = cli.read<Options>("drafter") catch e { return cli.report(e) }
-  run(options) catch failure { io.report(1, "drafter: {failure.message}") }
+  run(options) catch failure { return io.report(1, "drafter: {failure.message}") }
+  0
 }

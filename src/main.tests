@@ -1,10 +1,12 @@
 // These tests run the real main on a fake terminal. Its clock begins on 1 March 2027.
 import sockets { FakeSignals }
 import system { FakeDisk, FakeEnv, FakeLog, FakeStdin, FakeStdout }
+import tasks
 import unix { FakeTerminal }
 import ./samples
 
 const ctrl_q = "\x11"
+const ctrl_s = "\x13"
 
 fn disk_with_limits() -> FakeDisk {
   var disk = FakeDisk.new()
@@ -12,7 +14,7 @@ fn disk_with_limits() -> FakeDisk {
   disk
 }
 
-with Env = FakeEnv { vars: Map(), arguments: ["--limits", "limits.txt"] },
+with Env = FakeEnv { vars: Map(), arguments: ["egll.taf", "--limits", "limits.txt"] },
   Fs, Disk, FileInfo, FileControl = disk_with_limits(),
   Log = FakeLog.new(),
   Signals = FakeSignals.new(),
@@ -27,7 +29,7 @@ test "Ctrl-Q quits, and the terminal is put back" {
   run_as_written()
   Stdin.after(1s, ctrl_q)
   expect main() == 0 and Terminal.mode is :normal
-  expect Stdout.out.contains("Forecast")
+  expect Stdout.out.contains("egll.taf")
 }
 
 test "the terminal is put back after SIGTERM" {
@@ -48,4 +50,37 @@ test "it doesn't start without all of the limits" {
   expect main() == 1 and has_logged("line 2 of the limits: expected a ceiling")
   _ = Fs.files.swap_remove("limits.txt")
   expect main() == 1 and has_logged("can't read the limits")
+}
+
+test "a saved forecast keeps its dates when it's opened months later" {
+  run_as_written()
+  Stdin.after(1s, "egll 281700z 2818/0106 24010kt cavok{ctrl_s}{ctrl_q}")
+  expect main() == 0
+  first = io.read_text("egll.taf")
+  expect first.contains("Valid Sun 28 Feb 18:00 to Mon 1 Mar 06:00 (12 hours).")
+
+  _ = tasks.sleep(24h * 60)
+  Stdin.after(1s, "{ctrl_s}{ctrl_q}")
+  expect main() == 0 and io.read_text("egll.taf") == first
+}
+
+test "a signal leaves the file alone, and prints what wasn't saved" {
+  run_as_written()
+  io.save("egll.taf", "TAF\nEGLL")
+  Stdin.after(1s, " 0109")
+  Signals.after(2s, :term)
+  _ = main()
+  expect Stdout.out.ends_with("TAF\nEGLL 0109\n") and io.read_text("egll.taf") == "TAF\nEGLL"
+}
+
+test "the limits can't be opened as the forecast" {
+  run_as_written()
+  Env.arguments = ["limits.txt", "--limits", "limits.txt"]
+  expect main() == 1 and has_logged("the same file")
+}
+
+test "a file that isn't text is left alone" {
+  run_as_written()
+  Fs.files["egll.taf"] = [0xff, 0xfe]
+  expect main() == 1 and has_logged("can't read the forecast")
 }

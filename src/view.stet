@@ -1,10 +1,12 @@
 // What the screen shows, and what each key does.
+import io
 import time
 import extra/term_ui as ui
 import extra/tui { Frame, Run, Style, StyledRange }
-import ./app { App }
+import ./app { App, Notice }
 import ./assessment { Assessment }
 import ./calendar
+import ./document
 import ./explanation
 import ./groups
 import ./panes
@@ -17,9 +19,9 @@ const example = "TAF EGLL 091700Z 0918/1018 24010KT 9999 SCT030"
 // any further rows.
 fn code_lines(screen_rows: Size) -> Size { max(5 + (screen_rows - 24) / 3, 1) }
 
-pub fn show(edit app: App) {
+pub fn show(edit app: App, path: Path) {
   ui.with_size((_, rows) => {
-    ui.panel(title(app), height: :fixed(code_lines(rows) + 2), () => code_editor(edit app))
+    ui.panel(title(app, path), height: :fixed(code_lines(rows) + 2), () => code_editor(edit app))
     ui.column(height: :fixed(3), padding: (1, 0), () => at_caret(app))
     ui.row(() => {
       ui.styled_text(panes.titles(app.pane), wraps: false, width: :fill)
@@ -27,20 +29,105 @@ pub fn show(edit app: App) {
     })
 
     panes.show(app)
-    ui.key_help()
+    bottom_line(app)
   })
 
-  if ui.is_pressed(:char('q'), mods: :ctrl, help: "quit") { ui.quit() }
+  ui.intercept_keys(_ => {
+    app.notice = none
+    false
+  })
+
+  if ui.is_pressed(:char('s'), mods: :ctrl, help: "save") { save(edit app, path) }
+  if ui.is_pressed(:char('q'), mods: :ctrl, help: "quit") { ask_to_quit(edit app) }
+  if ui.is_pressed(:char('c'), mods: :ctrl) { ask_to_quit(edit app) }
   if ui.is_pressed(:tab, help: "next view") { app.pane = app.pane.step(1) }
   if ui.is_pressed(:tab, mods: :shift) { app.pane = app.pane.step(-1) }
   if ui.is_pressed(:char('g'), mods: :ctrl, help: "next problem") { app.go_to_next_problem() }
-  if ui.is_pressed(:function(1)) { app.pane = :help }
+  if ui.is_pressed(:function(1), help: "help") { app.pane = :help }
+
+  match app.question {
+    some(:quit_unsaved) => quit_dialog(edit app, path)
+    some(:overwrite) => overwrite_dialog(edit app, path)
+    none => {}
+  }
+}
+
+fn save(edit app: App, path: Path, is_forced: Bool = false) {
+  app.question = none
+  text = app.text_to_save()
+  {
+    if is_forced {
+      document.overwrite(path, text)
+    } else {
+      document.save(path, text, app.file_text)
+    }
+  } catch e {
+    match e {
+      document.ChangedElsewhere(_) => app.question = :overwrite
+      io.Error(error) => app.notice = Notice { text: "Not saved: {error}", is_failure: true }
+    }
+
+    return
+  }
+
+  app.mark_saved()
+  has_mistakes = app.assessed.verdict is :has_mistakes
+  app.notice = Notice {
+    text: if has_mistakes {
+      "Saved, and marked as a draft with mistakes."
+    } else {
+      "Saved, with its reading."
+    },
+  }
+}
+
+fn ask_to_quit(edit app: App) {
+  if app.has_unsaved_changes() { app.question = :quit_unsaved } else { ui.quit() }
+}
+
+fn quit_dialog(edit app: App, path: Path) {
+  ui.dialog("quit", "Save your changes before quitting?", () => {
+    if ui.is_pressed(:char('y'), help: "save") or ui.is_pressed(:char('Y')) {
+      save(edit app, path)
+      if not app.has_unsaved_changes() { ui.quit() }
+    }
+
+    if ui.is_pressed(:char('n'), help: "discard") or ui.is_pressed(:char('N')) { ui.quit() }
+    way_back(edit app)
+  })
+}
+
+fn overwrite_dialog(edit app: App, path: Path) {
+  ui.dialog("overwrite", "Someone else has changed this file", () => {
+    if ui.is_pressed(:char('r'), help: "replace their version") or ui.is_pressed(:char('R')) {
+      save(edit app, path, is_forced: true)
+    }
+
+    way_back(edit app)
+  })
+}
+
+// Ctrl-C has to be taken here, or it would end the program with the work unsaved.
+fn way_back(edit app: App) {
+  if ui.is_pressed(:escape, help: "go back") or ui.is_pressed(:char('c'), mods: :ctrl) {
+    app.question = none
+  }
+
+  ui.key_help()
+}
+
+fn bottom_line(app: App) {
+  notice = app.notice else return ui.key_help()
+  ui.text(notice.text, style: if notice.is_failure { styles.bad } else { styles.good })
 }
 
 // The code has no month, so the one that's assumed is always in sight.
-fn title(app: App) -> Text {
-  date = app.assessed.draft.issue_date else return "Forecast"
-  "Forecast, issued {date.day} {calendar.month_text(date.year_month())}"
+fn title(app: App, path: Path) -> Text {
+  shown_path = path.display()
+  name = shown_path.cut_last('/').1 else shown_path[..]
+  state = if app.has_unsaved_changes() { " (not saved)" } else { "" }
+  date = app.assessed.draft.issue_date else return "{name}{state}"
+  "{name}{state}, issued {date.day} {calendar.month_text(date.year_month())}"
 }
 
 fn code_editor(edit app: App) {

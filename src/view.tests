@@ -1,4 +1,5 @@
 // A Session runs the view with no terminal.
+import system { FakeDisk }
 import ./samples { foggy_night, opening }
 
 const left = "\x1b[D"
@@ -6,19 +7,27 @@ const up = "\x1b[A"
 const page_down = "\x1b[6~"
 const shift_tab = "\x1b[Z"
 const backspace = "\x7f"
+const escape = "\x1b"
+const ctrl_c = "\x03"
 const ctrl_g = "\x07"
+const ctrl_q = "\x11"
 const ctrl_r = "\x12"
+const ctrl_s = "\x13"
 const ctrl_z = "\x1a"
+
+with Fs, Disk, FileInfo, FileControl = FakeDisk.new()
 
 type Editing { app: App, session: ui.Session }
 
 fn editing(code: Str, size: (Int, Int) = (80, 24)) -> Editing {
-  dating = calendar.Dating { ..samples.dating, month: time.YearMonth { year: 2027, month: 1 } }
-  Editing { app: App.new(code, samples.desk(), dating), session: ui.Session.new(size) }
+  var app =
+    App.new(none, samples.desk(), samples.dating.today, time.YearMonth { year: 2027, month: 1 })
+  _ = app.handle_event(:paste(code), 80, samples.dating.today)
+  Editing { app, session: ui.Session.new(size) }
 }
 
 fn Editing.frame(edit self) -> Frame {
-  @session.render((edit provider) => with ui.View = edit provider { show(edit @app) })
+  @session.render((edit provider) => with ui.View = edit provider { show(edit @app, "egll.taf") })
 }
 
 // Returns the text on the screen after these keys.
@@ -119,4 +128,46 @@ test "the list of hours has exact figures, and scrolls to the last hour" {
   expect screen.press("\t")
     .contains("Mon 02 4000     800   3     3     VRB │ 600!     200!  3     3     BR FG")
   expect screen.press(page_down.repeat(3)).contains("Mon 23 8000     2500  22    38    270 │")
+}
+
+fn saved_code() -> Text? {
+  document.load("egll.taf").map(text => document.parse(text).code)
+}
+
+test "Ctrl-S saves the code with the reading of that code" {
+  var screen = editing(opening)
+  expect screen.press("").contains("egll.taf (not saved)")
+  expect screen.press(" tempo 0102/0104 0800{ctrl_s}").contains("Saved, with its reading.")
+  expect saved_code() == "{opening} TEMPO 0102/0104 0800"
+  expect io.read_text("egll.taf").contains("visibility 800 m, below 1500 m")
+  expect not screen.press(left).contains("aved")
+  expect screen.press("x{ctrl_s}").contains("marked as a draft with mistakes")
+}
+
+test "quitting asks first if there are changes" {
+  var screen = editing(opening)
+  expect screen.press(each(ctrl_q, ctrl_c)).contains("Save your changes")
+  expect not screen.press(each(escape, ctrl_c)).contains("Save your changes")
+  expect not screen.session.has_quit()
+
+  (answer, expected) = each(("y", some(opening)), ("n", none))
+  _ = screen.press("{ctrl_q}{answer}")
+  expect screen.session.has_quit() and saved_code() == expected
+}
+
+test "a save that fails says so, and doesn't quit" {
+  var screen = editing(opening)
+  Fs.free_bytes = 0
+  expect screen.press("{ctrl_q}y").contains("Not saved: ")
+  expect not screen.session.has_quit() and screen.app.has_unsaved_changes()
+}
+
+test "a colleague's version is replaced only when she says so" {
+  var screen = editing(opening)
+  io.save("egll.taf", "THEIRS")
+  expect screen.press("{ctrl_q}y").contains("Someone else has changed this file")
+  _ = screen.press(escape)
+  expect saved_code() == "THEIRS" and not screen.session.has_quit()
+  _ = screen.press("{ctrl_s}r")
+  expect saved_code() == opening
 }

@@ -1,5 +1,5 @@
 #!/usr/bin/env python3
-"""Types into the built program, $PROGRAM, on a pseudo-terminal."""
+"""Types into the built program, $PROGRAM, on a pseudo-terminal, and checks what it saves."""
 import fcntl
 import os
 import pty
@@ -9,6 +9,7 @@ import subprocess
 import termios
 
 CTRL_Q = "\x11"
+CTRL_S = "\x13"
 
 
 class Editor:
@@ -42,7 +43,28 @@ signal.alarm(50)  # Ends the test if something that it waits for is never drawn.
 with open("limits.txt", "w") as file:
     file.write("visibility 1500 m\n")
 
-editor = Editor("--month", "2028-02")
+editor = Editor("leap.taf", "--month", "2028-02")
 editor.press("egll 291700z 2918/0124 24010kt 0800 nsc")
 editor.wait_for("Crosses")
+editor.press(CTRL_S)
+editor.wait_for("Saved")
 editor.quit()
+with open("leap.taf") as file:
+    saved = file.read()
+assert saved.startswith("EGLL 291700Z 2918/0124 24010KT 0800 NSC\n"), saved
+assert "Tue 29 Feb 18:00 to Thu 2 Mar 00:00 (30 hours): visibility 800 m" in saved, saved
+
+# Far more than any real forecast: a change for each minute of the longest validity.
+lines = ["TAF EGLL 311700Z 3118/0124 24010KT CAVOK"]
+for minute in range(18 * 60 + 1, 48 * 60):
+    time = f"{[31, 1][minute // 1440]:02}{minute // 60 % 24:02}{minute % 60:02}"
+    lines.append(f"FM{time} 24010KT {['9999', '0800'][minute % 2]} BR BKN010")
+with open("large.taf", "w") as file:
+    file.write("\n".join(lines))
+
+editor = Editor("large.taf", "--month", "2027-01")
+editor.press("=" + CTRL_S)
+editor.wait_for("Saved")
+editor.quit()
+with open("large.taf") as file:
+    assert file.read().count("(1 minute): visibility 800 m") == 900
