@@ -43,6 +43,16 @@ fn worst_figure(forecast: Forecast, period: Period, measure: Measure) -> Figure 
 fn crosses(forecast: Forecast, period: Period, limit: Figure) -> Bool {
   claim result or stays_within(forecast, period, limit)
 
+  // **No false alarm.** The figure prevails as the period begins, or a change in it brings it.
+  claim if result {
+    prevailing = forecast.prevailing(period.start)
+    prevailing.severity(limit.measure()) > limit.severity() or any change in forecast.changes {
+      change.period.start < period.end
+        and period.start < change.period.end
+        and prevailing.changed_by(change.stated).severity(limit.measure()) > limit.severity()
+    }
+  }
+
   is_beyond(worst_figure(forecast, period, limit.measure()), limit)
 }
 
@@ -59,8 +69,7 @@ pub data Hour {
 }
 
 fn assess_hour(forecast: Forecast, period: Period, limits: [Figure]) -> Hour {
-  // **Nothing is missed.** An hour is marked if anything stated for any moment of it crosses a
-  // limit.
+  claim result.period == period
   claim every limit in limits {
     result.crossed.has(limit) or stays_within(forecast, period, limit)
   }
@@ -129,13 +138,6 @@ fn crossings(forecast: Forecast, limits: [Figure]) -> List<Crossing> {
 pub type Verdict = has_mistakes | no_limits | crosses_limits | within_limits
 
 fn verdict(draft: Draft, forecast: Forecast, limits: [Figure]) -> Verdict {
-  // **Never wrongly called within limits.**
-  claim if result is :within_limits {
-    limits.size > 0
-      and every problem in draft.problems { problem.severity is :caution }
-      and every limit in limits { stays_within(forecast, forecast.validity, limit) }
-  }
-
   if draft.has_mistakes() { return :has_mistakes }
   if limits.is_empty() { return :no_limits }
   if limits.any(limit => crosses(forecast, forecast.validity, limit)) {
@@ -155,6 +157,24 @@ pub data Assessment {
 }
 
 pub fn assess(take draft: Draft, desk: Limits) -> Assessment {
+  // **Never wrongly called within limits.**
+  claim if result.verdict is :within_limits {
+    result.limits.size > 0
+      and every problem in result.draft.problems { problem.severity is :caution }
+      and result.draft.forecast() is some(forecast)
+      and every limit in result.limits { stays_within(forecast, forecast.validity, limit) }
+  }
+
+  // **Nothing is missed.** An hour is marked if anything stated for any moment of it crosses a
+  // limit.
+  claim if result.draft.forecast() is some(forecast) {
+    every hour in result.hours {
+      every limit in result.limits {
+        hour.crossed.has(limit) or stays_within(forecast, hour.period, limit)
+      }
+    }
+  }
+
   limits = if draft.airport is some(airport) { desk.for_airport(airport) } else { [] }
   forecast = draft.forecast() else return Assessment { draft, limits, verdict: :has_mistakes }
   Assessment {

@@ -111,6 +111,23 @@ pub fn Forecast.worst(self, period: Period, measure: Measure) -> Outlook {
   worst
 }
 
+// **During a gradual change, the worse of the old and new conditions is tested.**
+pub proof fn both_ends_of_a_gradual_change_count(
+  forecast: Forecast,
+  change: Change,
+  period: Period,
+  moment: Moment,
+  measure: Measure,
+) {
+  require forecast.changes.has(change) and change.kind is :gradual
+  require change.period.has(moment) and period.has(moment)
+
+  claim forecast.worst(period, measure).conditions.severity(measure) >= max(
+    forecast.prevailing(moment).severity(measure),
+    forecast.prevailing(moment).changed_by(change.stated).severity(measure),
+  )
+}
+
 // Whether all that is stated for a moment is at most this severe. That's what prevails, and what
 // each change under way would make of it: for a gradual change, the old conditions and the new.
 pub spec fn Forecast.is_no_worse_at(self, moment: Moment, measure: Measure, severity: Int) -> Bool {
