@@ -23,9 +23,7 @@ pub fn Forecast.prevailing(self, moment: Moment) -> Conditions {
   claim result == in_force(@initial, @changes, moment)
 
   var conditions = @initial
-  for index, change in @changes {
-    invariant conditions == in_force(@initial, @changes[..index], moment)
-
+  for change in @changes {
     if change.kind.is_lasting and change.period.end <= moment {
       conditions = conditions.changed_by(change.stated)
     }
