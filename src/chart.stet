@@ -137,6 +137,7 @@ fn change_cell(hour: Hour) -> Cell {
     labels: [
       hour.changes.map(kind => kind.code).join("+"),
       hour.changes.map(kind => kind.code[..1]).join(""),
+      "+",
     ],
     fill: if hour.changes.is_empty() {
       " "

@@ -38,3 +38,7 @@ test "the hours of the change at the caret are highlighted" {
     expect axis.filter(run => run.style.reverse).map(run => run.text) == [hours]
   }
 }
+
+test "an hour with several changes is marked even if their letters don't fit" {
+  expect drawn("{opening} TEMPO 3118/3121 RA PROB30 3119/3120 SN")[2] == "Changes    T┄+┄T┄"
+}

@@ -17,6 +17,6 @@ The chart
   Each measure has a row for what prevails as the hour begins, and one for the
   worst that's stated for any part of it. Its limit is on the right.
   Figures are in meters, feet and knots, unless they have another unit.
-  A short change is B (BECMG), T (TEMPO), P (PROB) or F (FM).
+  A short change is B (BECMG), T (TEMPO), P (PROB), F (FM) or + (several).
   ░ and X are beyond a limit, as is ! in the list of hours.
   ? can't be judged, because there's a mistake or there are no limits.
