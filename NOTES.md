@@ -5,6 +5,7 @@
 - **What prevails during a gradual change?** SPEC.md says only what is tested. The old conditions are drawn as prevailing until the period ends, and the worse of old and new as the worst.
 - **Is every overlap wrong?** Real forecasts often put a PROB30 inside a TEMPO. Every overlap is reported, but only one that contradicts itself is a mistake. The others are cautions.
 - **Do unlikely conditions count?** Some airlines may disregard PROB30 or TEMPO. Here everything that is stated is tested, and each crossing names the change that causes it.
+- **Which limits?** The desk can set visibility, ceiling, wind and gust. There's no crosswind limit, which would need runways, and none on weather such as thunderstorms.
 
 ## Rules that must always hold
 1. A temporary change never alters the conditions that follow it.
@@ -13,4 +14,34 @@
 4. Nothing that I state is missed: if it crosses a limit for even a minute, that hour is marked.
 5. No overlapping or out-of-range period goes unreported.
 6. A forecast with a mistake, or with no limits to compare with, is never called within limits.
-7. What I save comes back exactly as I typed it, with a reading of that same text, and my work isn't discarded without my say.
+7. What I save comes back exactly as I typed it, with a reading of that same text, and quitting never discards my work without asking.
+
+## Other rules
+The code
+- The header needs an airport, a time of issue and a validity. TAF, AMD, COR and the closing = are optional.
+- TX and TN groups are explained, and don't affect the hours. NIL, CNL, RMK, wind shear, P99KT and M1/4SM aren't known, so they're mistakes.
+- The opening conditions and each FM need wind, visibility and cloud. An FM ends any weather that it doesn't repeat. Other changes replace only the elements that they state, and their cloud replaces all layers.
+- Groups or cloud layers in an unusual order are a caution. An element that's stated twice is a mistake, and the first counts.
+- Typed and pasted letters become capitals.
+
+Times
+- The month of issue is `--month` if that's given, or else the saved one while the day of issue is unchanged, or else found from today's date in UTC.
+- A day number more than 15 from today's, or in the forecast from the issue's, is in the neighboring month. A day that this month doesn't have is a mistake.
+- A period includes its start and not its end. Hour 24 can only end one.
+- A validity of more than 30 hours, or one that's over at the time of issue, is a mistake. One that begins more than 24 hours after the issue is a caution, and so is a BECMG of more than 4 hours.
+- An FM has to be strictly inside the validity, and no period may run across one. FM and BECMG have to be written in order of time.
+- Two changes of the same kind that overlap and state the same element are a mistake.
+- A forecast with mistakes is still drawn as far as it can be read, with its changes in order of time.
+
+Limits
+- A figure that equals its limit is allowed. Units are converted exactly.
+- The ceiling is the lowest BKN, OVC or VV layer. `VV///` counts as 0 ft, and CAVOK, NSC and SKC as no ceiling.
+- A wind with no gust is tested against the gust limit too.
+- An hour's prevailing conditions are those as it begins. Both sides of an FM inside the hour count toward its worst.
+- The limits are read once, at the start. A line that can't be understood stops the program, with its number.
+
+Saving
+- A draft with mistakes can be saved, and its reading begins by saying so.
+- All that's below the file's divider is rewritten at each save. A file with no divider is all code.
+- If someone else has changed the file since it was opened, saving asks before replacing it.
+- Ctrl-C is the same as Ctrl-Q. After a signal, unsaved code is printed and the file is left alone, so closing the terminal loses it.
