@@ -78,7 +78,10 @@ test "a long text scrolls to the caret" {
   expect screen.press(up.repeat(30)).contains("│TAF")
 }
 
-test "whatever keys are pressed, the screen is about the text that's there" (choices: List<u8>) {
+// Each key draws the screen and reads the whole text twice, so thousands of them take too long.
+type Choices = List<u8> where it.size <= 100
+
+test "whatever keys are pressed, the screen is about the text that's there" (choices: Choices) {
   keys = [
     left,
     up,
