@@ -42,3 +42,9 @@ test "the hours of the change at the caret are highlighted" {
 test "an hour with several changes is marked even if their letters don't fit" {
   expect drawn("{opening} TEMPO 3118/3121 RA PROB30 3119/3120 SN")[2] == "Changes    T┄+┄T┄"
 }
+
+test "a figure in miles or meters per second has its unit" {
+  found = drawn("KJFK 311700Z 3118/3124 24008MPS P6SM SKC TEMPO 3119/3120 1 1/2SM")
+  expect found[4].starts_with(" at worst  6SM+▇▇▇▇▇▇1 1/2SM▄▄▄6SM+")
+    and found[7].starts_with("Wind       8m/s")
+}

@@ -69,3 +69,18 @@ test "amendments and temperatures are named" {
   expect text.starts_with("Amended forecast for EGLL:")
   expect text.contains("Temperatures:\n  Highest temperature 8 C on Mon 1 Feb 14:00.")
 }
+
+test "miles and meters per second keep their units, against limits in others" {
+  text = reading_of(
+    "KJFK 311700Z 3118/0124 24016MPS P6SM SKC TEMPO 3118/3119 2SM FM012300 VRB01MPS 3/4SM VV///"
+  )
+  for phrase in [
+    "Visibility more than 6 statute miles.",
+    "Visibility 2 statute miles.",
+    "Sky obscured, vertical visibility unknown or less than 100 ft.",
+    "(29 hours): wind 16 m/s, above 30 kt (prevailing).",
+    "(1 hour): visibility 3/4 statute mile, below 1500 m (prevailing).",
+  ] {
+    expect text.contains(phrase)
+  }
+}
