@@ -1,30 +1,21 @@
 // Compares a draft with the airline's limits, hour by hour and as a whole.
 import ./calendar { Period }
-import ./conditions { Conditions, Figure, Measure }
+import ./conditions { Conditions, Figure, Measure, is_worse_for_flying }
 import ./draft { Draft }
 import ./forecast { Forecast, Kind }
 import ./limits { Limits }
 
 // A figure that equals its limit is still allowed.
 pub fn is_beyond(figure: Figure, limit: Figure) -> Bool {
-  claim match (figure, limit) {
-    (:visibility(seen), :visibility(least)) => result == (seen.millimeters() < least.millimeters())
-    (:ceiling(some(height)), :ceiling(some(least))) => result == (height < least)
-    (:ceiling(none), :ceiling(_)) => not result
-    (:wind(speed), :wind(most)) | (:gust(speed), :gust(most)) =>
-      result == (meters_per_hour(speed) > meters_per_hour(most))
-    else => true
-  }
+  claim if figure.measure() == limit.measure() { result == is_worse_for_flying(figure, limit) }
 
   figure.severity() > limit.severity()
 }
 
 pub fn is_beyond_any(figure: Figure, limits: [Figure]) -> Bool {
-  limits.any(limit => limit.measure() == figure.measure() and is_beyond(figure, limit))
-}
+  claim result == any limit in limits { is_worse_for_flying(figure, limit) }
 
-spec fn meters_per_hour(speed: conditions.Speed) -> Int {
-  speed.amount * if speed.unit is :knots { 1852 } else { 3600 }
+  limits.any(limit => limit.measure() == figure.measure() and is_beyond(figure, limit))
 }
 
 // Whether all that's stated for every moment of the period is within the limit.

@@ -55,6 +55,26 @@ pub data Stated {
 }
 
 pub fn Conditions.changed_by(take self, stated: Stated) -> Conditions {
+  // A change replaces each element that it states, whole, and leaves the others alone.
+  claim if stated.wind is some(wind) { result.wind == wind } else { result.wind == old @wind }
+  claim if stated.visibility is some(visibility) {
+    result.visibility == visibility
+  } else {
+    result.visibility == old @visibility
+  }
+
+  claim if stated.weather is some(weather) {
+    result.weather == weather
+  } else {
+    result.weather == old @weather
+  }
+
+  claim if stated.clouds is some(clouds) {
+    result.clouds == clouds
+  } else {
+    result.clouds == old @clouds
+  }
+
   Conditions {
     wind: stated.wind else @wind,
     visibility: stated.visibility else @visibility,
@@ -89,6 +109,15 @@ pub type Figure = visibility(Visibility) | ceiling(Feet?) | wind(Speed) | gust(S
 
 // A wind with no gust is its own highest gust, so a steady gale can't slip past a limit on gusts.
 pub fn Conditions.figure(self, measure: Measure) -> Figure {
+  claim result.measure() == measure
+  claim match result {
+    :visibility(seen) => measure is :visibility and seen == @visibility
+    :ceiling(height) => measure is :ceiling and height == ceiling(@clouds)
+    :wind(speed) => measure is :wind and speed == @wind.speed
+    :gust(speed) =>
+      measure is :gust and (@wind.gust == speed or (@wind.gust is none and @wind.speed == speed))
+  }
+
   match measure {
     :visibility => :visibility(@visibility)
     :ceiling => :ceiling(ceiling(@clouds))
@@ -128,4 +157,47 @@ pub fn Figure.severity(self) -> Int {
   }
 }
 
-pub fn Conditions.severity(self, measure: Measure) -> Int { @figure(measure).severity() }
+pub fn Conditions.severity(self, measure: Measure) -> Int {
+  claim every other: Figure {
+    is_worse_for_flying(@figure(measure), other)
+      == (other.measure() == measure and result > other.severity())
+  }
+
+  @figure(measure).severity()
+}
+
+// What "worse" means to a pilot. It takes the units from their definitions, and not from the code
+// above, so that a slip there can't change it too.
+pub spec fn is_worse_for_flying(figure: Figure, other: Figure) -> Bool {
+  match (figure, other) {
+    (:visibility(seen), :visibility(other_seen)) => promised_micrometers(seen)
+        < promised_micrometers(other_seen)
+      or (seen is :miles(96) and other_seen is :over_six_miles)
+    (:ceiling(some(height)), :ceiling(some(other_height))) => height < other_height
+    (:ceiling(some(_)), :ceiling(none)) => true
+    (:wind(speed), :wind(other_speed)) | (:gust(speed), :gust(other_speed)) =>
+      meters_in_an_hour(speed) > meters_in_an_hour(other_speed)
+    else => false
+  }
+}
+
+// A statute mile is 1,609.344 m.
+spec fn promised_micrometers(visibility: Visibility) -> Int {
+  match visibility {
+    :meters(meters) => meters * 1_000_000
+    :miles(sixteenths) => sixteenths * 1_609_344_000 / 16
+    :ten_kilometers_or_more => 10_000 * 1_000_000
+    :over_six_miles => 6 * 1_609_344_000
+  }
+}
+
+// A knot is a nautical mile, 1,852 m, in an hour.
+spec fn meters_in_an_hour(speed: Speed) -> Int {
+  speed.amount * if speed.unit is :knots { 1852 } else { 60 * 60 }
+}
+
+// **Figures are ranked as a pilot would rank them,** in any mix of units.
+pub proof fn severity_ranks_figures(figure: Figure, other: Figure) {
+  claim is_worse_for_flying(figure, other)
+    == (figure.measure() == other.measure() and figure.severity() > other.severity())
+}
