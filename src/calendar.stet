@@ -58,13 +58,46 @@ pub fn Period.overlaps(self, other: Period) -> Bool { @start < other.end and oth
 
 // Returns each hour that begins in this period.
 pub fn Period.hours(self) -> List<Period> {
+  claim are_hours_of(result, self)
+
+  // **No time is left out.**
+  claim every moment: Moment {
+    if @start <= moment < @end {
+      any hour in result { hour.start <= moment < hour.end }
+    }
+  }
+
   var hours = List<Period>(), start = @start
   while start < @end {
+    invariant start.micros() == min(@start.micros() + hours.size * 1h.micros(), start.micros())
+    invariant start >= @end or start.micros() == @start.micros() + hours.size * 1h.micros()
+    invariant every index, hour in hours {
+      hour.start.micros() == @start.micros() + index * 1h.micros()
+        and hour.end == hour.start + 1h
+        and hour.start < @end
+    }
+
+    invariant every moment: Moment {
+      if @start <= moment < start {
+        any hour in hours { hour.start <= moment < hour.end }
+      }
+    }
+
     hours.push(Period { start, end: start + 1h })
     start += 1h
   }
 
   hours
+}
+
+// Whether these are the hours from the period's start, in order, and just enough to reach its end.
+pub spec fn are_hours_of(hours: [Period], period: Period) -> Bool {
+  period.start.micros() + hours.size * 1h.micros() >= period.end.micros()
+    and every index, hour in hours {
+      hour.start.micros() == period.start.micros() + index * 1h.micros()
+        and hour.end == hour.start + 1h
+        and hour.start < period.end
+    }
 }
 
 const weekday_names = ["Mon", "Tue", "Wed", "Thu", "Fri", "Sat", "Sun"]

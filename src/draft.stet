@@ -47,6 +47,22 @@ pub fn read(text: Str, dating: Dating) -> Draft {
 
 // Changes take effect in the order of their times, even if they're written in another by mistake.
 pub fn Draft.forecast(self) -> Forecast? {
+  claim (result is none) == (@validity is none or @initial is none)
+
+  // **No change is lost,** and those that end together stay as they're written.
+  claim if result is some(forecast) {
+    written = @entries.map(entry => entry.change)
+    @validity == forecast.validity
+      and @initial == forecast.initial
+      and is_permutation(forecast.changes, written)
+      and forecast.changes.sorted((first, second) => first.period.end < second.period.end)
+      and keeps_ties(
+        forecast.changes,
+        written,
+        (first, second) => first.period.end < second.period.end,
+      )
+  }
+
   Forecast {
     validity: try @validity,
     initial: try @initial,

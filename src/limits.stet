@@ -10,7 +10,18 @@ import ./conditions { Feet, Figure, Measure, Meters, Speed, SpeedUnit, ThreeDigi
 import ./groups
 
 // A limit is the worst figure that's still allowed.
-pub data Limits { general: List<Figure> = [], by_airport: Map<Text, List<Figure>> = Map() }
+pub type Limits {
+  pub readonly general: List<Figure> = [],
+  pub readonly by_airport: Map<Text, List<Figure>> = Map(),
+}
+  claim has_no_measure_twice(@general)
+  claim every _, own in @by_airport { has_no_measure_twice(own) }
+
+pub spec fn has_no_measure_twice(limits: [Figure]) -> Bool {
+  every later in 0..limits.size {
+    every earlier in 0..later { limits[earlier].measure() != limits[later].measure() }
+  }
+}
 
 pub data BadLine { number: Int, reason: Reason }
 
@@ -92,8 +103,18 @@ pub fn find(limits: [Figure], measure: Measure) -> Figure? {
   limits.first_where(limit => limit.measure() == measure)
 }
 
-// Returns at most one limit for each measure.
+// An airport has its own limits, and the general ones for the measures that those leave out.
+pub spec fn Limits.applies(self, limit: Figure, airport: Str) -> Bool {
+  own = @by_airport.get(airport) else return @general.has(limit)
+  own.has(limit)
+    or (@general.has(limit) and every other in own { other.measure() != limit.measure() })
+}
+
 pub fn Limits.for_airport(self, airport: Str) -> List<Figure> {
+  // **No limit is dropped,** and none is taken from another airport.
+  claim every limit: Figure { result.has(limit) == @applies(limit, airport) }
+  claim has_no_measure_twice(result)
+
   own = @by_airport.get(airport) else []
   Measure.all.filter_map(measure => find(own, measure) else find(@general, measure))
 }
