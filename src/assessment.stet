@@ -1,8 +1,8 @@
 // Compares a draft with the airline's limits, hour by hour and as a whole.
-import ./calendar { Period }
+import ./calendar { Period, are_hours_of }
 import ./conditions { Conditions, Figure, Measure, is_worse_for_flying }
 import ./draft { Draft }
-import ./forecast { Forecast, Kind }
+import ./forecast { Forecast, Kind, in_force }
 import ./limits { Limits }
 
 // A figure that equals its limit is still allowed.
@@ -27,22 +27,37 @@ spec fn stays_within(forecast: Forecast, period: Period, limit: Figure) -> Bool 
   }
 }
 
+// Whether the figure prevails as the period begins, or a change that falls in the period brings it.
+spec fn is_stated(forecast: Forecast, period: Period, figure: Figure) -> Bool {
+  prevailing = in_force(forecast.initial, forecast.changes, period.start)
+  prevailing.figure(figure.measure()) == figure or any change in forecast.changes {
+    change.period.start < period.end
+      and period.start < change.period.end
+      and prevailing.changed_by(change.stated).figure(figure.measure()) == figure
+  }
+}
+
+spec fn is_worst(forecast: Forecast, period: Period, figure: Figure) -> Bool {
+  is_stated(forecast, period, figure) and stays_within(forecast, period, figure)
+}
+
 fn worst_figure(forecast: Forecast, period: Period, measure: Measure) -> Figure {
+  claim result.measure() == measure and is_worst(forecast, period, result)
+
   forecast.worst(period, measure).conditions.figure(measure)
+}
+
+spec fn is_stated_beyond(forecast: Forecast, period: Period, limit: Figure) -> Bool {
+  any figure: Figure {
+    is_stated(forecast, period, figure) and is_worse_for_flying(figure, limit)
+  }
 }
 
 fn crosses(forecast: Forecast, period: Period, limit: Figure) -> Bool {
   claim result or stays_within(forecast, period, limit)
 
-  // **No false alarm.** The figure prevails as the period begins, or a change in it brings it.
-  claim if result {
-    prevailing = forecast.prevailing(period.start)
-    prevailing.severity(limit.measure()) > limit.severity() or any change in forecast.changes {
-      change.period.start < period.end
-        and period.start < change.period.end
-        and prevailing.changed_by(change.stated).severity(limit.measure()) > limit.severity()
-    }
-  }
+  // **No false alarm.**
+  claim if result { is_stated_beyond(forecast, period, limit) }
 
   is_beyond(worst_figure(forecast, period, limit.measure()), limit)
 }
@@ -59,8 +74,27 @@ pub data Hour {
   crossed: List<Figure>,
 }
 
+// Whether these are the figures that prevail as the hour begins, and the worst that are stated in
+// it.
+spec fn Hour.has_right_figures(self, forecast: Forecast) -> Bool {
+  @prevailing == in_force(forecast.initial, forecast.changes, @period.start)
+    and @worst.size == Measure.all.size
+    and every index, figure in @worst {
+      Int(figure.measure()) == index and is_worst(forecast, @period, figure)
+    }
+}
+
+// Whether the hour is marked for just those limits that its worst figures are beyond.
+spec fn Hour.has_right_marks(self, limits: [Figure]) -> Bool {
+  every limit: Figure {
+    @crossed.has(limit)
+      == (limits.has(limit) and any figure in @worst { is_worse_for_flying(figure, limit) })
+  }
+}
+
 fn assess_hour(forecast: Forecast, period: Period, limits: [Figure]) -> Hour {
   claim result.period == period
+  claim result.has_right_figures(forecast) and result.has_right_marks(limits)
   claim every limit in limits {
     result.crossed.has(limit) or stays_within(forecast, period, limit)
   }
@@ -148,6 +182,33 @@ pub data Assessment {
 }
 
 pub fn assess(take draft: Draft, desk: Limits) -> Assessment {
+  // It's about this draft, and all of the desk's limits for its airport.
+  claim identical(result.draft, old draft)
+  claim every limit: Figure {
+    result.limits.has(limit)
+      == (result.draft.airport is some(airport) and desk.applies(limit, airport))
+  }
+
+  // **Every hour is there,** with the right figures, and marked only if they cross a limit.
+  claim if result.draft.forecast() is some(forecast) {
+    are_hours_of(result.hours.map(hour => hour.period), forecast.validity)
+      and every hour in result.hours {
+        hour.has_right_figures(forecast) and hour.has_right_marks(result.limits)
+      }
+  } else {
+    result.hours.is_empty() and result.crossings.is_empty()
+  }
+
+  // **Never wrongly refused.** Each of the other verdicts has its reason.
+  claim (result.verdict is :has_mistakes)
+    == (result.draft.forecast() is none
+      or any problem in result.draft.problems { problem.severity is :mistake })
+  claim if result.verdict is :no_limits { result.limits.is_empty() }
+  claim if result.verdict is :crosses_limits {
+    result.draft.forecast() is some(forecast)
+      and any limit in result.limits { is_stated_beyond(forecast, forecast.validity, limit) }
+  }
+
   // **Never wrongly called within limits.**
   claim if result.verdict is :within_limits {
     result.limits.size > 0
@@ -158,6 +219,14 @@ pub fn assess(take draft: Draft, desk: Limits) -> Assessment {
 
   // **Nothing is missed.** An hour is marked if anything stated for any moment of it crosses a
   // limit.
+  claim if result.draft.forecast() is some(forecast) {
+    every moment: Moment {
+      if forecast.validity.start <= moment < forecast.validity.end {
+        any hour in result.hours { hour.period.start <= moment < hour.period.end }
+      }
+    }
+  }
+
   claim if result.draft.forecast() is some(forecast) {
     every hour in result.hours {
       every limit in result.limits {

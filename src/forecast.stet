@@ -32,7 +32,8 @@ pub fn Forecast.prevailing(self, moment: Moment) -> Conditions {
   conditions
 }
 
-spec fn in_force(initial: Conditions, changes: [Change], moment: Moment) -> Conditions {
+// The opening conditions, changed in turn by each immediate or gradual change that is complete.
+pub spec fn in_force(initial: Conditions, changes: [Change], moment: Moment) -> Conditions {
   last = changes.last() else return initial
   earlier = in_force(initial, changes[..changes.size - 1], moment)
   is_complete = last.kind is :immediate | :gradual and last.period.end <= moment
