@@ -1,8 +1,10 @@
 // Compares a draft with the airline's limits, hour by hour and as a whole.
+part crossings
+
 import ./calendar { Period, are_hours_of }
 import ./conditions { Conditions, Figure, Measure, is_worse_for_flying }
 import ./draft { Draft }
-import ./forecast { Forecast, Kind, in_force }
+import ./forecast { Change, Forecast, Kind, in_force }
 import ./limits { Limits }
 
 // A figure that equals its limit is still allowed.
@@ -119,47 +121,6 @@ fn assess_hour(forecast: Forecast, period: Period, limits: [Figure]) -> Hour {
   }
 }
 
-// A stretch of time, exact to the minute, in which one figure is beyond its limit.
-pub data Crossing { period: Period, limit: Figure, figure: Figure, cause: Kind? }
-
-// Cuts the validity wherever a change starts or ends, so that nothing changes within a piece.
-fn steady_periods(forecast: Forecast) -> List<Period> {
-  var cuts: List<Moment> = [forecast.validity.start, forecast.validity.end]
-  for change in forecast.changes {
-    for moment in [change.period.start, change.period.end] {
-      if forecast.validity.has(moment) { cuts.push(moment) }
-    }
-  }
-
-  cuts.sort()
-  cuts.dedup()
-  List.filled_by(cuts.size - 1, index => Period { start: cuts[index], end: cuts[index + 1] })
-}
-
-fn crossings(forecast: Forecast, limits: [Figure]) -> List<Crossing> {
-  var found = List<Crossing>()
-  pieces = steady_periods(forecast)
-  for limit in limits {
-    for period in pieces {
-      worst = forecast.worst(period, limit.measure())
-      figure = worst.conditions.figure(limit.measure())
-      if not is_beyond(figure, limit) { continue }
-
-      if edit found.last() is some(last)
-          and last.period.end == period.start
-          and last.figure == figure
-          and last.cause == worst.cause {
-        last.period = Period { start: last.period.start, end: period.end }
-      } else {
-        found.push(Crossing { period, limit, figure, cause: worst.cause })
-      }
-    }
-  }
-
-  found.sort_by(crossing => crossing.period.start)
-  found
-}
-
 pub type Verdict = has_mistakes | no_limits | crosses_limits | within_limits
 
 fn verdict(draft: Draft, forecast: Forecast, limits: [Figure]) -> Verdict {
@@ -197,6 +158,14 @@ pub fn assess(take draft: Draft, desk: Limits) -> Assessment {
       }
   } else {
     result.hours.is_empty() and result.crossings.is_empty()
+  }
+
+  // **The list of crossings is exact,** to the moment.
+  claim if result.draft.forecast() is some(forecast) {
+    every crossing in result.crossings { crossing.is_true(forecast, result.limits) }
+      and every limit in result.limits {
+        lists_all(result.crossings, forecast, forecast.validity, limit)
+      }
   }
 
   // **Never wrongly refused.** Each of the other verdicts has its reason.

@@ -74,10 +74,16 @@ pub fn Forecast.worst(self, period: Period, measure: Measure) -> Outlook {
   }
 
   // **Nothing is made up,** and a temporary change that has ended doesn't count.
-  claim result.conditions == in_force(@initial, @changes, period.start) or any change in @changes {
-    change.period.start < period.end
-      and period.start < change.period.end
-      and result.conditions == in_force(@initial, @changes, period.start).changed_by(change.stated)
+  claim if result.cause is some(kind) {
+    any change in @changes {
+      change.kind == kind
+        and change.period.start < period.end
+        and period.start < change.period.end
+        and result.conditions
+          == in_force(@initial, @changes, period.start).changed_by(change.stated)
+    }
+  } else {
+    result.conditions == in_force(@initial, @changes, period.start)
   }
 
   prevailing = @prevailing(period.start)

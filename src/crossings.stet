@@ -1,0 +1,184 @@
+// Lists the exact times at which a forecast crosses the limits.
+part of assessment
+
+// A stretch of time, exact to the minute, in which one figure is beyond its limit.
+pub data Crossing { period: Period, limit: Figure, figure: Figure, cause: Kind? }
+
+// Whether no change starts or ends strictly inside this part of the validity.
+spec fn is_steady(forecast: Forecast, piece: Period) -> Bool {
+  forecast.validity.start <= piece.start < piece.end <= forecast.validity.end
+    and every change in forecast.changes {
+      not piece.start < change.period.start < piece.end
+        and not piece.start < change.period.end < piece.end
+    }
+}
+
+// Cuts the validity wherever a change starts or ends, so that nothing changes within a piece.
+fn steady_periods(forecast: Forecast) -> List<Period> {
+  claim every piece in result { is_steady(forecast, piece) }
+  claim every moment: Moment {
+    if forecast.validity.has(moment) {
+      any piece in result { piece.has(moment) }
+    }
+  }
+
+  var cuts: List<Moment> = [forecast.validity.start, forecast.validity.end]
+  for index, change in forecast.changes {
+    invariant cuts.has(forecast.validity.start) and cuts.has(forecast.validity.end)
+    invariant every cut in cuts { forecast.validity.start <= cut <= forecast.validity.end }
+    invariant every done in forecast.changes[..index] {
+      (cuts.has(done.period.start) or not forecast.validity.has(done.period.start))
+        and (cuts.has(done.period.end) or not forecast.validity.has(done.period.end))
+    }
+
+    if forecast.validity.has(change.period.start) { cuts.push(change.period.start) }
+    if forecast.validity.has(change.period.end) { cuts.push(change.period.end) }
+  }
+
+  cuts.sort()
+  cuts.dedup()
+  prove cuts.has(forecast.validity.start) and cuts.has(forecast.validity.end)
+  prove every cut in cuts { forecast.validity.start <= cut <= forecast.validity.end }
+  prove every change in forecast.changes {
+    (cuts.has(change.period.start) or not forecast.validity.has(change.period.start))
+      and (cuts.has(change.period.end) or not forecast.validity.has(change.period.end))
+  }
+
+  periods_between(cuts)
+}
+
+fn periods_between(cuts: [Moment]) -> List<Period> {
+  proved require cuts.size > 0
+  proved require every later in 0..cuts.size {
+    every earlier in 0..later { cuts[earlier] < cuts[later] }
+  }
+
+  claim every piece in result {
+    piece.start < piece.end
+      and cuts.has(piece.start)
+      and cuts.has(piece.end)
+      and every cut in cuts { not piece.start < cut < piece.end }
+  }
+
+  claim every moment: Moment {
+    if cuts[0] <= moment < cuts[cuts.size - 1] {
+      any piece in result { piece.has(moment) }
+    }
+  }
+
+  List.filled_by(cuts.size - 1, index => Period { start: cuts[index], end: cuts[index + 1] })
+}
+
+// Whether the figure is the worst at this moment, and either prevails or is brought by the cause.
+spec fn is_worst_at(forecast: Forecast, moment: Moment, figure: Figure, cause: Kind?) -> Bool {
+  prevailing = in_force(forecast.initial, forecast.changes, moment)
+  forecast.is_no_worse_at(moment, figure.measure(), figure.severity())
+    and if cause is some(kind) {
+      any change in forecast.changes {
+        change.kind == kind
+          and change.period.start <= moment < change.period.end
+          and prevailing.changed_by(change.stated).figure(figure.measure()) == figure
+      }
+    } else {
+      prevailing.figure(figure.measure()) == figure
+    }
+}
+
+spec fn Crossing.is_true(self, forecast: Forecast, limits: [Figure]) -> Bool {
+  limits.has(@limit)
+    and is_worse_for_flying(@figure, @limit)
+    and forecast.validity.start <= @period.start < @period.end <= forecast.validity.end
+    and every moment: Moment {
+      if @period.start <= moment < @period.end { is_worst_at(forecast, moment, @figure, @cause) }
+    }
+}
+
+// Whether a crossing is listed for each moment of the period at which the limit is crossed.
+spec fn lists_all(found: [Crossing], forecast: Forecast, period: Period, limit: Figure) -> Bool {
+  every moment: Moment {
+    if period.start <= moment < period.end {
+      forecast.is_no_worse_at(moment, limit.measure(), limit.severity()) or any crossing in found {
+        crossing.limit == limit and crossing.period.start <= moment < crossing.period.end
+      }
+    }
+  }
+}
+
+// Returns the crossing of a limit in a period in which nothing changes.
+fn steady_crossing(forecast: Forecast, period: Period, limit: Figure) -> Crossing? {
+  proved require is_steady(forecast, period)
+
+  claim if result is some(crossing) {
+    crossing.period == period and crossing.limit == limit and crossing.is_true(forecast, [limit])
+  } else {
+    stays_within(forecast, period, limit)
+  }
+
+  worst = forecast.worst(period, limit.measure())
+  figure = worst.conditions.figure(limit.measure())
+  prove every moment: Moment {
+    if period.has(moment) {
+      in_force(forecast.initial, forecast.changes, moment)
+        == in_force(forecast.initial, forecast.changes, period.start)
+    }
+  } by {
+    same_until_a_change_ends(forecast.initial, forecast.changes, period.start, moment)
+  }
+
+  if is_beyond(figure, limit) {
+    Crossing { period, limit, figure, cause: worst.cause }
+  } else {
+    none
+  }
+}
+
+proof fn same_until_a_change_ends(
+  initial: Conditions,
+  changes: [Change],
+  start: Moment,
+  end: Moment,
+) {
+  require start <= end
+  require every change in changes { not start < change.period.end <= end }
+
+  claim in_force(initial, changes, end) == in_force(initial, changes, start)
+
+  if changes.size > 0 {
+    same_until_a_change_ends(initial, changes[..changes.size - 1], start, end)
+  }
+}
+
+fn crossings(forecast: Forecast, limits: [Figure]) -> List<Crossing> {
+  claim every crossing in result { crossing.is_true(forecast, limits) }
+  claim every limit in limits { lists_all(result, forecast, forecast.validity, limit) }
+
+  var found = List<Crossing>()
+  pieces = steady_periods(forecast)
+  for done, limit in limits {
+    invariant every crossing in found { crossing.is_true(forecast, limits) }
+    invariant every other in limits[..done] { lists_all(found, forecast, forecast.validity, other) }
+
+    for index, period in pieces {
+      invariant every crossing in found { crossing.is_true(forecast, limits) }
+      invariant every other in limits[..done] {
+        lists_all(found, forecast, forecast.validity, other)
+      }
+
+      invariant every piece in pieces[..index] { lists_all(found, forecast, piece, limit) }
+
+      crossing = steady_crossing(forecast, period, limit) else continue
+      if edit found.last() is some(last)
+          and last.period.end == period.start
+          and last.limit == limit
+          and last.figure == crossing.figure
+          and last.cause == crossing.cause {
+        last.period = Period { start: last.period.start, end: period.end }
+      } else {
+        found.push(crossing)
+      }
+    }
+  }
+
+  found.sort_by(crossing => crossing.period.start)
+  found
+}
