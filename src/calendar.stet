@@ -25,7 +25,28 @@ pub fn date_near(reference: Date, day: Day) -> Date {
 }
 
 pub fn CodedTime.moment(self, issue_date: Date) -> Moment {
+  claim every date: Date {
+    if @falls_on(date, issue_date) { succeeds and result.micros() == @micros_on(date) }
+  }
+
   date_near(issue_date, @day).start_of_day() + 1h * @hour + 1m * @minute
+}
+
+// Whether the date has this day of the month, and is within twelve days of the issue date.
+pub spec fn CodedTime.falls_on(self, date: Date, issue_date: Date) -> Bool {
+  date.day == @day and -12 <= date.day_number() - issue_date.day_number() <= 12
+}
+
+// This time of day on a date, in microseconds since 1970.
+pub spec fn CodedTime.micros_on(self, date: Date) -> Int {
+  ((date.day_number() * 24 + @hour) * 60 + @minute) * 60_000_000
+}
+
+// Whether the moment is just this time, if that falls within twelve days of the issue date.
+pub spec fn CodedTime.is_read_as(self, moment: Moment, issue_date: Date) -> Bool {
+  every date: Date {
+    if @falls_on(date, issue_date) { moment.micros() == @micros_on(date) }
+  }
 }
 
 // **Exact length.** A time within twelve days of the issue date is read as just that time, across

@@ -30,7 +30,38 @@ pub data Entry { change: Change, heading: Text, heading_span: Span, span: Span }
 const longest_validity = 30h
 const longest_gradual_change = 4h
 
+// Whether the period begins and ends at just the times that the group gives.
+spec fn is_period_of(group: groups.Group, period: Period, issue_date: Date?) -> Bool {
+  date = issue_date else return false
+  match group {
+    :period(start, end) => start.is_read_as(period.start, date) and end.is_read_as(period.end, date)
+    :from(time) => time.is_read_as(period.start, date) and period.end == period.start
+    else => false
+  }
+}
+
+// The validity is given by the first period in the text.
+spec fn Draft.has_exact_validity(self) -> Bool {
+  validity = @validity else return true
+  any index, token in @tokens {
+    token.group is :period(_, _)
+      and is_period_of(token.group, validity, @issue_date)
+      and every earlier in 0..index { @tokens[earlier].group is not :period(_, _) }
+  }
+}
+
+// A change's time is given by the group that ends its heading.
+spec fn Entry.has_exact_period(self, tokens: [Token], issue_date: Date?) -> Bool {
+  any token in tokens {
+    token.span.end == @heading_span.end and is_period_of(token.group, @change.period, issue_date)
+  }
+}
+
 pub fn read(text: Str, dating: Dating) -> Draft {
+  // **Periods keep their exact length,** since each of their ends is just the time that's written.
+  claim result.has_exact_validity()
+  claim every entry in result.entries { entry.has_exact_period(result.tokens, result.issue_date) }
+
   var draft = Draft { tokens: groups.tokens(text) }
   body_start = draft.read_header(dating, Span { start: text.size, end: text.size })
   draft.read_body(body_start)
@@ -80,6 +111,10 @@ fn Draft.group_at(self, index: Size) -> groups.Group? { @tokens.get(index)?.grou
 
 // Returns the position of the first token after the header.
 fn Draft.read_header(edit self, dating: Dating, end_of_text: Span) -> Size {
+  proved require @validity is none
+
+  claim @has_exact_validity()
+
   var next: Size = 0
   if @group_at(next) is some(:taf) { next += 1 }
   if @group_at(next) is some(:amended | :corrected) { next += 1 }
@@ -154,6 +189,16 @@ fn Draft.check_validity(edit self, span: Span) {
 
 // With no issue date there are no moments, and the header has a mistake that says why.
 fn Draft.moment(edit self, coded: CodedTime, span: Span) -> Moment? {
+  claim if result is some(moment) {
+    @issue_date is some(issue_date) and coded.is_read_as(moment, issue_date)
+  }
+
+  claim if @issue_date is some(issue_date) {
+    every date: Date {
+      if coded.falls_on(date, issue_date) { result is not none }
+    }
+  }
+
   issue_date = try @issue_date
   coded.moment(issue_date) catch e {
     @add_mistake(span, e.message())
@@ -162,6 +207,28 @@ fn Draft.moment(edit self, coded: CodedTime, span: Span) -> Moment? {
 }
 
 fn Draft.period(edit self, coded_start: CodedTime, coded_end: CodedTime, span: Span) -> Period? {
+  claim if result is some(period) {
+    is_period_of(:period(coded_start, coded_end), period, @issue_date)
+  }
+
+  // **Exact length.** A period is refused only if it doesn't end after it starts. Otherwise it's as
+  // long as the calendar says, across any midnight, month's end or year's end.
+  claim if @issue_date is some(issue_date) {
+    every start_date: Date {
+      every end_date: Date {
+        if coded_start.falls_on(start_date, issue_date)
+            and coded_end.falls_on(end_date, issue_date) {
+          length = coded_end.micros_on(end_date) - coded_start.micros_on(start_date)
+          if result is some(period) {
+            length > 0 and period.length().micros() == length
+          } else {
+            length <= 0
+          }
+        }
+      }
+    }
+  }
+
   start = try @moment(coded_start, span)
   end = try @moment(coded_end, span)
   if start < end { return Period { start, end } }
@@ -174,6 +241,10 @@ fn Draft.period(edit self, coded_start: CodedTime, coded_end: CodedTime, span: S
 
 // The body is the opening conditions, and then a part for each change.
 fn Draft.read_body(edit self, start: Size) {
+  proved require @entries.is_empty()
+
+  claim every entry in @entries { entry.has_exact_period(@tokens, @issue_date) }
+
   body = copy @tokens[start..]
   if body.find_where(token => token.group is :end) is some(end) and end + 1 < body.size {
     @add_mistake(span_of(body[end + 1..]), "Nothing may follow the = that closes the forecast.")
@@ -184,6 +255,9 @@ fn Draft.read_body(edit self, start: Size) {
   if body.size > 0 { @read_opening(opening, body[0].span) }
   rest = rest[opening.size..]
   while not rest.is_empty() {
+    invariant every token in rest { @tokens.has(token) }
+    invariant every entry in @entries { entry.has_exact_period(@tokens, @issue_date) }
+
     size = part_size(rest, 1)
     @read_change(rest[..size])
     rest = rest[size..]
@@ -216,6 +290,10 @@ fn Draft.read_opening(edit self, tokens: [Token], first_span: Span) {
 }
 
 fn Draft.read_change(edit self, tokens: [Token]) {
+  claim every entry in @entries {
+    (old @entries).has(entry) or entry.has_exact_period(tokens, @issue_date)
+  }
+
   var kind = Kind.immediate, period: Period? = none, heading = tokens[..1]
   match (tokens[0].group, tokens.get(1)?.group) {
     (:from(coded), _) =>
