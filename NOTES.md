@@ -30,6 +30,7 @@ Times
 - A period includes its start and not its end. Hour 24 can only end one.
 - A validity of more than 30 hours, or one that's over at the time of issue, is a mistake. One that begins more than 24 hours after the issue is a caution, and so is a BECMG of more than 4 hours.
 - An FM has to be strictly inside the validity, and no period may run across one. FM and BECMG have to be written in order of time.
+- A change has one problem for each way in which it clashes with earlier ones. That names the first ten of them, and counts the rest.
 - Two changes of the same kind that overlap and state the same element are a mistake.
 - A forecast with mistakes is still drawn as far as it can be read, with its changes in order of time.
 

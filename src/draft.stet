@@ -6,7 +6,7 @@ import ./conditions { Conditions, Stated }
 import ./elements
 import ./forecast { Change, Forecast, Kind }
 import ./groups { Span, Token }
-import ./periods
+import ./periods { Clash }
 import ./problems { Problem, caution, mistake }
 import ./wording { listed }
 
@@ -376,9 +376,10 @@ fn Draft.check_periods(edit self) {
       @add_mistake(span, "{heading} isn't inside the validity, {validity.text()}.")
     }
 
-    if periods.worst_clash(changes[..index], change) is some((clash, other)) {
-      message = clash_message(clash, heading, @entries[other].heading)
-      @problems.push(if clash.is_mistake { mistake(span, message) } else { caution(span, message) })
+    collisions = periods.collisions(changes[..index], change)
+    for way in Clash.all {
+      others = collisions.filter(found => found.way == way).map(found => found.other)
+      if not others.is_empty() { @problems.push(clash_problem(@entries, index, others, way)) }
     }
 
     if change.kind is :gradual and change.period.length() > longest_gradual_change {
@@ -387,11 +388,28 @@ fn Draft.check_periods(edit self) {
   }
 }
 
-fn clash_message(clash: periods.Clash, later: Str, earlier: Str) -> Text {
-  match clash {
-    :spans_immediate => "{later} overlaps {earlier}. No period may run across an FM."
-    :contradicts => "{later} overlaps {earlier}, and both state the same element."
-    :out_of_order => "{later} is written after {earlier}, but doesn't happen after it."
-    :overlaps => "{later} overlaps {earlier}. The worse of the two is tested."
+// More than a real forecast has. The rest are counted, or the messages about a long paste would
+// grow with the square of its size.
+const most_named = 10
+
+fn clash_problem(entries: [Entry], index: Size, others: [Size], way: Clash) -> Problem {
+  var names = others.first_items(most_named).map(other => entries[other].heading)
+  if others.size > most_named { names.push("{others.size - most_named} more") }
+  Problem {
+    span: entries[index].heading_span,
+    severity: if way.is_mistake { :mistake } else { :caution },
+    message: clash_message(way, entries[index].heading, listed(names), others.size > 1),
+  }
+}
+
+fn clash_message(way: Clash, later: Str, earlier: Str, are_several: Bool) -> Text {
+  match (way, are_several) {
+    (:spans_immediate, _) => "{later} overlaps {earlier}. No period may run across an FM."
+    (:contradicts, false) => "{later} overlaps {earlier}, and both state the same element."
+    (:contradicts, true) => "{later} overlaps {earlier}, and states the same element as each."
+    (:out_of_order, false) => "{later} is written after {earlier}, but doesn't happen after it."
+    (:out_of_order, true) => "{later} is written after {earlier}, but doesn't happen after them."
+    (:overlaps, false) => "{later} overlaps {earlier}. The worse of the two is tested."
+    (:overlaps, true) => "{later} overlaps {earlier}. The worst of them is tested."
   }
 }

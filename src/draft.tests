@@ -71,6 +71,32 @@ test problem_after_opening {
   "BECMG 3122/0102 RA"                        => ""
 }
 
+test "a change that overlaps several earlier ones names each of them" {
+  expect problem_after_opening("TEMPO 3120/3122 RA TEMPO 3122/3124 SN PROB30 3121/3123 FG")
+    == "Caution [PROB30 3121/3123] PROB30 3121/3123 overlaps TEMPO 3120/3122 and TEMPO 3122/3124. The worst of them is tested."
+  expect problem_after_opening("TEMPO 3120/3122 RA TEMPO 3122/3124 SN TEMPO 3121/3123 FG")
+    == "Mistake [TEMPO 3121/3123] TEMPO 3121/3123 overlaps TEMPO 3120/3122 and TEMPO 3122/3124, and states the same element as each."
+}
+
+test "a mistake about one earlier change doesn't hide an overlap with another" {
+  expect problems_in(
+    "{opening} TEMPO 3119/3121 RA BECMG 0100/0101 SN BECMG 0102/0103 RA BECMG 3120/3122 FG"
+  )
+    == [
+      "Mistake [BECMG 3120/3122] BECMG 3120/3122 is written after BECMG 0100/0101 and BECMG 0102/0103, but doesn't happen after them.",
+      "Caution [BECMG 3120/3122] BECMG 3120/3122 overlaps TEMPO 3119/3121. The worse of the two is tested.",
+    ]
+}
+
+test "after ten earlier changes are named, the rest are counted" {
+  (count, ending) =
+    each((10, "TEMPO 0118/0119 and TEMPO 0119/0120"), (12, "TEMPO 0119/0120 and 2 more"))
+  hourly = List.filled_by(count, index => "TEMPO 01{10 + index}/01{11 + index} RA").join(" ")
+  message = problem_after_opening("{hourly} PROB30 0100/0124 SN")
+  expect message.count("TEMPO") == 10
+    and message.ends_with("{ending}. The worst of them is tested.")
+}
+
 test "a day that February doesn't have is a mistake, in the header or after it" {
   february = Dating { today: Date { year: 2027, month: 2, day: 28 } }
   text = each(

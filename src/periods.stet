@@ -25,7 +25,24 @@ pub table Clash   | is_mistake: Bool {
   overlaps        | false
 }
 
-fn clash(earlier: Change, later: Change) -> Clash? {
+// Whether some moment is in both periods, or one is an instant with time of the other on each side.
+pub spec fn share_time(first: Period, second: Period) -> Bool {
+  max(first.start, second.start) < min(first.end, second.end)
+    or first.start < second.start <= second.end < first.end
+    or second.start < first.start <= first.end < second.end
+}
+
+pub fn clash(earlier: Change, later: Change) -> Clash? {
+  // **Every overlap is a clash,** and changes that are apart and in order are left alone.
+  claim (result is some(:spans_immediate | :contradicts | :overlaps))
+    == share_time(earlier.period, later.period)
+  claim (result is none)
+    == if earlier.kind is :immediate | :gradual and later.kind is :immediate | :gradual {
+      earlier.period.end <= later.period.start and earlier.period.start < later.period.end
+    } else {
+      earlier.period.end <= later.period.start or later.period.end <= earlier.period.start
+    }
+
   if earlier.period.overlaps(later.period) {
     if earlier.kind is :immediate or later.kind is :immediate { return :spans_immediate }
     if earlier.kind == later.kind and share_an_element(earlier.stated, later.stated) {
@@ -46,28 +63,25 @@ fn share_an_element(first: Stated, second: Stated) -> Bool {
     or (first.clouds is not none and second.clouds is not none)
 }
 
-// Returns the most serious clash of a change with those before it, and which of them that's with.
-pub fn worst_clash(earlier: [Change], change: Change) -> (Clash, Size)? {
-  // **No overlap goes unreported,** and changes that are apart and in order are left alone.
-  claim (result is none) == every other in earlier {
-    if other.kind is :immediate | :gradual and change.kind is :immediate | :gradual {
-      other.period.end <= change.period.start and other.period.start < change.period.end
-    } else {
-      other.period.end <= change.period.start or change.period.end <= other.period.start
+// `other` is the position of the earlier change.
+pub data Collision { other: Size, way: Clash }
+
+// Returns every clash of a change with those before it.
+pub fn collisions(earlier: [Change], change: Change) -> List<Collision> {
+  claim every found in result {
+    found.other < earlier.size and clash(earlier[found.other], change) == found.way
+  }
+
+  claim every index, other in earlier {
+    if clash(other, change) is some(way) {
+      any found in result { found.other == index and found.way == way }
     }
   }
 
-  // A caution about one change never hides a mistake about another.
-  claim if result is some((found, _)) and not found.is_mistake {
-    every other in earlier { clash(other, change) is none | some(:overlaps) }
-  }
-
-  var worst: (Clash, Size)? = none
+  var all = List<Collision>()
   for index, other in earlier {
-    found = clash(other, change) else continue
-    if worst is some((known, _)) and Int(known) <= Int(found) { continue }
-    worst = (found, index)
+    if clash(other, change) is some(way) { all.push(Collision { other: index, way }) }
   }
 
-  worst
+  all
 }

@@ -47,7 +47,8 @@ test "lasting changes have to be written in order" {
   expect clash(fog(:gradual, 4, 6), fog(:immediate, 4, 4)) == :out_of_order
 }
 
-test "the most serious clash is the one that's reported" {
+test "a change's clashes with all of the earlier ones are found" {
   earlier = [fog(:gradual, 0, 2), fog(:temporary, 0, 2), fog(:chance_30, 0, 2)]
-  expect worst_clash(earlier, fog(:temporary, 1, 3)) == (Clash.contradicts, 1)
+  expect collisions(earlier, fog(:temporary, 1, 3)).map(found => (found.other, found.way))
+    == [(0, Clash.overlaps), (1, Clash.contradicts), (2, Clash.overlaps)]
 }
