@@ -1,5 +1,7 @@
 // Reads coded text as a forecast. It never gives up, since the text is usually half typed: it keeps
 // all that it can understand, and lists what's wrong with the rest.
+part period_checks
+
 import time { Date }
 import ./calendar { CodedTime, Dating, Period, length_text, moment_text }
 import ./conditions { Conditions, Stated }
@@ -61,6 +63,14 @@ pub fn read(text: Str, dating: Dating) -> Draft {
   // **Periods keep their exact length,** since each of their ends is just the time that's written.
   claim result.has_exact_validity()
   claim every entry in result.entries { entry.has_exact_period(result.tokens, result.issue_date) }
+
+  // **No overlapping or out-of-range period goes unreported.**
+  claim every index in 0..result.entries.size {
+    is_range_reported(result.problems, result.entries[index], result.validity)
+      and every earlier in 0..index {
+        is_clash_reported(result.problems, result.entries, earlier, index)
+      }
+  }
 
   var draft = Draft { tokens: groups.tokens(text) }
   body_start = draft.read_header(dating, Span { start: text.size, end: text.size })
@@ -365,51 +375,5 @@ fn Draft.check_temperature(edit self, coded: CodedTime, token: Token) {
   (some(moment), some(validity)) = (@moment(coded, token.span), @validity) else return
   if not validity.start <= moment <= validity.end {
     @add_mistake(token.span, "{token.code} is outside the validity.")
-  }
-}
-
-fn Draft.check_periods(edit self) {
-  changes = @entries.map(entry => entry.change)
-  for index, change in changes {
-    (heading, span) = (copy @entries[index].heading, @entries[index].heading_span)
-    if @validity is some(validity) and not periods.is_in_range(validity, change) {
-      @add_mistake(span, "{heading} isn't inside the validity, {validity.text()}.")
-    }
-
-    collisions = periods.collisions(changes[..index], change)
-    for way in Clash.all {
-      others = collisions.filter(found => found.way == way).map(found => found.other)
-      if not others.is_empty() { @problems.push(clash_problem(@entries, index, others, way)) }
-    }
-
-    if change.kind is :gradual and change.period.length() > longest_gradual_change {
-      @add_caution(span, "{heading} takes more than {length_text(longest_gradual_change)}.")
-    }
-  }
-}
-
-// More than a real forecast has. The rest are counted, or the messages about a long paste would
-// grow with the square of its size.
-const most_named = 10
-
-fn clash_problem(entries: [Entry], index: Size, others: [Size], way: Clash) -> Problem {
-  var names = others.first_items(most_named).map(other => entries[other].heading)
-  if others.size > most_named { names.push("{others.size - most_named} more") }
-  Problem {
-    span: entries[index].heading_span,
-    severity: if way.is_mistake { :mistake } else { :caution },
-    message: clash_message(way, entries[index].heading, listed(names), others.size > 1),
-  }
-}
-
-fn clash_message(way: Clash, later: Str, earlier: Str, are_several: Bool) -> Text {
-  match (way, are_several) {
-    (:spans_immediate, _) => "{later} overlaps {earlier}. No period may run across an FM."
-    (:contradicts, false) => "{later} overlaps {earlier}, and both state the same element."
-    (:contradicts, true) => "{later} overlaps {earlier}, and states the same element as each."
-    (:out_of_order, false) => "{later} is written after {earlier}, but doesn't happen after it."
-    (:out_of_order, true) => "{later} is written after {earlier}, but doesn't happen after them."
-    (:overlaps, false) => "{later} overlaps {earlier}. The worse of the two is tested."
-    (:overlaps, true) => "{later} overlaps {earlier}. The worst of them is tested."
   }
 }

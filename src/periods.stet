@@ -78,6 +78,10 @@ pub fn collisions(earlier: [Change], change: Change) -> List<Collision> {
     }
   }
 
+  claim every way: Clash {
+    result.count(found => found.way == way) == earlier.count(other => clash(other, change) == way)
+  }
+
   var all = List<Collision>()
   for index, other in earlier {
     if clash(other, change) is some(way) { all.push(Collision { other: index, way }) }

@@ -6,6 +6,8 @@ import ./groups { Temperature }
 
 // As in "wind, visibility and cloud".
 pub fn listed(items: [Text]) -> Text {
+  claim every item in items { result.contains(item) }
+
   last = items.size - 1
   if last < 1 { items.join("") } else { "{items[..last].join(", ")} and {items[last]}" }
 }
