@@ -1,181 +1,378 @@
-// Compares the program with a slow model that's written from SPEC.md. The model steps through plain
-// minutes, and the program is given only coded text that's written from those minutes.
+// A slow model that's written from SPEC.md and NOTES.md, for other tests to compare the program
+// with. It steps through plain minutes, and calls none of the program's code. The program is given
+// only coded text that's written from those minutes.
 import time { Date }
-import ./assessment
-import ./calendar { Dating }
-import ./draft
-import ./limits
 
-type Way = at_once | gradually | temporarily | perhaps
-type Level = Int where 0 <= it <= 3
-type HourOffset = Int where -1 <= it <= 12
-type Hours = Int where 1 <= it <= 4
+pub const desk = "visibility 1500 m\nceiling 400 ft\nwind 30 kt\ngust 40 kt"
 
-// An element's level picks one of the codes below. An element that's not stated has none.
-data Step {
+// The measures are visibility, ceiling, wind and gust, in that order.
+pub const measures = 4
+
+// Within a measure, these go from the best to the worst.
+pub table Value | short: Str | words: Str                  | is_too_bad: Bool {
+  km_10         | "10km+"    | "10 km or more"             | false
+  over_6_miles  | "6SM+"     | "more than 6 statute miles" | false
+  miles_1_5     | "1 1/2SM"  | "1 1/2 statute miles"       | false
+  m_1500        | "1500"     | "1500 m"                    | false
+  m_1400        | "1400"     | "1400 m"                    | true
+  miles_0_75    | "3/4SM"    | "3/4 statute mile"          | true
+  m_200         | "200"      | "200 m"                     | true
+  no_ceiling    | "none"     | "none"                      | false
+  ft_400        | "400"      | "400 ft"                    | false
+  ft_300        | "300"      | "300 ft"                    | true
+  ft_100        | "100"      | "100 ft"                    | true
+  ft_0          | "0"        | "0 ft"                      | true
+  wind_3        | "3"        | "3 kt"                      | false
+  wind_10       | "10"       | "10 kt"                     | false
+  wind_20       | "20"       | "20 kt"                     | false
+  wind_30       | "30"       | "30 kt"                     | false
+  wind_16_mps   | "16m/s"    | "16 m/s"                    | true
+  wind_21_mps   | "21m/s"    | "21 m/s"                    | true
+  gust_3        | "3"        | "3 kt"                      | false
+  gust_10       | "10"       | "10 kt"                     | false
+  gust_16_mps   | "16m/s"    | "16 m/s"                    | false
+  gust_40       | "40"       | "40 kt"                     | false
+  gust_21_mps   | "21m/s"    | "21 m/s"                    | true
+  gust_45       | "45"       | "45 kt"                     | true
+}
+
+pub table Wind | code: Str    | mean: Value  | gust: Value {
+  breeze       | "24010KT"    | :wind_10     | :gust_10
+  light        | "VRB03KT"    | :wind_3      | :gust_3
+  at_limits    | "36030G40KT" | :wind_30     | :gust_40
+  strong       | "09016MPS"   | :wind_16_mps | :gust_16_mps
+  gale         | "27021MPS"   | :wind_21_mps | :gust_21_mps
+  gusty        | "18020G45KT" | :wind_20     | :gust_45
+}
+
+pub table Sight | code: Str | value: Value {
+  clear         | "9999"    | :km_10
+  over_six      | "P6SM"    | :over_6_miles
+  haze          | "1 1/2SM" | :miles_1_5
+  at_limit      | "1500"    | :m_1500
+  mist          | "1400"    | :m_1400
+  thick         | "3/4SM"   | :miles_0_75
+  fog           | "0200"    | :m_200
+}
+
+pub table Weather | code: Str {
+  ended           | "NSW"
+  rain            | "RA"
+  snow            | "-SN BR"
+}
+
+pub table Sky | code: Str                | ceiling: Value {
+  few         | "FEW001"                 | :no_ceiling
+  clear       | "NSC"                    | :no_ceiling
+  at_limit    | "BKN004"                 | :ft_400
+  layered     | "SCT001 OVC003 BKN020CB" | :ft_300
+  obscured    | "VV001"                  | :ft_100
+  unknown     | "VV///"                  | :ft_0
+}
+
+pub table Way           | code: Str      | is_lasting: Bool {
+  at_once               | "FM"           | true
+  gradually             | "BECMG"        | true
+  temporarily           | "TEMPO"        | false
+  perhaps               | "PROB30"       | false
+  quite_likely          | "PROB40"       | false
+  perhaps_at_times      | "PROB30 TEMPO" | false
+  quite_likely_at_times | "PROB40 TEMPO" | false
+}
+
+// The validity begins on the eve, which is the second of the days.
+pub table Night   | eve: Str     | days: Str {
+  ordinary        | "2027-01-09" | "Fri 8 Jan,Sat 9 Jan,Sun 10 Jan,Mon 11 Jan"
+  end_of_january  | "2027-01-31" | "Sat 30 Jan,Sun 31 Jan,Mon 1 Feb,Tue 2 Feb"
+  end_of_february | "2027-02-28" | "Sat 27 Feb,Sun 28 Feb,Mon 1 Mar,Tue 2 Mar"
+  first_of_march  | "2027-03-01" | "Sun 28 Feb,Mon 1 Mar,Tue 2 Mar,Wed 3 Mar"
+  end_of_april    | "2027-04-30" | "Thu 29 Apr,Fri 30 Apr,Sat 1 May,Sun 2 May"
+  leap_day        | "2028-02-28" | "Sun 27 Feb,Mon 28 Feb,Tue 29 Feb,Wed 1 Mar"
+  new_year        | "2027-12-31" | "Thu 30 Dec,Fri 31 Dec,Sat 1 Jan,Sun 2 Jan"
+}
+
+// What one part of the forecast says. CAVOK takes the place of all but the wind.
+pub data Elements { wind: Wind?, sight: Sight?, weather: Weather?, sky: Sky?, is_cavok: Bool }
+
+// What the tests draw. A change begins from an hour before the validity to its very end.
+pub data Draw {
+  night: Night,
+  first_hour: time.Hour,
+  hours: ValidHours,
+  writes_24: Bool,
+  opening: Elements,
+  steps: DrawnSteps,
+  // Most drawn forecasts would have a mistake, unless the steps that make one are left out.
+  keeps_mistakes: Bool,
+}
+
+pub data DrawnStep {
   way: Way,
-  hour: HourOffset,
+  hour: u8,
   minute: time.MinuteOrSecond,
-  hours: Hours,
-  wind: Level?,
-  visibility: Level?,
-  ceiling: Level?,
+  hours: StepHours,
+  said: Elements,
 }
 
-type Steps = List<Step> where it.size <= 5
-type Night = ordinary | end_of_january | end_of_february | leap_day | new_year
+pub type DrawnSteps = List<DrawnStep> where it.size <= 8
+pub type ValidHours = Int where 1 <= it <= 30
+pub type StepHours = Int where 1 <= it <= 6
 
-const valid_minutes = 12 * 60
-const visibility_codes = ["9999", "1500", "3/4SM", "0200"]
-const cloud_codes = ["FEW001", "BKN004", "SCT001 OVC003", "VV001"]
-const wind_codes = ["24010KT", "24030G40KT", "24016MPS", "24020G45KT"]
-const desk = "visibility 1500 m\nceiling 400 ft\nwind 30 kt\ngust 40 kt"
+// Times are in minutes from the start of the validity.
+pub data Step { way: Way, start: Int, end: Int, said: Elements }
 
-// Whether a level is beyond the desk's limit. The measures are visibility, ceiling, wind and gust.
-table is_too_bad(measure: Int, level: Level) -> Bool {
-  0 or 1 | 2 or 3 => true
-  2      | 2      => true
-  3      | 3      => true
-  _      | _      => false
+pub data Model {
+  night: Night,
+  first_hour: Int,
+  hours: Int,
+  writes_24: Bool,
+  opening: Elements,
+  steps: List<Step> = [],
 }
 
-table eve(night: Night) -> Date {
-  :ordinary        => Date { year: 2027, month: 1, day: 9 }
-  :end_of_january  => Date { year: 2027, month: 1, day: 31 }
-  :end_of_february => Date { year: 2027, month: 2, day: 28 }
-  :leap_day        => Date { year: 2028, month: 2, day: 28 }
-  :new_year        => Date { year: 2027, month: 12, day: 31 }
-}
+pub fn Draw.model(self) -> Model {
+  var model = Model {
+    night: @night,
+    first_hour: @first_hour,
+    hours: @hours,
+    writes_24: @writes_24,
+    opening: @opening.meant(is_complete: true),
+  }
 
-fn Step.start(self) -> Int {
-  @hour * 60 + if @way is :at_once { @minute } else { 0 }
-}
-
-fn Step.end(self) -> Int {
-  @start() + if @way is :at_once { 0 } else { @hours * 60 }
-}
-
-// Returns the level that a step states for a measure. An immediate change states everything.
-fn Step.level(self, measure: Int) -> Level? {
-  level = [@visibility, @ceiling, @wind, @wind][measure]
-  if @way is :at_once { level else 0 } else { level }
-}
-
-// The validity begins at 18:00.
-fn moment_at(night: Night, minute: Int) -> Moment { eve(night).start_of_day() + 18h + 1m * minute }
-
-fn day_and_hour(night: Night, minute: Int) -> Text {
-  moment = moment_at(night, minute)
-  "{time.date(moment).day.zero_pad(2)}{time.time_of_day(moment).hour.zero_pad(2)}"
-}
-
-fn coded(night: Night, steps: [Step]) -> Text {
-  var text = "TAF EGLL {day_and_hour(night, -60)}00Z {day_and_hour(night, 0)}/{day_and_hour(night, valid_minutes)} 24010KT 9999 FEW001"
-  for step in steps {
-    start = day_and_hour(night, step.start())
-    period = "{start}/{day_and_hour(night, step.end())}"
-    text.add(match step.way {
-      :at_once => " FM{start}{step.minute.zero_pad(2)}"
-      :gradually => " BECMG {period}"
-      :temporarily => " TEMPO {period}"
-      :perhaps => " PROB30 {period}"
+  for drawn in @steps {
+    is_at_once = drawn.way is :at_once
+    start = (Int(drawn.hour) + 1) % (@hours + 2) * 60
+      - 60
+      + if is_at_once { drawn.minute } else { 0 }
+    end = if is_at_once { start } else { start + drawn.hours * 60 }
+    model.steps.push(Step {
+      way: drawn.way,
+      start,
+      end,
+      said: drawn.said.meant(is_complete: is_at_once),
     })
 
-    if step.level(2) is some(level) { text.add(" {wind_codes[level]}") }
-    if step.level(0) is some(level) { text.add(" {visibility_codes[level]}") }
-    text.add(" RA")
-    if step.level(1) is some(level) { text.add(" {cloud_codes[level]}") }
+    if model.has_mistakes() and not @keeps_mistakes { _ = model.steps.pop() }
+  }
+
+  model
+}
+
+// The opening conditions and an immediate change state everything, and end any other weather.
+fn Elements.meant(self, is_complete: Bool) -> Elements {
+  wind: Wind? = if is_complete { @wind else :breeze } else { @wind }
+  if @is_cavok {
+    return Elements {
+      wind,
+      sight: Sight.clear,
+      weather: Weather.ended,
+      sky: Sky.clear,
+      is_cavok: true,
+    }
+  }
+
+  if not is_complete { return self }
+  Elements {
+    wind,
+    sight: @sight else :clear,
+    weather: @weather else :ended,
+    sky: @sky else :few,
+    is_cavok: false,
+  }
+}
+
+fn Elements.code(self, is_complete: Bool) -> Text {
+  var text = ""
+  if @wind is some(wind) { text.add(" {wind.code}") }
+  if @is_cavok { return "{text} CAVOK" }
+  if @sight is some(sight) { text.add(" {sight.code}") }
+  if @weather is some(weather) and not (is_complete and weather is :ended) {
+    text.add(" {weather.code}")
+  }
+
+  if @sky is some(sky) { text.add(" {sky.code}") }
+  text
+}
+
+fn Elements.are_stated(self) -> [Bool; 4] {
+  [@wind is not none, @sight is not none, @weather is not none, @sky is not none]
+}
+
+fn Elements.value(self, measure: Int) -> Value? {
+  match measure {
+    0 => @sight?.value
+    1 => @sky?.ceiling
+    2 => @wind?.mean
+    else => @wind?.gust
+  }
+}
+
+pub fn Model.today(self) -> Date { Date.parse(@night.eve) else panic("not a date") }
+
+pub fn Model.moment(self, minute: Int) -> Moment {
+  @today().start_of_day() + 1h * @first_hour + 1m * minute
+}
+
+// As in "Sun 31 Jan".
+pub fn Model.day(self, minute: Int) -> Text {
+  @night.days.split(',').list()[(@first_hour * 60 + minute).floor_div(24 * 60) + 1]
+}
+
+pub fn Model.hour(self, minute: Int) -> Text {
+  (@first_hour + minute.floor_div(60)).floor_mod(24).zero_pad(2)
+}
+
+fn Model.day_and_hour(self, minute: Int) -> Text {
+  "{@day(minute).words().list()[1].pad_start(2, '0')}{@hour(minute)}"
+}
+
+fn Model.period_code(self, start: Int, end: Int) -> Text {
+  is_24 = @writes_24 and @hour(end) == "00"
+  "{@day_and_hour(start)}/{if is_24 { "{@day_and_hour(end - 60)[..2]}24" } else { @day_and_hour(end) }}"
+}
+
+pub fn Model.heading(self, step: Step) -> Text {
+  if step.way is :at_once {
+    "FM{@day_and_hour(step.start)}{step.start.floor_mod(60).zero_pad(2)}"
+  } else {
+    "{step.way.code} {@period_code(step.start, step.end)}"
+  }
+}
+
+// It's issued an hour before its validity.
+pub fn Model.code(self) -> Text {
+  var text = "TAF EGLL {@day_and_hour(-60)}00Z {@period_code(0, @hours * 60)}{@opening.code(true)}"
+  for step in @steps {
+    text.add("\n{@heading(step)}{step.said.code(step.way is :at_once)}")
   }
 
   text
 }
 
-// The lasting change that ended last decides, and in a tie the one that's written last.
-fn prevailing_level(steps: [Step], measure: Int, minute: Int) -> Level {
-  var level: Level = 0, since = Int.min_value()
-  for step in steps {
-    if step.way is :at_once | :gradually
-        and since <= step.end() <= minute
-        and step.level(measure) is some(stated) {
-      (level, since) = (stated, step.end())
+// For each element, the lasting change that ended last decides, and in a tie the one written last.
+fn Model.deciding(self, minute: Int, is_stated: fn(Elements) -> Bool) -> Elements {
+  var found = @opening, since = Int.min_value()
+  for step in @steps {
+    if step.way.is_lasting and since <= step.end <= minute and is_stated(step.said) {
+      (found, since) = (step.said, step.end)
     }
   }
 
-  level
+  found
 }
 
-// Two immediate changes for one minute are a mistake. Both are stated for the hour that they split,
-// though the first never prevails.
-fn is_contested(steps: [Step], measure: Int, hour: Int) -> Bool {
-  here = steps.filter(step => step.way is :at_once and step.hour == hour and step.minute > 0)
-  here.any(
-    step => here.count(other => other.minute == step.minute) > 1
-      and is_too_bad(measure, step.level(measure) else 0)
-  )
+pub fn Model.prevailing(self, measure: Int, minute: Int) -> Value {
+  @deciding(minute, said => said.value(measure) is not none).value(measure)
+    else panic("it's stated")
 }
 
-fn crosses_at(steps: [Step], measure: Int, minute: Int) -> Bool {
-  is_too_bad(measure, prevailing_level(steps, measure, minute))
-    or steps.any(
-      step => step.start() <= minute < step.end()
-        and step.level(measure) is some(level)
-        and is_too_bad(measure, level)
-    )
+// Returns the worst value, and the change that brings it if it doesn't prevail. Of two changes that
+// are equally bad, that's the one that ends first.
+pub fn Model.worst_at(self, measure: Int, minute: Int) -> (Value, Way?) {
+  var worst: (Value, Way?) = (@prevailing(measure, minute), none)
+  for step in @steps.filter(step => step.start <= minute < step.end).sorted_by(step => step.end) {
+    if step.said.value(measure) is some(value) and Int(value) > Int(worst.0) {
+      worst = (value, step.way)
+    }
+  }
+
+  worst
 }
 
-fn assessed(night: Night, steps: [Step]) -> assessment.Assessment {
-  assessment.assess(
-    draft.read(coded(night, steps), Dating { today: eve(night) }),
-    limits.read(desk),
-  )
+pub fn Model.worst_in_hour(self, measure: Int, hour: Int) -> Value {
+  var values = List.filled_by(60, minute => @worst_at(measure, hour * 60 + minute).0)
+
+  // Two immediate changes for one minute are a mistake. Both are stated for the hour that they
+  // split, though the first never prevails.
+  for step in @steps {
+    is_contested = step.way is :at_once
+      and @steps.count(other => other.way is :at_once and other.start == step.start) > 1
+    if is_contested
+        and hour * 60 < step.start < (hour + 1) * 60
+        and step.said.value(measure) is some(value) {
+      values.push(value)
+    }
+  }
+
+  values.max_by(value => Int(value)) else panic("an hour has minutes")
 }
 
-test "hours and crossings agree with the model, minute by minute" (night: Night, steps: Steps) {
-  found = assessed(night, steps)
-  expect found.hours.size == 12
-  var is_ever_crossed = false
-  for measure, limit in found.limits {
-    for index, hour in found.hours {
-      var is_crossed = is_contested(steps, measure, index)
-      for minute in index * 60..(index + 1) * 60 {
-        expected = crosses_at(steps, measure, minute)
-        listed = found.crossings.count(
-          crossing => crossing.limit == limit and crossing.period.has(moment_at(night, minute))
-        )
-        expect listed == if expected { 1 } else { 0 }
-        is_crossed = is_crossed or expected
+// In the order in which they end.
+pub fn Model.steps_in_hour(self, hour: Int) -> List<Step> {
+  @steps
+    .filter(step => hour * 60 <= step.start < (hour + 1) * 60 or step.start <= hour * 60 < step.end)
+    .sorted_by(step => step.end)
+}
+
+pub fn Model.weather_in_hour(self, hour: Int) -> List<Text> {
+  prevailing = @deciding(hour * 60, said => said.weather is not none)
+  var codes = List<Text>()
+  for said in [prevailing] + @steps_in_hour(hour).map(step => step.said) {
+    if said.weather is some(weather) and weather is not :ended {
+      for code in weather.code.words() { codes.push_unique(code) }
+    }
+  }
+
+  codes
+}
+
+pub data Crossing { measure: Int, start: Int, end: Int, value: Value, cause: Way? }
+
+pub fn Model.crossings(self) -> List<Crossing> {
+  var found = List<Crossing>()
+  for measure in 0..measures {
+    var start = 0
+    for run in List
+        .filled_by(@hours * 60, minute => @worst_at(measure, minute))
+        .chunks_by(worst => worst) {
+      (value, cause) = run[0]
+      if value.is_too_bad {
+        found.push(Crossing { measure, start, end: start + run.size, value, cause })
       }
 
-      expect hour.crossed.has(limit) == is_crossed
-      expect assessment.is_beyond(hour.worst[measure], limit) == is_crossed
-      expect assessment.is_beyond(hour.prevailing.figure(limit.measure()), limit)
-        == is_too_bad(measure, prevailing_level(steps, measure, index * 60))
-      is_ever_crossed = is_ever_crossed or is_crossed
+      start += run.size
     }
   }
 
-  if not found.draft.has_mistakes() {
-    expect found.verdict == if is_ever_crossed { :crosses_limits } else { :within_limits }
-  }
+  found.sorted_by(crossing => crossing.start)
+}
+
+pub fn Model.is_outside(self, step: Step) -> Bool {
+  step.start < 0
+    or step.end > @hours * 60
+    or (step.way is :at_once and [0, @hours * 60].has(step.start))
 }
 
 // An immediate change is in a period if that has a minute on each side of it.
-fn shares_time(first: Step, second: Step) -> Bool {
-  for minute in -60..17 * 60 {
-    (has_first, has_second) =
-      (first.start() <= minute < first.end(), second.start() <= minute < second.end())
-    if has_first and has_second { return true }
-    if has_first
-        and second.way is :at_once
-        and second.start() == minute
-        and minute != first.start() {
-      return true
-    }
+fn share_time(first: Step, second: Step) -> Bool {
+  for minute in first.start..first.end {
+    if second.start <= minute < second.end { return true }
+    if second.way is :at_once and second.start == minute and minute != first.start { return true }
+  }
 
-    if has_second
-        and first.way is :at_once
-        and first.start() == minute
-        and minute != second.start() {
+  first.way is :at_once and second.way is not :at_once and share_time(second, first)
+}
+
+pub type Clash = across_fm | contradiction | disorder | harmless
+
+pub fn clash(earlier: Step, later: Step) -> Clash? {
+  if not share_time(earlier, later) {
+    is_disorder = earlier.way.is_lasting and later.way.is_lasting and later.end <= earlier.start
+    return if is_disorder { :disorder } else { none }
+  }
+
+  if earlier.way is :at_once or later.way is :at_once { return :across_fm }
+  is_shared =
+    [0, 1, 2, 3].any(index => earlier.said.are_stated()[index] and later.said.are_stated()[index])
+  if earlier.way == later.way and is_shared { :contradiction } else { :harmless }
+}
+
+pub fn Step.says_nothing(self) -> Bool { not @said.are_stated().has(true) }
+
+pub fn Model.has_mistakes(self) -> Bool {
+  for index, step in @steps {
+    if @is_outside(step) or step.says_nothing() { return true }
+    if @steps[..index].any(earlier => clash(earlier, step) is not none | some(:harmless)) {
       return true
     }
   }
@@ -183,23 +380,14 @@ fn shares_time(first: Step, second: Step) -> Bool {
   false
 }
 
-test "just the overlapping and out-of-range periods are reported as such" (
-  night: Night,
-  steps: Steps,
-) {
-  found = assessed(night, steps).draft
-  expect found.entries.size == steps.size
-  for index, step in steps {
-    messages = found.problems
-      .filter(problem => problem.span == found.entries[index].heading_span)
-      .map(problem => problem.message)
-      .join(" ")
-    is_outside = step.start() < 0
-      or step.end() > valid_minutes
-      or (step.way is :at_once and [0, valid_minutes].has(step.start()))
-    expect messages.contains("isn't inside the validity") == is_outside
-    if not messages.contains("is written after") {
-      expect messages.contains("overlaps") == steps[..index].any(other => shares_time(other, step))
-    }
+// As in "A, B and C".
+pub fn in_words(names: [Text]) -> Text {
+  var text = ""
+  for index, name in names {
+    text.add(
+      "{if index == 0 { "" } else if index + 1 < names.size { ", " } else { " and " }}{name}"
+    )
   }
+
+  text
 }

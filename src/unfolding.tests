@@ -1,0 +1,101 @@
+// Compares what the program makes of drawn forecasts with the minute-by-minute model.
+import ./assessment { Assessment }
+import ./calendar { Dating }
+import ./conditions { Measure }
+import ./draft
+import ./limits
+import ./model { Clash, Draw, Model }
+import ./wording
+
+fn assessed(expected: Model) -> Assessment {
+  assessment.assess(
+    draft.read(expected.code(), Dating { today: expected.today() }),
+    limits.read(model.desk),
+  )
+}
+
+test "each hour's figures, weather and marks agree with the model" (draw: Draw) {
+  expected = draw.model()
+  found = assessed(expected)
+  expect found.hours.size == expected.hours and found.limits.size == model.measures
+  for index, hour in found.hours {
+    expect hour.period.start == expected.moment(index * 60) and hour.period.length() == 1h
+    expect hour.weather == expected.weather_in_hour(index)
+    for number, measure in Measure.all {
+      worst = expected.worst_in_hour(number, index)
+      expect wording.amount(hour.prevailing.figure(measure))
+        == expected.prevailing(number, index * 60).words
+      expect wording.amount(hour.worst[number]) == worst.words
+      expect hour.crossed.has(found.limits[number]) == worst.is_too_bad
+    }
+  }
+}
+
+test "the crossings and the verdict agree with the model, minute by minute" (draw: Draw) {
+  expected = draw.model()
+  (found, crossings) = (assessed(expected), expected.crossings())
+  expect found.crossings.size == crossings.size
+  for index, crossing in crossings {
+    listed = found.crossings[index]
+    expect listed.period.start == expected.moment(crossing.start)
+      and listed.period.end == expected.moment(crossing.end)
+    expect listed.limit == found.limits[crossing.measure]
+    expect wording.amount(listed.figure) == crossing.value.words
+    expect listed.cause?.code == crossing.cause?.code
+  }
+
+  expect found.verdict
+    == if expected.has_mistakes() {
+      :has_mistakes
+    } else if crossings.is_empty() {
+      :within_limits
+    } else {
+      :crosses_limits
+    }
+}
+
+// Returns how each problem with a step begins.
+fn expected_problems(expected: Model, index: Size) -> List<Text> {
+  (step, heading) = (expected.steps[index], expected.heading(expected.steps[index]))
+  var starts = List<Text>()
+  if step.says_nothing() { starts.push("Mistake {heading} needs a wind") }
+  if expected.is_outside(step) { starts.push("Mistake {heading} isn't inside the validity") }
+  for clash in Clash.all {
+    others = expected.steps[..index].filter(other => model.clash(other, step) == clash)
+    if others.is_empty() { continue }
+
+    names = model.in_words(others.map(other => expected.heading(other)))
+    starts.push(match clash {
+      :across_fm => "Mistake {heading} overlaps {names}. No period"
+      :contradiction => "Mistake {heading} overlaps {names}, and "
+      :disorder => "Mistake {heading} is written after {names}, but "
+      :harmless => "Caution {heading} overlaps {names}. The wors"
+    })
+  }
+
+  if step.way is :gradually and step.end - step.start > 4 * 60 {
+    starts.push("Caution {heading} takes more than 4 hours")
+  }
+
+  starts
+}
+
+test "just the overlapping and out-of-range periods are reported as such" (draw: Draw) {
+  expected = Draw { ..draw, keeps_mistakes: true }.model()
+  found = assessed(expected).draft
+  expect found.entries.size == expected.steps.size
+  expect found.problems.all(
+    problem => found.entries.any(entry => entry.heading_span == problem.span)
+  )
+  for index, entry in found.entries {
+    expect entry.change.period.start == expected.moment(expected.steps[index].start)
+      and entry.change.period.end == expected.moment(expected.steps[index].end)
+
+    problems = found.problems.filter(problem => problem.span == entry.heading_span)
+    starts = expected_problems(expected, index)
+    expect problems.size == starts.size
+    for number, problem in problems {
+      expect "{problem.severity.title} {problem.message}".starts_with(starts[number])
+    }
+  }
+}
