@@ -9,31 +9,31 @@ pub const desk = "visibility 1500 m\nceiling 400 ft\nwind 30 kt\ngust 40 kt"
 pub const measures = 4
 
 // Within a measure, these go from the best to the worst.
-pub table Value | short: Str | words: Str                  | is_too_bad: Bool {
-  km_10         | "10km+"    | "10 km or more"             | false
-  over_6_miles  | "6SM+"     | "more than 6 statute miles" | false
-  miles_1_5     | "1 1/2SM"  | "1 1/2 statute miles"       | false
-  m_1500        | "1500"     | "1500 m"                    | false
-  m_1400        | "1400"     | "1400 m"                    | true
-  miles_0_75    | "3/4SM"    | "3/4 statute mile"          | true
-  m_200         | "200"      | "200 m"                     | true
-  no_ceiling    | "none"     | "none"                      | false
-  ft_400        | "400"      | "400 ft"                    | false
-  ft_300        | "300"      | "300 ft"                    | true
-  ft_100        | "100"      | "100 ft"                    | true
-  ft_0          | "0"        | "0 ft"                      | true
-  wind_3        | "3"        | "3 kt"                      | false
-  wind_10       | "10"       | "10 kt"                     | false
-  wind_20       | "20"       | "20 kt"                     | false
-  wind_30       | "30"       | "30 kt"                     | false
-  wind_16_mps   | "16m/s"    | "16 m/s"                    | true
-  wind_21_mps   | "21m/s"    | "21 m/s"                    | true
-  gust_3        | "3"        | "3 kt"                      | false
-  gust_10       | "10"       | "10 kt"                     | false
-  gust_16_mps   | "16m/s"    | "16 m/s"                    | false
-  gust_40       | "40"       | "40 kt"                     | false
-  gust_21_mps   | "21m/s"    | "21 m/s"                    | true
-  gust_45       | "45"       | "45 kt"                     | true
+pub table Value | short: Str | words: Str                  | is_too_bad: Bool | bar: Str {
+  km_10         | "10km+"    | "10 km or more"             | false            | "▇"
+  over_6_miles  | "6SM+"     | "more than 6 statute miles" | false            | "▇"
+  miles_1_5     | "1 1/2SM"  | "1 1/2 statute miles"       | false            | "▄"
+  m_1500        | "1500"     | "1500 m"                    | false            | "▄"
+  m_1400        | "1400"     | "1400 m"                    | true             | "▃"
+  miles_0_75    | "3/4SM"    | "3/4 statute mile"          | true             | "▃"
+  m_200         | "200"      | "200 m"                     | true             | "▁"
+  no_ceiling    | "none"     | "none"                      | false            | "▇"
+  ft_400        | "400"      | "400 ft"                    | false            | "▂"
+  ft_300        | "300"      | "300 ft"                    | true             | "▂"
+  ft_100        | "100"      | "100 ft"                    | true             | "▁"
+  ft_0          | "0"        | "0 ft"                      | true             | "▁"
+  wind_3        | "3"        | "3 kt"                      | false            | "▁"
+  wind_10       | "10"       | "10 kt"                     | false            | "▃"
+  wind_20       | "20"       | "20 kt"                     | false            | "▄"
+  wind_30       | "30"       | "30 kt"                     | false            | "▅"
+  wind_16_mps   | "16m/s"    | "16 m/s"                    | true             | "▅"
+  wind_21_mps   | "21m/s"    | "21 m/s"                    | true             | "▆"
+  gust_3        | "3"        | "3 kt"                      | false            | "▁"
+  gust_10       | "10"       | "10 kt"                     | false            | "▃"
+  gust_16_mps   | "16m/s"    | "16 m/s"                    | false            | "▅"
+  gust_40       | "40"       | "40 kt"                     | false            | "▆"
+  gust_21_mps   | "21m/s"    | "21 m/s"                    | true             | "▆"
+  gust_45       | "45"       | "45 kt"                     | true             | "▇"
 }
 
 pub table Wind | code: Str    | mean: Value  | gust: Value {
@@ -55,10 +55,10 @@ pub table Sight | code: Str | value: Value {
   fog           | "0200"    | :m_200
 }
 
-pub table Weather | code: Str {
-  ended           | "NSW"
-  rain            | "RA"
-  snow            | "-SN BR"
+pub table Weather | code: Str | words: Str {
+  ended           | "NSW"     | "No significant weather"
+  rain            | "RA"      | "Rain"
+  snow            | "-SN BR"  | "Light snow, mist"
 }
 
 pub table Sky | code: Str                | ceiling: Value {
@@ -70,14 +70,14 @@ pub table Sky | code: Str                | ceiling: Value {
   unknown     | "VV///"                  | :ft_0
 }
 
-pub table Way           | code: Str      | is_lasting: Bool {
-  at_once               | "FM"           | true
-  gradually             | "BECMG"        | true
-  temporarily           | "TEMPO"        | false
-  perhaps               | "PROB30"       | false
-  quite_likely          | "PROB40"       | false
-  perhaps_at_times      | "PROB30 TEMPO" | false
-  quite_likely_at_times | "PROB40 TEMPO" | false
+pub table Way           | code: Str      | is_lasting: Bool | title: Str {
+  at_once               | "FM"           | true             | "Immediate change"
+  gradually             | "BECMG"        | true             | "Gradual change"
+  temporarily           | "TEMPO"        | false            | "Temporary change"
+  perhaps               | "PROB30"       | false            | "30% chance"
+  quite_likely          | "PROB40"       | false            | "40% chance"
+  perhaps_at_times      | "PROB30 TEMPO" | false            | "30% chance of a temporary change"
+  quite_likely_at_times | "PROB40 TEMPO" | false            | "40% chance of a temporary change"
 }
 
 // The validity begins on the eve, which is the second of the days.
@@ -250,7 +250,7 @@ pub fn Model.code(self) -> Text {
 }
 
 // For each element, the lasting change that ended last decides, and in a tie the one written last.
-fn Model.deciding(self, minute: Int, is_stated: fn(Elements) -> Bool) -> Elements {
+pub fn Model.deciding(self, minute: Int, is_stated: fn(Elements) -> Bool) -> Elements {
   var found = @opening, since = Int.min_value()
   for step in @steps {
     if step.way.is_lasting and since <= step.end <= minute and is_stated(step.said) {
@@ -390,4 +390,22 @@ pub fn in_words(names: [Text]) -> Text {
   }
 
   text
+}
+
+pub table Wind.words(self) -> Str {
+  :breeze    => "from 240 degrees at 10 kt"
+  :light     => "variable at 3 kt"
+  :at_limits => "from 360 degrees at 30 kt, gusting to 40 kt"
+  :strong    => "from 090 degrees at 16 m/s"
+  :gale      => "from 270 degrees at 21 m/s"
+  :gusty     => "from 180 degrees at 20 kt, gusting to 45 kt"
+}
+
+pub table Sky.words(self) -> Str {
+  :few      => "A few clouds at 100 ft"
+  :clear    => "No significant cloud"
+  :at_limit => "Broken cloud at 400 ft"
+  :layered  => "Scattered cloud at 100 ft, overcast at 300 ft, broken cloud at 2000 ft (cumulonimbus)"
+  :obscured => "Sky obscured, vertical visibility 100 ft"
+  :unknown  => "Sky obscured, vertical visibility unknown or less than 100 ft"
 }
