@@ -1,6 +1,7 @@
 // A slow model that's written from SPEC.md and NOTES.md, for other tests to compare the program
 // with. It steps through plain minutes, and calls none of the program's code. The program is given
 // only coded text that's written from those minutes.
+import random { Rng }
 import time { Date }
 
 pub const desk = "visibility 1500 m\nceiling 400 ft\nwind 30 kt\ngust 40 kt"
@@ -94,7 +95,7 @@ pub table Night   | eve: Str     | days: Str {
 // What one part of the forecast says. CAVOK takes the place of all but the wind.
 pub data Elements { wind: Wind?, sight: Sight?, weather: Weather?, sky: Sky?, is_cavok: Bool }
 
-// What the tests draw. A change begins from an hour before the validity to its very end.
+// A change begins from an hour before the validity to its very end.
 pub data Draw {
   night: Night,
   first_hour: time.Hour,
@@ -128,6 +129,58 @@ pub data Model {
   writes_24: Bool,
   opening: Elements,
   steps: List<Step> = [],
+}
+
+// What the tests take. A generated Draw shrinks well, but tends to be short and to have its changes
+// in one hour, so the other half are spread evenly from a seed.
+pub type Sample = generated(Draw) | spread(u64)
+
+pub fn Sample.draw(self) -> Draw {
+  match self {
+    :generated(draw) => draw
+    :spread(seed) => spread_draw(seed)
+  }
+}
+
+pub fn Sample.model(self) -> Model { @draw().model() }
+
+fn spread_draw(seed: u64) -> Draw {
+  var rng = random.new(seed), steps = List<DrawnStep>()
+  is_fair = rng.chance(0.25)
+  for _ in 0..rng.below(9) {
+    steps.push(DrawnStep {
+      way: Way.all[rng.below(if rng.chance(0.5) { 2 } else { Way.all.size })],
+      hour: u8(rng.below(256)),
+      minute: if rng.chance(0.3) { 0 } else { rng.below(60) },
+      hours: 1 + rng.below(6),
+      said: spread_elements(edit rng, is_fair),
+    })
+  }
+
+  Draw {
+    night: Night.all[rng.below(Night.all.size)],
+    first_hour: rng.below(24),
+    hours: 1 + rng.below(30),
+    writes_24: rng.chance(0.5),
+    opening: spread_elements(edit rng, is_fair),
+    steps,
+    keeps_mistakes: rng.chance(0.3),
+  }
+}
+
+// The first three of each element are within the limits.
+fn spread_elements(edit rng: Rng, is_fair: Bool) -> Elements {
+  Elements {
+    wind: perhaps_one_of(edit rng, Wind.all[..if is_fair { 3 } else { Wind.all.size }]),
+    sight: perhaps_one_of(edit rng, Sight.all[..if is_fair { 3 } else { Sight.all.size }]),
+    weather: perhaps_one_of(edit rng, Weather.all),
+    sky: perhaps_one_of(edit rng, Sky.all[..if is_fair { 3 } else { Sky.all.size }]),
+    is_cavok: rng.chance(0.15),
+  }
+}
+
+fn perhaps_one_of<T: Copy>(edit rng: Rng, items: [T]) -> T? {
+  if rng.chance(0.6) { rng.choice(items) } else { none }
 }
 
 pub fn Draw.model(self) -> Model {
@@ -408,4 +461,19 @@ pub table Sky.words(self) -> Str {
   :layered  => "Scattered cloud at 100 ft, overcast at 300 ft, broken cloud at 2000 ft (cumulonimbus)"
   :obscured => "Sky obscured, vertical visibility 100 ft"
   :unknown  => "Sky obscured, vertical visibility unknown or less than 100 ft"
+}
+
+test "a hundred spread forecasts have every kind of change, group, validity and verdict" {
+  models = List.filled_by(100, seed => spread_draw(u64(seed)).model())
+  sound = models.filter(model => not model.has_mistakes())
+  code = sound.map(model => model.code()).join("\n")
+  for group in ["CAVOK", "NSW", "P6SM", "VV///", "MPS", "24 ", "\nPROB30 0", "\nPROB40 0"] {
+    expect code.contains(group)
+  }
+
+  for way in Way.all { expect code.contains("\n{way.code}") }
+  expect sound.size < models.size
+  expect sound.any(model => model.first_hour + model.hours > 48)
+  expect sound.any(model => model.steps.size >= 3 and model.crossings().is_empty())
+  expect sound.any(model => model.steps.size >= 5 and not model.crossings().is_empty())
 }

@@ -5,7 +5,7 @@ import system { FakeDisk }
 import extra/term_ui as ui
 import ./app { App }
 import ./limits
-import ./model { Draw, Elements, Model, Value }
+import ./model { Elements, Model, Sample, Value }
 import ./view
 
 const ctrl_s = "\x13"
@@ -93,10 +93,10 @@ fn Model.chart(self, hour_width: Int) -> List<(Text, Text)> {
 }
 
 test "the chart shows the model's figures and marks, each under its hour" (
-  draw: Draw,
+  sample: Sample,
   is_wide: Bool,
 ) {
-  (expected, columns) = (draw.model(), if is_wide { 200 } else { 80 })
+  (expected, columns) = (sample.model(), if is_wide { 200 } else { 80 })
   lines = screen(expected, "", columns)
   axis_row = lines.find_where(line => line.starts_with("UTC")) else panic("no chart")
 
@@ -134,8 +134,8 @@ fn Model.hour_row(self, hour: Int) -> Text {
   (words + @weather_in_hour(hour)).join(" ")
 }
 
-test "the list of hours shows the model's figures for every hour, and no more" (draw: Draw) {
-  expected = draw.model()
+test "the list of hours shows the model's figures for every hour, and no more" (sample: Sample) {
+  expected = sample.model()
   lines = screen(expected, "\t", 100)
   headings = lines.find_where(line => line.starts_with("UTC")) else panic("no list")
   expect lines[headings + 1..lines.size - 1]
@@ -206,8 +206,8 @@ fn Model.reading(self) -> Text {
   (paragraphs + [@comparison()]).join("\n")
 }
 
-test "the saved file has the code and the model's reading of it" (draw: Draw) {
-  expected = draw.model()
+test "the saved file has the code and the model's reading of it" (sample: Sample) {
+  expected = sample.model()
   _ = screen(expected, ctrl_s)
   (top, reading) = io.read_text("egll.taf").cut_text("Forecast for EGLL:\n")
   expect top.starts_with("{expected.code()}\n\n--- Plain-language reading")

@@ -4,7 +4,7 @@ import ./calendar { Dating }
 import ./conditions { Measure }
 import ./draft
 import ./limits
-import ./model { Clash, Draw, Model }
+import ./model { Clash, Draw, Model, Sample }
 import ./wording
 
 fn assessed(expected: Model) -> Assessment {
@@ -14,8 +14,8 @@ fn assessed(expected: Model) -> Assessment {
   )
 }
 
-test "each hour's figures, weather and marks agree with the model" (draw: Draw) {
-  expected = draw.model()
+test "each hour's figures, weather and marks agree with the model" (sample: Sample) {
+  expected = sample.model()
   found = assessed(expected)
   expect found.hours.size == expected.hours and found.limits.size == model.measures
   for index, hour in found.hours {
@@ -31,8 +31,8 @@ test "each hour's figures, weather and marks agree with the model" (draw: Draw) 
   }
 }
 
-test "the crossings and the verdict agree with the model, minute by minute" (draw: Draw) {
-  expected = draw.model()
+test "the crossings and the verdict agree with the model, minute by minute" (sample: Sample) {
+  expected = sample.model()
   (found, crossings) = (assessed(expected), expected.crossings())
   expect found.crossings.size == crossings.size
   for index, crossing in crossings {
@@ -80,8 +80,8 @@ fn expected_problems(expected: Model, index: Size) -> List<Text> {
   starts
 }
 
-test "just the overlapping and out-of-range periods are reported as such" (draw: Draw) {
-  expected = Draw { ..draw, keeps_mistakes: true }.model()
+test "just the overlapping and out-of-range periods are reported as such" (sample: Sample) {
+  expected = Draw { ..sample.draw(), keeps_mistakes: true }.model()
   found = assessed(expected).draft
   expect found.entries.size == expected.steps.size
   expect found.problems.all(
