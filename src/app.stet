@@ -36,18 +36,24 @@ pub type App {
   pub question: Question? = none,
   pub notice: Notice? = none,
   saved_code: Text,
+  saved_issue_date: Date?,
   desk: Limits,
+  // What the text was last read with.
   dating: Dating,
 }
+  // **Never stale.** What's shown and saved is about the text that's in the editor.
+  claim @assessed == assessment.assess(draft.read(@editor.text(), @dating), @desk)
 
 pub fn App.new(take file_text: Text?, take desk: Limits, today: Date, month: YearMonth?) -> App {
   saved = document.parse(file_text else "")
   dating = Dating { today, month, saved: saved.issue_date }
+  editor = Editor.with_text(saved.code, [])
   App {
-    editor: Editor.with_text(saved.code, []),
-    assessed: assessment.assess(draft.read(saved.code, dating), desk),
+    assessed: assessment.assess(draft.read(editor.text(), dating), desk),
+    editor,
     file_text,
     saved_code: saved.code,
+    saved_issue_date: saved.issue_date,
     desk,
     dating,
   }
@@ -60,7 +66,7 @@ pub fn App.text_to_save(self) -> Text { document.contents(@editor.text(), @asses
 pub fn App.mark_saved(edit self) {
   @file_text = @text_to_save()
   @saved_code = @editor.text()
-  @dating.saved = @assessed.draft.issue_date
+  @saved_issue_date = @assessed.draft.issue_date
 }
 
 pub fn App.caret(self) -> Size { @editor.before_cursor.size }
@@ -72,7 +78,7 @@ pub fn App.handle_event(edit self, event: Event, columns: Size, today: Date) -> 
 
   code = @editor.text()
   if code != before {
-    @dating.today = today
+    @dating = Dating { ..@dating, today, saved: @saved_issue_date }
     @assessed = assessment.assess(draft.read(code, @dating), @desk)
   }
 
