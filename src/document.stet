@@ -9,17 +9,21 @@ import ./reading
 const divider_start = "\n--- Plain-language reading (rewritten at each save)"
 const before_date = ", issued "
 const divider_end = " ---"
+const byte_order_mark = "\u{feff}"
 
 pub data Document { code: Text, issue_date: Date? = none }
 
 pub fn contents(code: Str, assessed: Assessment) -> Text {
   date = if assessed.draft.issue_date is some(known) { "{before_date}{known}" } else { "" }
-  "{code}\n{divider_start}{date}{divider_end}\n\n{reading.lines(assessed).join("\n")}\n"
+
+  // `parse` drops one mark, so code that begins with one needs another before it.
+  mark = if code.starts_with(byte_order_mark) { byte_order_mark } else { "" }
+  "{mark}{code}\n{divider_start}{date}{divider_end}\n\n{reading.lines(assessed).join("\n")}\n"
 }
 
 // A file with no divider is all code. The last divider counts, since the code may hold anything.
 pub fn parse(file_text: Str) -> Document {
-  text = file_text.trim_prefix("\u{feff}").replace("\r\n", "\n").replace("\r", "\n")
+  text = file_text.trim_prefix(byte_order_mark).replace("\r\n", "\n").replace("\r", "\n")
   parts = text.split_text(divider_start).list()
   if parts.size == 1 { return Document { code: text.trim_end() } }
 

@@ -1,0 +1,35 @@
+import ./samples
+
+fn reopened(app: App) -> App {
+  App.new(app.text_to_save(), samples.desk(), samples.dating.today, none)
+}
+
+test "odd characters come back as they were pasted" {
+  odd = each(
+    "\u{feff}",
+    "\t",
+    "\r",
+    "\r\n",
+    "\x00",
+    "\x1b",
+    "\x7f",
+    "\u{85}",
+    "\u{2028}",
+    "\u{202e}",
+    "\u{301}",
+    " ",
+    "\n",
+  )
+  var app = App.new(none, samples.desk(), samples.dating.today, none)
+  _ = app.handle_event(:paste("{odd}TAF{odd}EGLL{odd}"), 80, samples.dating.today)
+  expect reopened(app).editor.text() == app.editor.text()
+    and not reopened(app).has_unsaved_changes()
+}
+
+test "a forecast that was saved keeps its month while it's edited weeks later" {
+  var app = App.new(none, samples.desk(), samples.dating.today, none)
+  _ = app.handle_event(:paste(samples.opening), 80, samples.dating.today)
+  app.mark_saved()
+  _ = app.handle_event(:paste(" TEMPO 0102/0104 RA"), 80, Date { year: 2027, month: 3, day: 30 })
+  expect app.assessed.draft.issue_date == samples.dating.today
+}
