@@ -158,6 +158,62 @@ test "quitting asks first if there are changes" {
   expect screen.session.has_quit() and saved_code() == expected
 }
 
+type Act =
+  | type_a_letter
+  | erase
+  | undo
+  | save
+  | quit
+  | interrupt
+  | yes
+  | no
+  | replace
+  | go_back
+  | fill_disk
+  | free_disk
+  | colleague_saves
+
+// Bounded for the same reason as Choices.
+type Acts = List<Act> where it.size <= 40
+
+test "whatever happens, work is lost or replaced only when she says so" (acts: Acts) {
+  var screen = editing(opening)
+
+  // What she last saved, and what a colleague has saved since.
+  var hers = "", theirs: Text? = none
+  for index, act in acts {
+    before = screen.press("")
+    match act {
+      :type_a_letter => _ = screen.press("x")
+      :erase => _ = screen.press(backspace)
+      :undo => _ = screen.press(ctrl_z)
+      :save => _ = screen.press(ctrl_s)
+      :quit => _ = screen.press(ctrl_q)
+      :interrupt => _ = screen.press(ctrl_c)
+      :yes => _ = screen.press("y")
+      :no => _ = screen.press("n")
+      :replace => _ = screen.press("r")
+      :go_back => _ = screen.press(escape)
+      :fill_disk => Fs.free_bytes = 0
+      :free_disk => Fs.free_bytes = 1 << 30
+      :colleague_saves => {
+        Fs.files["egll.taf"] = copy "THEIRS {index}".bytes
+        theirs = "THEIRS {index}"
+      }
+    }
+
+    is_replaced = act is :replace and before.contains("Someone else has changed this file")
+    if is_replaced and saved_code() == screen.app.editor.text() { theirs = none }
+    if theirs is some(code) { expect saved_code() == code } else { hers = saved_code() else "" }
+
+    if screen.session.has_quit() {
+      is_discarded = act is :no and before.contains("Save your changes")
+      expect is_discarded or hers == screen.app.editor.text()
+      return
+    }
+  }
+}
+
 test "a save that fails says so, and doesn't quit" {
   var screen = editing(opening)
   Fs.free_bytes = 0
