@@ -41,3 +41,46 @@ test read {
   "wind 30 kt\nwind 15 m/s" => fails BadLine { number: 2, reason: :repeated_limit }
   "[EGLL]\n[KJFK]\n[EGLL]"  => fails BadLine { number: 3, reason: :repeated_airport }
 }
+
+type Section = every_airport | heathrow | kennedy
+type Amount = Int where 0 <= it <= 99
+data Line { section: Section, measure: Measure, amount: Amount, is_other_unit: Bool }
+
+fn Line.written(self) -> (Text, Figure) {
+  unit: SpeedUnit = if @is_other_unit { :meters_per_second } else { :knots }
+  (speed, symbol) = (Speed { amount: @amount, unit }, if @is_other_unit { "m/s" } else { "kt" })
+  match @measure {
+    :visibility if @is_other_unit => ("visibility {@amount} SM", :visibility(:miles(@amount * 16)))
+    :visibility => ("visibility {@amount * 100} m", :visibility(:meters(@amount * 100)))
+    :ceiling => ("ceiling {@amount * 100} ft", :ceiling(@amount * 100))
+    :wind => ("wind {@amount} {symbol}", :wind(speed))
+    :gust => ("gust {@amount} {symbol}", :gust(speed))
+  }
+}
+
+test "every line of a file is a limit in its own section, or else the file is refused" (
+  lines: List<Line>,
+  keeps_repeats: Bool,
+) {
+  var text = "", sections = List<List<Figure>>(), has_repeat = false
+  for section in Section.all {
+    text.add(["", "[EGLL]\n", "\n[KJFK]  # New York\n"][Int(section)])
+    var measures = List<Measure>(), figures = List<Figure>()
+    for line in lines.filter(line => line.section == section) {
+      if measures.has(line.measure) and not keeps_repeats { continue }
+      has_repeat = has_repeat or measures.has(line.measure)
+      text.add("{line.written().0}\n")
+      measures.push(line.measure)
+      figures.push(line.written().1)
+    }
+
+    sections.push(figures)
+  }
+
+  if has_repeat {
+    expect read(text) fails BadLine { reason: :repeated_limit, .. }
+  } else {
+    limits = read(text)
+    expect [limits.general, limits.by_airport["EGLL"], limits.by_airport["KJFK"]] == sections
+  }
+}
