@@ -54,6 +54,15 @@ test "the crossings and the verdict agree with the model, minute by minute" (sam
     }
 }
 
+test "deleting the temporary and probable changes from the text alters nothing that prevails" (
+  sample: Sample,
+) {
+  whole = sample.model()
+  lasting = Model { ..whole, steps: whole.steps.filter(step => step.way.is_lasting) }
+  expect assessed(whole).hours.map(hour => hour.prevailing)
+    == assessed(lasting).hours.map(hour => hour.prevailing)
+}
+
 // Returns how each problem with a step begins.
 fn expected_problems(expected: Model, index: Size) -> List<Text> {
   (step, heading) = (expected.steps[index], expected.heading(expected.steps[index]))
