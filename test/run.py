@@ -68,3 +68,16 @@ editor.wait_for("Saved")
 editor.quit()
 with open("large.taf") as file:
     assert file.read().count("(1 minute): visibility 800 m") == 900
+
+# As many changes again, of which every two overlap. The messages mustn't name every pair.
+with open("overlaps.taf", "w") as file:
+    file.write("\n".join(lines[:1] + ["TEMPO 0102/0106 0800"] * 1800))
+
+editor = Editor("overlaps.taf", "--month", "2027-01")
+editor.press("=" + CTRL_S)
+editor.wait_for("Saved")
+editor.quit()
+with open("overlaps.taf") as file:
+    saved = file.read()
+assert saved.count("Mistake: TEMPO 0102/0106 overlaps") == 1799
+assert "TEMPO 0102/0106 and 1789 more" in saved and len(saved) < 1_000_000
