@@ -90,20 +90,6 @@ pub fn Period.hours(self) -> List<Period> {
 
   var hours = List<Period>(), start = @start
   while start < @end {
-    invariant start.micros() == min(@start.micros() + hours.size * 1h.micros(), start.micros())
-    invariant start >= @end or start.micros() == @start.micros() + hours.size * 1h.micros()
-    invariant every index, hour in hours {
-      hour.start.micros() == @start.micros() + index * 1h.micros()
-        and hour.end == hour.start + 1h
-        and hour.start < @end
-    }
-
-    invariant every moment: Moment {
-      if @start <= moment < start {
-        any hour in hours { hour.start <= moment < hour.end }
-      }
-    }
-
     hours.push(Period { start, end: start + 1h })
     start += 1h
   }

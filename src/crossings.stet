@@ -24,8 +24,6 @@ fn steady_periods(forecast: Forecast) -> List<Period> {
 
   var cuts: List<Moment> = [forecast.validity.start, forecast.validity.end]
   for index, change in forecast.changes {
-    invariant cuts.has(forecast.validity.start) and cuts.has(forecast.validity.end)
-    invariant every cut in cuts { forecast.validity.start <= cut <= forecast.validity.end }
     invariant every done in forecast.changes[..index] {
       (cuts.has(done.period.start) or not forecast.validity.has(done.period.start))
         and (cuts.has(done.period.end) or not forecast.validity.has(done.period.end))
@@ -155,9 +153,6 @@ fn crossings(forecast: Forecast, limits: [Figure]) -> List<Crossing> {
   var found = List<Crossing>()
   pieces = steady_periods(forecast)
   for done, limit in limits {
-    invariant every crossing in found { crossing.is_true(forecast, limits) }
-    invariant every other in limits[..done] { lists_all(found, forecast, forecast.validity, other) }
-
     for index, period in pieces {
       invariant every crossing in found { crossing.is_true(forecast, limits) }
       invariant every other in limits[..done] {

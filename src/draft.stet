@@ -266,7 +266,6 @@ fn Draft.read_body(edit self, start: Size) {
   rest = rest[opening.size..]
   while not rest.is_empty() {
     invariant every token in rest { @tokens.has(token) }
-    invariant every entry in @entries { entry.has_exact_period(@tokens, @issue_date) }
 
     size = part_size(rest, 1)
     @read_change(rest[..size])

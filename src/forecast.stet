@@ -89,7 +89,10 @@ pub fn Forecast.worst(self, period: Period, measure: Measure) -> Outlook {
   prevailing = @prevailing(period.start)
   var worst = Outlook { conditions: prevailing, cause: none }
   for index, change in @changes {
+    // The worst so far is no better than what prevails.
     invariant worst.conditions.severity(measure) >= prevailing.severity(measure)
+
+    // Nor is it better than what any change so far would make of that.
     invariant every earlier in @changes[..index] {
       if earlier.period.overlaps(period) {
         prevailing.changed_by(earlier.stated).severity(measure)

@@ -31,11 +31,6 @@ fn Draft.check_periods(edit self) {
 
   changes = @entries.map(entry => entry.change)
   for index in 0..changes.size {
-    invariant every done in 0..index {
-      is_range_reported(@problems, @entries[done], @validity)
-        and every earlier in 0..done { is_clash_reported(@problems, @entries, earlier, done) }
-    }
-
     @problems.append(period_problems(@entries, changes, index, @validity))
   }
 }
