@@ -78,6 +78,13 @@ test "a change that overlaps several earlier ones names each of them" {
     == "Mistake [TEMPO 3121/3123] TEMPO 3121/3123 overlaps TEMPO 3120/3122 and TEMPO 3122/3124, and states the same element as each."
 }
 
+test "two overlapping changes of one kind are a mistake just if they state the same element" {
+  first = each("30015KT", "4000", "RA", "BKN010")
+  second = each("30015KT", "4000", "RA", "BKN010")
+  problem = problem_after_opening("TEMPO 3120/3122 {first} TEMPO 3121/3123 {second}")
+  expect problem.starts_with(if first == second { "Mistake" } else { "Caution" })
+}
+
 test "a mistake about one earlier change doesn't hide an overlap with another" {
   expect problems_in(
     "{opening} TEMPO 3119/3121 RA BECMG 0100/0101 SN BECMG 0102/0103 RA BECMG 3120/3122 FG"
