@@ -39,6 +39,7 @@ Limits
 - The ceiling is the lowest BKN, OVC or VV layer. `VV///` counts as 0 ft, and CAVOK, NSC and SKC as no ceiling.
 - A wind with no gust is tested against the gust limit too.
 - An hour's prevailing conditions are those as it begins. Both sides of an FM inside the hour count toward its worst.
+- A crossing names the change that brings its figure, unless that prevails anyway. Of two changes that are equally bad, it names the one that ends first.
 - The limits are read once, at the start. A line that can't be understood stops the program, with its number.
 
 Saving

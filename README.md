@@ -28,13 +28,34 @@ Limits     ────────────────XXXXXXXX────�
 The desk's file sets a least visibility (`m` or `SM`), a least ceiling (`ft`), and a most wind and gust (`kt` or `m/s`), for every airport or for one. See [example/limits.txt](example/limits.txt).
 
 ## What's proved
-These hold for any forecast, once its text has been read:
-- What prevails is the same with or without the temporary and probable changes. An hour's worst comes only from what prevails as it begins, or from a change that falls in it.
+The proofs begin once the text has been split into decoded groups and the desk's file has been read. They end at the figures, marks and messages, before those are drawn or saved. They say nothing about a panic.
+
+The hours
+- Every hour of the validity is there, in order, with the conditions that prevail as it begins. Those are the opening conditions, changed by each immediate or gradual change that is complete, in order of time. A change replaces just the elements that it states.
+- What prevails is the same with or without the temporary and probable changes.
+- An hour's worst figure prevails as it begins, or comes from a change that falls in it, and nothing that's stated for any moment of the hour is worse.
 - During a gradual change, the worst is at least as bad as both the old and the new conditions.
-- An hour is marked if anything that's stated for any moment of it crosses a limit.
-- "Within limits" means that no mistake was found, that there's a limit to compare with, and that nothing stated for any moment of the validity crosses one.
-- A coded time within twelve days of the issue date is read as exactly that time, so periods keep their length across midnight and a month's end.
-- The check of a change's period finds every overlap with an earlier change, and every period that leaves the validity.
+- "Worse" means a shorter visibility, a lower ceiling or a stronger wind or gust, exactly, in any mix of meters, miles, knots and meters per second.
+
+The limits
+- The limits that are used are the airport's own, and the general ones for the other measures. None is dropped.
+- An hour is marked for a limit if its worst figure is beyond it, and only then.
+- The list of crossings has every moment that's beyond a limit, and no other, with the worst figure and a change that brings it, unless it prevails.
+- "Within limits" means that no mistake was found, that there's a limit to compare with, and that nothing stated for any moment of the validity crosses one. Each of the other verdicts is given only for its own reason.
+
+The periods
+- The validity and each change begin and end at just the times that are written, if those are within twelve days of the issue date. So they keep their length across midnight and a month's end.
+- A change that leaves the validity has a mistake.
+- A change that overlaps earlier ones has a problem that names each of them. If more than ten clash with it in the same way, it's proved only that it has the problem.
+
+The editor
+- The assessment that it holds is always that of its current text.
 
 ## What's only tested
-Reading the code and the limits, choosing the month of issue and the airport's limits, converting miles, applying the elements that a change states, cutting the validity into hours, turning the period checks into messages, and the list of crossings. The hours, crossings and period messages are compared with a minute-by-minute model. The explanations, the reading, the screen and saving are only tested too, including a full disk, a power cut and two people who save at once.
+- Decoding the groups, gathering them into the opening conditions and the changes, and that a change which can't be read is a mistake.
+- Reading the desk's file, and choosing the month of issue.
+- Which overlaps are mistakes and which are cautions, and the problems that aren't about a change's period.
+- An hour's weather and kinds of change, and how the crossings are joined and ordered.
+- The explanations, the screen, the wording of the reading, and saving and quitting, including a full disk, a power cut and two people who save at once.
+
+Drawn forecasts, with every kind of change and a validity of up to 30 hours from any hour, are compared with a minute-by-minute model in src/model.tests. That covers the assessment and its problems, the chart and the list of hours as they're on the screen, and the saved reading.
