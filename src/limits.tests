@@ -28,6 +28,10 @@ test "one airport's limits aren't another's" {
 
 test "a file from Windows is read" { expect read("\u{feff}gust 40 kt\r\n").general == [gust] }
 
+test "a comment ends with its line in a file whose lines end in CR" {
+  expect read("ceiling 400 ft # Landing\rgust 40 kt\r").general == [Figure.ceiling(400), gust]
+}
+
 test read {
   "crosswind 20 kt"         => fails BadLine { number: 1, reason: :unknown_measure }
   "\n[HEATHROW]"            => fails BadLine { number: 2, reason: :unknown_measure }
