@@ -48,7 +48,27 @@ test read {
 
 type Section = every_airport | heathrow | kennedy
 type Amount = Int where 0 <= it <= 99
-data Line { section: Section, measure: Measure, amount: Amount, is_other_unit: Bool }
+
+// Every way that Unicode has to end a line.
+table Ending          | text: Str {
+  lf                  | "\n"
+  cr_lf               | "\r\n"
+  cr                  | "\r"
+  vertical_tab        | "\x0b"
+  form_feed           | "\x0c"
+  next_line           | "\u{85}"
+  line_separator      | "\u{2028}"
+  paragraph_separator | "\u{2029}"
+}
+
+data Line {
+  section: Section,
+  measure: Measure,
+  amount: Amount,
+  is_other_unit: Bool,
+  has_comment: Bool,
+  ending: Ending,
+}
 
 fn Line.written(self) -> (Text, Figure) {
   unit: SpeedUnit = if @is_other_unit { :meters_per_second } else { :knots }
@@ -73,7 +93,7 @@ test "every line of a file is a limit in its own section, or else the file is re
     for line in lines.filter(line => line.section == section) {
       if measures.has(line.measure) and not keeps_repeats { continue }
       has_repeat = has_repeat or measures.has(line.measure)
-      text.add("{line.written().0}\n")
+      text.add("{line.written().0}{if line.has_comment { " # Why" } else { "" }}{line.ending.text}")
       measures.push(line.measure)
       figures.push(line.written().1)
     }
@@ -87,4 +107,9 @@ test "every line of a file is a limit in its own section, or else the file is re
     limits = read(text)
     expect [limits.general, limits.by_airport["EGLL"], limits.by_airport["KJFK"]] == sections
   }
+}
+
+test "a bad line has the same number however the lines end" {
+  ending = each(Ending.all).text
+  expect read("# Winter{ending}{ending}ceiling low{ending}") fails BadLine { number: 3, .. }
 }
