@@ -37,7 +37,7 @@ pub table Reason   | message: LogLine {
 // A line that can't be understood is refused, since skipping it would drop a limit unseen.
 pub fn read(text: Str) -> Limits {
   var limits = Limits {}, airport: Text? = none
-  for index, full_line in text.trim_prefix("\u{feff}").lines() {
+  for index, full_line in lines(text) {
     line = full_line.cut('#').0.trim().upper_ascii()
     if line.is_empty() { continue }
 
@@ -64,6 +64,15 @@ pub fn read(text: Str) -> Limits {
   }
 
   limits
+}
+
+const other_line_breaks = ["\r\n", "\r", "\x0b", "\x0c", "\u{85}", "\u{2028}", "\u{2029}"]
+
+// A line ends wherever an editor may show it ending, or a comment could hide the limits below it.
+fn lines(text: Str) -> List<Text> {
+  var plain = Text(text)
+  for line_break in other_line_breaks { plain = plain.replace(line_break, "\n") }
+  plain.lines().map(line => Text(line))
 }
 
 fn read_limit(words: [Str]) -> Figure {
