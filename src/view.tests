@@ -230,3 +230,10 @@ test "a colleague's version is replaced only when she says so" {
   _ = screen.press("{ctrl_s}r")
   expect saved_code() == opening
 }
+
+test "typing on after Ctrl-S doesn't replace a colleague's version" {
+  var screen = editing(opening)
+  io.save("egll.taf", "THEIRS")
+  _ = screen.press("{ctrl_s} tempo 0102/0104 ra")
+  expect saved_code() == "THEIRS"
+}
