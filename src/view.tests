@@ -237,3 +237,15 @@ test "typing on after Ctrl-S doesn't replace a colleague's version" {
   _ = screen.press("{ctrl_s} tempo 0102/0104 ra")
   expect saved_code() == "THEIRS"
 }
+
+// She can't know that Ctrl-S will ask anything, so her next keys may be meant for the code.
+test "no key that's meant for the code answers a question that she didn't expect" {
+  var keys = List.filled_by(95, index => "{Char(u8(' ' + index))}")
+  keys.extend(["\r", "\t", "\x0b", "\x17", "\x19", "\x1b[200~r\x1b[201~"])
+  keys.extend([left, up, backspace, ctrl_g, ctrl_r, ctrl_s, ctrl_z])
+
+  var screen = editing(opening)
+  io.save("egll.taf", "THEIRS")
+  _ = screen.press("{ctrl_s}{each(keys)}")
+  expect saved_code() == "THEIRS" and not screen.session.has_quit()
+}
