@@ -97,9 +97,10 @@ fn quit_dialog(edit app: App, path: Path) {
   })
 }
 
+// This question comes unasked while she may be typing on, so its key is one that the editor lacks.
 fn overwrite_dialog(edit app: App, path: Path) {
   ui.dialog("overwrite", "Someone else has changed this file", () => {
-    if ui.is_pressed(:char('r'), help: "replace their version") or ui.is_pressed(:char('R')) {
+    if ui.is_pressed(:char('o'), mods: :ctrl, help: "overwrite their version") {
       save(edit app, path, is_forced: true)
     }
 

@@ -10,6 +10,7 @@ const backspace = "\x7f"
 const escape = "\x1b"
 const ctrl_c = "\x03"
 const ctrl_g = "\x07"
+const ctrl_o = "\x0f"
 const ctrl_q = "\x11"
 const ctrl_r = "\x12"
 const ctrl_s = "\x13"
@@ -192,7 +193,7 @@ test "whatever happens, work is lost or replaced only when she says so" (acts: A
       :interrupt => _ = screen.press(ctrl_c)
       :yes => _ = screen.press("y")
       :no => _ = screen.press("n")
-      :replace => _ = screen.press("r")
+      :replace => _ = screen.press(ctrl_o)
       :go_back => _ = screen.press(escape)
       :fill_disk => Fs.free_bytes = 0
       :free_disk => Fs.free_bytes = 1 << 30
@@ -227,7 +228,7 @@ test "a colleague's version is replaced only when she says so" {
   expect screen.press("{ctrl_q}y").contains("Someone else has changed this file")
   _ = screen.press(escape)
   expect saved_code() == "THEIRS" and not screen.session.has_quit()
-  _ = screen.press("{ctrl_s}r")
+  _ = screen.press("{ctrl_s}{ctrl_o}")
   expect saved_code() == opening
 }
 
