@@ -33,3 +33,14 @@ test "a forecast that was saved keeps its month while it's edited weeks later" {
   _ = app.handle_event(:paste(" TEMPO 0102/0104 RA"), 80, Date { year: 2027, month: 3, day: 30 })
   expect app.assessed.draft.issue_date == samples.dating.today
 }
+
+test "today's forecast isn't dated last month because its file was saved on that day then" {
+  var app = App.new(none, samples.desk(), Date { year: 2026, month: 12, day: 9 }, none)
+  _ = app.handle_event(:paste("EGLL 091100Z"), 80, Date { year: 2026, month: 12, day: 9 })
+
+  today = Date { year: 2027, month: 1, day: 9 }
+  app = App.new(app.text_to_save(), samples.desk(), today, none)
+  _ = app.handle_event(:key(:char('u'), :ctrl), 80, today)
+  _ = app.handle_event(:paste("EGLL 091700Z 0918/1018 24010KT CAVOK"), 80, today)
+  expect app.assessed.draft.issue_date == today
+}
