@@ -44,3 +44,30 @@ test "today's forecast isn't dated last month because its file was saved on that
   _ = app.handle_event(:paste("EGLL 091700Z 0918/1018 24010KT CAVOK"), 80, today)
   expect app.assessed.draft.issue_date == today
 }
+
+test "a forecast for around today is read the same whatever its file held before" {
+  (months_ago, days_ahead) = (each(1, 2, 12), each(-1, 0, 1))
+  for issued in Date { year: 2028, month: 1, day: 1 }.through(Date {
+    year: 2028,
+    month: 12,
+    day: 31,
+  }) {
+    month = issued.year_month().plus_months(-months_ago) else panic("out of range")
+    long_ago = Date.of(month.year, month.month, issued.day) else continue
+    today = issued.plus_days(-days_ahead) else panic("out of range")
+    tomorrow = issued.plus_days(1) else panic("out of range")
+    (day, next_day) = (issued.day.zero_pad(2), tomorrow.day.zero_pad(2))
+
+    var app = App.new("EGLL {day}1700Z", samples.desk(), long_ago, none)
+    app = App.new(app.text_to_save(), samples.desk(), today, none)
+    expect app.assessed.draft.issue_date == long_ago
+
+    _ = app.handle_event(:paste(" {day}18/{next_day}24 24010KT CAVOK"), 80, today)
+    expect app.assessed.draft.issue_date == issued and app.assessed.hours.size == 30
+    expect app.assessed == App.new(app.editor.text(), samples.desk(), today, none).assessed
+
+    // With the saved code back, it's the old forecast again.
+    _ = app.handle_event(:key(:char('z'), :ctrl), 80, today)
+    expect app.assessed.draft.issue_date == long_ago
+  }
+}
