@@ -25,7 +25,7 @@ The code
 - Typed and pasted letters become capitals.
 
 Times
-- The month of issue is `--month` if that's given, or else the saved one while the day of issue is unchanged, or else found from today's date in UTC.
+- The month of issue is `--month` if that's given, or else the saved one while the day of issue is unchanged, or else found from today's date in UTC. Edited code whose day of issue is yesterday's, today's or tomorrow's is a new forecast, and doesn't keep the saved month.
 - A day number more than 15 from today's, or in the forecast from the issue's, is in the neighboring month. A day that this month doesn't have is a mistake.
 - A period includes its start and not its end. Hour 24 can only end one.
 - A validity of more than 30 hours, or one that's over at the time of issue, is a mistake. One that begins more than 24 hours after the issue is a caution, and so is a BECMG of more than 4 hours.

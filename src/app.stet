@@ -78,7 +78,7 @@ pub fn App.handle_event(edit self, event: Event, columns: Size, today: Date) -> 
 
   code = @editor.text()
   if code != before {
-    @dating = Dating { ..@dating, today, saved: @saved_issue_date }
+    @dating = Dating { ..@dating, today, saved: @saved_issue_date, is_edited: code != @saved_code }
     @assessed = assessment.assess(draft.read(code, @dating), @desk)
   }
 

@@ -30,7 +30,7 @@ test "a forecast that was saved keeps its month while it's edited weeks later" {
   var app = App.new(none, samples.desk(), samples.dating.today, none)
   _ = app.handle_event(:paste(samples.opening), 80, samples.dating.today)
   app.mark_saved()
-  _ = app.handle_event(:paste(" TEMPO 0102/0104 RA"), 80, Date { year: 2027, month: 3, day: 30 })
+  _ = app.handle_event(:paste(" TEMPO 0102/0104 RA"), 80, Date { year: 2027, month: 3, day: 29 })
   expect app.assessed.draft.issue_date == samples.dating.today
 }
 

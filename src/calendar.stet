@@ -150,12 +150,20 @@ pub fn Period.text(self) -> Text {
 }
 
 // What's known of the month in which a forecast is issued. `month` is the user's own choice, and
-// `saved` is the issue date that the forecast had when it was last saved.
-pub data Dating { today: Date, month: YearMonth? = none, saved: Date? = none }
+// `saved` is the issue date that the forecast had when it was last saved. `is_edited` says
+// that the code is no longer what was saved.
+pub data Dating {
+  today: Date,
+  month: YearMonth? = none,
+  saved: Date? = none,
+  is_edited: Bool = false,
+}
 
-// A saved forecast keeps its month however late it's opened, until it's given another day.
+// A saved forecast keeps its month however late it's opened, until it's given another day. But one
+// that's edited within a day of the day that it names is a new forecast in an old file.
 pub fn Dating.issue_date(self, day: Day) -> Date {
   if @month is some(month) { return date_in(month, day) }
-  if @saved is some(saved) and saved.day == day { return saved }
+  is_new = @is_edited and [-1, 0, 1].any(days => @today.plus_days(days)?.day == day)
+  if @saved is some(saved) and saved.day == day and not is_new { return saved }
   date_near(@today, day)
 }
