@@ -52,3 +52,8 @@ test "changes that are written out of order take effect in the order of their ti
   text = "EGLL 311700Z 3118/3122 24010KT CAVOK FM312001 24045KT CAVOK FM311900 24010KT CAVOK"
   expect marks(text) == "..XX" and assessed(text).verdict is :has_mistakes
 }
+
+test "the cloud of a change whose heading is mistyped doesn't join the opening conditions" {
+  heading = each("FM312400 24010KT 9999", "TEMP0 0102/0104")
+  expect marks("{opening} {heading} OVC002").starts_with("......")
+}
