@@ -1,17 +1,17 @@
 // Compares what the program makes of drawn forecasts with the minute-by-minute model.
+import time { Date }
 import ./assessment { Assessment }
 import ./calendar { Dating }
-import ./conditions { Measure }
+import ./conditions { Conditions, Figure, Measure }
 import ./draft
 import ./limits
 import ./model { Clash, Draw, Model, Sample }
 import ./wording
 
-fn assessed(expected: Model) -> Assessment {
-  assessment.assess(
-    draft.read(expected.code(), Dating { today: expected.today() }),
-    limits.read(model.desk),
-  )
+fn assessed(expected: Model) -> Assessment { assessed_code(expected.code(), expected.today()) }
+
+fn assessed_code(code: Str, today: Date) -> Assessment {
+  assessment.assess(draft.read(code, Dating { today }), limits.read(model.desk))
 }
 
 test "each hour's figures, weather and marks agree with the model" (sample: Sample) {
@@ -107,4 +107,30 @@ test "just the overlapping and out-of-range periods are reported as such" (sampl
       expect "{problem.severity.title} {problem.message}".starts_with(starts[number])
     }
   }
+}
+
+test "a slip in a change's heading never moves its conditions to another time" (
+  sample: Sample,
+  which: u8,
+  place: u8,
+  is_left_out: Bool,
+) {
+  whole = sample.model()
+  if whole.steps.is_empty() { return }
+
+  index = Int(which) % whole.steps.size
+  without = Model { ..whole, steps: whole.steps[..index] + whole.steps[index + 1..] }
+
+  // One character of the heading is left out, or replaced. The first line is the opening.
+  var lines = whole.code().lines().map(line => Text(line))
+  (line, at) = (copy lines[index + 1], Int(place) % whole.heading(whole.steps[index]).size)
+  lines[index + 1] = "{line[..at]}{if is_left_out { "" } else { "X" }}{line[at + 1..]}"
+
+  found = assessed_code(lines.join("\n"), whole.today())
+  expect found.verdict is :has_mistakes
+  expect [whole, without].any(expected => figures(found) == figures(assessed(expected)))
+}
+
+fn figures(found: Assessment) -> List<(Conditions, List<Figure>)> {
+  found.hours.map(hour => (hour.prevailing, hour.worst))
 }
