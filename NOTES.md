@@ -32,7 +32,7 @@ Times
 - An FM has to be strictly inside the validity, and no period may run across one. FM and BECMG have to be written in order of time.
 - A change has one problem for each way in which it clashes with earlier ones. That names the first ten of them, and counts the rest.
 - Two changes of the same kind that overlap and state the same element are a mistake.
-- A forecast with mistakes is still drawn as far as it can be read, with its changes in order of time.
+- A forecast with mistakes is still drawn as far as it can be read, with its changes in order of time. A change whose heading can't be read is left out, with all of its groups.
 
 Limits
 - A figure that equals its limit is allowed. Units are converted exactly.

@@ -19,6 +19,8 @@ pub data Draft {
   issued: Moment? = none,
   validity: Period? = none,
   initial: Conditions? = none,
+  // Where the first change begins in the text, even if it can't be read.
+  changes_start: Size? = none,
   // The changes whose times could be read, as they're written.
   entries: List<Entry> = [],
   // In the order of the text.
@@ -264,10 +266,12 @@ fn Draft.read_body(edit self, start: Size) {
   opening = rest[..part_size(rest, 0)]
   if body.size > 0 { @read_opening(opening, body[0].span) }
   rest = rest[opening.size..]
+  @changes_start = rest.first()?.span.start
   while not rest.is_empty() {
     invariant every token in rest { @tokens.has(token) }
 
-    size = part_size(rest, 1)
+    has_period = (rest[0].group, rest.get(1)?.group) is (:change(_), some(:period(_, _)))
+    size = part_size(rest, if has_period { 2 } else { 1 })
     @read_change(rest[..size])
     rest = rest[size..]
   }
@@ -275,7 +279,7 @@ fn Draft.read_body(edit self, start: Size) {
 
 // Returns where the first change at or after `from` begins, or else the end.
 fn part_size(tokens: [Token], from: Size) -> Size {
-  offset = tokens[from..].find_where(token => token.group is :from(_) | :change(_))
+  offset = tokens[from..].find_where(token => token.is_like_a_heading())
   if offset is some(found) { from + found } else { tokens.size }
 }
 
@@ -315,7 +319,11 @@ fn Draft.read_change(edit self, tokens: [Token]) {
       kind = named
       @report_incomplete(tokens, tokens[0].span, "{named.code} needs a period, as in 0918/0921.")
     }
-    else => panic("a part begins with a change")
+    else => {
+      // The heading is a mistake, and nothing says when its groups apply. They're only checked.
+      _ = @read_elements(tokens)
+      return
+    }
   }
 
   heading_span = span_of(heading)

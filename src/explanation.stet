@@ -58,11 +58,7 @@ pub fn context(draft: Draft, token: Token) -> Text? {
   if entry_at(draft, token.span.start) is some(entry) { return "{wording.heading(entry.change)}." }
 
   // A group of a change whose time can't be read mustn't be taken for an opening condition.
-  if draft.tokens.any(
-    other => other.span.start <= token.span.start and other.group is :from(_) | :change(_)
-  ) {
-    return none
-  }
+  if draft.changes_start is some(start) and start <= token.span.start { return none }
 
   validity = try draft.validity
   match token.group {

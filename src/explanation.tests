@@ -31,6 +31,7 @@ test explained_after_opening {
   "TEMPO 3122/0102 -SH|SN" => "Light showers of snow. Temporary change, Sun 31 Jan 22:00 to Mon 1 Feb 02:00 (4 hours)."
   "FM01|0930"              => "From this minute, what follows replaces all conditions. Immediate change at Mon 1 Feb 09:30."
   "TEMPO 31 0400|"         => "Visibility 400 m."
+  "FM312400 BKN004|"       => "Broken cloud at 400 ft. It counts as a ceiling."
   "TNM03/0106Z|"           => "Lowest temperature -3 C on Mon 1 Feb 06:00."
 }
 

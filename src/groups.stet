@@ -112,6 +112,17 @@ pub fn is_airport(code: Str) -> Bool {
   code.size == 4 and code[0] is 'A'..='Z' and code.bytes.all(byte => byte is 'A'..='Z' | '0'..='9')
 }
 
+// Whether this is a change's heading, or what's left of one after a slip: a period whose keyword
+// is lost, a keyword with something wrong after it, or the six digits of an FM.
+pub fn Token.is_like_a_heading(self) -> Bool {
+  match @group {
+    :from(_) | :change(_) | :period(_, _) => true
+    :invalid(_) => has_shape(@code.last_bytes(6), "######")
+      or Kind.all.any(kind => @code.starts_with(kind.code.first_bytes(4)))
+    else => false
+  }
+}
+
 fn hint(code: Str) -> Text {
   if code.starts_with("FM") {
     return "Write FM with a day, an hour and minutes, as in FM091830."
