@@ -250,3 +250,10 @@ test "no key that's meant for the code answers a question that she didn't expect
   _ = screen.press("{ctrl_s}{each(keys)}")
   expect saved_code() == "THEIRS" and not screen.session.has_quit()
 }
+
+// A Ctrl-Z that the view doesn't take suspends the program.
+test "Ctrl-Z takes back the question about quitting" {
+  var screen = editing(opening)
+  expect not screen.press("{ctrl_q}{ctrl_z}").contains("Save your changes")
+  expect screen.app.editor.text() == opening
+}
