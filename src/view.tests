@@ -257,3 +257,12 @@ test "Ctrl-Z takes back the question about quitting" {
   expect not screen.press("{ctrl_q}{ctrl_z}").contains("Save your changes")
   expect screen.app.editor.text() == opening
 }
+
+// The library ends the program at the one and suspends it at the other.
+test "every question takes both Ctrl-C and Ctrl-Z" {
+  var screen = editing(opening)
+  screen.app.question = each(app.Question.all)
+  _ = screen.press(each(ctrl_c, ctrl_z))
+  expect screen.app.question is none and not screen.session.has_quit()
+  expect screen.app.editor.text() == opening and saved_code() is none
+}
