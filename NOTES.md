@@ -46,4 +46,5 @@ Saving
 - A draft with mistakes can be saved, and its reading begins by saying so.
 - All that's below the file's divider is rewritten at each save. A file with no divider is all code.
 - If someone else has changed the file since it was opened, saving asks before replacing it. Only Ctrl-O says yes, so typing on can't answer.
-- Ctrl-C is the same as Ctrl-Q. After a signal, unsaved code is printed and the file is left alone, so closing the terminal loses it.
+- Ctrl-C is the same as Ctrl-Q. At a question, Ctrl-C and Ctrl-Z go back, as Escape does.
+- After a signal, unsaved code is printed and the file is left alone, so closing the terminal loses it.

@@ -108,9 +108,11 @@ fn overwrite_dialog(edit app: App, path: Path) {
   })
 }
 
-// Ctrl-C has to be taken here, or it would end the program with the work unsaved.
+// Ctrl-C and Ctrl-Z have to be taken here, or they'd end or suspend the program with work unsaved.
 fn way_back(edit app: App) {
-  if ui.is_pressed(:escape, help: "go back") or ui.is_pressed(:char('c'), mods: :ctrl) {
+  if ui.is_pressed(:escape, help: "go back")
+      or ui.is_pressed(:char('c'), mods: :ctrl)
+      or ui.is_pressed(:char('z'), mods: :ctrl) {
     app.question = none
   }
 
