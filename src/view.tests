@@ -1,5 +1,6 @@
 // A Session runs the view with no terminal.
 import system { FakeDisk }
+import ./limits
 import ./samples { foggy_night, opening }
 
 const left = "\x1b[D"
@@ -132,6 +133,28 @@ test "the list of hours has exact figures, and scrolls to the last hour" {
   expect screen.press("\t")
     .contains("Mon 02 4000     800   3     3     VRB │ 600!     200!  3     3     BR FG")
   expect screen.press(page_down.repeat(3)).contains("Mon 23 8000     2500  22    38    270 │")
+}
+
+// Returns the lines of the screen after these keys, for thirty hours of these conditions.
+fn lines_with_limits(conditions: Str, desk: Str, keys: Str, columns: Int = 80) -> List<Text> {
+  code = "EGLL 311700Z 3118/0124 {conditions}"
+  var screen = Editing {
+    app: App.new(code, limits.read(desk), samples.dating.today, none),
+    session: ui.Session.new((columns, 24)),
+  }
+
+  screen.press(keys).lines().map(line => Text(line))
+}
+
+test "a limit of a mile and a half is whole beside the chart" {
+  expect lines_with_limits("24010KT CAVOK", "visibility 1 1/2 SM", "")
+    .any(line => line.contains("≥1 1/2SM"))
+}
+
+test "a wind in meters per second that's beyond its limit stays in its column" {
+  lines = lines_with_limits("24016MPS CAVOK", "wind 15 m/s", "\t")
+  heading = lines.find_where(line => line.starts_with("UTC")) else panic("no list")
+  expect lines[heading + 1].find_bytes("│") == lines[heading].find_bytes("│")
 }
 
 fn saved_code() -> Text? {
