@@ -157,6 +157,36 @@ test "a wind in meters per second that's beyond its limit stays in its column" {
   expect lines[heading + 1].find_bytes("│") == lines[heading].find_bytes("│")
 }
 
+test "the widest limit of each measure is whole beside all of the hours, on any screen from 80 columns" {
+  (desk, label) = each(
+    ("visibility 10000 m", "≥10000"),
+    ("visibility 1 1/2 SM", "≥1 1/2SM"),
+    ("visibility 9 15/16 SM", "≥9 15/16SM"),
+    ("ceiling 99900 ft", "≥99900"),
+    ("wind 999 m/s", "≤999m/s"),
+    ("gust 999 m/s", "≤999m/s"),
+  )
+  for columns in 80..115 {
+    lines = lines_with_limits("24010KT CAVOK", desk, "", columns)
+    expect lines.any(line => line.contains(label)) and not lines.any(line => line.contains("…"))
+  }
+}
+
+test "every figure in the list of hours begins under its heading, however wide any is" {
+  widest = each("240998G999MPS", "24016MPS", "9 15/16SM", "OVC998")
+  desk = "visibility 10 SM\nceiling 99900 ft\nwind 15 m/s\ngust 15 m/s"
+  lines = lines_with_limits("24010KT 9999 RA NSC BECMG 3119/3120 {widest}", desk, "\t", 120)
+  top = lines.find_where(line => line.starts_with("UTC")) else panic("no list")
+  heading = lines[top]
+  for row in lines[top + 1..top + 4] {
+    for at in 1..heading.size {
+      if heading[at - 1] == ' ' and heading[at] != ' ' {
+        expect row[at - 1] == ' ' and row[at] != ' '
+      }
+    }
+  }
+}
+
 fn saved_code() -> Text? {
   document.load("egll.taf").map(text => document.parse(text).code)
 }
