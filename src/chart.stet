@@ -11,7 +11,7 @@ import ./wording
 
 // With these, thirty hours get two columns each on a screen of eighty.
 const title_width = 11
-const limit_width = 7
+const least_limit_width = 7
 
 // What's drawn for one hour of one row. Neighbors that are equal are drawn as one band.
 data Cell { labels: List<Text> = [], fill: Text, style: Style }
@@ -23,10 +23,14 @@ pub fn lines(assessed: Assessment, columns: Size, highlighted: Period?) -> List<
   require assessed.hours.size > 0
 
   hours = assessed.hours
-  hour_width = max((columns - title_width - limit_width) / hours.size, 1)
-  right_edge = title_width + hour_width * hours.size
   all_rows = rows(assessed)
-  var frame = Frame.new((right_edge + 2 * limit_width, 2 + all_rows.size))
+  widest_limit = all_rows.map(row => row.limit.char_count()).max() else 0
+  hour_width = max((columns - title_width - max(widest_limit, least_limit_width)) / hours.size, 1)
+  right_edge = title_width + hour_width * hours.size
+
+  // The space before the limits is given up if the widest needs it.
+  limit_column = if right_edge + widest_limit == columns { right_edge } else { right_edge + 1 }
+  var frame = Frame.new((limit_column + widest_limit, 2 + all_rows.size))
   draw_axis(edit frame, hours, hour_width, highlighted)
   for index, row in all_rows {
     frame.put(
@@ -42,7 +46,7 @@ pub fn lines(assessed: Assessment, columns: Size, highlighted: Period?) -> List<
       column += width
     }
 
-    frame.put(right_edge + 1, 2 + index, row.limit, styles.muted)
+    frame.put(limit_column, 2 + index, row.limit, styles.muted)
   }
 
   frame.runs()

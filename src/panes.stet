@@ -51,10 +51,11 @@ fn chart_pane(assessed: Assessment, caret: Size) {
 }
 
 fn hours_pane(assessed: Assessment) {
-  for heading in timetable.headings() { ui.label(heading, style: styles.strong) }
+  widths = timetable.Widths(assessed.hours, assessed.limits)
+  for heading in timetable.headings(widths) { ui.label(heading, style: styles.strong) }
   if assessed.hours.is_empty() { ui.text(no_hours, style: styles.muted) }
   ui.scroll_list("hours", assessed.hours.size, takes_focus: false, index => {
-    ui.styled_text(timetable.row(assessed.hours[index], assessed.limits), wraps: false)
+    ui.styled_text(timetable.row(assessed.hours[index], assessed.limits, widths), wraps: false)
   })
 }
 

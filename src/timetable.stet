@@ -16,20 +16,40 @@ table column_title(measure: Measure) -> Str {
   :gust       => "Gust"
 }
 
-table column_width(measure: Measure) -> Size {
+table least_width(measure: Measure) -> Size {
   :visibility                => 9
   :ceiling or :wind or :gust => 6
 }
 
-pub fn headings() -> List<Text> {
-  titles = Measure.all.map(measure => cell(column_title(measure), measure)).join("")
+// The width of each measure's two columns, in the order of `Measure.all`.
+pub type Widths { by_measure: List<Size> }
+
+// Each column has room for its widest figure, and a space.
+pub fn Widths.new(hours: [Hour], limits: [Figure]) -> Widths {
+  var by_measure = Measure.all.map(least_width)
+  for hour in hours {
+    for figure in Measure.all.map(measure => hour.prevailing.figure(measure)) + hour.worst {
+      edit width = by_measure[Int(figure.measure())]
+      width = max(width, figure_text(figure, limits).size + 1)
+    }
+  }
+
+  Widths { by_measure }
+}
+
+fn Widths.cell(self, text: Str, measure: Measure) -> Text {
+  text.pad_end(@by_measure[Int(measure)])
+}
+
+pub fn headings(widths: Widths) -> List<Text> {
+  titles = Measure.all.map(measure => widths.cell(column_title(measure), measure)).join("")
   [
     "{"".pad_end(time_width)}{"Prevailing".pad_end(titles.size + direction_width)}│ Worst stated",
     "{"UTC".pad_end(time_width)}{titles}{"Dir".pad_end(direction_width)}│ {titles}Weather",
   ]
 }
 
-pub fn row(hour: Hour, limits: [Figure]) -> List<Run> {
+pub fn row(hour: Hour, limits: [Figure], widths: Widths) -> List<Run> {
   start = hour.period.start
   var runs: List<Run> = [
     Run {
@@ -38,7 +58,7 @@ pub fn row(hour: Hour, limits: [Figure]) -> List<Run> {
     },
   ]
   for measure in Measure.all {
-    runs.push(figure_run(hour.prevailing.figure(measure), limits, styles.plain))
+    runs.push(figure_run(hour.prevailing.figure(measure), limits, widths, styles.plain))
   }
 
   direction = if hour.prevailing.wind.direction is some(degrees) {
@@ -50,7 +70,9 @@ pub fn row(hour: Hour, limits: [Figure]) -> List<Run> {
   runs.push(Run { text: "{direction.pad_end(direction_width)}│ " })
   for figure in hour.worst {
     is_worse = figure != hour.prevailing.figure(figure.measure())
-    runs.push(figure_run(figure, limits, if is_worse { styles.change } else { styles.muted }))
+    runs.push(
+      figure_run(figure, limits, widths, if is_worse { styles.change } else { styles.muted })
+    )
   }
 
   runs.push(Run { text: hour.weather.join(" ") })
@@ -58,12 +80,13 @@ pub fn row(hour: Hour, limits: [Figure]) -> List<Run> {
 }
 
 // A figure that's beyond its limit has a mark as well as a color.
-fn figure_run(figure: Figure, limits: [Figure], style: tui.Style) -> Run {
-  if assessment.is_beyond_any(figure, limits) {
-    Run { text: cell("{wording.short(figure)}!", figure.measure()), style: styles.bad }
-  } else {
-    Run { text: cell(wording.short(figure), figure.measure()), style }
-  }
+fn figure_text(figure: Figure, limits: [Figure]) -> Text {
+  "{wording.short(figure)}{if assessment.is_beyond_any(figure, limits) { "!" } else { "" }}"
 }
 
-fn cell(text: Str, measure: Measure) -> Text { "{text} ".pad_end(column_width(measure)) }
+fn figure_run(figure: Figure, limits: [Figure], widths: Widths, style: tui.Style) -> Run {
+  Run {
+    text: widths.cell(figure_text(figure, limits), figure.measure()),
+    style: if assessment.is_beyond_any(figure, limits) { styles.bad } else { style },
+  }
+}
