@@ -5,7 +5,15 @@
 - **What prevails during a gradual change?** SPEC.md says only what is tested. The old conditions are drawn as prevailing until the period ends, and the worse of old and new as the worst.
 - **Is every overlap wrong?** Real forecasts often put a PROB30 inside a TEMPO. Every overlap is reported, but only one that contradicts itself is a mistake. The others are cautions.
 - **Do unlikely conditions count?** Some airlines may disregard PROB30 or TEMPO. Here everything that is stated is tested, and each crossing names the change that causes it.
-- **Which limits?** The desk can set visibility, ceiling, wind and gust. There's no crosswind limit, which would need runways, and none on weather such as thunderstorms.
+- **Which limits?** The desk can set visibility, ceiling, wind and gust. There's no crosswind limit, which would need runways, and none on weather such as thunderstorms. So `+TSRA FZRA VA` alone is within limits. A mistyped airport gets the general limits, with no warning.
+- **Should closing the terminal keep unsaved work?** It's lost. A recovery file would keep it, but the program would need the right to write beside the forecast.
+- **Should text that's added below the divider be kept?** The next save drops it without asking, if it was there when the file was opened. Saving could ask first.
+- **Should a change to the limits be noticed while the editor is open?** It isn't, so a saved reading lists and uses the old ones. They could be read again at each save.
+- **Should NIL, CNL, RMK, wind shear, P99KT and M1/4SM be known?** Real forecasts have them. One that does is saved as a draft with mistakes, so a cancellation can't be written cleanly.
+- **Is a TEMPO or PROB out of range if it's written on the wrong side of an FM?** It's applied at its own times, with no problem shown, though a pilot would read it as part of the FM above it. It could be a mistake.
+- **Should a validity that began long before the issue be a caution?** `091700Z 0818/0924` passes, since only its end is checked.
+- **Do CAVOK and NSC meet a ceiling limit above 5000 ft?** They do here, though they promise nothing about higher cloud. They could count as 5000 ft.
+- **Is edited code an old forecast or a new one?** The code has no month, so it's guessed, as under Times. Correcting an old forecast within a day of its day number moves it to the present month, unless `--month` is given. The editor could ask.
 
 ## Rules that must always hold
 1. A temporary change never alters the conditions that follow it.
@@ -29,7 +37,7 @@ Times
 - A day number more than 15 from today's, or in the forecast from the issue's, is in the neighboring month. A day that this month doesn't have is a mistake.
 - A period includes its start and not its end. Hour 24 can only end one.
 - A validity of more than 30 hours, or one that's over at the time of issue, is a mistake. One that begins more than 24 hours after the issue is a caution, and so is a BECMG of more than 4 hours.
-- An FM has to be strictly inside the validity, and no period may run across one. FM and BECMG have to be written in order of time.
+- An FM has to be strictly inside the validity, and no period may run across one. FM and BECMG have to be written in order of time, though two that overlap are reported only for that.
 - A change has one problem for each way in which it clashes with earlier ones. That names the first ten of them, and counts the rest.
 - Two changes of the same kind that overlap and state the same element are a mistake.
 - A forecast with mistakes is still drawn as far as it can be read, with its changes in order of time. A change whose heading can't be read is left out, with all of its groups.
@@ -40,7 +48,7 @@ Limits
 - A wind with no gust is tested against the gust limit too.
 - An hour's prevailing conditions are those as it begins. Both sides of an FM inside the hour count toward its worst.
 - A crossing names the change that brings its figure, unless that prevails anyway. Of two changes that are equally bad, it names the one that ends first.
-- The limits are read once, at the start. A line that can't be understood stops the program, with its number.
+- The limits are read once, at the start. A line that can't be understood stops the program, with its number. Any kind of line break ends a line.
 
 Saving
 - A draft with mistakes can be saved, and its reading begins by saying so.

@@ -52,7 +52,7 @@ The editor
 - The assessment that it holds is always that of its current text.
 
 ## What's only tested
-- Decoding the groups, gathering them into the opening conditions and the changes, and that a change which can't be read is a mistake.
+- Decoding the groups, and gathering them into the airport, the opening conditions and the changes, each with its kind. That a change which can't be read is a mistake, and is left out.
 - Reading the desk's file, and choosing the month of issue.
 - Which overlaps are mistakes and which are cautions, and the problems that aren't about a change's period.
 - An hour's weather and kinds of change, and how the crossings are joined and ordered.
