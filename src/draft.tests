@@ -1,4 +1,4 @@
-import ./samples { dating, foggy_night, opening }
+import ./samples { assessed_on_ninth, dating, fair_day, foggy_night, opening }
 
 // Returns the text that each problem points at, and its message.
 fn problems_in(text: Str) -> List<Text> {
@@ -129,4 +129,16 @@ test "with groups in any order, every change is either kept or a mistake" (choic
   draft = read("{opening} {choices.map(choice => codes[choice % codes.size]).join(" ")}", dating)
   written = draft.tokens.count(token => token.group is :from(_) | :change(_))
   expect draft.entries.size == written or draft.has_mistakes()
+}
+
+test "a TEMPO on the wrong side of an FM is a mistake in the one that's written later" {
+  from = "FM100600 27012KT 9999 SCT030"
+  (early, late) = ("TEMPO 1004/1006 4000 RA", "TEMPO 1006/1008 4000 RA")
+  expect problem_in("{fair_day} {from} {early}")
+    == "Mistake [TEMPO 1004/1006] TEMPO 1004/1006 is on the wrong side of FM100600. A TEMPO or PROB goes under the FM that it happens in."
+  expect problem_in("{fair_day} {late} {from}")
+    == "Mistake [FM100600] FM100600 is on the wrong side of TEMPO 1006/1008. A TEMPO or PROB goes under the FM that it happens in."
+
+  in_place = assessed_on_ninth("{fair_day} {early} {from} {late}")
+  expect in_place.draft.problems.is_empty() and in_place.verdict is :within_limits
 }

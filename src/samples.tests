@@ -25,3 +25,15 @@ pub fn desk() -> Limits {
 }
 
 pub fn assessed(text: Str) -> Assessment { assessment.assess(draft.read(text, dating), desk()) }
+
+// The limits of example/limits.txt, and a day and a forecast to go with them.
+pub const example_desk_text =
+  "{desk_text}[KJFK]\nvisibility 1/2 SM\nceiling 200 ft\n[UUEE]\nwind 15 m/s\n"
+
+pub const ninth = Dating { today: Date { year: 2027, month: 1, day: 9 } }
+pub const fair_day = "TAF EGLL 091700Z 0918/1018 24010KT 9999 SCT030"
+
+pub fn assessed_on_ninth(text: Str, desk_file: Str = example_desk_text) -> Assessment {
+  desk = limits.read(desk_file) catch _ { panic("the sample is wrong") }
+  assessment.assess(draft.read(text, ninth), desk)
+}
