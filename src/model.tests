@@ -406,12 +406,15 @@ fn share_time(first: Step, second: Step) -> Bool {
   first.way is :at_once and second.way is not :at_once and share_time(second, first)
 }
 
-pub type Clash = across_fm | contradiction | disorder | harmless
+pub type Clash = across_fm | contradiction | disorder | wrong_side | harmless
 
 pub fn clash(earlier: Step, later: Step) -> Clash? {
   if not share_time(earlier, later) {
     is_disorder = earlier.way.is_lasting and later.way.is_lasting and later.end <= earlier.start
-    return if is_disorder { :disorder } else { none }
+    if is_disorder { return :disorder }
+    if earlier.way is :at_once and later.end <= earlier.start { return :wrong_side }
+    if later.way is :at_once and earlier.start >= later.start { return :wrong_side }
+    return none
   }
 
   if earlier.way is :at_once or later.way is :at_once { return :across_fm }
@@ -472,6 +475,12 @@ test "a hundred spread forecasts have every kind of change, group, validity and 
   }
 
   for way in Way.all { expect code.contains("\n{way.code}") }
+  for pair in [[Way.at_once, :temporarily], [Way.temporarily, :at_once]] {
+    expect sound.any(
+      model => model.steps.map(step => step.way).filter(way => pair.has(way)) == pair
+    )
+  }
+
   expect sound.size < models.size
   expect sound.any(model => model.first_hour + model.hours > 48)
   expect sound.any(model => model.steps.size >= 3 and model.crossings().is_empty())

@@ -39,9 +39,18 @@ pub fn clash(earlier: Change, later: Change) -> Clash? {
   claim (result is none)
     == if earlier.kind is :immediate | :gradual and later.kind is :immediate | :gradual {
       earlier.period.end <= later.period.start and earlier.period.start < later.period.end
+    } else if earlier.kind is :immediate or later.kind is :immediate {
+      earlier.period.end <= later.period.start
     } else {
       earlier.period.end <= later.period.start or later.period.end <= earlier.period.start
     }
+
+  // **A pilot can read each FM with what's under it.** Unless there's a mistake, no change of any
+  // kind begins before an FM above it, or lasts beyond an FM below it.
+  claim if result is none | some(:overlaps) {
+    (earlier.kind is not :immediate or earlier.period.start <= later.period.start)
+      and (later.kind is not :immediate or earlier.period.end <= later.period.start)
+  }
 
   if earlier.period.overlaps(later.period) {
     if earlier.kind is :immediate or later.kind is :immediate { return :spans_immediate }

@@ -78,6 +78,7 @@ fn expected_problems(expected: Model, index: Size) -> List<Text> {
       :across_fm => "Mistake {heading} overlaps {names}. No period"
       :contradiction => "Mistake {heading} overlaps {names}, and "
       :disorder => "Mistake {heading} is written after {names}, but "
+      :wrong_side => "Mistake {heading} is on the wrong side of {names}. "
       :harmless => "Caution {heading} overlaps {names}. The wors"
     })
   }
