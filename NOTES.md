@@ -10,7 +10,6 @@
 - **Should text that's added below the divider be kept?** The next save drops it without asking, if it was there when the file was opened. Saving could ask first.
 - **Should a change to the limits be noticed while the editor is open?** It isn't, so a saved reading lists and uses the old ones. They could be read again at each save.
 - **Should NIL, CNL, RMK, wind shear, P99KT and M1/4SM be known?** Real forecasts have them. One that does is saved as a draft with mistakes, so a cancellation can't be written cleanly.
-- **Is a TEMPO or PROB out of range if it's written on the wrong side of an FM?** It's applied at its own times, with no problem shown, though a pilot would read it as part of the FM above it. It could be a mistake.
 - **Should a validity that began long before the issue be a caution?** `091700Z 0818/0924` passes, since only its end is checked.
 - **Do CAVOK and NSC meet a ceiling limit above 5000 ft?** They do here, though they promise nothing about higher cloud. They could count as 5000 ft.
 - **Is edited code an old forecast or a new one?** The code has no month, so it's guessed, as under Times. Correcting an old forecast within a day of its day number moves it to the present month, unless `--month` is given. The editor could ask.
@@ -38,6 +37,7 @@ Times
 - A period includes its start and not its end. Hour 24 can only end one.
 - A validity of more than 30 hours, or one that's over at the time of issue, is a mistake. One that begins more than 24 hours after the issue is a caution, and so is a BECMG of more than 4 hours.
 - An FM has to be strictly inside the validity, and no period may run across one. FM and BECMG have to be written in order of time, though two that overlap are reported only for that.
+- A TEMPO or PROB that ends at or before an FM written above it, or begins at or after an FM written below it, is a mistake in the one that's written later, which names the other. It's still applied at its own times. Among TEMPO, PROB and BECMG, only two BECMGs have to be in order.
 - A change has one problem for each way in which it clashes with earlier ones. That names the first ten of them, and counts the rest.
 - Two changes of the same kind that overlap and state the same element are a mistake.
 - A forecast with mistakes is still drawn as far as it can be read, with its changes in order of time. A change whose heading can't be read is left out, with all of its groups.

@@ -46,7 +46,7 @@ The limits
 The periods
 - The validity and each change begin and end at just the times that are written, if those are within twelve days of the issue date. So they keep their length across midnight and a month's end.
 - A change that leaves the validity has a mistake.
-- A change that overlaps earlier ones has a problem that names each of them. If more than ten clash with it in the same way, it's proved only that it has the problem.
+- A change that overlaps earlier ones, or is on the wrong side of them where one of the two is an FM, has a problem that names each of them. If more than ten clash with it in the same way, it's proved only that it has the problem.
 
 The editor
 - The assessment that it holds is always that of its current text.

@@ -53,7 +53,9 @@ fn period_problems(
   }
 
   collisions = periods.collisions(changes[..index], change)
-  found.append(Clash.all.filter_map(way => clash_problem(entries, index, collisions, way)))
+  clashes = Clash.all.filter_map(way => clash_problem(entries, index, collisions, way))
+  prove every earlier in 0..index { is_clash_reported(clashes, entries, earlier, index) }
+  found.append(clashes)
 
   if change.kind is :gradual and change.period.length() > longest_gradual_change {
     found.push(caution(span, "{heading} takes more than {length_text(longest_gradual_change)}."))
@@ -106,6 +108,7 @@ fn clash_message(way: Clash, later: Str, earlier: Str, are_several: Bool) -> Tex
     (:contradicts, true) => "{later} overlaps {earlier}, and states the same element as each."
     (:out_of_order, false) => "{later} is written after {earlier}, but doesn't happen after it."
     (:out_of_order, true) => "{later} is written after {earlier}, but doesn't happen after them."
+    (:wrong_side, _) => "{later} is on the wrong side of {earlier}. A TEMPO or PROB goes under the FM that it happens in."
     (:overlaps, false) => "{later} overlaps {earlier}. The worse of the two is tested."
     (:overlaps, true) => "{later} overlaps {earlier}. The worst of them is tested."
   }

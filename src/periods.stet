@@ -21,6 +21,8 @@ pub table Clash   | is_mistake: Bool {
   contradicts     | true
   // Both are lasting, and the one that's written later doesn't happen later.
   out_of_order    | true
+  // A TEMPO or PROB is written on one side of an FM, and happens on the other.
+  wrong_side      | true
   // They share some time, but can both be true.
   overlaps        | false
 }
@@ -37,10 +39,8 @@ pub fn clash(earlier: Change, later: Change) -> Clash? {
   claim (result is some(:spans_immediate | :contradicts | :overlaps))
     == share_time(earlier.period, later.period)
   claim (result is none)
-    == if earlier.kind is :immediate | :gradual and later.kind is :immediate | :gradual {
+    == if (earlier.kind, later.kind) is (:immediate, _) | (_, :immediate) | (:gradual, :gradual) {
       earlier.period.end <= later.period.start and earlier.period.start < later.period.end
-    } else if earlier.kind is :immediate or later.kind is :immediate {
-      earlier.period.end <= later.period.start
     } else {
       earlier.period.end <= later.period.start or later.period.end <= earlier.period.start
     }
@@ -61,8 +61,9 @@ pub fn clash(earlier: Change, later: Change) -> Clash? {
     return :overlaps
   }
 
-  are_lasting = earlier.kind.is_lasting and later.kind.is_lasting
-  if are_lasting and later.period.end <= earlier.period.start { :out_of_order } else { none }
+  if later.period.end > earlier.period.start { return none }
+  if earlier.kind.is_lasting and later.kind.is_lasting { return :out_of_order }
+  if earlier.kind is :immediate or later.kind is :immediate { :wrong_side } else { none }
 }
 
 fn share_an_element(first: Stated, second: Stated) -> Bool {
