@@ -319,3 +319,42 @@ test "every question takes both Ctrl-C and Ctrl-Z" {
   expect screen.app.question is none and not screen.session.has_quit()
   expect screen.app.editor.text() == opening and saved_code() is none
 }
+
+const low_cloud = "TAF EGLL 091700Z 0918/1018 24010KT 9999 BKN005"
+
+// Opens the editor as main does, with these limits in the desk's file.
+fn editing_on_ninth(code: Str, desk: Str = samples.example_desk_text) -> Editing {
+  io.save("limits.txt", desk)
+  var app =
+    App.new(none, limits.read(desk), samples.ninth.today, time.YearMonth { year: 2027, month: 1 })
+  _ = app.handle_event(:paste(code), 80, samples.ninth.today)
+  Editing { app, session: ui.Session.new((120, 40)) }
+}
+
+// Saves, and returns the screen once the notice has gone, and the file.
+fn Editing.screen_and_file(edit self) -> List<Text> {
+  [@press("{ctrl_s}{left}"), io.read_text("egll.taf")]
+}
+
+test "each save uses the desk's file as it is then, and so does the screen" {
+  var screen = editing_on_ninth(low_cloud, "ceiling 400 ft")
+  expect screen.screen_and_file().all(text => text.contains("Within limits"))
+
+  io.save("limits.txt", "ceiling 600 ft")
+  for text in screen.screen_and_file() {
+    expect text.contains("(24 hours): ceiling 500 ft, below 600 ft")
+    expect text.count(", below ") == 1 and not text.contains("Within limits")
+  }
+
+  io.save("limits.txt", "ceiling high")
+  io.remove("egll.taf")
+  for text in screen.screen_and_file() {
+    expect text.contains("line 1 of the limits") and not text.contains("Within limits")
+  }
+
+  expect saved_code() == low_cloud
+  io.save("limits.txt", "ceiling 400 ft")
+  for text in screen.screen_and_file() {
+    expect text.contains("Within limits") and not text.contains("line 1")
+  }
+}
