@@ -113,3 +113,10 @@ test "a bad line has the same number however the lines end" {
   ending = each(Ending.all).text
   expect read("# Winter{ending}{ending}ceiling low{ending}") fails BadLine { number: 3, .. }
 }
+
+// It's read at each save, which a panic would stop.
+test "any text is either read or refused" (words: List<u8>, other: Text) {
+  known = "visibility,ceiling,gust,1,1/2,99,SM,m,ft,kt,[,EGLL,],#, , , ,\n,\u{feff},\u{a0}"
+  pieces = known.split(',').list() + [other[..]]
+  _ = read(words.map(word => pieces[word % pieces.size]).join("")) catch BadLine(_) { return }
+}

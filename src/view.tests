@@ -358,3 +358,88 @@ test "each save uses the desk's file as it is then, and so does the screen" {
     expect text.contains("Within limits") and not text.contains("line 1")
   }
 }
+
+// What the desk's file may be. With it, the screen and the reading of `low_cloud` each say this.
+table DeskFile | on_screen: Str               | in_reading: Str {
+  lenient      | "Within limits"              | "Within limits"
+  strict       | "Crosses limits"             | "ceiling 500 ft, below 600 ft"
+  strict_here  | "Crosses limits"             | "ceiling 500 ft, below 700 ft"
+  empty        | "No limits for this airport" | "has none for this airport"
+  bad_line     | "line 2 of the limits"       | "line 2 of the limits"
+  not_text     | "can't read the limits"      | "can't read the limits"
+  missing      | "no such file"               | "no such file"
+  folder       | "can't read the limits"      | "can't read the limits"
+}
+
+fn DeskFile.put_in_place(self) {
+  io.remove("limits.txt")
+  match self {
+    :lenient => io.save("limits.txt", "ceiling 400 ft")
+    :strict => io.save("limits.txt", "ceiling 600 ft")
+    :strict_here => io.save("limits.txt", "ceiling 400 ft\n[EGLL]\nceiling 700 ft")
+    :empty => io.save("limits.txt", "")
+    :bad_line => io.save("limits.txt", "ceiling 400 ft\nwind high")
+    :not_text => io.save("limits.txt", [0xff, 0xfe])
+    :missing => {}
+    :folder => io.make_folders("limits.txt")
+  }
+}
+
+// An overwrite has the desk change its file again while the question is on the screen.
+type DeskAct = desk_writes(DeskFile) | edit_code | next_view | save | overwrite(DeskFile)
+type DeskActs = List<DeskAct> where it.size <= 20
+
+test "whatever becomes of the desk's file, each way of saving saves, and uses it as it is then" (
+  acts: DeskActs,
+  last: DeskFile,
+) {
+  var screen = editing_on_ninth(low_cloud, "ceiling 400 ft")
+  var on_disk = DeskFile.lenient, in_use = DeskFile.lenient
+  for act in acts {
+    if act is :desk_writes(file) | :overwrite(file) {
+      if act is :overwrite(_) {
+        io.save("egll.taf", "THEIRS")
+        expect screen.press(ctrl_s).contains("Someone else has changed this file")
+      }
+
+      file.put_in_place()
+      on_disk = file
+    }
+
+    _ = screen.press(match act {
+      :desk_writes(_) => ""
+      :edit_code => " "
+      :next_view => "\t"
+      :save => ctrl_s
+      :overwrite(_) => ctrl_o
+    })
+
+    if act is :save | :overwrite(_) {
+      in_use = on_disk
+      expect_saved_with(in_use, screen.app.editor.text())
+    }
+
+    shown = screen.press("")
+    expect shown.contains(in_use.on_screen)
+    expect shown.contains("Within limits") == (in_use is :lenient)
+  }
+
+  last.put_in_place()
+  _ = screen.press(" {ctrl_q}y")
+  expect screen.session.has_quit()
+  expect_saved_with(last, screen.app.editor.text())
+}
+
+fn expect_saved_with(desk: DeskFile, code: Str) {
+  file = io.read_text("egll.taf")
+  expect saved_code() == code and file.contains(desk.in_reading)
+  expect file.contains("Within limits") == (desk is :lenient)
+}
+
+test "trouble with the desk's file is told even if the draft has mistakes, and marks no hour" {
+  var screen = editing_on_ninth("{low_cloud} OVC001 X")
+  DeskFile.bad_line.put_in_place()
+  for text in screen.screen_and_file() {
+    expect text.contains("line 2 of the limits") and not text.contains(", below ")
+  }
+}

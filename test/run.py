@@ -54,6 +54,28 @@ with open("leap.taf") as file:
 assert saved.startswith("EGLL 291700Z 2918/0124 24010KT 0800 NSC\n"), saved
 assert "Tue 29 Feb 18:00 to Thu 2 Mar 00:00 (30 hours): visibility 800 m" in saved, saved
 
+# The desk renames a new file over its old one. Then a pipe takes its place, and nobody writes to it.
+editor = Editor("leap.taf")
+with open("new.txt", "w") as file:
+    file.write("visibility 600 m\n")
+os.rename("limits.txt", "old.txt")
+os.rename("new.txt", "limits.txt")
+editor.press(CTRL_S)
+editor.wait_for("Saved")
+with open("leap.taf") as file:
+    assert file.read().endswith("Within limits for the whole validity.\n")
+os.remove("limits.txt")
+os.mkfifo("limits.txt")
+editor.press("=")
+editor.wait_for("not saved")
+editor.press(CTRL_S)
+editor.wait_for("Saved")
+editor.quit()
+with open("leap.taf") as file:
+    saved = file.read()
+assert "=" in saved and "can't read the limits" in saved and "Within limits" not in saved, saved
+os.rename("old.txt", "limits.txt")
+
 # Far more than any real forecast: a change for each minute of the longest validity.
 lines = ["TAF EGLL 311700Z 3118/0124 24010KT CAVOK"]
 for minute in range(18 * 60 + 1, 48 * 60):
