@@ -8,7 +8,6 @@
 - **Which limits?** The desk can set visibility, ceiling, wind and gust. There's no crosswind limit, which would need runways, and none on weather such as thunderstorms. So `+TSRA FZRA VA` alone is within limits. A mistyped airport gets the general limits, with no warning.
 - **Should closing the terminal keep unsaved work?** It's lost. A recovery file would keep it, but the program would need the right to write beside the forecast.
 - **Should text that's added below the divider be kept?** The next save drops it without asking, if it was there when the file was opened. Saving could ask first.
-- **Should a change to the limits be noticed while the editor is open?** It isn't, so a saved reading lists and uses the old ones. They could be read again at each save.
 - **Should NIL, CNL, RMK, wind shear, P99KT and M1/4SM be known?** Real forecasts have them. One that does is saved as a draft with mistakes, so a cancellation can't be written cleanly.
 - **Should a validity that began long before the issue be a caution?** `091700Z 0818/0924` passes, since only its end is checked.
 - **Do CAVOK and NSC meet a ceiling limit above 5000 ft?** They do here, though they promise nothing about higher cloud. They could count as 5000 ft.
@@ -22,6 +21,7 @@
 5. No overlapping or out-of-range period goes unreported.
 6. A forecast with a mistake, or with no limits to compare with, is never called within limits.
 7. What I save comes back exactly as I typed it, with a reading of that same text, and quitting never discards my work without asking.
+8. A saved reading is never called within limits against anything but the desk's file as it was at that save, and trouble with that file never stops me saving my code.
 
 ## Other rules
 The code
@@ -48,7 +48,8 @@ Limits
 - A wind with no gust is tested against the gust limit too.
 - An hour's prevailing conditions are those as it begins. Both sides of an FM inside the hour count toward its worst.
 - A crossing names the change that brings its figure, unless that prevails anyway. Of two changes that are equally bad, it names the one that ends first.
-- The limits are read once, at the start. A line that can't be understood stops the program, with its number. Any kind of line break ends a line.
+- The limits are read at the start, where a line that can't be understood stops the program, with its number. Any kind of line break ends a line.
+- They're read again at each save, even one that then fails, and the screen uses them from then on. If the file can't be read or understood then, or isn't an ordinary file, the screen and the reading say why, with any bad line's number. They compare with no limits until a later save reads it.
 
 Saving
 - A draft with mistakes can be saved, and its reading begins by saying so.

@@ -25,7 +25,7 @@ Limits     ────────────────XXXXXXXX────�
 | Ctrl-Z, Ctrl-R | Undo, redo |
 | F1 | Help, with the groups of the code and the chart's signs |
 
-The desk's file sets a least visibility (`m` or `SM`), a least ceiling (`ft`), and a most wind and gust (`kt` or `m/s`), for every airport or for one. See [example/limits.txt](example/limits.txt).
+The desk's file sets a least visibility (`m` or `SM`), a least ceiling (`ft`), and a most wind and gust (`kt` or `m/s`), for every airport or for one. See [example/limits.txt](example/limits.txt). It's read again at each save. If it can't be used then, the code is still saved, and the screen and the reading say why nothing was compared.
 
 ## What's proved
 The proofs begin once the text has been split into decoded groups and the desk's file has been read. They end at the figures, marks and messages, before those are drawn or saved. They say nothing about a panic.
@@ -39,6 +39,7 @@ The hours
 
 The limits
 - The limits that are used are the airport's own, and the general ones for the other measures. None is dropped.
+- Once the desk's file has been found unusable, no limit is used, and the assessment has the reason.
 - An hour is marked for a limit if its worst figure is beyond it, and only then.
 - The list of crossings has every moment that's beyond a limit, and no other, with the worst figure and a change that brings it, unless it prevails.
 - "Within limits" means that no mistake was found, that there's a limit to compare with, and that nothing stated for any moment of the validity crosses one. Each of the other verdicts is given only for its own reason.
@@ -49,11 +50,11 @@ The periods
 - A change that overlaps earlier ones, or is on the wrong side of them where one of the two is an FM, has a problem that names each of them. If more than ten clash with it in the same way, it's proved only that it has the problem.
 
 The editor
-- The assessment that it holds is always that of its current text.
+- The assessment that it holds is always that of its current text, and of the limits that it was last given.
 
 ## What's only tested
 - Decoding the groups, and gathering them into the airport, the opening conditions and the changes, each with its kind. That a change which can't be read is a mistake, and is left out.
-- Reading the desk's file, and choosing the month of issue.
+- Reading the desk's file, at the start and at each save, and choosing the month of issue.
 - Which overlaps are mistakes and which are cautions, and the problems that aren't about a change's period.
 - An hour's weather and kinds of change, and how the crossings are joined and ordered.
 - The explanations, the screen, the wording of the reading, and saving and quitting, including a full disk, a power cut and two people who save at once.

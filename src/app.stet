@@ -28,7 +28,7 @@ pub data Notice { text: Text, is_failure: Bool = false }
 
 pub type App {
   pub readonly editor: Editor,
-  // This is worked out again whenever the text changes.
+  // This is worked out again whenever the text or the limits change.
   pub readonly assessed: Assessment,
   // What the file held when it was last read or written. It's none if there was no file.
   pub readonly file_text: Text?,
@@ -60,6 +60,13 @@ pub fn App.new(take file_text: Text?, take desk: Limits, today: Date, month: Yea
 }
 
 pub fn App.has_unsaved_changes(self) -> Bool { @editor.text() != @saved_code }
+
+pub fn App.use_limits(edit self, take desk: Limits) {
+  claim identical(@desk, old desk)
+
+  @assessed = assessment.assess(draft.read(@editor.text(), @dating), desk)
+  @desk = desk
+}
 
 pub fn App.text_to_save(self) -> Text { document.contents(@editor.text(), @assessed) }
 

@@ -137,6 +137,8 @@ pub data Assessment {
   draft: Draft,
   // Those that apply to the draft's airport.
   limits: List<Figure>,
+  // Why the desk's file couldn't be used.
+  limits_trouble: Text?,
   verdict: Verdict,
   hours: List<Hour> = [],
   crossings: List<Crossing> = [],
@@ -149,6 +151,10 @@ pub fn assess(take draft: Draft, desk: Limits) -> Assessment {
     result.limits.has(limit)
       == (result.draft.airport is some(airport) and desk.applies(limit, airport))
   }
+
+  // If the desk's file couldn't be used, it says why, and nothing is compared.
+  claim result.limits_trouble == desk.trouble
+  claim if desk.trouble is not none { result.limits.is_empty() }
 
   // **Every hour is there,** with the right figures, and marked only if they cross a limit.
   claim if result.draft.forecast() is some(forecast) {
@@ -205,12 +211,16 @@ pub fn assess(take draft: Draft, desk: Limits) -> Assessment {
   }
 
   limits = if draft.airport is some(airport) { desk.for_airport(airport) } else { [] }
-  forecast = draft.forecast() else return Assessment { draft, limits, verdict: :has_mistakes }
+  limits_trouble = desk.trouble
+  forecast = draft.forecast()
+    else return Assessment { draft, limits, limits_trouble, verdict: :has_mistakes }
+
   Assessment {
     verdict: verdict(draft, forecast, limits),
     hours: forecast.validity.hours().map(period => assess_hour(forecast, period, limits)),
     crossings: crossings(forecast, limits),
     draft,
     limits,
+    limits_trouble,
   }
 }

@@ -6,6 +6,7 @@
 //
 //     [KJFK]
 //     visibility 1/2 SM
+import io
 import ./conditions { Feet, Figure, Measure, Meters, Speed, SpeedUnit, ThreeDigits }
 import ./groups
 
@@ -13,7 +14,10 @@ import ./groups
 pub type Limits {
   pub readonly general: List<Figure> = [],
   pub readonly by_airport: Map<Text, List<Figure>> = Map(),
+  // Why the desk's file couldn't be used. Then there are no limits at all.
+  pub readonly trouble: Text? = none,
 }
+  claim @trouble is none or (@general.is_empty() and @by_airport.is_empty())
   claim has_no_measure_twice(@general)
   claim every _, own in @by_airport { has_no_measure_twice(own) }
 
@@ -32,6 +36,32 @@ pub table Reason   | message: LogLine {
   bad_speed        | "expected a whole speed of up to 999 kt or 999 m/s"
   repeated_limit   | "this limit is already set"
   repeated_airport | "this airport already has a heading"
+}
+
+pub data Unusable { message: LogLine }
+
+pub fn load(path: Path) -> Limits {
+  text = io.read_text(path) catch e { fail unreadable(e) }
+  read(text) catch bad {
+    fail Unusable { message: "line {bad.number} of the limits: {bad.reason.message}" }
+  }
+}
+
+fn unreadable(error: io.Error) -> Unusable {
+  Unusable { message: "can't read the limits: {error}" }
+}
+
+// Loads the file for a save, which nothing about it may stop. A pipe could keep it waiting forever.
+pub fn reload(path: Path) -> Limits {
+  claim succeeds
+
+  {
+    kind = io.stat(path)?.kind catch e { fail unreadable(e) }
+    if kind is not none | some(:file) { fail unreadable(io.error(path, :not_file)) }
+    load(path)
+  } catch unusable {
+    Limits { trouble: unusable.message.unquoted() }
+  }
 }
 
 // A line that can't be understood is refused, since skipping it would drop a limit unseen.

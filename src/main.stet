@@ -10,7 +10,7 @@ import time
 import extra/term_ui as ui
 import ./app { App }
 import ./document
-import ./limits { Limits }
+import ./limits
 import ./view
 
 // Edits a coded airport forecast (TAF), and compares it with the airline's limits.
@@ -29,13 +29,6 @@ const time_to_stop = 5s
 
 type Failure { message: LogLine }
 
-fn load_limits(path: Path) -> Limits {
-  text = io.read_text(path) catch e { fail Failure { message: "can't read the limits: {e}" } }
-  limits.read(text) catch bad {
-    fail Failure { message: "line {bad.number} of the limits: {bad.reason.message}" }
-  }
-}
-
 fn load_forecast(path: Path, limits_path: Path) -> Text? {
   {
     if io.is_same_file(path, limits_path) {
@@ -49,12 +42,12 @@ fn load_forecast(path: Path, limits_path: Path) -> Text? {
 }
 
 // Takes over the terminal, runs the view until it ends, and then puts the terminal back.
-fn run_on_screen(edit app: App, path: Path) -> ui.Ending {
+fn run_on_screen(edit app: App, files: view.Files) -> ui.Ending {
   // With the mouse off, the terminal lets the forecaster select and copy the code.
   options = ui.Options { uses_mouse: false }
   (ending, received) = terminal.full_screen(time_to_stop, screen => with ScreenIo = screen.io() {
     ui.run(edit app, options, (edit draft, edit provider) => with ui.View = edit provider {
-      view.show(edit draft, path)
+      view.show(edit draft, files)
     })
   }) catch e {
     fail Failure { message: "can't use the terminal: {e}" }
@@ -67,10 +60,10 @@ fn run_on_screen(edit app: App, path: Path) -> ui.Ending {
 
 fn run(options: Options) {
   (path, limits_path) = (options.forecast.path(), options.limits.path())
-  desk = load_limits(limits_path)
+  desk = limits.load(limits_path) catch e { fail Failure { message: e.message } }
   file_text = load_forecast(path, limits_path)
   var app = App.new(file_text, desk, time.date(Clock.now()), options.month)
-  ending = run_on_screen(edit app, path)
+  ending = run_on_screen(edit app, view.Files { forecast: path, limits: limits_path })
 
   // There was no chance to ask, and a half-typed draft mustn't replace the saved forecast.
   if ending is :interrupted and app.has_unsaved_changes() {

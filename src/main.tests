@@ -1,6 +1,6 @@
 // These tests run the real main on a fake terminal. Its clock begins on 1 March 2027.
 import sockets { FakeSignals }
-import system { FakeDisk, FakeEnv, FakeLog, FakeStdin, FakeStdout }
+import system { FakeEnv, FakeLog, FakeStdin, FakeStdout }
 import tasks
 import unix { FakeTerminal }
 import ./samples
@@ -8,14 +8,8 @@ import ./samples
 const ctrl_q = "\x11"
 const ctrl_s = "\x13"
 
-fn disk_with_limits() -> FakeDisk {
-  var disk = FakeDisk.new()
-  disk.files["limits.txt"] = copy samples.desk_text.bytes
-  disk
-}
-
 with Env = FakeEnv { vars: Map(), arguments: ["egll.taf", "--limits", "limits.txt"] },
-  Fs, Disk, FileInfo, FileControl = disk_with_limits(),
+  Fs, Disk, FileInfo, FileControl = samples.disk_with_limits(samples.desk_text),
   Log = FakeLog.new(),
   Signals = FakeSignals.new(),
   Stdin = FakeStdin { input: [], stays_open: true },

@@ -92,7 +92,13 @@ fn limit_text(limit: Figure) -> Text {
   "{measure.title} at {if measure.is_minimum { "least" } else { "most" }} {wording.amount(limit)}."
 }
 
+pub fn trouble_text(assessed: Assessment) -> Text? {
+  "Not compared with any limits: {try assessed.limits_trouble}."
+}
+
 fn comparison(assessed: Assessment) -> List<Text> {
+  if trouble_text(assessed) is some(trouble) { return [trouble] }
+
   crossings = assessed.crossings.map(crossing_text)
   match assessed.verdict {
     :within_limits => ["Within limits for the whole validity."]

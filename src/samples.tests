@@ -1,9 +1,11 @@
 // Forecasts that the tests of several modules share.
+import system { FakeDisk }
 import time { Date }
 import ./assessment { Assessment }
 import ./calendar { Dating }
 import ./draft
 import ./limits { Limits }
+import ./view
 
 pub const dating = Dating { today: Date { year: 2027, month: 1, day: 31 } }
 
@@ -22,6 +24,14 @@ pub const desk_text = "visibility 1500 m\nceiling 400 ft\nwind 30 kt\ngust 40 kt
 
 pub fn desk() -> Limits {
   limits.read(desk_text) catch _ { panic("the sample is wrong") }
+}
+
+pub fn files() -> view.Files { view.Files { forecast: "egll.taf", limits: "limits.txt" } }
+
+pub fn disk_with_limits(text: Str) -> FakeDisk {
+  var disk = FakeDisk.new()
+  disk.files["limits.txt"] = copy text.bytes
+  disk
 }
 
 pub fn assessed(text: Str) -> Assessment { assessment.assess(draft.read(text, dating), desk()) }

@@ -1,17 +1,17 @@
 // Compares what the forecaster sees with the minute-by-minute model. Each drawn forecast is pasted
 // into the editor, and then read off the screen or out of the saved file.
 import io
-import system { FakeDisk }
 import extra/term_ui as ui
 import ./app { App }
 import ./limits
 import ./model { Elements, Model, Sample, Value }
+import ./samples
 import ./view
 
 const ctrl_s = "\x13"
 const titles: List<Text> = ["Visibility", "Ceiling", "Wind", "Gust"]
 
-with Fs, Disk, FileInfo, FileControl = FakeDisk.new()
+with Fs, Disk, FileInfo, FileControl = samples.disk_with_limits(model.desk)
 
 // Returns the lines of a screen that's tall enough for thirty hours, after the paste and these
 // keys.
@@ -21,7 +21,7 @@ fn screen(expected: Model, keys: Str, columns: Int = 80) -> List<Text> {
   var session = ui.Session.new((columns, 66))
   session.send_keys(keys)
   frame = session.render((edit provider) => with ui.View = edit provider {
-    view.show(edit app, "egll.taf")
+    view.show(edit app, samples.files())
   })
 
   frame.text().lines().map(line => Text(line))

@@ -9,25 +9,33 @@ import ./calendar
 import ./document
 import ./explanation
 import ./groups
+import ./limits
 import ./panes
 import ./reading
 import ./styles
 
 const example = "TAF EGLL 091700Z 0918/1018 24010KT 9999 SCT030"
 
+pub data Files { forecast: Path, limits: Path }
+
 // On 24 rows the code gets five lines, which leaves just enough for the chart. It gets a third of
 // any further rows.
 fn code_lines(screen_rows: Size) -> Size { max(5 + (screen_rows - 24) / 3, 1) }
 
-pub fn show(edit app: App, path: Path) {
+pub fn show(edit app: App, files: Files) {
   ui.with_size((_, rows) => {
-    ui.panel(title(app, path), height: :fixed(code_lines(rows) + 2), () => code_editor(edit app))
+    ui.panel(
+      title(app, files.forecast),
+      height: :fixed(code_lines(rows) + 2),
+      () => code_editor(edit app),
+    )
     ui.column(height: :fixed(3), padding: (1, 0), () => at_caret(app))
     ui.row(() => {
       ui.styled_text(panes.titles(app.pane), wraps: false, width: :fill)
       ui.styled_text(summary(app.assessed), wraps: false)
     })
 
+    if reading.trouble_text(app.assessed) is some(trouble) { ui.text(trouble, style: styles.bad) }
     panes.show(app)
     bottom_line(app)
   })
@@ -37,7 +45,7 @@ pub fn show(edit app: App, path: Path) {
     false
   })
 
-  if ui.is_pressed(:char('s'), mods: :ctrl, help: "save") { save(edit app, path) }
+  if ui.is_pressed(:char('s'), mods: :ctrl, help: "save") { save(edit app, files) }
   if ui.is_pressed(:char('q'), mods: :ctrl, help: "quit") { ask_to_quit(edit app) }
   if ui.is_pressed(:char('c'), mods: :ctrl) { ask_to_quit(edit app) }
   if ui.is_pressed(:tab, help: "next view") { app.pane = app.pane.step(1) }
@@ -46,20 +54,21 @@ pub fn show(edit app: App, path: Path) {
   if ui.is_pressed(:function(1), help: "help") { app.pane = :help }
 
   match app.question {
-    some(:quit_unsaved) => quit_dialog(edit app, path)
-    some(:overwrite) => overwrite_dialog(edit app, path)
+    some(:quit_unsaved) => quit_dialog(edit app, files)
+    some(:overwrite) => overwrite_dialog(edit app, files)
     none => {}
   }
 }
 
-fn save(edit app: App, path: Path, is_forced: Bool = false) {
+fn save(edit app: App, files: Files, is_forced: Bool = false) {
   app.question = none
+  app.use_limits(limits.reload(files.limits))
   text = app.text_to_save()
   {
     if is_forced {
-      document.overwrite(path, text)
+      document.overwrite(files.forecast, text)
     } else {
-      document.save(path, text, app.file_text)
+      document.save(files.forecast, text, app.file_text)
     }
   } catch e {
     match e {
@@ -85,10 +94,10 @@ fn ask_to_quit(edit app: App) {
   if app.has_unsaved_changes() { app.question = :quit_unsaved } else { ui.quit() }
 }
 
-fn quit_dialog(edit app: App, path: Path) {
+fn quit_dialog(edit app: App, files: Files) {
   ui.dialog("quit", "Save your changes before quitting?", () => {
     if ui.is_pressed(:char('y'), help: "save") or ui.is_pressed(:char('Y')) {
-      save(edit app, path)
+      save(edit app, files)
       if not app.has_unsaved_changes() { ui.quit() }
     }
 
@@ -98,10 +107,10 @@ fn quit_dialog(edit app: App, path: Path) {
 }
 
 // This question comes unasked while she may be typing on, so its key is one that the editor lacks.
-fn overwrite_dialog(edit app: App, path: Path) {
+fn overwrite_dialog(edit app: App, files: Files) {
   ui.dialog("overwrite", "Someone else has changed this file", () => {
     if ui.is_pressed(:char('o'), mods: :ctrl, help: "overwrite their version") {
-      save(edit app, path, is_forced: true)
+      save(edit app, files, is_forced: true)
     }
 
     way_back(edit app)
@@ -206,6 +215,10 @@ fn summary(assessed: Assessment) -> List<Run> {
 
   runs.push(match assessed.verdict {
     :has_mistakes => Run { text: mistakes.with_noun("mistake", "mistakes"), style: styles.bad }
+    :no_limits if assessed.limits_trouble is not none => Run {
+      text: "No limits",
+      style: styles.bad,
+    }
     :no_limits => Run { text: "No limits for this airport", style: styles.doubtful }
     :crosses_limits => Run { text: "Crosses limits", style: styles.bad }
     :within_limits => Run { text: "Within limits", style: styles.good }

@@ -1,6 +1,4 @@
 // A Session runs the view with no terminal.
-import system { FakeDisk }
-import ./limits
 import ./samples { foggy_night, opening }
 
 const left = "\x1b[D"
@@ -17,7 +15,7 @@ const ctrl_r = "\x12"
 const ctrl_s = "\x13"
 const ctrl_z = "\x1a"
 
-with Fs, Disk, FileInfo, FileControl = FakeDisk.new()
+with Fs, Disk, FileInfo, FileControl = samples.disk_with_limits(samples.desk_text)
 
 type Editing { app: App, session: ui.Session }
 
@@ -29,7 +27,9 @@ fn editing(code: Str, size: (Int, Int) = (80, 24)) -> Editing {
 }
 
 fn Editing.frame(edit self) -> Frame {
-  @session.render((edit provider) => with ui.View = edit provider { show(edit @app, "egll.taf") })
+  @session.render((edit provider) => with ui.View = edit provider {
+    show(edit @app, samples.files())
+  })
 }
 
 // Returns the text on the screen after these keys.
