@@ -21,6 +21,7 @@ test explained {
   "EGLL VRB02MPS|"                     => "Wind variable at 2 m/s."
   "EGLL 1| 1/2SM"                      => "Visibility 1 1/2 statute miles."
   "EGLL 3/4SM|"                        => "Visibility 3/4 statute mile."
+  "EGLL M1/4SM|"                       => "Visibility less than 1/4 statute mile."
   "EGLL 0000|"                         => "Visibility less than 50 m."
   "EGLL FEW020CB|"                     => "A few clouds at 2000 ft (cumulonimbus). It doesn't count as a ceiling."
   "EGLL VV002|"                        => "Sky obscured, vertical visibility 200 ft. It counts as a ceiling."

@@ -1,4 +1,4 @@
-import ./samples { assessed, foggy_night, opening }
+import ./samples { assessed, assessed_on_ninth, fair_day, foggy_night, opening }
 
 fn reading_of(text: Str) -> Text { lines(assessed(text)).join("\n") }
 
@@ -83,4 +83,13 @@ test "miles and meters per second keep their units, against limits in others" {
   ] {
     expect text.contains(phrase)
   }
+}
+
+test "M1/4SM is less than a quarter of a mile, and is below even a limit of 200 m" {
+  found = assessed_on_ninth("{fair_day} TEMPO 1008/1012 M1/4SM FG", "visibility 200 m")
+  expect found.draft.problems.is_empty()
+  expect lines(found).has("  Visibility less than 1/4 statute mile.")
+  expect found.crossings.map(crossing_text) == [
+    "Sun 10 Jan 08:00 to 12:00 (4 hours): visibility less than 1/4 statute mile, below 200 m (temporary change).",
+  ]
 }
