@@ -1,4 +1,4 @@
-import ./samples { assessed, dating, foggy_night, opening }
+import ./samples { assessed, assessed_on_ninth, dating, foggy_night, opening }
 
 fn verdict_after_opening(changes: Str) -> Verdict { assessed("{opening} {changes}").verdict }
 
@@ -56,4 +56,10 @@ test "changes that are written out of order take effect in the order of their ti
 test "the cloud of a change whose heading is mistyped doesn't join the opening conditions" {
   heading = each("FM312400 24010KT 9999", "TEMP0 0102/0104")
   expect marks("{opening} {heading} OVC002").starts_with("......")
+}
+
+test "M1/4SM promises nothing, so it crosses every limit above zero" {
+  limit = each("0 m", "1 m", "402 m", "10000 m", "0 SM", "1/16 SM", "1/4 SM", "99 SM")
+  found = assessed_on_ninth("EGLL 091700Z 0918/1018 24010KT M1/4SM NSC", "visibility {limit}")
+  expect found.verdict == if limit.starts_with("0") { :within_limits } else { :crosses_limits }
 }

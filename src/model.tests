@@ -10,31 +10,32 @@ pub const desk = "visibility 1500 m\nceiling 400 ft\nwind 30 kt\ngust 40 kt"
 pub const measures = 4
 
 // Within a measure, these go from the best to the worst.
-pub table Value | short: Str | words: Str                  | is_too_bad: Bool | bar: Str {
-  km_10         | "10km+"    | "10 km or more"             | false            | "▇"
-  over_6_miles  | "6SM+"     | "more than 6 statute miles" | false            | "▇"
-  miles_1_5     | "1 1/2SM"  | "1 1/2 statute miles"       | false            | "▄"
-  m_1500        | "1500"     | "1500 m"                    | false            | "▄"
-  m_1400        | "1400"     | "1400 m"                    | true             | "▃"
-  miles_0_75    | "3/4SM"    | "3/4 statute mile"          | true             | "▃"
-  m_200         | "200"      | "200 m"                     | true             | "▁"
-  no_ceiling    | "none"     | "none"                      | false            | "▇"
-  ft_400        | "400"      | "400 ft"                    | false            | "▂"
-  ft_300        | "300"      | "300 ft"                    | true             | "▂"
-  ft_100        | "100"      | "100 ft"                    | true             | "▁"
-  ft_0          | "0"        | "0 ft"                      | true             | "▁"
-  wind_3        | "3"        | "3 kt"                      | false            | "▁"
-  wind_10       | "10"       | "10 kt"                     | false            | "▃"
-  wind_20       | "20"       | "20 kt"                     | false            | "▄"
-  wind_30       | "30"       | "30 kt"                     | false            | "▅"
-  wind_16_mps   | "16m/s"    | "16 m/s"                    | true             | "▅"
-  wind_21_mps   | "21m/s"    | "21 m/s"                    | true             | "▆"
-  gust_3        | "3"        | "3 kt"                      | false            | "▁"
-  gust_10       | "10"       | "10 kt"                     | false            | "▃"
-  gust_16_mps   | "16m/s"    | "16 m/s"                    | false            | "▅"
-  gust_40       | "40"       | "40 kt"                     | false            | "▆"
-  gust_21_mps   | "21m/s"    | "21 m/s"                    | true             | "▆"
-  gust_45       | "45"       | "45 kt"                     | true             | "▇"
+pub table Value | short: Str | words: Str                   | is_too_bad: Bool | bar: Str {
+  km_10         | "10km+"    | "10 km or more"              | false            | "▇"
+  over_6_miles  | "6SM+"     | "more than 6 statute miles"  | false            | "▇"
+  miles_1_5     | "1 1/2SM"  | "1 1/2 statute miles"        | false            | "▄"
+  m_1500        | "1500"     | "1500 m"                     | false            | "▄"
+  m_1400        | "1400"     | "1400 m"                     | true             | "▃"
+  miles_0_75    | "3/4SM"    | "3/4 statute mile"           | true             | "▃"
+  m_200         | "200"      | "200 m"                      | true             | "▁"
+  under_quarter | "<1/4SM"   | "less than 1/4 statute mile" | true             | "▁"
+  no_ceiling    | "none"     | "none"                       | false            | "▇"
+  ft_400        | "400"      | "400 ft"                     | false            | "▂"
+  ft_300        | "300"      | "300 ft"                     | true             | "▂"
+  ft_100        | "100"      | "100 ft"                     | true             | "▁"
+  ft_0          | "0"        | "0 ft"                       | true             | "▁"
+  wind_3        | "3"        | "3 kt"                       | false            | "▁"
+  wind_10       | "10"       | "10 kt"                      | false            | "▃"
+  wind_20       | "20"       | "20 kt"                      | false            | "▄"
+  wind_30       | "30"       | "30 kt"                      | false            | "▅"
+  wind_16_mps   | "16m/s"    | "16 m/s"                     | true             | "▅"
+  wind_21_mps   | "21m/s"    | "21 m/s"                     | true             | "▆"
+  gust_3        | "3"        | "3 kt"                       | false            | "▁"
+  gust_10       | "10"       | "10 kt"                      | false            | "▃"
+  gust_16_mps   | "16m/s"    | "16 m/s"                     | false            | "▅"
+  gust_40       | "40"       | "40 kt"                      | false            | "▆"
+  gust_21_mps   | "21m/s"    | "21 m/s"                     | true             | "▆"
+  gust_45       | "45"       | "45 kt"                      | true             | "▇"
 }
 
 pub table Wind | code: Str    | mean: Value  | gust: Value {
@@ -54,6 +55,7 @@ pub table Sight | code: Str | value: Value {
   mist          | "1400"    | :m_1400
   thick         | "3/4SM"   | :miles_0_75
   fog           | "0200"    | :m_200
+  dense_fog     | "M1/4SM"  | :under_quarter
 }
 
 pub table Weather | code: Str | words: Str {
@@ -470,7 +472,9 @@ test "a hundred spread forecasts have every kind of change, group, validity and 
   models = List.filled_by(100, seed => spread_draw(u64(seed)).model())
   sound = models.filter(model => not model.has_mistakes())
   code = sound.map(model => model.code()).join("\n")
-  for group in ["CAVOK", "NSW", "P6SM", "VV///", "MPS", "24 ", "\nPROB30 0", "\nPROB40 0"] {
+  for group in [
+    "CAVOK", "NSW", "P6SM", "M1/4SM", "VV///", "MPS", "24 ", "\nPROB30 0", "\nPROB40 0",
+  ] {
     expect code.contains(group)
   }
 
