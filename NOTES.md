@@ -26,7 +26,7 @@
 ## Other rules
 The code
 - The header needs an airport, a time of issue and a validity. TAF, AMD, COR and the closing = are optional.
-- TX and TN groups are explained, and don't affect the hours. NIL, CNL, RMK, wind shear, P99KT and M1/4SM aren't known, so they're mistakes.
+- TX and TN groups are explained, and don't affect the hours. NIL, CNL, RMK, wind shear and P99KT aren't known, so they're mistakes.
 - The opening conditions and each FM need wind, visibility and cloud. An FM ends any weather that it doesn't repeat. Other changes replace only the elements that they state, and their cloud replaces all layers.
 - Groups or cloud layers in an unusual order are a caution. An element that's stated twice is a mistake, and the first counts.
 - Typed and pasted letters become capitals.
@@ -45,6 +45,7 @@ Times
 Limits
 - A figure that equals its limit is allowed. Units are converted exactly.
 - The ceiling is the lowest BKN, OVC or VV layer. `VV///` counts as 0 ft, and CAVOK, NSC and SKC as no ceiling.
+- `M1/4SM` promises nothing, so it's tested as zero. No other visibility may begin with M.
 - A wind with no gust is tested against the gust limit too.
 - An hour's prevailing conditions are those as it begins. Both sides of an FM inside the hour count toward its worst.
 - A crossing names the change that brings its figure, unless that prevails anyway. Of two changes that are equally bad, it names the one that ends first.

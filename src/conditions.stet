@@ -15,7 +15,12 @@ pub data Speed { amount: ThreeDigits, unit: SpeedUnit }
 pub data Wind { direction: Degrees?, speed: Speed, gust: Speed? = none }
 pub type Degrees = Int where 0 <= it <= 360
 
-pub type Visibility = meters(Meters) | miles(Sixteenths) | ten_kilometers_or_more | over_six_miles
+pub type Visibility =
+  | meters(Meters)
+  | miles(Sixteenths)
+  | under_quarter_mile
+  | ten_kilometers_or_more
+  | over_six_miles
 
 pub type Meters = Int where 0 <= it <= 10_000
 pub type Sixteenths = Int where 0 <= it < 100 * 16
@@ -142,6 +147,7 @@ pub fn Visibility.millimeters(self) -> Int {
   match self {
     :meters(meters) => meters * 1000
     :miles(sixteenths) => sixteenths * millimeters_per_sixteenth_mile
+    :under_quarter_mile => 0
     :ten_kilometers_or_more => 10_000 * 1000
     :over_six_miles => 6 * 16 * millimeters_per_sixteenth_mile + 1
   }
@@ -186,6 +192,7 @@ spec fn promised_micrometers(visibility: Visibility) -> Int {
   match visibility {
     :meters(meters) => meters * 1_000_000
     :miles(sixteenths) => sixteenths * 1_609_344_000 / 16
+    :under_quarter_mile => 0
     :ten_kilometers_or_more => 10_000 * 1_000_000
     :over_six_miles => 6 * 1_609_344_000
   }

@@ -101,6 +101,7 @@ table keyword(code: Str) -> Group? {
   "AMD"          => :amended
   "COR"          => :corrected
   "CAVOK"        => :cavok
+  "M1/4SM"       => :visibility(:under_quarter_mile)
   "P6SM"         => :visibility(:over_six_miles)
   "NSW"          => :no_weather
   "NSC" or "SKC" => :no_cloud
@@ -189,7 +190,8 @@ pub fn parse_miles(text: Str) -> Sixteenths? {
 }
 
 fn sixteenths(miles: Str) -> Sixteenths {
-  parse_miles(miles) else fail BadValue { reason: "Write miles as in 3SM, 1/2SM, 1 1/2SM or P6SM." }
+  parse_miles(miles)
+    else fail BadValue { reason: "Write miles as in 3SM, 1/2SM, 1 1/2SM, M1/4SM or P6SM." }
 }
 
 const bad_wind = BadValue { reason: "Write wind as in 24010KT, 24015G25KT or VRB03KT." }

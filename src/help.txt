@@ -6,6 +6,7 @@ The code
   TAF EGLL 091700Z 0918/1018   Airport, time of issue, validity (day and hour)
   24015G25KT  VRB03MPS         Wind: direction, speed and gust
   0800  9999  1 1/2SM  P6SM    Visibility, in meters or statute miles
+  M1/4SM                       Less than 1/4 statute mile, tested as zero
   -RA  FZFG  +TSRA  NSW        Weather, or its end
   SCT020CB  BKN008  VV002  NSC Cloud, in hundreds of feet
   CAVOK                        10 km or more, no significant weather or cloud

@@ -443,3 +443,9 @@ test "trouble with the desk's file is told even if the draft has mistakes, and m
     expect text.contains("line 2 of the limits") and not text.contains(", below ")
   }
 }
+
+test "the help has the rarer groups" {
+  var screen = editing("", (80, 66))
+  help = screen.press(shift_tab)
+  for code in ["M1/4SM"] { expect help.contains("  {code}  ") }
+}

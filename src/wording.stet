@@ -46,6 +46,7 @@ fn distance(value: Visibility) -> Text {
     :meters(meters) => "{meters} m"
     :miles(sixteenths) =>
       "{miles(sixteenths)} statute {if 0 < sixteenths <= 16 { "mile" } else { "miles" }}"
+    :under_quarter_mile => "less than 1/4 statute mile"
     :ten_kilometers_or_more => "10 km or more"
     :over_six_miles => "more than 6 statute miles"
   }
@@ -110,6 +111,7 @@ pub fn short(figure: Figure) -> Text {
   match figure {
     :visibility(:meters(meters)) => "{meters}"
     :visibility(:miles(sixteenths)) => "{miles(sixteenths)}SM"
+    :visibility(:under_quarter_mile) => "<1/4SM"
     :visibility(:ten_kilometers_or_more) => "10km+"
     :visibility(:over_six_miles) => "6SM+"
     :ceiling(some(height)) => "{height}"
