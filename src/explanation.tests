@@ -33,6 +33,7 @@ test explained_after_opening {
   "FM01|0930"              => "From this minute, what follows replaces all conditions. Immediate change at Mon 1 Feb 09:30."
   "TEMPO 31 0400|"         => "Visibility 400 m."
   "FM312400 BKN004|"       => "Broken cloud at 400 ft. It counts as a ceiling."
+  "WS020/08045KT|"         => "Wind shear at 2000 ft with a wind from 080 degrees at 45 kt. It alters no hour. Opening conditions, from Sun 31 Jan 18:00."
   "TNM03/0106Z|"           => "Lowest temperature -3 C on Mon 1 Feb 06:00."
 }
 

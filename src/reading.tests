@@ -93,3 +93,9 @@ test "M1/4SM is less than a quarter of a mile, and is below even a limit of 200 
     "Sun 10 Jan 08:00 to 12:00 (4 hours): visibility less than 1/4 statute mile, below 200 m (temporary change).",
   ]
 }
+
+test "wind shear is put in words, and isn't a surface wind" {
+  found = assessed_on_ninth("{fair_day} WS020/08045KT")
+  expect found.draft.problems.is_empty() and found.verdict is :within_limits
+  expect lines(found).has("  Wind shear at 2000 ft with a wind from 080 degrees at 45 kt.")
+}
