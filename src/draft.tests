@@ -1,4 +1,4 @@
-import ./samples { assessed_on_ninth, dating, fair_day, foggy_night, opening }
+import ./samples { assessed, assessed_on_ninth, dating, fair_day, foggy_night, opening }
 
 // Returns the text that each problem points at, and its message.
 fn problems_in(text: Str) -> List<Text> {
@@ -24,6 +24,7 @@ test "other styles of forecast are read" {
   text = each(
     "TAF AMD KJFK 311738Z 3118/0124 31012G20KT P6SM SKC FM010230 VRB04KT 1 1/2SM BR OVC004",
     "UUEE 311700Z 3118/0118 18005MPS CAVOK TXM02/0112Z TNM11/0103Z PROB40 0100/0106 0300 FZFG VV001 =",
+    "TAF WSSS 311700Z 3118/0124 00000KT CAVOK",
     "TAF COR TSRA 010020Z 0100/0106 00000KT CAVOK",
   )
   expect problem_in(text) == ""
@@ -60,6 +61,10 @@ test problem_after_opening {
   "FM010200 4000 BR"                          => "Mistake [FM010200] FM010200 replaces all conditions, so it needs wind and cloud."
   "AMD"                                       => "Mistake [AMD] AMD belongs in the forecast's header."
   "= TEMPO 0102/0104 RA"                      => "Mistake [TEMPO 0102/0104 RA] Nothing may follow the = that closes the forecast."
+  "WS020/08045KT WS010/08035KT"               => "Mistake [WS010/08035KT] WS010/08035KT is a second wind shear. Is an FM missing?"
+  "TEMPO 0102/0104 RA WS020/08045KT"          => "Mistake [WS020/08045KT] WS020/08045KT belongs in the opening conditions or an FM."
+  "FM010200 WS020/08045KT CAVOK"              => "Mistake [FM010200] FM010200 replaces all conditions, so it needs wind."
+  "WS20/08045KT"                              => "Mistake [WS20/08045KT] WS20/08045KT: Write wind shear as in WS020/08045KT."
   "TX10/0201Z"                                => "Mistake [TX10/0201Z] TX10/0201Z is outside the validity."
   "TEMPO 0104/0104 RA"                        => "Mistake [0104/0104] A period has to end after it starts, and this one runs from Mon 1 Feb 04:00 to Mon 1 Feb 04:00."
   "TEMPO 3117/3120 RA"                        => "Mistake [TEMPO 3117/3120] TEMPO 3117/3120 isn't inside the validity, Sun 31 Jan 18:00 to Tue 2 Feb 00:00 (30 hours)."
@@ -141,4 +146,21 @@ test "a TEMPO on the wrong side of an FM is a mistake in the one that's written 
 
   in_place = assessed_on_ninth("{fair_day} {early} {from} {late}")
   expect in_place.draft.problems.is_empty() and in_place.verdict is :within_limits
+}
+
+test "wind shear may come once, anywhere in the opening conditions or an FM, and alters no hour" {
+  words = "{foggy_night.trim_suffix("=")} =".words().list()
+  plain = assessed(foggy_night)
+  for at in 0..=words.size {
+    (before, after) = (words[..at].join(" "), words[at..].join(" "))
+    is_opening = before.contains("3118/0124") and not before.contains("BECMG")
+    is_from = before.contains("FM") and not before.contains("PROB")
+    found = assessed("{before} WS020/08045KT {after}")
+    if is_opening or is_from {
+      expect found.draft.problems.is_empty() and found.hours == plain.hours
+      expect assessed("{before} WS020/08045KT WS010/08035KT {after}").verdict is :has_mistakes
+    } else {
+      expect found.verdict is :has_mistakes
+    }
+  }
 }

@@ -70,6 +70,12 @@ test "a group that makes no sense is refused" {
     "BKN08",
     "BKN008X",
     "OVC///",
+    "WS",
+    "WS020",
+    "WS020/",
+    "WS020/08045",
+    "WS020/37045KT",
+    "WSé0/08045KT",
     "TX",
     "TX12/0925Z",
     "999",

@@ -94,8 +94,21 @@ pub table Night   | eve: Str     | days: Str {
   new_year        | "2027-12-31" | "Thu 30 Dec,Fri 31 Dec,Sat 1 Jan,Sun 2 Jan"
 }
 
-// What one part of the forecast says. CAVOK takes the place of all but the wind.
-pub data Elements { wind: Wind?, sight: Sight?, weather: Weather?, sky: Sky?, is_cavok: Bool }
+// Each has a wind that would cross the limits if it were at the surface.
+pub table Shear | code: Str        | words: Str {
+  low           | "WS005/27060KT"  | "Wind shear at 500 ft with a wind from 270 degrees at 60 kt"
+  high          | "WS120/08025MPS" | "Wind shear at 12000 ft with a wind from 080 degrees at 25 m/s"
+}
+
+// What one part of the forecast says. CAVOK takes the place of the sight, the weather and the sky.
+pub data Elements {
+  wind: Wind?,
+  sight: Sight?,
+  weather: Weather?,
+  sky: Sky?,
+  is_cavok: Bool,
+  shear: Shear?,
+}
 
 // A change begins from an hour before the validity to its very end.
 pub data Draw {
@@ -159,10 +172,12 @@ fn spread_draw(seed: u64) -> Draw {
     })
   }
 
+  // Few periods would end at midnight by chance.
+  first_hour = rng.below(24)
   Draw {
     night: Night.all[rng.below(Night.all.size)],
-    first_hour: rng.below(24),
-    hours: 1 + rng.below(30),
+    first_hour,
+    hours: if rng.chance(0.15) { 24 - first_hour } else { 1 + rng.below(30) },
     writes_24: rng.chance(0.5),
     opening: spread_elements(edit rng, is_fair),
     steps,
@@ -178,6 +193,7 @@ fn spread_elements(edit rng: Rng, is_fair: Bool) -> Elements {
     weather: perhaps_one_of(edit rng, Weather.all),
     sky: perhaps_one_of(edit rng, Sky.all[..if is_fair { 3 } else { Sky.all.size }]),
     is_cavok: rng.chance(0.15),
+    shear: if rng.chance(0.3) { rng.choice(Shear.all) } else { none },
   }
 }
 
@@ -214,8 +230,10 @@ pub fn Draw.model(self) -> Model {
 }
 
 // The opening conditions and an immediate change state everything, and end any other weather.
+// Only they may have wind shear.
 fn Elements.meant(self, is_complete: Bool) -> Elements {
   wind: Wind? = if is_complete { @wind else :breeze } else { @wind }
+  shear: Shear? = if is_complete { @shear } else { none }
   if @is_cavok {
     return Elements {
       wind,
@@ -223,22 +241,25 @@ fn Elements.meant(self, is_complete: Bool) -> Elements {
       weather: Weather.ended,
       sky: Sky.clear,
       is_cavok: true,
+      shear,
     }
   }
 
-  if not is_complete { return self }
+  if not is_complete { return Elements { ..self, shear } }
   Elements {
     wind,
     sight: @sight else :clear,
     weather: @weather else :ended,
     sky: @sky else :few,
     is_cavok: false,
+    shear,
   }
 }
 
 fn Elements.code(self, is_complete: Bool) -> Text {
   var text = ""
   if @wind is some(wind) { text.add(" {wind.code}") }
+  if @shear is some(shear) { text.add(" {shear.code}") }
   if @is_cavok { return "{text} CAVOK" }
   if @sight is some(sight) { text.add(" {sight.code}") }
   if @weather is some(weather) and not (is_complete and weather is :ended) {
@@ -473,7 +494,7 @@ test "a hundred spread forecasts have every kind of change, group, validity and 
   sound = models.filter(model => not model.has_mistakes())
   code = sound.map(model => model.code()).join("\n")
   for group in [
-    "CAVOK", "NSW", "P6SM", "M1/4SM", "VV///", "MPS", "24 ", "\nPROB30 0", "\nPROB40 0",
+    "CAVOK", "NSW", "P6SM", "M1/4SM", "VV///", " WS", "MPS", "24 ", "\nPROB30 0", "\nPROB40 0",
   ] {
     expect code.contains(group)
   }

@@ -164,6 +164,7 @@ fn paragraph(heading: Str, said: Elements) -> Text {
   if said.sight is some(sight) { text.add("  Visibility {sight.value.words}.\n") }
   if said.weather is some(weather) { text.add("  {weather.words}.\n") }
   if said.sky is some(sky) { text.add("  {sky.words()}.\n") }
+  if said.shear is some(shear) { text.add("  {shear.words}.\n") }
   text
 }
 
