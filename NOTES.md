@@ -26,8 +26,9 @@
 ## Other rules
 The code
 - The header needs an airport, a time of issue and a validity. TAF, AMD, COR and the closing = are optional.
-- TX and TN groups are explained, and don't affect the hours. NIL, CNL, RMK, wind shear and P99KT aren't known, so they're mistakes.
+- TX and TN groups are explained, and don't affect the hours. NIL, CNL, RMK and P99KT aren't known, so they're mistakes.
 - The opening conditions and each FM need wind, visibility and cloud. An FM ends any weather that it doesn't repeat. Other changes replace only the elements that they state, and their cloud replaces all layers.
+- Wind shear, as `WS020/08045KT`, may come once in the opening conditions and once in each FM, at any place among their groups. Elsewhere it's a mistake. It's no surface wind, and alters no hour.
 - Groups or cloud layers in an unusual order are a caution. An element that's stated twice is a mistake, and the first counts.
 - Typed and pasted letters become capitals.
 

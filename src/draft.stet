@@ -7,7 +7,7 @@ import ./calendar { CodedTime, Dating, Period, length_text, moment_text }
 import ./conditions { Conditions, Stated }
 import ./elements
 import ./forecast { Change, Forecast, Kind }
-import ./groups { Span, Token }
+import ./groups { Span, Token, WindShear }
 import ./periods { Clash }
 import ./problems { Problem, caution, mistake }
 import ./wording { listed }
@@ -19,6 +19,8 @@ pub data Draft {
   issued: Moment? = none,
   validity: Period? = none,
   initial: Conditions? = none,
+  // Wind shear is kept apart from the conditions, since it alters no hour.
+  initial_shear: WindShear? = none,
   // Where the first change begins in the text, even if it can't be read.
   changes_start: Size? = none,
   // The changes whose times could be read, as they're written.
@@ -28,7 +30,7 @@ pub data Draft {
 }
 
 // The heading is the groups that give the kind and the time, such as "TEMPO 0912/0918".
-pub data Entry { change: Change, heading: Text, heading_span: Span, span: Span }
+pub data Entry { change: Change, shear: WindShear?, heading: Text, heading_span: Span, span: Span }
 
 // These limits are the code's own, from ICAO Annex 3.
 const longest_validity = 30h
@@ -288,6 +290,7 @@ fn span_of(tokens: [Token]) -> Span {
 }
 
 fn Draft.read_opening(edit self, tokens: [Token], first_span: Span) {
+  @initial_shear = @read_shear(tokens, is_allowed: true)
   stated = @read_elements(tokens)
   if stated
       is Stated { wind: some(wind), visibility: some(visibility), weather, clouds: some(clouds) } {
@@ -328,6 +331,7 @@ fn Draft.read_change(edit self, tokens: [Token]) {
 
   heading_span = span_of(heading)
   heading_code = heading.map(token => token.code).join(" ")
+  shear = @read_shear(tokens, is_allowed: kind is :immediate)
   var stated = @read_elements(tokens[heading.size..])
   if kind is :immediate {
     // It replaces everything, so weather that it doesn't repeat has ended.
@@ -351,6 +355,7 @@ fn Draft.read_change(edit self, tokens: [Token]) {
   if period is some(known) {
     @entries.push(Entry {
       change: Change { kind, period: known, stated },
+      shear,
       heading: heading_code,
       heading_span,
       span: span_of(tokens),
@@ -376,6 +381,22 @@ fn Draft.read_elements(edit self, tokens: [Token]) -> Stated {
   }
 
   elements.read(tokens, edit @problems)
+}
+
+fn Draft.read_shear(edit self, tokens: [Token], is_allowed: Bool) -> WindShear? {
+  var first: WindShear? = none
+  for token in tokens {
+    :wind_shear(shear) = token.group else continue
+    if not is_allowed {
+      @add_mistake(token.span, "{token.code} belongs in the opening conditions or an FM.")
+    } else if first is not none {
+      @add_mistake(token.span, "{token.code} is a second wind shear. Is an FM missing?")
+    } else {
+      first = shear
+    }
+  }
+
+  first
 }
 
 fn Draft.check_temperature(edit self, coded: CodedTime, token: Token) {

@@ -37,6 +37,7 @@ pub fn meaning(draft: Draft, token: Token) -> Text {
     :cloud(layer) => "{wording.sentence(wording.cloud(layer))} It {if layer.cover.is_ceiling { "counts" } else { "doesn't count" }} as a ceiling."
     :no_cloud => wording.sentence(wording.no_cloud)
     :cavok => "Visibility 10 km or more, and no significant weather or cloud."
+    :wind_shear(shear) => "{wording.sentence(wording.wind_shear(shear))} It alters no hour."
     :temperature(temperature) =>
       wording.sentence("{wording.temperature(temperature)} on {time_text(draft, temperature.time)}")
     :end => "The forecast ends here."

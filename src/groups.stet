@@ -3,8 +3,8 @@
 import scan
 import ./calendar { CodedTime }
 import ./conditions {
-  CloudType, Cover, Degrees, Layer, Sixteenths, Speed, SpeedUnit, ThreeDigits, Visibility, Weather,
-  Wind,
+  CloudType, Cover, Degrees, Feet, Layer, Sixteenths, Speed, SpeedUnit, ThreeDigits, Visibility,
+  Weather, Wind,
 }
 import ./forecast { Kind }
 import ./weather
@@ -30,9 +30,13 @@ pub type Group =
   | cloud(Layer)
   | no_cloud
   | cavok
+  | wind_shear(WindShear)
   | temperature(Temperature)
   | end
   | invalid(Text)
+
+// The wind is that at the height, and not at the surface.
+pub data WindShear { height: Feet, wind: Wind }
 
 pub data Temperature { is_highest: Bool, celsius: Int, time: CodedTime }
 
@@ -83,10 +87,8 @@ fn decode(code: Str) -> Group {
 
   if has_shape(code, "####") { return :visibility(visibility_in_meters(number(code))) }
   if code.strip_suffix("SM") is some(miles) { return :visibility(:miles(sixteenths(miles))) }
-  for unit in SpeedUnit.all {
-    if code.strip_suffix(unit.code) is some(figures) { return :wind(wind(figures, unit)) }
-  }
-
+  if code.starts_with("WS") { return :wind_shear(wind_shear(code)) }
+  if wind_with_unit(code) is some(found) { return :wind(found) }
   for cover in Cover.all {
     if code.strip_prefix(cover.code) is some(figures) { return :cloud(layer(cover, figures)) }
   }
@@ -196,6 +198,14 @@ fn sixteenths(miles: Str) -> Sixteenths {
 
 const bad_wind = BadValue { reason: "Write wind as in 24010KT, 24015G25KT or VRB03KT." }
 
+fn wind_with_unit(code: Str) -> Wind? {
+  for unit in SpeedUnit.all {
+    if code.strip_suffix(unit.code) is some(figures) { return wind(figures, unit) }
+  }
+
+  none
+}
+
 fn wind(figures: Str, unit: SpeedUnit) -> Wind {
   heading = figures.first_bytes(3)
   if heading != "VRB" and not has_shape(heading, "###") { fail bad_wind }
@@ -222,6 +232,16 @@ fn wind(figures: Str, unit: SpeedUnit) -> Wind {
 fn speed(digits: Str, unit: SpeedUnit) -> Speed {
   if not has_shape(digits, "##") and not has_shape(digits, "###") { fail bad_wind }
   Speed { amount: number(digits), unit }
+}
+
+const bad_wind_shear = BadValue { reason: "Write wind shear as in WS020/08045KT." }
+
+fn wind_shear(code: Str) -> WindShear {
+  if not has_shape(code.first_bytes(6), "WS###/") { fail bad_wind_shear }
+  WindShear {
+    height: number(code[2..5]) * 100,
+    wind: wind_with_unit(code[6..]) else fail bad_wind_shear,
+  }
 }
 
 fn layer(cover: Cover, figures: Str) -> Layer {

@@ -10,6 +10,7 @@ The code
   -RA  FZFG  +TSRA  NSW        Weather, or its end
   SCT020CB  BKN008  VV002  NSC Cloud, in hundreds of feet
   CAVOK                        10 km or more, no significant weather or cloud
+  WS020/08045KT                Wind shear: hundreds of feet, and the wind there
   FM092130                     Immediate change, which replaces everything
   BECMG 0922/1001              Gradual change, which lasts
   TEMPO 1002/1006              Temporary change

@@ -4,6 +4,7 @@ import ./calendar { moment_text }
 import ./conditions { Figure, Stated }
 import ./draft { Draft }
 import ./explanation
+import ./groups { WindShear }
 import ./problems { Problem }
 import ./wording
 
@@ -29,20 +30,12 @@ pub fn lines(assessed: Assessment) -> List<Text> {
     }
 
     paragraphs.push(
-      paragraph(
-        "From {moment_text(validity.start)}",
-        wording.phrases(stated).map(phrase => wording.sentence(phrase)),
-      )
+      part_paragraph("From {moment_text(validity.start)}", stated, draft.initial_shear)
     )
   }
 
   for entry in draft.entries {
-    paragraphs.push(
-      paragraph(
-        wording.heading(entry.change),
-        wording.phrases(entry.change.stated).map(phrase => wording.sentence(phrase)),
-      )
-    )
+    paragraphs.push(part_paragraph(wording.heading(entry.change), entry.change.stated, entry.shear))
   }
 
   temperatures = draft.tokens.filter(token => token.group is :temperature(_))
@@ -64,6 +57,13 @@ fn paragraph(heading: Str, items: [Text]) -> List<Text> {
   var found: List<Text> = ["{heading}:"]
   for item in items { found.push("  {item}") }
   found
+}
+
+// The opening conditions, or a change.
+fn part_paragraph(heading: Str, stated: Stated, shear: WindShear?) -> List<Text> {
+  var phrases = wording.phrases(stated)
+  if shear is some(known) { phrases.push(wording.wind_shear(known)) }
+  paragraph(heading, phrases.map(phrase => wording.sentence(phrase)))
 }
 
 fn introduction(draft: Draft) -> List<Text> {

@@ -2,7 +2,7 @@
 import ./conditions { Conditions, Figure, Layer, Sixteenths, Speed, Stated, Visibility, Wind }
 import ./forecast { Change, Kind }
 import ./calendar { moment_text }
-import ./groups { Temperature }
+import ./groups { Temperature, WindShear }
 
 // As in "wind, visibility and cloud".
 pub fn listed(items: [Text]) -> Text {
@@ -29,6 +29,10 @@ pub fn wind(value: Wind) -> Text {
 
   gust = if value.gust is some(peak) { ", gusting to {speed(peak)}" } else { "" }
   "wind {direction} at {speed(value.speed)}{gust}"
+}
+
+pub fn wind_shear(value: WindShear) -> Text {
+  "wind shear at {value.height} ft with a {wind(value.wind)}"
 }
 
 // As in "1 1/2".
