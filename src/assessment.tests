@@ -63,3 +63,17 @@ test "M1/4SM promises nothing, so it crosses every limit above zero" {
   found = assessed_on_ninth("EGLL 091700Z 0918/1018 24010KT M1/4SM NSC", "visibility {limit}")
   expect found.verdict == if limit.starts_with("0") { :within_limits } else { :crosses_limits }
 }
+
+test "a remark is no problem, but a change after it is a mistake, and is still tested" {
+  code = "TAF CYYZ 091740Z 0918/1024 24010KT P6SM SCT030 RMK NXT FCST BY 092100Z"
+  expect assessed_on_ninth(code).draft.problems.is_empty()
+  expect assessed_on_ninth(code).verdict is :within_limits
+
+  found = assessed_on_ninth("{code} TEMPO 1002/1004 1/4SM FG")
+  [problem] = found.draft.problems else panic("not one problem")
+  expect problem.severity is :mistake and problem.span.start == code.size + 1
+  marked = found.hours.filter(hour => not hour.crossed.is_empty())
+  expect marked.map(hour => calendar.moment_text(hour.period.start))
+    == ["Sun 10 Jan 02:00", "Sun 10 Jan 03:00"]
+  expect marked.all(hour => hour.crossed == [Figure.visibility(:meters(1500))])
+}

@@ -29,12 +29,14 @@ test explained {
 }
 
 test explained_after_opening {
-  "TEMPO 3122/0102 -SH|SN" => "Light showers of snow. Temporary change, Sun 31 Jan 22:00 to Mon 1 Feb 02:00 (4 hours)."
-  "FM01|0930"              => "From this minute, what follows replaces all conditions. Immediate change at Mon 1 Feb 09:30."
-  "TEMPO 31 0400|"         => "Visibility 400 m."
-  "FM312400 BKN004|"       => "Broken cloud at 400 ft. It counts as a ceiling."
-  "WS020/08045KT|"         => "Wind shear at 2000 ft with a wind from 080 degrees at 45 kt. It alters no hour. Opening conditions, from Sun 31 Jan 18:00."
-  "TNM03/0106Z|"           => "Lowest temperature -3 C on Mon 1 Feb 06:00."
+  "TEMPO 3122/0102 -SH|SN"              => "Light showers of snow. Temporary change, Sun 31 Jan 22:00 to Mon 1 Feb 02:00 (4 hours)."
+  "FM01|0930"                           => "From this minute, what follows replaces all conditions. Immediate change at Mon 1 Feb 09:30."
+  "TEMPO 31 0400|"                      => "Visibility 400 m."
+  "FM312400 BKN004|"                    => "Broken cloud at 400 ft. It counts as a ceiling."
+  "WS020/08045KT|"                      => "Wind shear at 2000 ft with a wind from 080 degrees at 45 kt. It alters no hour. Opening conditions, from Sun 31 Jan 18:00."
+  "RMK NXT FCST BY| 312100Z"            => "A remark, which is copied into the reading and alters no hour."
+  "TEMPO 3122/0102 RA AMD| LTD TO CLD=" => "A remark, which is copied into the reading and alters no hour."
+  "TNM03/0106Z|"                        => "Lowest temperature -3 C on Mon 1 Feb 06:00."
 }
 
 test "every group of a correct forecast has a meaning" {

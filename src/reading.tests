@@ -99,3 +99,17 @@ test "wind shear is put in words, and isn't a surface wind" {
   expect found.draft.problems.is_empty() and found.verdict is :within_limits
   expect lines(found).has("  Wind shear at 2000 ft with a wind from 080 degrees at 45 kt.")
 }
+
+test "a real forecast with wind shear, the least visibility and a remark is correct" {
+  code = "TAF KJFK 091730Z 0918/1024 24010KT P6SM SCT030 WS020/08045KT TEMPO 1008/1012 M1/4SM FG AMD NOT SKED 1004/1012="
+  (desk, limit) =
+    each((samples.example_desk_text, "1/2 statute mile"), ("visibility 200 m", "200 m"))
+  found = assessed_on_ninth(code, desk)
+  text = lines(found).join("\n")
+  expect found.draft.problems.is_empty() and text.starts_with("Forecast for KJFK:")
+  expect text.contains("\n  Wind shear at 2000 ft with a wind from 080 degrees at 45 kt.\n")
+  expect text.contains("\nRemarks:\n  AMD NOT SKED 1004/1012\n")
+  expect text.ends_with(
+    "Crosses the limits:\n  Sun 10 Jan 08:00 to 12:00 (4 hours): visibility less than 1/4 statute mile, below {limit} (temporary change)."
+  )
+}
