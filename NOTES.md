@@ -22,13 +22,16 @@
 6. A forecast with a mistake, or with no limits to compare with, is never called within limits.
 7. What I save comes back exactly as I typed it, with a reading of that same text, and quitting never discards my work without asking.
 8. A saved reading is never called within limits against anything but the desk's file as it was at that save, and trouble with that file never stops me saving my code.
+9. A remark never hides a change.
 
 ## Other rules
 The code
 - The header needs an airport, a time of issue and a validity. TAF, AMD, COR and the closing = are optional.
-- TX and TN groups are explained, and don't affect the hours. NIL, CNL, RMK and P99KT aren't known, so they're mistakes.
+- TX and TN groups are explained, and don't affect the hours. NIL, CNL and P99KT aren't known, so they're mistakes.
 - The opening conditions and each FM need wind, visibility and cloud. An FM ends any weather that it doesn't repeat. Other changes replace only the elements that they state, and their cloud replaces all layers.
 - Wind shear, as `WS020/08045KT`, may come once in the opening conditions and once in each FM, at any place among their groups. Elsewhere it's a mistake. It's no surface wind, and alters no hour.
+- After the header, `RMK`, `AMD NOT SKED` or `AMD LTD TO` begins a remark, which runs to the = or the end. The reading copies it, on one line. It alters no hour, and doesn't make the forecast an amended one.
+- A BECMG, TEMPO, PROB30, PROB40 or FM with six digits ends a remark and is a mistake, but that change is still drawn and tested. Such a word ends it even in small letters or with a sign against it, though then it can't be read. Any other word, such as `TEMP0`, is the remark's own.
 - Groups or cloud layers in an unusual order are a caution. An element that's stated twice is a mistake, and the first counts.
 - Typed and pasted letters become capitals.
 

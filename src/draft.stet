@@ -264,6 +264,15 @@ fn Draft.read_body(edit self, start: Size) {
     @add_mistake(span_of(body[end + 1..]), "Nothing may follow the = that closes the forecast.")
   }
 
+  for index in 1..body.size {
+    if body[index - 1].group is :remark(_) and body[index].group is not :end {
+      @add_mistake(
+        body[index].span,
+        "{body[index].code} follows a remark. Changes have to come before it.",
+      )
+    }
+  }
+
   var rest = body[..]
   opening = rest[..part_size(rest, 0)]
   if body.size > 0 { @read_opening(opening, body[0].span) }

@@ -40,6 +40,7 @@ pub fn meaning(draft: Draft, token: Token) -> Text {
     :wind_shear(shear) => "{wording.sentence(wording.wind_shear(shear))} It alters no hour."
     :temperature(temperature) =>
       wording.sentence("{wording.temperature(temperature)} on {time_text(draft, temperature.time)}")
+    :remark(_) => "A remark, which is copied into the reading and alters no hour."
     :end => "The forecast ends here."
     :invalid(_) => ""
   }
@@ -55,7 +56,7 @@ table effect(kind: Kind) -> Text {
 
 // Says when the group applies.
 pub fn context(draft: Draft, token: Token) -> Text? {
-  if token.group is :temperature(_) | :end { return none }
+  if token.group is :temperature(_) | :remark(_) | :end { return none }
   if entry_at(draft, token.span.start) is some(entry) { return "{wording.heading(entry.change)}." }
 
   // A group of a change whose time can't be read mustn't be taken for an opening condition.

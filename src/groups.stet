@@ -32,6 +32,7 @@ pub type Group =
   | cavok
   | wind_shear(WindShear)
   | temperature(Temperature)
+  | remark(Text)  // All of its words. The token's code has just those that begin it.
   | end
   | invalid(Text)
 
@@ -55,7 +56,12 @@ pub fn tokens(text: Str) -> List<Token> {
     start = scanner.offset()
     word = if scanner.eat("=") { "=" } else { scanner.eat_until_one_of(word_end) }
     end = scanner.offset()
-    if edit found.last() is some(last) and is_one_group(last.code, word) {
+    if edit found.last() is some(last)
+        and edit last.group is :remark(words)
+        and not ends_remark(word) {
+      words.add(" {word}")
+      last.span.end = end
+    } else if edit found.last() is some(last) and is_one_group(last.code, word) {
       last = token(Span { start: last.span.start, end }, "{last.code} {word}")
     } else {
       found.push(token(Span { start, end }, word))
@@ -63,10 +69,19 @@ pub fn tokens(text: Str) -> List<Token> {
   }
 }
 
-// Two groups have a space in them, as in "1 1/2SM" and "PROB30 TEMPO".
+// Some groups have a space in them, as in "1 1/2SM", "PROB30 TEMPO" and "AMD NOT SKED".
 fn is_one_group(first: Str, second: Str) -> Bool {
   (has_shape(first, "#") and second.has('/') and second.ends_with("SM"))
     or (has_shape(first, "PROB##") and second == "TEMPO")
+    or (first, second) is ("AMD", "NOT" | "LTD") | ("AMD NOT", "SKED") | ("AMD LTD", "TO")
+}
+
+// A change's keyword counts even in small letters or beside a sign, as a reader would still see it.
+fn ends_remark(word: Str) -> Bool {
+  capitals = word.upper_ascii()
+  pieces = capitals.bytes.split_where(byte => not byte.is_letter() and not byte.is_digit())
+  shapes = ["BECMG", "TEMPO", "PROB30", "PROB40", "FM######"]
+  word == "=" or pieces.any(piece => shapes.any(shape => has_shape(piece, shape)))
 }
 
 fn token(span: Span, code: Str) -> Token {
@@ -75,6 +90,7 @@ fn token(span: Span, code: Str) -> Token {
 
 fn decode(code: Str) -> Group {
   if keyword(code) is some(group) { return group }
+  if code is "RMK" | "AMD NOT SKED" | "AMD LTD TO" { return :remark(code) }
   if Kind.all.first_where(kind => kind.code == code and kind != :immediate) is some(kind) {
     return :change(kind)
   }
@@ -132,6 +148,10 @@ fn hint(code: Str) -> Text {
   }
 
   if code.starts_with("PROB") { return "A probability is either PROB30 or PROB40." }
+  if code.starts_with("AMD ") {
+    return "A remark begins with RMK, AMD NOT SKED or AMD LTD TO."
+  }
+
   if code.has('/') {
     return "Write a period as two days and hours, as in 0918/1006."
   }
@@ -140,7 +160,7 @@ fn hint(code: Str) -> Text {
 }
 
 // In `shape`, # stands for any digit.
-fn has_shape(code: Str, shape: Str) -> Bool {
+fn has_shape(code: [u8], shape: Str) -> Bool {
   if code.size != shape.size { return false }
   for index, wanted in shape.bytes {
     if not (if wanted == '#' { code[index].is_digit() } else { code[index] == wanted }) {

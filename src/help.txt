@@ -15,6 +15,8 @@ The code
   BECMG 0922/1001              Gradual change, which lasts
   TEMPO 1002/1006              Temporary change
   PROB30 1002/1006             A chance. Also PROB40, and either with TEMPO
+  RMK  AMD NOT SKED            A remark, up to the = or the end. It alters no
+  AMD LTD TO                   hour, and every change has to come before it
 The chart
   Each measure has a row for what prevails as the hour begins, and one for the
   worst that's stated for any part of it. Its limit is on the right.

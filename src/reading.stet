@@ -45,6 +45,10 @@ pub fn lines(assessed: Assessment) -> List<Text> {
     )
   }
 
+  remarks =
+    draft.tokens.filter_map(token => if token.group is :remark(words) { some(words) } else { none })
+  if not remarks.is_empty() { paragraphs.push(paragraph("Remarks", remarks)) }
+
   if not assessed.limits.is_empty() {
     paragraphs.push(paragraph("Limits", assessed.limits.map(limit_text)))
   }
