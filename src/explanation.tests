@@ -17,6 +17,9 @@ test explained {
   "EGLL 311700Z 3118/|0124"            => "From Sun 31 Jan 18:00 to Tue 2 Feb 00:00 UTC. The forecast is valid for 30 hours."
   "EGLL 3118/|0124"                    => "From day 31 at 18:00 to day 1 at 24:00 UTC."
   "EGLL 311700Z 3118/0124 |04015G25KT" => "Wind from 040 degrees at 15 kt, gusting to 25 kt. Opening conditions, from Sun 31 Jan 18:00."
+  "EGLL 311700Z 3118/0124 CNL|"        => "This cancels the forecast."
+  "EGLL 311700Z NIL|"                  => "There is no forecast for the airport."
+  "EGLL 311700Z 3118/0124 CNL 9999|"   => "Visibility 10 km or more."
   "EGLL 00000KT|"                      => "Calm."
   "EGLL VRB02MPS|"                     => "Wind variable at 2 m/s."
   "EGLL 1| 1/2SM"                      => "Visibility 1 1/2 statute miles."

@@ -451,3 +451,28 @@ test "the help has the rarer groups" {
     expect help.contains("  {code}  ")
   }
 }
+
+test "a cancelled or missing forecast has its own verdict, no problem and no hours" {
+  (code, verdict) = each(
+    ("TAF AMD EGLL 091900Z 0918/1024 CNL", "Cancelled"),
+    ("TAF EGLL 091700Z NIL", "No forecast"),
+  )
+  var screen = editing_on_ninth("{code}=", each(samples.example_desk_text, ""))
+  texts = screen.screen_and_file()
+  expect screen.app.assessed.draft.problems.is_empty() and screen.app.assessed.hours.is_empty()
+  expect texts[0].contains("  {verdict}\n") and not texts[0].contains("The hours appear")
+  expect texts[1].ends_with("\n{verdict}. There are no hours to compare with the limits.\n")
+
+  DeskFile.bad_line.put_in_place()
+  for text in screen.screen_and_file() {
+    expect text.contains(verdict) and text.contains("line 2 of the limits")
+  }
+
+  io.remove("egll.taf")
+  screen = editing_on_ninth("{code} 24010KT=")
+  for text in screen.screen_and_file() {
+    expect text.contains("Mistake: Only a remark and = may follow") and not text.contains(verdict)
+  }
+
+  expect io.read_text("egll.taf").contains("DRAFT WITH MISTAKES")
+}
