@@ -113,3 +113,42 @@ test "a real forecast with wind shear, the least visibility and a remark is corr
     "Crosses the limits:\n  Sun 10 Jan 08:00 to 12:00 (4 hours): visibility less than 1/4 statute mile, below {limit} (temporary change)."
   )
 }
+
+test "CNL and NIL are right in one place each, with only a remark or = after, and never within limits" {
+  (word, place, verdict) = each(("CNL", 4, "Cancelled."), ("NIL", 3, "No forecast."))
+  ending = each(
+    "",
+    "=",
+    "RMK FIELD CLOSED",
+    "AMD NOT SKED=",
+    "= RMK LATE",
+    "CNL",
+    "NIL",
+    "RMK X TEMPO 1002/1004 RA",
+  )
+  is_good_ending = ending is "" | "=" | "RMK FIELD CLOSED" | "AMD NOT SKED="
+  words = "{fair_day} TEMPO 0920/0922 RA FM100600 27012KT CAVOK TX10/1012Z".words().list()
+  for at in 0..=words.size {
+    for end in at..=words.size {
+      found = assessed_on_ninth((words[..at] + [word] + words[at..end] + [ending]).join(" "))
+      text = lines(found).join("\n")
+      is_right = at == place and end == at and is_good_ending
+      expect text.contains(verdict) == is_right and text.starts_with("DRAFT WITH") != is_right
+      expect not text.contains("Within limits")
+      if at == place { expect found.hours.is_empty() }
+      if is_right { expect found.draft.problems.is_empty() }
+    }
+  }
+}
+
+test "a mistake in the header of a cancelled or missing forecast makes it a draft" {
+  code = each(
+    "TAF 091700Z NIL",
+    "TAF EGLL NIL",
+    "TAF EGLL 321700Z NIL",
+    "TAF EGLL 091700Z 0918/1118 CNL",
+    "TAF EGLL 091700Z 0918/0918 CNL",
+    "TAF EGLL 091700Z 0906/0912 CNL",
+  )
+  expect assessed_on_ninth(code).verdict is :has_mistakes
+}
