@@ -8,7 +8,6 @@
 - **Which limits?** The desk can set visibility, ceiling, wind and gust. There's no crosswind limit, which would need runways, and none on weather such as thunderstorms. So `+TSRA FZRA VA` alone is within limits. A mistyped airport gets the general limits, with no warning.
 - **Should closing the terminal keep unsaved work?** It's lost. A recovery file would keep it, but the program would need the right to write beside the forecast.
 - **Should text that's added below the divider be kept?** The next save drops it without asking, if it was there when the file was opened. Saving could ask first.
-- **Should NIL, CNL, RMK, wind shear, P99KT and M1/4SM be known?** Real forecasts have them. One that does is saved as a draft with mistakes, so a cancellation can't be written cleanly.
 - **Should a validity that began long before the issue be a caution?** `091700Z 0818/0924` passes, since only its end is checked.
 - **Do CAVOK and NSC meet a ceiling limit above 5000 ft?** They do here, though they promise nothing about higher cloud. They could count as 5000 ft.
 - **Is edited code an old forecast or a new one?** The code has no month, so it's guessed, as under Times. Correcting an old forecast within a day of its day number moves it to the present month, unless `--month` is given. The editor could ask.
@@ -23,11 +22,13 @@
 7. What I save comes back exactly as I typed it, with a reading of that same text, and quitting never discards my work without asking.
 8. A saved reading is never called within limits against anything but the desk's file as it was at that save, and trouble with that file never stops me saving my code.
 9. A remark never hides a change.
+10. A cancelled or missing forecast is never called within limits.
 
 ## Other rules
 The code
 - The header needs an airport, a time of issue and a validity. TAF, AMD, COR and the closing = are optional.
-- TX and TN groups are explained, and don't affect the hours. NIL, CNL and P99KT aren't known, so they're mistakes.
+- `CNL` straight after the validity cancels the forecast, and `NIL` straight after the time of issue says that there is none, and needs no validity. There are no hours, and the verdicts are "Cancelled" and "No forecast". Only a remark and = may follow. Any mistake still makes it a draft with mistakes, and either word is a mistake anywhere else outside a remark.
+- TX and TN groups are explained, and don't affect the hours. P99KT isn't known, so it's a mistake.
 - The opening conditions and each FM need wind, visibility and cloud. An FM ends any weather that it doesn't repeat. Other changes replace only the elements that they state, and their cloud replaces all layers.
 - Wind shear, as `WS020/08045KT`, may come once in the opening conditions and once in each FM, at any place among their groups. Elsewhere it's a mistake. It's no surface wind, and alters no hour.
 - After the header, `RMK`, `AMD NOT SKED` or `AMD LTD TO` begins a remark, which runs to the = or the end. The reading copies it, on one line. It alters no hour, and doesn't make the forecast an amended one.

@@ -43,6 +43,7 @@ The limits
 - An hour is marked for a limit if its worst figure is beyond it, and only then.
 - The list of crossings has every moment that's beyond a limit, and no other, with the worst figure and a change that brings it, unless it prevails.
 - "Within limits" means that no mistake was found, that there's a limit to compare with, and that nothing stated for any moment of the validity crosses one. Each of the other verdicts is given only for its own reason.
+- A forecast with CNL or NIL among its groups is never called within limits.
 
 The periods
 - The validity and each change begin and end at just the times that are written, if those are within twelve days of the issue date. So they keep their length across midnight and a month's end.

@@ -5,6 +5,7 @@ import ./calendar { Period, are_hours_of }
 import ./conditions { Conditions, Figure, Measure, is_worse_for_flying }
 import ./draft { Draft }
 import ./forecast { Change, Forecast, Kind, in_force }
+import ./groups { Absence }
 import ./limits { Limits }
 
 // A figure that equals its limit is still allowed.
@@ -121,10 +122,12 @@ fn assess_hour(forecast: Forecast, period: Period, limits: [Figure]) -> Hour {
   }
 }
 
-pub type Verdict = has_mistakes | no_limits | crosses_limits | within_limits
+pub type Verdict = has_mistakes | absent(Absence) | no_limits | crosses_limits | within_limits
 
-fn verdict(draft: Draft, forecast: Forecast, limits: [Figure]) -> Verdict {
+fn verdict(draft: Draft, found: Forecast?, limits: [Figure]) -> Verdict {
   if draft.has_mistakes() { return :has_mistakes }
+  if draft.absence is some(absence) { return :absent(absence) }
+  forecast = found else return :has_mistakes
   if limits.is_empty() { return :no_limits }
   if limits.any(limit => crosses(forecast, forecast.validity, limit)) {
     :crosses_limits
@@ -176,12 +179,18 @@ pub fn assess(take draft: Draft, desk: Limits) -> Assessment {
 
   // **Never wrongly refused.** Each of the other verdicts has its reason.
   claim (result.verdict is :has_mistakes)
-    == (result.draft.forecast() is none
+    == ((result.draft.forecast() is none and result.draft.absence is none)
       or any problem in result.draft.problems { problem.severity is :mistake })
+  claim if result.verdict is :absent(absence) { result.draft.absence == absence }
   claim if result.verdict is :no_limits { result.limits.is_empty() }
   claim if result.verdict is :crosses_limits {
     result.draft.forecast() is some(forecast)
       and any limit in result.limits { is_stated_beyond(forecast, forecast.validity, limit) }
+  }
+
+  // **A cancelled or missing forecast is never called within limits,** and has no hours.
+  claim if result.draft.absence is not none {
+    result.verdict is :absent(_) | :has_mistakes and result.hours.is_empty()
   }
 
   // **Never wrongly called within limits.**
@@ -213,7 +222,7 @@ pub fn assess(take draft: Draft, desk: Limits) -> Assessment {
   limits = if draft.airport is some(airport) { desk.for_airport(airport) } else { [] }
   limits_trouble = desk.trouble
   forecast = draft.forecast()
-    else return Assessment { draft, limits, limits_trouble, verdict: :has_mistakes }
+    else return Assessment { draft, limits, limits_trouble, verdict: verdict(draft, none, limits) }
 
   Assessment {
     verdict: verdict(draft, forecast, limits),

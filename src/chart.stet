@@ -168,7 +168,7 @@ fn verdict_cell(hour: Hour, verdict: assessment.Verdict) -> Cell {
   if not hour.crossed.is_empty() { return Cell { fill: "X", style: styles.bad } }
   match verdict {
     :within_limits | :crosses_limits => Cell { fill: "─", style: styles.good }
-    :has_mistakes | :no_limits => Cell { fill: "?", style: styles.muted }
+    :has_mistakes | :absent(_) | :no_limits => Cell { fill: "?", style: styles.muted }
   }
 }
 

@@ -7,7 +7,7 @@ import ./calendar { CodedTime, Dating, Period, length_text, moment_text }
 import ./conditions { Conditions, Stated }
 import ./elements
 import ./forecast { Change, Forecast, Kind }
-import ./groups { Span, Token, WindShear }
+import ./groups { Absence, Span, Token, WindShear }
 import ./periods { Clash }
 import ./problems { Problem, caution, mistake }
 import ./wording { listed }
@@ -18,6 +18,8 @@ pub data Draft {
   issue_date: Date? = none,
   issued: Moment? = none,
   validity: Period? = none,
+  // If the header ends with CNL or NIL, there are no conditions and no changes.
+  absence: Absence? = none,
   initial: Conditions? = none,
   // Wind shear is kept apart from the conditions, since it alters no hour.
   initial_shear: WindShear? = none,
@@ -76,6 +78,11 @@ pub fn read(text: Str, dating: Dating) -> Draft {
       }
   }
 
+  // **No CNL or NIL is passed over,** wherever it's written.
+  claim every token in result.tokens {
+    if token.group is :absent(_) { result.absence is not none or result.has_mistakes() }
+  }
+
   var draft = Draft { tokens: groups.tokens(text) }
   body_start = draft.read_header(dating, Span { start: text.size, end: text.size })
   draft.read_body(body_start)
@@ -83,6 +90,10 @@ pub fn read(text: Str, dating: Dating) -> Draft {
   for token in draft.tokens {
     if token.group is :invalid(reason) {
       draft.problems.push(mistake(token.span, "{token.code}: {reason}"))
+    } else if token.group is :absent(absence) and draft.absence is none {
+      draft.problems.push(
+        mistake(token.span, "{token.code} belongs straight after {absence.follows}.")
+      )
     }
   }
 
@@ -92,7 +103,7 @@ pub fn read(text: Str, dating: Dating) -> Draft {
 
 // Changes take effect in the order of their times, even if they're written in another by mistake.
 pub fn Draft.forecast(self) -> Forecast? {
-  claim (result is none) == (@validity is none or @initial is none)
+  claim (result is none) == (@validity is none or @initial is none or @absence is not none)
 
   // **No change is lost,** and those that end together stay as they're written.
   claim if result is some(forecast) {
@@ -108,6 +119,7 @@ pub fn Draft.forecast(self) -> Forecast? {
       )
   }
 
+  if @absence is not none { return none }
   Forecast {
     validity: try @validity,
     initial: try @initial,
@@ -154,12 +166,22 @@ fn Draft.read_header(edit self, dating: Dating, end_of_text: Span) -> Size {
     next = @report_missing(next, end_of_text, "the day and time of issue, as in 091700Z")
   }
 
+  if @group_at(next) is some(:absent(:nil)) {
+    @absence = :nil
+    return next + 1
+  }
+
   if @group_at(next) is some(:period(start, end)) {
     @validity = @period(start, end, @tokens[next].span)
     @check_validity(@tokens[next].span)
     next += 1
   } else {
     next = @report_missing(next, end_of_text, "the period of validity, as in 0918/1018")
+  }
+
+  if @group_at(next) is some(:absent(:cancelled)) {
+    @absence = :cancelled
+    return next + 1
   }
 
   if next == @tokens.size {
@@ -271,6 +293,15 @@ fn Draft.read_body(edit self, start: Size) {
         "{body[index].code} follows a remark. Changes have to come before it.",
       )
     }
+  }
+
+  if @absence is not none {
+    extra = body.filter(token => token.group is not :remark(_) | :end)
+    if not extra.is_empty() {
+      @add_mistake(span_of(extra), "Only a remark and = may follow {@tokens[start - 1].code}.")
+    }
+
+    return
   }
 
   var rest = body[..]

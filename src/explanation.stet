@@ -28,6 +28,8 @@ pub fn meaning(draft: Draft, token: Token) -> Text {
     :airport => "The airport that the forecast is for."
     :issued(coded) => "Issued on {time_text(draft, coded)} UTC."
     :period(start, end) => "From {time_text(draft, start)} to {time_text(draft, end)} UTC."
+    :absent(:cancelled) => "This cancels the forecast."
+    :absent(:nil) => "There is no forecast for the airport."
     :from(_) => effect(:immediate)
     :change(kind) => effect(kind)
     :wind(wind) => wording.sentence(wording.wind(wind))
@@ -56,7 +58,7 @@ table effect(kind: Kind) -> Text {
 
 // Says when the group applies.
 pub fn context(draft: Draft, token: Token) -> Text? {
-  if token.group is :temperature(_) | :remark(_) | :end { return none }
+  if token.group is :absent(_) | :temperature(_) | :remark(_) | :end { return none }
   if entry_at(draft, token.span.start) is some(entry) { return "{wording.heading(entry.change)}." }
 
   // A group of a change whose time can't be read mustn't be taken for an opening condition.
@@ -66,6 +68,7 @@ pub fn context(draft: Draft, token: Token) -> Text? {
   match token.group {
     :period(_, _) => "The forecast is valid for {calendar.length_text(validity.length())}."
     :taf | :amended | :corrected | :airport | :issued(_) | :invalid(_) => none
+    _ if draft.absence is not none => none
     else => "Opening conditions, from {moment_text(validity.start)}."
   }
 }

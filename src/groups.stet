@@ -21,6 +21,7 @@ pub type Group =
   | airport  // Only its position tells an airport from weather such as TSRA.
   | issued(CodedTime)
   | period(CodedTime, CodedTime)
+  | absent(Absence)
   | from(CodedTime)
   | change(Kind)
   | wind(Wind)
@@ -35,6 +36,12 @@ pub type Group =
   | remark(Text)  // All of its words. The token's code has just those that begin it.
   | end
   | invalid(Text)
+
+// Why a forecast has no conditions, and the group of the header that its code comes after.
+pub table Absence | title: Str    | follows: Str {
+  cancelled       | "Cancelled"   | "the validity"
+  nil             | "No forecast" | "the time of issue"
+}
 
 // The wind is that at the height, and not at the surface.
 pub data WindShear { height: Feet, wind: Wind }
@@ -118,6 +125,8 @@ table keyword(code: Str) -> Group? {
   "TAF"          => :taf
   "AMD"          => :amended
   "COR"          => :corrected
+  "CNL"          => :absent(:cancelled)
+  "NIL"          => :absent(:nil)
   "CAVOK"        => :cavok
   "M1/4SM"       => :visibility(:under_quarter_mile)
   "P6SM"         => :visibility(:over_six_miles)

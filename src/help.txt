@@ -4,6 +4,8 @@ Keys
   Ctrl-K cuts to the line's end, Ctrl-W cuts a group, and Ctrl-Y puts it back.
 The code
   TAF EGLL 091700Z 0918/1018   Airport, time of issue, validity (day and hour)
+  CNL                          Straight after the validity: cancelled
+  NIL                          Straight after the time of issue: no forecast
   24015G25KT  VRB03MPS         Wind: direction, speed and gust
   0800  9999  1 1/2SM  P6SM    Visibility, in meters or statute miles
   M1/4SM                       Less than 1/4 statute mile, tested as zero

@@ -10,7 +10,6 @@ import ./styles
 import ./timetable
 
 const help: Str = embed "help.txt"
-const no_hours = "The hours appear once the header and the opening conditions are complete."
 const scrollbar_width = 1
 
 pub fn titles(shown: Pane) -> List<Run> {
@@ -29,11 +28,16 @@ pub fn show(app: App) {
   }
 }
 
+fn why_no_hours(assessed: Assessment) -> Text {
+  if assessed.draft.absence is not none { return "With CNL or NIL, there are no hours." }
+  "The hours appear once the header and the opening conditions are complete."
+}
+
 // Below the chart are the problems and the crossings, in words.
 fn chart_pane(assessed: Assessment, caret: Size) {
   ui.with_size((columns, _) => ui.scroll("chart", takes_focus: false, () => {
     if assessed.hours.is_empty() {
-      ui.text(no_hours, style: styles.muted)
+      ui.text(why_no_hours(assessed), style: styles.muted)
     } else {
       highlighted = explanation.entry_at(assessed.draft, caret)?.change.period
       for line in take chart.lines(assessed, max(columns - scrollbar_width, 0), highlighted) {
@@ -53,7 +57,7 @@ fn chart_pane(assessed: Assessment, caret: Size) {
 fn hours_pane(assessed: Assessment) {
   widths = timetable.Widths(assessed.hours, assessed.limits)
   for heading in timetable.headings(widths) { ui.label(heading, style: styles.strong) }
-  if assessed.hours.is_empty() { ui.text(no_hours, style: styles.muted) }
+  if assessed.hours.is_empty() { ui.text(why_no_hours(assessed), style: styles.muted) }
   ui.scroll_list("hours", assessed.hours.size, takes_focus: false, index => {
     ui.styled_text(timetable.row(assessed.hours[index], assessed.limits, widths), wraps: false)
   })

@@ -53,6 +53,7 @@ pub fn lines(assessed: Assessment) -> List<Text> {
     paragraphs.push(paragraph("Limits", assessed.limits.map(limit_text)))
   }
 
+  if trouble_text(assessed) is some(trouble) { paragraphs.push([trouble]) }
   paragraphs.push(comparison(assessed))
   paragraphs.flat_map(each_paragraph => [Text()] + each_paragraph)[1..]
 }
@@ -101,11 +102,11 @@ pub fn trouble_text(assessed: Assessment) -> Text? {
 }
 
 fn comparison(assessed: Assessment) -> List<Text> {
-  if trouble_text(assessed) is some(trouble) { return [trouble] }
-
   crossings = assessed.crossings.map(crossing_text)
   match assessed.verdict {
     :within_limits => ["Within limits for the whole validity."]
+    :absent(absence) => ["{absence.title}. There are no hours to compare with the limits."]
+    :no_limits if assessed.limits_trouble is not none => ["Mend the desk's file, and save again."]
     :no_limits => ["Not compared with any limits, since the desk's file has none for this airport."]
     :crosses_limits => paragraph("Crosses the limits", crossings)
     :has_mistakes if crossings.is_empty() => [

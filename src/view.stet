@@ -215,6 +215,7 @@ fn summary(assessed: Assessment) -> List<Run> {
 
   runs.push(match assessed.verdict {
     :has_mistakes => Run { text: mistakes.with_noun("mistake", "mistakes"), style: styles.bad }
+    :absent(absence) => Run { text: absence.title, style: styles.doubtful }
     :no_limits if assessed.limits_trouble is not none => Run {
       text: "No limits",
       style: styles.bad,

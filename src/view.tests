@@ -447,7 +447,7 @@ test "trouble with the desk's file is told even if the draft has mistakes, and m
 test "the help has the rarer groups" {
   var screen = editing("", (80, 66))
   help = screen.press(shift_tab)
-  for code in ["M1/4SM", "WS020/08045KT", "RMK", "AMD NOT SKED", "AMD LTD TO"] {
+  for code in ["M1/4SM", "WS020/08045KT", "RMK", "AMD NOT SKED", "AMD LTD TO", "CNL", "NIL"] {
     expect help.contains("  {code}  ")
   }
 }
