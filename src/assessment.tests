@@ -77,3 +77,13 @@ test "a remark is no problem, but a change after it is a mistake, and is still t
     == ["Sun 10 Jan 02:00", "Sun 10 Jan 03:00"]
   expect marked.all(hour => hour.crossed == [Figure.visibility(:meters(1500))])
 }
+
+test "a validity that began two hours before the issue is a caution, and can be within limits" {
+  (header, cautions) = each(
+    ("TAF EGLL 091700Z 0915/1015", 1),
+    ("TAF AMD EGLL 091700Z 0915/1015", 0),
+    ("TAF EGLL 091700Z 0916/1016", 0),
+  )
+  found = assessed_on_ninth("{header} 24010KT CAVOK")
+  expect found.draft.problems.size == cautions and found.verdict is :within_limits
+}

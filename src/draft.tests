@@ -49,6 +49,7 @@ test problem_in {
   "EGLL 311700Z 3118/0201 24010KT CAVOK" => "Mistake [3118/0201] The validity is 31 hours, but the most is 30 hours."
   "EGLL 311700Z 3106/3117 24010KT CAVOK" => "Mistake [3106/3117] The validity is over when the forecast is issued."
   "EGLL 311700Z 0118/0124 24010KT CAVOK" => "Caution [0118/0124] The validity begins 25 hours after the issue."
+  "EGLL 091700Z 0818/0924 24010KT CAVOK" => "Caution [0818/0924] The validity began 23 hours before the issue."
   "EGLL 311700Z 3118/0124 24010KT 9999"  => "Mistake [24010KT 9999] The opening conditions need cloud."
   "EGLL 311700Z 3118/0124 TEMPO 3118/3120 RA" => "Mistake [TEMPO] The opening conditions need wind, visibility and cloud."
   "EGLL 311700Z 3118/0124 2401KT CAVOK"  => "Mistake [2401KT] 2401KT: Write wind as in 24010KT, 24015G25KT or VRB03KT."
