@@ -165,3 +165,35 @@ test "wind shear may come once, anywhere in the opening conditions or an FM, and
     }
   }
 }
+
+test "a validity has just the problem that its times call for, whatever the kind of forecast" {
+  (start_word, body) = each(
+    ("TAF", "24010KT CAVOK"),
+    ("TAF", "24010KT CAVOK AMD NOT SKED"),
+    ("TAF AMD", "24010KT CAVOK"),
+    ("TAF COR", "24010KT CAVOK"),
+    ("TAF", "CNL"),
+  )
+  may_have_begun = start_word != "TAF" or body == "CNL"
+
+  // Hours are counted from the start of 1 February.
+  (issue_hour, issue_minute, length) = (each(0, 17), each(0, 1, 59), each(1, 6, 30, 31))
+  issued = issue_hour * 60 + issue_minute
+  for start in -36..48 {
+    code = "{start_word} EGLL {day_and_hour(issue_hour)}{issue_minute.zero_pad(2)}Z {day_and_hour(start)}/{day_and_hour(start + length)} {body}"
+    expected: List<problems.Severity> = if length > 30 or (start + length) * 60 <= issued {
+      [:mistake]
+    } else if start * 60 - issued > 24 * 60 or (issued - start * 60 > 60 and not may_have_begun) {
+      [:caution]
+    } else {
+      []
+    }
+
+    expect read(code, dating).problems.map(problem => problem.severity) == expected
+  }
+}
+
+fn day_and_hour(hour: Int) -> Text {
+  day = [30, 31, 1, 2, 3, 4][hour.floor_div(24) + 2]
+  "{day.zero_pad(2)}{hour.floor_mod(24).zero_pad(2)}"
+}
