@@ -8,7 +8,6 @@
 - **Which limits?** The desk can set visibility, ceiling, wind and gust. There's no crosswind limit, which would need runways, and none on weather such as thunderstorms. So `+TSRA FZRA VA` alone is within limits. A mistyped airport gets the general limits, with no warning.
 - **Should closing the terminal keep unsaved work?** It's lost. A recovery file would keep it, but the program would need the right to write beside the forecast.
 - **Should text that's added below the divider be kept?** The next save drops it without asking, if it was there when the file was opened. Saving could ask first.
-- **Should a validity that began long before the issue be a caution?** `091700Z 0818/0924` passes, since only its end is checked.
 - **Do CAVOK and NSC meet a ceiling limit above 5000 ft?** They do here, though they promise nothing about higher cloud. They could count as 5000 ft.
 - **Is edited code an old forecast or a new one?** The code has no month, so it's guessed, as under Times. Correcting an old forecast within a day of its day number moves it to the present month, unless `--month` is given. The editor could ask.
 
@@ -41,6 +40,7 @@ Times
 - A day number more than 15 from today's, or in the forecast from the issue's, is in the neighboring month. A day that this month doesn't have is a mistake.
 - A period includes its start and not its end. Hour 24 can only end one.
 - A validity of more than 30 hours, or one that's over at the time of issue, is a mistake. One that begins more than 24 hours after the issue is a caution, and so is a BECMG of more than 4 hours.
+- A validity that began more than an hour before the issue is a caution, unless it's a mistake already or the forecast is AMD, COR or CNL.
 - An FM has to be strictly inside the validity, and no period may run across one. FM and BECMG have to be written in order of time, though two that overlap are reported only for that.
 - A TEMPO or PROB that ends at or before an FM written above it, or begins at or after an FM written below it, is a mistake in the one that's written later, which names the other. It's still applied at its own times. Among TEMPO, PROB and BECMG, only two BECMGs have to be in order.
 - A change has one problem for each way in which it clashes with earlier ones. That names the first ten of them, and counts the rest.

@@ -143,7 +143,8 @@ fn Draft.read_header(edit self, dating: Dating, end_of_text: Span) -> Size {
 
   var next: Size = 0
   if @group_at(next) is some(:taf) { next += 1 }
-  if @group_at(next) is some(:amended | :corrected) { next += 1 }
+  is_revised = @group_at(next) is some(:amended | :corrected)
+  if is_revised { next += 1 }
 
   if @tokens.get(next) is some(token) and groups.is_airport(token.code) {
     @airport = token.code
@@ -173,7 +174,8 @@ fn Draft.read_header(edit self, dating: Dating, end_of_text: Span) -> Size {
 
   if @group_at(next) is some(:period(start, end)) {
     @validity = @period(start, end, @tokens[next].span)
-    @check_validity(@tokens[next].span)
+    is_cancelled = @group_at(next + 1) is some(:absent(:cancelled))
+    @check_validity(@tokens[next].span, may_have_begun: is_revised or is_cancelled)
     next += 1
   } else {
     next = @report_missing(next, end_of_text, "the period of validity, as in 0918/1018")
@@ -206,7 +208,8 @@ fn Draft.report_missing(edit self, index: Size, end_of_text: Span, what: Str) ->
   if @tokens[index].group is :invalid(_) { index + 1 } else { index }
 }
 
-fn Draft.check_validity(edit self, span: Span) {
+// One that amends, corrects or cancels an earlier forecast may keep that one's validity.
+fn Draft.check_validity(edit self, span: Span, may_have_begun: Bool) {
   (some(validity), some(issued)) = (@validity, @issued) else return
   if validity.length() > longest_validity {
     @add_mistake(
@@ -219,6 +222,11 @@ fn Draft.check_validity(edit self, span: Span) {
     @add_caution(
       span,
       "The validity begins {length_text(validity.start - issued)} after the issue.",
+    )
+  } else if issued - validity.start > 1h and not may_have_begun {
+    @add_caution(
+      span,
+      "The validity began {length_text(issued - validity.start)} before the issue.",
     )
   }
 }
