@@ -38,7 +38,7 @@ The hours
 - "Worse" means a shorter visibility, a lower ceiling or a stronger wind or gust, exactly, in any mix of meters, miles, knots and meters per second.
 
 The limits
-- The limits that are used are the airport's own, and the general ones for the other measures. None is dropped.
+- The airport is the code of the group that was taken for it. The limits that are used are the airport's own, and the general ones for the other measures. None is dropped.
 - Once the desk's file has been found unusable, no limit is used, and the assessment has the reason.
 - An hour is marked for a limit if its worst figure is beyond it, and only then.
 - The list of crossings has every moment that's beyond a limit, and no other, with the worst figure and a change that brings it, unless it prevails.
@@ -54,7 +54,7 @@ The editor
 - The assessment that it holds is always that of its current text, and of the limits that it was last given.
 
 ## What's only tested
-- Decoding the groups, and gathering them into the airport, the opening conditions and the changes, each with its kind. That a change which can't be read is a mistake, and is left out.
+- Decoding the groups, finding the airport among them, and gathering the rest into the opening conditions and the changes, each with its kind. That a change which can't be read is a mistake, and is left out.
 - Reading the desk's file, at the start and at each save, and choosing the month of issue.
 - Which overlaps are mistakes and which are cautions, and the problems that aren't about a change's period.
 - An hour's weather and kinds of change, and how the crossings are joined and ordered.

@@ -78,6 +78,11 @@ pub fn read(text: Str, dating: Dating) -> Draft {
       }
   }
 
+  // **The airport is the one that's written.**
+  claim if result.airport is some(airport) {
+    any token in result.tokens { token.group is :airport and token.code == airport }
+  }
+
   // **No CNL or NIL is passed over,** wherever it's written.
   claim every token in result.tokens {
     if token.group is :absent(_) { result.absence is not none or result.has_mistakes() }
@@ -137,9 +142,12 @@ fn Draft.group_at(self, index: Size) -> groups.Group? { @tokens.get(index)?.grou
 
 // Returns the position of the first token after the header.
 fn Draft.read_header(edit self, dating: Dating, end_of_text: Span) -> Size {
-  proved require @validity is none
+  proved require @validity is none and @airport is none
 
   claim @has_exact_validity()
+  claim if @airport is some(airport) {
+    any token in @tokens { token.group is :airport and token.code == airport }
+  }
 
   var next: Size = 0
   if @group_at(next) is some(:taf) { next += 1 }

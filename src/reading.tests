@@ -152,3 +152,60 @@ test "a mistake in the header of a cancelled or missing forecast makes it a draf
   )
   expect assessed_on_ninth(code).verdict is :has_mistakes
 }
+
+test "an airport is named, and gets its own limits or else the general ones" {
+  airport = each("KJFK", "EGLL", "K1V4")
+  text =
+    lines(assessed_on_ninth("TAF {airport} 091730Z 0918/1018 24010KT 3/4SM BR OVC003")).join("\n")
+  expect text.starts_with("Forecast for {airport}:")
+  expect text.ends_with(
+    if airport == "KJFK" {
+      "Within limits for the whole validity."
+    } else {
+      """
+        Crosses the limits:
+          Sat 9 Jan 18:00 to Sun 10 Jan 18:00 (24 hours): visibility 3/4 statute mile, below 1500 m (prevailing).
+          Sat 9 Jan 18:00 to Sun 10 Jan 18:00 (24 hours): ceiling 300 ft, below 400 ft (prevailing).
+        """
+    }
+  )
+}
+
+// The first character is a letter.
+fn airport_code(choices: [u8; 4]) -> Text {
+  characters = "ABCDEFGHIJKLMNOPQRSTUVWXYZ0123456789"
+  List
+    .filled_by(
+      4,
+      index => "{Char(characters[Int(choices[index]) % if index == 0 { 26 } else { 36 }])}",
+    )
+    .join("")
+}
+
+test "any airport gets its own limits, and never those of one that's a character away" (
+  choices: [u8; 4],
+) {
+  var other_choices = choices
+  other_choices[each(0..4)] ^= 1
+  (own, other) = (airport_code(choices), airport_code(other_choices))
+  (start, title) = each(
+    ("", "Forecast"),
+    ("TAF", "Forecast"),
+    ("TAF AMD", "Amended forecast"),
+    ("TAF COR", "Corrected forecast"),
+  )
+  (own_section, other_section) = ("[{own}]\nceiling 200 ft\n", "[{other}]\nceiling 600 ft\n")
+  for (sections, feet) in [
+    (own_section + other_section, 200),
+    (other_section + own_section, 200),
+    (other_section, 400),
+  ] {
+    found = assessed_on_ninth(
+      "{start} {own} 091730Z 0918/0919 24010KT 9999 OVC003",
+      "ceiling 400 ft\n{sections}",
+    )
+    expect lines(found)[0] == "{title} for {own}:"
+      and lines(found).has("  Ceiling at least {feet} ft.")
+    expect found.verdict == if feet == 200 { :within_limits } else { :crosses_limits }
+  }
+}
