@@ -476,3 +476,66 @@ test "a cancelled or missing forecast has its own verdict, no problem and no hou
 
   expect io.read_text("egll.taf").contains("DRAFT WITH MISTAKES")
 }
+
+// Each verdict, with the screen's words for it, its mark for the first hour and the reading's end.
+test "each verdict has its own words, and only one is within limits" {
+  (code, desk, words, mark, ending) = each(
+    (
+      samples.fair_day,
+      "ceiling 200 ft",
+      "Within limits",
+      "─",
+      "Within limits for the whole validity.",
+    ),
+    (
+      low_cloud,
+      "ceiling 600 ft",
+      "Crosses limits",
+      "X",
+      "ceiling 500 ft, below 600 ft (prevailing).",
+    ),
+    (
+      samples.fair_day,
+      "[KJFK]\nceiling 200 ft",
+      "No limits for this airport",
+      "?",
+      "Not compared with any limits, since the desk's file has none for this airport.",
+    ),
+    (samples.fair_day, "ceiling high", "No limits", "?", "Mend the desk's file, and save again."),
+    (
+      "{low_cloud} X",
+      "ceiling 200 ft",
+      "1 mistake",
+      "?",
+      "Not fully compared with the limits until the mistakes are mended.",
+    ),
+    (
+      "EGLL 091700Z 0918/1018 CNL",
+      "ceiling 200 ft",
+      "Cancelled",
+      "",
+      "Cancelled. There are no hours to compare with the limits.",
+    ),
+    (
+      "EGLL 091700Z NIL",
+      "ceiling 200 ft",
+      "No forecast",
+      "",
+      "No forecast. There are no hours to compare with the limits.",
+    ),
+  )
+  var screen = editing_on_ninth(code)
+  io.save("limits.txt", desk)
+  texts = screen.screen_and_file()
+  lines = texts[0].lines()
+  expect lines.any(line => line.trim_prefix(" Chart  Hours  Reading  Help").trim() == words)
+  expect lines.any(line => line.starts_with("Limits     {mark}")) == not mark.is_empty()
+  expect texts[1].ends_with("{ending}\n")
+
+  is_within = words == "Within limits"
+  for text in texts {
+    expect text.lower_ascii().contains("within limits") == is_within
+  }
+
+  expect screen.frame().runs().any(row => row.any(run => run.style == styles.good)) == is_within
+}
