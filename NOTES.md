@@ -1,15 +1,7 @@
 # Notes
 
 ## Open questions
-- **Which code?** SPEC.md names none. The program reads the ICAO aerodrome forecast (TAF), with the statute miles that North America uses.
-- **What prevails during a gradual change?** SPEC.md says only what is tested. The old conditions are drawn as prevailing until the period ends, and the worse of old and new as the worst.
-- **Is every overlap wrong?** Real forecasts often put a PROB30 inside a TEMPO. Every overlap is reported, but only one that contradicts itself is a mistake. The others are cautions.
-- **Do unlikely conditions count?** Some airlines may disregard PROB30 or TEMPO. Here everything that is stated is tested, and each crossing names the change that causes it.
 - **Which limits?** The desk can set visibility, ceiling, wind and gust. There's no crosswind limit, which would need runways, and none on weather such as thunderstorms. So `+TSRA FZRA VA` alone is within limits. A mistyped airport gets the general limits, with no warning.
-- **Should closing the terminal keep unsaved work?** It's lost. A recovery file would keep it, but the program would need the right to write beside the forecast.
-- **Should text that's added below the divider be kept?** The next save drops it without asking, if it was there when the file was opened. Saving could ask first.
-- **Do CAVOK and NSC meet a ceiling limit above 5000 ft?** They do here, though they promise nothing about higher cloud. They could count as 5000 ft.
-- **Is edited code an old forecast or a new one?** The code has no month, so it's guessed, as under Times. Correcting an old forecast within a day of its day number moves it to the present month, unless `--month` is given. The editor could ask.
 
 ## Rules that must always hold
 1. A temporary change never alters the conditions that follow it.
@@ -25,9 +17,10 @@
 
 ## Other rules
 The code
+- The code is the ICAO aerodrome forecast (TAF), with the statute miles that North America uses.
 - The header needs an airport, a time of issue and a validity. TAF, AMD, COR and the closing = are optional.
 - `CNL` straight after the validity cancels the forecast, and `NIL` straight after the time of issue says that there is none, and needs no validity. There are no hours, and the verdicts are "Cancelled" and "No forecast". Only a remark and = may follow. Any mistake still makes it a draft with mistakes, and either word is a mistake anywhere else outside a remark.
-- TX and TN groups are explained, and don't affect the hours. P99KT isn't known, so it's a mistake.
+- TX and TN groups are explained, and don't affect the hours.
 - The opening conditions and each FM need wind, visibility and cloud. An FM ends any weather that it doesn't repeat. Other changes replace only the elements that they state, and their cloud replaces all layers.
 - Wind shear, as `WS020/08045KT`, may come once in the opening conditions and once in each FM, at any place among their groups. Elsewhere it's a mistake. It's no surface wind, and alters no hour.
 - After the header, `RMK`, `AMD NOT SKED` or `AMD LTD TO` begins a remark, which runs to the = or the end. The reading copies it, on one line. It alters no hour, and doesn't make the forecast an amended one.
@@ -36,7 +29,7 @@ The code
 - Typed and pasted letters become capitals.
 
 Times
-- The month of issue is `--month` if that's given, or else the saved one while the day of issue is unchanged, or else found from today's date in UTC. Edited code whose day of issue is yesterday's, today's or tomorrow's is a new forecast, and doesn't keep the saved month.
+- The month of issue is `--month` if that's given, or else the saved one while the day of issue is unchanged, or else found from today's date in UTC. Edited code whose day of issue is yesterday's, today's or tomorrow's is a new forecast, and doesn't keep the saved month. So correcting an old forecast on one of those days moves it to the present month, unless `--month` is given.
 - A day number more than 15 from today's, or in the forecast from the issue's, is in the neighboring month. A day that this month doesn't have is a mistake.
 - A period includes its start and not its end. Hour 24 can only end one.
 - A validity of more than 30 hours, or one that's over at the time of issue, is a mistake. One that begins more than 24 hours after the issue is a caution, and so is a BECMG of more than 4 hours.
@@ -44,12 +37,14 @@ Times
 - An FM has to be strictly inside the validity, and no period may run across one. FM and BECMG have to be written in order of time, though two that overlap are reported only for that.
 - A TEMPO or PROB that ends at or before an FM written above it, or begins at or after an FM written below it, is a mistake in the one that's written later, which names the other. It's still applied at its own times. Among TEMPO, PROB and BECMG, only two BECMGs have to be in order.
 - A change has one problem for each way in which it clashes with earlier ones. That names the first ten of them, and counts the rest.
-- Two changes of the same kind that overlap and state the same element are a mistake.
+- Every overlap is reported. Two changes of the same kind that overlap and state the same element are a mistake. Any other overlap without an FM, such as a PROB30 inside a TEMPO, is a caution.
 - A forecast with mistakes is still drawn as far as it can be read, with its changes in order of time. A change whose heading can't be read is left out, with all of its groups.
 
 Limits
+- Everything that's stated is tested, even under TEMPO or PROB30.
+- During a gradual change, the old conditions prevail until its period ends, and the worse of old and new is the worst.
 - A figure that equals its limit is allowed. Units are converted exactly.
-- The ceiling is the lowest BKN, OVC or VV layer. `VV///` counts as 0 ft, and CAVOK, NSC and SKC as no ceiling.
+- The ceiling is the lowest BKN, OVC or VV layer. `VV///` counts as 0 ft, and CAVOK, NSC and SKC as no ceiling, which meets any limit.
 - `M1/4SM` promises nothing, so it's tested as zero. No other visibility may begin with M.
 - A wind with no gust is tested against the gust limit too.
 - An hour's prevailing conditions are those as it begins. Both sides of an FM inside the hour count toward its worst.
@@ -59,7 +54,7 @@ Limits
 
 Saving
 - A draft with mistakes can be saved, and its reading begins by saying so.
-- All that's below the file's divider is rewritten at each save. A file with no divider is all code.
+- All that's below the file's divider is rewritten at each save, so text that was added there before the file was opened is dropped without asking. A file with no divider is all code.
 - If someone else has changed the file since it was opened, saving asks before replacing it. Only Ctrl-O says yes, so typing on can't answer.
 - Ctrl-C is the same as Ctrl-Q. At a question, Ctrl-C and Ctrl-Z go back, as Escape does.
 - After a signal, unsaved code is printed and the file is left alone, so closing the terminal loses it.

@@ -27,6 +27,14 @@ Limits     ────────────────XXXXXXXX────�
 
 The desk's file sets a least visibility (`m` or `SM`), a least ceiling (`ft`), and a most wind and gust (`kt` or `m/s`), for every airport or for one. See [example/limits.txt](example/limits.txt). It's read again at each save. If it can't be used then, the code is still saved, and the screen and the reading say why nothing was compared.
 
+Besides the usual groups, the editor knows `M1/4SM`, wind shear such as `WS020/08045KT`, remarks (`RMK`, `AMD NOT SKED` and `AMD LTD TO`), `CNL` and `NIL`.
+
+## Before you rely on it
+- `P99KT` isn't known, so it's called a mistake.
+- Closing the terminal loses unsaved work.
+- Text that's added below the divider in a saved file is dropped at the next save.
+- CAVOK and NSC meet any ceiling limit, though they promise nothing about cloud above 5000 ft.
+
 ## What's proved
 The proofs begin once the text has been split into decoded groups and the desk's file has been read. They end at the figures, marks and messages, before those are drawn or saved. They say nothing about a panic.
 
@@ -35,7 +43,7 @@ The hours
 - What prevails is the same with or without the temporary and probable changes.
 - An hour's worst figure prevails as it begins, or comes from a change that falls in it, and nothing that's stated for any moment of the hour is worse.
 - During a gradual change, the worst is at least as bad as both the old and the new conditions.
-- "Worse" means a shorter visibility, a lower ceiling or a stronger wind or gust, exactly, in any mix of meters, miles, knots and meters per second.
+- "Worse" means a shorter visibility, a lower ceiling or a stronger wind or gust, exactly, in any mix of meters, miles, knots and meters per second. `M1/4SM` counts as zero.
 
 The limits
 - The airport is the code of the group that was taken for it. The limits that are used are the airport's own, and the general ones for the other measures. None is dropped.
@@ -55,6 +63,7 @@ The editor
 
 ## What's only tested
 - Decoding the groups, finding the airport among them, and gathering the rest into the opening conditions and the changes, each with its kind. That a change which can't be read is a mistake, and is left out.
+- Where a remark ends, that it hides no change, and that wind shear alters no hour. That CNL and NIL are accepted only in their own places.
 - Reading the desk's file, at the start and at each save, and choosing the month of issue.
 - Which overlaps are mistakes and which are cautions, and the problems that aren't about a change's period.
 - An hour's weather and kinds of change, and how the crossings are joined and ordered.
