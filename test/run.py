@@ -103,3 +103,16 @@ with open("overlaps.taf") as file:
     saved = file.read()
 assert saved.count("Mistake: TEMPO 0102/0106 overlaps") == 1799
 assert "TEMPO 0102/0106 and 1789 more" in saved and len(saved) < 1_000_000
+
+# A remark of 100,000 words, which the reading copies.
+with open("remark.taf", "w") as file:
+    file.write(lines[0] + " RMK" + "\nNXT FCST BY 010300Z" * 25_000)
+
+editor = Editor("remark.taf", "--month", "2027-01")
+editor.press("=" + CTRL_S)
+editor.wait_for("Saved")
+editor.quit()
+with open("remark.taf") as file:
+    saved = file.read()
+assert saved.count(" NXT FCST BY 010300Z") == 25_000
+assert saved.endswith("Within limits for the whole validity.\n")
