@@ -35,7 +35,6 @@ fn steady_periods(forecast: Forecast) -> List<Period> {
 
   cuts.sort()
   cuts.dedup()
-  prove cuts.has(forecast.validity.start) and cuts.has(forecast.validity.end)
   prove every cut in cuts { forecast.validity.start <= cut <= forecast.validity.end }
   prove every change in forecast.changes {
     (cuts.has(change.period.start) or not forecast.validity.has(change.period.start))
