@@ -1,7 +1,7 @@
 # Notes
 
 ## Open questions
-- **Which limits?** The desk can set visibility, ceiling, wind and gust. There's no crosswind limit, which would need runways, and none on weather such as thunderstorms. So `+TSRA FZRA VA` alone is within limits. A mistyped airport gets the general limits, with no warning.
+None.
 
 ## Rules that must always hold
 1. A temporary change never alters the conditions that follow it.
@@ -14,6 +14,9 @@
 8. A saved reading is never called within limits against anything but the desk's file as it was at that save, and trouble with that file never stops me saving my code.
 9. A remark never hides a change.
 10. A cancelled or missing forecast is never called within limits.
+11. "Within limits" means that every wind stated for any minute has one runway that meets both limits at once, and that no weather to avoid is stated.
+12. Rounding never hides a crossing, or makes one up.
+13. A limit that couldn't be tested is never called met.
 
 ## Other rules
 The code
@@ -49,8 +52,29 @@ Limits
 - A wind with no gust is tested against the gust limit too.
 - An hour's prevailing conditions are those as it begins. Both sides of an FM inside the hour count toward its worst.
 - A crossing names the change that brings its figure, unless that prevails anyway. Of two changes that are equally bad, it names the one that ends first.
+- An airport that has no heading in the desk's file, as when it's mistyped, gets the general limits and no runways.
 - The limits are read at the start, where a line that can't be understood stops the program, with its number. Any kind of line break ends a line.
 - They're read again at each save, even one that then fails, and the screen uses them from then on. If the file can't be read or understood then, or isn't an ordinary file, the screen and the reading say why, with any bad line's number. They compare with no limits until a later save reads it.
+
+Runways
+- `crosswind` and `tailwind` are written like the wind limit. An airport's own line replaces the general one.
+- `runway 27L 271`, only under an airport, is one direction of landing: a name (01 to 36, perhaps with L, C or R) and a true heading (001 to 360). The opposite direction isn't implied, and the name isn't checked against the heading. A name may come once for each airport. Runways alone are no limit.
+- A wind's gust, or else its speed, is split into crosswind and tailwind on each runway. A headwind is no tailwind, and VRB counts in full as both. Each figure is rounded up to a whole number in its limit's unit, or in knots if it has no limit.
+- A runway is usable if it meets each of the two limits that is set. A wind with no usable runway crosses the limits.
+- A wind's runway is the usable one that points most nearly into it, or the nearest of all if none is usable. Ties, VRB and a calm take the first in the file. A calm is any wind of 00 with no gust, whatever its direction.
+- Each stated wind is tested by itself, so a TEMPO may use another runway. During a BECMG, the old and new winds are tested, and no direction between. Wind shear isn't tested.
+- If a crosswind or tailwind limit applies and the airport has no runways, the other limits are still tested, and "Within limits" becomes "No runways for this airport". Unmarked hours show `?`. The reading says that crosswind and tailwind weren't tested, whatever the verdict, unless the forecast is CNL or NIL.
+
+Weather to avoid
+- `avoid` lists one or more weather groups, with no `-` or `VC`. An airport's own line replaces the general one whole. An entry may be repeated in its line.
+- A weather group crosses the limits if it has all the two-letter parts of any one entry, in any order, at any intensity, nearby too. An entry with `+` matches only a group with `+`. Parts of different groups don't add up, so `FZFG RA` isn't `FZRA`.
+- Weather counts while it prevails, until the end of a BECMG that replaces it, and throughout any change that states it.
+
+Showing winds and weather
+- Each wind or weather group that crosses is listed once at any moment, however many changes state it. Its cause is "prevailing" if it prevails, or else the change that ends first. Of crossings that begin together, those of visibility, ceiling, wind and gust come first.
+- At the caret and in the reading, each surface wind has its runway and both figures, and says so if no runway is usable. At the caret, a problem with the group comes first.
+- With runways, the chart has a row for the runway of the wind that prevails as the hour begins, shaded if any wind stated in the hour has none usable. With `avoid`, it has a row of the stated weather, shaded where that crosses, which names just the groups that cross if there's no room for all. The code gives up a line for each row.
+- In Hours, the last column begins with `!RWY` for a wind with no usable runway, and then the weather to avoid, as `!TSRA`. The mark comes first so that a narrow screen can't cut it off.
 
 Saving
 - A draft with mistakes can be saved, and its reading begins by saying so.
