@@ -6,7 +6,7 @@ import ./conditions { Conditions, Figure, Measure, is_worse_for_flying }
 import ./draft { Draft }
 import ./forecast { Change, Forecast, Kind, in_force }
 import ./groups { Absence }
-import ./limits { Limits }
+import ./limits { LimitSet, Limits }
 
 // A figure that equals its limit is still allowed.
 pub fn is_beyond(figure: Figure, limit: Figure) -> Bool {
@@ -95,10 +95,10 @@ spec fn Hour.has_right_marks(self, limits: [Figure]) -> Bool {
   }
 }
 
-fn assess_hour(forecast: Forecast, period: Period, limits: [Figure]) -> Hour {
+fn assess_hour(forecast: Forecast, period: Period, limits: LimitSet) -> Hour {
   claim result.period == period
-  claim result.has_right_figures(forecast) and result.has_right_marks(limits)
-  claim every limit in limits {
+  claim result.has_right_figures(forecast) and result.has_right_marks(limits.figures)
+  claim every limit in limits.figures {
     result.crossed.has(limit) or stays_within(forecast, period, limit)
   }
 
@@ -118,18 +118,18 @@ fn assess_hour(forecast: Forecast, period: Period, limits: [Figure]) -> Hour {
     worst: Measure.all.map(measure => worst_figure(forecast, period, measure)),
     weather,
     changes,
-    crossed: limits.filter(limit => crosses(forecast, period, limit)),
+    crossed: limits.figures.filter(limit => crosses(forecast, period, limit)),
   }
 }
 
 pub type Verdict = has_mistakes | absent(Absence) | no_limits | crosses_limits | within_limits
 
-fn verdict(draft: Draft, found: Forecast?, limits: [Figure]) -> Verdict {
+fn verdict(draft: Draft, found: Forecast?, limits: LimitSet) -> Verdict {
   if draft.has_mistakes() { return :has_mistakes }
   if draft.absence is some(absence) { return :absent(absence) }
   forecast = found else return :has_mistakes
-  if limits.is_empty() { return :no_limits }
-  if limits.any(limit => crosses(forecast, forecast.validity, limit)) {
+  if not limits.has_limits() { return :no_limits }
+  if limits.figures.any(limit => crosses(forecast, forecast.validity, limit)) {
     :crosses_limits
   } else {
     :within_limits
@@ -139,7 +139,7 @@ fn verdict(draft: Draft, found: Forecast?, limits: [Figure]) -> Verdict {
 pub data Assessment {
   draft: Draft,
   // Those that apply to the draft's airport.
-  limits: List<Figure>,
+  limits: LimitSet,
   // Why the desk's file couldn't be used.
   limits_trouble: Text?,
   verdict: Verdict,
@@ -151,19 +151,19 @@ pub fn assess(take draft: Draft, desk: Limits) -> Assessment {
   // It's about this draft, and all of the desk's limits for its airport.
   claim identical(result.draft, old draft)
   claim every limit: Figure {
-    result.limits.has(limit)
+    result.limits.figures.has(limit)
       == (result.draft.airport is some(airport) and desk.applies(limit, airport))
   }
 
   // If the desk's file couldn't be used, it says why, and nothing is compared.
   claim result.limits_trouble == desk.trouble
-  claim if desk.trouble is not none { result.limits.is_empty() }
+  claim if desk.trouble is not none { result.limits == LimitSet {} }
 
   // **Every hour is there,** with the right figures, and marked only if they cross a limit.
   claim if result.draft.forecast() is some(forecast) {
     are_hours_of(result.hours.map(hour => hour.period), forecast.validity)
       and every hour in result.hours {
-        hour.has_right_figures(forecast) and hour.has_right_marks(result.limits)
+        hour.has_right_figures(forecast) and hour.has_right_marks(result.limits.figures)
       }
   } else {
     result.hours.is_empty() and result.crossings.is_empty()
@@ -171,8 +171,8 @@ pub fn assess(take draft: Draft, desk: Limits) -> Assessment {
 
   // **The list of crossings is exact,** to the moment.
   claim if result.draft.forecast() is some(forecast) {
-    every crossing in result.crossings { crossing.is_true(forecast, result.limits) }
-      and every limit in result.limits {
+    every crossing in result.crossings { crossing.is_true(forecast, result.limits.figures) }
+      and every limit in result.limits.figures {
         lists_all(result.crossings, forecast, forecast.validity, limit)
       }
   }
@@ -182,10 +182,11 @@ pub fn assess(take draft: Draft, desk: Limits) -> Assessment {
     == ((result.draft.forecast() is none and result.draft.absence is none)
       or any problem in result.draft.problems { problem.severity is :mistake })
   claim if result.verdict is :absent(absence) { result.draft.absence == absence }
-  claim if result.verdict is :no_limits { result.limits.is_empty() }
+  claim if result.verdict is :no_limits { result.limits.figures.is_empty() }
   claim if result.verdict is :crosses_limits {
-    result.draft.forecast() is some(forecast)
-      and any limit in result.limits { is_stated_beyond(forecast, forecast.validity, limit) }
+    result.draft.forecast() is some(forecast) and any limit in result.limits.figures {
+      is_stated_beyond(forecast, forecast.validity, limit)
+    }
   }
 
   // **A cancelled or missing forecast is never called within limits,** and has no hours.
@@ -195,10 +196,10 @@ pub fn assess(take draft: Draft, desk: Limits) -> Assessment {
 
   // **Never wrongly called within limits.**
   claim if result.verdict is :within_limits {
-    result.limits.size > 0
+    result.limits.figures.size > 0
       and every problem in result.draft.problems { problem.severity is :caution }
       and result.draft.forecast() is some(forecast)
-      and every limit in result.limits { stays_within(forecast, forecast.validity, limit) }
+      and every limit in result.limits.figures { stays_within(forecast, forecast.validity, limit) }
   }
 
   // **Nothing is missed.** An hour is marked if anything stated for any moment of it crosses a
@@ -213,13 +214,13 @@ pub fn assess(take draft: Draft, desk: Limits) -> Assessment {
 
   claim if result.draft.forecast() is some(forecast) {
     every hour in result.hours {
-      every limit in result.limits {
+      every limit in result.limits.figures {
         hour.crossed.has(limit) or stays_within(forecast, hour.period, limit)
       }
     }
   }
 
-  limits = if draft.airport is some(airport) { desk.for_airport(airport) } else { [] }
+  limits = if draft.airport is some(airport) { desk.for_airport(airport) } else { LimitSet {} }
   limits_trouble = desk.trouble
   forecast = draft.forecast()
     else return Assessment { draft, limits, limits_trouble, verdict: verdict(draft, none, limits) }
@@ -227,7 +228,7 @@ pub fn assess(take draft: Draft, desk: Limits) -> Assessment {
   Assessment {
     verdict: verdict(draft, forecast, limits),
     hours: forecast.validity.hours().map(period => assess_hour(forecast, period, limits)),
-    crossings: crossings(forecast, limits),
+    crossings: crossings(forecast, limits.figures),
     draft,
     limits,
     limits_trouble,

@@ -105,9 +105,9 @@ fn rows(assessed: Assessment) -> List<Row> {
     found.push(Row {
       title: measure.title,
       cells: hours.map(
-        hour => figure_cell(hour.prevailing.figure(measure), assessed.limits, styles.plain)
+        hour => figure_cell(hour.prevailing.figure(measure), assessed.limits.figures, styles.plain)
       ),
-      limit: limit_text(limits.find(assessed.limits, measure)),
+      limit: limit_text(limits.find(assessed.limits.figures, measure)),
     })
 
     found.push(Row {
@@ -116,7 +116,7 @@ fn rows(assessed: Assessment) -> List<Row> {
         is_worse = hour.worst[index] != hour.prevailing.figure(measure)
         figure_cell(
           hour.worst[index],
-          assessed.limits,
+          assessed.limits.figures,
           if is_worse { styles.change } else { styles.muted },
         )
       }),

@@ -10,16 +10,23 @@ import io
 import ./conditions { Feet, Figure, Measure, Meters, Speed, SpeedUnit, ThreeDigits }
 import ./groups
 
-// A limit is the worst figure that's still allowed.
+// What one section of the file sets, or all that applies to one airport.
+pub data LimitSet {
+  // Each is the worst figure that's still allowed.
+  figures: List<Figure> = [],
+}
+
+pub fn LimitSet.has_limits(self) -> Bool { not @figures.is_empty() }
+
 pub type Limits {
-  pub readonly general: List<Figure> = [],
-  pub readonly by_airport: Map<Text, List<Figure>> = Map(),
+  pub readonly general: LimitSet = LimitSet {},
+  pub readonly by_airport: Map<Text, LimitSet> = Map(),
   // Why the desk's file couldn't be used. Then there are no limits at all.
   pub readonly trouble: Text? = none,
 }
-  claim @trouble is none or (@general.is_empty() and @by_airport.is_empty())
-  claim has_no_measure_twice(@general)
-  claim every _, own in @by_airport { has_no_measure_twice(own) }
+  claim @trouble is none or (@general == LimitSet {} and @by_airport.is_empty())
+  claim has_no_measure_twice(@general.figures)
+  claim every _, own in @by_airport { has_no_measure_twice(own.figures) }
 
 pub spec fn has_no_measure_twice(limits: [Figure]) -> Bool {
   every later in 0..limits.size {
@@ -74,23 +81,18 @@ pub fn read(text: Str) -> Limits {
     number = index + 1
     if line.strip_prefix("[")?.strip_suffix("]") is some(code) and groups.is_airport(code) {
       if limits.by_airport.has(code) { fail BadLine { number, reason: :repeated_airport } }
-      limits.by_airport[code] = []
+      limits.by_airport[code] = LimitSet {}
       airport = code
       continue
     }
 
-    limit = read_limit(line.words().list()) catch reason { fail BadLine { number, reason } }
     edit section = if airport is some(code) {
-      limits.by_airport.get_or_insert(code, [])
+      limits.by_airport.get_or_insert(code, LimitSet {})
     } else {
       limits.general
     }
 
-    if find(section, limit.measure()) is not none {
-      fail BadLine { number, reason: :repeated_limit }
-    }
-
-    section.push(limit)
+    section.add_line(line.words().list()) catch reason { fail BadLine { number, reason } }
   }
 
   limits
@@ -103,6 +105,12 @@ fn lines(text: Str) -> List<Text> {
   var plain = Text(text)
   for line_break in other_line_breaks { plain = plain.replace(line_break, "\n") }
   plain.lines().map(line => Text(line))
+}
+
+fn LimitSet.add_line(edit self, words: [Str]) {
+  limit = read_limit(words)
+  if find(@figures, limit.measure()) is not none { fail Reason.repeated_limit }
+  @figures.push(limit)
 }
 
 fn read_limit(words: [Str]) -> Figure {
@@ -144,16 +152,20 @@ pub fn find(limits: [Figure], measure: Measure) -> Figure? {
 
 // An airport has its own limits, and the general ones for the measures that those leave out.
 pub spec fn Limits.applies(self, limit: Figure, airport: Str) -> Bool {
-  own = @by_airport.get(airport) else return @general.has(limit)
+  own = @by_airport.get(airport)?.figures else return @general.figures.has(limit)
   own.has(limit)
-    or (@general.has(limit) and every other in own { other.measure() != limit.measure() })
+    or (@general.figures.has(limit) and every other in own { other.measure() != limit.measure() })
 }
 
-pub fn Limits.for_airport(self, airport: Str) -> List<Figure> {
+pub fn Limits.for_airport(self, airport: Str) -> LimitSet {
   // **No limit is dropped,** and none is taken from another airport.
-  claim every limit: Figure { result.has(limit) == @applies(limit, airport) }
-  claim has_no_measure_twice(result)
+  claim every limit: Figure { result.figures.has(limit) == @applies(limit, airport) }
+  claim has_no_measure_twice(result.figures)
 
-  own = @by_airport.get(airport) else []
-  Measure.all.filter_map(measure => find(own, measure) else find(@general, measure))
+  own = @by_airport.get(airport) else LimitSet {}
+  LimitSet {
+    figures: Measure.all.filter_map(
+      measure => find(own.figures, measure) else find(@general.figures, measure)
+    ),
+  }
 }

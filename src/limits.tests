@@ -13,8 +13,9 @@ const gust = Figure.gust(Speed { amount: 40, unit: :knots })
 
 test "an airport's own limits replace the general ones, measure by measure" {
   limits = read(desk)
-  expect limits.for_airport("EGLL") == [Figure.visibility(:meters(1500)), :ceiling(400), gust]
-  expect limits.for_airport("KJFK") == [
+  expect limits.for_airport("EGLL").figures
+    == [Figure.visibility(:meters(1500)), :ceiling(400), gust]
+  expect limits.for_airport("KJFK").figures == [
     Figure.visibility(:miles(24)),
     :ceiling(400),
     :wind(Speed { amount: 15, unit: :meters_per_second }),
@@ -23,13 +24,16 @@ test "an airport's own limits replace the general ones, measure by measure" {
 }
 
 test "one airport's limits aren't another's" {
-  expect read("[KJFK]\nwind 30 kt").for_airport("EGLL").is_empty()
+  expect read("[KJFK]\nwind 30 kt").for_airport("EGLL") == LimitSet {}
 }
 
-test "a file from Windows is read" { expect read("\u{feff}gust 40 kt\r\n").general == [gust] }
+test "a file from Windows is read" {
+  expect read("\u{feff}gust 40 kt\r\n").general.figures == [gust]
+}
 
 test "a comment ends with its line in a file whose lines end in CR" {
-  expect read("ceiling 400 ft # Landing\rgust 40 kt\r").general == [Figure.ceiling(400), gust]
+  expect read("ceiling 400 ft # Landing\rgust 40 kt\r").general.figures
+    == [Figure.ceiling(400), gust]
 }
 
 test read {
@@ -105,7 +109,8 @@ test "every line of a file is a limit in its own section, or else the file is re
     expect read(text) fails BadLine { reason: :repeated_limit, .. }
   } else {
     limits = read(text)
-    expect [limits.general, limits.by_airport["EGLL"], limits.by_airport["KJFK"]] == sections
+    expect [limits.general, limits.by_airport["EGLL"], limits.by_airport["KJFK"]]
+      == sections.map(figures => LimitSet { figures })
   }
 }
 

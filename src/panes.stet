@@ -55,11 +55,14 @@ fn chart_pane(assessed: Assessment, caret: Size) {
 }
 
 fn hours_pane(assessed: Assessment) {
-  widths = timetable.Widths(assessed.hours, assessed.limits)
+  widths = timetable.Widths(assessed.hours, assessed.limits.figures)
   for heading in timetable.headings(widths) { ui.label(heading, style: styles.strong) }
   if assessed.hours.is_empty() { ui.text(why_no_hours(assessed), style: styles.muted) }
   ui.scroll_list("hours", assessed.hours.size, takes_focus: false, index => {
-    ui.styled_text(timetable.row(assessed.hours[index], assessed.limits, widths), wraps: false)
+    ui.styled_text(
+      timetable.row(assessed.hours[index], assessed.limits.figures, widths),
+      wraps: false,
+    )
   })
 }
 

@@ -49,8 +49,8 @@ pub fn lines(assessed: Assessment) -> List<Text> {
     draft.tokens.filter_map(token => if token.group is :remark(words) { some(words) } else { none })
   if not remarks.is_empty() { paragraphs.push(paragraph("Remarks", remarks)) }
 
-  if not assessed.limits.is_empty() {
-    paragraphs.push(paragraph("Limits", assessed.limits.map(limit_text)))
+  if assessed.limits.has_limits() {
+    paragraphs.push(paragraph("Limits", assessed.limits.figures.map(limit_text)))
   }
 
   if trouble_text(assessed) is some(trouble) { paragraphs.push([trouble]) }

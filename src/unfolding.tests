@@ -17,7 +17,7 @@ fn assessed_code(code: Str, today: Date) -> Assessment {
 test "each hour's figures, weather and marks agree with the model" (sample: Sample) {
   expected = sample.model()
   found = assessed(expected)
-  expect found.hours.size == expected.hours and found.limits.size == model.measures
+  expect found.hours.size == expected.hours and found.limits.figures.size == model.measures
   for index, hour in found.hours {
     expect hour.period.start == expected.moment(index * 60) and hour.period.length() == 1h
     expect hour.weather == expected.weather_in_hour(index)
@@ -26,7 +26,7 @@ test "each hour's figures, weather and marks agree with the model" (sample: Samp
       expect wording.amount(hour.prevailing.figure(measure))
         == expected.prevailing(number, index * 60).words
       expect wording.amount(hour.worst[number]) == worst.words
-      expect hour.crossed.has(found.limits[number]) == worst.is_too_bad
+      expect hour.crossed.has(found.limits.figures[number]) == worst.is_too_bad
     }
   }
 }
@@ -39,7 +39,7 @@ test "the crossings and the verdict agree with the model, minute by minute" (sam
     listed = found.crossings[index]
     expect listed.period.start == expected.moment(crossing.start)
       and listed.period.end == expected.moment(crossing.end)
-    expect listed.limit == found.limits[crossing.measure]
+    expect listed.limit == found.limits.figures[crossing.measure]
     expect wording.amount(listed.figure) == crossing.value.words
     expect listed.cause?.code == crossing.cause?.code
   }
