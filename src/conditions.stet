@@ -15,6 +15,8 @@ pub data Speed { amount: ThreeDigits, unit: SpeedUnit }
 pub data Wind { direction: Degrees?, speed: Speed, gust: Speed? = none }
 pub type Degrees = Int where 0 <= it <= 360
 
+pub fn Wind.is_calm(self) -> Bool { @speed.amount == 0 and @gust is none }
+
 pub type Visibility =
   | meters(Meters)
   | miles(Sixteenths)

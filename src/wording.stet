@@ -20,7 +20,7 @@ pub fn sentence(phrase: Str) -> Text {
 fn speed(value: Speed) -> Text { "{value.amount} {value.unit.symbol}" }
 
 pub fn wind(value: Wind) -> Text {
-  if value.speed.amount == 0 and value.gust is none { return "calm" }
+  if value.is_calm() { return "calm" }
   direction = if value.direction is some(degrees) {
     "from {degrees.zero_pad(3)} degrees"
   } else {

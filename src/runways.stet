@@ -1,0 +1,76 @@
+// Splits a wind into crosswind and tailwind on a runway, and finds the runway to land on.
+import ./conditions { Speed, SpeedUnit, Wind }
+
+// One direction of landing. The heading is from true north, as a forecast's winds are.
+pub data Runway { name: Text, heading: Heading }
+pub type Heading = Int where 1 <= it <= 360
+
+// A part of a wind, in trillionths.
+const whole = 1_000_000_000_000
+type Share = Int where 0 <= it <= whole
+
+// The sine of each whole degree up to 90. A float's sine of 30 or 150 degrees is a hair off a half,
+// which rounding up could turn into a knot. These are exact there and at both ends. The others are
+// so close that every speed rounds up as with the true sine, and runways.tests tries them all.
+const sines: List<Share> = List.filled_by(
+  91,
+  degrees => (F64(degrees).to_radians().sin() * F64(whole)).round().to_int(0, whole)
+    else panic("a sine is 0 to 1"),
+)
+
+// A crosswind or a tailwind. In knots, it can be more than the three digits of a Speed.
+pub data Component { amount: Int, unit: SpeedUnit }
+
+// Rounds a share of a speed up, in the unit of its limit.
+fn component(speed: Speed, share: Share, limit: Speed?) -> Component {
+  unit = limit?.unit else SpeedUnit.knots
+  exact = speed.amount * speed.unit.meters_per_hour * share
+  Component { amount: exact.ceil_div(unit.meters_per_hour * whole), unit }
+}
+
+// The limit is a whole number in the same unit, so rounding up never carries a figure across it.
+fn Component.meets(self, limit: Speed?) -> Bool {
+  most = limit else return true
+  @amount <= most.amount
+}
+
+// The most that a usable runway may have.
+pub data WindLimits { crosswind: Speed? = none, tailwind: Speed? = none }
+
+// What a wind does on one runway.
+pub data Landing { runway: Runway, crosswind: Component, tailwind: Component, is_usable: Bool }
+
+type Angle = Int where 0 <= it <= 180
+
+// How far the runway points away from the wind. It's 0 for VRB and a calm, which favor no runway.
+fn Runway.angle_to(self, wind: Wind) -> Angle {
+  direction = wind.direction else return 0
+  if wind.is_calm() { return 0 }
+  turn = (direction - @heading).abs()
+  min(turn, 360 - turn)
+}
+
+fn Runway.landing(self, wind: Wind, limits: WindLimits) -> Landing {
+  angle = @angle_to(wind)
+  (across, behind): (Share, Share) = if wind.direction is none {
+    (whole, whole)
+  } else if angle <= 90 {
+    (sines[angle], 0)
+  } else {
+    (sines[180 - angle], sines[angle - 90])
+  }
+
+  speed = wind.gust else wind.speed
+  crosswind = component(speed, across, limits.crosswind)
+  tailwind = component(speed, behind, limits.tailwind)
+  is_usable = crosswind.meets(limits.crosswind) and tailwind.meets(limits.tailwind)
+  Landing { runway: self, crosswind, tailwind, is_usable }
+}
+
+// Returns the usable runway that points most nearly into the wind, or else the nearest of all. A
+// tie goes to the first.
+pub fn choose(wind: Wind, runways: [Runway], limits: WindLimits) -> Landing? {
+  runways
+    .map(runway => runway.landing(wind, limits))
+    .min_by(landing => (not landing.is_usable, landing.runway.angle_to(wind)))
+}
