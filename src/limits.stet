@@ -6,17 +6,26 @@
 //
 //     [KJFK]
 //     visibility 1/2 SM
+//     runway 04L 031
 import io
-import ./conditions { Feet, Figure, Measure, Meters, Speed, SpeedUnit, ThreeDigits }
+import ./conditions { Feet, Figure, Measure, Meters, Speed, SpeedUnit, ThreeDigits, Wind }
 import ./groups
+import ./runways { Heading, Landing, Runway, WindLimits }
 
 // What one section of the file sets, or all that applies to one airport.
 pub data LimitSet {
   // Each is the worst figure that's still allowed.
   figures: List<Figure> = [],
+  // In the order of the file. They're no limit by themselves.
+  runways: List<Runway> = [],
 }
 
 pub fn LimitSet.has_limits(self) -> Bool { not @figures.is_empty() }
+
+// It's none if there are no runways.
+pub fn LimitSet.landing(self, wind: Wind) -> Landing? {
+  runways.choose(wind, @runways, WindLimits {})
+}
 
 pub type Limits {
   pub readonly general: LimitSet = LimitSet {},
@@ -37,10 +46,13 @@ pub spec fn has_no_measure_twice(limits: [Figure]) -> Bool {
 pub data BadLine { number: Int, reason: Reason }
 
 pub table Reason   | message: LogLine {
-  unknown_measure  | "expected visibility, ceiling, wind, gust or an airport such as [EGLL]"
+  unknown_measure  | "expected visibility, ceiling, wind, gust, runway or an airport such as [EGLL]"
   bad_visibility   | "expected a visibility of up to 10000 m, or miles such as 1 1/2 SM"
   bad_ceiling      | "expected a ceiling of up to 99900 ft"
   bad_speed        | "expected a whole speed of up to 999 kt or 999 m/s"
+  bad_runway       | "expected a runway's name and true heading, as in runway 27L 271"
+  stray_runway     | "a runway belongs under an airport such as [EGLL]"
+  repeated_runway  | "this airport already has a runway of that name"
   repeated_limit   | "this limit is already set"
   repeated_airport | "this airport already has a heading"
 }
@@ -92,7 +104,9 @@ pub fn read(text: Str) -> Limits {
       limits.general
     }
 
-    section.add_line(line.words().list()) catch reason { fail BadLine { number, reason } }
+    section.add_line(line.words().list(), is_general: airport is none) catch reason {
+      fail BadLine { number, reason }
+    }
   }
 
   limits
@@ -107,10 +121,30 @@ fn lines(text: Str) -> List<Text> {
   plain.lines().map(line => Text(line))
 }
 
-fn LimitSet.add_line(edit self, words: [Str]) {
-  limit = read_limit(words)
-  if find(@figures, limit.measure()) is not none { fail Reason.repeated_limit }
-  @figures.push(limit)
+fn LimitSet.add_line(edit self, words: [Str], is_general: Bool) {
+  match words[0] {
+    "RUNWAY" => {
+      if is_general { fail Reason.stray_runway }
+      runway = read_runway(words[1..]) else fail Reason.bad_runway
+      if @runways.any(other => other.name == runway.name) { fail Reason.repeated_runway }
+      @runways.push(runway)
+    }
+    else => {
+      limit = read_limit(words)
+      if find(@figures, limit.measure()) is not none { fail Reason.repeated_limit }
+      @figures.push(limit)
+    }
+  }
+}
+
+fn read_runway(words: [Str]) -> Runway? {
+  [name, heading] = words else return none
+  number = name.first_bytes(2)
+  is_name = number.size == 2
+    and 1 <= (try number.parse_digits(10)) <= 36
+    and name[2..] is "" | "L" | "C" | "R"
+  if not is_name or heading.size != 3 { return none }
+  Runway { name, heading: try Heading.of(try heading.parse_digits(10)) }
 }
 
 fn read_limit(words: [Str]) -> Figure {
@@ -167,5 +201,6 @@ pub fn Limits.for_airport(self, airport: Str) -> LimitSet {
     figures: Measure.all.filter_map(
       measure => find(own.figures, measure) else find(@general.figures, measure)
     ),
+    runways: own.runways,
   }
 }

@@ -37,17 +37,53 @@ test "a comment ends with its line in a file whose lines end in CR" {
 }
 
 test read {
-  "crosswind 20 kt"         => fails BadLine { number: 1, reason: :unknown_measure }
-  "\n[HEATHROW]"            => fails BadLine { number: 2, reason: :unknown_measure }
-  "visibility"              => fails BadLine { number: 1, reason: :bad_visibility }
-  "visibility 1500"         => fails BadLine { number: 1, reason: :bad_visibility }
-  "visibility 1 500 m"      => fails BadLine { number: 1, reason: :bad_visibility }
-  "visibility 10001 m"      => fails BadLine { number: 1, reason: :bad_visibility }
-  "ceiling 120 m"           => fails BadLine { number: 1, reason: :bad_ceiling }
-  "wind -5 kt"              => fails BadLine { number: 1, reason: :bad_speed }
-  "gust 30 mph"             => fails BadLine { number: 1, reason: :bad_speed }
-  "wind 30 kt\nwind 15 m/s" => fails BadLine { number: 2, reason: :repeated_limit }
-  "[EGLL]\n[KJFK]\n[EGLL]"  => fails BadLine { number: 3, reason: :repeated_airport }
+  "crosswind 20 kt"                      => fails BadLine { number: 1, reason: :unknown_measure }
+  "\n[HEATHROW]"                         => fails BadLine { number: 2, reason: :unknown_measure }
+  "visibility"                           => fails BadLine { number: 1, reason: :bad_visibility }
+  "visibility 1500"                      => fails BadLine { number: 1, reason: :bad_visibility }
+  "visibility 1 500 m"                   => fails BadLine { number: 1, reason: :bad_visibility }
+  "visibility 10001 m"                   => fails BadLine { number: 1, reason: :bad_visibility }
+  "ceiling 120 m"                        => fails BadLine { number: 1, reason: :bad_ceiling }
+  "wind -5 kt"                           => fails BadLine { number: 1, reason: :bad_speed }
+  "gust 30 mph"                          => fails BadLine { number: 1, reason: :bad_speed }
+  "wind 30 kt\nwind 15 m/s"              => fails BadLine { number: 2, reason: :repeated_limit }
+  "runway 09 090\n[EGLL]"                => fails BadLine { number: 1, reason: :stray_runway }
+  "[EGLL]\nrunway 09 090\nrunway 09 091" => fails BadLine { number: 3, reason: :repeated_runway }
+  "[EGLL]\n[KJFK]\n[EGLL]"               => fails BadLine { number: 3, reason: :repeated_airport }
+}
+
+test "runways belong to their own airport, in the order of the file" {
+  limits =
+    read("[EGLL]\nRunway 27l 271  # North\nrunway 27 360\nrunway 01C 001\n[KJFK]\nrunway 27L 031")
+  expect limits.for_airport("EGLL").runways.map(runway => "{runway.name} {runway.heading}")
+    == ["27L 271", "27 360", "01C 1"]
+  expect limits.for_airport("KJFK").runways == [Runway { name: "27L", heading: 31 }]
+  expect limits.for_airport("EGXX") == LimitSet {} and not limits.for_airport("EGLL").has_limits()
+}
+
+test "a runway needs a name from 01 to 36 and a heading from 001 to 360, and nothing else" {
+  words = each(
+    "",
+    "18",
+    "37 090",
+    "00 090",
+    "9 090",
+    "9L 090",
+    "090 090",
+    "09X 090",
+    "09LR 090",
+    "09 L 090",
+    "+9 090",
+    "é 090",
+    "0é 090",
+    "18 000",
+    "18 361",
+    "18 90",
+    "18 0090",
+    "18 +90",
+    "18 180 T",
+  )
+  expect read("[EGLL]\nrunway {words}") fails BadLine { number: 2, reason: :bad_runway }
 }
 
 type Section = every_airport | heathrow | kennedy
@@ -121,7 +157,8 @@ test "a bad line has the same number however the lines end" {
 
 // It's read at each save, which a panic would stop.
 test "any text is either read or refused" (words: List<u8>, other: Text) {
-  known = "visibility,ceiling,gust,1,1/2,99,SM,m,ft,kt,[,EGLL,],#, , , ,\n,\u{feff},\u{a0}"
+  known =
+    "visibility,ceiling,gust,runway,27,270,1,1/2,99,SM,m,ft,kt,[,EGLL,],#, , , ,\n,\u{feff},\u{a0}"
   pieces = known.split(',').list() + [other[..]]
   _ = read(words.map(word => pieces[word % pieces.size]).join("")) catch BadLine(_) { return }
 }

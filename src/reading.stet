@@ -5,12 +5,14 @@ import ./conditions { Figure, Stated }
 import ./draft { Draft }
 import ./explanation
 import ./groups { WindShear }
+import ./limits { LimitSet }
 import ./problems { Problem }
+import ./runways { Runway }
 import ./wording
 
 // A line that isn't indented is a heading, and an empty one comes between paragraphs.
 pub fn lines(assessed: Assessment) -> List<Text> {
-  draft = assessed.draft
+  (draft, limits) = (assessed.draft, assessed.limits)
   var paragraphs = List<List<Text>>()
   if draft.has_mistakes() {
     paragraphs.push(["DRAFT WITH MISTAKES. This reading may be incomplete."])
@@ -30,12 +32,14 @@ pub fn lines(assessed: Assessment) -> List<Text> {
     }
 
     paragraphs.push(
-      part_paragraph("From {moment_text(validity.start)}", stated, draft.initial_shear)
+      part_paragraph("From {moment_text(validity.start)}", stated, draft.initial_shear, limits)
     )
   }
 
   for entry in draft.entries {
-    paragraphs.push(part_paragraph(wording.heading(entry.change), entry.change.stated, entry.shear))
+    paragraphs.push(
+      part_paragraph(wording.heading(entry.change), entry.change.stated, entry.shear, limits)
+    )
   }
 
   temperatures = draft.tokens.filter(token => token.group is :temperature(_))
@@ -49,8 +53,12 @@ pub fn lines(assessed: Assessment) -> List<Text> {
     draft.tokens.filter_map(token => if token.group is :remark(words) { some(words) } else { none })
   if not remarks.is_empty() { paragraphs.push(paragraph("Remarks", remarks)) }
 
-  if assessed.limits.has_limits() {
-    paragraphs.push(paragraph("Limits", assessed.limits.figures.map(limit_text)))
+  if limits.has_limits() {
+    paragraphs.push(paragraph("Limits", limits.figures.map(limit_text)))
+  }
+
+  if not limits.runways.is_empty() {
+    paragraphs.push(paragraph("Runways", limits.runways.map(runway_text)))
   }
 
   if trouble_text(assessed) is some(trouble) { paragraphs.push([trouble]) }
@@ -65,8 +73,14 @@ fn paragraph(heading: Str, items: [Text]) -> List<Text> {
 }
 
 // The opening conditions, or a change.
-fn part_paragraph(heading: Str, stated: Stated, shear: WindShear?) -> List<Text> {
+fn part_paragraph(heading: Str, stated: Stated, shear: WindShear?, limits: LimitSet) -> List<Text> {
   var phrases = wording.phrases(stated)
+
+  // The wind's phrase is the first.
+  if stated.wind is some(wind) and limits.landing(wind) is some(landing) {
+    phrases.insert(1, wording.landing(landing))
+  }
+
   if shear is some(known) { phrases.push(wording.wind_shear(known)) }
   paragraph(heading, phrases.map(phrase => wording.sentence(phrase)))
 }
@@ -95,6 +109,10 @@ pub fn problem_text(problem: Problem) -> Text { "{problem.severity.title}: {prob
 fn limit_text(limit: Figure) -> Text {
   measure = limit.measure()
   "{measure.title} at {if measure.is_minimum { "least" } else { "most" }} {wording.amount(limit)}."
+}
+
+fn runway_text(runway: Runway) -> Text {
+  "{runway.name}, true heading {runway.heading.zero_pad(3)} degrees."
 }
 
 pub fn trouble_text(assessed: Assessment) -> Text? {

@@ -209,3 +209,22 @@ test "any airport gets its own limits, and never those of one that's a character
     expect found.verdict == if feet == 200 { :within_limits } else { :crosses_limits }
   }
 }
+
+test "runways alone are no limit, but the reading lists them and gives each surface wind its own" {
+  found = assessed_on_ninth(
+    "TAF EGLL 091700Z 0918/1018 09040KT 9999 SCT030 WS020/18060KT TEMPO 1002/1004 30010MPS",
+    "[EGLL]\nrunway 27 270",
+  )
+  text = lines(found).join("\n")
+  expect found.verdict is :no_limits and text.count("On runway") == 2
+  expect text.contains("at 40 kt.\n  On runway 27: crosswind 0 kt, tailwind 40 kt.\n  Visibility")
+  expect text.ends_with("""
+      Wind from 300 degrees at 10 m/s.
+      On runway 27: crosswind 10 kt, tailwind 0 kt.
+
+    Runways:
+      27, true heading 270 degrees.
+
+    Not compared with any limits, since the desk's file has none for this airport.
+    """)
+}

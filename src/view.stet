@@ -13,6 +13,7 @@ import ./limits
 import ./panes
 import ./reading
 import ./styles
+import ./wording
 
 const example = "TAF EGLL 091700Z 0918/1018 24010KT 9999 SCT030"
 
@@ -198,11 +199,19 @@ fn at_caret(app: App) {
     ui.text(reading.problem_text(problem), style: styles.of_severity(problem.severity))
   }
 
+  // A wind's runway shares its lines with when it applies, or the longest wouldn't have room.
+  var details = List<Run>()
+  if token?.group is some(:wind(wind)) and app.assessed.limits.landing(wind) is some(landing) {
+    details.push(Run { text: "{wording.sentence(wording.landing(landing))} " })
+  }
+
   if problems.is_empty()
       and token is some(found)
       and explanation.context(draft, found) is some(context) {
-    ui.text(context, style: styles.muted)
+    details.push(Run { text: context, style: styles.muted })
   }
+
+  if not details.is_empty() { ui.styled_text(details) }
 }
 
 fn summary(assessed: Assessment) -> List<Run> {

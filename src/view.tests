@@ -539,3 +539,10 @@ test "each verdict has its own words, and only one is within limits" {
 
   expect screen.frame().runs().any(row => row.any(run => run.style == styles.good)) == is_within
 }
+
+test "a surface wind at the caret has its runway and both figures, and wind shear has neither" {
+  var screen = editing_on_ninth("EGLL 091700Z 0918/1018 30030G50KT", "[EGLL]\nrunway 27 270")
+  expect screen.press("").contains("On runway 27: crosswind 25 kt, tailwind 0 kt.")
+  expect screen.press(" cavok{left.repeat(6)}").contains("tailwind 0 kt. Opening conditions, from")
+  expect not screen.press(" ws020/18060kt").contains("On runway")
+}

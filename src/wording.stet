@@ -3,6 +3,7 @@ import ./conditions { Conditions, Figure, Layer, Sixteenths, Speed, Stated, Visi
 import ./forecast { Change, Kind }
 import ./calendar { moment_text }
 import ./groups { Temperature, WindShear }
+import ./runways { Component, Landing }
 
 // As in "wind, visibility and cloud".
 pub fn listed(items: [Text]) -> Text {
@@ -30,6 +31,15 @@ pub fn wind(value: Wind) -> Text {
   gust = if value.gust is some(peak) { ", gusting to {speed(peak)}" } else { "" }
   "wind {direction} at {speed(value.speed)}{gust}"
 }
+
+fn component(value: Component) -> Text { "{value.amount} {value.unit.symbol}" }
+
+fn components(value: Landing) -> Text {
+  "crosswind {component(value.crosswind)}, tailwind {component(value.tailwind)}"
+}
+
+// As in "on runway 27: crosswind 25 kt, tailwind 0 kt".
+pub fn landing(value: Landing) -> Text { "on runway {value.runway.name}: {components(value)}" }
 
 pub fn wind_shear(value: WindShear) -> Text {
   "wind shear at {value.height} ft with a {wind(value.wind)}"
