@@ -2,7 +2,7 @@
 part crossings
 
 import ./calendar { Period, are_hours_of }
-import ./conditions { Conditions, Figure, Measure, is_worse_for_flying }
+import ./conditions { Conditions, Figure, Hazard, Measure, is_worse_for_flying }
 import ./draft { Draft }
 import ./forecast { Change, Forecast, Kind, in_force }
 import ./groups { Absence }
@@ -65,6 +65,10 @@ fn crosses(forecast: Forecast, period: Period, limit: Figure) -> Bool {
   is_beyond(worst_figure(forecast, period, limit.measure()), limit)
 }
 
+fn forbidden(forecast: Forecast, period: Period, limits: LimitSet) -> List<Hazard> {
+  forecast.hazards(period).keys().filter(hazard => limits.forbids(hazard))
+}
+
 pub data Hour {
   period: Period,
   // As the hour begins.
@@ -75,7 +79,11 @@ pub data Hour {
   weather: List<Text>,
   changes: List<Kind>,
   crossed: List<Figure>,
+  // The winds and weather groups that are stated for any part of the hour, and cross the limits.
+  forbidden: List<Hazard>,
 }
+
+pub fn Hour.is_marked(self) -> Bool { not @crossed.is_empty() or not @forbidden.is_empty() }
 
 // Whether these are the figures that prevail as the hour begins, and the worst that are stated in
 // it.
@@ -119,6 +127,7 @@ fn assess_hour(forecast: Forecast, period: Period, limits: LimitSet) -> Hour {
     weather,
     changes,
     crossed: limits.figures.filter(limit => crosses(forecast, period, limit)),
+    forbidden: forbidden(forecast, period, limits),
   }
 }
 
@@ -129,7 +138,8 @@ fn verdict(draft: Draft, found: Forecast?, limits: LimitSet) -> Verdict {
   if draft.absence is some(absence) { return :absent(absence) }
   forecast = found else return :has_mistakes
   if not limits.has_limits() { return :no_limits }
-  if limits.figures.any(limit => crosses(forecast, forecast.validity, limit)) {
+  if limits.figures.any(limit => crosses(forecast, forecast.validity, limit))
+      or not forbidden(forecast, forecast.validity, limits).is_empty() {
     :crosses_limits
   } else {
     :within_limits
@@ -228,7 +238,7 @@ pub fn assess(take draft: Draft, desk: Limits) -> Assessment {
   Assessment {
     verdict: verdict(draft, forecast, limits),
     hours: forecast.validity.hours().map(period => assess_hour(forecast, period, limits)),
-    crossings: crossings(forecast, limits.figures),
+    crossings: crossings(forecast, limits),
     draft,
     limits,
     limits_trouble,

@@ -4,7 +4,7 @@ fn verdict_after_opening(changes: Str) -> Verdict { assessed("{opening} {changes
 
 // Has a character for each hour, which is X if it crosses a limit.
 fn marks(text: Str) -> Text {
-  assessed(text).hours.map(hour => if hour.crossed.is_empty() { "." } else { "X" }).join("")
+  assessed(text).hours.map(hour => if hour.is_marked() { "X" } else { "." }).join("")
 }
 
 test verdict_after_opening {

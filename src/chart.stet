@@ -165,7 +165,7 @@ fn figure_cell(figure: Figure, allowed: [Figure], style: Style) -> Cell {
 
 // An hour is only shown as good if the comparison can be trusted.
 fn verdict_cell(hour: Hour, verdict: assessment.Verdict) -> Cell {
-  if not hour.crossed.is_empty() { return Cell { fill: "X", style: styles.bad } }
+  if hour.is_marked() { return Cell { fill: "X", style: styles.bad } }
   match verdict {
     :within_limits | :crosses_limits => Cell { fill: "─", style: styles.good }
     :has_mistakes | :absent(_) | :no_limits => Cell { fill: "?", style: styles.muted }

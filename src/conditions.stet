@@ -90,6 +90,14 @@ pub fn Conditions.changed_by(take self, stated: Stated) -> Conditions {
   }
 }
 
+// A wind or a weather group. Unlike figures, these have no worst, so each is tested by itself.
+pub type Hazard = wind(Wind) | weather(Weather)
+
+pub fn hazards(wind: Wind?, weather: [Weather]) -> List<Hazard> {
+  groups = weather.map(group => Hazard.weather(group))
+  if wind is some(known) { [Hazard.wind(known)] + groups } else { groups }
+}
+
 // Returns the height of the lowest layer that covers more than half of the sky.
 pub fn ceiling(clouds: [Layer]) -> Feet? {
   claim (result is none) == every layer in clouds { layer.cover is :few | :scattered }

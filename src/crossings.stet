@@ -1,8 +1,10 @@
 // Lists the exact times at which a forecast crosses the limits.
 part of assessment
 
-// A stretch of time, exact to the minute, in which one figure is beyond its limit.
-pub data Crossing { period: Period, limit: Figure, figure: Figure, cause: Kind? }
+// A stretch of time, exact to the minute, in which one thing crosses the limits.
+pub data Crossing { period: Period, breach: Breach, cause: Kind? }
+
+pub type Breach = beyond(figure: Figure, limit: Figure) | forbidden(Hazard)
 
 // Whether no change starts or ends strictly inside this part of the validity.
 spec fn is_steady(forecast: Forecast, piece: Period) -> Bool {
@@ -82,11 +84,12 @@ spec fn is_worst_at(forecast: Forecast, moment: Moment, figure: Figure, cause: K
 }
 
 spec fn Crossing.is_true(self, forecast: Forecast, limits: [Figure]) -> Bool {
-  limits.has(@limit)
-    and is_worse_for_flying(@figure, @limit)
+  @breach is :beyond(figure, limit)
+    and limits.has(limit)
+    and is_worse_for_flying(figure, limit)
     and forecast.validity.start <= @period.start < @period.end <= forecast.validity.end
     and every moment: Moment {
-      if @period.start <= moment < @period.end { is_worst_at(forecast, moment, @figure, @cause) }
+      if @period.start <= moment < @period.end { is_worst_at(forecast, moment, figure, @cause) }
     }
 }
 
@@ -95,7 +98,9 @@ spec fn lists_all(found: [Crossing], forecast: Forecast, period: Period, limit: 
   every moment: Moment {
     if period.start <= moment < period.end {
       forecast.is_no_worse_at(moment, limit.measure(), limit.severity()) or any crossing in found {
-        crossing.limit == limit and crossing.period.start <= moment < crossing.period.end
+        crossing.breach is :beyond(_, crossed)
+          and crossed == limit
+          and crossing.period.start <= moment < crossing.period.end
       }
     }
   }
@@ -106,7 +111,10 @@ fn steady_crossing(forecast: Forecast, period: Period, limit: Figure) -> Crossin
   proved require is_steady(forecast, period)
 
   claim if result is some(crossing) {
-    crossing.period == period and crossing.limit == limit and crossing.is_true(forecast, [limit])
+    crossing.period == period
+      and crossing.breach is :beyond(_, crossed)
+      and crossed == limit
+      and crossing.is_true(forecast, [limit])
   } else {
     stays_within(forecast, period, limit)
   }
@@ -123,7 +131,7 @@ fn steady_crossing(forecast: Forecast, period: Period, limit: Figure) -> Crossin
   }
 
   if is_beyond(figure, limit) {
-    Crossing { period, limit, figure, cause: worst.cause }
+    Crossing { period, breach: :beyond(figure, limit), cause: worst.cause }
   } else {
     none
   }
@@ -145,7 +153,7 @@ proof fn same_until_a_change_ends(
   }
 }
 
-fn crossings(forecast: Forecast, limits: [Figure]) -> List<Crossing> {
+fn figure_crossings(forecast: Forecast, limits: [Figure]) -> List<Crossing> {
   claim every crossing in result { crossing.is_true(forecast, limits) }
   claim every limit in limits { lists_all(result, forecast, forecast.validity, limit) }
 
@@ -163,8 +171,7 @@ fn crossings(forecast: Forecast, limits: [Figure]) -> List<Crossing> {
       crossing = steady_crossing(forecast, period, limit) else continue
       if edit found.last() is some(last)
           and last.period.end == period.start
-          and last.limit == limit
-          and last.figure == crossing.figure
+          and last.breach == crossing.breach
           and last.cause == crossing.cause {
         last.period = Period { start: last.period.start, end: period.end }
       } else {
@@ -173,6 +180,32 @@ fn crossings(forecast: Forecast, limits: [Figure]) -> List<Crossing> {
     }
   }
 
+  found
+}
+
+// Several may cross at once, so the one to extend isn't always the last.
+fn hazard_crossings(forecast: Forecast, limits: LimitSet) -> List<Crossing> {
+  var found = List<Crossing>(), latest = Map<Hazard, Size>()
+  for period in steady_periods(forecast) {
+    for hazard, cause in forecast.hazards(period) {
+      if not limits.forbids(hazard) { continue }
+
+      if latest.get(hazard) is some(at)
+          and found[at].period.end == period.start
+          and found[at].cause == cause {
+        found[at].period = Period { start: found[at].period.start, end: period.end }
+      } else {
+        latest[hazard] = found.size
+        found.push(Crossing { period, breach: :forbidden(hazard), cause })
+      }
+    }
+  }
+
+  found
+}
+
+fn crossings(forecast: Forecast, limits: LimitSet) -> List<Crossing> {
+  var found = figure_crossings(forecast, limits.figures) + hazard_crossings(forecast, limits)
   found.sort_by(crossing => crossing.period.start)
   found
 }

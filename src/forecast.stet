@@ -1,7 +1,7 @@
 // A forecast, and how its changes unfold over time. Nothing here assumes that the changes are in
 // order or apart, since the editor draws a forecast while it still has mistakes.
 import ./calendar { Period }
-import ./conditions { Conditions, Measure, Stated }
+import ./conditions { Conditions, Hazard, Measure, Stated }
 
 pub table Kind | code: Str      | title: Str                         | is_lasting: Bool {
   immediate    | "FM"           | "Immediate change"                 | true
@@ -117,6 +117,22 @@ pub fn Forecast.worst(self, period: Period, measure: Measure) -> Outlook {
   }
 
   worst
+}
+
+// Returns each wind and weather group that's stated for any part of the period, with the first
+// change that brings it. That's none if it prevails as the period begins.
+pub fn Forecast.hazards(self, period: Period) -> Map<Hazard, Kind?> {
+  prevailing = @prevailing(period.start)
+  var found = Map<Hazard, Kind?>()
+  for hazard in conditions.hazards(prevailing.wind, prevailing.weather) { found[hazard] = none }
+  for change in @changes {
+    if not change.period.overlaps(period) { continue }
+    for hazard in conditions.hazards(change.stated.wind, change.stated.weather else []) {
+      if not found.has(hazard) { found[hazard] = change.kind }
+    }
+  }
+
+  found
 }
 
 // **During a gradual change, the worse of the old and new conditions is tested.**

@@ -3,28 +3,37 @@
 //
 //     visibility 1500 m
 //     ceiling 400 ft     # A comment
+//     avoid TS FZRA +SN
 //
 //     [KJFK]
 //     visibility 1/2 SM
 //     runway 04L 031
 import io
-import ./conditions { Feet, Figure, Measure, Meters, Speed, SpeedUnit, ThreeDigits, Wind }
+import ./conditions {
+  Feet, Figure, Hazard, Measure, Meters, Speed, SpeedUnit, ThreeDigits, Weather, Wind,
+}
 import ./groups
 import ./runways { Heading, Landing, Runway, WindLimits }
+import ./weather
 
 // What one section of the file sets, or all that applies to one airport.
 pub data LimitSet {
   // Each is the worst figure that's still allowed.
   figures: List<Figure> = [],
+  avoid: List<Weather> = [],
   // In the order of the file. They're no limit by themselves.
   runways: List<Runway> = [],
 }
 
-pub fn LimitSet.has_limits(self) -> Bool { not @figures.is_empty() }
+pub fn LimitSet.has_limits(self) -> Bool { not @figures.is_empty() or not @avoid.is_empty() }
 
 // It's none if there are no runways.
 pub fn LimitSet.landing(self, wind: Wind) -> Landing? {
   runways.choose(wind, @runways, WindLimits {})
+}
+
+pub fn LimitSet.forbids(self, hazard: Hazard) -> Bool {
+  hazard is :weather(group) and @avoid.any(entry => weather.matches(group, entry))
 }
 
 pub type Limits {
@@ -46,10 +55,11 @@ pub spec fn has_no_measure_twice(limits: [Figure]) -> Bool {
 pub data BadLine { number: Int, reason: Reason }
 
 pub table Reason   | message: LogLine {
-  unknown_measure  | "expected visibility, ceiling, wind, gust, runway or an airport such as [EGLL]"
+  unknown_measure  | "expected visibility, ceiling, wind, gust, avoid, runway or an airport such as [EGLL]"
   bad_visibility   | "expected a visibility of up to 10000 m, or miles such as 1 1/2 SM"
   bad_ceiling      | "expected a ceiling of up to 99900 ft"
   bad_speed        | "expected a whole speed of up to 999 kt or 999 m/s"
+  bad_weather      | "expected weather groups with no - or VC, as in avoid TS FZRA +SN"
   bad_runway       | "expected a runway's name and true heading, as in runway 27L 271"
   stray_runway     | "a runway belongs under an airport such as [EGLL]"
   repeated_runway  | "this airport already has a runway of that name"
@@ -123,6 +133,12 @@ fn lines(text: Str) -> List<Text> {
 
 fn LimitSet.add_line(edit self, words: [Str], is_general: Bool) {
   match words[0] {
+    "AVOID" => {
+      entries = words[1..].map(code => weather.decode_entry(code) else fail Reason.bad_weather)
+      if entries.is_empty() { fail Reason.bad_weather }
+      if not @avoid.is_empty() { fail Reason.repeated_limit }
+      @avoid = entries
+    }
     "RUNWAY" => {
       if is_general { fail Reason.stray_runway }
       runway = read_runway(words[1..]) else fail Reason.bad_runway
@@ -201,6 +217,7 @@ pub fn Limits.for_airport(self, airport: Str) -> LimitSet {
     figures: Measure.all.filter_map(
       measure => find(own.figures, measure) else find(@general.figures, measure)
     ),
+    avoid: if own.avoid.is_empty() { @general.avoid } else { own.avoid },
     runways: own.runways,
   }
 }

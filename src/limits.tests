@@ -49,6 +49,7 @@ test read {
   "wind 30 kt\nwind 15 m/s"              => fails BadLine { number: 2, reason: :repeated_limit }
   "runway 09 090\n[EGLL]"                => fails BadLine { number: 1, reason: :stray_runway }
   "[EGLL]\nrunway 09 090\nrunway 09 091" => fails BadLine { number: 3, reason: :repeated_runway }
+  "avoid TS\navoid VA"                   => fails BadLine { number: 2, reason: :repeated_limit }
   "[EGLL]\n[KJFK]\n[EGLL]"               => fails BadLine { number: 3, reason: :repeated_airport }
 }
 
@@ -84,6 +85,18 @@ test "a runway needs a name from 01 to 36 and a heading from 001 to 360, and not
     "18 180 T",
   )
   expect read("[EGLL]\nrunway {words}") fails BadLine { number: 2, reason: :bad_runway }
+}
+
+test "an airport's own weather to avoid replaces the general line whole" {
+  limits = read("avoid TS fzra +SN TS\n[KJFK]\navoid VA\n[EGLL]\nwind 30 kt")
+  for (airport, codes) in [("KJFK", "VA"), ("EGLL", "TS FZRA +SN TS"), ("EGXX", "TS FZRA +SN TS")] {
+    expect limits.for_airport(airport).avoid.map(entry => entry.code).join(" ") == codes
+  }
+}
+
+test "avoid needs weather groups, none of them light or nearby" {
+  words = each("", "-RA", "VCTS", "TX", "TS TX", "TS -RA", "+VCTS", "+", "FZ", "NSW", "TS,RA")
+  expect read("avoid {words}") fails BadLine { number: 1, reason: :bad_weather }
 }
 
 type Section = every_airport | heathrow | kennedy
@@ -157,8 +170,7 @@ test "a bad line has the same number however the lines end" {
 
 // It's read at each save, which a panic would stop.
 test "any text is either read or refused" (words: List<u8>, other: Text) {
-  known =
-    "visibility,ceiling,gust,runway,27,270,1,1/2,99,SM,m,ft,kt,[,EGLL,],#, , , ,\n,\u{feff},\u{a0}"
+  known = "visibility,ceiling,gust,avoid,+,TS,runway,27,270,1,1/2,99,SM,m,ft,kt,[,EGLL,],#, , , ,\n,\u{feff},\u{a0}"
   pieces = known.split(',').list() + [other[..]]
   _ = read(words.map(word => pieces[word % pieces.size]).join("")) catch BadLine(_) { return }
 }

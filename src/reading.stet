@@ -53,9 +53,7 @@ pub fn lines(assessed: Assessment) -> List<Text> {
     draft.tokens.filter_map(token => if token.group is :remark(words) { some(words) } else { none })
   if not remarks.is_empty() { paragraphs.push(paragraph("Remarks", remarks)) }
 
-  if limits.has_limits() {
-    paragraphs.push(paragraph("Limits", limits.figures.map(limit_text)))
-  }
+  if limits.has_limits() { paragraphs.push(paragraph("Limits", limit_lines(limits))) }
 
   if not limits.runways.is_empty() {
     paragraphs.push(paragraph("Runways", limits.runways.map(runway_text)))
@@ -106,6 +104,12 @@ fn introduction(draft: Draft) -> List<Text> {
 
 pub fn problem_text(problem: Problem) -> Text { "{problem.severity.title}: {problem.message}" }
 
+fn limit_lines(limits: LimitSet) -> List<Text> {
+  var found = limits.figures.map(limit_text)
+  for entry in limits.avoid { found.push("Avoid {entry.description} ({entry.code}).") }
+  found
+}
+
 fn limit_text(limit: Figure) -> Text {
   measure = limit.measure()
   "{measure.title} at {if measure.is_minimum { "least" } else { "most" }} {wording.amount(limit)}."
@@ -136,8 +140,16 @@ fn comparison(assessed: Assessment) -> List<Text> {
 
 // As in "Mon 1 Feb 02:00 to 06:00 (4 hours): visibility 600 m, below 1500 m (temporary change)."
 pub fn crossing_text(crossing: Crossing) -> Text {
-  measure = crossing.limit.measure()
-  side = if measure.is_minimum { "below" } else { "above" }
+  what = match crossing.breach {
+    :beyond(figure, limit) => {
+      measure = limit.measure()
+      side = if measure.is_minimum { "below" } else { "above" }
+      "{measure.name} {wording.amount(figure)}, {side} {wording.amount(limit)}"
+    }
+    :forbidden(:wind(wind)) => wording.wind(wind)
+    :forbidden(:weather(group)) => "{group.description}, to be avoided"
+  }
+
   cause = if crossing.cause is some(kind) { kind.title.lower_ascii() } else { "prevailing" }
-  "{crossing.period.text()}: {measure.name} {wording.amount(crossing.figure)}, {side} {wording.amount(crossing.limit)} ({cause})."
+  "{crossing.period.text()}: {what} ({cause})."
 }

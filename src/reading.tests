@@ -228,3 +228,44 @@ test "runways alone are no limit, but the reading lists them and gives each surf
     Not compared with any limits, since the desk's file has none for this airport.
     """)
 }
+
+fn crossing_lines(found: Assessment) -> List<Text> { found.crossings.map(crossing_text) }
+
+test "weather to avoid crosses while it prevails, until a BECMG ends it, and in any change" {
+  found = assessed_on_ninth(
+    "TAF EGLL 091700Z 0918/1018 27010KT 5000 -FZDZRA BKN010 BECMG 0920/0922 NSW PROB30 TEMPO 1002/1004 VCTS TEMPO 1006/1008 SGSN TEMPO 1010/1012 +SHSN RMK TS",
+    "avoid TS FZRA +SN GS",
+  )
+  expect found.verdict is :crosses_limits
+  expect crossing_lines(found) == [
+    "Sat 9 Jan 18:00 to 22:00 (4 hours): light freezing drizzle and rain, to be avoided (prevailing).",
+    "Sun 10 Jan 02:00 to 04:00 (2 hours): thunderstorm nearby, to be avoided (30% chance of a temporary change).",
+    "Sun 10 Jan 10:00 to 12:00 (2 hours): heavy showers of snow, to be avoided (temporary change).",
+  ]
+  expect found.hours.map(hour => if hour.is_marked() { "X" } else { "." }).join("")
+    == "XXXX....XX......XX......"
+}
+
+test "a group is listed once, however many entries it matches and however often it's stated" {
+  found = assessed_on_ninth(
+    "{fair_day} TSRA TSRA TEMPO 0920/0923 TSRA VA PROB30 0921/0922 VA",
+    "avoid TS RA VA",
+  )
+  expect crossing_lines(found) == [
+    "Sat 9 Jan 18:00 to Sun 10 Jan 18:00 (24 hours): thunderstorm with rain, to be avoided (prevailing).",
+    "Sat 9 Jan 20:00 to 21:00 (1 hour): volcanic ash, to be avoided (temporary change).",
+    "Sat 9 Jan 21:00 to 22:00 (1 hour): volcanic ash, to be avoided (30% chance).",
+    "Sat 9 Jan 22:00 to 23:00 (1 hour): volcanic ash, to be avoided (temporary change).",
+  ]
+}
+
+test "weather to avoid is a limit by itself, and the parts of two groups don't add up" {
+  found = assessed_on_ninth("{fair_day} TEMPO 1002/1004 FZFG RA", "avoid FZRA +SN")
+  expect lines(found).join("\n").ends_with("""
+    Limits:
+      Avoid freezing rain (FZRA).
+      Avoid heavy snow (+SN).
+
+    Within limits for the whole validity.
+    """)
+}

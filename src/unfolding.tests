@@ -39,8 +39,9 @@ test "the crossings and the verdict agree with the model, minute by minute" (sam
     listed = found.crossings[index]
     expect listed.period.start == expected.moment(crossing.start)
       and listed.period.end == expected.moment(crossing.end)
-    expect listed.limit == found.limits.figures[crossing.measure]
-    expect wording.amount(listed.figure) == crossing.value.words
+    :beyond(figure, limit) = listed.breach else panic("not a figure")
+    expect limit == found.limits.figures[crossing.measure]
+    expect wording.amount(figure) == crossing.value.words
     expect listed.cause?.code == crossing.cause?.code
   }
 

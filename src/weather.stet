@@ -78,6 +78,20 @@ fn phenomena(code: Str) -> Text? {
   names.join(" and ")
 }
 
+// The desk's entries say neither "light" nor "nearby", since they match at any intensity and place.
+pub fn decode_entry(code: Str) -> Weather? {
+  if code.starts_with("-") or code.starts_with("VC") { none } else { decode(code) }
+}
+
+// Whether the group has every two-letter part of the entry, and is heavy if the entry is.
+pub fn matches(group: Weather, entry: Weather) -> Bool {
+  if entry.code.starts_with("+") and not group.code.starts_with("+") { return false }
+  letters(entry).chunks(2).all(part => letters(group).chunks(2).has(part))
+}
+
+// A VC is left on, as a part that no entry has.
+fn letters(group: Weather) -> [u8] { group.code.trim_prefix("+").trim_prefix("-").bytes }
+
 fn description_of(code: Str) -> Text? { decode(code)?.description }
 
 test description_of {
@@ -92,4 +106,26 @@ test description_of {
   "-"       => none
   "RAX"     => none
   "RAé"     => none
+}
+
+fn code_matches(group: Str, entry: Str) -> Bool? {
+  matches(try decode(group), try decode_entry(entry))
+}
+
+test code_matches {
+  "TS", "TS"        => true
+  "VCTS", "TS"      => true
+  "-TSRA", "TS"     => true
+  "+TSRA", "RA"     => true
+  "-FZDZRA", "FZRA" => true
+  "SNRA", "RASN"    => true
+  "FZDZ", "FZRA"    => false
+  "RA", "FZRA"      => false
+  "SGSN", "GS"      => false
+  "-SGSN", "GS"     => false
+  "+SHSN", "+SN"    => true
+  "SN", "+SN"       => false
+  "-SN", "+SN"      => false
+  "VCSN", "+SN"     => false
+  "+RA", "+SN"      => false
 }
