@@ -131,7 +131,13 @@ fn assess_hour(forecast: Forecast, period: Period, limits: LimitSet) -> Hour {
   }
 }
 
-pub type Verdict = has_mistakes | absent(Absence) | no_limits | crosses_limits | within_limits
+pub type Verdict =
+  | has_mistakes
+  | absent(Absence)
+  | no_limits
+  | crosses_limits
+  | no_runways
+  | within_limits
 
 fn verdict(draft: Draft, found: Forecast?, limits: LimitSet) -> Verdict {
   if draft.has_mistakes() { return :has_mistakes }
@@ -141,6 +147,8 @@ fn verdict(draft: Draft, found: Forecast?, limits: LimitSet) -> Verdict {
   if limits.figures.any(limit => crosses(forecast, forecast.validity, limit))
       or not forbidden(forecast, forecast.validity, limits).is_empty() {
     :crosses_limits
+  } else if limits.lacks_runways() {
+    :no_runways
   } else {
     :within_limits
   }

@@ -123,10 +123,7 @@ fn rows(assessed: Assessment) -> List<Row> {
     })
   }
 
-  found.push(Row {
-    title: "Limits",
-    cells: hours.map(hour => verdict_cell(hour, assessed.verdict)),
-  })
+  found.push(Row { title: "Limits", cells: hours.map(hour => verdict_cell(hour, assessed)) })
 
   found
 }
@@ -164,11 +161,17 @@ fn figure_cell(figure: Figure, allowed: [Figure], style: Style) -> Cell {
 }
 
 // An hour is only shown as good if the comparison can be trusted.
-fn verdict_cell(hour: Hour, verdict: assessment.Verdict) -> Cell {
+fn verdict_cell(hour: Hour, assessed: Assessment) -> Cell {
   if hour.is_marked() { return Cell { fill: "X", style: styles.bad } }
-  match verdict {
-    :within_limits | :crosses_limits => Cell { fill: "─", style: styles.good }
-    :has_mistakes | :absent(_) | :no_limits => Cell { fill: "?", style: styles.muted }
+  is_trusted = match assessed.verdict {
+    :within_limits | :crosses_limits => not assessed.limits.lacks_runways()
+    :has_mistakes | :absent(_) | :no_limits | :no_runways => false
+  }
+
+  if is_trusted {
+    Cell { fill: "─", style: styles.good }
+  } else {
+    Cell { fill: "?", style: styles.muted }
   }
 }
 

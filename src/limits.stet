@@ -3,6 +3,7 @@
 //
 //     visibility 1500 m
 //     ceiling 400 ft     # A comment
+//     crosswind 25 kt
 //     avoid TS FZRA +SN
 //
 //     [KJFK]
@@ -20,20 +21,27 @@ import ./weather
 pub data LimitSet {
   // Each is the worst figure that's still allowed.
   figures: List<Figure> = [],
+  on_runway: WindLimits = WindLimits {},
   avoid: List<Weather> = [],
   // In the order of the file. They're no limit by themselves.
   runways: List<Runway> = [],
 }
 
-pub fn LimitSet.has_limits(self) -> Bool { not @figures.is_empty() or not @avoid.is_empty() }
-
-// It's none if there are no runways.
-pub fn LimitSet.landing(self, wind: Wind) -> Landing? {
-  runways.choose(wind, @runways, WindLimits {})
+pub fn LimitSet.has_limits(self) -> Bool {
+  not @figures.is_empty() or @on_runway.has_any() or not @avoid.is_empty()
 }
 
+// Whether there's a limit on crosswind or tailwind that can't be tested.
+pub fn LimitSet.lacks_runways(self) -> Bool { @on_runway.has_any() and @runways.is_empty() }
+
+// It's none if there are no runways.
+pub fn LimitSet.landing(self, wind: Wind) -> Landing? { runways.choose(wind, @runways, @on_runway) }
+
 pub fn LimitSet.forbids(self, hazard: Hazard) -> Bool {
-  hazard is :weather(group) and @avoid.any(entry => weather.matches(group, entry))
+  match hazard {
+    :wind(wind) => @landing(wind) is some(landing) and not landing.is_usable
+    :weather(group) => @avoid.any(entry => weather.matches(group, entry))
+  }
 }
 
 pub type Limits {
@@ -55,7 +63,7 @@ pub spec fn has_no_measure_twice(limits: [Figure]) -> Bool {
 pub data BadLine { number: Int, reason: Reason }
 
 pub table Reason   | message: LogLine {
-  unknown_measure  | "expected visibility, ceiling, wind, gust, avoid, runway or an airport such as [EGLL]"
+  unknown_measure  | "expected visibility, ceiling, wind, gust, crosswind, tailwind, avoid, runway or an airport such as [EGLL]"
   bad_visibility   | "expected a visibility of up to 10000 m, or miles such as 1 1/2 SM"
   bad_ceiling      | "expected a ceiling of up to 99900 ft"
   bad_speed        | "expected a whole speed of up to 999 kt or 999 m/s"
@@ -133,6 +141,8 @@ fn lines(text: Str) -> List<Text> {
 
 fn LimitSet.add_line(edit self, words: [Str], is_general: Bool) {
   match words[0] {
+    "CROSSWIND" => set_speed(edit @on_runway.crosswind, words[1..])
+    "TAILWIND" => set_speed(edit @on_runway.tailwind, words[1..])
     "AVOID" => {
       entries = words[1..].map(code => weather.decode_entry(code) else fail Reason.bad_weather)
       if entries.is_empty() { fail Reason.bad_weather }
@@ -151,6 +161,13 @@ fn LimitSet.add_line(edit self, words: [Str], is_general: Bool) {
       @figures.push(limit)
     }
   }
+}
+
+fn set_speed(edit limit: Speed?, words: [Str]) {
+  [amount, unit] = words else fail Reason.bad_speed
+  most = speed(amount, unit) else fail Reason.bad_speed
+  if limit is not none { fail Reason.repeated_limit }
+  limit = most
 }
 
 fn read_runway(words: [Str]) -> Runway? {
@@ -217,6 +234,10 @@ pub fn Limits.for_airport(self, airport: Str) -> LimitSet {
     figures: Measure.all.filter_map(
       measure => find(own.figures, measure) else find(@general.figures, measure)
     ),
+    on_runway: WindLimits {
+      crosswind: own.on_runway.crosswind else @general.on_runway.crosswind,
+      tailwind: own.on_runway.tailwind else @general.on_runway.tailwind,
+    },
     avoid: if own.avoid.is_empty() { @general.avoid } else { own.avoid },
     runways: own.runways,
   }

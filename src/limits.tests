@@ -37,7 +37,7 @@ test "a comment ends with its line in a file whose lines end in CR" {
 }
 
 test read {
-  "crosswind 20 kt"                      => fails BadLine { number: 1, reason: :unknown_measure }
+  "headwind 20 kt"                       => fails BadLine { number: 1, reason: :unknown_measure }
   "\n[HEATHROW]"                         => fails BadLine { number: 2, reason: :unknown_measure }
   "visibility"                           => fails BadLine { number: 1, reason: :bad_visibility }
   "visibility 1500"                      => fails BadLine { number: 1, reason: :bad_visibility }
@@ -50,6 +50,11 @@ test read {
   "runway 09 090\n[EGLL]"                => fails BadLine { number: 1, reason: :stray_runway }
   "[EGLL]\nrunway 09 090\nrunway 09 091" => fails BadLine { number: 3, reason: :repeated_runway }
   "avoid TS\navoid VA"                   => fails BadLine { number: 2, reason: :repeated_limit }
+  "crosswind 25"                         => fails BadLine { number: 1, reason: :bad_speed }
+  "tailwind 1000 kt"                     => fails BadLine { number: 1, reason: :bad_speed }
+  "tailwind 1 0 kt"                      => fails BadLine { number: 1, reason: :bad_speed }
+  "crosswind 25 kt\ncrosswind 9 m/s"     => fails BadLine { number: 2, reason: :repeated_limit }
+  "[EGLL]\ntailwind 5 kt\ntailwind 5 kt" => fails BadLine { number: 3, reason: :repeated_limit }
   "[EGLL]\n[KJFK]\n[EGLL]"               => fails BadLine { number: 3, reason: :repeated_airport }
 }
 
@@ -170,7 +175,7 @@ test "a bad line has the same number however the lines end" {
 
 // It's read at each save, which a panic would stop.
 test "any text is either read or refused" (words: List<u8>, other: Text) {
-  known = "visibility,ceiling,gust,avoid,+,TS,runway,27,270,1,1/2,99,SM,m,ft,kt,[,EGLL,],#, , , ,\n,\u{feff},\u{a0}"
+  known = "visibility,ceiling,gust,crosswind,avoid,+,TS,runway,27,270,1,1/2,99,SM,m,ft,kt,[,EGLL,],#, , , ,\n,\u{feff},\u{a0}"
   pieces = known.split(',').list() + [other[..]]
   _ = read(words.map(word => pieces[word % pieces.size]).join("")) catch BadLine(_) { return }
 }

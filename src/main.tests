@@ -46,6 +46,24 @@ test "it doesn't start without all of the limits" {
   expect main() == 1 and has_logged("can't read the limits")
 }
 
+test "a bad runway, list of weather or crosswind stops it at the start, with the line's number" {
+  run_as_written()
+  (before, line, number) = each(
+    ("runway 09", "runway 37 090", 6),
+    ("runway 09", "runway 18 000", 6),
+    ("runway 09", "runway 18", 6),
+    ("runway 09", "avoid", 6),
+    ("runway 09", "avoid -RA", 6),
+    ("runway 09", "avoid VCTS", 6),
+    ("runway 09", "avoid TX", 6),
+    ("runway 09", "crosswind 25", 6),
+    ("runway 09", "runway 09 090", 7),
+    ("visibility", "runway 09 090", 1),
+  )
+  io.save("limits.txt", samples.runway_desk_text.replace(before, "{line}\n{before}"))
+  expect main() == 1 and has_logged("line {number} of the limits")
+}
+
 test "a saved forecast keeps its dates when it's opened months later" {
   run_as_written()
   Stdin.after(1s, "egll 281700z 2818/0106 24010kt cavok{ctrl_s}{ctrl_q}")

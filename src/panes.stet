@@ -50,7 +50,7 @@ fn chart_pane(assessed: Assessment, caret: Size) {
       ui.text(reading.problem_text(problem), style: styles.of_severity(problem.severity))
     }
 
-    for crossing in assessed.crossings { ui.text(reading.crossing_text(crossing)) }
+    for crossing in assessed.crossings { ui.text(reading.crossing_text(crossing, assessed.limits)) }
   }))
 }
 

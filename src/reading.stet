@@ -60,6 +60,12 @@ pub fn lines(assessed: Assessment) -> List<Text> {
   }
 
   if trouble_text(assessed) is some(trouble) { paragraphs.push([trouble]) }
+  if limits.lacks_runways() and draft.absence is none {
+    paragraphs.push([
+      "Crosswind and tailwind weren't tested, since the desk's file gives no runway to test them on.",
+    ])
+  }
+
   paragraphs.push(comparison(assessed))
   paragraphs.flat_map(each_paragraph => [Text()] + each_paragraph)[1..]
 }
@@ -106,6 +112,14 @@ pub fn problem_text(problem: Problem) -> Text { "{problem.severity.title}: {prob
 
 fn limit_lines(limits: LimitSet) -> List<Text> {
   var found = limits.figures.map(limit_text)
+  if limits.on_runway.crosswind is some(most) {
+    found.push("Crosswind at most {wording.speed(most)}.")
+  }
+
+  if limits.on_runway.tailwind is some(most) {
+    found.push("Tailwind at most {wording.speed(most)}.")
+  }
+
   for entry in limits.avoid { found.push("Avoid {entry.description} ({entry.code}).") }
   found
 }
@@ -124,9 +138,10 @@ pub fn trouble_text(assessed: Assessment) -> Text? {
 }
 
 fn comparison(assessed: Assessment) -> List<Text> {
-  crossings = assessed.crossings.map(crossing_text)
+  crossings = assessed.crossings.map(crossing => crossing_text(crossing, assessed.limits))
   match assessed.verdict {
     :within_limits => ["Within limits for the whole validity."]
+    :no_runways => ["No runways for this airport. No other limit is crossed."]
     :absent(absence) => ["{absence.title}. There are no hours to compare with the limits."]
     :no_limits if assessed.limits_trouble is not none => ["Mend the desk's file, and save again."]
     :no_limits => ["Not compared with any limits, since the desk's file has none for this airport."]
@@ -139,14 +154,17 @@ fn comparison(assessed: Assessment) -> List<Text> {
 }
 
 // As in "Mon 1 Feb 02:00 to 06:00 (4 hours): visibility 600 m, below 1500 m (temporary change)."
-pub fn crossing_text(crossing: Crossing) -> Text {
+pub fn crossing_text(crossing: Crossing, limits: LimitSet) -> Text {
   what = match crossing.breach {
     :beyond(figure, limit) => {
       measure = limit.measure()
       side = if measure.is_minimum { "below" } else { "above" }
       "{measure.name} {wording.amount(figure)}, {side} {wording.amount(limit)}"
     }
-    :forbidden(:wind(wind)) => wording.wind(wind)
+    :forbidden(:wind(wind)) => wording.no_runway(
+      wind,
+      limits.landing(wind) else panic("a wind crosses only where there are runways"),
+    )
     :forbidden(:weather(group)) => "{group.description}, to be avoided"
   }
 

@@ -89,7 +89,7 @@ test "M1/4SM is less than a quarter of a mile, and is below even a limit of 200 
   found = assessed_on_ninth("{fair_day} TEMPO 1008/1012 M1/4SM FG", "visibility 200 m")
   expect found.draft.problems.is_empty()
   expect lines(found).has("  Visibility less than 1/4 statute mile.")
-  expect found.crossings.map(crossing_text) == [
+  expect crossing_lines(found) == [
     "Sun 10 Jan 08:00 to 12:00 (4 hours): visibility less than 1/4 statute mile, below 200 m (temporary change).",
   ]
 }
@@ -229,12 +229,14 @@ test "runways alone are no limit, but the reading lists them and gives each surf
     """)
 }
 
-fn crossing_lines(found: Assessment) -> List<Text> { found.crossings.map(crossing_text) }
+fn crossing_lines(found: Assessment) -> List<Text> {
+  found.crossings.map(crossing => crossing_text(crossing, found.limits))
+}
 
 test "weather to avoid crosses while it prevails, until a BECMG ends it, and in any change" {
   found = assessed_on_ninth(
     "TAF EGLL 091700Z 0918/1018 27010KT 5000 -FZDZRA BKN010 BECMG 0920/0922 NSW PROB30 TEMPO 1002/1004 VCTS TEMPO 1006/1008 SGSN TEMPO 1010/1012 +SHSN RMK TS",
-    "avoid TS FZRA +SN GS",
+    samples.runway_desk_text,
   )
   expect found.verdict is :crosses_limits
   expect crossing_lines(found) == [
@@ -268,4 +270,88 @@ test "weather to avoid is a limit by itself, and the parts of two groups don't a
 
     Within limits for the whole validity.
     """)
+}
+
+fn with_wind(
+  airport: Str,
+  wind: Str,
+  rest: Str = "",
+  desk: Str = samples.runway_desk_text,
+) -> Assessment {
+  assessed_on_ninth("TAF {airport} 091700Z 0918/1018 {wind} 9999 SCT030 {rest}", desk)
+}
+
+// Returns the verdict, the number of marked hours, and what the reading says of each wind's runway.
+fn landings(found: Assessment) -> Text {
+  said = lines(found).filter_map(line => line.strip_prefix("  On runway "))
+  "{found.verdict} {found.hours.count(hour => hour.is_marked())}, {said.join(" ")}"
+}
+
+fn landings_at(airport: Str, wind: Str, rest: Str) -> Text {
+  landings(with_wind(airport, wind, rest))
+}
+
+test landings_at {
+  "EGLL", "30030G50KT", ""                                   => "within_limits 0, 27: crosswind 25 kt, tailwind 0 kt."
+  "EGLL", "31038KT", ""                                      => "within_limits 0, 27: crosswind 25 kt, tailwind 0 kt."
+  "EGLL", "30030G51KT", ""                                   => "crosses_limits 24, 27 (none is usable): crosswind 26 kt, tailwind 0 kt."
+  "EGLL", "31039KT", ""                                      => "crosses_limits 24, 27 (none is usable): crosswind 26 kt, tailwind 0 kt."
+  "EGXX", "09026KT", ""                                      => "crosses_limits 24, 36 (none is usable): crosswind 26 kt, tailwind 0 kt."
+  "EGXX", "09025KT", ""                                      => "within_limits 0, 36: crosswind 25 kt, tailwind 0 kt."
+  "EGLL", "VRB10KT", ""                                      => "within_limits 0, 09: crosswind 10 kt, tailwind 10 kt."
+  "EGLL", "VRB05G11KT", ""                                   => "crosses_limits 24, 09 (none is usable): crosswind 11 kt, tailwind 11 kt."
+  "EGLL", "00000KT", ""                                      => "within_limits 0, 09: crosswind 0 kt, tailwind 0 kt."
+  "EGLL", "27020KT", "WS020/18060KT TEMPO 1002/1004 09020KT" => "within_limits 0, 27: crosswind 0 kt, tailwind 0 kt. 09: crosswind 0 kt, tailwind 0 kt."
+  "EGLL", "27030KT", "BECMG 1002/1004 09030KT"               => "within_limits 0, 27: crosswind 0 kt, tailwind 0 kt. 09: crosswind 0 kt, tailwind 0 kt."
+  "KJFK", "30020KT", ""                                      => "crosses_limits 24, 22R (none is usable): crosswind 11 m/s, tailwind 0 kt."
+  "KJFK", "30019KT", ""                                      => "within_limits 0, 22R: crosswind 10 m/s, tailwind 0 kt."
+  "KJFK", "30019KT", "TEMPO 1002/1004 TSRA"                  => "within_limits 0, 22R: crosswind 10 m/s, tailwind 0 kt."
+  "KJFK", "30019KT", "TEMPO 1002/1004 VA"                    => "crosses_limits 2, 22R: crosswind 10 m/s, tailwind 0 kt."
+}
+
+test "a runway with a little tailwind is taken if the nearer one has too much crosswind" {
+  desk = samples.runway_desk_text.replace("[EGXX]", "[EGXX]\ncrosswind 5 kt")
+  expect landings(with_wind("EGXX", "09008KT", desk: desk))
+    == "within_limits 0, 27: crosswind 0 kt, tailwind 8 kt."
+}
+
+test "the reading lists the limits and the runways, and a wind's crossing has its runway" {
+  expect lines(with_wind("EGLL", "31039KT")).join("\n").ends_with("""
+    Limits:
+      Visibility at least 1500 m.
+      Crosswind at most 25 kt.
+      Tailwind at most 10 kt.
+      Avoid thunderstorm (TS).
+      Avoid freezing rain (FZRA).
+      Avoid heavy snow (+SN).
+      Avoid small hail (GS).
+
+    Runways:
+      09, true heading 090 degrees.
+      27, true heading 270 degrees.
+
+    Crosses the limits:
+      Sat 9 Jan 18:00 to Sun 10 Jan 18:00 (24 hours): no runway for wind from 310 degrees at 39 kt; 27 has crosswind 26 kt, tailwind 0 kt (prevailing).
+    """)
+}
+
+test "a wind with no runway crosses from the start of its BECMG, even under a TEMPO that has one" {
+  what = "no runway for wind from 180 degrees at 28 kt; 09 has crosswind 28 kt, tailwind 0 kt"
+  expect crossing_lines(assessed(samples.veering_night, samples.runway_desk_text)) == [
+    "Sun 31 Jan 22:00 to Mon 1 Feb 01:00 (3 hours): {what} (gradual change).",
+    "Mon 1 Feb 01:00 to 06:01 (5 hours 1 minute): {what} (prevailing).",
+  ]
+}
+
+test "either limit alone needs runways, and the reading says so whatever else it says" {
+  desk = each("crosswind 25 kt", "tailwind 10 kt")
+  (rest, verdict) = each(
+    ("", assessment.Verdict.no_runways),
+    ("TEMPO 1002/1004 TS", assessment.Verdict.crosses_limits),
+    ("X", assessment.Verdict.has_mistakes),
+  )
+  found =
+    with_wind("KJKF", "00000KT", rest, if rest.is_empty() { desk } else { "{desk}\navoid TS" })
+  expect found.verdict == verdict
+  expect lines(found).any(line => line.starts_with("Crosswind and tailwind weren't tested"))
 }

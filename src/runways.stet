@@ -37,6 +37,8 @@ fn Component.meets(self, limit: Speed?) -> Bool {
 // The most that a usable runway may have.
 pub data WindLimits { crosswind: Speed? = none, tailwind: Speed? = none }
 
+pub fn WindLimits.has_any(self) -> Bool { @crosswind is not none or @tailwind is not none }
+
 // What a wind does on one runway.
 pub data Landing { runway: Runway, crosswind: Component, tailwind: Component, is_usable: Bool }
 

@@ -230,6 +230,7 @@ fn summary(assessed: Assessment) -> List<Run> {
       style: styles.bad,
     }
     :no_limits => Run { text: "No limits for this airport", style: styles.doubtful }
+    :no_runways => Run { text: "No runways for this airport", style: styles.doubtful }
     :crosses_limits => Run { text: "Crosses limits", style: styles.bad }
     :within_limits => Run { text: "Within limits", style: styles.good }
   })

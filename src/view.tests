@@ -546,3 +546,41 @@ test "a surface wind at the caret has its runway and both figures, and wind shea
   expect screen.press(" cavok{left.repeat(6)}").contains("tailwind 0 kt. Opening conditions, from")
   expect not screen.press(" ws020/18060kt").contains("On runway")
 }
+
+test "a mistyped airport has no runways, and no hour is shown as good until a save finds some" {
+  code = "TAF KJKF 091700Z 0918/1018 21005KT 9999 SCT030"
+  (rest, words, marks) = each(
+    ("", "No runways for this airport", "?".repeat(96)),
+    (" TEMPO 1002/1004 0800 FG", "Crosses limits", "?".repeat(32) + "X".repeat(8) + "?".repeat(56)),
+  )
+  var screen = editing_on_ninth("{code}{rest}", samples.runway_desk_text)
+  texts = screen.screen_and_file()
+  expect texts[0].contains("  {words}\n") and texts[0].contains("\nLimits     {marks}\n")
+  expect texts[1].contains("Crosswind and tailwind weren't tested")
+  expect not texts.any(text => text.lower_ascii().contains("within limits"))
+
+  io.save("limits.txt", "{samples.runway_desk_text}\n[KJKF]\nrunway 22 211")
+  for text in screen.screen_and_file() {
+    expect text.contains("Within limits") == rest.is_empty()
+    expect not text.contains("?") and not text.contains("weren't tested")
+  }
+}
+
+test "a cancelled forecast needs no runways" {
+  var screen = editing_on_ninth("TAF AMD KJKF 091900Z 0918/1018 CNL", samples.runway_desk_text)
+  expect screen.screen_and_file()
+    .all(text => text.contains("Cancelled") and not text.contains("runway"))
+}
+
+test "on 80 columns, the longest wind has its runway and all of its time at the caret" {
+  code = "{opening} PROB30 TEMPO 3122/0110 180120G130MPS"
+  var screen = editing_on_ninth(code, "crosswind 9 m/s\ntailwind 9 m/s\n[EGLL]\nrunway 04L 040")
+  screen.session = ui.Session.new((80, 24))
+  expect screen.press("")
+    .words()
+    .list()
+    .join(" ")
+    .contains(
+      "On runway 04L (none is usable): crosswind 84 m/s, tailwind 100 m/s. 30% chance of a temporary change, Sun 31 Jan 22:00 to Mon 1 Feb 10:00 (12 hours)."
+    )
+}

@@ -18,7 +18,7 @@ pub fn sentence(phrase: Str) -> Text {
   "{first.upper_ascii()}{phrase[first.size..]}."
 }
 
-fn speed(value: Speed) -> Text { "{value.amount} {value.unit.symbol}" }
+pub fn speed(value: Speed) -> Text { "{value.amount} {value.unit.symbol}" }
 
 pub fn wind(value: Wind) -> Text {
   if value.is_calm() { return "calm" }
@@ -39,7 +39,14 @@ fn components(value: Landing) -> Text {
 }
 
 // As in "on runway 27: crosswind 25 kt, tailwind 0 kt".
-pub fn landing(value: Landing) -> Text { "on runway {value.runway.name}: {components(value)}" }
+pub fn landing(value: Landing) -> Text {
+  doubt = if value.is_usable { "" } else { " (none is usable)" }
+  "on runway {value.runway.name}{doubt}: {components(value)}"
+}
+
+pub fn no_runway(value: Wind, nearest: Landing) -> Text {
+  "no runway for {wind(value)}; {nearest.runway.name} has {components(nearest)}"
+}
 
 pub fn wind_shear(value: WindShear) -> Text {
   "wind shear at {value.height} ft with a {wind(value.wind)}"
