@@ -83,6 +83,13 @@ pub data Hour {
   forbidden: List<Hazard>,
 }
 
+pub fn Hour.has_no_runway(self) -> Bool { @forbidden.any(hazard => hazard is :wind(_)) }
+
+// Returns those of the hour's weather groups that cross the limits.
+pub fn Hour.weather_to_avoid(self) -> List<Text> {
+  @forbidden.filter_map(hazard => if hazard is :weather(group) { some(group.code) } else { none })
+}
+
 pub fn Hour.is_marked(self) -> Bool { not @crossed.is_empty() or not @forbidden.is_empty() }
 
 // Whether these are the figures that prevail as the hour begins, and the worst that are stated in

@@ -5,7 +5,7 @@ import extra/tui { Frame, Run, Style }
 import ./assessment { Assessment, Hour }
 import ./calendar { Period }
 import ./conditions { Figure, Measure }
-import ./limits
+import ./limits { LimitSet }
 import ./styles
 import ./wording
 
@@ -98,6 +98,11 @@ fn draw_axis(edit frame: Frame, hours: [Hour], hour_width: Size, highlighted: Pe
   }
 }
 
+// How many of the rows for the runway and the weather the chart has.
+pub fn extra_rows(allowed: LimitSet) -> Size {
+  [allowed.runways.size, allowed.avoid.size].count(size => size > 0)
+}
+
 fn rows(assessed: Assessment) -> List<Row> {
   hours = assessed.hours
   var found: List<Row> = [Row { title: "Changes", cells: hours.map(change_cell) }]
@@ -121,6 +126,17 @@ fn rows(assessed: Assessment) -> List<Row> {
         )
       }),
     })
+  }
+
+  if not assessed.limits.runways.is_empty() {
+    found.push(Row {
+      title: "Runway",
+      cells: hours.map(hour => runway_cell(hour, assessed.limits)),
+    })
+  }
+
+  if not assessed.limits.avoid.is_empty() {
+    found.push(Row { title: "Weather", cells: hours.map(weather_cell) })
   }
 
   found.push(Row { title: "Limits", cells: hours.map(hour => verdict_cell(hour, assessed)) })
@@ -153,11 +169,26 @@ fn change_cell(hour: Hour) -> Cell {
 
 fn figure_cell(figure: Figure, allowed: [Figure], style: Style) -> Cell {
   labels: List<Text> = [wording.short(figure)]
-  if assessment.is_beyond_any(figure, allowed) {
-    Cell { labels, fill: "░", style: styles.beyond_limit }
-  } else {
-    Cell { labels, fill: bar(figure), style }
-  }
+  if assessment.is_beyond_any(figure, allowed) { return shaded(labels) }
+  Cell { labels, fill: bar(figure), style }
+}
+
+fn shaded(take labels: List<Text>) -> Cell {
+  Cell { labels, fill: "░", style: styles.beyond_limit }
+}
+
+fn runway_cell(hour: Hour, allowed: LimitSet) -> Cell {
+  landing = allowed.landing(hour.prevailing.wind) else panic("this row needs runways")
+  labels: List<Text> = [landing.runway.name]
+  if hour.has_no_runway() { return shaded(labels) }
+  Cell { labels, fill: "·", style: styles.plain }
+}
+
+// If there's no room for all of the groups, there may be for those that cross.
+fn weather_cell(hour: Hour) -> Cell {
+  (stated, to_avoid) = (hour.weather.join(" "), hour.weather_to_avoid())
+  if not to_avoid.is_empty() { return shaded([stated, to_avoid.join(" ")]) }
+  Cell { labels: [stated], fill: if stated.is_empty() { " " } else { "·" }, style: styles.plain }
 }
 
 // An hour is only shown as good if the comparison can be trusted.

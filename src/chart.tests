@@ -48,3 +48,32 @@ test "a figure in miles or meters per second has its unit" {
   expect found[4].starts_with(" at worst  6SM+▇▇▇▇▇▇1 1/2SM▄▄▄6SM+")
     and found[7].starts_with("Wind       8m/s")
 }
+
+// Returns the rows that follow the gust's.
+fn lower_rows(text: Str, desk: Str = samples.runway_desk_text) -> List<Text> {
+  lines(assessed(text, desk), 79, none)[11..]
+    .map(line => line.map(run => run.text).join("").trim_end())
+}
+
+test "the runway's row names the prevailing wind's, and is shaded where any stated wind has none" {
+  expect lower_rows(samples.veering_night) == [
+    "Runway     27······27░░░░09░░░░░░░░░░09····················",
+    "Weather",
+    "Limits     ────────XXXXXXXXXXXXXXXXXX──────────────────────",
+  ]
+}
+
+test "the weather's row is shaded where it crosses, and those groups have the first call on its room" {
+  text = "{opening} BR TEMPO 3120/0100 FZRA TEMPO 0102/0104 TS FM010600 24010KT CAVOK PROB30 0110/0113 SGSN"
+  expect lower_rows(text, "avoid TS FZRA GS") == [
+    "Weather    BR··BR FZRA░BR··TS░░BR··        SGSN··",
+    "Limits     ────XXXXXXXX────XXXX────────────────────────────────────────",
+  ]
+}
+
+test "runways alone add their row, and an airport that no new line applies to has none" {
+  desk = "[EGLL]\nrunway 27 270"
+  expect lower_rows(opening, desk)
+    == ["Runway     27{"·".repeat(58)}", "Limits     {"?".repeat(60)}"]
+  expect lower_rows(opening, "[KJFK]\nrunway 04 031\navoid TS").size == 1
+}

@@ -6,6 +6,7 @@ import extra/tui { Frame, Run, Style, StyledRange }
 import ./app { App, Notice }
 import ./assessment { Assessment }
 import ./calendar
+import ./chart
 import ./document
 import ./explanation
 import ./groups
@@ -20,14 +21,16 @@ const example = "TAF EGLL 091700Z 0918/1018 24010KT 9999 SCT030"
 pub data Files { forecast: Path, limits: Path }
 
 // On 24 rows the code gets five lines, which leaves just enough for the chart. It gets a third of
-// any further rows.
-fn code_lines(screen_rows: Size) -> Size { max(5 + (screen_rows - 24) / 3, 1) }
+// any further rows, and gives up a line for each row that's added to the chart.
+fn code_lines(screen_rows: Size, assessed: Assessment) -> Size {
+  max(5 + (screen_rows - 24) / 3 - chart.extra_rows(assessed.limits), 1)
+}
 
 pub fn show(edit app: App, files: Files) {
   ui.with_size((_, rows) => {
     ui.panel(
       title(app, files.forecast),
-      height: :fixed(code_lines(rows) + 2),
+      height: :fixed(code_lines(rows, app.assessed) + 2),
       () => code_editor(edit app),
     )
     ui.column(height: :fixed(3), padding: (1, 0), () => at_caret(app))

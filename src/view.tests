@@ -584,3 +584,13 @@ test "on 80 columns, the longest wind has its runway and all of its time at the 
       "On runway 04L (none is usable): crosswind 84 m/s, tailwind 100 m/s. 30% chance of a temporary change, Sun 31 Jan 22:00 to Mon 1 Feb 10:00 (12 hours)."
     )
 }
+
+test "on 80 by 24 or taller, the Limits row is in sight with a row for the runway, the weather or both" {
+  desk = each(samples.runway_desk_text, "avoid TS", "[EGLL]\nrunway 27 270")
+  var screen = editing_on_ninth("", desk)
+  screen.app = App.new(samples.veering_night, limits.read(desk), samples.dating.today, none)
+  for rows in 24..32 {
+    screen.session = ui.Session.new((80, rows))
+    expect screen.press("").contains("\nLimits     ") and screen.press("").contains("Sun 31 Jan")
+  }
+}
