@@ -75,7 +75,11 @@ pub fn row(hour: Hour, limits: [Figure], widths: Widths) -> List<Run> {
     )
   }
 
-  runs.push(Run { text: hour.weather.join(" ") })
+  // What crosses comes first, with its mark before it, since the screen may cut this column short.
+  to_avoid = hour.weather_to_avoid()
+  if hour.has_no_runway() { runs.push(Run { text: "!RWY ", style: styles.bad }) }
+  for code in to_avoid { runs.push(Run { text: "!{code} ", style: styles.bad }) }
+  runs.push(Run { text: hour.weather.filter(code => not to_avoid.has(code)).join(" ") })
   runs
 }
 

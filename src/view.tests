@@ -594,3 +594,14 @@ test "on 80 by 24 or taller, the Limits row is in sight with a row for the runwa
     expect screen.press("").contains("\nLimits     ") and screen.press("").contains("Sun 31 Jan")
   }
 }
+
+test "on 80 columns, the list marks just the hours that have no runway or weather to avoid" {
+  lines = lines_with_limits(
+    "27010MPS 9999 -SHRA BR HZ NSC TEMPO 3119/3120 18014MPS TEMPO 3121/3122 +TSRAGRGSSNPL",
+    samples.runway_desk_text,
+    "\t",
+  )
+  rows = lines.filter(line => line.starts_with("Sun "))
+  expect rows.map(row => row.contains("!")) == [false, true, false, true, false, false]
+  expect rows[1].contains(" !RWY -SHRA") and rows[3].contains(" !+TSRA")
+}
