@@ -4,7 +4,21 @@
 import random { Rng }
 import time { Date }
 
-pub const desk = "visibility 1500 m\nceiling 400 ft\nwind 30 kt\ngust 40 kt"
+// What the desk's file has, besides a limit for each measure.
+pub table Extras | has_wind_limits: Bool | has_runways: Bool | avoids: Bool {
+  nothing        | false                 | false             | false
+  everything     | true                  | true              | true
+  for_wind       | true                  | true              | false
+  no_runways     | true                  | false             | true
+}
+
+pub fn Model.desk(self) -> Text {
+  var text = "visibility 1500 m\nceiling 400 ft\nwind 30 kt\ngust 40 kt"
+  if @extras.has_wind_limits { text.add("\ncrosswind 20 kt\ntailwind 2 kt") }
+  if @extras.avoids { text.add("\navoid TS SN") }
+  if @extras.has_runways { text.add("\n[EGLL]\nrunway 27 270\nrunway 33 330") }
+  text
+}
 
 // The measures are visibility, ceiling, wind and gust, in that order.
 pub const measures = 4
@@ -47,6 +61,18 @@ pub table Wind | code: Str    | mean: Value  | gust: Value {
   gusty        | "18020G45KT" | :wind_20     | :gust_45
 }
 
+// Each wind's runway, crosswind and tailwind, and whether that's usable, worked out by hand.
+pub table Wind.landing(self) -> (Str, Int, Int, Bool) {
+  :breeze    => ("27", 5, 0, true)
+  :light     => ("27", 3, 3, false)
+  :at_limits => ("33", 20, 0, true)
+  :strong    => ("33", 27, 16, false)
+  :gale      => ("27", 0, 0, true)
+  :gusty     => ("27", 45, 0, false)
+}
+
+pub fn Wind.figures(self) -> Text { "crosswind {@landing().1} kt, tailwind {@landing().2} kt" }
+
 pub table Sight | code: Str | value: Value {
   clear         | "9999"    | :km_10
   over_six      | "P6SM"    | :over_6_miles
@@ -58,10 +84,17 @@ pub table Sight | code: Str | value: Value {
   dense_fog     | "M1/4SM"  | :under_quarter
 }
 
-pub table Weather | code: Str | words: Str {
-  ended           | "NSW"     | "No significant weather"
-  rain            | "RA"      | "Rain"
-  snow            | "-SN BR"  | "Light snow, mist"
+pub table Weather | code: Str     | words: Str {
+  ended           | "NSW"         | "No significant weather"
+  rain            | "RA"          | "Rain"
+  snow            | "-SN BR"      | "Light snow, mist"
+  storm           | "BR VCTS -SN" | "Mist, thunderstorm nearby, light snow"
+}
+
+table words_if_avoided(code: Str) -> Str? {
+  "-SN"  => "light snow"
+  "VCTS" => "thunderstorm nearby"
+  else   => none
 }
 
 pub table Sky | code: Str                | ceiling: Value {
@@ -120,6 +153,7 @@ pub data Draw {
   steps: DrawnSteps,
   // Most drawn forecasts would have a mistake, unless the steps that make one are left out.
   keeps_mistakes: Bool,
+  extras: Extras,
 }
 
 pub data DrawnStep {
@@ -143,6 +177,7 @@ pub data Model {
   hours: Int,
   writes_24: Bool,
   opening: Elements,
+  extras: Extras,
   steps: List<Step> = [],
 }
 
@@ -182,6 +217,7 @@ fn spread_draw(seed: u64) -> Draw {
     opening: spread_elements(edit rng, is_fair),
     steps,
     keeps_mistakes: rng.chance(0.3),
+    extras: Extras.all[rng.below(Extras.all.size)],
   }
 }
 
@@ -208,6 +244,7 @@ pub fn Draw.model(self) -> Model {
     hours: @hours,
     writes_24: @writes_24,
     opening: @opening.meant(is_complete: true),
+    extras: @extras,
   }
 
   for drawn in @steps {
@@ -413,6 +450,80 @@ pub fn Model.crossings(self) -> List<Crossing> {
   found.sorted_by(crossing => crossing.start)
 }
 
+// A wind or a weather group that crosses the limits, with its mark in the list of hours.
+pub data Hazard { mark: Text, words: Text }
+
+fn Model.hazards_of(self, said: Elements) -> List<Hazard> {
+  var found = List<Hazard>()
+  if @extras.has_runways and said.wind is some(wind) and not wind.landing().3 {
+    words = "no runway for wind {wind.words()}; {wind.landing().0} has {wind.figures()}"
+    found.push(Hazard { mark: "RWY", words })
+  }
+
+  for code in (said.weather?.code else "").words() {
+    if @extras.avoids and words_if_avoided(code) is some(words) {
+      found.push(Hazard { mark: code, words: "{words}, to be avoided" })
+    }
+  }
+
+  found
+}
+
+pub fn Model.wind_at(self, minute: Int) -> Wind {
+  @deciding(minute, said => said.wind is not none).wind else panic("it's stated")
+}
+
+// Each comes once, with the change that ends first, unless it prevails.
+fn Model.hazards_at(self, minute: Int) -> List<(Hazard, Way?)> {
+  prevailing = Elements {
+    ..@deciding(minute, said => said.weather is not none),
+    wind: @wind_at(minute),
+  }
+
+  var found = List<(Hazard, Way?)>()
+  for hazard in @hazards_of(prevailing) { found.push((hazard, none)) }
+  for step in @steps.filter(step => step.start <= minute < step.end).sorted_by(step => step.end) {
+    for hazard in @hazards_of(step.said) {
+      if not found.any(other => other.0 == hazard) { found.push((hazard, step.way)) }
+    }
+  }
+
+  found
+}
+
+// The wind's mark comes first. As with the figures, every FM that splits the hour counts.
+pub fn Model.marks_in_hour(self, hour: Int) -> List<Text> {
+  var marks = List
+    .filled_by(60, minute => @hazards_at(hour * 60 + minute))
+    .flat_map(all => all.map(found => found.0.mark))
+  for step in @steps.filter(step => hour * 60 < step.start < (hour + 1) * 60) {
+    marks.extend(@hazards_of(step.said).map(hazard => hazard.mark))
+  }
+
+  ([Text("RWY")] + @weather_in_hour(hour)).filter(mark => marks.has(mark))
+}
+
+pub data HazardCrossing { start: Int, end: Int, words: Text, cause: Way? }
+
+pub fn Model.hazard_crossings(self) -> List<HazardCrossing> {
+  minutes = List.filled_by(@hours * 60, minute => @hazards_at(minute))
+  var found = List<HazardCrossing>()
+  for start, hazards in minutes {
+    for stated in hazards {
+      if start > 0 and minutes[start - 1].has(stated) { continue }
+      var end = start
+      while end < minutes.size and minutes[end].has(stated) { end += 1 }
+      found.push(HazardCrossing { start, end, words: stated.0.words, cause: stated.1 })
+    }
+  }
+
+  found
+}
+
+pub fn Model.crosses(self) -> Bool {
+  not @crossings().is_empty() or not @hazard_crossings().is_empty()
+}
+
 pub fn Model.is_outside(self, step: Step) -> Bool {
   step.start < 0
     or step.end > @hours * 60
@@ -507,6 +618,11 @@ test "a hundred spread forecasts have every kind of change, group, validity and 
   }
 
   expect sound.size < models.size
+  expect sound.any(model => model.crossings().is_empty() and model.hazard_crossings().size >= 3)
+  for extras in Extras.all {
+    expect sound.any(model => model.extras == extras and model.crosses())
+  }
+
   expect sound.any(model => model.first_hour + model.hours > 48)
   expect sound.any(model => model.steps.size >= 3 and model.crossings().is_empty())
   expect sound.any(model => model.steps.size >= 5 and not model.crossings().is_empty())

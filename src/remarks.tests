@@ -30,7 +30,7 @@ fn Remark.code(self) -> Text {
 }
 
 fn assessed(code: Str, drawn: Model) -> Assessment {
-  assessment.assess(draft.read(code, Dating { today: drawn.today() }), limits.read(model.desk))
+  assessment.assess(draft.read(code, Dating { today: drawn.today() }), limits.read(drawn.desk()))
 }
 
 test "a remark at the end is copied into the reading, and alters nothing else" (

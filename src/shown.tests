@@ -11,12 +11,13 @@ import ./view
 const ctrl_s = "\x13"
 const titles: List<Text> = ["Visibility", "Ceiling", "Wind", "Gust"]
 
-with Fs, Disk, FileInfo, FileControl = samples.disk_with_limits(model.desk)
+with Fs, Disk, FileInfo, FileControl = samples.disk_with_limits("")
 
 // Returns the lines of a screen that's tall enough for thirty hours, after the paste and these
 // keys.
 fn screen(expected: Model, keys: Str, columns: Int = 80) -> List<Text> {
-  var app = App.new(none, limits.read(model.desk), expected.today(), none)
+  io.save("limits.txt", expected.desk())
+  var app = App.new(none, limits.read(expected.desk()), expected.today(), none)
   _ = app.handle_event(:paste(expected.code()), columns, expected.today())
   var session = ui.Session.new((columns, 66))
   session.send_keys(keys)
@@ -29,6 +30,7 @@ fn screen(expected: Model, keys: Str, columns: Int = 80) -> List<Text> {
 
 fn Model.is_crossed(self, hour: Int) -> Bool {
   [0, 1, 2, 3].any(measure => @worst_in_hour(measure, hour).is_too_bad)
+    or not @marks_in_hour(hour).is_empty()
 }
 
 // One hour of a row of the chart. A worst figure that's worse than what prevails has its own color.
@@ -69,6 +71,20 @@ fn Model.change_cell(self, hour: Int) -> Cell {
   }
 }
 
+fn Model.runway_cell(self, hour: Int) -> Cell {
+  Cell {
+    labels: [@wind_at(hour * 60).landing().0],
+    fill: if @marks_in_hour(hour).has("RWY") { "░" } else { "·" },
+  }
+}
+
+fn Model.weather_cell(self, hour: Int) -> Cell {
+  (all, avoided) = (@weather_in_hour(hour), @marks_in_hour(hour).filter(mark => mark != "RWY"))
+  if all.is_empty() { return Cell { fill: " " } }
+  if avoided.is_empty() { return Cell { labels: [all.join(" ")], fill: "·" } }
+  Cell { labels: [all.join(" "), avoided.join(" ")], fill: "░" }
+}
+
 // Returns the title and the rest of each row but the axis.
 fn Model.chart(self, hour_width: Int) -> List<(Text, Text)> {
   var rows: List<(Text, Text)> = [
@@ -86,7 +102,15 @@ fn Model.chart(self, hour_width: Int) -> List<(Text, Text)> {
     rows.push((" at worst", bands(worst, hour_width)))
   }
 
-  unmarked = if @has_mistakes() { "?" } else { "─" }
+  if @extras.has_runways {
+    rows.push(("Runway", bands(List.filled_by(@hours, hour => @runway_cell(hour)), hour_width)))
+  }
+
+  if @extras.avoids {
+    rows.push(("Weather", bands(List.filled_by(@hours, hour => @weather_cell(hour)), hour_width)))
+  }
+
+  unmarked = if @has_mistakes() or @extras is :no_runways { "?" } else { "─" }
   marks =
     List.filled_by(@hours, hour => Cell { fill: if @is_crossed(hour) { "X" } else { unmarked } })
   rows + [("Limits", bands(marks, hour_width))]
@@ -102,13 +126,14 @@ test "the chart shows the model's figures and marks, each under its hour" (
 
   // The titles take 11 columns, the limits 7 and the scrollbar 1.
   hour_width = (columns - 19) / expected.hours
-  drawn = lines[axis_row - 1..axis_row + 11].map(
+  chart = expected.chart(hour_width)
+  drawn = lines[axis_row - 1..axis_row + chart.size].map(
     line => Text(
       line.char_list().first_items(columns - 1).map(char => "{char}").join("").trim_end()
     )
   )
   expect drawn[..1] + drawn[2..]
-    == expected.chart(hour_width).map(((title, row)) => Text("{title.pad_end(11)}{row}".trim_end()))
+    == chart.map(((title, row)) => Text("{title.pad_end(11)}{row}".trim_end()))
 
   // Where an hour has two columns, only the even hours have a label.
   var axis = "UTC".pad_end(11)
@@ -119,24 +144,27 @@ test "the chart shows the model's figures and marks, each under its hour" (
 
   expect drawn[1] == axis.trim_end()
   expect lines[axis_row - 2].contains("Within limits")
-    == (not expected.has_mistakes() and expected.crossings().is_empty())
+    == (not expected.has_mistakes()
+      and not expected.crosses()
+      and expected.extras is not :no_runways)
 }
 
 fn marked(value: Value) -> Text { "{value.short}{if value.is_too_bad { "!" } else { "" }}" }
 
 fn Model.hour_row(self, hour: Int) -> Text {
   minute = hour * 60
-  wind = @deciding(minute, said => said.wind is not none).wind else panic("it's stated")
   var words: List<Text> = [@day(minute)[..3], @hour(minute)]
   for measure in 0..model.measures { words.push(marked(@prevailing(measure, minute))) }
-  words.push("{wind.code[..3]} │")
+  words.push("{@wind_at(minute).code[..3]} │")
   for measure in 0..model.measures { words.push(marked(@worst_in_hour(measure, hour))) }
-  (words + @weather_in_hour(hour)).join(" ")
+  marks = @marks_in_hour(hour)
+  for mark in marks { words.push("!{mark}") }
+  (words + @weather_in_hour(hour).filter(code => not marks.has(code))).join(" ")
 }
 
 test "the list of hours shows the model's figures for every hour, and no more" (sample: Sample) {
   expected = sample.model()
-  lines = screen(expected, "\t", 100)
+  lines = screen(expected, "\t", 110)
   headings = lines.find_where(line => line.starts_with("UTC")) else panic("no list")
   expect lines[headings + 1..lines.size - 1]
       .filter(line => not line.is_blank())
@@ -158,9 +186,14 @@ fn Model.stretch(self, start: Int, end: Int) -> Text {
   "{@time(start)} to {if @day(start) == @day(end) { @clock(end) } else { @time(end) }} ({length.join(" ")})"
 }
 
-fn paragraph(heading: Str, said: Elements) -> Text {
+fn Model.paragraph(self, heading: Str, said: Elements) -> Text {
   var text = "{heading}:\n"
   if said.wind is some(wind) { text.add("  Wind {wind.words()}.\n") }
+  if said.wind is some(wind) and @extras.has_runways {
+    doubt = if wind.landing().3 { "" } else { " (none is usable)" }
+    text.add("  On runway {wind.landing().0}{doubt}: {wind.figures()}.\n")
+  }
+
   if said.sight is some(sight) { text.add("  Visibility {sight.value.words}.\n") }
   if said.weather is some(weather) { text.add("  {weather.words}.\n") }
   if said.sky is some(sky) { text.add("  {sky.words()}.\n") }
@@ -168,16 +201,26 @@ fn paragraph(heading: Str, said: Elements) -> Text {
   text
 }
 
+fn Model.crossing_line(self, start: Int, end: Int, what: Str, cause: model.Way?) -> (Int, Text) {
+  (start, "  {@stretch(start, end)}: {what} ({(cause?.title else "prevailing").lower_ascii()}).\n")
+}
+
 fn Model.comparison(self) -> Text {
-  var lines = ""
+  var found = List<(Int, Text)>()
   for crossing in @crossings() {
     limit = ["below 1500 m", "below 400 ft", "above 30 kt", "above 40 kt"][crossing.measure]
-    cause = (crossing.cause?.title else "prevailing").lower_ascii()
     figure = "{titles[crossing.measure].lower_ascii()} {crossing.value.words}"
-    lines.add("  {@stretch(crossing.start, crossing.end)}: {figure}, {limit} ({cause}).\n")
+    found.push(@crossing_line(crossing.start, crossing.end, "{figure}, {limit}", crossing.cause))
   }
 
+  for crossing in @hazard_crossings() {
+    found.push(@crossing_line(crossing.start, crossing.end, crossing.words, crossing.cause))
+  }
+
+  lines = found.sorted_by(line => line.0).map(line => line.1).join("")
   match (@has_mistakes(), lines.is_empty()) {
+    (false, true) if @extras is :no_runways =>
+      "No runways for this airport. No other limit is crossed.\n"
     (false, true) => "Within limits for the whole validity.\n"
     (false, false) => "Crosses the limits:\n{lines}"
     (true, true) => "Not fully compared with the limits until the mistakes are mended.\n"
@@ -189,7 +232,7 @@ fn Model.comparison(self) -> Text {
 fn Model.reading(self) -> Text {
   var paragraphs: List<Text> = [
     "  Issued {@day(-60)} {@today().year} at {@clock(-60)}.\n  Valid {@stretch(0, @hours * 60)}.\n  All times are UTC.\n",
-    paragraph("From {@time(0)}", @opening),
+    @paragraph("From {@time(0)}", @opening),
   ]
   for step in @steps {
     time = if step.way is :at_once {
@@ -198,12 +241,24 @@ fn Model.reading(self) -> Text {
       ", {@stretch(step.start, step.end)}"
     }
 
-    paragraphs.push(paragraph("{step.way.title}{time}", step.said))
+    paragraphs.push(@paragraph("{step.way.title}{time}", step.said))
   }
 
-  paragraphs.push(
-    "Limits:\n  Visibility at least 1500 m.\n  Ceiling at least 400 ft.\n  Wind at most 30 kt.\n  Gust at most 40 kt.\n"
-  )
+  var set = "Limits:\n  Visibility at least 1500 m.\n  Ceiling at least 400 ft.\n  Wind at most 30 kt.\n  Gust at most 40 kt.\n"
+  if @extras.has_wind_limits {
+    set.add("  Crosswind at most 20 kt.\n  Tailwind at most 2 kt.\n")
+  }
+
+  if @extras.avoids { set.add("  Avoid thunderstorm (TS).\n  Avoid snow (SN).\n") }
+  paragraphs.push(set)
+  if @extras.has_runways {
+    paragraphs.push("Runways:\n  27, true heading 270 degrees.\n  33, true heading 330 degrees.\n")
+  } else if @extras.has_wind_limits {
+    paragraphs.push(
+      "Crosswind and tailwind weren't tested, since the desk's file gives no runway to test them on.\n"
+    )
+  }
+
   (paragraphs + [@comparison()]).join("\n")
 }
 

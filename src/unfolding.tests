@@ -1,5 +1,4 @@
 // Compares what the program makes of drawn forecasts with the minute-by-minute model.
-import time { Date }
 import ./assessment { Assessment }
 import ./calendar { Dating }
 import ./conditions { Conditions, Figure, Measure }
@@ -8,10 +7,10 @@ import ./limits
 import ./model { Clash, Draw, Model, Sample }
 import ./wording
 
-fn assessed(expected: Model) -> Assessment { assessed_code(expected.code(), expected.today()) }
+fn assessed(expected: Model) -> Assessment { assessed_code(expected.code(), expected) }
 
-fn assessed_code(code: Str, today: Date) -> Assessment {
-  assessment.assess(draft.read(code, Dating { today }), limits.read(model.desk))
+fn assessed_code(code: Str, drawn: Model) -> Assessment {
+  assessment.assess(draft.read(code, Dating { today: drawn.today() }), limits.read(drawn.desk()))
 }
 
 test "each hour's figures, weather and marks agree with the model" (sample: Sample) {
@@ -21,6 +20,7 @@ test "each hour's figures, weather and marks agree with the model" (sample: Samp
   for index, hour in found.hours {
     expect hour.period.start == expected.moment(index * 60) and hour.period.length() == 1h
     expect hour.weather == expected.weather_in_hour(index)
+    expect hour.forbidden.is_empty() == expected.marks_in_hour(index).is_empty()
     for number, measure in Measure.all {
       worst = expected.worst_in_hour(number, index)
       expect wording.amount(hour.prevailing.figure(measure))
@@ -34,9 +34,11 @@ test "each hour's figures, weather and marks agree with the model" (sample: Samp
 test "the crossings and the verdict agree with the model, minute by minute" (sample: Sample) {
   expected = sample.model()
   (found, crossings) = (assessed(expected), expected.crossings())
-  expect found.crossings.size == crossings.size
+  of_figures = found.crossings.filter(crossing => crossing.breach is :beyond(_, _))
+  expect of_figures.size == crossings.size
+  expect found.crossings.size == crossings.size + expected.hazard_crossings().size
   for index, crossing in crossings {
-    listed = found.crossings[index]
+    listed = of_figures[index]
     expect listed.period.start == expected.moment(crossing.start)
       and listed.period.end == expected.moment(crossing.end)
     :beyond(figure, limit) = listed.breach else panic("not a figure")
@@ -48,10 +50,12 @@ test "the crossings and the verdict agree with the model, minute by minute" (sam
   expect found.verdict
     == if expected.has_mistakes() {
       :has_mistakes
-    } else if crossings.is_empty() {
-      :within_limits
-    } else {
+    } else if expected.crosses() {
       :crosses_limits
+    } else if expected.extras is :no_runways {
+      :no_runways
+    } else {
+      :within_limits
     }
 }
 
@@ -128,7 +132,7 @@ test "a slip in a change's heading never moves its conditions to another time" (
   (line, at) = (copy lines[index + 1], Int(place) % whole.heading(whole.steps[index]).size)
   lines[index + 1] = "{line[..at]}{if is_left_out { "" } else { "X" }}{line[at + 1..]}"
 
-  found = assessed_code(lines.join("\n"), whole.today())
+  found = assessed_code(lines.join("\n"), whole)
   expect found.verdict is :has_mistakes
   expect [whole, without].any(expected => figures(found) == figures(assessed(expected)))
 }
