@@ -2,11 +2,13 @@
 part crossings
 
 import ./calendar { Period, are_hours_of }
-import ./conditions { Conditions, Figure, Hazard, Measure, is_worse_for_flying }
+import ./conditions { Conditions, Figure, Hazard, Measure, Weather, Wind, is_worse_for_flying }
 import ./draft { Draft }
 import ./forecast { Change, Forecast, Kind, in_force }
 import ./groups { Absence }
 import ./limits { LimitSet, Limits }
+import ./runways { WindLimits }
+import ./weather
 
 // A figure that equals its limit is still allowed.
 pub fn is_beyond(figure: Figure, limit: Figure) -> Bool {
@@ -65,7 +67,35 @@ fn crosses(forecast: Forecast, period: Period, limit: Figure) -> Bool {
   is_beyond(worst_figure(forecast, period, limit.measure()), limit)
 }
 
+// Whether these have each wind and weather group that's stated for any moment of the period and
+// crosses the limits, and have nothing that's allowed or that the period doesn't have.
+spec fn are_forbidden(
+  found: [Hazard],
+  forecast: Forecast,
+  period: Period,
+  limits: LimitSet,
+) -> Bool {
+  (every hazard: Hazard {
+    every moment: Moment {
+      if period.start <= moment < period.end and forecast.states_at(hazard, moment) {
+        limits.allows(hazard) or found.has(hazard)
+      }
+    }
+  }) and every hazard in found { is_stated_and_forbidden(hazard, forecast, period, limits) }
+}
+
+spec fn is_stated_and_forbidden(
+  hazard: Hazard,
+  forecast: Forecast,
+  period: Period,
+  limits: LimitSet,
+) -> Bool {
+  not limits.allows(hazard) and any cause: Kind? { forecast.brings(hazard, period, cause) }
+}
+
 fn forbidden(forecast: Forecast, period: Period, limits: LimitSet) -> List<Hazard> {
+  claim are_forbidden(result, forecast, period, limits)
+
   forecast.hazards(period).keys().filter(hazard => limits.forbids(hazard))
 }
 
@@ -113,6 +143,7 @@ spec fn Hour.has_right_marks(self, limits: [Figure]) -> Bool {
 fn assess_hour(forecast: Forecast, period: Period, limits: LimitSet) -> Hour {
   claim result.period == period
   claim result.has_right_figures(forecast) and result.has_right_marks(limits.figures)
+  claim are_forbidden(result.forbidden, forecast, period, limits)
   claim every limit in limits.figures {
     result.crossed.has(limit) or stays_within(forecast, period, limit)
   }
@@ -161,6 +192,19 @@ fn verdict(draft: Draft, found: Forecast?, limits: LimitSet) -> Verdict {
   }
 }
 
+spec fn is_safe_at(forecast: Forecast, moment: Moment, limits: LimitSet) -> Bool {
+  (every wind: Wind {
+    if forecast.states_at(:wind(wind), moment) and limits.on_runway != WindLimits {} {
+      any runway in limits.runways { runway.can_take(wind, limits.on_runway) }
+    }
+  })
+    and every group: Weather {
+      if forecast.states_at(:weather(group), moment) {
+        every entry in limits.avoid { not weather.matches(group, entry) }
+      }
+    }
+}
+
 pub data Assessment {
   draft: Draft,
   // Those that apply to the draft's airport.
@@ -180,6 +224,12 @@ pub fn assess(take draft: Draft, desk: Limits) -> Assessment {
       == (result.draft.airport is some(airport) and desk.applies(limit, airport))
   }
 
+  claim if result.draft.airport is some(airport) {
+    desk.gives(result.limits, airport)
+  } else {
+    result.limits == LimitSet {}
+  }
+
   // If the desk's file couldn't be used, it says why, and nothing is compared.
   claim result.limits_trouble == desk.trouble
   claim if desk.trouble is not none { result.limits == LimitSet {} }
@@ -188,7 +238,9 @@ pub fn assess(take draft: Draft, desk: Limits) -> Assessment {
   claim if result.draft.forecast() is some(forecast) {
     are_hours_of(result.hours.map(hour => hour.period), forecast.validity)
       and every hour in result.hours {
-        hour.has_right_figures(forecast) and hour.has_right_marks(result.limits.figures)
+        hour.has_right_figures(forecast)
+          and hour.has_right_marks(result.limits.figures)
+          and are_forbidden(hour.forbidden, forecast, hour.period, result.limits)
       }
   } else {
     result.hours.is_empty() and result.crossings.is_empty()
@@ -196,7 +248,8 @@ pub fn assess(take draft: Draft, desk: Limits) -> Assessment {
 
   // **The list of crossings is exact,** to the moment.
   claim if result.draft.forecast() is some(forecast) {
-    every crossing in result.crossings { crossing.is_true(forecast, result.limits.figures) }
+    every crossing in result.crossings { crossing.is_true(forecast, result.limits) }
+      and lists_hazards(result.crossings, forecast, forecast.validity, result.limits)
       and every limit in result.limits.figures {
         lists_all(result.crossings, forecast, forecast.validity, limit)
       }
@@ -207,11 +260,22 @@ pub fn assess(take draft: Draft, desk: Limits) -> Assessment {
     == ((result.draft.forecast() is none and result.draft.absence is none)
       or any problem in result.draft.problems { problem.severity is :mistake })
   claim if result.verdict is :absent(absence) { result.draft.absence == absence }
-  claim if result.verdict is :no_limits { result.limits.figures.is_empty() }
+  claim if result.verdict is :no_limits {
+    result.limits == LimitSet { runways: result.limits.runways }
+  }
+
+  claim if result.verdict is :no_runways {
+    result.limits.runways.is_empty() and result.limits.on_runway != WindLimits {}
+  }
+
   claim if result.verdict is :crosses_limits {
-    result.draft.forecast() is some(forecast) and any limit in result.limits.figures {
-      is_stated_beyond(forecast, forecast.validity, limit)
-    }
+    result.draft.forecast() is some(forecast)
+      and ((any limit in result.limits.figures {
+        is_stated_beyond(forecast, forecast.validity, limit)
+      })
+        or any hazard: Hazard {
+          is_stated_and_forbidden(hazard, forecast, forecast.validity, result.limits)
+        })
   }
 
   // **A cancelled or missing forecast is never called within limits,** and has no hours.
@@ -219,12 +283,23 @@ pub fn assess(take draft: Draft, desk: Limits) -> Assessment {
     result.verdict is :absent(_) | :has_mistakes and result.hours.is_empty()
   }
 
-  // **Never wrongly called within limits.**
-  claim if result.verdict is :within_limits {
-    result.limits.figures.size > 0
-      and every problem in result.draft.problems { problem.severity is :caution }
+  // **Never wrongly called within limits.** A lack of runways hides no crossing of another limit.
+  claim if result.verdict is :within_limits | :no_runways {
+    result.limits != LimitSet { runways: result.limits.runways }
       and result.draft.forecast() is some(forecast)
+      and are_forbidden([], forecast, forecast.validity, result.limits)
+      and every problem in result.draft.problems { problem.severity is :caution }
       and every limit in result.limits.figures { stays_within(forecast, forecast.validity, limit) }
+  }
+
+  // **Within limits, there's always a runway to land on, and never weather to avoid.** So a limit
+  // on crosswind or tailwind is never called met at an airport with no runways.
+  claim if result.verdict is :within_limits and result.draft.forecast() is some(forecast) {
+    every moment: Moment {
+      if forecast.validity.start <= moment < forecast.validity.end {
+        is_safe_at(forecast, moment, result.limits)
+      }
+    }
   }
 
   // **Nothing is missed.** An hour is marked if anything stated for any moment of it crosses a

@@ -93,7 +93,16 @@ pub fn Conditions.changed_by(take self, stated: Stated) -> Conditions {
 // A wind or a weather group. Unlike figures, these have no worst, so each is tested by itself.
 pub type Hazard = wind(Wind) | weather(Weather)
 
+pub spec fn Hazard.is_among(self, wind: Wind?, weather: [Weather]) -> Bool {
+  match self {
+    :wind(own) => wind == own
+    :weather(group) => weather.has(group)
+  }
+}
+
 pub fn hazards(wind: Wind?, weather: [Weather]) -> List<Hazard> {
+  claim every hazard: Hazard { result.has(hazard) == hazard.is_among(wind, weather) }
+
   groups = weather.map(group => Hazard.weather(group))
   if wind is some(known) { [Hazard.wind(known)] + groups } else { groups }
 }
@@ -209,7 +218,7 @@ spec fn promised_micrometers(visibility: Visibility) -> Int {
 }
 
 // A knot is a nautical mile, 1,852 m, in an hour.
-spec fn meters_in_an_hour(speed: Speed) -> Int {
+pub spec fn meters_in_an_hour(speed: Speed) -> Int {
   speed.amount * if speed.unit is :knots { 1852 } else { 60 * 60 }
 }
 

@@ -83,7 +83,7 @@ spec fn is_worst_at(forecast: Forecast, moment: Moment, figure: Figure, cause: K
     }
 }
 
-spec fn Crossing.is_true(self, forecast: Forecast, limits: [Figure]) -> Bool {
+spec fn Crossing.is_true_figure(self, forecast: Forecast, limits: [Figure]) -> Bool {
   @breach is :beyond(figure, limit)
     and limits.has(limit)
     and is_worse_for_flying(figure, limit)
@@ -91,6 +91,50 @@ spec fn Crossing.is_true(self, forecast: Forecast, limits: [Figure]) -> Bool {
     and every moment: Moment {
       if @period.start <= moment < @period.end { is_worst_at(forecast, moment, figure, @cause) }
     }
+}
+
+spec fn Crossing.is_true_hazard(self, forecast: Forecast, limits: LimitSet) -> Bool {
+  @breach is :forbidden(hazard)
+    and not limits.allows(hazard)
+    and forecast.validity.start <= @period.start < @period.end <= forecast.validity.end
+    and every moment: Moment {
+      if @period.start <= moment < @period.end { is_brought_at(forecast, moment, hazard, @cause) }
+    }
+}
+
+spec fn is_brought_at(forecast: Forecast, moment: Moment, hazard: Hazard, cause: Kind?) -> Bool {
+  kind = cause else return forecast.prevails(hazard, moment)
+  any change in forecast.changes {
+    change.kind == kind
+      and change.period.start <= moment < change.period.end
+      and change.states(hazard)
+  }
+}
+
+spec fn Crossing.is_true(self, forecast: Forecast, limits: LimitSet) -> Bool {
+  @is_true_figure(forecast, limits.figures) or @is_true_hazard(forecast, limits)
+}
+
+spec fn is_listed(found: [Crossing], hazard: Hazard, moment: Moment) -> Bool {
+  any crossing in found {
+    crossing.breach == :forbidden(hazard) and crossing.period.start <= moment < crossing.period.end
+  }
+}
+
+// Whether each wind and weather group is listed for each moment of the period at which it crosses.
+spec fn lists_hazards(
+  found: [Crossing],
+  forecast: Forecast,
+  period: Period,
+  limits: LimitSet,
+) -> Bool {
+  every hazard: Hazard {
+    every moment: Moment {
+      if period.start <= moment < period.end and forecast.states_at(hazard, moment) {
+        limits.allows(hazard) or is_listed(found, hazard, moment)
+      }
+    }
+  }
 }
 
 // Whether a crossing is listed for each moment of the period at which the limit is crossed.
@@ -114,7 +158,7 @@ fn steady_crossing(forecast: Forecast, period: Period, limit: Figure) -> Crossin
     crossing.period == period
       and crossing.breach is :beyond(_, crossed)
       and crossed == limit
-      and crossing.is_true(forecast, [limit])
+      and crossing.is_true_figure(forecast, [limit])
   } else {
     stays_within(forecast, period, limit)
   }
@@ -154,14 +198,14 @@ proof fn same_until_a_change_ends(
 }
 
 fn figure_crossings(forecast: Forecast, limits: [Figure]) -> List<Crossing> {
-  claim every crossing in result { crossing.is_true(forecast, limits) }
+  claim every crossing in result { crossing.is_true_figure(forecast, limits) }
   claim every limit in limits { lists_all(result, forecast, forecast.validity, limit) }
 
   var found = List<Crossing>()
   pieces = steady_periods(forecast)
   for done, limit in limits {
     for index, period in pieces {
-      invariant every crossing in found { crossing.is_true(forecast, limits) }
+      invariant every crossing in found { crossing.is_true_figure(forecast, limits) }
       invariant every other in limits[..done] {
         lists_all(found, forecast, forecast.validity, other)
       }
@@ -183,20 +227,64 @@ fn figure_crossings(forecast: Forecast, limits: [Figure]) -> List<Crossing> {
   found
 }
 
+// Returns the crossings of winds and weather in a period in which nothing changes.
+fn steady_hazards(forecast: Forecast, period: Period, limits: LimitSet) -> List<Crossing> {
+  proved require is_steady(forecast, period)
+
+  claim every crossing in result { crossing.is_true_hazard(forecast, limits) }
+  claim lists_hazards(result, forecast, period, limits)
+
+  prove every moment: Moment {
+    if period.has(moment) {
+      in_force(forecast.initial, forecast.changes, moment)
+        == in_force(forecast.initial, forecast.changes, period.start)
+    }
+  } by {
+    same_until_a_change_ends(forecast.initial, forecast.changes, period.start, moment)
+  }
+
+  var found = List<Crossing>()
+  for hazard, cause in forecast.hazards(period) {
+    if limits.forbids(hazard) {
+      found.push(Crossing { period, breach: :forbidden(hazard), cause })
+    }
+  }
+
+  found
+}
+
 // Several may cross at once, so the one to extend isn't always the last.
 fn hazard_crossings(forecast: Forecast, limits: LimitSet) -> List<Crossing> {
-  var found = List<Crossing>(), latest = Map<Hazard, Size>()
-  for period in steady_periods(forecast) {
-    for hazard, cause in forecast.hazards(period) {
-      if not limits.forbids(hazard) { continue }
+  claim every crossing in result { crossing.is_true_hazard(forecast, limits) }
+  claim lists_hazards(result, forecast, forecast.validity, limits)
 
-      if latest.get(hazard) is some(at)
-          and found[at].period.end == period.start
-          and found[at].cause == cause {
-        found[at].period = Period { start: found[at].period.start, end: period.end }
+  var found = List<Crossing>(), latest = Map<Breach, Size>()
+  pieces = steady_periods(forecast)
+  for done, period in pieces {
+    invariant every crossing in found { crossing.is_true_hazard(forecast, limits) }
+    invariant every breach, at in latest { at < found.size and found[at].breach == breach }
+    invariant every piece in pieces[..done] { lists_hazards(found, forecast, piece, limits) }
+
+    here = steady_hazards(forecast, period, limits)
+    spec before = found
+    for index, crossing in here {
+      invariant every listed in found { listed.is_true_hazard(forecast, limits) }
+      invariant every breach, at in latest { at < found.size and found[at].breach == breach }
+      invariant every earlier in before {
+        any listed in found { listed.covers(earlier) }
+      }
+
+      invariant every earlier in here[..index] {
+        any listed in found { listed.covers(earlier) }
+      }
+
+      if latest.get(crossing.breach) is some(at)
+          and found[at].period.end == crossing.period.start
+          and found[at].cause == crossing.cause {
+        found[at].period = Period { start: found[at].period.start, end: crossing.period.end }
       } else {
-        latest[hazard] = found.size
-        found.push(Crossing { period, breach: :forbidden(hazard), cause })
+        latest[crossing.breach] = found.size
+        found.push(crossing)
       }
     }
   }
@@ -204,7 +292,17 @@ fn hazard_crossings(forecast: Forecast, limits: LimitSet) -> List<Crossing> {
   found
 }
 
+spec fn Crossing.covers(self, other: Crossing) -> Bool {
+  @breach == other.breach
+    and @period.start <= other.period.start
+    and other.period.end <= @period.end
+}
+
 fn crossings(forecast: Forecast, limits: LimitSet) -> List<Crossing> {
+  claim every crossing in result { crossing.is_true(forecast, limits) }
+  claim every limit in limits.figures { lists_all(result, forecast, forecast.validity, limit) }
+  claim lists_hazards(result, forecast, forecast.validity, limits)
+
   var found = figure_crossings(forecast, limits.figures) + hazard_crossings(forecast, limits)
   found.sort_by(crossing => crossing.period.start)
   found

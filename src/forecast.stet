@@ -119,20 +119,121 @@ pub fn Forecast.worst(self, period: Period, measure: Measure) -> Outlook {
   worst
 }
 
+pub spec fn Change.states(self, hazard: Hazard) -> Bool {
+  match hazard {
+    :wind(wind) => @stated.wind == wind
+    :weather(group) => @stated.weather is some(groups) and groups.has(group)
+  }
+}
+
+pub spec fn Forecast.prevails(self, hazard: Hazard, moment: Moment) -> Bool {
+  prevailing = in_force(@initial, @changes, moment)
+  hazard.is_among(prevailing.wind, prevailing.weather)
+}
+
+// Whether it prevails, or a change that's under way states it. During a gradual change, that's both
+// the old and the new.
+pub spec fn Forecast.states_at(self, hazard: Hazard, moment: Moment) -> Bool {
+  @prevails(hazard, moment) or any change in @changes {
+    change.period.start <= moment < change.period.end and change.states(hazard)
+  }
+}
+
+// With no cause, whether it prevails as the period begins. Otherwise, whether such a change falls
+// in the period and states it.
+pub spec fn Forecast.brings(self, hazard: Hazard, period: Period, cause: Kind?) -> Bool {
+  kind = cause else return @prevails(hazard, period.start)
+  any change in @changes {
+    change.kind == kind
+      and change.period.start < period.end
+      and period.start < change.period.end
+      and change.states(hazard)
+  }
+}
+
 // Returns each wind and weather group that's stated for any part of the period, with the first
 // change that brings it. That's none if it prevails as the period begins.
 pub fn Forecast.hazards(self, period: Period) -> Map<Hazard, Kind?> {
-  prevailing = @prevailing(period.start)
-  var found = Map<Hazard, Kind?>()
-  for hazard in conditions.hazards(prevailing.wind, prevailing.weather) { found[hazard] = none }
-  for change in @changes {
-    if not change.period.overlaps(period) { continue }
-    for hazard in conditions.hazards(change.stated.wind, change.stated.weather else []) {
-      if not found.has(hazard) { found[hazard] = change.kind }
+  // **Nothing is missed, or made up.**
+  claim every hazard: Hazard {
+    every moment: Moment {
+      if period.has(moment) and @states_at(hazard, moment) { result.has(hazard) }
     }
   }
 
+  claim every hazard, cause in result { @brings(hazard, period, cause) }
+
+  prevailing = @prevailing(period.start)
+  var found = Map<Hazard, Kind?>()
+  add_new(edit found, conditions.hazards(prevailing.wind, prevailing.weather), none)
+  for index, change in @changes {
+    invariant every hazard, cause in found { @brings(hazard, period, cause) }
+    invariant every hazard: Hazard {
+      if @prevails(hazard, period.start) { found.has(hazard) }
+    }
+
+    invariant every earlier in @changes[..index] {
+      every hazard: Hazard {
+        if earlier.period.overlaps(period) and earlier.states(hazard) { found.has(hazard) }
+      }
+    }
+
+    if not change.period.overlaps(period) { continue }
+    add_new(
+      edit found,
+      conditions.hazards(change.stated.wind, change.stated.weather else []),
+      change.kind,
+    )
+  }
+
+  prove every hazard: Hazard {
+    every moment: Moment {
+      if period.has(moment) and @prevails(hazard, moment) { found.has(hazard) }
+    }
+  } by {
+    prevails_only_by_a_change(@initial, @changes, period.start, moment, hazard)
+  }
+
   found
+}
+
+fn add_new(edit found: Map<Hazard, Kind?>, hazards: [Hazard], cause: Kind?) {
+  claim every hazard: Hazard {
+    found.has(hazard) == ((old found).has(hazard) or hazards.has(hazard))
+  }
+
+  claim every hazard, known in found {
+    if (old found).has(hazard) { known == (old found)[hazard] } else { known == cause }
+  }
+
+  for hazard in hazards {
+    if not found.has(hazard) { found[hazard] = cause }
+  }
+}
+
+// What prevails at the later of two moments did so at the earlier, or a change that ended between
+// them stated it.
+proof fn prevails_only_by_a_change(
+  initial: Conditions,
+  changes: [Change],
+  start: Moment,
+  end: Moment,
+  hazard: Hazard,
+) {
+  claim if start <= end
+      and hazard.is_among(
+        in_force(initial, changes, end).wind,
+        in_force(initial, changes, end).weather,
+      ) {
+    hazard.is_among(
+      in_force(initial, changes, start).wind,
+      in_force(initial, changes, start).weather,
+    ) or any change in changes { start < change.period.end <= end and change.states(hazard) }
+  }
+
+  if changes.size > 0 {
+    prevails_only_by_a_change(initial, changes[..changes.size - 1], start, end, hazard)
+  }
 }
 
 // **During a gradual change, the worse of the old and new conditions is tested.**

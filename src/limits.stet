@@ -37,7 +37,18 @@ pub fn LimitSet.lacks_runways(self) -> Bool { @on_runway.has_any() and @runways.
 // It's none if there are no runways.
 pub fn LimitSet.landing(self, wind: Wind) -> Landing? { runways.choose(wind, @runways, @on_runway) }
 
+// A wind can't be beyond the limits where there's no runway to test it on.
+pub spec fn LimitSet.allows(self, hazard: Hazard) -> Bool {
+  match hazard {
+    :wind(wind) => @runways.is_empty()
+      or any runway in @runways { runway.can_take(wind, @on_runway) }
+    :weather(group) => every entry in @avoid { not weather.matches(group, entry) }
+  }
+}
+
 pub fn LimitSet.forbids(self, hazard: Hazard) -> Bool {
+  claim result != @allows(hazard)
+
   match hazard {
     :wind(wind) => @landing(wind) is some(landing) and not landing.is_usable
     :weather(group) => @avoid.any(entry => weather.matches(group, entry))
@@ -224,9 +235,22 @@ pub spec fn Limits.applies(self, limit: Figure, airport: Str) -> Bool {
     or (@general.figures.has(limit) and every other in own { other.measure() != limit.measure() })
 }
 
+// Whether these are the airport's own runways, and its own line or else the general one for each of
+// crosswind, tailwind and the weather to avoid.
+pub spec fn Limits.gives(self, found: LimitSet, airport: Str) -> Bool {
+  own = @by_airport.get(airport) else LimitSet {}
+  found.runways == own.runways
+    and found.on_runway.crosswind
+      == (if own.on_runway.crosswind is none { @general } else { own }).on_runway.crosswind
+    and found.on_runway.tailwind
+      == (if own.on_runway.tailwind is none { @general } else { own }).on_runway.tailwind
+    and found.avoid == (if own.avoid.is_empty() { @general } else { own }).avoid
+}
+
 pub fn Limits.for_airport(self, airport: Str) -> LimitSet {
   // **No limit is dropped,** and none is taken from another airport.
   claim every limit: Figure { result.figures.has(limit) == @applies(limit, airport) }
+  claim @gives(result, airport)
   claim has_no_measure_twice(result.figures)
 
   own = @by_airport.get(airport) else LimitSet {}

@@ -1,5 +1,5 @@
 // Splits a wind into crosswind and tailwind on a runway, and finds the runway to land on.
-import ./conditions { Speed, SpeedUnit, Wind }
+import ./conditions { Speed, SpeedUnit, Wind, meters_in_an_hour }
 
 // One direction of landing. The heading is from true north, as a forecast's winds are.
 pub data Runway { name: Text, heading: Heading }
@@ -52,7 +52,47 @@ fn Runway.angle_to(self, wind: Wind) -> Angle {
   min(turn, 360 - turn)
 }
 
+spec fn sine(degrees: Int) -> Int {
+  turn = degrees.floor_mod(360)
+  if turn <= 90 { return sines[turn] }
+  if turn <= 180 { return sines[180 - turn] }
+  if turn <= 270 { -sines[turn - 180] } else { -sines[360 - turn] }
+}
+
+// These two are before any rounding, in trillionths of a meter in an hour.
+spec fn Runway.exact_crosswind(self, wind: Wind) -> Int {
+  share = if wind.direction is some(from) { sine(from - @heading).abs() } else { whole }
+  meters_in_an_hour(wind.gust else wind.speed) * share
+}
+
+spec fn Runway.exact_tailwind(self, wind: Wind) -> Int {
+  share = if wind.direction is some(from) { max(-sine(from - @heading + 90), 0) } else { whole }
+  meters_in_an_hour(wind.gust else wind.speed) * share
+}
+
+spec fn is_within(exact: Int, limit: Speed?) -> Bool {
+  most = limit else return true
+  exact <= meters_in_an_hour(most) * whole
+}
+
+pub spec fn Runway.can_take(self, wind: Wind, limits: WindLimits) -> Bool {
+  is_within(@exact_crosswind(wind), limits.crosswind)
+    and is_within(@exact_tailwind(wind), limits.tailwind)
+}
+
+spec fn Component.is_rounded_up_from(self, exact: Int, limit: Speed?) -> Bool {
+  step = meters_in_an_hour(Speed { amount: 1, unit: @unit }) * whole
+  @unit == (limit?.unit else SpeedUnit.knots) and (@amount - 1) * step < exact <= @amount * step
+}
+
 fn Runway.landing(self, wind: Wind, limits: WindLimits) -> Landing {
+  claim result.runway == self
+  claim result.crosswind.is_rounded_up_from(@exact_crosswind(wind), limits.crosswind)
+  claim result.tailwind.is_rounded_up_from(@exact_tailwind(wind), limits.tailwind)
+
+  // **Rounding never hides a crossing, or makes one up.**
+  claim result.is_usable == @can_take(wind, limits)
+
   angle = @angle_to(wind)
   (across, behind): (Share, Share) = if wind.direction is none {
     (whole, whole)
@@ -72,6 +112,16 @@ fn Runway.landing(self, wind: Wind, limits: WindLimits) -> Landing {
 // Returns the usable runway that points most nearly into the wind, or else the nearest of all. A
 // tie goes to the first.
 pub fn choose(wind: Wind, runways: [Runway], limits: WindLimits) -> Landing? {
+  claim (result is none) == runways.is_empty()
+  claim if result is some(found) {
+    runways.has(found.runway) and found == found.runway.landing(wind, limits)
+  }
+
+  // **A usable runway is found if there is one.**
+  claim if result is some(found) {
+    found.is_usable == any runway in runways { runway.can_take(wind, limits) }
+  }
+
   runways
     .map(runway => runway.landing(wind, limits))
     .min_by(landing => (not landing.is_usable, landing.runway.angle_to(wind)))

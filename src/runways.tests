@@ -53,13 +53,13 @@ fn sine_bounds(degrees: Int) -> (i128, i128) {
   (sum - 1000, sum + 1000)
 }
 
-fn meters_in_an_hour(unit: SpeedUnit) -> Int {
+fn hourly_meters(unit: SpeedUnit) -> Int {
   if unit is :knots { 1852 } else { 3600 }
 }
 
 // Whether this is the least whole number that's at least the true figure.
 fn is_rounded_up(found: Component, speed: Speed, low: i128, high: i128) -> Bool {
-  (full, step) = (speed.amount * meters_in_an_hour(speed.unit), one * meters_in_an_hour(found.unit))
+  (full, step) = (speed.amount * hourly_meters(speed.unit), one * hourly_meters(found.unit))
   step * (found.amount - 1) < low * full and high * full <= step * found.amount
 }
 
