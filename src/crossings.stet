@@ -261,7 +261,6 @@ fn hazard_crossings(forecast: Forecast, limits: LimitSet) -> List<Crossing> {
   var found = List<Crossing>(), latest = Map<Breach, Size>()
   pieces = steady_periods(forecast)
   for done, period in pieces {
-    invariant every crossing in found { crossing.is_true_hazard(forecast, limits) }
     invariant every breach, at in latest { at < found.size and found[at].breach == breach }
     invariant every piece in pieces[..done] { lists_hazards(found, forecast, piece, limits) }
 

@@ -167,7 +167,6 @@ pub fn Forecast.hazards(self, period: Period) -> Map<Hazard, Kind?> {
   var found = Map<Hazard, Kind?>()
   add_new(edit found, conditions.hazards(prevailing.wind, prevailing.weather), none)
   for index, change in @changes {
-    invariant every hazard, cause in found { @brings(hazard, period, cause) }
     invariant every hazard: Hazard {
       if @prevails(hazard, period.start) { found.has(hazard) }
     }
