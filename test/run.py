@@ -116,3 +116,23 @@ with open("remark.taf") as file:
     saved = file.read()
 assert saved.count(" NXT FCST BY 010300Z") == 25_000
 assert saved.endswith("Within limits for the whole validity.\n")
+
+# Every runway that an airport can have, and as many changes as before, each with its own wind.
+with open("limits.txt", "w") as file:
+    file.write("crosswind 5 kt\ntailwind 5 kt\navoid TS FZRA +SN\n[EGLL]\n")
+    for number in range(1, 37):
+        for side in ["", "L", "C", "R"]:
+            file.write(f"runway {number:02}{side} {number * 10 - 5:03}\n")
+winds = [f"{index % 36 * 10 + 10:03}{100 + index // 36}KT" for index in range(len(lines))]
+with open("winds.taf", "w") as file:
+    for line, wind in zip(lines, winds):
+        file.write(line.replace("24010KT", wind).replace("BR", "TSRA") + "\n")
+
+editor = Editor("winds.taf", "--month", "2027-01")
+editor.press("=" + CTRL_S)
+editor.wait_for("Saved")
+editor.quit()
+with open("winds.taf") as file:
+    saved = file.read()
+assert saved.count("(1 minute): no runway for wind") == 1800
+assert saved.count("to be avoided") == 1 and "(29 hours 59 minutes): thunderstorm" in saved
