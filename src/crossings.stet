@@ -258,6 +258,8 @@ fn hazard_crossings(forecast: Forecast, limits: LimitSet) -> List<Crossing> {
   claim every crossing in result { crossing.is_true_hazard(forecast, limits) }
   claim lists_hazards(result, forecast, forecast.validity, limits)
 
+  if limits.runways.is_empty() and limits.avoid.is_empty() { return [] }
+
   var found = List<Crossing>(), latest = Map<Breach, Size>()
   pieces = steady_periods(forecast)
   for done, period in pieces {
