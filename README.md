@@ -27,12 +27,31 @@ Limits     ────────────────XXXXXXXX────�
 
 The desk's file sets a least visibility (`m` or `SM`), a least ceiling (`ft`), and a most wind and gust (`kt` or `m/s`), for every airport or for one. See [example/limits.txt](example/limits.txt). It's read again at each save. If it can't be used then, the code is still saved, and the screen and the reading say why nothing was compared.
 
+It can also limit the wind on the runway, and list weather to avoid:
+
+```text
+crosswind 25 kt
+tailwind 10 kt
+avoid TS FZRA +SN
+
+[EGLL]
+runway 09L 089
+runway 27R 269
+```
+
+- A `runway` is one direction of landing, with its true heading. Each stated wind needs one runway that meets both limits, with its gust if it has one. VRB counts in full as both. The caret and the reading give each wind's runway and both figures, rounded up.
+- If one of those limits applies and the airport has no runways, it's never called within limits. The verdict is "No runways for this airport", unless something else is wrong.
+- A weather group crosses if it has all the two-letter parts of an entry, so `FZRA` catches `-FZDZRA`, and `TS` catches `VCTS`. An entry with `+` catches only heavy weather. An airport's own `avoid` replaces the general one whole.
+- The chart gains a row for the runway and one for the weather, and the list of hours marks `!RWY` or the group, as `!TSRA`.
+
 Besides the usual groups, the editor knows `M1/4SM`, wind shear such as `WS020/08045KT`, remarks (`RMK`, `AMD NOT SKED` and `AMD LTD TO`), `CNL` and `NIL`.
 
 ## Before you rely on it
 - `P99KT` isn't known, so it's called a mistake.
 - Closing the terminal loses unsaved work.
 - Text that's added below the divider in a saved file is dropped at the next save.
+- A runway's heading isn't checked against its name, so `runway 09 270` is taken as it's written.
+- While a wind turns in a BECMG, only its old and new directions are tested.
 - CAVOK and NSC meet any ceiling limit, though they promise nothing about cloud above 5000 ft.
 
 ## What's proved
@@ -46,11 +65,13 @@ The hours
 - "Worse" means a shorter visibility, a lower ceiling or a stronger wind or gust, exactly, in any mix of meters, miles, knots and meters per second. `M1/4SM` counts as zero.
 
 The limits
-- The airport is the code of the group that was taken for it. The limits that are used are the airport's own, and the general ones for the other measures. None is dropped.
+- The airport is the code of the group that was taken for it. The limits that are used are the airport's own, and the general ones for the lines that it leaves out. None is dropped, and the runways are its own.
 - Once the desk's file has been found unusable, no limit is used, and the assessment has the reason.
-- An hour is marked for a limit if its worst figure is beyond it, and only then.
-- The list of crossings has every moment that's beyond a limit, and no other, with the worst figure and a change that brings it, unless it prevails.
+- An hour is marked for a measure's limit if its worst figure is beyond it, and only then. It's marked for every wind with no usable runway and every group to avoid that's stated for any moment of it, and for none that doesn't prevail as it begins or come from a change that falls in it.
+- The list of crossings has every moment that's beyond a limit, and no other, with the worst figure or with each wind and weather group that crosses, and a change that brings it, unless it prevails.
 - "Within limits" means that no mistake was found, that there's a limit to compare with, and that nothing stated for any moment of the validity crosses one. Each of the other verdicts is given only for its own reason.
+- So with a limit on crosswind or tailwind, it means that the airport has runways, and that every wind stated for any moment has one that meets both limits at once. No weather that's stated matches an entry to avoid. Which groups match an entry is only tested.
+- Crosswind and tailwind are rounded up in the right unit, and a runway is called usable just when its figures before rounding meet the limits. That takes the sines to twelve places. A test of every speed, angle and unit shows that the true sines give the same figures.
 - A forecast with CNL or NIL among its groups is never called within limits.
 
 The periods
@@ -66,7 +87,8 @@ The editor
 - Where a remark ends, that it hides no change, and that wind shear alters no hour. That CNL and NIL are accepted only in their own places.
 - Reading the desk's file, at the start and at each save, and choosing the month of issue.
 - Which overlaps are mistakes and which are cautions, and the problems that aren't about a change's period.
-- An hour's weather and kinds of change, and how the crossings are joined and ordered.
+- Which runway a wind is given, beyond that it's a usable one if there is any.
+- An hour's weather and kinds of change, how the crossings are joined and ordered, and that none is listed twice.
 - The explanations, the screen, the wording of the reading, and saving and quitting, including a full disk, a power cut and two people who save at once.
 
-Drawn forecasts, with every kind of change and a validity of up to 30 hours from any hour, are compared with a minute-by-minute model in src/model.tests. That covers the assessment and its problems, the chart and the list of hours as they're on the screen, and the saved reading.
+Drawn forecasts, with every kind of change and a validity of up to 30 hours from any hour, are compared with a minute-by-minute model in src/model.tests. That covers the assessment and its problems, the chart and the list of hours as they're on the screen, and the saved reading, with and without runways and weather to avoid.

@@ -24,5 +24,17 @@ The chart
   worst that's stated for any part of it. Its limit is on the right.
   Figures are in meters, feet and knots, unless they have another unit.
   A short change is B (BECMG), T (TEMPO), P (PROB), F (FM) or + (several).
-  ░ and X are beyond a limit, as is ! in the list of hours.
-  ? can't be judged, because there's a mistake or there are no limits.
+  Runway is the prevailing wind's, and is shaded if any stated wind has none
+  that's usable. Weather is all that's stated, shaded if it's to be avoided.
+  ░ and X are beyond a limit, as is ! in the list of hours. There, !RWY is
+  a wind with no usable runway, and !TSRA is weather to avoid.
+  ? can't be judged, because there's a mistake, no limits or no runways.
+The desk's file, which is read again at each save
+  visibility 1500 m            The least that's allowed. Also ceiling 400 ft
+  wind 30 kt                   The most. Also gust, and either in m/s
+  crosswind 25 kt              One runway has to meet both of these, with the
+  tailwind 10 kt               gust if there is one. VRB counts in full as both
+  avoid TS FZRA +SN            A group with all the parts of an entry crosses,
+                               even light or nearby. With + it has to be heavy
+  [EGLL]                       An airport, whose lines replace the general ones
+  runway 27L 271               One direction of landing, and its true heading

@@ -452,6 +452,16 @@ test "the help has the rarer groups" {
   }
 }
 
+test "the help has the desk's lines for runways and weather, and their marks" {
+  var screen = editing("", (80, 80))
+  help = screen.press(shift_tab)
+  for words in [
+    "crosswind 25 kt", "tailwind 10 kt", "avoid TS", "runway 27L 271", "!RWY", "no runways",
+  ] {
+    expect help.contains(words)
+  }
+}
+
 test "a cancelled or missing forecast has its own verdict, no problem and no hours" {
   (code, verdict) = each(
     ("TAF AMD EGLL 091900Z 0918/1024 CNL", "Cancelled"),
