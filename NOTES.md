@@ -1,7 +1,7 @@
 # Notes
 
 ## Open questions
-None.
+- Is a line for `!RWY` alone wanted in the short list? The ticket compares only figures, the prevailing direction and weather. A TEMPO that turns the wind across the runway at the same speed alters none of those, so its hours would go unmarked, against rule 4. The list therefore also has a line wherever a mark begins or ends.
 
 ## Rules that must always hold
 1. A temporary change never alters the conditions that follow it.
@@ -17,6 +17,8 @@ None.
 11. "Within limits" means that every wind stated for any minute has one runway that meets both limits at once, and that no weather to avoid is stated.
 12. Rounding never hides a crossing, or makes one up.
 13. A limit that couldn't be tested is never called met.
+14. Every hour's line in the short list is a line of the full list, in the same order, and is about the text that's in the editor now.
+15. F2 never changes my code or its verdict.
 
 ## Other rules
 The code
@@ -75,6 +77,12 @@ Showing winds and weather
 - At the caret and in the reading, each surface wind has its runway and both figures, and says so if no runway is usable. At the caret, a problem with the group comes first.
 - With runways, the chart has a row for the runway of the wind that prevails as the hour begins, shaded if any wind stated in the hour has none usable. With `avoid`, it has a row of the stated weather, shaded where that crosses, which names just the groups that cross if there's no room for all. The code gives up a line for each row.
 - In Hours, the last column begins with `!RWY` for a wind with no usable runway, and then the weather to avoid, as `!TSRA`. The mark comes first so that a narrow screen can't cut it off.
+
+The short list of hours
+- F2 switches Hours between the full list and the short one, and shows Hours from any view. Each list then begins at its top. At a question, F2 does nothing.
+- The program starts with the full list, and the choice lasts until it quits.
+- The short list has the first hour, and each that differs from the hour before in a prevailing figure, the direction, a worst figure, its weather groups or its marks. Figures are compared as the list writes them, and the order of the weather groups doesn't count.
+- It closes with the end of the validity, as `Sun 18 Validity ends.`, where midnight is hour 00 of the next day. With no hours, there's no such line.
 
 Saving
 - A draft with mistakes can be saved, and its reading begins by saying so.
