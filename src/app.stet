@@ -33,6 +33,8 @@ pub type App {
   // What the file held when it was last read or written. It's none if there was no file.
   pub readonly file_text: Text?,
   pub pane: Pane = :chart,
+  // Whether Hours leaves out each hour that only repeats the one before.
+  pub readonly has_short_list: Bool = false,
   pub question: Question? = none,
   pub notice: Notice? = none,
   saved_code: Text,
@@ -74,6 +76,11 @@ pub fn App.mark_saved(edit self) {
   @file_text = @text_to_save()
   @saved_code = @editor.text()
   @saved_issue_date = @assessed.draft.issue_date
+}
+
+pub fn App.switch_list(edit self) {
+  @has_short_list = not @has_short_list
+  @pane = :hours
 }
 
 pub fn App.caret(self) -> Size { @editor.before_cursor.size }

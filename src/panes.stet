@@ -22,7 +22,7 @@ pub fn titles(shown: Pane) -> List<Run> {
 pub fn show(app: App) {
   match app.pane {
     :chart => chart_pane(app.assessed, app.caret())
-    :hours => hours_pane(app.assessed)
+    :hours => hours_pane(app.assessed, app.has_short_list)
     :reading => outline("reading", reading.lines(app.assessed))
     :help => outline("help", help.lines().map(line => Text(line)))
   }
@@ -54,16 +54,32 @@ fn chart_pane(assessed: Assessment, caret: Size) {
   }))
 }
 
-fn hours_pane(assessed: Assessment) {
+fn hours_pane(assessed: Assessment, is_short: Bool) {
   widths = timetable.Widths(assessed.hours, assessed.limits.figures)
   for heading in timetable.headings(widths) { ui.label(heading, style: styles.strong) }
   if assessed.hours.is_empty() { ui.text(why_no_hours(assessed), style: styles.muted) }
-  ui.scroll_list("hours", assessed.hours.size, takes_focus: false, index => {
-    ui.styled_text(
-      timetable.row(assessed.hours[index], assessed.limits.figures, widths),
-      wraps: false,
-    )
-  })
+  if is_short and assessed.hours.last() is some(last) {
+    // With a name of its own, it doesn't begin where the full list was scrolled to.
+    kept = timetable.short_list(assessed.hours)
+    ui.scroll_list("short hours", kept.size + 1, takes_focus: false, line => {
+      if kept.get(line) is some(index) {
+        hour_line(assessed, index, widths)
+      } else {
+        ui.styled_text(timetable.closing_row(last.period.end), wraps: false)
+      }
+    })
+  } else {
+    ui.scroll_list("hours", assessed.hours.size, takes_focus: false, index => {
+      hour_line(assessed, index, widths)
+    })
+  }
+}
+
+fn hour_line(assessed: Assessment, index: Size, widths: timetable.Widths) {
+  ui.styled_text(
+    timetable.row(assessed.hours[index], assessed.limits.figures, widths),
+    wraps: false,
+  )
 }
 
 // A line that isn't indented is a heading.

@@ -49,14 +49,35 @@ pub fn headings(widths: Widths) -> List<Text> {
   ]
 }
 
+// Returns the positions of the hours that have a line in the short list.
+pub fn short_list(hours: [Hour]) -> List<Size> {
+  var kept = List<Size>()
+  for index, hour in hours {
+    if index == 0 or not repeats(hour, hours[index - 1]) { kept.push(index) }
+  }
+
+  kept
+}
+
+// Two figures of one measure are equal just when they're written alike, since each keeps its unit.
+fn repeats(hour: Hour, before: Hour) -> Bool {
+  Measure.all.all(measure => hour.prevailing.figure(measure) == before.prevailing.figure(measure))
+    and hour.prevailing.wind.direction == before.prevailing.wind.direction
+    and hour.worst == before.worst
+    and Set.of(hour.weather) == Set.of(before.weather)
+}
+
+pub fn closing_row(end: Moment) -> List<Run> { [time_run(end), Run { text: "Validity ends." }] }
+
+fn time_run(moment: Moment) -> Run {
+  Run {
+    text: "{calendar.day_text(moment)[..3]} {calendar.clock_text(moment)[..2]}".pad_end(time_width),
+    style: styles.muted,
+  }
+}
+
 pub fn row(hour: Hour, limits: [Figure], widths: Widths) -> List<Run> {
-  start = hour.period.start
-  var runs: List<Run> = [
-    Run {
-      text: "{calendar.day_text(start)[..3]} {calendar.clock_text(start)[..2]}".pad_end(time_width),
-      style: styles.muted,
-    },
-  ]
+  var runs: List<Run> = [time_run(hour.period.start)]
   for measure in Measure.all {
     runs.push(figure_run(hour.prevailing.figure(measure), limits, widths, styles.plain))
   }

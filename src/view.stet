@@ -56,6 +56,7 @@ pub fn show(edit app: App, files: Files) {
   if ui.is_pressed(:tab, mods: :shift) { app.pane = app.pane.step(-1) }
   if ui.is_pressed(:char('g'), mods: :ctrl, help: "next problem") { app.go_to_next_problem() }
   if ui.is_pressed(:function(1), help: "help") { app.pane = :help }
+  if ui.is_pressed(:function(2)) { app.switch_list() }
 
   match app.question {
     some(:quit_unsaved) => quit_dialog(edit app, files)

@@ -4,6 +4,7 @@ import ./samples { foggy_night, opening }
 const left = "\x1b[D"
 const up = "\x1b[A"
 const page_down = "\x1b[6~"
+const f2 = "\x1bOQ"
 const shift_tab = "\x1b[Z"
 const backspace = "\x7f"
 const escape = "\x1b"
@@ -614,4 +615,133 @@ test "on 80 columns, the list marks just the hours that have no runway or weathe
   rows = lines.filter(line => line.starts_with("Sun "))
   expect rows.map(row => row.contains("!")) == [false, true, false, true, false, false]
   expect rows[1].contains(" !RWY -SHRA") and rows[3].contains(" !+TSRA")
+}
+
+// Opens the editor on 80 by 24, with the usual desk's file and `avoid TS`.
+fn listing(code: Str, desk: Str = "{samples.desk_text}avoid TS") -> Editing {
+  var screen = editing_on_ninth(code, desk)
+  screen.session = ui.Session.new((80, 24))
+  screen
+}
+
+// Returns the lines that are in sight below the headings of Hours, after these keys.
+fn Editing.list_lines(edit self, keys: Str) -> List<Text> {
+  lines = @press(keys).lines().map(line => Text(line.trim_suffix("┃").trim_end()))
+  top = lines.find_where(line => line.starts_with("UTC    Vis")) else panic("no list")
+  lines[top + 1..lines.size - 1].filter(line => not line.is_empty())
+}
+
+// An hour's line is named by its time, and any other is given whole.
+fn times(lines: [Text]) -> Text {
+  lines.map(line => Text(if line.contains("│") { line[..6] } else { line[..] })).join(", ")
+}
+
+test "F2 shows the whole forecast on one screen, wherever the full list was scrolled to" {
+  short =
+    "Sun 18, Sun 22, Mon 01, Mon 02, Mon 06, Mon 09, Mon 10, Mon 14, Mon 18, Tue 00 Validity ends."
+  var screen = listing(foggy_night.words().list().join(" "))
+  expect times(screen.list_lines(f2)) == short
+
+  var full = screen.list_lines(f2)
+  for _ in 0..4 {
+    for line in screen.list_lines(page_down) { full.push_unique(line) }
+  }
+
+  expect full.size == 30 and full.all(line => line.contains("│"))
+  expect full[0].starts_with("Sun 18") and full[29].starts_with("Mon 23")
+  expect times(screen.list_lines(f2)) == short
+}
+
+fn short_times(changes: Str) -> Text {
+  var screen = listing("{samples.fair_day} {changes}")
+  times(screen.list_lines(f2))
+}
+
+test "the short list has a line just where a figure, the direction or the weather changes" {
+  (changes, later) = each(
+    ("", ""),
+    ("TEMPO 1002/1004 FEW010", ""),
+    ("TEMPO 0920/0922 -RA TEMPO 0922/1001 VCTS", "Sat 20, Sat 22, Sun 01, "),
+    ("FM100600 27010KT 9999 SCT030", "Sun 06, "),
+    ("TEMPO 1017/1018 4000", "Sun 17, "),
+    // Only what prevails changes at the end of this.
+    ("BECMG 1002/1004 4000", "Sun 02, Sun 04, "),
+    // These are written alike in the list.
+    ("FM100600 24010G10KT CAVOK", ""),
+    ("TEMPO 1002/1004 27010KT", ""),
+    // These are written differently, though they're equally strong.
+    ("FM100600 24000KT CAVOK FM100800 24000MPS CAVOK", "Sun 06, Sun 08, "),
+    ("TEMPO 0920/0922 -RA BR TEMPO 0922/1001 BR -RA", "Sat 20, Sun 01, "),
+  )
+  expect short_times(changes) == "Sat 18, {later}Sun 18 Validity ends."
+}
+
+test "a line of the short list has its own hour's weather and direction" {
+  var screen = listing("{samples.fair_day} TEMPO 0920/0922 -RA TEMPO 0922/1001 VCTS")
+  lines = screen.list_lines(f2)
+  expect lines[1].ends_with(" -RA") and lines[2].ends_with(" !VCTS")
+
+  screen = listing("{samples.fair_day} FM100600 27010KT 9999 SCT030")
+  veering = screen.list_lines(f2)
+  expect veering[0].contains(" 240 │") and veering[1].contains(" 270 │")
+}
+
+test "the short list follows the code, lasts through a save and Tab, and alters no saved file" {
+  var screen = listing(samples.fair_day)
+  _ = screen.press(f2)
+  lines = screen.list_lines(" TEMPO 1002/1004 0800 FG")
+  expect times(lines) == "Sat 18, Sun 02, Sun 04, Sun 18 Validity ends."
+  expect lines[1].contains(" 800! ") and lines[1].ends_with(" FG")
+  expect screen.list_lines(ctrl_s) == lines
+  expect screen.list_lines("\t\t\t\t") == lines
+
+  saved = io.read_text("egll.taf")
+  io.remove("egll.taf")
+  screen = listing("{samples.fair_day} TEMPO 1002/1004 0800 FG")
+  _ = screen.press("\t{ctrl_s}")
+  expect io.read_text("egll.taf") == saved
+}
+
+test "F2 switches the list from every view, and shows it" {
+  var screen = listing(samples.fair_day)
+  to_view = "\t".repeat(each(0..4))
+  expect times(screen.list_lines("{to_view}{f2}")) == "Sat 18, Sun 18 Validity ends."
+  expect times(screen.list_lines("{to_view}{f2}")).starts_with("Sat 18, Sat 19, Sat 20")
+}
+
+test "with no hours, both lists say why, and neither has a closing line" {
+  (code, why) = each(
+    ("TAF AMD EGLL 091900Z 0918/1018 CNL", "With CNL or NIL, there are no hours."),
+    ("TAF EGLL 091700Z NIL", "With CNL or NIL, there are no hours."),
+    (
+      "TAF EGLL 091700Z 0918/1018",
+      "The hours appear once the header and the opening conditions are complete.",
+    ),
+  )
+  var screen = listing(code)
+  for _ in 0..2 { expect screen.list_lines(f2) == [why] }
+}
+
+test "at a question, F2 does nothing" {
+  var screen = listing(samples.fair_day)
+  io.save("egll.taf", "THEIRS")
+  before = screen.press(each("", "\t", f2))
+  (key, question) = each((ctrl_q, "Save your changes"), (ctrl_s, "Someone else has changed"))
+  asked = screen.press(key)
+  expect asked.contains(question) and screen.press(f2) == asked
+  expect screen.press(escape) == before
+}
+
+test "a line that's too long is cut alike in both lists, though only one has a scrollbar" {
+  var screen = listing("{samples.fair_day} TEMPO 0919/0920 +TSRAGR -SHSN BR HZ FU")
+  cut = screen.list_lines(f2)[1]
+  expect cut.ends_with("…") and screen.list_lines(f2)[1] == cut
+}
+
+test "a short list that's too long for the screen scrolls, and stays in sight when an edit shrinks it" {
+  changes = List.filled_by(17, hour => " FM10{(hour + 1).zero_pad(2)}00 240{11 + hour}KT CAVOK")
+  var screen = listing("{samples.fair_day}{changes.join("")}")
+  expect times(screen.list_lines(f2)).starts_with("Sat 18, Sun 01, Sun 02")
+  expect times(screen.list_lines(page_down)).ends_with("Sun 17, Sun 18 Validity ends.")
+  expect times(screen.list_lines("\x17".repeat(17 * 3))) == "Sat 18, Sun 18 Validity ends."
 }
