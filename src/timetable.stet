@@ -60,11 +60,14 @@ pub fn short_list(hours: [Hour]) -> List<Size> {
 }
 
 // Two figures of one measure are equal just when they're written alike, since each keeps its unit.
+// The marks count too, because a wind can turn across the runway and alter no figure.
 fn repeats(hour: Hour, before: Hour) -> Bool {
   Measure.all.all(measure => hour.prevailing.figure(measure) == before.prevailing.figure(measure))
     and hour.prevailing.wind.direction == before.prevailing.wind.direction
     and hour.worst == before.worst
     and Set.of(hour.weather) == Set.of(before.weather)
+    and hour.has_no_runway() == before.has_no_runway()
+    and Set.of(hour.weather_to_avoid()) == Set.of(before.weather_to_avoid())
 }
 
 pub fn closing_row(end: Moment) -> List<Run> { [time_run(end), Run { text: "Validity ends." }] }

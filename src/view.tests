@@ -745,3 +745,28 @@ test "a short list that's too long for the screen scrolls, and stays in sight wh
   expect times(screen.list_lines(page_down)).ends_with("Sun 17, Sun 18 Validity ends.")
   expect times(screen.list_lines("\x17".repeat(17 * 3))) == "Sat 18, Sun 18 Validity ends."
 }
+
+test "the short list has a line where a wind with no runway begins and ends, though no figure changes" {
+  (change, later) = each(
+    ("TEMPO 1002/1004 18028KT", "Sun 02, Sun 04"),
+    ("BECMG 1002/1004 18028KT FM100600 27028KT CAVOK", "Sun 02, Sun 04, Sun 06"),
+    ("FM100210 18028KT CAVOK FM100211 27028KT CAVOK", "Sun 02, Sun 03"),
+  )
+  var screen =
+    listing("TAF EGLL 091700Z 0918/1018 27028KT CAVOK {change}", samples.runway_desk_text)
+  lines = screen.list_lines(f2)
+  expect times(lines) == "Sat 18, {later}, Sun 18 Validity ends."
+  for index, line in lines {
+    expect line.ends_with("!RWY") == (0 < index < lines.size - 2)
+  }
+}
+
+// The first FM's weather is listed for its hour, but it never prevails, so it isn't marked there.
+test "the short list has a line where weather that's already listed gains its mark" {
+  var screen = listing(
+    "{samples.fair_day} FM100200 24010KT 9999 TS NSC FM100200 24010KT CAVOK TEMPO 1003/1004 TS"
+  )
+  lines = screen.list_lines(f2)
+  expect times(lines) == "Sat 18, Sun 02, Sun 03, Sun 04, Sun 18 Validity ends."
+  expect lines[1].ends_with(" TS") and lines[2].ends_with(" !TS")
+}
