@@ -9,6 +9,7 @@ import ./samples
 import ./view
 
 const ctrl_s = "\x13"
+const f2 = "\x1bOQ"
 const titles: List<Text> = ["Visibility", "Ceiling", "Wind", "Gust"]
 
 with Fs, Disk, FileInfo, FileControl = samples.disk_with_limits("")
@@ -162,14 +163,44 @@ fn Model.hour_row(self, hour: Int) -> Text {
   (words + @weather_in_hour(hour).filter(code => not marks.has(code))).join(" ")
 }
 
+// Returns the two lines of headings in Hours, and then those of the list.
+fn list_lines(expected: Model, keys: Str) -> List<Text> {
+  lines = screen(expected, keys, 110)
+  headings = lines.find_where(line => line.starts_with("UTC")) else panic("no list")
+  lines[headings - 1..lines.size - 1].filter(line => not line.is_blank())
+}
+
 test "the list of hours shows the model's figures for every hour, and no more" (sample: Sample) {
   expected = sample.model()
-  lines = screen(expected, "\t", 110)
-  headings = lines.find_where(line => line.starts_with("UTC")) else panic("no list")
-  expect lines[headings + 1..lines.size - 1]
-      .filter(line => not line.is_blank())
-      .map(line => line.words().list().join(" "))
+  expect list_lines(expected, "\t")[2..].map(line => line.words().list().join(" "))
     == List.filled_by(expected.hours, hour => expected.hour_row(hour))
+}
+
+// All that an hour's line says but its time, with its weather groups and marks in a fixed order.
+fn Model.gist(self, hour: Int) -> Text {
+  minute = hour * 60
+  figures = List.filled_by(
+    model.measures,
+    measure => "{@prevailing(measure, minute).short} {@worst_in_hour(measure, hour).short}",
+  )
+  groups = @weather_in_hour(hour) + @marks_in_hour(hour).map(mark => "!{mark}")
+  "{figures.join(" ")} {@wind_at(minute).code[..3]} {groups.sorted().join(" ")}"
+}
+
+test "the short list has the full list's own line for each hour that differs in the model" (
+  sample: Sample,
+) {
+  expected = sample.model()
+  full = list_lines(expected, "\t")
+  gists = List.filled_by(expected.hours, hour => expected.gist(hour))
+  var short = copy full[..2]
+  for hour, gist in gists {
+    if hour == 0 or gist != gists[hour - 1] { short.push(full[2 + hour]) }
+  }
+
+  end = expected.hours * 60
+  short.push("{expected.day(end)[..3]} {expected.hour(end)} Validity ends.")
+  expect list_lines(expected, f2) == short
 }
 
 fn Model.clock(self, minute: Int) -> Text { "{@hour(minute)}:{minute.floor_mod(60).zero_pad(2)}" }

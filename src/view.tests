@@ -4,6 +4,7 @@ import ./samples { foggy_night, opening }
 const left = "\x1b[D"
 const up = "\x1b[A"
 const page_down = "\x1b[6~"
+const f1 = "\x1bOP"
 const f2 = "\x1bOQ"
 const shift_tab = "\x1b[Z"
 const backspace = "\x7f"
@@ -770,3 +771,19 @@ test "the short list has a line where weather that's already listed gains its ma
   expect times(lines) == "Sat 18, Sun 02, Sun 03, Sun 04, Sun 18 Validity ends."
   expect lines[1].ends_with(" TS") and lines[2].ends_with(" !TS")
 }
+
+// Any key for the view ends a step of undo, so the other editor gets F1 in place of each F2.
+test "F2 changes nothing about the code, wherever it comes among other keys" (choices: Choices) {
+  keys = [f2, f2, left, up, backspace, ctrl_r, ctrl_z, " ", "0", "9", "\x17", "\x19", "\t"]
+  var screen = editing(foggy_night), other = editing(foggy_night)
+  for choice in choices {
+    key = keys[choice % keys.size]
+    before = screen.app.code_state()
+    _ = screen.press(key)
+    _ = other.press(if key == f2 { f1 } else { key })
+    expect screen.app.code_state() == other.app.code_state()
+    if key == f2 { expect screen.app.code_state() == before }
+  }
+}
+
+fn App.code_state(self) -> (Text, Size, Assessment) { (@editor.text(), @caret(), @assessed) }
