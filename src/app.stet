@@ -79,6 +79,9 @@ pub fn App.mark_saved(edit self) {
 }
 
 pub fn App.switch_list(edit self) {
+  // **The code and its verdict are left alone,** as is all else but what's shown.
+  claim identical(self, App { ..old self, has_short_list: not old @has_short_list, pane: :hours })
+
   @has_short_list = not @has_short_list
   @pane = :hours
 }

@@ -51,6 +51,24 @@ pub fn headings(widths: Widths) -> List<Text> {
 
 // Returns the positions of the hours that have a line in the short list.
 pub fn short_list(hours: [Hour]) -> List<Size> {
+  // They're hours of the full list, in its order.
+  claim every index in result { index < hours.size }
+  claim every line in 1..result.size { result[line - 1] < result[line] }
+
+  // Just the hours that repeat the one before are left out.
+  claim every index, hour in hours {
+    result.has(index) == (index == 0 or not are_alike(hour, hours[index - 1]))
+  }
+
+  // **Nothing is hidden, or made to last.** Each hour has a line above it or of its own, and the
+  // last of those is true of it, marks and all.
+  claim hours.is_empty() or result.first() == 0
+  claim every line, first in result {
+    every index in first..(result.get(line + 1) else hours.size) {
+      are_alike(hours[index], hours[first])
+    }
+  }
+
   var kept = List<Size>()
   for index, hour in hours {
     if index == 0 or not repeats(hour, hours[index - 1]) { kept.push(index) }
@@ -59,9 +77,24 @@ pub fn short_list(hours: [Hour]) -> List<Size> {
   kept
 }
 
+spec fn are_alike(hour: Hour, other: Hour) -> Bool {
+  (every measure: Measure {
+    hour.prevailing.figure(measure) == other.prevailing.figure(measure)
+  })
+    and hour.prevailing.wind.direction == other.prevailing.wind.direction
+    and hour.worst == other.worst
+    and hour.has_no_runway() == other.has_no_runway()
+    and every code: Text {
+      hour.weather.has(code) == other.weather.has(code)
+        and hour.weather_to_avoid().has(code) == other.weather_to_avoid().has(code)
+    }
+}
+
 // Two figures of one measure are equal just when they're written alike, since each keeps its unit.
 // The marks count too, because a wind can turn across the runway and alter no figure.
 fn repeats(hour: Hour, before: Hour) -> Bool {
+  claim result == are_alike(hour, before)
+
   Measure.all.all(measure => hour.prevailing.figure(measure) == before.prevailing.figure(measure))
     and hour.prevailing.wind.direction == before.prevailing.wind.direction
     and hour.worst == before.worst
