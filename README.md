@@ -24,6 +24,9 @@ Limits     ────────────────XXXXXXXX────�
 | Ctrl-G | Go to the next problem |
 | Ctrl-Z, Ctrl-R | Undo, redo |
 | F1 | Help, with the groups of the code and the chart's signs |
+| F2 | Switch Hours between the full list and a short one, and show it |
+
+The short list leaves out each hour that has the same figures, direction, weather groups and marks as the one before. So a line stands for its own hour and all those up to the next line. The last gives the end of the validity, as `Sun 18 Validity ends.`
 
 The desk's file sets a least visibility (`m` or `SM`), a least ceiling (`ft`), and a most wind and gust (`kt` or `m/s`), for every airport or for one. See [example/limits.txt](example/limits.txt). It's read again at each save. If it can't be used then, the code is still saved, and the screen and the reading say why nothing was compared.
 
@@ -79,8 +82,12 @@ The periods
 - A change that leaves the validity has a mistake.
 - A change that overlaps earlier ones, or is on the wrong side of them where one of the two is an FM, has a problem that names each of them. If more than ten clash with it in the same way, it's proved only that it has the problem.
 
+The short list of hours
+- It picks hours of the full list, in order: the first, and just those that differ from the hour before in a prevailing or worst figure, the direction, the weather groups or the marks for runway and weather. So every hour has the same of all those as the line that stands for it.
+
 The editor
 - The assessment that it holds is always that of its current text, and of the limits that it was last given.
+- Switching between the lists changes only which list and view are shown.
 
 ## What's only tested
 - Decoding the groups, finding the airport among them, and gathering the rest into the opening conditions and the changes, each with its kind. That a change which can't be read is a mistake, and is left out.
@@ -89,6 +96,7 @@ The editor
 - Which overlaps are mistakes and which are cautions, and the problems that aren't about a change's period.
 - Which runway a wind is given, beyond that it's a usable one if there is any.
 - An hour's weather and kinds of change, how the crossings are joined and ordered, and that none is listed twice.
+- What F2 does in each view and at a question, how the short list's lines are drawn, and its closing line.
 - The explanations, the screen, the wording of the reading, and saving and quitting, including a full disk, a power cut and two people who save at once.
 
-Drawn forecasts, with every kind of change and a validity of up to 30 hours from any hour, are compared with a minute-by-minute model in src/model.tests. That covers the assessment and its problems, the chart and the list of hours as they're on the screen, and the saved reading, with and without runways and weather to avoid.
+Drawn forecasts, with every kind of change and a validity of up to 30 hours from any hour, are compared with a minute-by-minute model in src/model.tests. That covers the assessment and its problems, the chart and both lists of hours as they're on the screen, and the saved reading, with and without runways and weather to avoid.

@@ -1,6 +1,7 @@
 Keys
   Ctrl-S save   Ctrl-Q quit   Ctrl-Z undo   Ctrl-R redo   Ctrl-G next problem
   Tab or Shift-Tab change this view, and Page Up or Page Down scroll it.
+  F2 switches Hours between the full list and a short one, without repeats.
   Ctrl-K cuts to the line's end, Ctrl-W cuts a group, and Ctrl-Y puts it back.
 The code
   TAF EGLL 091700Z 0918/1018   Airport, time of issue, validity (day and hour)

@@ -464,6 +464,11 @@ test "the help has the desk's lines for runways and weather, and their marks" {
   }
 }
 
+test "the help has F2 on its first page" {
+  var screen = editing("")
+  expect screen.press(f1).contains("\n  F2 switches Hours between the full list and a short one")
+}
+
 test "a cancelled or missing forecast has its own verdict, no problem and no hours" {
   (code, verdict) = each(
     ("TAF AMD EGLL 091900Z 0918/1024 CNL", "Cancelled"),
