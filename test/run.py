@@ -10,6 +10,8 @@ import termios
 
 CTRL_Q = "\x11"
 CTRL_S = "\x13"
+F2 = "\x1bOQ"
+PAGE_DOWN = "\x1b[6~"
 
 
 class Editor:
@@ -136,3 +138,22 @@ with open("winds.taf") as file:
     saved = file.read()
 assert saved.count("(1 minute): no runway for wind") == 1800
 assert saved.count("to be avoided") == 1 and "(29 hours 59 minutes): thunderstorm" in saved
+
+# The short list of that forecast, in which every hour differs from the one before.
+editor = Editor("winds.taf")
+editor.press(F2)
+editor.wait_for("!RWY")
+editor.press(PAGE_DOWN * 4)
+editor.wait_for("Validity")
+editor.quit()
+
+# A validity of a month is a mistake, but has 720 hours. Each has the same 216 groups to avoid.
+kinds = ["DZ", "RA", "SN", "SG", "PL", "GR"]
+groups = [f"TS{first}{second}{third}" for first in kinds for second in kinds for third in kinds]
+with open("month.taf", "w") as file:
+    file.write(f"TAF EGLL 161700Z 0100/3100 24010KT 9999 {' '.join(groups)} NSC")
+
+editor = Editor("month.taf", "--month", "2027-01")
+editor.press(F2)
+editor.wait_for("Validity")
+editor.quit()
