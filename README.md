@@ -58,45 +58,51 @@ Besides the usual groups, the editor knows `M1/4SM`, wind shear such as `WS020/0
 - CAVOK and NSC meet any ceiling limit, though they promise nothing about cloud above 5000 ft.
 
 ## What's proved
-The proofs begin once the text has been split into decoded groups and the desk's file has been read. They end at the figures, marks and messages, before those are drawn or saved. They say nothing about a panic.
+The proofs are about the forecast and the limits as the program has read them. Reading them is only tested, and so is drawing or saving the results. The proofs don't rule out a crash. Below, "stated" means in the opening conditions or a change. It leaves out wind shear, and all that's taken for a remark, which can include a mistyped change.
 
 The hours
-- Every hour of the validity is there, in order, with the conditions that prevail as it begins. Those are the opening conditions, changed by each immediate or gradual change that is complete, in order of time. A change replaces just the elements that it states.
-- What prevails is the same with or without the temporary and probable changes.
-- An hour's worst figure prevails as it begins, or comes from a change that falls in it, and nothing that's stated for any moment of the hour is worse.
-- During a gradual change, the worst is at least as bad as both the old and the new conditions.
-- "Worse" means a shorter visibility, a lower ceiling or a stronger wind or gust, exactly, in any mix of meters, miles, knots and meters per second. `M1/4SM` counts as zero.
+- Every hour of the validity is there, in order, with the conditions that prevail as it begins. Those are the opening conditions, changed in order of time by each FM or BECMG that is complete. A change replaces just the elements that it states.
+- What prevails is the same with or without the TEMPO and PROB changes.
+- Nothing that's stated for any moment of an hour is worse than its worst figure. That figure prevails as the hour begins, or comes from a change in that hour.
+- During a BECMG, the worst is at least as bad as both the old and the new conditions.
+- "Worse" means a shorter visibility, a lower ceiling or a stronger wind or gust. Meters, miles, knots and meters per second are compared exactly, and `M1/4SM` counts as zero.
 
 The limits
-- The airport is the code of the group that was taken for it. The limits that are used are the airport's own, and the general ones for the lines that it leaves out. None is dropped, and the runways are its own.
-- Once the desk's file has been found unusable, no limit is used, and the assessment has the reason.
-- An hour is marked for a measure's limit if its worst figure is beyond it, and only then. It's marked for every wind with no usable runway and every group to avoid that's stated for any moment of it, and for none that doesn't prevail as it begins or come from a change that falls in it.
-- The list of crossings has every moment that's beyond a limit, and no other, with the worst figure or with each wind and weather group that crosses, and a change that brings it, unless it prevails.
-- "Within limits" means that no mistake was found, that there's a limit to compare with, and that nothing stated for any moment of the validity crosses one. Each of the other verdicts is given only for its own reason.
-- So with a limit on crosswind or tailwind, it means that the airport has runways, and that every wind stated for any moment has one that meets both limits at once. No weather that's stated matches an entry to avoid. Which groups match an entry is only tested.
-- Crosswind and tailwind are rounded up in the right unit, and a runway is called usable just when its figures before rounding meet the limits. That takes the sines to twelve places. A test of every speed, angle and unit shows that the true sines give the same figures.
-- A forecast with CNL or NIL among its groups is never called within limits.
+- An airport gets all of its own limits, and the general ones for the lines that it leaves out. Its runways are its own.
+- Once the desk's file has been found unusable, nothing is compared with any limit.
+- An hour is marked for visibility, ceiling, wind or gust if its worst figure is beyond the limit, and only then.
+- An hour is marked for weather to avoid, or for a wind that none of the airport's runways can take, if that's stated for any moment of it. No such mark is made up. An airport with no runways gets no mark for crosswind or tailwind.
+- The list of crossings has every moment that's beyond a limit, and no other. It gives the worst figure, or each wind and weather group that crosses.
+- A crossing that's called "prevailing" does prevail, and one that names a change happens during such a change. That a prevailing crossing is never put down to a change, such as a PROB30, is only tested.
+- Crosswind and tailwind are rounded up in their limit's unit, and rounding never changes whether a runway is usable. The table of sines behind them is only tested, at every speed and angle and in both units.
+
+The verdict
+- "Within limits" means that no mistake was found, that there's a limit to compare with, and that nothing stated for any moment of the validity crosses one.
+- With a limit on crosswind or tailwind, it also means that the airport has runways, and that every stated wind has one that meets both limits at once.
+- A forecast with CNL or NIL outside a remark is never called within limits.
+- Each of the other verdicts is given only for its own reason.
 
 The periods
-- The validity and each change begin and end at just the times that are written, if those are within twelve days of the issue date. So they keep their length across midnight and a month's end.
-- A change that leaves the validity has a mistake.
-- A change that overlaps earlier ones, or is on the wrong side of them where one of the two is an FM, has a problem that names each of them. If more than ten clash with it in the same way, it's proved only that it has the problem.
+- The validity and each change begin and end at just the times that are written, if those are within twelve days of the date of issue. So they keep their length across midnight and a month's end.
+- A change that leaves the validity is reported as a mistake.
+- Every overlap of two changes is reported, and so is a change on the wrong side of an FM. The later one's message names the earlier ones. Past ten that clash with it in the same way, it's proved only that there's a message.
 
 The short list of hours
-- It picks hours of the full list, in order: the first, and just those that differ from the hour before in a prevailing or worst figure, the direction, the weather groups or the marks for runway and weather. So every hour has the same of all those as the line that stands for it.
-
-The editor
-- The assessment that it holds is always that of its current text, and of the limits that it was last given.
+- It has the first hour, and then, in order, just those that differ from the hour before in a figure, the prevailing direction, the weather groups or the marks. So each line is true of every hour that it stands for.
 - Switching between the lists changes only which list and view are shown.
 
+The editor
+- Its hours, crossings and verdict are always those of the text that's in it now, and of the limits that it was last given.
+
 ## What's only tested
-- Decoding the groups, finding the airport among them, and gathering the rest into the opening conditions and the changes, each with its kind. That a change which can't be read is a mistake, and is left out.
-- Where a remark ends, that it hides no change, and that wind shear alters no hour. That CNL and NIL are accepted only in their own places.
-- Reading the desk's file, at the start and at each save, and choosing the month of issue.
+- Decoding the groups, finding the airport and the date of issue, and gathering the rest into the opening conditions and the changes, each with its kind. That a change which can't be read is a mistake, and is left out.
+- Where a remark ends, that it hides no correctly written change, and that wind shear alters no hour. That CNL and NIL are accepted only in their own places.
+- Reading the desk's file, at the start and at each save, and saying why it can't be used.
+- Which weather groups match an entry to avoid.
 - Which overlaps are mistakes and which are cautions, and the problems that aren't about a change's period.
 - Which runway a wind is given, beyond that it's a usable one if there is any.
 - An hour's weather and kinds of change, how the crossings are joined and ordered, and that none is listed twice.
 - What F2 does in each view and at a question, how the short list's lines are drawn, and its closing line.
 - The explanations, the screen, the wording of the reading, and saving and quitting, including a full disk, a power cut and two people who save at once.
 
-Drawn forecasts, with every kind of change and a validity of up to 30 hours from any hour, are compared with a minute-by-minute model in src/model.tests. That covers the assessment and its problems, the chart and both lists of hours as they're on the screen, and the saved reading, with and without runways and weather to avoid.
+Generated forecasts, with every kind of change and a validity of up to 30 hours from any hour, are compared with a minute-by-minute model in src/model.tests. That covers the assessment and its problems, the chart and both lists of hours as they're on the screen, and the saved reading, with and without runways and weather to avoid.
