@@ -47,3 +47,35 @@ README.md or NOTES.md names each of these gaps, or allows it. I saw each one, an
 7. **Should CAVOK and NSC meet a ceiling limit above 5000 ft?** NSC is "Within limits" against `ceiling 6000 ft`.
 
 The last ticket settled that a runway's heading isn't checked against its name. So with the slip `runway 27R 089`, `09020KT` is "Within limits" against `tailwind 5 kt`.
+
+## 9 January 2027, at eea585e
+The code is as it was at the review above, so its bug and questions still stand. I read the code again, and typed into the built program to try what that review didn't:
+- Quitting after a save that was refused or failed, and after the forecast or the desk's file had changed.
+- 64 keys, each in the code and at both questions. F1, F2 and capitals as other terminals send them, and resizing at a question.
+- Cutting, putting back and undoing, and pasting tabs and control characters.
+- Paging through long readings and lists of crossings, and which cause a crossing names where changes overlap.
+- The forms of the command line, months from year 0 to 9999, and a file's permissions.
+- Opening the wrong file, such as 500 forecasts or 100 KB of prose, and a desk's file of 6,000 airports. No key took more than about 0.1 s.
+
+I found one bug, which loses work, and no wrong verdict. The screen, the month and H are as above, and the desk's file is `visibility 1500 m`.
+
+### Bug: quitting doesn't ask after a save that didn't happen, if the code was saved once before
+Rule 7 of NOTES.md says that "quitting never discards my work without asking". In both cases below, the program has just found that the file doesn't hold her code, so the editor has the only copy. The title should say "(not saved)", and Ctrl-Q should ask. Instead, the title is that of a saved forecast, and Ctrl-Q ends the program at once, with status 0 and nothing printed.
+
+1. **A colleague's version replaces hers.**
+   - She and a colleague both open a file that holds H.
+   - She types ` TEMPO 1002/1004 0200 FG`, and presses Ctrl-S.
+   - The colleague types `=`, and presses Ctrl-S and Ctrl-O.
+   - She presses Ctrl-S, and sees "Someone else has changed this file". She presses Escape to go back, and then Ctrl-Q.
+
+   Her fog is gone, and the file says "Within limits for the whole validity." She had declined to overwrite their version, but was never asked about discarding her own. Ctrl-C twice at that question does the same.
+
+2. **The save fails.** She types H into `d/f.taf` and saves it, and then the folder `d` is removed. Ctrl-S says `Not saved: "d/f.taf": no such file or folder`. Ctrl-Q quits without asking, and the forecast is nowhere.
+
+### For the owner to decide
+README.md or NOTES.md allows each of these, or could be read so. I saw each one, and each could hurt a user. The worst is first.
+
+1. **Should "save and quit" show a verdict that the save has changed?** She adds ` TEMPO 1002/1004 2000 BR` to H, and the screen says "Within limits". The desk raises its limit to `visibility 3000 m`, and she presses Ctrl-Q and Y. The saved reading crosses the limits, but the program closes and prints nothing, so the last verdict that she saw is "Within limits". It's the same if the desk's file has become unusable, though README.md says that the screen then says why.
+2. **Should opening a file warn that its reading is out of date?** Save `H TEMPO 1002/1004 2000 BR`, change `2000 BR` to `0200 FG` in another editor, and open it again. The screen says "Crosses limits", the title is that of a saved forecast, and Ctrl-Q doesn't ask. The file keeps the fog above "Within limits for the whole validity." An old reading also stays if the desk raises its limit.
+3. **Should a crossing be called a 30% chance when more than that is forecast?** `H FM100200 24010KT 1200 BR SCT030 PROB30 1002/1006 0400 FG FM100600 24010KT 9999 SCT030` has just one crossing, "visibility 400 m, below 1500 m (30% chance)". The list doesn't say that the prevailing 1200 m is below the limit for all four hours, though the chart shades it. With `H TEMPO 1002/1006 0400 FG PROB30 1002/1005 0400 FG`, three of the TEMPO's four hours are listed only as a 30% chance.
+4. **Should a plain N discard work?** Ctrl-Q is next to Ctrl-W, which cuts a group. If she hits it by mistake and types on with `BKN008`, the N answers the question, and all that's unsaved is lost. The question about overwriting takes Ctrl-O so that typing on can't answer it.
