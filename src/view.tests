@@ -19,7 +19,7 @@ const ctrl_z = "\x1a"
 
 with Fs, Disk, FileInfo, FileControl = samples.disk_with_limits(samples.desk_text)
 
-type Editing { app: App, session: ui.Session }
+type Editing { app: App, session: ui.Session, files: Files = samples.files() }
 
 fn editing(code: Str, size: (Int, Int) = (80, 24)) -> Editing {
   var app =
@@ -29,9 +29,7 @@ fn editing(code: Str, size: (Int, Int) = (80, 24)) -> Editing {
 }
 
 fn Editing.frame(edit self) -> Frame {
-  @session.render((edit provider) => with ui.View = edit provider {
-    show(edit @app, samples.files())
-  })
+  @session.render((edit provider) => with ui.View = edit provider { show(edit @app, @files) })
 }
 
 // Returns the text on the screen after these keys.
@@ -285,6 +283,62 @@ test "a colleague's version is replaced only when she says so" {
   expect saved_code() == "THEIRS" and not screen.session.has_quit()
   _ = screen.press("{ctrl_s}{ctrl_o}")
   expect saved_code() == opening
+}
+
+const fog = " TEMPO 1002/1004 0200 FG"
+
+// Opens the file as main does, with a desk's file that has one limit.
+fn opened(path: Path = "egll.taf") -> Editing {
+  io.save("limits.txt", "visibility 1500 m\n")
+  month = time.YearMonth { year: 2027, month: 1 }
+  Editing {
+    app: App.new(document.load(path), limits.load("limits.txt"), samples.ninth.today, month),
+    session: ui.Session.new((80, 24)),
+    files: Files { ..samples.files(), forecast: path },
+  }
+}
+
+fn Editing.expect_unsaved(edit self) {
+  expect @press("").contains("(not saved)")
+  expect @press(ctrl_q).contains("Save your changes") and not @session.has_quit()
+  _ = @press(escape)
+}
+
+fn Editing.expect_quits_at_once(edit self) {
+  expect not @press("").contains("(not saved)") and not @session.has_quit()
+  _ = @press(ctrl_q)
+  expect @session.has_quit()
+}
+
+test "after a save that's refused, quitting asks until a save succeeds" {
+  io.save("egll.taf", samples.fair_day)
+  var hers = opened(), theirs = opened()
+  _ = hers.press("{fog}{ctrl_s}")
+  _ = theirs.press("={ctrl_s}{ctrl_o}")
+  expect hers.press(ctrl_s).contains("Someone else has changed this file")
+  _ = hers.press(escape)
+  hers.expect_unsaved()
+
+  _ = hers.press("{ctrl_s}{ctrl_o}")
+  expect saved_code() == "{samples.fair_day}{fog}"
+  hers.expect_quits_at_once()
+}
+
+test "after a save that fails, quitting asks until a save succeeds, even after an undo" {
+  io.make_folders("d")
+  var screen = opened("d/f.taf")
+  _ = screen.press("{samples.fair_day}{ctrl_s}")
+  io.remove_tree("d")
+  expect screen.press(ctrl_s).contains("Not saved: ")
+  screen.expect_unsaved()
+
+  _ = screen.press("={ctrl_z}")
+  expect screen.app.editor.text() == samples.fair_day
+  screen.expect_unsaved()
+
+  io.make_folders("d")
+  expect screen.press(ctrl_s).contains("Saved, with its reading.")
+  screen.expect_quits_at_once()
 }
 
 test "typing on after Ctrl-S doesn't replace a colleague's version" {
