@@ -230,11 +230,16 @@ type Act =
 // Bounded for the same reason as Choices.
 type Acts = List<Act> where it.size <= 40
 
-test "whatever happens, work is lost or replaced only when she says so" (acts: Acts) {
+// Drawn acts seldom save twice, so most runs begin with a save, a drawn act and another save.
+test "whatever happens, work is lost or replaced only when she says so" (
+  between_saves: Act?,
+  later: Acts,
+) {
+  acts = if between_saves is some(act) { [Act.save, act, Act.save] + later } else { later }
   var screen = editing(opening)
 
-  // What she last saved, and what a colleague has saved since.
-  var hers = "", theirs: Text? = none
+  // What her last save left in the file, if it succeeded, and what a colleague has saved since.
+  var hers: Text? = "", theirs: Text? = none
   for index, act in acts {
     before = screen.press("")
     match act {
@@ -256,13 +261,24 @@ test "whatever happens, work is lost or replaced only when she says so" (acts: A
       }
     }
 
-    is_replaced = act is :replace and before.contains("Someone else has changed this file")
+    asked_to_quit = before.contains("Save your changes")
+    asked_to_replace = before.contains("Someone else has changed this file")
+    is_replaced = act is :replace and asked_to_replace
     if is_replaced and saved_code() == screen.app.editor.text() { theirs = none }
-    if theirs is some(code) { expect saved_code() == code } else { hers = saved_code() else "" }
+    if theirs is some(code) { expect saved_code() == code }
 
+    after = screen.press("")
+    if is_replaced
+        or (act is :yes and asked_to_quit)
+        or (act is :save and not asked_to_quit and not asked_to_replace) {
+      hers = if after.contains("\nSaved, ") { saved_code() } else { none }
+      expect hers is none or hers == screen.app.editor.text()
+    }
+
+    is_safe = hers == screen.app.editor.text()
+    expect after.contains("(not saved)") != is_safe
     if screen.session.has_quit() {
-      is_discarded = act is :no and before.contains("Save your changes")
-      expect is_discarded or hers == screen.app.editor.text()
+      expect is_safe or (act is :no and asked_to_quit)
       return
     }
   }
