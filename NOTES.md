@@ -88,5 +88,6 @@ Saving
 - A draft with mistakes can be saved, and its reading begins by saying so.
 - All that's below the file's divider is rewritten at each save, so text that was added there before the file was opened is dropped without asking. A file with no divider is all code.
 - If someone else has changed the file since it was opened, saving asks before replacing it. Only Ctrl-O says yes, so typing on can't answer.
+- Once a save has been refused or has failed, the code counts as unsaved until a save succeeds, whatever is edited or undone. So the title says "(not saved)", and quitting asks.
 - Ctrl-C is the same as Ctrl-Q. At a question, Ctrl-C and Ctrl-Z go back, as Escape does.
 - After a signal, unsaved code is printed and the file is left alone, so closing the terminal loses it.

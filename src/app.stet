@@ -39,6 +39,8 @@ pub type App {
   pub notice: Notice? = none,
   saved_code: Text,
   saved_issue_date: Date?,
+  // After a save that was refused or failed, the file may not hold even `saved_code`.
+  has_failed_to_save: Bool = false,
   desk: Limits,
   // What the text was last read with.
   dating: Dating,
@@ -61,7 +63,9 @@ pub fn App.new(take file_text: Text?, take desk: Limits, today: Date, month: Yea
   }
 }
 
-pub fn App.has_unsaved_changes(self) -> Bool { @editor.text() != @saved_code }
+pub fn App.has_unsaved_changes(self) -> Bool {
+  @has_failed_to_save or @editor.text() != @saved_code
+}
 
 pub fn App.use_limits(edit self, take desk: Limits) {
   claim identical(@desk, old desk)
@@ -76,7 +80,10 @@ pub fn App.mark_saved(edit self) {
   @file_text = @text_to_save()
   @saved_code = @editor.text()
   @saved_issue_date = @assessed.draft.issue_date
+  @has_failed_to_save = false
 }
+
+pub fn App.mark_not_saved(edit self) { @has_failed_to_save = true }
 
 pub fn App.switch_list(edit self) {
   // **The code and its verdict are left alone,** as is all else but what's shown.

@@ -85,6 +85,16 @@ test "a signal leaves the file alone, and prints what wasn't saved" {
   expect Stdout.out.ends_with("TAF\nEGLL 0109\n") and io.read_text("egll.taf") == "TAF\nEGLL"
 }
 
+test "a signal prints the code after a save that failed, even with no edit" {
+  run_as_written()
+  io.save("egll.taf", "TAF\nEGLL")
+  Fs.free_bytes = 0
+  Stdin.after(1s, ctrl_s)
+  Signals.after(2s, :term)
+  _ = main()
+  expect Stdout.out.ends_with("TAF\nEGLL\n")
+}
+
 test "the limits can't be opened as the forecast" {
   run_as_written()
   Env.arguments = ["limits.txt", "--limits", "limits.txt"]

@@ -76,6 +76,7 @@ fn save(edit app: App, files: Files, is_forced: Bool = false) {
       document.save(files.forecast, text, app.file_text)
     }
   } catch e {
+    app.mark_not_saved()
     match e {
       document.ChangedElsewhere(_) => app.question = :overwrite
       io.Error(error) => app.notice = Notice { text: "Not saved: {error}", is_failure: true }
