@@ -233,6 +233,49 @@ fn crossing_lines(found: Assessment) -> List<Text> {
   found.crossings.map(crossing => crossing_text(crossing, found.limits))
 }
 
+fn crossings_of(code: Str) -> List<Text> {
+  crossing_lines(assessed_on_ninth(code, "visibility 1500 m\navoid TS"))
+}
+
+test "a crossing that prevails is listed, though a less certain one is worse" {
+  expect crossings_of(
+    "{fair_day} FM100200 24010KT 1200 BR SCT030 PROB30 1002/1006 0400 FG FM100600 24010KT 9999 SCT030"
+  )
+    == [
+      "Sun 10 Jan 02:00 to 06:00 (4 hours): visibility 1200 m, below 1500 m (prevailing).",
+      "Sun 10 Jan 02:00 to 06:00 (4 hours): visibility 400 m, below 1500 m (30% chance).",
+    ]
+}
+
+test "each cause's line runs unbroken beneath the worse ones" {
+  expect crossings_of(
+    "TAF EGLL 091700Z 0918/1018 24010KT 1200 BR SCT030 TEMPO 1002/1006 0800 FG PROB30 1003/1005 0200 FG"
+  )
+    == [
+      "Sat 9 Jan 18:00 to Sun 10 Jan 18:00 (24 hours): visibility 1200 m, below 1500 m (prevailing).",
+      "Sun 10 Jan 02:00 to 06:00 (4 hours): visibility 800 m, below 1500 m (temporary change).",
+      "Sun 10 Jan 03:00 to 05:00 (2 hours): visibility 200 m, below 1500 m (30% chance).",
+    ]
+}
+
+test "a less certain cause isn't listed unless it's worse" {
+  expected: List<Text> = [
+    "Sun 10 Jan 02:00 to 06:00 (4 hours): visibility 400 m, below 1500 m (temporary change).",
+    "Sun 10 Jan 02:00 to 06:00 (4 hours): thunderstorm with rain, to be avoided (temporary change).",
+  ]
+  expect crossings_of("{fair_day} TEMPO 1002/1006 0400 FG PROB30 1002/1005 1200 BR")
+    == expected[..1]
+  expect crossings_of("{fair_day} TEMPO 1002/1006 0400 TSRA PROB30 1002/1005 0400 TSRA") == expected
+}
+
+test "a gradual change is listed beneath a worse chance, and then prevails" {
+  expect crossings_of("{fair_day} BECMG 1002/1004 1200 BR PROB40 TEMPO 1003/1008 0400 FG") == [
+    "Sun 10 Jan 02:00 to 04:00 (2 hours): visibility 1200 m, below 1500 m (gradual change).",
+    "Sun 10 Jan 03:00 to 08:00 (5 hours): visibility 400 m, below 1500 m (40% chance of a temporary change).",
+    "Sun 10 Jan 04:00 to 18:00 (14 hours): visibility 1200 m, below 1500 m (prevailing).",
+  ]
+}
+
 test "weather to avoid crosses while it prevails, until a BECMG ends it, and in any change" {
   found = assessed_on_ninth(
     "TAF EGLL 091700Z 0918/1018 27010KT 5000 -FZDZRA BKN010 BECMG 0920/0922 NSW PROB30 TEMPO 1002/1004 VCTS TEMPO 1006/1008 SGSN TEMPO 1010/1012 +SHSN RMK TS",
@@ -255,9 +298,7 @@ test "a group is listed once, however many entries it matches and however often 
   )
   expect crossing_lines(found) == [
     "Sat 9 Jan 18:00 to Sun 10 Jan 18:00 (24 hours): thunderstorm with rain, to be avoided (prevailing).",
-    "Sat 9 Jan 20:00 to 21:00 (1 hour): volcanic ash, to be avoided (temporary change).",
-    "Sat 9 Jan 21:00 to 22:00 (1 hour): volcanic ash, to be avoided (30% chance).",
-    "Sat 9 Jan 22:00 to 23:00 (1 hour): volcanic ash, to be avoided (temporary change).",
+    "Sat 9 Jan 20:00 to 23:00 (3 hours): volcanic ash, to be avoided (temporary change).",
   ]
 }
 
