@@ -4,7 +4,7 @@ part crossings
 import ./calendar { Period, are_hours_of }
 import ./conditions { Conditions, Figure, Hazard, Measure, Weather, Wind, is_worse_for_flying }
 import ./draft { Draft }
-import ./forecast { Change, Forecast, Kind, in_force }
+import ./forecast { Change, Forecast, Kind, doubt, in_force }
 import ./groups { Absence }
 import ./limits { LimitSet, Limits }
 import ./runways { WindLimits }
@@ -246,7 +246,7 @@ pub fn assess(take draft: Draft, desk: Limits) -> Assessment {
     result.hours.is_empty() and result.crossings.is_empty()
   }
 
-  // **The list of crossings is exact,** to the moment.
+  // **The list of crossings is exact,** to the moment, and calls none less certain than it is.
   claim if result.draft.forecast() is some(forecast) {
     every crossing in result.crossings { crossing.is_true(forecast, result.limits) }
       and lists_hazards(result.crossings, forecast, forecast.validity, result.limits)

@@ -115,13 +115,13 @@ spec fn Crossing.is_true(self, forecast: Forecast, limits: LimitSet) -> Bool {
   @is_true_figure(forecast, limits.figures) or @is_true_hazard(forecast, limits)
 }
 
-spec fn is_listed(found: [Crossing], hazard: Hazard, moment: Moment) -> Bool {
-  any crossing in found {
-    crossing.breach == :forbidden(hazard) and crossing.period.start <= moment < crossing.period.end
-  }
+// Whether it's listed for this moment, with this cause or a more certain one.
+spec fn Crossing.stands_for(self, moment: Moment, cause: Kind?) -> Bool {
+  @period.start <= moment < @period.end and doubt(@cause) <= doubt(cause)
 }
 
-// Whether each wind and weather group is listed for each moment of the period at which it crosses.
+// Whether each wind and weather group is listed for each moment of the period at which it crosses,
+// as no less certain than it's forecast.
 spec fn lists_hazards(
   found: [Crossing],
   forecast: Forecast,
@@ -130,21 +130,33 @@ spec fn lists_hazards(
 ) -> Bool {
   every hazard: Hazard {
     every moment: Moment {
-      if period.start <= moment < period.end and forecast.states_at(hazard, moment) {
-        limits.allows(hazard) or is_listed(found, hazard, moment)
+      every cause: Kind? {
+        if period.start <= moment < period.end and is_brought_at(forecast, moment, hazard, cause) {
+          limits.allows(hazard) or any crossing in found {
+            crossing.breach == :forbidden(hazard) and crossing.stands_for(moment, cause)
+          }
+        }
       }
     }
   }
 }
 
-// Whether a crossing is listed for each moment of the period at which the limit is crossed.
+// Whether each figure that's beyond the limit at any moment of the period has a crossing that's at
+// least as bad, and at least as certain.
 spec fn lists_all(found: [Crossing], forecast: Forecast, period: Period, limit: Figure) -> Bool {
-  every moment: Moment {
-    if period.start <= moment < period.end {
-      forecast.is_no_worse_at(moment, limit.measure(), limit.severity()) or any crossing in found {
-        crossing.breach is :beyond(_, crossed)
-          and crossed == limit
-          and crossing.period.start <= moment < crossing.period.end
+  every figure: Figure {
+    every moment: Moment {
+      every cause: Kind? {
+        if period.start <= moment < period.end
+            and forecast.gives(figure, moment, cause)
+            and is_worse_for_flying(figure, limit) {
+          any crossing in found {
+            crossing.breach is :beyond(listed, crossed)
+              and crossed == limit
+              and not is_worse_for_flying(figure, listed)
+              and crossing.stands_for(moment, cause)
+          }
+        }
       }
     }
   }

@@ -1,7 +1,7 @@
 // A forecast, and how its changes unfold over time. Nothing here assumes that the changes are in
 // order or apart, since the editor draws a forecast while it still has mistakes.
 import ./calendar { Period }
-import ./conditions { Conditions, Hazard, Measure, Stated }
+import ./conditions { Conditions, Figure, Hazard, Measure, Stated }
 
 pub table Kind | code: Str      | title: Str                         | is_lasting: Bool {
   immediate    | "FM"           | "Immediate change"                 | true
@@ -11,6 +11,18 @@ pub table Kind | code: Str      | title: Str                         | is_lastin
   chance_40    | "PROB40"       | "40% chance"                       | false
   temporary_30 | "PROB30 TEMPO" | "30% chance of a temporary change" | false
   temporary_40 | "PROB40 TEMPO" | "40% chance of a temporary change" | false
+}
+
+// Ranks the causes of a crossing, from the most certain. What prevails has no cause.
+pub table doubt(cause: Kind?) -> Int {
+  none                => 0
+  some(:immediate)    => 1
+  some(:gradual)      => 2
+  some(:temporary)    => 3
+  some(:chance_40)    => 4
+  some(:temporary_40) => 5
+  some(:chance_30)    => 6
+  some(:temporary_30) => 7
 }
 
 // A lasting change is complete at the end of its period. An immediate one has an empty period.
@@ -117,6 +129,18 @@ pub fn Forecast.worst(self, period: Period, measure: Measure) -> Outlook {
   }
 
   worst
+}
+
+// With no cause, whether the figure prevails at this moment. Otherwise, whether such a change is
+// under way and would make it so.
+pub spec fn Forecast.gives(self, figure: Figure, moment: Moment, cause: Kind?) -> Bool {
+  prevailing = in_force(@initial, @changes, moment)
+  kind = cause else return prevailing.figure(figure.measure()) == figure
+  any change in @changes {
+    change.kind == kind
+      and change.period.start <= moment < change.period.end
+      and prevailing.changed_by(change.stated).figure(figure.measure()) == figure
+  }
 }
 
 pub spec fn Change.states(self, hazard: Hazard) -> Bool {

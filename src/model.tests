@@ -379,21 +379,67 @@ pub fn Model.prevailing(self, measure: Int, minute: Int) -> Value {
     else panic("it's stated")
 }
 
-// Returns the worst value, and the change that brings it if it doesn't prevail. Of two changes that
-// are equally bad, that's the one that ends first.
-pub fn Model.worst_at(self, measure: Int, minute: Int) -> (Value, Way?) {
-  var worst: (Value, Way?) = (@prevailing(measure, minute), none)
-  for step in @steps.filter(step => step.start <= minute < step.end).sorted_by(step => step.end) {
-    if step.said.value(measure) is some(value) and Int(value) > Int(worst.0) {
-      worst = (value, step.way)
+// From the most certain. What prevails has no cause.
+const causes: List<Way?> = [
+  none,
+  Way.gradually,
+  Way.temporarily,
+  Way.quite_likely,
+  Way.quite_likely_at_times,
+  Way.perhaps,
+  Way.perhaps_at_times,
+]
+
+fn rank(cause: Way?) -> Int {
+  causes.find(cause) else panic("an immediate change takes no time")
+}
+
+// Returns each value that's stated for the minute, with its cause.
+fn Model.values_at(self, measure: Int, minute: Int) -> List<(Value, Way?)> {
+  var found: List<(Value, Way?)> = [(@prevailing(measure, minute), none)]
+  for step in @steps {
+    if step.start <= minute < step.end and step.said.value(measure) is some(value) {
+      found.push_unique((value, step.way))
     }
   }
 
-  worst
+  found
+}
+
+fn Model.worst_at(self, measure: Int, minute: Int) -> Value {
+  @values_at(measure, minute).max_by(stated => Int(stated.0))?.0 else panic("one prevails")
+}
+
+// Each cause's worst value is listed if it crosses, unless a more certain cause has one as bad or
+// worse. The most certain comes first.
+fn Model.listed_at(self, measure: Int, minute: Int) -> List<(Value, Way?)> {
+  stated = @values_at(measure, minute)
+  stated
+    .filter(
+      ((value, cause)) => value.is_too_bad
+        and not stated.any(other => other.1 == cause and Int(other.0) > Int(value))
+        and not stated.any(other => rank(other.1) < rank(cause) and Int(other.0) >= Int(value))
+    )
+    .sorted_by(listed => rank(listed.1))
+}
+
+// Returns each item with the start and the end of each unbroken run of minutes that have it.
+fn runs<T: Equal + Copy>(minutes: [List<T>]) -> List<(T, Int, Int)> {
+  var found = List<(T, Int, Int)>()
+  for start, items in minutes {
+    for item in items {
+      if start > 0 and minutes[start - 1].has(item) { continue }
+      var end = start
+      while end < minutes.size and minutes[end].has(item) { end += 1 }
+      found.push((item, start, end))
+    }
+  }
+
+  found
 }
 
 pub fn Model.worst_in_hour(self, measure: Int, hour: Int) -> Value {
-  var values = List.filled_by(60, minute => @worst_at(measure, hour * 60 + minute).0)
+  var values = List.filled_by(60, minute => @worst_at(measure, hour * 60 + minute))
 
   // Two immediate changes for one minute are a mistake. Both are stated for the hour that they
   // split, though the first never prevails.
@@ -434,16 +480,9 @@ pub data Crossing { measure: Int, start: Int, end: Int, value: Value, cause: Way
 pub fn Model.crossings(self) -> List<Crossing> {
   var found = List<Crossing>()
   for measure in 0..measures {
-    var start = 0
-    for run in List
-        .filled_by(@hours * 60, minute => @worst_at(measure, minute))
-        .chunks_by(worst => worst) {
-      (value, cause) = run[0]
-      if value.is_too_bad {
-        found.push(Crossing { measure, start, end: start + run.size, value, cause })
-      }
-
-      start += run.size
+    minutes = List.filled_by(@hours * 60, minute => @listed_at(measure, minute))
+    for ((value, cause), start, end) in runs(minutes) {
+      found.push(Crossing { measure, start, end, value, cause })
     }
   }
 
@@ -473,7 +512,8 @@ pub fn Model.wind_at(self, minute: Int) -> Wind {
   @deciding(minute, said => said.wind is not none).wind else panic("it's stated")
 }
 
-// Each comes once, with the change that ends first, unless it prevails.
+// Each comes once, with its most certain cause. What prevails is first, and then the changes' own,
+// in the order in which those end.
 fn Model.hazards_at(self, minute: Int) -> List<(Hazard, Way?)> {
   prevailing = Elements {
     ..@deciding(minute, said => said.weather is not none),
@@ -484,7 +524,11 @@ fn Model.hazards_at(self, minute: Int) -> List<(Hazard, Way?)> {
   for hazard in @hazards_of(prevailing) { found.push((hazard, none)) }
   for step in @steps.filter(step => step.start <= minute < step.end).sorted_by(step => step.end) {
     for hazard in @hazards_of(step.said) {
-      if not found.any(other => other.0 == hazard) { found.push((hazard, step.way)) }
+      if found.find_where(other => other.0 == hazard) is some(at) {
+        if rank(step.way) < rank(found[at].1) { found[at].1 = step.way }
+      } else {
+        found.push((hazard, step.way))
+      }
     }
   }
 
@@ -506,18 +550,13 @@ pub fn Model.marks_in_hour(self, hour: Int) -> List<Text> {
 pub data HazardCrossing { start: Int, end: Int, words: Text, cause: Way? }
 
 pub fn Model.hazard_crossings(self) -> List<HazardCrossing> {
-  minutes = List.filled_by(@hours * 60, minute => @hazards_at(minute))
-  var found = List<HazardCrossing>()
-  for start, hazards in minutes {
-    for stated in hazards {
-      if start > 0 and minutes[start - 1].has(stated) { continue }
-      var end = start
-      while end < minutes.size and minutes[end].has(stated) { end += 1 }
-      found.push(HazardCrossing { start, end, words: stated.0.words, cause: stated.1 })
-    }
-  }
-
-  found
+  runs(List.filled_by(@hours * 60, minute => @hazards_at(minute)))
+    .map((((hazard, cause), start, end)) => HazardCrossing {
+      start,
+      end,
+      words: hazard.words,
+      cause,
+    })
 }
 
 pub fn Model.crosses(self) -> Bool {
@@ -619,6 +658,9 @@ test "a hundred spread forecasts have every kind of change, group, validity and 
 
   expect sound.size < models.size
   expect sound.any(model => model.crossings().is_empty() and model.hazard_crossings().size >= 3)
+  expect sound.any(
+    model => List.filled_by(model.hours, hour => model.listed_at(0, hour * 60).size).has(2)
+  )
   for extras in Extras.all {
     expect sound.any(model => model.extras == extras and model.crosses())
   }

@@ -268,6 +268,31 @@ test "a less certain cause isn't listed unless it's worse" {
   expect crossings_of("{fair_day} TEMPO 1002/1006 0400 TSRA PROB30 1002/1005 0400 TSRA") == expected
 }
 
+test "of any two causes, the more certain is always listed, and first" {
+  causes = [
+    ("BECMG", "gradual change"),
+    ("TEMPO", "temporary change"),
+    ("PROB40", "40% chance"),
+    ("PROB40 TEMPO", "40% chance of a temporary change"),
+    ("PROB30", "30% chance"),
+    ("PROB30 TEMPO", "30% chance of a temporary change"),
+  ]
+  index = each(1..6)
+  (surer, other) = (causes[each(0..index)], causes[index])
+  (meters, is_written_first) = (each(400, 800, 900), each(true, false))
+  var changes: List<Text> = ["{surer.0} 1016/1018 0800 TS", "{other.0} 1016/1018 0{meters} TS"]
+  if not is_written_first { changes.reverse() }
+
+  hours = "Sun 10 Jan 16:00 to 18:00 (2 hours)"
+  var expected: List<Text> = ["{hours}: visibility 800 m, below 1500 m ({surer.1})."]
+  if meters < 800 {
+    expected.push("{hours}: visibility {meters} m, below 1500 m ({other.1}).")
+  }
+
+  expected.push("{hours}: thunderstorm, to be avoided ({surer.1}).")
+  expect crossings_of("{fair_day} {changes.join(" ")}") == expected
+}
+
 test "a gradual change is listed beneath a worse chance, and then prevails" {
   expect crossings_of("{fair_day} BECMG 1002/1004 1200 BR PROB40 TEMPO 1003/1008 0400 FG") == [
     "Sun 10 Jan 02:00 to 04:00 (2 hours): visibility 1200 m, below 1500 m (gradual change).",
