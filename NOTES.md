@@ -19,6 +19,7 @@
 13. A limit that couldn't be tested is never called met.
 14. Every hour's line in the short list is a line of the full list, in the same order, and is about the text that's in the editor now.
 15. F2 never changes my code or its verdict.
+16. No crossing is listed as less certain than I forecast it.
 
 ## Other rules
 The code
@@ -53,7 +54,9 @@ Limits
 - `M1/4SM` promises nothing, so it's tested as zero. No other visibility may begin with M.
 - A wind with no gust is tested against the gust limit too.
 - An hour's prevailing conditions are those as it begins. Both sides of an FM inside the hour count toward its worst.
-- A crossing names the change that brings its figure, unless that prevails anyway. Of two changes that are equally bad, it names the one that ends first.
+- A crossing's causes rank from the most certain: prevailing, gradual change, temporary change, 40% chance, 40% chance of a temporary change, 30% chance, and 30% chance of a temporary change.
+- At each moment, each cause's worst figure is listed if it crosses, unless a more certain cause has one as bad or worse. Of two equally bad figures with one cause, it's that of the change that ends first.
+- A crossing's line runs unbroken while its figure and cause last. Lines for one measure that begin together come most certain first.
 - An airport that has no heading in the desk's file, as when it's mistyped, gets the general limits and no runways.
 - The limits are read at the start, where a line that can't be understood stops the program, with its number. Any kind of line break ends a line.
 - They're read again at each save, even one that then fails, and the screen uses them from then on. If the file can't be read or understood then, or isn't an ordinary file, the screen and the reading say why, with any bad line's number. They compare with no limits until a later save reads it.
@@ -73,7 +76,7 @@ Weather to avoid
 - Weather counts while it prevails, until the end of a BECMG that replaces it, and throughout any change that states it.
 
 Showing winds and weather
-- Each wind or weather group that crosses is listed once at any moment, however many changes state it. Its cause is "prevailing" if it prevails, or else the change that ends first. Of crossings that begin together, those of visibility, ceiling, wind and gust come first.
+- Each wind or weather group that crosses is listed once at any moment, under its most certain cause. Of crossings that begin together, those of visibility, ceiling, wind and gust come first. Then come the winds and weather that prevail, and then the others, in the order in which their changes end.
 - At the caret and in the reading, each surface wind has its runway and both figures, and says so if no runway is usable. At the caret, a problem with the group comes first.
 - With runways, the chart has a row for the runway of the wind that prevails as the hour begins, shaded if any wind stated in the hour has none usable. With `avoid`, it has a row of the stated weather, shaded where that crosses, which names just the groups that cross if there's no room for all. The code gives up a line for each row.
 - In Hours, the last column begins with `!RWY` for a wind with no usable runway, and then the weather to avoid, as `!TSRA`. The mark comes first so that a narrow screen can't cut it off.

@@ -28,6 +28,8 @@ Limits     ────────────────XXXXXXXX────�
 
 The short list leaves out each hour that has the same figures, direction, weather groups and marks as the one before. So a line stands for its own hour and all those up to the next line. The last gives the end of the validity, as `Sun 18 Validity ends.`
 
+Each crossing is listed with its cause. From the most certain, those are prevailing, a gradual change, a temporary change, a 40% chance, a 40% chance of a temporary change, a 30% chance, and a 30% chance of a temporary change. A less certain figure gets a line of its own only while it's worse than all the more certain ones.
+
 The desk's file sets a least visibility (`m` or `SM`), a least ceiling (`ft`), and a most wind and gust (`kt` or `m/s`), for every airport or for one. See [example/limits.txt](example/limits.txt). It's read again at each save. If it can't be used then, the code is still saved, and the screen and the reading say why nothing was compared.
 
 It can also limit the wind on the runway, and list weather to avoid:
@@ -72,8 +74,9 @@ The limits
 - Once the desk's file has been found unusable, nothing is compared with any limit.
 - An hour is marked for visibility, ceiling, wind or gust if its worst figure is beyond the limit, and only then.
 - An hour is marked for weather to avoid, or for a wind that none of the airport's runways can take, if that's stated for any moment of it. No such mark is made up. An airport with no runways gets no mark for crosswind or tailwind.
-- The list of crossings has every moment that's beyond a limit, and no other. It gives the worst figure, or each wind and weather group that crosses.
-- A crossing that's called "prevailing" does prevail, and one that names a change happens during such a change. That a prevailing crossing is never put down to a change, such as a PROB30, is only tested.
+- The list of crossings has every moment that's beyond a limit, and no other. A crossing that's called "prevailing" does prevail, and one that names a change is brought by such a change at that time.
+- No crossing is listed as less certain than it's forecast. Each figure that crosses has a line that's at least as bad and at least as certain, and each wind or weather group that crosses is listed under its most certain cause.
+- A listed figure is the worst that its cause brings, and is worse than that of any more certain cause. The ranking of the causes is only tested.
 - Crosswind and tailwind are rounded up in their limit's unit, and rounding never changes whether a runway is usable. The table of sines behind them is only tested, at every speed and angle and in both units.
 
 The verdict

@@ -68,19 +68,16 @@ fn periods_between(cuts: [Moment]) -> List<Period> {
   List.filled_by(cuts.size - 1, index => Period { start: cuts[index], end: cuts[index + 1] })
 }
 
-// Whether the figure is the worst at this moment, and either prevails or is brought by the cause.
+// Whether the figure is its cause's worst at this moment, and worse than any more certain one.
 spec fn is_worst_at(forecast: Forecast, moment: Moment, figure: Figure, cause: Kind?) -> Bool {
-  prevailing = in_force(forecast.initial, forecast.changes, moment)
-  forecast.is_no_worse_at(moment, figure.measure(), figure.severity())
-    and if cause is some(kind) {
-      any change in forecast.changes {
-        change.kind == kind
-          and change.period.start <= moment < change.period.end
-          and prevailing.changed_by(change.stated).figure(figure.measure()) == figure
+  forecast.gives(figure, moment, cause) and every other: Figure {
+    every other_cause: Kind? {
+      if other.measure() == figure.measure() and forecast.gives(other, moment, other_cause) {
+        (other_cause != cause or not is_worse_for_flying(other, figure))
+          and (doubt(other_cause) >= doubt(cause) or is_worse_for_flying(figure, other))
       }
-    } else {
-      prevailing.figure(figure.measure()) == figure
     }
+  }
 }
 
 spec fn Crossing.is_true_figure(self, forecast: Forecast, limits: [Figure]) -> Bool {
@@ -98,8 +95,15 @@ spec fn Crossing.is_true_hazard(self, forecast: Forecast, limits: LimitSet) -> B
     and not limits.allows(hazard)
     and forecast.validity.start <= @period.start < @period.end <= forecast.validity.end
     and every moment: Moment {
-      if @period.start <= moment < @period.end { is_brought_at(forecast, moment, hazard, @cause) }
+      if @period.start <= moment < @period.end { is_surest_at(forecast, moment, hazard, @cause) }
     }
+}
+
+// Whether this cause brings it at this moment, and no more certain one does.
+spec fn is_surest_at(forecast: Forecast, moment: Moment, hazard: Hazard, cause: Kind?) -> Bool {
+  is_brought_at(forecast, moment, hazard, cause) and every other: Kind? {
+    if is_brought_at(forecast, moment, hazard, other) { doubt(cause) <= doubt(other) }
+  }
 }
 
 spec fn is_brought_at(forecast: Forecast, moment: Moment, hazard: Hazard, cause: Kind?) -> Bool {
@@ -162,21 +166,13 @@ spec fn lists_all(found: [Crossing], forecast: Forecast, period: Period, limit: 
   }
 }
 
-// Returns the crossing of a limit in a period in which nothing changes.
-fn steady_crossing(forecast: Forecast, period: Period, limit: Figure) -> Crossing? {
+// Returns the crossings of a limit in a period in which nothing changes, the most certain first.
+fn steady_figures(forecast: Forecast, period: Period, limit: Figure) -> List<Crossing> {
   proved require is_steady(forecast, period)
 
-  claim if result is some(crossing) {
-    crossing.period == period
-      and crossing.breach is :beyond(_, crossed)
-      and crossed == limit
-      and crossing.is_true_figure(forecast, [limit])
-  } else {
-    stays_within(forecast, period, limit)
-  }
+  claim every crossing in result { crossing.is_true_figure(forecast, [limit]) }
+  claim lists_all(result, forecast, period, limit)
 
-  worst = forecast.worst(period, limit.measure())
-  figure = worst.conditions.figure(limit.measure())
   prove every moment: Moment {
     if period.has(moment) {
       in_force(forecast.initial, forecast.changes, moment)
@@ -186,11 +182,48 @@ fn steady_crossing(forecast: Forecast, period: Period, limit: Figure) -> Crossin
     same_until_a_change_ends(forecast.initial, forecast.changes, period.start, moment)
   }
 
-  if is_beyond(figure, limit) {
-    Crossing { period, breach: :beyond(figure, limit), cause: worst.cause }
-  } else {
-    none
+  worst = forecast.worst_by_cause(period.start, limit.measure())
+  causes_to_list(worst, limit)
+    .map(cause => Crossing { period, breach: :beyond(worst[cause], limit), cause })
+}
+
+// Returns each cause whose figure is beyond the limit, and beyond that of every more certain cause.
+// The most certain comes first.
+fn causes_to_list(worst: Map<Kind?, Figure>, limit: Figure) -> List<Kind?> {
+  claim every cause in result {
+    worst.has(cause) and is_beyond(worst[cause], limit) and every other, figure in worst {
+      doubt(other) >= doubt(cause) or is_beyond(worst[cause], figure)
+    }
   }
+
+  claim every cause, figure in worst {
+    not is_beyond(figure, limit) or any listed in result {
+      doubt(listed) <= doubt(cause) and not is_beyond(figure, worst[listed])
+    }
+  }
+
+  causes = worst.keys().sorted_by(doubt)
+  var found = List<Kind?>(), to_exceed = limit
+  for index, cause in causes {
+    invariant every listed in found { worst.has(listed) }
+    invariant not is_beyond(limit, to_exceed)
+    invariant every earlier in causes[..index] { not is_beyond(worst[earlier], to_exceed) }
+    invariant to_exceed == limit
+      or any earlier in causes[..index] { found.has(earlier) and worst[earlier] == to_exceed }
+
+    invariant every earlier in causes[..index] {
+      not is_beyond(worst[earlier], limit) or any listed in found {
+        doubt(listed) <= doubt(earlier) and not is_beyond(worst[earlier], worst[listed])
+      }
+    }
+
+    if is_beyond(worst[cause], to_exceed) {
+      found.push(cause)
+      to_exceed = worst[cause]
+    }
+  }
+
+  found
 }
 
 proof fn same_until_a_change_ends(
@@ -209,42 +242,14 @@ proof fn same_until_a_change_ends(
   }
 }
 
-fn figure_crossings(forecast: Forecast, limits: [Figure]) -> List<Crossing> {
-  claim every crossing in result { crossing.is_true_figure(forecast, limits) }
-  claim every limit in limits { lists_all(result, forecast, forecast.validity, limit) }
-
-  var found = List<Crossing>()
-  pieces = steady_periods(forecast)
-  for done, limit in limits {
-    for index, period in pieces {
-      invariant every crossing in found { crossing.is_true_figure(forecast, limits) }
-      invariant every other in limits[..done] {
-        lists_all(found, forecast, forecast.validity, other)
-      }
-
-      invariant every piece in pieces[..index] { lists_all(found, forecast, piece, limit) }
-
-      crossing = steady_crossing(forecast, period, limit) else continue
-      if edit found.last() is some(last)
-          and last.period.end == period.start
-          and last.breach == crossing.breach
-          and last.cause == crossing.cause {
-        last.period = Period { start: last.period.start, end: period.end }
-      } else {
-        found.push(crossing)
-      }
-    }
-  }
-
-  found
-}
-
 // Returns the crossings of winds and weather in a period in which nothing changes.
 fn steady_hazards(forecast: Forecast, period: Period, limits: LimitSet) -> List<Crossing> {
   proved require is_steady(forecast, period)
 
   claim every crossing in result { crossing.is_true_hazard(forecast, limits) }
   claim lists_hazards(result, forecast, period, limits)
+
+  if limits.runways.is_empty() and limits.avoid.is_empty() { return [] }
 
   prove every moment: Moment {
     if period.has(moment) {
@@ -265,23 +270,38 @@ fn steady_hazards(forecast: Forecast, period: Period, limits: LimitSet) -> List<
   found
 }
 
-// Several may cross at once, so the one to extend isn't always the last.
-fn hazard_crossings(forecast: Forecast, limits: LimitSet) -> List<Crossing> {
-  claim every crossing in result { crossing.is_true_hazard(forecast, limits) }
-  claim lists_hazards(result, forecast, forecast.validity, limits)
+// Returns all of the crossings in a period in which nothing changes, in the order of the list.
+fn steady_crossings(forecast: Forecast, period: Period, limits: LimitSet) -> List<Crossing> {
+  proved require is_steady(forecast, period)
 
-  if limits.runways.is_empty() and limits.avoid.is_empty() { return [] }
+  claim every crossing in result { crossing.is_true(forecast, limits) }
+  claim every limit in limits.figures { lists_all(result, forecast, period, limit) }
+  claim lists_hazards(result, forecast, period, limits)
+
+  limits.figures.flat_map(limit => steady_figures(forecast, period, limit))
+    + steady_hazards(forecast, period, limits)
+}
+
+// Each crossing runs on while its breach and its cause last. Several may cross at once, so the one
+// to extend isn't always the last.
+fn crossings(forecast: Forecast, limits: LimitSet) -> List<Crossing> {
+  claim every crossing in result { crossing.is_true(forecast, limits) }
+  claim every limit in limits.figures { lists_all(result, forecast, forecast.validity, limit) }
+  claim lists_hazards(result, forecast, forecast.validity, limits)
 
   var found = List<Crossing>(), latest = Map<Breach, Size>()
   pieces = steady_periods(forecast)
   for done, period in pieces {
     invariant every breach, at in latest { at < found.size and found[at].breach == breach }
     invariant every piece in pieces[..done] { lists_hazards(found, forecast, piece, limits) }
+    invariant every piece in pieces[..done] {
+      every limit in limits.figures { lists_all(found, forecast, piece, limit) }
+    }
 
-    here = steady_hazards(forecast, period, limits)
+    here = steady_crossings(forecast, period, limits)
     spec before = found
     for index, crossing in here {
-      invariant every listed in found { listed.is_true_hazard(forecast, limits) }
+      invariant every listed in found { listed.is_true(forecast, limits) }
       invariant every breach, at in latest { at < found.size and found[at].breach == breach }
       invariant every earlier in before {
         any listed in found { listed.covers(earlier) }
@@ -307,16 +327,7 @@ fn hazard_crossings(forecast: Forecast, limits: LimitSet) -> List<Crossing> {
 
 spec fn Crossing.covers(self, other: Crossing) -> Bool {
   @breach == other.breach
+    and @cause == other.cause
     and @period.start <= other.period.start
     and other.period.end <= @period.end
-}
-
-fn crossings(forecast: Forecast, limits: LimitSet) -> List<Crossing> {
-  claim every crossing in result { crossing.is_true(forecast, limits) }
-  claim every limit in limits.figures { lists_all(result, forecast, forecast.validity, limit) }
-  claim lists_hazards(result, forecast, forecast.validity, limits)
-
-  var found = figure_crossings(forecast, limits.figures) + hazard_crossings(forecast, limits)
-  found.sort_by(crossing => crossing.period.start)
-  found
 }

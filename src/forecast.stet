@@ -143,6 +143,45 @@ pub spec fn Forecast.gives(self, figure: Figure, moment: Moment, cause: Kind?) -
   }
 }
 
+// Returns the worst figure of one measure that each cause gives at this moment. Of two that are
+// equally bad, that's the earlier change's.
+pub fn Forecast.worst_by_cause(self, moment: Moment, measure: Measure) -> Map<Kind?, Figure> {
+  // **Nothing is missed, or made up.**
+  claim every figure: Figure {
+    every cause: Kind? {
+      if figure.measure() == measure and @gives(figure, moment, cause) {
+        result.has(cause) and figure.severity() <= result[cause].severity()
+      }
+    }
+  }
+
+  claim every cause, figure in result {
+    figure.measure() == measure and @gives(figure, moment, cause)
+  }
+
+  prevailing = @prevailing(moment)
+  var found = Map<Kind?, Figure>()
+  found[none] = prevailing.figure(measure)
+  for index, change in @changes {
+    invariant found.has(none) and found[none] == prevailing.figure(measure)
+    invariant every earlier in @changes[..index] {
+      if earlier.period.has(moment) {
+        found.has(earlier.kind)
+          and prevailing.changed_by(earlier.stated).severity(measure)
+            <= found[earlier.kind].severity()
+      }
+    }
+
+    if not change.period.has(moment) { continue }
+
+    figure = (copy prevailing).changed_by(change.stated).figure(measure)
+    if found.get(change.kind) is some(worst) and worst.severity() >= figure.severity() { continue }
+    found[change.kind] = figure
+  }
+
+  found
+}
+
 pub spec fn Change.states(self, hazard: Hazard) -> Bool {
   match hazard {
     :wind(wind) => @stated.wind == wind
@@ -175,8 +214,8 @@ pub spec fn Forecast.brings(self, hazard: Hazard, period: Period, cause: Kind?) 
   }
 }
 
-// Returns each wind and weather group that's stated for any part of the period, with the first
-// change that brings it. That's none if it prevails as the period begins.
+// Returns each wind and weather group that's stated for any part of the period, with its most
+// certain cause. That's none if it prevails as the period begins.
 pub fn Forecast.hazards(self, period: Period) -> Map<Hazard, Kind?> {
   // **Nothing is missed, or made up.**
   claim every hazard: Hazard {
@@ -186,23 +225,30 @@ pub fn Forecast.hazards(self, period: Period) -> Map<Hazard, Kind?> {
   }
 
   claim every hazard, cause in result { @brings(hazard, period, cause) }
+  claim every hazard: Hazard {
+    every cause: Kind? {
+      if @brings(hazard, period, cause) { has_as_certain(result, hazard, cause) }
+    }
+  }
 
   prevailing = @prevailing(period.start)
   var found = Map<Hazard, Kind?>()
-  add_new(edit found, conditions.hazards(prevailing.wind, prevailing.weather), none)
+  add_hazards(edit found, conditions.hazards(prevailing.wind, prevailing.weather), none)
   for index, change in @changes {
     invariant every hazard: Hazard {
-      if @prevails(hazard, period.start) { found.has(hazard) }
+      if @prevails(hazard, period.start) { has_as_certain(found, hazard, none) }
     }
 
     invariant every earlier in @changes[..index] {
       every hazard: Hazard {
-        if earlier.period.overlaps(period) and earlier.states(hazard) { found.has(hazard) }
+        if earlier.period.overlaps(period) and earlier.states(hazard) {
+          has_as_certain(found, hazard, earlier.kind)
+        }
       }
     }
 
     if not change.period.overlaps(period) { continue }
-    add_new(
+    add_hazards(
       edit found,
       conditions.hazards(change.stated.wind, change.stated.weather else []),
       change.kind,
@@ -220,17 +266,27 @@ pub fn Forecast.hazards(self, period: Period) -> Map<Hazard, Kind?> {
   found
 }
 
-fn add_new(edit found: Map<Hazard, Kind?>, hazards: [Hazard], cause: Kind?) {
+// Whether it's there with this cause, or a more certain one.
+pub spec fn has_as_certain(found: Map<Hazard, Kind?>, hazard: Hazard, cause: Kind?) -> Bool {
+  found.has(hazard) and doubt(found[hazard]) <= doubt(cause)
+}
+
+fn add_hazards(edit found: Map<Hazard, Kind?>, hazards: [Hazard], cause: Kind?) {
   claim every hazard: Hazard {
     found.has(hazard) == ((old found).has(hazard) or hazards.has(hazard))
   }
 
   claim every hazard, known in found {
-    if (old found).has(hazard) { known == (old found)[hazard] } else { known == cause }
+    if hazards.has(hazard) and not has_as_certain(old found, hazard, cause) {
+      known == cause
+    } else {
+      known == (old found)[hazard]
+    }
   }
 
   for hazard in hazards {
-    if not found.has(hazard) { found[hazard] = cause }
+    if found.get(hazard) is some(known) and doubt(known) <= doubt(cause) { continue }
+    found[hazard] = cause
   }
 }
 
