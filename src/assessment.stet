@@ -49,7 +49,7 @@ spec fn is_worst(forecast: Forecast, period: Period, figure: Figure) -> Bool {
 fn worst_figure(forecast: Forecast, period: Period, measure: Measure) -> Figure {
   claim result.measure() == measure and is_worst(forecast, period, result)
 
-  forecast.worst(period, measure).conditions.figure(measure)
+  forecast.worst(period, measure).figure(measure)
 }
 
 spec fn is_stated_beyond(forecast: Forecast, period: Period, limit: Figure) -> Bool {

@@ -72,60 +72,44 @@ proof fn in_force_without_temporary(initial: Conditions, changes: [Change], mome
   }
 }
 
-// Conditions that may occur, and the change that brings them. It's none if they already prevail.
-pub data Outlook { conditions: Conditions, cause: Kind? }
-
 // Returns the conditions that are worst in one measure, among all that are stated for any part of
 // the period. Of two that are equally bad, it returns the one that prevails.
-pub fn Forecast.worst(self, period: Period, measure: Measure) -> Outlook {
+pub fn Forecast.worst(self, period: Period, measure: Measure) -> Conditions {
   // **Nothing is missed.**
   claim every moment: Moment {
-    if period.has(moment) {
-      @is_no_worse_at(moment, measure, result.conditions.severity(measure))
-    }
+    if period.has(moment) { @is_no_worse_at(moment, measure, result.severity(measure)) }
   }
 
   // **Nothing is made up,** and a temporary change that has ended doesn't count.
-  claim if result.cause is some(kind) {
-    any change in @changes {
-      change.kind == kind
-        and change.period.start < period.end
-        and period.start < change.period.end
-        and result.conditions
-          == in_force(@initial, @changes, period.start).changed_by(change.stated)
-    }
-  } else {
-    result.conditions == in_force(@initial, @changes, period.start)
+  claim result == in_force(@initial, @changes, period.start) or any change in @changes {
+    change.period.start < period.end
+      and period.start < change.period.end
+      and result == in_force(@initial, @changes, period.start).changed_by(change.stated)
   }
 
   prevailing = @prevailing(period.start)
-  var worst = Outlook { conditions: prevailing, cause: none }
+  var worst = prevailing
   for index, change in @changes {
     // The worst so far is no better than what prevails.
-    invariant worst.conditions.severity(measure) >= prevailing.severity(measure)
+    invariant worst.severity(measure) >= prevailing.severity(measure)
 
     // Nor is it better than what any change so far would make of that.
     invariant every earlier in @changes[..index] {
       if earlier.period.overlaps(period) {
-        prevailing.changed_by(earlier.stated).severity(measure)
-          <= worst.conditions.severity(measure)
+        prevailing.changed_by(earlier.stated).severity(measure) <= worst.severity(measure)
       }
     }
 
     if not change.period.overlaps(period) { continue }
 
     conditions = prevailing.changed_by(change.stated)
-    if conditions.severity(measure) > worst.conditions.severity(measure) {
-      worst = Outlook { conditions, cause: change.kind }
-    }
+    if conditions.severity(measure) > worst.severity(measure) { worst = conditions }
   }
 
   prove every moment: Moment {
-    if period.has(moment) {
-      @is_no_worse_at(moment, measure, worst.conditions.severity(measure))
-    }
+    if period.has(moment) { @is_no_worse_at(moment, measure, worst.severity(measure)) }
   } by {
-    bound_holds_throughout(self, period, moment, measure, worst.conditions.severity(measure))
+    bound_holds_throughout(self, period, moment, measure, worst.severity(measure))
   }
 
   worst
@@ -326,7 +310,7 @@ pub proof fn both_ends_of_a_gradual_change_count(
   require forecast.changes.has(change) and change.kind is :gradual
   require change.period.has(moment) and period.has(moment)
 
-  claim forecast.worst(period, measure).conditions.severity(measure) >= max(
+  claim forecast.worst(period, measure).severity(measure) >= max(
     forecast.prevailing(moment).severity(measure),
     forecast.prevailing(moment).changed_by(change.stated).severity(measure),
   )

@@ -26,7 +26,7 @@ fn prevailing_meters(forecast: Forecast) -> List<Int> {
 }
 
 fn worst_meters(forecast: Forecast) -> List<Int> {
-  forecast.validity.hours().map(hour => meters(forecast.worst(hour, :visibility).conditions))
+  forecast.validity.hours().map(hour => meters(forecast.worst(hour, :visibility)))
 }
 
 test "a temporary change leaves nothing behind" {
@@ -51,8 +51,8 @@ test "one gradual change can be worse before in one measure and worse after in a
   stated = Stated { wind: wind(40), visibility: :meters(9000) }
   period = Period { start: at(1), end: at(3) }
   forecast = forecast_with([Change { kind: :gradual, period, stated }])
-  expect meters(forecast.worst(period, :visibility).conditions) == 5000
-  expect forecast.worst(period, :wind).conditions.wind == wind(40)
+  expect meters(forecast.worst(period, :visibility)) == 5000
+  expect forecast.worst(period, :wind).wind == wind(40)
 }
 
 test "both sides of an immediate change count in the hour that it splits" {
@@ -72,5 +72,5 @@ test "an immediate change on the hour doesn't reach into the hour before" {
 test "a temporary improvement doesn't hide what prevails" {
   forecast = forecast_with([change(:temporary, at(0), at(6), 9000)])
   expect worst_meters(forecast) == [5000, 5000, 5000, 5000, 5000, 5000]
-  expect forecast.worst(forecast.validity, :visibility).cause is none
+  expect forecast.worst(forecast.validity, :visibility) == forecast.initial
 }
