@@ -10,19 +10,19 @@ test "thirty hours fit on a screen of eighty columns" {
     UTC        18  20  22  00  02  04  06  08  10  12  14  16  18  20  22
     Changes            BECMG─  TEMPO┄┄┄      F─        P┄┄┄┄┄┄┄
     Visibility 10km+▇▇▇▇▇▇▇▇▇4000▅▅▅▅▅▅▅▅▅▅▅▅▅▅8000▆▆▆▆▆▆▆▆▆▆▆▆▆▆▆▆▆▆▆▆▆▆▆▆ ≥1500
-     at worst  10km+▇▇▇4000▅▅▅▅600░░░░░4000▅▅▅▅8000▆▆▆▆▆▆▆▆▆▆▆▆▆▆▆▆▆▆▆▆▆▆▆▆
+     at worst  10km+▇▇▇4000▅▅*▅600░░░░░4000▅▅▅▅8000▆▆▆▆▆▆▆▆▆▆▆▆▆▆▆▆▆▆▆▆▆▆▆▆
     Ceiling    none▇▇▇▇▇▇▇▇▇▇800▃▃▃▃▃▃▃▃▃▃▃▃▃▃▃2500▅▅▅▅▅▅▅▅▅▅▅▅▅▅▅▅▅▅▅▅▅▅▅▅ ≥400
-     at worst  none▇▇▇▇800▃▃▃▃▃200░░░░░800▃▃▃▃▃2500▅▅▅▅▅▅▅▅▅▅▅▅▅▅▅▅▅▅▅▅▅▅▅▅
+     at worst  none▇▇▇▇800▃▃▃*▃200░░░░░800▃▃▃▃▃2500▅▅▅▅▅▅▅▅▅▅▅▅▅▅▅▅▅▅▅▅▅▅▅▅
     Wind       10▃▃▃▃▃▃▃▃▃▃▃▃3▁▁▁▁▁▁▁▁▁▁▁▁▁▁▁▁▁22▄▄▄▄▄▄▄▄▄▄▄▄▄▄▄▄▄▄▄▄▄▄▄▄▄▄ ≤30
-     at worst  10▃▃▃▃▃▃▃▃▃▃▃▃3▁▁▁▁▁▁▁▁▁▁▁▁▁▁▁▄▄22▄▄▄▄▄▄30▅▅▅▅▅▅22▄▄▄▄▄▄▄▄▄▄
+     at worst  10▃▃▃▃▃▃▃▃▃▃▃▃3▁▁▁▁▁▁▁▁▁▁▁▁▁▁▁*▄22▄▄▄▄▄▄30▅▅▅▅▅▅22▄▄▄▄▄▄▄▄▄▄
     Gust       10▃▃▃▃▃▃▃▃▃▃▃▃3▁▁▁▁▁▁▁▁▁▁▁▁▁▁▁▁▁38▆▆▆▆▆▆▆▆▆▆▆▆▆▆▆▆▆▆▆▆▆▆▆▆▆▆ ≤40
-     at worst  10▃▃▃▃▃▃▃▃▃▃▃▃3▁▁▁▁▁▁▁▁▁▁▁▁▁▁▁▆▆38▆▆▆▆▆▆48░░░░░░38▆▆▆▆▆▆▆▆▆▆
+     at worst  10▃▃▃▃▃▃▃▃▃▃▃▃3▁▁▁▁▁▁▁▁▁▁▁▁▁▁▁*▆38▆▆▆▆▆▆48░░░░░░38▆▆▆▆▆▆▆▆▆▆
     Limits     ────────────────XXXXXXXX────────────────XXXXXXXX────────────
     """
 }
 
-test "a figure that doesn't fit is left out, and never cut short" {
-  expect drawn("{opening} TEMPO 3119/3120 1200")[4].starts_with(" at worst  ▇▇░░10km+▇")
+test "a figure that doesn't fit is a star, and is never cut short" {
+  expect drawn("{opening} TEMPO 3119/3120 1200")[4].starts_with(" at worst  *▇*░10km+▇")
   expect drawn("{opening} TEMPO 3119/3120 1200", 200)[4]
     .starts_with(" at worst  10km+▇1200░░10km+▇")
 }
@@ -76,4 +76,30 @@ test "runways alone add their row, and an airport that no new line applies to ha
   expect lower_rows(opening, desk)
     == ["Runway     27{"·".repeat(58)}", "Limits     {"?".repeat(60)}"]
   expect lower_rows(opening, "[KJFK]\nrunway 04 031\navoid TS").size == 1
+}
+
+// Returns the rows for the hours from 18:00 on the ninth. Each has two columns.
+fn rows_on_ninth(text: Str) -> List<Text> {
+  desk = "visibility 1500 m\ntailwind 10 kt\navoid TS FZRA\n[EGLL]\nrunway 09L 089\nrunway 27R 269"
+  lines(samples.assessed_on_ninth(text, desk), 79, none)
+    .map(line => line.map(run => run.text).join("").trim_end())
+}
+
+test "a last hour on another runway isn't drawn as more of the first" {
+  found = rows_on_ninth("{samples.fair_day} FM101700 09015KT 9999 SCT030")
+  expect found[11] == "Runway     27R{"·".repeat(43)}*·"
+  expect found[7] == "Wind       10{"▃".repeat(44)}*▄ any"
+}
+
+test "four hours of snow aren't drawn as more rain, and no weather stays blank" {
+  found = rows_on_ninth(
+    "TAF EGLL 091700Z 0918/1018 24010KT 9999 -RA SCT030 FM100600 24010KT 3000 SHSN BLSN SCT030 FM101000 24010KT 9999 SCT030"
+  )
+  expect found[12] == "Weather    -RA{"·".repeat(21)}*·······"
+}
+
+test "an hour of 100 m isn't drawn as more 1400 m" {
+  found = rows_on_ninth("TAF EGLL 091700Z 0918/1018 24010KT 1400 BR SCT030 TEMPO 1017/1018 0100 FG")
+  expect found[3] == "Visibility 1400{"░".repeat(44)} ≥1500"
+  expect found[4] == " at worst  1400{"░".repeat(42)}*░"
 }
