@@ -37,12 +37,13 @@ fn Model.is_crossed(self, hour: Int) -> Bool {
 // One hour of a row of the chart. A worst figure that's worse than what prevails has its own color.
 data Cell { labels: List<Text> = [], fill: Text, is_worse: Bool = false }
 
-// Equal neighbors make one band, which begins with the first of its labels that fits.
-fn bands(cells: [Cell], hour_width: Int) -> Text {
+// Equal neighbors make one band, which begins with the first of its labels that fits, or else with
+// the sign.
+fn bands(cells: [Cell], hour_width: Int, sign: Str = "*") -> Text {
   var text = ""
   for band in cells.chunks_by(cell => cell) {
     width = band.size * hour_width
-    label = band[0].labels.first_where(each_label => each_label.size < width) else ""
+    label = band[0].labels.first_where(each_label => each_label.size < width) else sign
     text.add("{label}{band[0].fill.repeat(width - label.size)}")
   }
 
@@ -81,7 +82,7 @@ fn Model.runway_cell(self, hour: Int) -> Cell {
 
 fn Model.weather_cell(self, hour: Int) -> Cell {
   (all, avoided) = (@weather_in_hour(hour), @marks_in_hour(hour).filter(mark => mark != "RWY"))
-  if all.is_empty() { return Cell { fill: " " } }
+  if all.is_empty() { return Cell { labels: [""], fill: " " } }
   if avoided.is_empty() { return Cell { labels: [all.join(" ")], fill: "·" } }
   Cell { labels: [all.join(" "), avoided.join(" ")], fill: "░" }
 }
@@ -89,8 +90,8 @@ fn Model.weather_cell(self, hour: Int) -> Cell {
 // Returns the title and the rest of each row but the axis.
 fn Model.chart(self, hour_width: Int) -> List<(Text, Text)> {
   var rows: List<(Text, Text)> = [
-    ("", bands(List.filled_by(@hours, hour => @day_cell(hour)), hour_width)),
-    ("Changes", bands(List.filled_by(@hours, hour => @change_cell(hour)), hour_width)),
+    ("", bands(List.filled_by(@hours, hour => @day_cell(hour)), hour_width, "")),
+    ("Changes", bands(List.filled_by(@hours, hour => @change_cell(hour)), hour_width, "")),
   ]
   for measure, title in titles {
     prevailing = List.filled_by(@hours, hour => @prevailing(measure, hour * 60))
@@ -114,7 +115,7 @@ fn Model.chart(self, hour_width: Int) -> List<(Text, Text)> {
   unmarked = if @has_mistakes() or @extras is :no_runways { "?" } else { "─" }
   marks =
     List.filled_by(@hours, hour => Cell { fill: if @is_crossed(hour) { "X" } else { unmarked } })
-  rows + [("Limits", bands(marks, hour_width))]
+  rows + [("Limits", bands(marks, hour_width, ""))]
 }
 
 test "the chart shows the model's figures and marks, each under its hour" (
@@ -148,6 +149,49 @@ test "the chart shows the model's figures and marks, each under its hour" (
     == (not expected.has_mistakes()
       and not expected.crosses()
       and expected.extras is not :no_runways)
+}
+
+// Returns, for each row of figures, runway and weather, the names that are true of each hour. The
+// first is its full name.
+fn Model.names_by_row(self) -> List<List<List<Text>>> {
+  var rows = List<List<List<Text>>>()
+  for measure in 0..model.measures {
+    rows.push(List.filled_by(@hours, hour => [Text(@prevailing(measure, hour * 60).short)]))
+    rows.push(List.filled_by(@hours, hour => [Text(@worst_in_hour(measure, hour).short)]))
+  }
+
+  if @extras.has_runways {
+    rows.push(List.filled_by(@hours, hour => @runway_cell(hour).labels))
+  }
+
+  if @extras.avoids {
+    rows.push(List.filled_by(@hours, hour => @weather_cell(hour).labels))
+  }
+
+  rows
+}
+
+// This reads the chart as she would, and knows nothing of bands, or of when a label fits.
+test "however narrow the hours are, one that differs from the hour before begins anew" (
+  sample: Sample,
+  room: u8,
+) {
+  (expected, hour_width) = (sample.model(), 1 + Int(room) % 4)
+  lines = screen(expected, "", 19 + hour_width * expected.hours)
+  changes = lines.find_where(line => line.starts_with("Changes")) else panic("no chart")
+  for row, names in expected.names_by_row() {
+    drawn = lines[changes + 1 + row].pad_end(200).char_list()
+    for hour in 0..expected.hours {
+      if hour > 0 and names[hour][0] == names[hour - 1][0] { continue }
+
+      rest = drawn[11 + hour * hour_width..].map(char => "{char}").join("")
+      if names[hour][0].is_empty() {
+        expect rest.starts_with(" ")
+      } else {
+        expect rest.starts_with("*") or names[hour].any(name => rest.starts_with(name))
+      }
+    }
+  }
 }
 
 fn marked(value: Value) -> Text { "{value.short}{if value.is_too_bad { "!" } else { "" }}" }
