@@ -2,6 +2,7 @@
 
 ## Open questions
 - Is a line for `!RWY` alone wanted in the short list? The ticket compares only figures, the prevailing direction and weather. A TEMPO that turns the wind across the runway at the same speed alters none of those, so its hours would go unmarked, against rule 4. The list therefore also has a line wherever a mark begins or ends.
+- Should the chart have a `*` where only the color or the shading changes? The ticket doesn't say what a stretch is. The chart repeats the label there if it fits, so it now has a `*` if it doesn't, though the figure or the runway is the same as before.
 
 ## Rules that must always hold
 1. A temporary change never alters the conditions that follow it.
@@ -20,6 +21,7 @@
 14. Every hour's line in the short list is a line of the full list, in the same order, and is about the text that's in the editor now.
 15. F2 never changes my code or its verdict.
 16. No crossing is listed as less certain than I forecast it.
+17. The chart never draws a different figure, runway or weather as more of the one before.
 
 ## Other rules
 The code
@@ -79,6 +81,7 @@ Showing winds and weather
 - Each wind or weather group that crosses is listed once at any moment, under its most certain cause. Of crossings that begin together, those of visibility, ceiling, wind and gust come first. Then come the winds and weather that prevail, and then the others, in the order in which their changes end.
 - At the caret and in the reading, each surface wind has its runway and both figures, and says so if no runway is usable. At the caret, a problem with the group comes first.
 - With runways, the chart has a row for the runway of the wind that prevails as the hour begins, shaded if any wind stated in the hour has none usable. With `avoid`, it has a row of the stated weather, shaded where that crosses, which names just the groups that cross if there's no room for all. The code gives up a line for each row.
+- A stretch in the chart lasts while its label, color and shading do. A label fits only if there's room for some of its bar, dots or shading after it. A stretch of no weather is blank, and has no `*`.
 - In Hours, the last column begins with `!RWY` for a wind with no usable runway, and then the weather to avoid, as `!TSRA`. The mark comes first so that a narrow screen can't cut it off.
 
 The short list of hours

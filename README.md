@@ -11,10 +11,12 @@ The forecast's file needn't exist yet. Leave out `--month` for a forecast that's
 UTC        18  20  22  00  02  04  06  08  10  12  14  16  18  20  22
 Changes            BECMG─  TEMPO┄┄┄      F─        P┄┄┄┄┄┄┄
 Visibility 10km+▇▇▇▇▇▇▇▇▇4000▅▅▅▅▅▅▅▅▅▅▅▅▅▅8000▆▆▆▆▆▆▆▆▆▆▆▆▆▆▆▆▆▆▆▆▆▆▆▆ ≥1500
- at worst  10km+▇▇▇4000▅▅▅▅600░░░░░4000▅▅▅▅8000▆▆▆▆▆▆▆▆▆▆▆▆▆▆▆▆▆▆▆▆▆▆▆▆
+ at worst  10km+▇▇▇4000▅▅*▅600░░░░░4000▅▅▅▅8000▆▆▆▆▆▆▆▆▆▆▆▆▆▆▆▆▆▆▆▆▆▆▆▆
            (and the same for ceiling, wind and gust)
 Limits     ────────────────XXXXXXXX────────────────XXXXXXXX────────────
 ```
+
+In the rows of figures, runway and weather, a stretch that has no room for its label begins with `*`, as in `1400░░░░░░*░`. Hours has its figure or weather, and the reading has each wind's runway. A new color or shading begins a stretch too, so the `*` above is 4000 m again, which by then prevails.
 
 | Key | What it does |
 |-|-|

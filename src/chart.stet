@@ -16,7 +16,9 @@ const least_limit_width = 7
 // What's drawn for one hour of one row. Neighbors that are equal are drawn as one band.
 data Cell { labels: List<Text> = [], fill: Text, style: Style }
 
-data Row { title: Text, cells: List<Cell>, limit: Text = "" }
+// A band that has no room for a label begins with `stand_in`, or it could pass for more of the one
+// before.
+data Row { title: Text, cells: List<Cell>, limit: Text = "", stand_in: Text = "*" }
 
 // `highlighted` is the period of the change at the caret.
 pub fn lines(assessed: Assessment, columns: Size, highlighted: Period?) -> List<List<Run>> {
@@ -42,7 +44,7 @@ pub fn lines(assessed: Assessment, columns: Size, highlighted: Period?) -> List<
     var column = title_width
     for band in row.cells.chunks_by(cell => cell) {
       width = band.size * hour_width
-      frame.put(column, 2 + index, band_text(band[0], width), band[0].style)
+      frame.put(column, 2 + index, band_text(band[0], width, row.stand_in), band[0].style)
       column += width
     }
 
@@ -52,9 +54,9 @@ pub fn lines(assessed: Assessment, columns: Size, highlighted: Period?) -> List<
   frame.runs()
 }
 
-// A label is never cut short, since 1200 would read as 12. One that doesn't fit is left out.
-fn band_text(cell: Cell, width: Size) -> Text {
-  label = cell.labels.first_where(text => text.size < width) else ""
+// A label is never cut short, since 1200 would read as 12.
+fn band_text(cell: Cell, width: Size, stand_in: Str) -> Text {
+  label = cell.labels.first_where(text => text.size < width) else stand_in
   "{label}{cell.fill.repeat(width - label.size)}"
 }
 
@@ -68,6 +70,7 @@ fn draw_axis(edit frame: Frame, hours: [Hour], hour_width: Size, highlighted: Pe
       band_text(
         Cell { labels: [name, name.cut_last(' ').0, name[..3]], fill: " ", style: styles.plain },
         width,
+        "",
       ),
       styles.plain,
     )
@@ -105,7 +108,7 @@ pub fn extra_rows(allowed: LimitSet) -> Size {
 
 fn rows(assessed: Assessment) -> List<Row> {
   hours = assessed.hours
-  var found: List<Row> = [Row { title: "Changes", cells: hours.map(change_cell) }]
+  var found: List<Row> = [Row { title: "Changes", cells: hours.map(change_cell), stand_in: "" }]
   for index, measure in Measure.all {
     found.push(Row {
       title: measure.title,
@@ -139,7 +142,11 @@ fn rows(assessed: Assessment) -> List<Row> {
     found.push(Row { title: "Weather", cells: hours.map(weather_cell) })
   }
 
-  found.push(Row { title: "Limits", cells: hours.map(hour => verdict_cell(hour, assessed)) })
+  found.push(Row {
+    title: "Limits",
+    cells: hours.map(hour => verdict_cell(hour, assessed)),
+    stand_in: "",
+  })
 
   found
 }

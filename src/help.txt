@@ -24,6 +24,8 @@ The chart
   Each measure has a row for what prevails as the hour begins, and one for the
   worst that's stated for any part of it. Its limit is on the right.
   Figures are in meters, feet and knots, unless they have another unit.
+  * begins a stretch that has no room for its figure, runway or weather.
+  Look those up in Hours, or in the Reading for a runway.
   A short change is B (BECMG), T (TEMPO), P (PROB), F (FM) or + (several).
   Runway is the prevailing wind's, and is shaded if any stated wind has none
   that's usable. Weather is all that's stated, shaded if it's to be avoided.

@@ -534,6 +534,11 @@ test "the help has the desk's lines for runways and weather, and their marks" {
   }
 }
 
+test "the help explains the chart's star" {
+  var screen = editing("", (80, 80))
+  expect screen.press(f1).contains("  * begins a stretch that has no room for its figure")
+}
+
 test "the help has F2 on its first page" {
   var screen = editing("")
   expect screen.press(f1).contains("\n  F2 switches Hours between the full list and a short one")
