@@ -10,6 +10,7 @@ const shift_tab = "\x1b[Z"
 const backspace = "\x7f"
 const escape = "\x1b"
 const ctrl_c = "\x03"
+const ctrl_d = "\x04"
 const ctrl_g = "\x07"
 const ctrl_o = "\x0f"
 const ctrl_q = "\x11"
@@ -374,6 +375,19 @@ test "no key that's meant for the code answers a question that she didn't expect
   io.save("egll.taf", "THEIRS")
   _ = screen.press("{ctrl_s}{each(keys)}")
   expect saved_code() == "THEIRS" and not screen.session.has_quit()
+}
+
+test "typing on after Ctrl-Q doesn't discard her work, and Ctrl-D does" {
+  io.save("egll.taf", samples.fair_day)
+  var screen = opened()
+  asked = screen.press("{fog}{ctrl_q}BKN008")
+  expect not screen.session.has_quit()
+  expect asked.contains("Save your changes") and asked.contains("ctrl+d discard")
+  expect not screen.press(escape).contains("Save your changes")
+  expect screen.app.editor.text() == "{samples.fair_day}{fog}"
+
+  _ = screen.press("{ctrl_q}{ctrl_d}")
+  expect screen.session.has_quit() and io.read_text("egll.taf") == samples.fair_day
 }
 
 // A Ctrl-Z that the view doesn't take suspends the program.
