@@ -208,7 +208,7 @@ test "quitting asks first if there are changes" {
   expect not screen.press(each(escape, ctrl_c)).contains("Save your changes")
   expect not screen.session.has_quit()
 
-  (answer, expected) = each(("y", some(opening)), ("n", none))
+  (answer, expected) = each<(Str, Str?)>(("y", opening), (ctrl_d, none))
   _ = screen.press("{ctrl_q}{answer}")
   expect screen.session.has_quit() and saved_code() == expected
 }
@@ -222,6 +222,7 @@ type Act =
   | interrupt
   | yes
   | no
+  | discard
   | replace
   | go_back
   | fill_disk
@@ -252,6 +253,7 @@ test "whatever happens, work is lost or replaced only when she says so" (
       :interrupt => _ = screen.press(ctrl_c)
       :yes => _ = screen.press("y")
       :no => _ = screen.press("n")
+      :discard => _ = screen.press(ctrl_d)
       :replace => _ = screen.press(ctrl_o)
       :go_back => _ = screen.press(escape)
       :fill_disk => Fs.free_bytes = 0
@@ -279,7 +281,7 @@ test "whatever happens, work is lost or replaced only when she says so" (
     is_safe = hers == screen.app.editor.text()
     expect after.contains("(not saved)") != is_safe
     if screen.session.has_quit() {
-      expect is_safe or (act is :no and asked_to_quit)
+      expect is_safe or (act is :discard and asked_to_quit)
       return
     }
   }
@@ -388,6 +390,20 @@ test "typing on after Ctrl-Q doesn't discard her work, and Ctrl-D does" {
 
   _ = screen.press("{ctrl_q}{ctrl_d}")
   expect screen.session.has_quit() and io.read_text("egll.taf") == samples.fair_day
+}
+
+// A question can come from a slip of the finger, so any key at all may follow it.
+test "at any question, no key but Ctrl-D ends the program with her work unsaved" {
+  var keys = List.filled_by(128, byte => "{Char(u8(byte))}")
+  keys.extend([left, up, page_down, f1, f2, "\x1b[3~", "\x1bn", "é", "\x1b[200~n{ctrl_d}\x1b[201~"])
+
+  var screen = editing(opening)
+  (question, key) = (each(app.Question.all), each(keys))
+  screen.app.question = question
+  _ = screen.press(key)
+  expect screen.app.editor.text() == opening
+  expect (screen.session.has_quit() and saved_code() != opening)
+    == (question is :quit_unsaved and key == ctrl_d)
 }
 
 // A Ctrl-Z that the view doesn't take suspends the program.
