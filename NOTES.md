@@ -11,7 +11,7 @@
 4. Nothing that I state is missed: if it crosses a limit for even a minute, that hour is marked.
 5. No overlapping or out-of-range period goes unreported.
 6. A forecast with a mistake, or with no limits to compare with, is never called within limits.
-7. What I save comes back exactly as I typed it, with a reading of that same text, and quitting never discards my work without asking.
+7. What I save comes back exactly as I typed it, with a reading of that same text. Quitting never discards my work without asking, and typing on never says yes to that.
 8. A saved reading is never called within limits against anything but the desk's file as it was at that save, and trouble with that file never stops me saving my code.
 9. A remark never hides a change.
 10. A cancelled or missing forecast is never called within limits.
@@ -95,5 +95,6 @@ Saving
 - All that's below the file's divider is rewritten at each save, so text that was added there before the file was opened is dropped without asking. A file with no divider is all code.
 - If someone else has changed the file since it was opened, saving asks before replacing it. Only Ctrl-O says yes, so typing on can't answer.
 - Once a save has been refused or has failed, the code counts as unsaved until a save succeeds, whatever is edited or undone. So the title says "(not saved)", and quitting asks.
+- At the question about quitting, Y saves and only Ctrl-D discards. N does nothing.
 - Ctrl-C is the same as Ctrl-Q. At a question, Ctrl-C and Ctrl-Z go back, as Escape does.
 - After a signal, unsaved code is printed and the file is left alone, so closing the terminal loses it.

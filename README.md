@@ -20,7 +20,7 @@ In the rows of figures, runway and weather, a stretch that has no room for its l
 
 | Key | What it does |
 |-|-|
-| Ctrl-S, Ctrl-Q | Save, quit |
+| Ctrl-S, Ctrl-Q | Save, quit. With unsaved work, quitting asks first: Y saves, Ctrl-D discards and Escape goes back |
 | Tab, Shift-Tab | Show the chart, each hour's exact figures, the reading or the help |
 | Page Up, Page Down | Scroll that view. The problems and crossings are listed below the chart |
 | Ctrl-G | Go to the next problem |

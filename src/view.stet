@@ -107,7 +107,8 @@ fn quit_dialog(edit app: App, files: Files) {
       if not app.has_unsaved_changes() { ui.quit() }
     }
 
-    if ui.is_pressed(:char('n'), help: "discard") or ui.is_pressed(:char('N')) { ui.quit() }
+    // She may have hit Ctrl-Q for Ctrl-W and be typing on, so no letter discards.
+    if ui.is_pressed(:char('d'), mods: :ctrl, help: "discard") { ui.quit() }
     way_back(edit app)
   })
 }

@@ -8,6 +8,7 @@ import struct
 import subprocess
 import termios
 
+CTRL_D = "\x04"
 CTRL_Q = "\x11"
 CTRL_S = "\x13"
 F2 = "\x1bOQ"
@@ -31,8 +32,8 @@ class Editor:
         while text.encode() not in output:
             output += os.read(self.keyboard, 4096)
 
-    def quit(self):
-        self.press(CTRL_Q)
+    def quit(self, keys=CTRL_Q):
+        self.press(keys)
         try:
             while os.read(self.keyboard, 4096):
                 pass
@@ -55,6 +56,14 @@ with open("leap.taf") as file:
     saved = file.read()
 assert saved.startswith("EGLL 291700Z 2918/0124 24010KT 0800 NSC\n"), saved
 assert "Tue 29 Feb 18:00 to Thu 2 Mar 00:00 (30 hours): visibility 800 m" in saved, saved
+
+# A terminal can take Ctrl-D for the end of its input, but here it has to reach the question.
+editor = Editor("leap.taf")
+editor.press(" RA" + CTRL_Q + "BKN008")
+editor.wait_for("discard")
+editor.quit(CTRL_D)
+with open("leap.taf") as file:
+    assert file.read() == saved
 
 # The desk renames a new file over its old one. Then a pipe takes its place, and nobody writes to it.
 editor = Editor("leap.taf")
