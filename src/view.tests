@@ -538,6 +538,33 @@ fn expect_saved_with(desk: DeskFile, code: Str) {
   expect file.contains("Within limits") == (desk is :lenient)
 }
 
+const mist = " TEMPO 1002/1004 2000 BR"
+
+test "saving to quit stays open if the limits have changed or can't be used, and says why" {
+  (desk, verdict, why) = each(
+    ("visibility 3000 m", "Crosses limits", "this airport's limits have changed"),
+    ("visibility high", "line 1 of the limits", "the desk's file can't be used"),
+  )
+  io.save("egll.taf", samples.fair_day)
+  var screen = opened()
+  expect screen.press(mist).contains("Within limits")
+  io.save("limits.txt", desk)
+  shown = screen.press("{ctrl_q}y")
+  expect saved_code() == "{samples.fair_day}{mist}" and not screen.session.has_quit()
+  expect shown.contains(verdict) and not shown.contains("Within limits")
+  expect shown.trim_end().ends_with("\nSaved, but still open because {why}.")
+  screen.expect_quits_at_once()
+}
+
+test "saving to quit quits if only another airport's limits have changed" {
+  io.save("egll.taf", samples.fair_day)
+  var screen = opened()
+  _ = screen.press(mist)
+  io.save("limits.txt", "visibility 1500 m\n[KJFK]\nceiling 200 ft")
+  _ = screen.press("{ctrl_q}y")
+  expect saved_code() == "{samples.fair_day}{mist}" and screen.session.has_quit()
+}
+
 test "trouble with the desk's file is told even if the draft has mistakes, and marks no hour" {
   var screen = editing_on_ninth("{low_cloud} OVC001 X")
   DeskFile.bad_line.put_in_place()
