@@ -527,9 +527,17 @@ test "whatever becomes of the desk's file, each way of saving saves, and uses it
   }
 
   last.put_in_place()
-  _ = screen.press(" {ctrl_q}y")
-  expect screen.session.has_quit()
+  seen = screen.press(" ")
+  shown = screen.press("{ctrl_q}y")
   expect_saved_with(last, screen.app.editor.text())
+
+  // She leaves having seen the verdict that's saved, unless nothing was compared before or since.
+  if not screen.session.has_quit() {
+    expect last != in_use and shown.contains(last.on_screen)
+    screen.expect_quits_at_once()
+  } else {
+    expect seen.contains(last.on_screen) or [seen, shown].all(text => text.contains("No limits"))
+  }
 }
 
 fn expect_saved_with(desk: DeskFile, code: Str) {
@@ -563,6 +571,37 @@ test "saving to quit quits if only another airport's limits have changed" {
   io.save("limits.txt", "visibility 1500 m\n[KJFK]\nceiling 200 ft")
   _ = screen.press("{ctrl_q}y")
   expect saved_code() == "{samples.fair_day}{mist}" and screen.session.has_quit()
+}
+
+// Files with the same number give EGLL the same limits, and 0 is none at all.
+const desks: List<(Text, Int)> = [
+  ("visibility 1500 m", 1),
+  ("# As before\nVISIBILITY 1500 M\n[KJFK]\nceiling 200 ft", 1),
+  ("visibility 800 m\n[EGLL]\nvisibility 1500 m", 1),
+  ("visibility 1600 m", 2),
+  ("visibility 1500 m\n[EGLL]\nvisibility 3000 m", 3),
+  ("visibility 1500 m\navoid BR", 4),
+  ("visibility 1500 m\ntailwind 5 kt", 5),
+  ("visibility 1500 m\ntailwind 5 kt\n[EGLL]\nrunway 27 270", 6),
+  ("visibility 1500 m\ntailwind 5 kt\n[EGLL]\nrunway 27 090", 7),
+  ("", 0),
+  ("[KJFK]\nceiling 200 ft", 0),
+  ("visibility high", 0),
+  ("ceiling high", 0),
+]
+
+test "from any desk's file to any other, Y stays just for new limits or new trouble" {
+  (before, after) = (each(desks), each(desks))
+  var screen = opened()
+  io.save("limits.txt", before.0)
+  _ = screen.press("{samples.fair_day}{ctrl_s}{mist}")
+  io.save("limits.txt", after.0)
+  shown = screen.press("{ctrl_q}y")
+  expect saved_code() == "{samples.fair_day}{mist}"
+
+  stays = before.1 != after.1 or (after.0.ends_with("high") and not before.0.ends_with("high"))
+  expect screen.session.has_quit() != stays and shown.contains("still open because") == stays
+  if stays { screen.expect_quits_at_once() }
 }
 
 test "trouble with the desk's file is told even if the draft has mistakes, and marks no hour" {
