@@ -96,5 +96,6 @@ Saving
 - If someone else has changed the file since it was opened, saving asks before replacing it. Only Ctrl-O says yes, so typing on can't answer.
 - Once a save has been refused or has failed, the code counts as unsaved until a save succeeds, whatever is edited or undone. So the title says "(not saved)", and quitting asks.
 - At the question about quitting, Y saves and only Ctrl-D discards. N does nothing.
+- Y quits once it has saved, unless that save finds this airport's limits changed or the desk's file newly unusable. Then the editor stays open and says why, even if the verdict is the same. Any difference in what the reading lists under Limits and Runways is a change, even of order.
 - Ctrl-C is the same as Ctrl-Q. At a question, Ctrl-C and Ctrl-Z go back, as Escape does.
 - After a signal, unsaved code is printed and the file is left alone, so closing the terminal loses it.

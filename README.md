@@ -32,7 +32,7 @@ The short list leaves out each hour that has the same figures, direction, weathe
 
 Each crossing is listed with its cause. From the most certain, those are prevailing, a gradual change, a temporary change, a 40% chance, a 40% chance of a temporary change, a 30% chance, and a 30% chance of a temporary change. A less certain figure gets a line of its own only while it's worse than all the more certain ones.
 
-The desk's file sets a least visibility (`m` or `SM`), a least ceiling (`ft`), and a most wind and gust (`kt` or `m/s`), for every airport or for one. See [example/limits.txt](example/limits.txt). It's read again at each save. If it can't be used then, the code is still saved, and the screen and the reading say why nothing was compared.
+The desk's file sets a least visibility (`m` or `SM`), a least ceiling (`ft`), and a most wind and gust (`kt` or `m/s`), for every airport or for one. See [example/limits.txt](example/limits.txt). It's read again at each save. If it can't be used then, the code is still saved, and the screen and the reading say why nothing was compared. If you save on the way out, and this airport's limits have changed or the file has just become unusable, the editor saves and stays open to show the new verdict. Ctrl-Q then quits.
 
 It can also limit the wind on the runway, and list weather to avoid:
 

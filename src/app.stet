@@ -24,7 +24,7 @@ pub fn Pane.step(self, steps: Int) -> Pane {
 pub type Question = quit_unsaved | overwrite
 
 // The outcome of a save, which is shown until the next key.
-pub data Notice { text: Text, is_failure: Bool = false }
+pub data Notice { text: Text, is_warning: Bool = false }
 
 pub type App {
   pub readonly editor: Editor,

@@ -79,7 +79,7 @@ fn save(edit app: App, files: Files, is_forced: Bool = false) {
     app.mark_not_saved()
     match e {
       document.ChangedElsewhere(_) => app.question = :overwrite
-      io.Error(error) => app.notice = Notice { text: "Not saved: {error}", is_failure: true }
+      io.Error(error) => app.notice = Notice { text: "Not saved: {error}", is_warning: true }
     }
 
     return
@@ -96,6 +96,23 @@ fn save(edit app: App, files: Files, is_forced: Bool = false) {
   }
 }
 
+// A save reads the desk's file again, so it can write a verdict that she hasn't seen.
+fn save_and_quit(edit app: App, files: Files) {
+  (seen_limits, was_usable) = (app.assessed.limits, app.assessed.limits_trouble is none)
+  save(edit app, files)
+  if app.has_unsaved_changes() { return }
+
+  why = if was_usable and app.assessed.limits_trouble is not none {
+    "the desk's file can't be used"
+  } else if app.assessed.limits != seen_limits {
+    "this airport's limits have changed"
+  } else {
+    return ui.quit()
+  }
+
+  app.notice = Notice { text: "Saved, but still open because {why}.", is_warning: true }
+}
+
 fn ask_to_quit(edit app: App) {
   if app.has_unsaved_changes() { app.question = :quit_unsaved } else { ui.quit() }
 }
@@ -103,8 +120,7 @@ fn ask_to_quit(edit app: App) {
 fn quit_dialog(edit app: App, files: Files) {
   ui.dialog("quit", "Save your changes before quitting?", () => {
     if ui.is_pressed(:char('y'), help: "save") or ui.is_pressed(:char('Y')) {
-      save(edit app, files)
-      if not app.has_unsaved_changes() { ui.quit() }
+      save_and_quit(edit app, files)
     }
 
     // She may have hit Ctrl-Q for Ctrl-W and be typing on, so no letter discards.
@@ -137,7 +153,7 @@ fn way_back(edit app: App) {
 
 fn bottom_line(app: App) {
   notice = app.notice else return ui.key_help()
-  ui.text(notice.text, style: if notice.is_failure { styles.bad } else { styles.good })
+  ui.text(notice.text, style: if notice.is_warning { styles.bad } else { styles.good })
 }
 
 // The code has no month, so the one that's assumed is always in sight.
