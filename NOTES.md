@@ -1,7 +1,6 @@
 # Notes
 
 ## Open questions
-- Is a line for `!RWY` alone wanted in the short list? The ticket compares only figures, the prevailing direction and weather. A TEMPO that turns the wind across the runway at the same speed alters none of those, so its hours would go unmarked, against rule 4. The list therefore also has a line wherever a mark begins or ends.
 - Should the chart have a `*` where only the color or the shading changes? The ticket doesn't say what a stretch is. The chart repeats the label there if it fits, so it now has a `*` if it doesn't, though the figure or the runway is the same as before.
 
 ## Rules that must always hold
@@ -22,6 +21,7 @@
 15. F2 never changes my code or its verdict.
 16. No crossing is listed as less certain than I forecast it.
 17. The chart never draws a different figure, runway or weather as more of the one before.
+18. The short list has a line wherever a mark begins or ends.
 
 ## Other rules
 The code

@@ -60,6 +60,10 @@ Besides the usual groups, the editor knows `M1/4SM`, wind shear such as `WS020/0
 - A runway's heading isn't checked against its name, so `runway 09 270` is taken as it's written.
 - While a wind turns in a BECMG, only its old and new directions are tested.
 - CAVOK and NSC meet any ceiling limit, though they promise nothing about cloud above 5000 ft.
+- After a remark begins, a mistyped change or a second forecast is taken for the remark's words, and isn't tested.
+- An airport that the desk's file doesn't name, even by a slip, gets the general limits.
+- Only a save notices a colleague's change to the file, or brings its reading up to date.
+- Correcting an old forecast needs `--month`.
 
 ## What's proved
 The proofs are about the forecast and the limits as the program has read them. Reading them is only tested, and so is drawing or saving the results. The proofs don't rule out a crash. Below, "stated" means in the opening conditions or a change. It leaves out wind shear, and all that's taken for a remark, which can include a mistyped change.
