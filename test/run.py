@@ -102,6 +102,21 @@ editor.quit()
 with open("large.taf") as file:
     assert file.read().count("(1 minute): visibility 800 m") == 900
 
+# That forecast again, with a worse figure from each less certain cause for the whole validity.
+causes = ["BECMG", "TEMPO", "PROB40", "PROB40 TEMPO", "PROB30", "PROB30 TEMPO"]
+with open("causes.taf", "w") as file:
+    changes = [f"{cause} 3118/0124 0{7 - rank}00" for rank, cause in enumerate(causes)]
+    file.write("\n".join(lines + changes))
+
+editor = Editor("causes.taf", "--month", "2027-01")
+editor.press("=" + CTRL_S)
+editor.wait_for("Saved")
+editor.quit()
+with open("causes.taf") as file:
+    saved = file.read()
+assert saved.count("(1 minute): visibility 800 m, below 1500 m (prevailing)") == 900
+assert saved.count("(30 hours): visibility") == len(causes)
+
 # As many changes again, of which every two overlap. The messages mustn't name every pair.
 with open("overlaps.taf", "w") as file:
     file.write("\n".join(lines[:1] + ["TEMPO 0102/0106 0800"] * 1800))
