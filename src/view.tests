@@ -591,6 +591,7 @@ const desks: List<(Text, Int)> = [
 ]
 
 test "from any desk's file to any other, Y stays just for new limits or new trouble" {
+  run_as_written()
   (before, after) = (each(desks), each(desks))
   var screen = opened()
   io.save("limits.txt", before.0)
