@@ -1,7 +1,7 @@
 import ./samples
 
 fn reopened(app: App) -> App {
-  App.new(app.text_to_save(), samples.desk(), samples.dating.today, none)
+  App.new(app.text_to_save(), samples.desk(), samples.the_31st.today, none)
 }
 
 test "odd characters come back as they were pasted" {
@@ -20,18 +20,18 @@ test "odd characters come back as they were pasted" {
     " ",
     "\n",
   )
-  var app = App.new(none, samples.desk(), samples.dating.today, none)
-  _ = app.handle_event(:paste("{odd}TAF{odd}EGLL{odd}"), 80, samples.dating.today)
+  var app = App.new(none, samples.desk(), samples.the_31st.today, none)
+  _ = app.handle_event(:paste("{odd}TAF{odd}EGLL{odd}"), 80, samples.the_31st.today)
   expect reopened(app).editor.text() == app.editor.text()
     and not reopened(app).has_unsaved_changes()
 }
 
 test "a forecast that was saved keeps its month while it's edited weeks later" {
-  var app = App.new(none, samples.desk(), samples.dating.today, none)
-  _ = app.handle_event(:paste(samples.opening), 80, samples.dating.today)
+  var app = App.new(none, samples.desk(), samples.the_31st.today, none)
+  _ = app.handle_event(:paste(samples.fair_on_31st), 80, samples.the_31st.today)
   app.mark_saved()
   _ = app.handle_event(:paste(" TEMPO 0102/0104 RA"), 80, Date { year: 2027, month: 3, day: 29 })
-  expect app.assessed.draft.issue_date == samples.dating.today
+  expect app.assessed.draft.issue_date == samples.the_31st.today
 }
 
 test "today's forecast isn't dated last month because its file was saved on that day then" {

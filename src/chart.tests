@@ -1,7 +1,8 @@
-import ./samples { assessed, foggy_night, opening }
+import ./samples { assessed_on_31st, fair_on_31st, foggy_night }
 
 fn drawn(text: Str, columns: Size = 79) -> List<Text> {
-  lines(assessed(text), columns, none).map(line => line.map(run => run.text).join("").trim_end())
+  lines(assessed_on_31st(text), columns, none)
+    .map(line => line.map(run => run.text).join("").trim_end())
 }
 
 test "thirty hours fit on a screen of eighty columns" {
@@ -22,17 +23,17 @@ test "thirty hours fit on a screen of eighty columns" {
 }
 
 test "a figure that doesn't fit is a star, and is never cut short" {
-  expect drawn("{opening} TEMPO 3119/3120 1200")[4].starts_with(" at worst  *▇*░10km+▇")
-  expect drawn("{opening} TEMPO 3119/3120 1200", 200)[4]
+  expect drawn("{fair_on_31st} TEMPO 3119/3120 1200")[4].starts_with(" at worst  *▇*░10km+▇")
+  expect drawn("{fair_on_31st} TEMPO 3119/3120 1200", 200)[4]
     .starts_with(" at worst  10km+▇1200░░10km+▇")
 }
 
 test "no hour is shown as good while there's a mistake" {
-  expect drawn("{opening} TEMPO 3119/3120 0800 BKN00")[11].starts_with("Limits     ??XX????")
+  expect drawn("{fair_on_31st} TEMPO 3119/3120 0800 BKN00")[11].starts_with("Limits     ??XX????")
 }
 
 test "the hours of the change at the caret are highlighted" {
-  found = assessed(foggy_night)
+  found = assessed_on_31st(foggy_night)
   for (entry, hours) in [(1, "02  04  "), (2, "  ")] {
     axis = lines(found, 79, found.draft.entries[entry].change.period)[1]
     expect axis.filter(run => run.style.reverse).map(run => run.text) == [hours]
@@ -40,7 +41,7 @@ test "the hours of the change at the caret are highlighted" {
 }
 
 test "an hour with several changes is marked even if their letters don't fit" {
-  expect drawn("{opening} TEMPO 3118/3121 RA PROB30 3119/3120 SN")[2] == "Changes    T┄+┄T┄"
+  expect drawn("{fair_on_31st} TEMPO 3118/3121 RA PROB30 3119/3120 SN")[2] == "Changes    T┄+┄T┄"
 }
 
 test "a figure in miles or meters per second has its unit" {
@@ -51,7 +52,7 @@ test "a figure in miles or meters per second has its unit" {
 
 // Returns the rows that follow the gust's.
 fn lower_rows(text: Str, desk: Str = samples.runway_desk_text) -> List<Text> {
-  lines(assessed(text, desk), 79, none)[11..]
+  lines(assessed_on_31st(text, desk), 79, none)[11..]
     .map(line => line.map(run => run.text).join("").trim_end())
 }
 
@@ -64,7 +65,7 @@ test "the runway's row names the prevailing wind's, and is shaded where any stat
 }
 
 test "the weather's row is shaded where it crosses, and those groups have the first call on its room" {
-  text = "{opening} BR TEMPO 3120/0100 FZRA TEMPO 0102/0104 TS FM010600 24010KT CAVOK PROB30 0110/0113 SGSN"
+  text = "{fair_on_31st} BR TEMPO 3120/0100 FZRA TEMPO 0102/0104 TS FM010600 24010KT CAVOK PROB30 0110/0113 SGSN"
   expect lower_rows(text, "avoid TS FZRA GS") == [
     "Weather    BR··BR FZRA░BR··TS░░BR··        SGSN··",
     "Limits     ────XXXXXXXX────XXXX────────────────────────────────────────",
@@ -73,20 +74,20 @@ test "the weather's row is shaded where it crosses, and those groups have the fi
 
 test "runways alone add their row, and an airport that no new line applies to has none" {
   desk = "[EGLL]\nrunway 27 270"
-  expect lower_rows(opening, desk)
+  expect lower_rows(fair_on_31st, desk)
     == ["Runway     27{"·".repeat(58)}", "Limits     {"?".repeat(60)}"]
-  expect lower_rows(opening, "[KJFK]\nrunway 04 031\navoid TS").size == 1
+  expect lower_rows(fair_on_31st, "[KJFK]\nrunway 04 031\navoid TS").size == 1
 }
 
 // Returns the rows for the hours from 18:00 on the ninth. Each has two columns.
 fn rows_on_ninth(text: Str) -> List<Text> {
   desk = "visibility 1500 m\ntailwind 10 kt\navoid TS FZRA\n[EGLL]\nrunway 09L 089\nrunway 27R 269"
-  lines(samples.assessed_on_ninth(text, desk), 79, none)
+  lines(samples.assessed_on_9th(text, desk), 79, none)
     .map(line => line.map(run => run.text).join("").trim_end())
 }
 
 test "a last hour on another runway isn't drawn as more of the first" {
-  found = rows_on_ninth("{samples.fair_day} FM101700 09015KT 9999 SCT030")
+  found = rows_on_ninth("{samples.fair_on_9th} FM101700 09015KT 9999 SCT030")
   expect found[11] == "Runway     27R{"·".repeat(43)}*·"
   expect found[7] == "Wind       10{"▃".repeat(44)}*▄ any"
 }

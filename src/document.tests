@@ -1,18 +1,18 @@
 import sim
 import system { FakeDisk }
 import tasks
-import ./samples { assessed, foggy_night }
+import ./samples { assessed_on_31st, foggy_night }
 
 with Fs, Disk, FileInfo, FileControl = FakeDisk.new()
 
-fn saved(code: Str) -> Text { contents(code, assessed(code)) }
+fn saved(code: Str) -> Text { contents(code, assessed_on_31st(code)) }
 
 test "the file has the code, the date of issue and the reading" {
   expect saved(foggy_night).starts_with(
     "{foggy_night}\n\n--- Plain-language reading (rewritten at each save), issued 2027-01-31 ---\n\nForecast for EGLL:\n"
   )
   expect parse(saved(foggy_night))
-    == Document { code: foggy_night, issue_date: samples.dating.today }
+    == Document { code: foggy_night, issue_date: samples.the_31st.today }
 }
 
 test "any code comes back as it was" (pieces: List<u8>, other: Text) {

@@ -1,18 +1,20 @@
-import ./samples { assessed, assessed_on_ninth, dating, fair_day, foggy_night, opening }
+import ./samples {
+  assessed_on_31st, assessed_on_9th, fair_on_31st, fair_on_9th, foggy_night, the_31st,
+}
 
 // Returns the text that each problem points at, and its message.
 fn problems_in(text: Str) -> List<Text> {
-  read(text, dating).problems.map(
+  read(text, the_31st).problems.map(
     problem => "{problem.severity.title} [{text[problem.span.start..problem.span.end]}] {problem.message}"
   )
 }
 
 fn problem_in(text: Str) -> Text { problems_in(text).join("\n") }
 
-fn problem_after_opening(changes: Str) -> Text { problem_in("{opening} {changes}") }
+fn problem_after_opening(changes: Str) -> Text { problem_in("{fair_on_31st} {changes}") }
 
 test "a whole forecast is read" {
-  draft = read(foggy_night, dating)
+  draft = read(foggy_night, the_31st)
   forecast = draft.forecast() else panic("no forecast")
   expect draft.problems.is_empty() and draft.airport == "EGLL"
   expect forecast.validity.text() == "Sun 31 Jan 18:00 to Tue 2 Feb 00:00 (30 hours)"
@@ -32,8 +34,8 @@ test "other styles of forecast are read" {
 
 test "an immediate change ends the weather, but a gradual one keeps it until NSW" {
   forecast = read(
-    "{opening} BECMG 3118/3119 RA BECMG 3119/3120 5000 BECMG 3120/3121 NSW BECMG 3121/3122 SN FM312300 24010KT 9999 NSC",
-    dating,
+    "{fair_on_31st} BECMG 3118/3119 RA BECMG 3119/3120 5000 BECMG 3120/3121 NSW BECMG 3121/3122 SN FM312300 24010KT 9999 NSC",
+    the_31st,
   ).forecast() else panic("no forecast")
   weather = forecast.validity.hours()[..6]
     .map(hour => forecast.prevailing(hour.start).weather.map(item => item.code).join(" "))
@@ -93,7 +95,7 @@ test "two overlapping changes of one kind are a mistake just if they state the s
 
 test "a mistake about one earlier change doesn't hide an overlap with another" {
   expect problems_in(
-    "{opening} TEMPO 3119/3121 RA BECMG 0100/0101 SN BECMG 0102/0103 RA BECMG 3120/3122 FG"
+    "{fair_on_31st} TEMPO 3119/3121 RA BECMG 0100/0101 SN BECMG 0102/0103 RA BECMG 3120/3122 FG"
   )
     == [
       "Mistake [BECMG 3120/3122] BECMG 3120/3122 is written after BECMG 0100/0101 and BECMG 0102/0103, but doesn't happen after them.",
@@ -124,7 +126,7 @@ test "a day that February doesn't have is a mistake, in the header or after it" 
 test "a draft has either a forecast or a mistake, at each key that's typed or removed" {
   for index in 0..foggy_night.size {
     for text in ["{foggy_night[..index]}", "{foggy_night[..index]}{foggy_night[index + 1..]}"] {
-      draft = read(text, dating)
+      draft = read(text, the_31st)
       expect draft.forecast() is not none or draft.has_mistakes()
     }
   }
@@ -132,7 +134,8 @@ test "a draft has either a forecast or a mistake, at each key that's typed or re
 
 test "with groups in any order, every change is either kept or a mistake" (choices: List<u8>) {
   codes = foggy_night.words().list()
-  draft = read("{opening} {choices.map(choice => codes[choice % codes.size]).join(" ")}", dating)
+  draft =
+    read("{fair_on_31st} {choices.map(choice => codes[choice % codes.size]).join(" ")}", the_31st)
   written = draft.tokens.count(token => token.group is :from(_) | :change(_))
   expect draft.entries.size == written or draft.has_mistakes()
 }
@@ -140,26 +143,27 @@ test "with groups in any order, every change is either kept or a mistake" (choic
 test "a TEMPO on the wrong side of an FM is a mistake in the one that's written later" {
   from = "FM100600 27012KT 9999 SCT030"
   (early, late) = ("TEMPO 1004/1006 4000 RA", "TEMPO 1006/1008 4000 RA")
-  expect problem_in("{fair_day} {from} {early}")
+  expect problem_in("{fair_on_9th} {from} {early}")
     == "Mistake [TEMPO 1004/1006] TEMPO 1004/1006 is on the wrong side of FM100600. A TEMPO or PROB goes under the FM that it happens in."
-  expect problem_in("{fair_day} {late} {from}")
+  expect problem_in("{fair_on_9th} {late} {from}")
     == "Mistake [FM100600] FM100600 is on the wrong side of TEMPO 1006/1008. A TEMPO or PROB goes under the FM that it happens in."
 
-  in_place = assessed_on_ninth("{fair_day} {early} {from} {late}")
+  in_place = assessed_on_9th("{fair_on_9th} {early} {from} {late}")
   expect in_place.draft.problems.is_empty() and in_place.verdict is :within_limits
 }
 
 test "wind shear may come once, anywhere in the opening conditions or an FM, and alters no hour" {
   words = "{foggy_night.trim_suffix("=")} =".words().list()
-  plain = assessed(foggy_night)
+  plain = assessed_on_31st(foggy_night)
   for at in 0..=words.size {
     (before, after) = (words[..at].join(" "), words[at..].join(" "))
     is_opening = before.contains("3118/0124") and not before.contains("BECMG")
     is_from = before.contains("FM") and not before.contains("PROB")
-    found = assessed("{before} WS020/08045KT {after}")
+    found = assessed_on_31st("{before} WS020/08045KT {after}")
     if is_opening or is_from {
       expect found.draft.problems.is_empty() and found.hours == plain.hours
-      expect assessed("{before} WS020/08045KT WS010/08035KT {after}").verdict is :has_mistakes
+      expect assessed_on_31st("{before} WS020/08045KT WS010/08035KT {after}").verdict
+        is :has_mistakes
     } else {
       expect found.verdict is :has_mistakes
     }
@@ -189,7 +193,7 @@ test "a validity has just the problem that its times call for, whatever the kind
       []
     }
 
-    expect read(code, dating).problems.map(problem => problem.severity) == expected
+    expect read(code, the_31st).problems.map(problem => problem.severity) == expected
   }
 }
 

@@ -1,13 +1,13 @@
-import ./samples { dating, foggy_night, opening }
+import ./samples { fair_on_31st, foggy_night, the_31st }
 
 // Explains the text with the caret where the | is.
 fn explained(marked: Str) -> Text {
-  parsed = draft.read(marked.replace("|", ""), dating)
+  parsed = draft.read(marked.replace("|", ""), the_31st)
   token = token_at(parsed, marked.find('|') else panic("no caret")) else return "nothing"
   "{meaning(parsed, token)} {context(parsed, token) else ""}".trim()
 }
 
-fn explained_after_opening(marked: Str) -> Text { explained("{opening} {marked}") }
+fn explained_after_opening(marked: Str) -> Text { explained("{fair_on_31st} {marked}") }
 
 test explained {
   "|"                                  => "nothing"
@@ -43,15 +43,15 @@ test explained_after_opening {
 }
 
 test "every group of a correct forecast has a meaning" {
-  parsed = draft.read(foggy_night, dating)
+  parsed = draft.read(foggy_night, the_31st)
   for token in parsed.tokens {
     expect token_at(parsed, token.span.start) == token and not meaning(parsed, token).is_empty()
   }
 }
 
 test "a problem is found only from the groups that it's about" {
-  text = "{opening} TEMPO 0202/0204 RA"
-  parsed = draft.read(text, dating)
-  expect problems_at(parsed, opening.size + 1).size == 1
+  text = "{fair_on_31st} TEMPO 0202/0204 RA"
+  parsed = draft.read(text, the_31st)
+  expect problems_at(parsed, fair_on_31st.size + 1).size == 1
     and problems_at(parsed, text.size).is_empty()
 }

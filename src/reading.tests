@@ -1,6 +1,6 @@
-import ./samples { assessed, assessed_on_ninth, fair_day, foggy_night, opening }
+import ./samples { assessed_on_31st, assessed_on_9th, fair_on_31st, fair_on_9th, foggy_night }
 
-fn reading_of(text: Str) -> Text { lines(assessed(text)).join("\n") }
+fn reading_of(text: Str) -> Text { lines(assessed_on_31st(text)).join("\n") }
 
 test "a whole forecast is put in words" {
   expect reading_of(foggy_night) == """
@@ -50,7 +50,7 @@ test "a whole forecast is put in words" {
 }
 
 test "a gradual change crosses from its start, and then prevails" {
-  expect reading_of("{opening} BECMG 0120/0122 0800").ends_with("""
+  expect reading_of("{fair_on_31st} BECMG 0120/0122 0800").ends_with("""
     Crosses the limits:
       Mon 1 Feb 20:00 to 22:00 (2 hours): visibility 800 m, below 1500 m (gradual change).
       Mon 1 Feb 22:00 to Tue 2 Feb 00:00 (2 hours): visibility 800 m, below 1500 m (prevailing).
@@ -58,8 +58,8 @@ test "a gradual change crosses from its start, and then prevails" {
 }
 
 test "a draft with a mistake says so first, and isn't called within limits" {
-  expect reading_of(opening).ends_with("Within limits for the whole validity.")
-  text = reading_of(each("", "{opening} TEMPO 0102/0104 030"))
+  expect reading_of(fair_on_31st).ends_with("Within limits for the whole validity.")
+  text = reading_of(each("", "{fair_on_31st} TEMPO 0102/0104 030"))
   expect text.starts_with("DRAFT WITH MISTAKES") and text.contains("\n  Mistake: ")
   expect not text.contains("Within limits")
 }
@@ -86,7 +86,7 @@ test "miles and meters per second keep their units, against limits in others" {
 }
 
 test "M1/4SM is less than a quarter of a mile, and is below even a limit of 200 m" {
-  found = assessed_on_ninth("{fair_day} TEMPO 1008/1012 M1/4SM FG", "visibility 200 m")
+  found = assessed_on_9th("{fair_on_9th} TEMPO 1008/1012 M1/4SM FG", "visibility 200 m")
   expect found.draft.problems.is_empty()
   expect lines(found).has("  Visibility less than 1/4 statute mile.")
   expect crossing_lines(found) == [
@@ -95,7 +95,7 @@ test "M1/4SM is less than a quarter of a mile, and is below even a limit of 200 
 }
 
 test "wind shear is put in words, and isn't a surface wind" {
-  found = assessed_on_ninth("{fair_day} WS020/08045KT")
+  found = assessed_on_9th("{fair_on_9th} WS020/08045KT")
   expect found.draft.problems.is_empty() and found.verdict is :within_limits
   expect lines(found).has("  Wind shear at 2000 ft with a wind from 080 degrees at 45 kt.")
 }
@@ -103,8 +103,8 @@ test "wind shear is put in words, and isn't a surface wind" {
 test "a real forecast with wind shear, the least visibility and a remark is correct" {
   code = "TAF KJFK 091730Z 0918/1024 24010KT P6SM SCT030 WS020/08045KT TEMPO 1008/1012 M1/4SM FG AMD NOT SKED 1004/1012="
   (desk, limit) =
-    each((samples.example_desk_text, "1/2 statute mile"), ("visibility 200 m", "200 m"))
-  found = assessed_on_ninth(code, desk)
+    each((samples.airports_desk_text, "1/2 statute mile"), ("visibility 200 m", "200 m"))
+  found = assessed_on_9th(code, desk)
   text = lines(found).join("\n")
   expect found.draft.problems.is_empty() and text.starts_with("Forecast for KJFK:")
   expect text.contains("\n  Wind shear at 2000 ft with a wind from 080 degrees at 45 kt.\n")
@@ -127,10 +127,10 @@ test "CNL and NIL are right in one place each, with only a remark or = after, an
     "RMK X TEMPO 1002/1004 RA",
   )
   is_good_ending = ending is "" | "=" | "RMK FIELD CLOSED" | "AMD NOT SKED="
-  words = "{fair_day} TEMPO 0920/0922 RA FM100600 27012KT CAVOK TX10/1012Z".words().list()
+  words = "{fair_on_9th} TEMPO 0920/0922 RA FM100600 27012KT CAVOK TX10/1012Z".words().list()
   for at in 0..=words.size {
     for end in at..=words.size {
-      found = assessed_on_ninth((words[..at] + [word] + words[at..end] + [ending]).join(" "))
+      found = assessed_on_9th((words[..at] + [word] + words[at..end] + [ending]).join(" "))
       text = lines(found).join("\n")
       is_right = at == place and end == at and is_good_ending
       expect text.contains(verdict) == is_right and text.starts_with("DRAFT WITH") != is_right
@@ -150,13 +150,13 @@ test "a mistake in the header of a cancelled or missing forecast makes it a draf
     "TAF EGLL 091700Z 0918/0918 CNL",
     "TAF EGLL 091700Z 0906/0912 CNL",
   )
-  expect assessed_on_ninth(code).verdict is :has_mistakes
+  expect assessed_on_9th(code).verdict is :has_mistakes
 }
 
 test "an airport is named, and gets its own limits or else the general ones" {
   airport = each("KJFK", "EGLL", "K1V4")
   text =
-    lines(assessed_on_ninth("TAF {airport} 091730Z 0918/1018 24010KT 3/4SM BR OVC003")).join("\n")
+    lines(assessed_on_9th("TAF {airport} 091730Z 0918/1018 24010KT 3/4SM BR OVC003")).join("\n")
   expect text.starts_with("Forecast for {airport}:")
   expect text.ends_with(
     if airport == "KJFK" {
@@ -200,7 +200,7 @@ test "any airport gets its own limits, and never those of one that's a character
     (other_section + own_section, 200),
     (other_section, 400),
   ] {
-    found = assessed_on_ninth(
+    found = assessed_on_9th(
       "{start} {own} 091730Z 0918/0919 24010KT 9999 OVC003",
       "ceiling 400 ft\n{sections}",
     )
@@ -211,7 +211,7 @@ test "any airport gets its own limits, and never those of one that's a character
 }
 
 test "runways alone are no limit, but the reading lists them and gives each surface wind its own" {
-  found = assessed_on_ninth(
+  found = assessed_on_9th(
     "TAF EGLL 091700Z 0918/1018 09040KT 9999 SCT030 WS020/18060KT TEMPO 1002/1004 30010MPS",
     "[EGLL]\nrunway 27 270",
   )
@@ -234,12 +234,12 @@ fn crossing_lines(found: Assessment) -> List<Text> {
 }
 
 fn crossings_of(code: Str) -> List<Text> {
-  crossing_lines(assessed_on_ninth(code, "visibility 1500 m\navoid TS"))
+  crossing_lines(assessed_on_9th(code, "visibility 1500 m\navoid TS"))
 }
 
 test "a crossing that prevails is listed, though a less certain one is worse" {
   expect crossings_of(
-    "{fair_day} FM100200 24010KT 1200 BR SCT030 PROB30 1002/1006 0400 FG FM100600 24010KT 9999 SCT030"
+    "{fair_on_9th} FM100200 24010KT 1200 BR SCT030 PROB30 1002/1006 0400 FG FM100600 24010KT 9999 SCT030"
   )
     == [
       "Sun 10 Jan 02:00 to 06:00 (4 hours): visibility 1200 m, below 1500 m (prevailing).",
@@ -263,9 +263,10 @@ test "a less certain cause isn't listed unless it's worse" {
     "Sun 10 Jan 02:00 to 06:00 (4 hours): visibility 400 m, below 1500 m (temporary change).",
     "Sun 10 Jan 02:00 to 06:00 (4 hours): thunderstorm with rain, to be avoided (temporary change).",
   ]
-  expect crossings_of("{fair_day} TEMPO 1002/1006 0400 FG PROB30 1002/1005 1200 BR")
+  expect crossings_of("{fair_on_9th} TEMPO 1002/1006 0400 FG PROB30 1002/1005 1200 BR")
     == expected[..1]
-  expect crossings_of("{fair_day} TEMPO 1002/1006 0400 TSRA PROB30 1002/1005 0400 TSRA") == expected
+  expect crossings_of("{fair_on_9th} TEMPO 1002/1006 0400 TSRA PROB30 1002/1005 0400 TSRA")
+    == expected
 }
 
 test "of any two causes, the more certain is always listed, and first" {
@@ -290,11 +291,11 @@ test "of any two causes, the more certain is always listed, and first" {
   }
 
   expected.push("{hours}: thunderstorm, to be avoided ({surer.1}).")
-  expect crossings_of("{fair_day} {changes.join(" ")}") == expected
+  expect crossings_of("{fair_on_9th} {changes.join(" ")}") == expected
 }
 
 test "a gradual change is listed beneath a worse chance, and then prevails" {
-  expect crossings_of("{fair_day} BECMG 1002/1004 1200 BR PROB40 TEMPO 1003/1008 0400 FG") == [
+  expect crossings_of("{fair_on_9th} BECMG 1002/1004 1200 BR PROB40 TEMPO 1003/1008 0400 FG") == [
     "Sun 10 Jan 02:00 to 04:00 (2 hours): visibility 1200 m, below 1500 m (gradual change).",
     "Sun 10 Jan 03:00 to 08:00 (5 hours): visibility 400 m, below 1500 m (40% chance of a temporary change).",
     "Sun 10 Jan 04:00 to 18:00 (14 hours): visibility 1200 m, below 1500 m (prevailing).",
@@ -302,7 +303,7 @@ test "a gradual change is listed beneath a worse chance, and then prevails" {
 }
 
 test "weather to avoid crosses while it prevails, until a BECMG ends it, and in any change" {
-  found = assessed_on_ninth(
+  found = assessed_on_9th(
     "TAF EGLL 091700Z 0918/1018 27010KT 5000 -FZDZRA BKN010 BECMG 0920/0922 NSW PROB30 TEMPO 1002/1004 VCTS TEMPO 1006/1008 SGSN TEMPO 1010/1012 +SHSN RMK TS",
     samples.runway_desk_text,
   )
@@ -317,8 +318,8 @@ test "weather to avoid crosses while it prevails, until a BECMG ends it, and in 
 }
 
 test "a group is listed once, however many entries it matches and however often it's stated" {
-  found = assessed_on_ninth(
-    "{fair_day} TSRA TSRA TEMPO 0920/0923 TSRA VA PROB30 0921/0922 VA",
+  found = assessed_on_9th(
+    "{fair_on_9th} TSRA TSRA TEMPO 0920/0923 TSRA VA PROB30 0921/0922 VA",
     "avoid TS RA VA",
   )
   expect crossing_lines(found) == [
@@ -328,7 +329,7 @@ test "a group is listed once, however many entries it matches and however often 
 }
 
 test "weather to avoid is a limit by itself, and the parts of two groups don't add up" {
-  found = assessed_on_ninth("{fair_day} TEMPO 1002/1004 FZFG RA", "avoid FZRA +SN")
+  found = assessed_on_9th("{fair_on_9th} TEMPO 1002/1004 FZFG RA", "avoid FZRA +SN")
   expect lines(found).join("\n").ends_with("""
     Limits:
       Avoid freezing rain (FZRA).
@@ -344,7 +345,7 @@ fn with_wind(
   rest: Str = "",
   desk: Str = samples.runway_desk_text,
 ) -> Assessment {
-  assessed_on_ninth("TAF {airport} 091700Z 0918/1018 {wind} 9999 SCT030 {rest}", desk)
+  assessed_on_9th("TAF {airport} 091700Z 0918/1018 {wind} 9999 SCT030 {rest}", desk)
 }
 
 // Returns the verdict, the number of marked hours, and what the reading says of each wind's runway.
@@ -403,7 +404,7 @@ test "the reading lists the limits and the runways, and a wind's crossing has it
 
 test "a wind with no runway crosses from the start of its BECMG, even under a TEMPO that has one" {
   what = "no runway for wind from 180 degrees at 28 kt; 09 has crosswind 28 kt, tailwind 0 kt"
-  expect crossing_lines(assessed(samples.veering_night, samples.runway_desk_text)) == [
+  expect crossing_lines(assessed_on_31st(samples.veering_night, samples.runway_desk_text)) == [
     "Sun 31 Jan 22:00 to Mon 1 Feb 01:00 (3 hours): {what} (gradual change).",
     "Mon 1 Feb 01:00 to 06:01 (5 hours 1 minute): {what} (prevailing).",
   ]

@@ -80,7 +80,8 @@ test "a change that can't be read, or that something clings to, isn't lost in a 
     "PROB40:0102/0104",
     "= TEMPO 0102/0104",
   )
-  expect samples.assessed("{samples.opening} RMK FOG {heading} 0200").verdict is :has_mistakes
+  expect samples.assessed_on_31st("{samples.fair_on_31st} RMK FOG {heading} 0200").verdict
+    is :has_mistakes
 }
 
 test "a remark can't stand in for the header or the opening conditions" {
@@ -89,10 +90,10 @@ test "a remark can't stand in for the header or the opening conditions" {
     "EGLL 311700Z RMK 3118/0124 24010KT CAVOK",
     "EGLL 311700Z 3118/0124 RMK 24010KT CAVOK",
   )
-  expect samples.assessed(code).verdict is :has_mistakes
+  expect samples.assessed_on_31st(code).verdict is :has_mistakes
 }
 
 test "a remark that quotes the file's divider comes back as it was" {
-  code = "{samples.opening} RMK\n--- Plain-language reading (rewritten at each save) ---\nX"
-  expect document.parse(document.contents(code, samples.assessed(code))).code == code
+  code = "{samples.fair_on_31st} RMK\n--- Plain-language reading (rewritten at each save) ---\nX"
+  expect document.parse(document.contents(code, samples.assessed_on_31st(code))).code == code
 }

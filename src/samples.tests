@@ -1,4 +1,4 @@
-// Forecasts that the tests of several modules share.
+// Forecasts, desk's files and helpers that the tests of several modules share.
 import system { FakeDisk }
 import time { Date }
 import ./assessment { Assessment }
@@ -7,11 +7,17 @@ import ./draft
 import ./limits { Limits }
 import ./view
 
-pub const dating = Dating { today: Date { year: 2027, month: 1, day: 31 } }
+pub const the_9th = Dating { today: Date { year: 2027, month: 1, day: 9 } }
+pub const the_31st = Dating { today: Date { year: 2027, month: 1, day: 31 } }
 
-// Thirty hours of fair weather that cross a month's end, for a test to add changes to.
-pub const opening = "TAF EGLL 311700Z 3118/0124 24010KT 9999 SCT030"
+// These two are for a test to add changes to, and differ only in their dates. The first lasts 24
+// hours, and the second lasts 30 and crosses a month's end.
+pub const fair_on_9th = "TAF EGLL 091700Z 0918/1018 {fair_weather}"
+pub const fair_on_31st = "TAF EGLL 311700Z 3118/0124 {fair_weather}"
+const fair_weather = "24010KT 9999 SCT030"
 
+// These two are issued on the 31st.
+pub const veering_night = "TAF EGLL 311700Z 3118/0118 27015KT 9999 SCT030 BECMG 3122/0101 18028KT TEMPO 0102/0104 09015KT FM010601 09015KT 9999 SCT030"
 pub const foggy_night = """
   TAF EGLL 311700Z 3118/0124 24010KT 9999 SCT030
     BECMG 3122/0101 VRB03KT 4000 BR BKN008
@@ -22,25 +28,8 @@ pub const foggy_night = """
 
 pub const desk_text = "visibility 1500 m\nceiling 400 ft\nwind 30 kt\ngust 40 kt\n"
 
-pub fn desk() -> Limits {
-  limits.read(desk_text) catch _ { panic("the sample is wrong") }
-}
-
-pub fn files() -> view.Files { view.Files { forecast: "egll.taf", limits: "limits.txt" } }
-
-pub fn disk_with_limits(text: Str) -> FakeDisk {
-  var disk = FakeDisk.new()
-  disk.files["limits.txt"] = copy text.bytes
-  disk
-}
-
-pub fn assessed(text: Str, desk_file: Str = desk_text) -> Assessment {
-  desk = limits.read(desk_file) catch _ { panic("the sample is wrong") }
-  assessment.assess(draft.read(text, dating), desk)
-}
-
-// The limits of example/limits.txt, and a day and a forecast to go with them.
-pub const example_desk_text =
+// Those limits again, and two airports that have their own.
+pub const airports_desk_text =
   "{desk_text}[KJFK]\nvisibility 1/2 SM\nceiling 200 ft\n[UUEE]\nwind 15 m/s\n"
 
 // EGXX can have crosswind on one runway and tailwind on the other.
@@ -62,12 +51,27 @@ pub const runway_desk_text = """
   avoid VA
   """
 
-pub const veering_night = "TAF EGLL 311700Z 3118/0118 27015KT 9999 SCT030 BECMG 3122/0101 18028KT TEMPO 0102/0104 09015KT FM010601 09015KT 9999 SCT030"
+pub fn desk() -> Limits {
+  limits.read(desk_text) catch _ { panic("the sample is wrong") }
+}
 
-pub const ninth = Dating { today: Date { year: 2027, month: 1, day: 9 } }
-pub const fair_day = "TAF EGLL 091700Z 0918/1018 24010KT 9999 SCT030"
+pub fn files() -> view.Files { view.Files { forecast: "egll.taf", limits: "limits.txt" } }
 
-pub fn assessed_on_ninth(text: Str, desk_file: Str = example_desk_text) -> Assessment {
+pub fn disk_with_limits(text: Str) -> FakeDisk {
+  var disk = FakeDisk.new()
+  disk.files["limits.txt"] = copy text.bytes
+  disk
+}
+
+fn assessed(code: Str, desk_file: Str, dating: Dating) -> Assessment {
   desk = limits.read(desk_file) catch _ { panic("the sample is wrong") }
-  assessment.assess(draft.read(text, ninth), desk)
+  assessment.assess(draft.read(code, dating), desk)
+}
+
+pub fn assessed_on_9th(code: Str, desk_file: Str = airports_desk_text) -> Assessment {
+  assessed(code, desk_file, the_9th)
+}
+
+pub fn assessed_on_31st(code: Str, desk_file: Str = desk_text) -> Assessment {
+  assessed(code, desk_file, the_31st)
 }

@@ -1,5 +1,5 @@
 // A Session runs the view with no terminal.
-import ./samples { foggy_night, opening }
+import ./samples { fair_on_31st, foggy_night }
 
 const left = "\x1b[D"
 const up = "\x1b[A"
@@ -24,8 +24,8 @@ type Editing { app: App, session: ui.Session, files: Files = samples.files() }
 
 fn editing(code: Str, size: (Int, Int) = (80, 24)) -> Editing {
   var app =
-    App.new(none, samples.desk(), samples.dating.today, time.YearMonth { year: 2027, month: 1 })
-  _ = app.handle_event(:paste(code), 80, samples.dating.today)
+    App.new(none, samples.desk(), samples.the_31st.today, time.YearMonth { year: 2027, month: 1 })
+  _ = app.handle_event(:paste(code), 80, samples.the_31st.today)
   Editing { app, session: ui.Session.new(size) }
 }
 
@@ -52,14 +52,14 @@ test "what's typed or pasted becomes capitals, and Enter starts a line" {
 }
 
 test "the explanation follows the caret" {
-  var screen = editing(opening)
+  var screen = editing(fair_on_31st)
   expect screen.press("").contains("SCT030  Scattered cloud at 3000 ft.")
   expect screen.press(left.repeat(7)).contains("9999  Visibility 10 km or more.")
   expect screen.press("").contains("issued 31 January 2027")
 }
 
 test "the verdict follows each key, undo and redo" {
-  var screen = editing(opening)
+  var screen = editing(fair_on_31st)
   expect screen.press("").contains("Within limits")
   expect screen.press(" ovc00").contains("1 mistake")
   expect screen.press("{backspace}{backspace}040").contains("Within limits")
@@ -69,7 +69,7 @@ test "the verdict follows each key, undo and redo" {
 }
 
 test "Ctrl-G goes round the problems" {
-  var screen = editing("{opening}\nTEMPO 0202/0204 RA\nBECMG 0101/0108 SN")
+  var screen = editing("{fair_on_31st}\nTEMPO 0202/0204 RA\nBECMG 0101/0108 SN")
   expect screen.press(ctrl_g).contains("Mistake: TEMPO 0202/0204 isn't inside the validity")
   expect screen.press(ctrl_g).contains("Caution: BECMG 0101/0108 takes more than 4 hours.")
   expect screen.press(ctrl_g).contains("Mistake: TEMPO 0202/0204")
@@ -121,7 +121,7 @@ test "the whole chart is in sight on 80 by 24, and the crossings are a page belo
 }
 
 test "Tab goes round the views, and typing still edits the code" {
-  var screen = editing(opening)
+  var screen = editing(fair_on_31st)
   expect screen.press("\t").contains("Worst stated")
   expect screen.press("\t bkn040").contains("Scattered cloud at 3000 ft, broken cloud at 4000 ft.")
   expect screen.press("\t").contains("Ctrl-Z undo")
@@ -140,7 +140,7 @@ test "the list of hours has exact figures, and scrolls to the last hour" {
 fn lines_with_limits(conditions: Str, desk: Str, keys: Str, columns: Int = 80) -> List<Text> {
   code = "EGLL 311700Z 3118/0124 {conditions}"
   var screen = Editing {
-    app: App.new(code, limits.read(desk), samples.dating.today, none),
+    app: App.new(code, limits.read(desk), samples.the_31st.today, none),
     session: ui.Session.new((columns, 24)),
   }
 
@@ -193,22 +193,22 @@ fn saved_code() -> Text? {
 }
 
 test "Ctrl-S saves the code with the reading of that code" {
-  var screen = editing(opening)
+  var screen = editing(fair_on_31st)
   expect screen.press("").contains("egll.taf (not saved)")
   expect screen.press(" tempo 0102/0104 0800{ctrl_s}").contains("Saved, with its reading.")
-  expect saved_code() == "{opening} TEMPO 0102/0104 0800"
+  expect saved_code() == "{fair_on_31st} TEMPO 0102/0104 0800"
   expect io.read_text("egll.taf").contains("visibility 800 m, below 1500 m")
   expect not screen.press(left).contains("aved")
   expect screen.press("x{ctrl_s}").contains("marked as a draft with mistakes")
 }
 
 test "quitting asks first if there are changes" {
-  var screen = editing(opening)
+  var screen = editing(fair_on_31st)
   expect screen.press(each(ctrl_q, ctrl_c)).contains("Save your changes")
   expect not screen.press(each(escape, ctrl_c)).contains("Save your changes")
   expect not screen.session.has_quit()
 
-  (answer, expected) = each<(Str, Str?)>(("y", opening), (ctrl_d, none))
+  (answer, expected) = each<(Str, Str?)>(("y", fair_on_31st), (ctrl_d, none))
   _ = screen.press("{ctrl_q}{answer}")
   expect screen.session.has_quit() and saved_code() == expected
 }
@@ -238,7 +238,7 @@ test "whatever happens, work is lost or replaced only when she says so" (
   later: Acts,
 ) {
   acts = if between_saves is some(act) { [Act.save, act, Act.save] + later } else { later }
-  var screen = editing(opening)
+  var screen = editing(fair_on_31st)
 
   // What her last save left in the file, if it succeeded, and what a colleague has saved since.
   var hers: Text? = "", theirs: Text? = none
@@ -288,20 +288,20 @@ test "whatever happens, work is lost or replaced only when she says so" (
 }
 
 test "a save that fails says so, and doesn't quit" {
-  var screen = editing(opening)
+  var screen = editing(fair_on_31st)
   Fs.free_bytes = 0
   expect screen.press("{ctrl_q}y").contains("Not saved: ")
   expect not screen.session.has_quit() and screen.app.has_unsaved_changes()
 }
 
 test "a colleague's version is replaced only when she says so" {
-  var screen = editing(opening)
+  var screen = editing(fair_on_31st)
   io.save("egll.taf", "THEIRS")
   expect screen.press("{ctrl_q}y").contains("Someone else has changed this file")
   _ = screen.press(escape)
   expect saved_code() == "THEIRS" and not screen.session.has_quit()
   _ = screen.press("{ctrl_s}{ctrl_o}")
-  expect saved_code() == opening
+  expect saved_code() == fair_on_31st
 }
 
 const fog = " TEMPO 1002/1004 0200 FG"
@@ -311,7 +311,7 @@ fn opened(path: Path = "egll.taf") -> Editing {
   io.save("limits.txt", "visibility 1500 m\n")
   month = time.YearMonth { year: 2027, month: 1 }
   Editing {
-    app: App.new(document.load(path), limits.load("limits.txt"), samples.ninth.today, month),
+    app: App.new(document.load(path), limits.load("limits.txt"), samples.the_9th.today, month),
     session: ui.Session.new((80, 24)),
     files: Files { ..samples.files(), forecast: path },
   }
@@ -330,7 +330,7 @@ fn Editing.expect_quits_at_once(edit self) {
 }
 
 test "after a save that's refused, quitting asks until a save succeeds" {
-  io.save("egll.taf", samples.fair_day)
+  io.save("egll.taf", samples.fair_on_9th)
   var hers = opened(), theirs = opened()
   _ = hers.press("{fog}{ctrl_s}")
   _ = theirs.press("={ctrl_s}{ctrl_o}")
@@ -339,20 +339,20 @@ test "after a save that's refused, quitting asks until a save succeeds" {
   hers.expect_unsaved()
 
   _ = hers.press("{ctrl_s}{ctrl_o}")
-  expect saved_code() == "{samples.fair_day}{fog}"
+  expect saved_code() == "{samples.fair_on_9th}{fog}"
   hers.expect_quits_at_once()
 }
 
 test "after a save that fails, quitting asks until a save succeeds, even after an undo" {
   io.make_folders("d")
   var screen = opened("d/f.taf")
-  _ = screen.press("{samples.fair_day}{ctrl_s}")
+  _ = screen.press("{samples.fair_on_9th}{ctrl_s}")
   io.remove_tree("d")
   expect screen.press(ctrl_s).contains("Not saved: ")
   screen.expect_unsaved()
 
   _ = screen.press("={ctrl_z}")
-  expect screen.app.editor.text() == samples.fair_day
+  expect screen.app.editor.text() == samples.fair_on_9th
   screen.expect_unsaved()
 
   io.make_folders("d")
@@ -361,7 +361,7 @@ test "after a save that fails, quitting asks until a save succeeds, even after a
 }
 
 test "typing on after Ctrl-S doesn't replace a colleague's version" {
-  var screen = editing(opening)
+  var screen = editing(fair_on_31st)
   io.save("egll.taf", "THEIRS")
   _ = screen.press("{ctrl_s} tempo 0102/0104 ra")
   expect saved_code() == "THEIRS"
@@ -373,23 +373,23 @@ test "no key that's meant for the code answers a question that she didn't expect
   keys.extend(["\r", "\t", "\x0b", "\x17", "\x19", "\x1b[200~r\x1b[201~"])
   keys.extend([left, up, backspace, ctrl_g, ctrl_r, ctrl_s, ctrl_z])
 
-  var screen = editing(opening)
+  var screen = editing(fair_on_31st)
   io.save("egll.taf", "THEIRS")
   _ = screen.press("{ctrl_s}{each(keys)}")
   expect saved_code() == "THEIRS" and not screen.session.has_quit()
 }
 
 test "typing on after Ctrl-Q doesn't discard her work, and Ctrl-D does" {
-  io.save("egll.taf", samples.fair_day)
+  io.save("egll.taf", samples.fair_on_9th)
   var screen = opened()
   asked = screen.press("{fog}{ctrl_q}BKN008")
   expect not screen.session.has_quit()
   expect asked.contains("Save your changes") and asked.contains("ctrl+d discard")
   expect not screen.press(escape).contains("Save your changes")
-  expect screen.app.editor.text() == "{samples.fair_day}{fog}"
+  expect screen.app.editor.text() == "{samples.fair_on_9th}{fog}"
 
   _ = screen.press("{ctrl_q}{ctrl_d}")
-  expect screen.session.has_quit() and io.read_text("egll.taf") == samples.fair_day
+  expect screen.session.has_quit() and io.read_text("egll.taf") == samples.fair_on_9th
 }
 
 // A question can come from a slip of the finger, so any key at all may follow it.
@@ -397,39 +397,39 @@ test "at any question, no key but Ctrl-D ends the program with her work unsaved"
   var keys = List.filled_by(128, byte => "{Char(u8(byte))}")
   keys.extend([left, up, page_down, f1, f2, "\x1b[3~", "\x1bn", "é", "\x1b[200~n{ctrl_d}\x1b[201~"])
 
-  var screen = editing(opening)
+  var screen = editing(fair_on_31st)
   (question, key) = (each(app.Question.all), each(keys))
   screen.app.question = question
   _ = screen.press(key)
-  expect screen.app.editor.text() == opening
-  expect (screen.session.has_quit() and saved_code() != opening)
+  expect screen.app.editor.text() == fair_on_31st
+  expect (screen.session.has_quit() and saved_code() != fair_on_31st)
     == (question is :quit_unsaved and key == ctrl_d)
 }
 
 // A Ctrl-Z that the view doesn't take suspends the program.
 test "Ctrl-Z takes back the question about quitting" {
-  var screen = editing(opening)
+  var screen = editing(fair_on_31st)
   expect not screen.press("{ctrl_q}{ctrl_z}").contains("Save your changes")
-  expect screen.app.editor.text() == opening
+  expect screen.app.editor.text() == fair_on_31st
 }
 
 // The library ends the program at the one and suspends it at the other.
 test "every question takes both Ctrl-C and Ctrl-Z" {
-  var screen = editing(opening)
+  var screen = editing(fair_on_31st)
   screen.app.question = each(app.Question.all)
   _ = screen.press(each(ctrl_c, ctrl_z))
   expect screen.app.question is none and not screen.session.has_quit()
-  expect screen.app.editor.text() == opening and saved_code() is none
+  expect screen.app.editor.text() == fair_on_31st and saved_code() is none
 }
 
 const low_cloud = "TAF EGLL 091700Z 0918/1018 24010KT 9999 BKN005"
 
 // Opens the editor as main does, with these limits in the desk's file.
-fn editing_on_ninth(code: Str, desk: Str = samples.example_desk_text) -> Editing {
+fn editing_on_ninth(code: Str, desk: Str = samples.airports_desk_text) -> Editing {
   io.save("limits.txt", desk)
   var app =
-    App.new(none, limits.read(desk), samples.ninth.today, time.YearMonth { year: 2027, month: 1 })
-  _ = app.handle_event(:paste(code), 80, samples.ninth.today)
+    App.new(none, limits.read(desk), samples.the_9th.today, time.YearMonth { year: 2027, month: 1 })
+  _ = app.handle_event(:paste(code), 80, samples.the_9th.today)
   Editing { app, session: ui.Session.new((120, 40)) }
 }
 
@@ -553,24 +553,24 @@ test "saving to quit stays open if the limits have changed or can't be used, and
     ("visibility 3000 m", "Crosses limits", "this airport's limits have changed"),
     ("visibility high", "line 1 of the limits", "the desk's file can't be used"),
   )
-  io.save("egll.taf", samples.fair_day)
+  io.save("egll.taf", samples.fair_on_9th)
   var screen = opened()
   expect screen.press(mist).contains("Within limits")
   io.save("limits.txt", desk)
   shown = screen.press("{ctrl_q}y")
-  expect saved_code() == "{samples.fair_day}{mist}" and not screen.session.has_quit()
+  expect saved_code() == "{samples.fair_on_9th}{mist}" and not screen.session.has_quit()
   expect shown.contains(verdict) and not shown.contains("Within limits")
   expect shown.trim_end().ends_with("\nSaved, but still open because {why}.")
   screen.expect_quits_at_once()
 }
 
 test "saving to quit quits if only another airport's limits have changed" {
-  io.save("egll.taf", samples.fair_day)
+  io.save("egll.taf", samples.fair_on_9th)
   var screen = opened()
   _ = screen.press(mist)
   io.save("limits.txt", "visibility 1500 m\n[KJFK]\nceiling 200 ft")
   _ = screen.press("{ctrl_q}y")
-  expect saved_code() == "{samples.fair_day}{mist}" and screen.session.has_quit()
+  expect saved_code() == "{samples.fair_on_9th}{mist}" and screen.session.has_quit()
 }
 
 // Files with the same number give EGLL the same limits, and 0 is none at all.
@@ -595,10 +595,10 @@ test "from any desk's file to any other, Y stays just for new limits or new trou
   (before, after) = (each(desks), each(desks))
   var screen = opened()
   io.save("limits.txt", before.0)
-  _ = screen.press("{samples.fair_day}{ctrl_s}{mist}")
+  _ = screen.press("{samples.fair_on_9th}{ctrl_s}{mist}")
   io.save("limits.txt", after.0)
   shown = screen.press("{ctrl_q}y")
-  expect saved_code() == "{samples.fair_day}{mist}"
+  expect saved_code() == "{samples.fair_on_9th}{mist}"
 
   stays = before.1 != after.1 or (after.0.ends_with("high") and not before.0.ends_with("high"))
   expect screen.session.has_quit() != stays and shown.contains("still open because") == stays
@@ -646,7 +646,7 @@ test "a cancelled or missing forecast has its own verdict, no problem and no hou
     ("TAF AMD EGLL 091900Z 0918/1024 CNL", "Cancelled"),
     ("TAF EGLL 091700Z NIL", "No forecast"),
   )
-  var screen = editing_on_ninth("{code}=", each(samples.example_desk_text, ""))
+  var screen = editing_on_ninth("{code}=", each(samples.airports_desk_text, ""))
   texts = screen.screen_and_file()
   expect screen.app.assessed.draft.problems.is_empty() and screen.app.assessed.hours.is_empty()
   expect texts[0].contains("  {verdict}\n") and not texts[0].contains("The hours appear")
@@ -670,7 +670,7 @@ test "a cancelled or missing forecast has its own verdict, no problem and no hou
 test "each verdict has its own words, and only one is within limits" {
   (code, desk, words, mark, ending) = each(
     (
-      samples.fair_day,
+      samples.fair_on_9th,
       "ceiling 200 ft",
       "Within limits",
       "─",
@@ -684,13 +684,19 @@ test "each verdict has its own words, and only one is within limits" {
       "ceiling 500 ft, below 600 ft (prevailing).",
     ),
     (
-      samples.fair_day,
+      samples.fair_on_9th,
       "[KJFK]\nceiling 200 ft",
       "No limits for this airport",
       "?",
       "Not compared with any limits, since the desk's file has none for this airport.",
     ),
-    (samples.fair_day, "ceiling high", "No limits", "?", "Mend the desk's file, and save again."),
+    (
+      samples.fair_on_9th,
+      "ceiling high",
+      "No limits",
+      "?",
+      "Mend the desk's file, and save again.",
+    ),
     (
       "{low_cloud} X",
       "ceiling 200 ft",
@@ -762,7 +768,7 @@ test "a cancelled forecast needs no runways" {
 }
 
 test "on 80 columns, the longest wind has its runway and all of its time at the caret" {
-  code = "{opening} PROB30 TEMPO 3122/0110 180120G130MPS"
+  code = "{fair_on_31st} PROB30 TEMPO 3122/0110 180120G130MPS"
   var screen = editing_on_ninth(code, "crosswind 9 m/s\ntailwind 9 m/s\n[EGLL]\nrunway 04L 040")
   screen.session = ui.Session.new((80, 24))
   expect screen.press("")
@@ -777,7 +783,7 @@ test "on 80 columns, the longest wind has its runway and all of its time at the 
 test "on 80 by 24 or taller, the Limits row is in sight with a row for the runway, the weather or both" {
   desk = each(samples.runway_desk_text, "avoid TS", "[EGLL]\nrunway 27 270")
   var screen = editing_on_ninth("", desk)
-  screen.app = App.new(samples.veering_night, limits.read(desk), samples.dating.today, none)
+  screen.app = App.new(samples.veering_night, limits.read(desk), samples.the_31st.today, none)
   for rows in 24..32 {
     screen.session = ui.Session.new((80, rows))
     expect screen.press("").contains("\nLimits     ") and screen.press("").contains("Sun 31 Jan")
@@ -831,7 +837,7 @@ test "F2 shows the whole forecast on one screen, wherever the full list was scro
 }
 
 fn short_times(changes: Str) -> Text {
-  var screen = listing("{samples.fair_day} {changes}")
+  var screen = listing("{samples.fair_on_9th} {changes}")
   times(screen.list_lines(f2))
 }
 
@@ -855,17 +861,17 @@ test "the short list has a line just where a figure, the direction or the weathe
 }
 
 test "a line of the short list has its own hour's weather and direction" {
-  var screen = listing("{samples.fair_day} TEMPO 0920/0922 -RA TEMPO 0922/1001 VCTS")
+  var screen = listing("{samples.fair_on_9th} TEMPO 0920/0922 -RA TEMPO 0922/1001 VCTS")
   lines = screen.list_lines(f2)
   expect lines[1].ends_with(" -RA") and lines[2].ends_with(" !VCTS")
 
-  screen = listing("{samples.fair_day} FM100600 27010KT 9999 SCT030")
+  screen = listing("{samples.fair_on_9th} FM100600 27010KT 9999 SCT030")
   veering = screen.list_lines(f2)
   expect veering[0].contains(" 240 │") and veering[1].contains(" 270 │")
 }
 
 test "the short list follows the code, lasts through a save and Tab, and alters no saved file" {
-  var screen = listing(samples.fair_day)
+  var screen = listing(samples.fair_on_9th)
   _ = screen.press(f2)
   lines = screen.list_lines(" TEMPO 1002/1004 0800 FG")
   expect times(lines) == "Sat 18, Sun 02, Sun 04, Sun 18 Validity ends."
@@ -875,13 +881,13 @@ test "the short list follows the code, lasts through a save and Tab, and alters 
 
   saved = io.read_text("egll.taf")
   io.remove("egll.taf")
-  screen = listing("{samples.fair_day} TEMPO 1002/1004 0800 FG")
+  screen = listing("{samples.fair_on_9th} TEMPO 1002/1004 0800 FG")
   _ = screen.press("\t{ctrl_s}")
   expect io.read_text("egll.taf") == saved
 }
 
 test "F2 switches the list from every view, and shows it" {
-  var screen = listing(samples.fair_day)
+  var screen = listing(samples.fair_on_9th)
   to_view = "\t".repeat(each(0..4))
   expect times(screen.list_lines("{to_view}{f2}")) == "Sat 18, Sun 18 Validity ends."
   expect times(screen.list_lines("{to_view}{f2}")).starts_with("Sat 18, Sat 19, Sat 20")
@@ -901,7 +907,7 @@ test "with no hours, both lists say why, and neither has a closing line" {
 }
 
 test "at a question, F2 does nothing" {
-  var screen = listing(samples.fair_day)
+  var screen = listing(samples.fair_on_9th)
   io.save("egll.taf", "THEIRS")
   before = screen.press(each("", "\t", f2))
   (key, question) = each((ctrl_q, "Save your changes"), (ctrl_s, "Someone else has changed"))
@@ -911,14 +917,14 @@ test "at a question, F2 does nothing" {
 }
 
 test "a line that's too long is cut alike in both lists, though only one has a scrollbar" {
-  var screen = listing("{samples.fair_day} TEMPO 0919/0920 +TSRAGR -SHSN BR HZ FU")
+  var screen = listing("{samples.fair_on_9th} TEMPO 0919/0920 +TSRAGR -SHSN BR HZ FU")
   cut = screen.list_lines(f2)[1]
   expect cut.ends_with("…") and screen.list_lines(f2)[1] == cut
 }
 
 test "a short list that's too long for the screen scrolls, and stays in sight when an edit shrinks it" {
   changes = List.filled_by(17, hour => " FM10{(hour + 1).zero_pad(2)}00 240{11 + hour}KT CAVOK")
-  var screen = listing("{samples.fair_day}{changes.join("")}")
+  var screen = listing("{samples.fair_on_9th}{changes.join("")}")
   expect times(screen.list_lines(f2)).starts_with("Sat 18, Sun 01, Sun 02")
   expect times(screen.list_lines(page_down)).ends_with("Sun 17, Sun 18 Validity ends.")
   expect times(screen.list_lines("\x17".repeat(17 * 3))) == "Sat 18, Sun 18 Validity ends."
@@ -942,7 +948,7 @@ test "the short list has a line where a wind with no runway begins and ends, tho
 // The first FM's weather is listed for its hour, but it never prevails, so it isn't marked there.
 test "the short list has a line where weather that's already listed gains its mark" {
   var screen = listing(
-    "{samples.fair_day} FM100200 24010KT 9999 TS NSC FM100200 24010KT CAVOK TEMPO 1003/1004 TS"
+    "{samples.fair_on_9th} FM100200 24010KT 9999 TS NSC FM100200 24010KT CAVOK TEMPO 1003/1004 TS"
   )
   lines = screen.list_lines(f2)
   expect times(lines) == "Sat 18, Sun 02, Sun 03, Sun 04, Sun 18 Validity ends."

@@ -3,12 +3,12 @@
 import ./assessment { Assessment }
 import ./explanation
 import ./reading
-import ./samples { assessed_on_ninth }
+import ./samples { assessed_on_9th }
 
 // Checks a group's words in the reading and at the caret, and returns an hour that has the group.
 fn expect_words(group: Str, words: Str, before: Str = "", after: Str = "") -> assessment.Hour {
   start = "EGLL 091700Z 0918/0919 {before} "
-  found = assessed_on_ninth("{start}{group} {after}", "")
+  found = assessed_on_9th("{start}{group} {after}", "")
   line = "{words[..1].upper_ascii()}{words[1..]}."
   expect found.draft.problems.is_empty() and reading.lines(found).has("  {line}")
 
@@ -18,7 +18,7 @@ fn expect_words(group: Str, words: Str, before: Str = "", after: Str = "") -> as
 }
 
 test "several kinds of weather and a high ceiling are read as they're written" {
-  found = assessed_on_ninth("TAF EGLL 091700Z 0918/1018 24010KT 4000 -DZ BLSN VA BKN120")
+  found = assessed_on_9th("TAF EGLL 091700Z 0918/1018 24010KT 4000 -DZ BLSN VA BKN120")
   expect reading.lines(found).has("  Light drizzle, blowing snow, volcanic ash.")
   expect reading.lines(found).has("  Broken cloud at 12000 ft.")
   expect found.hours.size == 24
