@@ -1,6 +1,6 @@
-fn is_worse(first: Figure, second: Figure) -> Bool { first.severity() > second.severity() }
+import ./samples { knots }
 
-fn knots(amount: ThreeDigits) -> Speed { Speed { amount, unit: :knots } }
+fn is_worse(first: Figure, second: Figure) -> Bool { first.severity() > second.severity() }
 
 test "miles and meters are compared without rounding" {
   // Half a mile is 804.672 m.

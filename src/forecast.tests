@@ -1,10 +1,9 @@
-import ./conditions { Meters, Speed, ThreeDigits, Wind }
+import ./conditions { Meters, ThreeDigits, Wind }
+import ./samples { knots }
 
 fn at(hour: Int, minute: Int = 0) -> Moment { Moment.epoch() + 1h * hour + 1m * minute }
 
-fn wind(knots: ThreeDigits) -> Wind {
-  Wind { direction: 270, speed: Speed { amount: knots, unit: :knots } }
-}
+fn wind(speed: ThreeDigits) -> Wind { Wind { direction: 270, speed: knots(speed) } }
 
 fn change(kind: Kind, start: Moment, end: Moment, visibility: Meters) -> Change {
   Change { kind, period: Period { start, end }, stated: Stated { visibility: :meters(visibility) } }

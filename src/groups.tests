@@ -1,9 +1,9 @@
+import ./samples { knots }
+
 fn group(text: Str) -> Group {
   [only] = tokens(text) else panic("{text} isn't one group")
   only.group
 }
-
-fn knots(amount: ThreeDigits) -> Speed { Speed { amount, unit: :knots } }
 
 test "times and changes are decoded" {
   expect group("311745Z") == :issued(CodedTime { day: 31, hour: 17, minute: 45 })

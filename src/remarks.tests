@@ -1,12 +1,8 @@
 // Puts drawn remarks into the model's drawn forecasts.
-import ./assessment { Assessment }
-import ./calendar { Dating }
 import ./document
-import ./draft
-import ./limits
-import ./model { Model, Sample }
+import ./model { Sample }
 import ./reading
-import ./samples
+import ./samples { assessed_like, assessed_model }
 
 table Opener    | code: Str {
   plain         | "RMK"
@@ -29,18 +25,14 @@ fn Remark.code(self) -> Text {
   @text().replace(" ", if @has_line_breaks { "\n  " } else { " " })
 }
 
-fn assessed(code: Str, drawn: Model) -> Assessment {
-  assessment.assess(draft.read(code, Dating { today: drawn.today() }), limits.read(drawn.desk()))
-}
-
 test "a remark at the end is copied into the reading, and alters nothing else" (
   sample: Sample,
   remark: Remark,
   is_closed: Bool,
 ) {
   drawn = sample.model()
-  plain = assessed(drawn.code(), drawn)
-  found = assessed("{drawn.code()} {remark.code()}{if is_closed { "=" } else { "" }}", drawn)
+  plain = assessed_model(drawn)
+  found = assessed_like(drawn, "{drawn.code()} {remark.code()}{if is_closed { "=" } else { "" }}")
   expect found.hours == plain.hours and found.verdict == plain.verdict
   expect reading.lines(found).join("\n") == reading.lines(plain)
     .join("\n")
@@ -60,7 +52,7 @@ test "a remark before any change hides nothing, and makes that change a mistake"
   var lines = drawn.code().lines().map(line => Text(line))
   lines.insert(index + 1, remark.code())
 
-  (found, plain) = (assessed(lines.join("\n"), drawn), assessed(drawn.code(), drawn))
+  (found, plain) = (assessed_like(drawn, lines.join("\n")), assessed_model(drawn))
   expect found.hours == plain.hours and found.crossings == plain.crossings
   expect found.draft.problems.size == plain.draft.problems.size + 1
   expect found.draft.problems.any(

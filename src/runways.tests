@@ -1,6 +1,5 @@
 import ./groups
-
-fn knots(amount: conditions.ThreeDigits) -> Speed { Speed { amount, unit: :knots } }
+import ./samples { knots }
 
 // Takes the wind's code, each runway's heading, and a limit on crosswind. Tailwind may be 10 kt.
 fn chosen(code: Str, headings: [Heading], crosswind: conditions.ThreeDigits) -> Text {

@@ -3,8 +3,10 @@ import system { FakeDisk }
 import time { Date }
 import ./assessment { Assessment }
 import ./calendar { Dating }
+import ./conditions { Speed, ThreeDigits }
 import ./draft
 import ./limits { Limits }
+import ./model { Model }
 import ./view
 
 pub const the_9th = Dating { today: Date { year: 2027, month: 1, day: 9 } }
@@ -75,3 +77,12 @@ pub fn assessed_on_9th(code: Str, desk_file: Str = airports_desk_text) -> Assess
 pub fn assessed_on_31st(code: Str, desk_file: Str = desk_text) -> Assessment {
   assessed(code, desk_file, the_31st)
 }
+
+// Assesses any code on a drawn forecast's day, and with its desk's file.
+pub fn assessed_like(drawn: Model, code: Str) -> Assessment {
+  assessed(code, drawn.desk(), Dating { today: drawn.today() })
+}
+
+pub fn assessed_model(drawn: Model) -> Assessment { assessed_like(drawn, drawn.code()) }
+
+pub fn knots(amount: ThreeDigits) -> Speed { Speed { amount, unit: :knots } }

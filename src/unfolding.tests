@@ -1,21 +1,13 @@
 // Compares what the program makes of drawn forecasts with the minute-by-minute model.
 import ./assessment { Assessment }
-import ./calendar { Dating }
 import ./conditions { Conditions, Figure, Measure }
-import ./draft
-import ./limits
 import ./model { Clash, Draw, Model, Sample }
+import ./samples { assessed_like, assessed_model }
 import ./wording
-
-fn assessed(expected: Model) -> Assessment { assessed_code(expected.code(), expected) }
-
-fn assessed_code(code: Str, drawn: Model) -> Assessment {
-  assessment.assess(draft.read(code, Dating { today: drawn.today() }), limits.read(drawn.desk()))
-}
 
 test "each hour's figures, weather and marks agree with the model" (sample: Sample) {
   expected = sample.model()
-  found = assessed(expected)
+  found = assessed_model(expected)
   expect found.hours.size == expected.hours and found.limits.figures.size == model.measures
   for index, hour in found.hours {
     expect hour.period.start == expected.moment(index * 60) and hour.period.length() == 1h
@@ -33,7 +25,7 @@ test "each hour's figures, weather and marks agree with the model" (sample: Samp
 
 test "the crossings and the verdict agree with the model, minute by minute" (sample: Sample) {
   expected = sample.model()
-  (found, crossings) = (assessed(expected), expected.crossings())
+  (found, crossings) = (assessed_model(expected), expected.crossings())
   of_figures = found.crossings.filter(crossing => crossing.breach is :beyond(_, _))
   expect of_figures.size == crossings.size
   expect found.crossings.size == crossings.size + expected.hazard_crossings().size
@@ -64,8 +56,8 @@ test "deleting the temporary and probable changes from the text alters nothing t
 ) {
   whole = sample.model()
   lasting = Model { ..whole, steps: whole.steps.filter(step => step.way.is_lasting) }
-  expect assessed(whole).hours.map(hour => hour.prevailing)
-    == assessed(lasting).hours.map(hour => hour.prevailing)
+  expect assessed_model(whole).hours.map(hour => hour.prevailing)
+    == assessed_model(lasting).hours.map(hour => hour.prevailing)
 }
 
 // Returns how each problem with a step begins.
@@ -97,7 +89,7 @@ fn expected_problems(expected: Model, index: Size) -> List<Text> {
 
 test "just the overlapping and out-of-range periods are reported as such" (sample: Sample) {
   expected = Draw { ..sample.draw(), keeps_mistakes: true }.model()
-  found = assessed(expected).draft
+  found = assessed_model(expected).draft
   expect found.entries.size == expected.steps.size
   expect found.problems.all(
     problem => found.entries.any(entry => entry.heading_span == problem.span)
@@ -132,9 +124,9 @@ test "a slip in a change's heading never moves its conditions to another time" (
   (line, at) = (copy lines[index + 1], Int(place) % whole.heading(whole.steps[index]).size)
   lines[index + 1] = "{line[..at]}{if is_left_out { "" } else { "X" }}{line[at + 1..]}"
 
-  found = assessed_code(lines.join("\n"), whole)
+  found = assessed_like(whole, lines.join("\n"))
   expect found.verdict is :has_mistakes
-  expect [whole, without].any(expected => figures(found) == figures(assessed(expected)))
+  expect [whole, without].any(expected => figures(found) == figures(assessed_model(expected)))
 }
 
 fn figures(found: Assessment) -> List<(Conditions, List<Figure>)> {
