@@ -3,10 +3,8 @@ import sockets { FakeSignals }
 import system { FakeEnv, FakeLog, FakeStdin, FakeStdout }
 import tasks
 import unix { FakeTerminal }
+import ./keystrokes { ctrl_q, ctrl_s }
 import ./samples
-
-const ctrl_q = "\x11"
-const ctrl_s = "\x13"
 
 with Env = FakeEnv { vars: Map(), arguments: ["egll.taf", "--limits", "limits.txt"] },
   Fs, Disk, FileInfo, FileControl = samples.disk_with_limits(samples.desk_text),

@@ -7,7 +7,6 @@ import ./conditions { Speed, ThreeDigits }
 import ./draft
 import ./limits { Limits }
 import ./model { Model }
-import ./view
 
 pub const the_9th = Dating { today: Date { year: 2027, month: 1, day: 9 } }
 pub const the_31st = Dating { today: Date { year: 2027, month: 1, day: 31 } }
@@ -56,8 +55,6 @@ pub const runway_desk_text = """
 pub fn desk() -> Limits {
   limits.read(desk_text) catch _ { panic("the sample is wrong") }
 }
-
-pub fn files() -> view.Files { view.Files { forecast: "egll.taf", limits: "limits.txt" } }
 
 pub fn disk_with_limits(text: Str) -> FakeDisk {
   var disk = FakeDisk.new()

@@ -1,32 +1,22 @@
 // Compares what the forecaster sees with the minute-by-minute model. Each drawn forecast is pasted
 // into the editor, and then read off the screen or out of the saved file.
 import io
-import extra/term_ui as ui
-import ./app { App }
-import ./limits
+import system { FakeDisk }
+import ./calendar { Dating }
+import ./editing { Editing }
+import ./keystrokes { ctrl_s, f2 }
 import ./model { Elements, Model, Sample, Value }
-import ./samples
-import ./view
 
-const ctrl_s = "\x13"
-const f2 = "\x1bOQ"
 const titles: List<Text> = ["Visibility", "Ceiling", "Wind", "Gust"]
 
-with Fs, Disk, FileInfo, FileControl = samples.disk_with_limits("")
+with Fs, Disk, FileInfo, FileControl = FakeDisk.new()
 
 // Returns the lines of a screen that's tall enough for thirty hours, after the paste and these
 // keys.
 fn screen(expected: Model, keys: Str, columns: Int = 80) -> List<Text> {
-  io.save("limits.txt", expected.desk())
-  var app = App.new(none, limits.read(expected.desk()), expected.today(), none)
-  _ = app.handle_event(:paste(expected.code()), columns, expected.today())
-  var session = ui.Session.new((columns, 66))
-  session.send_keys(keys)
-  frame = session.render((edit provider) => with ui.View = edit provider {
-    view.show(edit app, samples.files())
-  })
-
-  frame.text().lines().map(line => Text(line))
+  dating = Dating { today: expected.today() }
+  var editor = Editing(expected.code(), expected.desk(), (columns, 66), dating: dating)
+  editor.lines(keys)
 }
 
 fn Model.is_crossed(self, hour: Int) -> Bool {

@@ -1,65 +1,34 @@
-// A Session runs the view with no terminal.
+import system { FakeDisk }
+import ./editing { Editing }
+import ./keystrokes {
+  backspace, ctrl_c, ctrl_d, ctrl_g, ctrl_k, ctrl_o, ctrl_q, ctrl_r, ctrl_s, ctrl_w, ctrl_y, ctrl_z,
+  escape, f1, f2, left, page_down, shift_tab, up,
+}
 import ./samples { fair_on_31st, foggy_night }
 
-const left = "\x1b[D"
-const up = "\x1b[A"
-const page_down = "\x1b[6~"
-const f1 = "\x1bOP"
-const f2 = "\x1bOQ"
-const shift_tab = "\x1b[Z"
-const backspace = "\x7f"
-const escape = "\x1b"
-const ctrl_c = "\x03"
-const ctrl_d = "\x04"
-const ctrl_g = "\x07"
-const ctrl_o = "\x0f"
-const ctrl_q = "\x11"
-const ctrl_r = "\x12"
-const ctrl_s = "\x13"
-const ctrl_z = "\x1a"
-
-with Fs, Disk, FileInfo, FileControl = samples.disk_with_limits(samples.desk_text)
-
-type Editing { app: App, session: ui.Session, files: Files = samples.files() }
-
-fn editing(code: Str, size: (Int, Int) = (80, 24)) -> Editing {
-  var app =
-    App.new(none, samples.desk(), samples.the_31st.today, time.YearMonth { year: 2027, month: 1 })
-  _ = app.handle_event(:paste(code), 80, samples.the_31st.today)
-  Editing { app, session: ui.Session.new(size) }
-}
-
-fn Editing.frame(edit self) -> Frame {
-  @session.render((edit provider) => with ui.View = edit provider { show(edit @app, @files) })
-}
-
-// Returns the text on the screen after these keys.
-fn Editing.press(edit self, keys: Str) -> Text {
-  @session.send_keys(keys)
-  @frame().text()
-}
+with Fs, Disk, FileInfo, FileControl = FakeDisk.new()
 
 test "an empty editor shows an example, and says what to type" {
-  var screen = editing("")
+  var screen = Editing()
   expect screen.press("").contains(example)
   expect screen.press("taf ").contains("Next comes the airport's four-letter code")
 }
 
 test "what's typed or pasted becomes capitals, and Enter starts a line" {
-  var screen = editing("")
+  var screen = Editing()
   _ = screen.press("taf\regll \x1b[200~311700z\r\n3118/0124\x1b[201~")
   expect screen.app.editor.text() == "TAF\nEGLL 311700Z\n3118/0124"
 }
 
 test "the explanation follows the caret" {
-  var screen = editing(fair_on_31st)
+  var screen = Editing(fair_on_31st)
   expect screen.press("").contains("SCT030  Scattered cloud at 3000 ft.")
   expect screen.press(left.repeat(7)).contains("9999  Visibility 10 km or more.")
   expect screen.press("").contains("issued 31 January 2027")
 }
 
 test "the verdict follows each key, undo and redo" {
-  var screen = editing(fair_on_31st)
+  var screen = Editing(fair_on_31st)
   expect screen.press("").contains("Within limits")
   expect screen.press(" ovc00").contains("1 mistake")
   expect screen.press("{backspace}{backspace}040").contains("Within limits")
@@ -69,14 +38,14 @@ test "the verdict follows each key, undo and redo" {
 }
 
 test "Ctrl-G goes round the problems" {
-  var screen = editing("{fair_on_31st}\nTEMPO 0202/0204 RA\nBECMG 0101/0108 SN")
+  var screen = Editing("{fair_on_31st}\nTEMPO 0202/0204 RA\nBECMG 0101/0108 SN")
   expect screen.press(ctrl_g).contains("Mistake: TEMPO 0202/0204 isn't inside the validity")
   expect screen.press(ctrl_g).contains("Caution: BECMG 0101/0108 takes more than 4 hours.")
   expect screen.press(ctrl_g).contains("Mistake: TEMPO 0202/0204")
 }
 
 test "a long text scrolls to the caret" {
-  var screen = editing("TAF{"\n".repeat(30)}EGLL")
+  var screen = Editing("TAF{"\n".repeat(30)}EGLL")
   expect screen.press("").contains("│EGLL") and not screen.press("").contains("│TAF")
   expect screen.press(up.repeat(30)).contains("│TAF")
 }
@@ -97,31 +66,31 @@ test "whatever keys are pressed, the screen is about the text that's there" (cho
     "0",
     "9",
     "é",
-    "\x17",
-    "\x19",
+    ctrl_w,
+    ctrl_y,
     "\t",
   ]
-  var screen = editing(foggy_night)
+  var screen = Editing(foggy_night)
   for choice in choices {
     _ = screen.press(keys[choice % keys.size])
-    expect screen.app.assessed == editing(screen.app.editor.text()).app.assessed
+    expect screen.app.assessed == Editing(screen.app.editor.text()).app.assessed
   }
 }
 
 test "a screen of any size can be drawn" (columns: u8, rows: u8) {
-  var screen = editing(foggy_night, (Int(columns), Int(rows)))
+  var screen = Editing(foggy_night, size: (Int(columns), Int(rows)))
   for keys in ["{up}x", "\t", "\t", "\t"] { _ = screen.press(keys) }
 }
 
 test "the whole chart is in sight on 80 by 24, and the crossings are a page below" {
-  var screen = editing(foggy_night)
+  var screen = Editing(foggy_night)
   expect screen.press("").contains("Sun 31 Jan  Mon 1 Feb")
     and screen.press("").contains("XXXXXXXX")
   expect screen.press(page_down).contains("visibility 600 m, below 1500 m")
 }
 
 test "Tab goes round the views, and typing still edits the code" {
-  var screen = editing(fair_on_31st)
+  var screen = Editing(fair_on_31st)
   expect screen.press("\t").contains("Worst stated")
   expect screen.press("\t bkn040").contains("Scattered cloud at 3000 ft, broken cloud at 4000 ft.")
   expect screen.press("\t").contains("Ctrl-Z undo")
@@ -130,30 +99,22 @@ test "Tab goes round the views, and typing still edits the code" {
 }
 
 test "the list of hours has exact figures, and scrolls to the last hour" {
-  var screen = editing(foggy_night)
+  var screen = Editing(foggy_night)
   expect screen.press("\t")
     .contains("Mon 02 4000     800   3     3     VRB │ 600!     200!  3     3     BR FG")
   expect screen.press(page_down.repeat(3)).contains("Mon 23 8000     2500  22    38    270 │")
 }
 
-// Returns the lines of the screen after these keys, for thirty hours of these conditions.
-fn lines_with_limits(conditions: Str, desk: Str, keys: Str, columns: Int = 80) -> List<Text> {
-  code = "EGLL 311700Z 3118/0124 {conditions}"
-  var screen = Editing {
-    app: App.new(code, limits.read(desk), samples.the_31st.today, none),
-    session: ui.Session.new((columns, 24)),
-  }
-
-  screen.press(keys).lines().map(line => Text(line))
-}
+const thirty_hours = "EGLL 311700Z 3118/0124"
 
 test "a limit of a mile and a half is whole beside the chart" {
-  expect lines_with_limits("24010KT CAVOK", "visibility 1 1/2 SM", "")
-    .any(line => line.contains("≥1 1/2SM"))
+  var screen = Editing("{thirty_hours} 24010KT CAVOK", "visibility 1 1/2 SM")
+  expect screen.press("").contains("≥1 1/2SM")
 }
 
 test "a wind in meters per second that's beyond its limit stays in its column" {
-  lines = lines_with_limits("24016MPS CAVOK", "wind 15 m/s", "\t")
+  var screen = Editing("{thirty_hours} 24016MPS CAVOK", "wind 15 m/s")
+  lines = screen.lines("\t")
   heading = lines.find_where(line => line.starts_with("UTC")) else panic("no list")
   expect lines[heading + 1].find_bytes("│") == lines[heading].find_bytes("│")
 }
@@ -168,7 +129,8 @@ test "the widest limit of each measure is whole beside all of the hours, on any 
     ("gust 999 m/s", "≤999m/s"),
   )
   for columns in 80..115 {
-    lines = lines_with_limits("24010KT CAVOK", desk, "", columns)
+    var screen = Editing("{thirty_hours} 24010KT CAVOK", desk, (columns, 24))
+    lines = screen.lines("")
     expect lines.any(line => line.contains(label)) and not lines.any(line => line.contains("…"))
   }
 }
@@ -176,7 +138,9 @@ test "the widest limit of each measure is whole beside all of the hours, on any 
 test "every figure in the list of hours begins under its heading, however wide any is" {
   widest = each("240998G999MPS", "24016MPS", "9 15/16SM", "OVC998")
   desk = "visibility 10 SM\nceiling 99900 ft\nwind 15 m/s\ngust 15 m/s"
-  lines = lines_with_limits("24010KT 9999 RA NSC BECMG 3119/3120 {widest}", desk, "\t", 120)
+  var screen =
+    Editing("{thirty_hours} 24010KT 9999 RA NSC BECMG 3119/3120 {widest}", desk, (120, 24))
+  lines = screen.lines("\t")
   top = lines.find_where(line => line.starts_with("UTC")) else panic("no list")
   heading = lines[top]
   for row in lines[top + 1..top + 4] {
@@ -193,7 +157,7 @@ fn saved_code() -> Text? {
 }
 
 test "Ctrl-S saves the code with the reading of that code" {
-  var screen = editing(fair_on_31st)
+  var screen = Editing(fair_on_31st)
   expect screen.press("").contains("egll.taf (not saved)")
   expect screen.press(" tempo 0102/0104 0800{ctrl_s}").contains("Saved, with its reading.")
   expect saved_code() == "{fair_on_31st} TEMPO 0102/0104 0800"
@@ -203,7 +167,7 @@ test "Ctrl-S saves the code with the reading of that code" {
 }
 
 test "quitting asks first if there are changes" {
-  var screen = editing(fair_on_31st)
+  var screen = Editing(fair_on_31st)
   expect screen.press(each(ctrl_q, ctrl_c)).contains("Save your changes")
   expect not screen.press(each(escape, ctrl_c)).contains("Save your changes")
   expect not screen.session.has_quit()
@@ -238,7 +202,7 @@ test "whatever happens, work is lost or replaced only when she says so" (
   later: Acts,
 ) {
   acts = if between_saves is some(act) { [Act.save, act, Act.save] + later } else { later }
-  var screen = editing(fair_on_31st)
+  var screen = Editing(fair_on_31st)
 
   // What her last save left in the file, if it succeeded, and what a colleague has saved since.
   var hers: Text? = "", theirs: Text? = none
@@ -288,14 +252,14 @@ test "whatever happens, work is lost or replaced only when she says so" (
 }
 
 test "a save that fails says so, and doesn't quit" {
-  var screen = editing(fair_on_31st)
+  var screen = Editing(fair_on_31st)
   Fs.free_bytes = 0
   expect screen.press("{ctrl_q}y").contains("Not saved: ")
   expect not screen.session.has_quit() and screen.app.has_unsaved_changes()
 }
 
 test "a colleague's version is replaced only when she says so" {
-  var screen = editing(fair_on_31st)
+  var screen = Editing(fair_on_31st)
   io.save("egll.taf", "THEIRS")
   expect screen.press("{ctrl_q}y").contains("Someone else has changed this file")
   _ = screen.press(escape)
@@ -304,18 +268,8 @@ test "a colleague's version is replaced only when she says so" {
   expect saved_code() == fair_on_31st
 }
 
+const one_limit = "visibility 1500 m\n"
 const fog = " TEMPO 1002/1004 0200 FG"
-
-// Opens the file as main does, with a desk's file that has one limit.
-fn opened(path: Path = "egll.taf") -> Editing {
-  io.save("limits.txt", "visibility 1500 m\n")
-  month = time.YearMonth { year: 2027, month: 1 }
-  Editing {
-    app: App.new(document.load(path), limits.load("limits.txt"), samples.the_9th.today, month),
-    session: ui.Session.new((80, 24)),
-    files: Files { ..samples.files(), forecast: path },
-  }
-}
 
 fn Editing.expect_unsaved(edit self) {
   expect @press("").contains("(not saved)")
@@ -331,7 +285,7 @@ fn Editing.expect_quits_at_once(edit self) {
 
 test "after a save that's refused, quitting asks until a save succeeds" {
   io.save("egll.taf", samples.fair_on_9th)
-  var hers = opened(), theirs = opened()
+  var hers = Editing(desk: one_limit), theirs = Editing(desk: one_limit)
   _ = hers.press("{fog}{ctrl_s}")
   _ = theirs.press("={ctrl_s}{ctrl_o}")
   expect hers.press(ctrl_s).contains("Someone else has changed this file")
@@ -345,7 +299,7 @@ test "after a save that's refused, quitting asks until a save succeeds" {
 
 test "after a save that fails, quitting asks until a save succeeds, even after an undo" {
   io.make_folders("d")
-  var screen = opened("d/f.taf")
+  var screen = Editing(desk: one_limit, path: "d/f.taf")
   _ = screen.press("{samples.fair_on_9th}{ctrl_s}")
   io.remove_tree("d")
   expect screen.press(ctrl_s).contains("Not saved: ")
@@ -361,7 +315,7 @@ test "after a save that fails, quitting asks until a save succeeds, even after a
 }
 
 test "typing on after Ctrl-S doesn't replace a colleague's version" {
-  var screen = editing(fair_on_31st)
+  var screen = Editing(fair_on_31st)
   io.save("egll.taf", "THEIRS")
   _ = screen.press("{ctrl_s} tempo 0102/0104 ra")
   expect saved_code() == "THEIRS"
@@ -370,10 +324,10 @@ test "typing on after Ctrl-S doesn't replace a colleague's version" {
 // She can't know that Ctrl-S will ask anything, so her next keys may be meant for the code.
 test "no key that's meant for the code answers a question that she didn't expect" {
   var keys = List.filled_by(95, index => "{Char(u8(' ' + index))}")
-  keys.extend(["\r", "\t", "\x0b", "\x17", "\x19", "\x1b[200~r\x1b[201~"])
+  keys.extend(["\r", "\t", ctrl_k, ctrl_w, ctrl_y, "\x1b[200~r\x1b[201~"])
   keys.extend([left, up, backspace, ctrl_g, ctrl_r, ctrl_s, ctrl_z])
 
-  var screen = editing(fair_on_31st)
+  var screen = Editing(fair_on_31st)
   io.save("egll.taf", "THEIRS")
   _ = screen.press("{ctrl_s}{each(keys)}")
   expect saved_code() == "THEIRS" and not screen.session.has_quit()
@@ -381,7 +335,7 @@ test "no key that's meant for the code answers a question that she didn't expect
 
 test "typing on after Ctrl-Q doesn't discard her work, and Ctrl-D does" {
   io.save("egll.taf", samples.fair_on_9th)
-  var screen = opened()
+  var screen = Editing(desk: one_limit)
   asked = screen.press("{fog}{ctrl_q}BKN008")
   expect not screen.session.has_quit()
   expect asked.contains("Save your changes") and asked.contains("ctrl+d discard")
@@ -397,7 +351,7 @@ test "at any question, no key but Ctrl-D ends the program with her work unsaved"
   var keys = List.filled_by(128, byte => "{Char(u8(byte))}")
   keys.extend([left, up, page_down, f1, f2, "\x1b[3~", "\x1bn", "é", "\x1b[200~n{ctrl_d}\x1b[201~"])
 
-  var screen = editing(fair_on_31st)
+  var screen = Editing(fair_on_31st)
   (question, key) = (each(app.Question.all), each(keys))
   screen.app.question = question
   _ = screen.press(key)
@@ -408,14 +362,14 @@ test "at any question, no key but Ctrl-D ends the program with her work unsaved"
 
 // A Ctrl-Z that the view doesn't take suspends the program.
 test "Ctrl-Z takes back the question about quitting" {
-  var screen = editing(fair_on_31st)
+  var screen = Editing(fair_on_31st)
   expect not screen.press("{ctrl_q}{ctrl_z}").contains("Save your changes")
   expect screen.app.editor.text() == fair_on_31st
 }
 
 // The library ends the program at the one and suspends it at the other.
 test "every question takes both Ctrl-C and Ctrl-Z" {
-  var screen = editing(fair_on_31st)
+  var screen = Editing(fair_on_31st)
   screen.app.question = each(app.Question.all)
   _ = screen.press(each(ctrl_c, ctrl_z))
   expect screen.app.question is none and not screen.session.has_quit()
@@ -424,14 +378,8 @@ test "every question takes both Ctrl-C and Ctrl-Z" {
 
 const low_cloud = "TAF EGLL 091700Z 0918/1018 24010KT 9999 BKN005"
 
-// Opens the editor as main does, with these limits in the desk's file.
-fn editing_on_ninth(code: Str, desk: Str = samples.airports_desk_text) -> Editing {
-  io.save("limits.txt", desk)
-  var app =
-    App.new(none, limits.read(desk), samples.the_9th.today, time.YearMonth { year: 2027, month: 1 })
-  _ = app.handle_event(:paste(code), 80, samples.the_9th.today)
-  Editing { app, session: ui.Session.new((120, 40)) }
-}
+// No line of a verdict or a crossing wraps on this.
+const wide = (120, 40)
 
 // Saves, and returns the screen once the notice has gone, and the file.
 fn Editing.screen_and_file(edit self) -> List<Text> {
@@ -439,7 +387,7 @@ fn Editing.screen_and_file(edit self) -> List<Text> {
 }
 
 test "each save uses the desk's file as it is then, and so does the screen" {
-  var screen = editing_on_ninth(low_cloud, "ceiling 400 ft")
+  var screen = Editing(low_cloud, "ceiling 400 ft", wide)
   expect screen.screen_and_file().all(text => text.contains("Within limits"))
 
   io.save("limits.txt", "ceiling 600 ft")
@@ -495,7 +443,7 @@ test "whatever becomes of the desk's file, each way of saving saves, and uses it
   acts: DeskActs,
   last: DeskFile,
 ) {
-  var screen = editing_on_ninth(low_cloud, "ceiling 400 ft")
+  var screen = Editing(low_cloud, "ceiling 400 ft", wide)
   var on_disk = DeskFile.lenient, in_use = DeskFile.lenient
   for act in acts {
     if act is :desk_writes(file) | :overwrite(file) {
@@ -554,7 +502,7 @@ test "saving to quit stays open if the limits have changed or can't be used, and
     ("visibility high", "line 1 of the limits", "the desk's file can't be used"),
   )
   io.save("egll.taf", samples.fair_on_9th)
-  var screen = opened()
+  var screen = Editing(desk: one_limit)
   expect screen.press(mist).contains("Within limits")
   io.save("limits.txt", desk)
   shown = screen.press("{ctrl_q}y")
@@ -566,7 +514,7 @@ test "saving to quit stays open if the limits have changed or can't be used, and
 
 test "saving to quit quits if only another airport's limits have changed" {
   io.save("egll.taf", samples.fair_on_9th)
-  var screen = opened()
+  var screen = Editing(desk: one_limit)
   _ = screen.press(mist)
   io.save("limits.txt", "visibility 1500 m\n[KJFK]\nceiling 200 ft")
   _ = screen.press("{ctrl_q}y")
@@ -593,7 +541,7 @@ const desks: List<(Text, Int)> = [
 test "from any desk's file to any other, Y stays just for new limits or new trouble" {
   run_as_written()
   (before, after) = (each(desks), each(desks))
-  var screen = opened()
+  var screen = Editing(desk: one_limit)
   io.save("limits.txt", before.0)
   _ = screen.press("{samples.fair_on_9th}{ctrl_s}{mist}")
   io.save("limits.txt", after.0)
@@ -606,7 +554,7 @@ test "from any desk's file to any other, Y stays just for new limits or new trou
 }
 
 test "trouble with the desk's file is told even if the draft has mistakes, and marks no hour" {
-  var screen = editing_on_ninth("{low_cloud} OVC001 X")
+  var screen = Editing("{low_cloud} OVC001 X", size: wide)
   DeskFile.bad_line.put_in_place()
   for text in screen.screen_and_file() {
     expect text.contains("line 2 of the limits") and not text.contains(", below ")
@@ -614,7 +562,7 @@ test "trouble with the desk's file is told even if the draft has mistakes, and m
 }
 
 test "the help has the rarer groups" {
-  var screen = editing("", (80, 66))
+  var screen = Editing(size: (80, 66))
   help = screen.press(shift_tab)
   for code in ["M1/4SM", "WS020/08045KT", "RMK", "AMD NOT SKED", "AMD LTD TO", "CNL", "NIL"] {
     expect help.contains("  {code}  ")
@@ -622,7 +570,7 @@ test "the help has the rarer groups" {
 }
 
 test "the help has the desk's lines for runways and weather, and their marks" {
-  var screen = editing("", (80, 80))
+  var screen = Editing(size: (80, 80))
   help = screen.press(shift_tab)
   for words in [
     "crosswind 25 kt", "tailwind 10 kt", "avoid TS", "runway 27L 271", "!RWY", "no runways",
@@ -632,12 +580,12 @@ test "the help has the desk's lines for runways and weather, and their marks" {
 }
 
 test "the help explains the chart's star" {
-  var screen = editing("", (80, 80))
+  var screen = Editing(size: (80, 80))
   expect screen.press(f1).contains("  * begins a stretch that has no room for its figure")
 }
 
 test "the help has F2 on its first page" {
-  var screen = editing("")
+  var screen = Editing()
   expect screen.press(f1).contains("\n  F2 switches Hours between the full list and a short one")
 }
 
@@ -646,7 +594,7 @@ test "a cancelled or missing forecast has its own verdict, no problem and no hou
     ("TAF AMD EGLL 091900Z 0918/1024 CNL", "Cancelled"),
     ("TAF EGLL 091700Z NIL", "No forecast"),
   )
-  var screen = editing_on_ninth("{code}=", each(samples.airports_desk_text, ""))
+  var screen = Editing("{code}=", each(samples.airports_desk_text, ""), wide)
   texts = screen.screen_and_file()
   expect screen.app.assessed.draft.problems.is_empty() and screen.app.assessed.hours.is_empty()
   expect texts[0].contains("  {verdict}\n") and not texts[0].contains("The hours appear")
@@ -658,7 +606,7 @@ test "a cancelled or missing forecast has its own verdict, no problem and no hou
   }
 
   io.remove("egll.taf")
-  screen = editing_on_ninth("{code} 24010KT=")
+  screen = Editing("{code} 24010KT=", size: wide)
   for text in screen.screen_and_file() {
     expect text.contains("Mistake: Only a remark and = may follow") and not text.contains(verdict)
   }
@@ -719,7 +667,7 @@ test "each verdict has its own words, and only one is within limits" {
       "No forecast. There are no hours to compare with the limits.",
     ),
   )
-  var screen = editing_on_ninth(code)
+  var screen = Editing(code, size: wide)
   io.save("limits.txt", desk)
   texts = screen.screen_and_file()
   lines = texts[0].lines()
@@ -736,7 +684,7 @@ test "each verdict has its own words, and only one is within limits" {
 }
 
 test "a surface wind at the caret has its runway and both figures, and wind shear has neither" {
-  var screen = editing_on_ninth("EGLL 091700Z 0918/1018 30030G50KT", "[EGLL]\nrunway 27 270")
+  var screen = Editing("EGLL 091700Z 0918/1018 30030G50KT", "[EGLL]\nrunway 27 270", wide)
   expect screen.press("").contains("On runway 27: crosswind 25 kt, tailwind 0 kt.")
   expect screen.press(" cavok{left.repeat(6)}").contains("tailwind 0 kt. Opening conditions, from")
   expect not screen.press(" ws020/18060kt").contains("On runway")
@@ -748,7 +696,7 @@ test "a mistyped airport has no runways, and no hour is shown as good until a sa
     ("", "No runways for this airport", "?".repeat(96)),
     (" TEMPO 1002/1004 0800 FG", "Crosses limits", "?".repeat(32) + "X".repeat(8) + "?".repeat(56)),
   )
-  var screen = editing_on_ninth("{code}{rest}", samples.runway_desk_text)
+  var screen = Editing("{code}{rest}", samples.runway_desk_text, wide)
   texts = screen.screen_and_file()
   expect texts[0].contains("  {words}\n") and texts[0].contains("\nLimits     {marks}\n")
   expect texts[1].contains("Crosswind and tailwind weren't tested")
@@ -762,15 +710,14 @@ test "a mistyped airport has no runways, and no hour is shown as good until a sa
 }
 
 test "a cancelled forecast needs no runways" {
-  var screen = editing_on_ninth("TAF AMD KJKF 091900Z 0918/1018 CNL", samples.runway_desk_text)
+  var screen = Editing("TAF AMD KJKF 091900Z 0918/1018 CNL", samples.runway_desk_text, wide)
   expect screen.screen_and_file()
     .all(text => text.contains("Cancelled") and not text.contains("runway"))
 }
 
 test "on 80 columns, the longest wind has its runway and all of its time at the caret" {
   code = "{fair_on_31st} PROB30 TEMPO 3122/0110 180120G130MPS"
-  var screen = editing_on_ninth(code, "crosswind 9 m/s\ntailwind 9 m/s\n[EGLL]\nrunway 04L 040")
-  screen.session = ui.Session.new((80, 24))
+  var screen = Editing(code, "crosswind 9 m/s\ntailwind 9 m/s\n[EGLL]\nrunway 04L 040")
   expect screen.press("")
     .words()
     .list()
@@ -782,31 +729,23 @@ test "on 80 columns, the longest wind has its runway and all of its time at the 
 
 test "on 80 by 24 or taller, the Limits row is in sight with a row for the runway, the weather or both" {
   desk = each(samples.runway_desk_text, "avoid TS", "[EGLL]\nrunway 27 270")
-  var screen = editing_on_ninth("", desk)
-  screen.app = App.new(samples.veering_night, limits.read(desk), samples.the_31st.today, none)
   for rows in 24..32 {
-    screen.session = ui.Session.new((80, rows))
+    var screen = Editing(samples.veering_night, desk, (80, rows))
     expect screen.press("").contains("\nLimits     ") and screen.press("").contains("Sun 31 Jan")
   }
 }
 
 test "on 80 columns, the list marks just the hours that have no runway or weather to avoid" {
-  lines = lines_with_limits(
-    "27010MPS 9999 -SHRA BR HZ NSC TEMPO 3119/3120 18014MPS TEMPO 3121/3122 +TSRAGRGSSNPL",
+  var screen = Editing(
+    "{thirty_hours} 27010MPS 9999 -SHRA BR HZ NSC TEMPO 3119/3120 18014MPS TEMPO 3121/3122 +TSRAGRGSSNPL",
     samples.runway_desk_text,
-    "\t",
   )
-  rows = lines.filter(line => line.starts_with("Sun "))
+  rows = screen.lines("\t").filter(line => line.starts_with("Sun "))
   expect rows.map(row => row.contains("!")) == [false, true, false, true, false, false]
   expect rows[1].contains(" !RWY -SHRA") and rows[3].contains(" !+TSRA")
 }
 
-// Opens the editor on 80 by 24, with the usual desk's file and `avoid TS`.
-fn listing(code: Str, desk: Str = "{samples.desk_text}avoid TS") -> Editing {
-  var screen = editing_on_ninth(code, desk)
-  screen.session = ui.Session.new((80, 24))
-  screen
-}
+const avoiding_ts = "{samples.desk_text}avoid TS"
 
 // Returns the lines that are in sight below the headings of Hours, after these keys.
 fn Editing.list_lines(edit self, keys: Str) -> List<Text> {
@@ -823,7 +762,7 @@ fn times(lines: [Text]) -> Text {
 test "F2 shows the whole forecast on one screen, wherever the full list was scrolled to" {
   short =
     "Sun 18, Sun 22, Mon 01, Mon 02, Mon 06, Mon 09, Mon 10, Mon 14, Mon 18, Tue 00 Validity ends."
-  var screen = listing(foggy_night.words().list().join(" "))
+  var screen = Editing(foggy_night.words().list().join(" "), avoiding_ts)
   expect times(screen.list_lines(f2)) == short
 
   var full = screen.list_lines(f2)
@@ -837,7 +776,7 @@ test "F2 shows the whole forecast on one screen, wherever the full list was scro
 }
 
 fn short_times(changes: Str) -> Text {
-  var screen = listing("{samples.fair_on_9th} {changes}")
+  var screen = Editing("{samples.fair_on_9th} {changes}", avoiding_ts)
   times(screen.list_lines(f2))
 }
 
@@ -861,17 +800,18 @@ test "the short list has a line just where a figure, the direction or the weathe
 }
 
 test "a line of the short list has its own hour's weather and direction" {
-  var screen = listing("{samples.fair_on_9th} TEMPO 0920/0922 -RA TEMPO 0922/1001 VCTS")
+  var screen =
+    Editing("{samples.fair_on_9th} TEMPO 0920/0922 -RA TEMPO 0922/1001 VCTS", avoiding_ts)
   lines = screen.list_lines(f2)
   expect lines[1].ends_with(" -RA") and lines[2].ends_with(" !VCTS")
 
-  screen = listing("{samples.fair_on_9th} FM100600 27010KT 9999 SCT030")
+  screen = Editing("{samples.fair_on_9th} FM100600 27010KT 9999 SCT030", avoiding_ts)
   veering = screen.list_lines(f2)
   expect veering[0].contains(" 240 │") and veering[1].contains(" 270 │")
 }
 
 test "the short list follows the code, lasts through a save and Tab, and alters no saved file" {
-  var screen = listing(samples.fair_on_9th)
+  var screen = Editing(samples.fair_on_9th, avoiding_ts)
   _ = screen.press(f2)
   lines = screen.list_lines(" TEMPO 1002/1004 0800 FG")
   expect times(lines) == "Sat 18, Sun 02, Sun 04, Sun 18 Validity ends."
@@ -881,13 +821,13 @@ test "the short list follows the code, lasts through a save and Tab, and alters 
 
   saved = io.read_text("egll.taf")
   io.remove("egll.taf")
-  screen = listing("{samples.fair_on_9th} TEMPO 1002/1004 0800 FG")
+  screen = Editing("{samples.fair_on_9th} TEMPO 1002/1004 0800 FG", avoiding_ts)
   _ = screen.press("\t{ctrl_s}")
   expect io.read_text("egll.taf") == saved
 }
 
 test "F2 switches the list from every view, and shows it" {
-  var screen = listing(samples.fair_on_9th)
+  var screen = Editing(samples.fair_on_9th, avoiding_ts)
   to_view = "\t".repeat(each(0..4))
   expect times(screen.list_lines("{to_view}{f2}")) == "Sat 18, Sun 18 Validity ends."
   expect times(screen.list_lines("{to_view}{f2}")).starts_with("Sat 18, Sat 19, Sat 20")
@@ -902,12 +842,12 @@ test "with no hours, both lists say why, and neither has a closing line" {
       "The hours appear once the header and the opening conditions are complete.",
     ),
   )
-  var screen = listing(code)
+  var screen = Editing(code, avoiding_ts)
   for _ in 0..2 { expect screen.list_lines(f2) == [why] }
 }
 
 test "at a question, F2 does nothing" {
-  var screen = listing(samples.fair_on_9th)
+  var screen = Editing(samples.fair_on_9th, avoiding_ts)
   io.save("egll.taf", "THEIRS")
   before = screen.press(each("", "\t", f2))
   (key, question) = each((ctrl_q, "Save your changes"), (ctrl_s, "Someone else has changed"))
@@ -917,17 +857,17 @@ test "at a question, F2 does nothing" {
 }
 
 test "a line that's too long is cut alike in both lists, though only one has a scrollbar" {
-  var screen = listing("{samples.fair_on_9th} TEMPO 0919/0920 +TSRAGR -SHSN BR HZ FU")
+  var screen = Editing("{samples.fair_on_9th} TEMPO 0919/0920 +TSRAGR -SHSN BR HZ FU", avoiding_ts)
   cut = screen.list_lines(f2)[1]
   expect cut.ends_with("…") and screen.list_lines(f2)[1] == cut
 }
 
 test "a short list that's too long for the screen scrolls, and stays in sight when an edit shrinks it" {
   changes = List.filled_by(17, hour => " FM10{(hour + 1).zero_pad(2)}00 240{11 + hour}KT CAVOK")
-  var screen = listing("{samples.fair_on_9th}{changes.join("")}")
+  var screen = Editing("{samples.fair_on_9th}{changes.join("")}", avoiding_ts)
   expect times(screen.list_lines(f2)).starts_with("Sat 18, Sun 01, Sun 02")
   expect times(screen.list_lines(page_down)).ends_with("Sun 17, Sun 18 Validity ends.")
-  expect times(screen.list_lines("\x17".repeat(17 * 3))) == "Sat 18, Sun 18 Validity ends."
+  expect times(screen.list_lines(ctrl_w.repeat(17 * 3))) == "Sat 18, Sun 18 Validity ends."
 }
 
 test "the short list has a line where a wind with no runway begins and ends, though no figure changes" {
@@ -937,7 +877,7 @@ test "the short list has a line where a wind with no runway begins and ends, tho
     ("FM100210 18028KT CAVOK FM100211 27028KT CAVOK", "Sun 02, Sun 03"),
   )
   var screen =
-    listing("TAF EGLL 091700Z 0918/1018 27028KT CAVOK {change}", samples.runway_desk_text)
+    Editing("TAF EGLL 091700Z 0918/1018 27028KT CAVOK {change}", samples.runway_desk_text)
   lines = screen.list_lines(f2)
   expect times(lines) == "Sat 18, {later}, Sun 18 Validity ends."
   for index, line in lines {
@@ -947,8 +887,9 @@ test "the short list has a line where a wind with no runway begins and ends, tho
 
 // The first FM's weather is listed for its hour, but it never prevails, so it isn't marked there.
 test "the short list has a line where weather that's already listed gains its mark" {
-  var screen = listing(
-    "{samples.fair_on_9th} FM100200 24010KT 9999 TS NSC FM100200 24010KT CAVOK TEMPO 1003/1004 TS"
+  var screen = Editing(
+    "{samples.fair_on_9th} FM100200 24010KT 9999 TS NSC FM100200 24010KT CAVOK TEMPO 1003/1004 TS",
+    avoiding_ts,
   )
   lines = screen.list_lines(f2)
   expect times(lines) == "Sat 18, Sun 02, Sun 03, Sun 04, Sun 18 Validity ends."
@@ -957,8 +898,8 @@ test "the short list has a line where weather that's already listed gains its ma
 
 // Any key for the view ends a step of undo, so the other editor gets F1 in place of each F2.
 test "F2 changes nothing about the code, wherever it comes among other keys" (choices: Choices) {
-  keys = [f2, f2, left, up, backspace, ctrl_r, ctrl_z, " ", "0", "9", "\x17", "\x19", "\t"]
-  var screen = editing(foggy_night), other = editing(foggy_night)
+  keys = [f2, f2, left, up, backspace, ctrl_r, ctrl_z, " ", "0", "9", ctrl_w, ctrl_y, "\t"]
+  var screen = Editing(foggy_night), other = Editing(foggy_night)
   for choice in choices {
     key = keys[choice % keys.size]
     before = screen.app.code_state()

@@ -1,0 +1,44 @@
+// Runs the editor with no terminal, on the test's fake disk.
+import io
+import time { YearMonth }
+import extra/term_ui as ui
+import extra/tui { Frame }
+import ./app { App }
+import ./calendar { Dating }
+import ./document
+import ./limits
+import ./samples
+import ./view { Files }
+
+pub data Editing { app: App, session: ui.Session, files: Files }
+
+const in_january = Dating { ..samples.the_9th, month: YearMonth { year: 2027, month: 1 } }
+
+// Writes the desk's file, opens the forecast's file as main does, and pastes any code that's given.
+pub fn Editing.new(
+  pasted: Str = "",
+  desk: Str = samples.desk_text,
+  size: (Int, Int) = (80, 24),
+  path: Path = "egll.taf",
+  dating: Dating = in_january,
+) -> Editing {
+  files = Files { forecast: path, limits: "limits.txt" }
+  io.save(files.limits, desk)
+  var app = App.new(document.load(path), limits.load(files.limits), dating.today, dating.month)
+  if not pasted.is_empty() { _ = app.handle_event(:paste(pasted), size.0, dating.today) }
+  Editing { app, session: ui.Session.new(size), files }
+}
+
+pub fn Editing.frame(edit self) -> Frame {
+  @session.render((edit provider) => with ui.View = edit provider { view.show(edit @app, @files) })
+}
+
+// Returns the text on the screen after these keys.
+pub fn Editing.press(edit self, keys: Str) -> Text {
+  @session.send_keys(keys)
+  @frame().text()
+}
+
+pub fn Editing.lines(edit self, keys: Str) -> List<Text> {
+  @press(keys).lines().map(line => Text(line))
+}
