@@ -6,6 +6,7 @@ import extra/tui { Frame }
 import ./app { App }
 import ./calendar { Dating }
 import ./document
+import ./keystrokes { ctrl_s, left }
 import ./limits
 import ./samples
 import ./view { Files }
@@ -41,4 +42,12 @@ pub fn Editing.press(edit self, keys: Str) -> Text {
 
 pub fn Editing.lines(edit self, keys: Str) -> List<Text> {
   @press(keys).lines().map(line => Text(line))
+}
+
+// No line of a verdict or a crossing wraps on this.
+pub const wide = (120, 40)
+
+// Saves, and returns the screen once the notice has gone, and the file.
+pub fn Editing.screen_and_file(edit self) -> List<Text> {
+  [@press("{ctrl_s}{left}"), io.read_text("egll.taf")]
 }

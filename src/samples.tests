@@ -17,6 +17,8 @@ pub const fair_on_9th = "TAF EGLL 091700Z 0918/1018 {fair_weather}"
 pub const fair_on_31st = "TAF EGLL 311700Z 3118/0124 {fair_weather}"
 const fair_weather = "24010KT 9999 SCT030"
 
+pub const low_cloud = "TAF EGLL 091700Z 0918/1018 24010KT 9999 BKN005"
+
 // These two are issued on the 31st.
 pub const veering_night = "TAF EGLL 311700Z 3118/0118 27015KT 9999 SCT030 BECMG 3122/0101 18028KT TEMPO 0102/0104 09015KT FM010601 09015KT 9999 SCT030"
 pub const foggy_night = """
@@ -27,6 +29,7 @@ pub const foggy_night = """
     PROB30 TEMPO 0114/0118 28030G48KT TSRA=
   """
 
+pub const one_limit = "visibility 1500 m\n"
 pub const desk_text = "visibility 1500 m\nceiling 400 ft\nwind 30 kt\ngust 40 kt\n"
 
 // Those limits again, and two airports that have their own.
