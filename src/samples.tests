@@ -17,6 +17,9 @@ pub const fair_on_9th = "TAF EGLL 091700Z 0918/1018 {fair_weather}"
 pub const fair_on_31st = "TAF EGLL 311700Z 3118/0124 {fair_weather}"
 const fair_weather = "24010KT 9999 SCT030"
 
+// A header with the longest validity.
+pub const thirty_hours = "EGLL 311700Z 3118/0124"
+
 pub const low_cloud = "TAF EGLL 091700Z 0918/1018 24010KT 9999 BKN005"
 
 // These two are issued on the 31st.
