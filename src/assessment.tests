@@ -1,4 +1,6 @@
-import ./samples { assessed_on_31st, assessed_on_9th, fair_on_31st, foggy_night, the_31st }
+import ./samples {
+  assessed_on_31st, assessed_on_9th, fair_on_31st, fair_on_9th, foggy_night, the_31st,
+}
 
 fn verdict_after_opening(changes: Str) -> Verdict {
   assessed_on_31st("{fair_on_31st} {changes}").verdict
@@ -88,4 +90,13 @@ test "a validity that began two hours before the issue is a caution, and can be 
   )
   found = assessed_on_9th("{header} 24010KT CAVOK")
   expect found.draft.problems.size == cautions and found.verdict is :within_limits
+}
+
+test "a temperature may be for either end of the validity, but not for outside it" {
+  early = assessed_on_9th("{fair_on_9th} TX10/0917Z", samples.one_limit)
+  [problem] = early.draft.problems else panic("not one problem")
+  expect problem.severity is :mistake and problem.message == "TX10/0917Z is outside the validity."
+
+  at_ends = assessed_on_9th("{fair_on_9th} TN02/0918Z TX10/1018Z", samples.one_limit)
+  expect at_ends.draft.problems.is_empty() and at_ends.verdict is :within_limits
 }

@@ -294,6 +294,18 @@ test "of any two causes, the more certain is always listed, and first" {
   expect crossings_of("{fair_on_9th} {changes.join(" ")}") == expected
 }
 
+test "of two equally bad figures with one cause, that of the change that ends first is listed" {
+  (longer, shorter) = ("TEMPO 1002/1006 0000", "TEMPO 1002/1004 M1/4SM")
+  changes = each("{longer} {shorter}", "{shorter} {longer}")
+  found = assessed_on_9th("{fair_on_9th} {changes}", samples.one_limit)
+  [problem] = found.draft.problems else panic("not one problem")
+  expect problem.severity is :mistake and problem.message.contains(" overlaps ")
+  expect crossing_lines(found) == [
+    "Sun 10 Jan 02:00 to 04:00 (2 hours): visibility less than 1/4 statute mile, below 1500 m (temporary change).",
+    "Sun 10 Jan 04:00 to 06:00 (2 hours): visibility less than 50 m, below 1500 m (temporary change).",
+  ]
+}
+
 test "a gradual change is listed beneath a worse chance, and then prevails" {
   expect crossings_of("{fair_on_9th} BECMG 1002/1004 1200 BR PROB40 TEMPO 1003/1008 0400 FG") == [
     "Sun 10 Jan 02:00 to 04:00 (2 hours): visibility 1200 m, below 1500 m (gradual change).",

@@ -43,6 +43,29 @@ test "Ctrl-S saves the code with the reading of that code" {
   expect screen.press("x{ctrl_s}").contains("marked as a draft with mistakes")
 }
 
+test "a file whose lines end in a lone CR opens with nothing to save, and is saved with LF" {
+  io.save("egll.taf", "{fair_on_9th}\rTEMPO 1002/1004 0200 FG\r")
+  var screen = Editing(desk: one_limit)
+  lines = screen.lines("")
+  expect lines[1].starts_with("│{fair_on_9th} ")
+    and lines[2].starts_with("│TEMPO 1002/1004 0200 FG ")
+  expect screen.press("").contains("Crosses limits")
+    and not screen.press("").contains("(not saved)")
+
+  _ = screen.press(ctrl_s)
+  saved = io.read_text("egll.taf")
+  expect saved.starts_with("{fair_on_9th}\nTEMPO 1002/1004 0200 FG\n\n--- ") and not saved.has('\r')
+}
+
+test "code that's cut and put back counts as saved again" {
+  io.save("egll.taf", fair_on_9th)
+  var screen = Editing(desk: one_limit)
+  expect screen.press("{left.repeat(" 9999 SCT030".size)}{ctrl_k}").contains("(not saved)")
+  expect screen.app.editor.text() == "TAF EGLL 091700Z 0918/1018 24010KT"
+  expect not screen.press(ctrl_y).contains("(not saved)")
+  expect screen.app.editor.text() == fair_on_9th
+}
+
 test "a save that fails says so, and doesn't quit" {
   var screen = Editing(fair_on_31st)
   Fs.free_bytes = 0
@@ -372,6 +395,17 @@ test "saving to quit stays open if the limits have changed or can't be used, and
   expect shown.contains(verdict) and not shown.contains("Within limits")
   expect shown.trim_end().ends_with("\nSaved, but still open because {why}.")
   screen.expect_quits_at_once()
+}
+
+test "saving to quit stays open if the desk has only swapped two runways" {
+  io.save("egll.taf", fair_on_9th)
+  var screen = Editing(desk: "tailwind 10 kt\n[EGLL]\nrunway 09 090\nrunway 27 270")
+  _ = screen.press("=")
+  io.save("limits.txt", "tailwind 10 kt\n[EGLL]\nrunway 27 270\nrunway 09 090")
+  shown = screen.press("{ctrl_q}y")
+  expect saved_code() == "{fair_on_9th}=" and not screen.session.has_quit()
+  expect shown.contains("Within limits")
+  expect shown.contains("Saved, but still open because this airport's limits have changed.")
 }
 
 test "saving to quit quits if only another airport's limits have changed" {

@@ -181,6 +181,17 @@ test "a short list that's too long for the screen scrolls, and stays in sight wh
   expect times(screen.list_lines(ctrl_w.repeat(17 * 3))) == "Sat 18, Sun 18 Validity ends."
 }
 
+test "after F2 each list begins at its top, though both are longer than the screen" {
+  changes = List.filled_by(9, index => {
+    " TEMPO 10{(2 * index).zero_pad(2)}/10{(2 * index + 1).zero_pad(2)} 4000"
+  })
+
+  var screen = Editing("{fair_on_9th}{changes.join("")}", samples.one_limit)
+  expect times(screen.list_lines("\t{page_down}{page_down}")).starts_with("Sun 08, ")
+  expect times(screen.list_lines(f2)).starts_with("Sat 18, Sun 00, ")
+  expect times(screen.list_lines("{page_down}{f2}")).starts_with("Sat 18, Sat 19, ")
+}
+
 test "F2 switches the list from every view, and shows it" {
   var screen = Editing(fair_on_9th, avoiding_ts)
   to_view = "\t".repeat(each(0..4))
