@@ -4,7 +4,7 @@ part crossings
 import ./calendar { Period, are_hours_of }
 import ./conditions { Conditions, Figure, Hazard, Measure, Weather, Wind, is_worse_for_flying }
 import ./draft { Draft }
-import ./forecast { Change, Forecast, Kind, doubt, in_force }
+import ./forecast { Cause, Change, Forecast, Kind, doubt, in_force }
 import ./groups { Absence }
 import ./limits { LimitSet, Limits }
 import ./runways { WindLimits }
@@ -90,7 +90,7 @@ spec fn is_stated_and_forbidden(
   period: Period,
   limits: LimitSet,
 ) -> Bool {
-  not limits.allows(hazard) and any cause: Kind? { forecast.brings(hazard, period, cause) }
+  not limits.allows(hazard) and any cause: Cause { forecast.brings(hazard, period, cause) }
 }
 
 fn forbidden(forecast: Forecast, period: Period, limits: LimitSet) -> List<Hazard> {

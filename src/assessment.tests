@@ -44,7 +44,7 @@ test "one minute of fog marks its hour" {
 test "a crossing isn't split by a change that doesn't touch it" {
   found = assessed_on_31st("{fair_on_31st} TEMPO 3122/0106 0600 BECMG 0101/0103 30015KT").crossings
   expect found.map(crossing => (crossing.period.length(), crossing.cause))
-    == [(8h, some(Kind.temporary))]
+    == [(8h, Cause.change(:temporary))]
 }
 
 test "an hour lists all of its weather and changes" {

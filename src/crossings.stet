@@ -2,7 +2,7 @@
 part of assessment
 
 // A stretch of time, exact to the minute, in which one thing crosses the limits.
-pub data Crossing { period: Period, breach: Breach, cause: Kind? }
+pub data Crossing { period: Period, breach: Breach, cause: Cause }
 
 pub type Breach = beyond(figure: Figure, limit: Figure) | forbidden(Hazard)
 
@@ -69,9 +69,9 @@ fn periods_between(cuts: [Moment]) -> List<Period> {
 }
 
 // Whether the figure is its cause's worst at this moment, and worse than any more certain one.
-spec fn is_worst_at(forecast: Forecast, moment: Moment, figure: Figure, cause: Kind?) -> Bool {
+spec fn is_worst_at(forecast: Forecast, moment: Moment, figure: Figure, cause: Cause) -> Bool {
   forecast.gives(figure, moment, cause) and every other: Figure {
-    every other_cause: Kind? {
+    every other_cause: Cause {
       if other.measure() == figure.measure() and forecast.gives(other, moment, other_cause) {
         (other_cause != cause or not is_worse_for_flying(other, figure))
           and (doubt(other_cause) >= doubt(cause) or is_worse_for_flying(figure, other))
@@ -100,14 +100,14 @@ spec fn Crossing.is_true_hazard(self, forecast: Forecast, limits: LimitSet) -> B
 }
 
 // Whether this cause brings it at this moment, and no more certain one does.
-spec fn is_surest_at(forecast: Forecast, moment: Moment, hazard: Hazard, cause: Kind?) -> Bool {
-  is_brought_at(forecast, moment, hazard, cause) and every other: Kind? {
+spec fn is_surest_at(forecast: Forecast, moment: Moment, hazard: Hazard, cause: Cause) -> Bool {
+  is_brought_at(forecast, moment, hazard, cause) and every other: Cause {
     if is_brought_at(forecast, moment, hazard, other) { doubt(cause) <= doubt(other) }
   }
 }
 
-spec fn is_brought_at(forecast: Forecast, moment: Moment, hazard: Hazard, cause: Kind?) -> Bool {
-  kind = cause else return forecast.prevails(hazard, moment)
+spec fn is_brought_at(forecast: Forecast, moment: Moment, hazard: Hazard, cause: Cause) -> Bool {
+  :change(kind) = cause else return forecast.prevails(hazard, moment)
   any change in forecast.changes {
     change.kind == kind
       and change.period.start <= moment < change.period.end
@@ -120,7 +120,7 @@ spec fn Crossing.is_true(self, forecast: Forecast, limits: LimitSet) -> Bool {
 }
 
 // Whether it's listed for this moment, with this cause or a more certain one.
-spec fn Crossing.stands_for(self, moment: Moment, cause: Kind?) -> Bool {
+spec fn Crossing.stands_for(self, moment: Moment, cause: Cause) -> Bool {
   @period.start <= moment < @period.end and doubt(@cause) <= doubt(cause)
 }
 
@@ -134,7 +134,7 @@ spec fn lists_hazards(
 ) -> Bool {
   every hazard: Hazard {
     every moment: Moment {
-      every cause: Kind? {
+      every cause: Cause {
         if period.start <= moment < period.end and is_brought_at(forecast, moment, hazard, cause) {
           limits.allows(hazard) or any crossing in found {
             crossing.breach == :forbidden(hazard) and crossing.stands_for(moment, cause)
@@ -150,7 +150,7 @@ spec fn lists_hazards(
 spec fn lists_all(found: [Crossing], forecast: Forecast, period: Period, limit: Figure) -> Bool {
   every figure: Figure {
     every moment: Moment {
-      every cause: Kind? {
+      every cause: Cause {
         if period.start <= moment < period.end
             and forecast.gives(figure, moment, cause)
             and is_worse_for_flying(figure, limit) {
@@ -189,7 +189,7 @@ fn steady_figures(forecast: Forecast, period: Period, limit: Figure) -> List<Cro
 
 // Returns each cause whose figure is beyond the limit, and beyond that of every more certain cause.
 // The most certain comes first.
-fn causes_to_list(worst: Map<Kind?, Figure>, limit: Figure) -> List<Kind?> {
+fn causes_to_list(worst: Map<Cause, Figure>, limit: Figure) -> List<Cause> {
   claim every cause in result {
     worst.has(cause) and is_beyond(worst[cause], limit) and every other, figure in worst {
       doubt(other) >= doubt(cause) or is_beyond(worst[cause], figure)
@@ -203,7 +203,7 @@ fn causes_to_list(worst: Map<Kind?, Figure>, limit: Figure) -> List<Kind?> {
   }
 
   causes = worst.keys().sorted_by(doubt)
-  var found = List<Kind?>(), to_exceed = limit
+  var found = List<Cause>(), to_exceed = limit
   for index, cause in causes {
     invariant every listed in found { worst.has(listed) }
     invariant not is_beyond(limit, to_exceed)

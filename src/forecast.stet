@@ -13,16 +13,20 @@ pub table Kind | code: Str      | title: Str                         | is_lastin
   temporary_40 | "PROB40 TEMPO" | "40% chance of a temporary change" | false
 }
 
-// Ranks the causes of a crossing, from the most certain. What prevails has no cause.
-pub table doubt(cause: Kind?) -> Int {
-  none                => 0
-  some(:immediate)    => 1
-  some(:gradual)      => 2
-  some(:temporary)    => 3
-  some(:chance_40)    => 4
-  some(:temporary_40) => 5
-  some(:chance_30)    => 6
-  some(:temporary_30) => 7
+// Why a forecast states something: it prevails, or a change of this kind is under way.
+pub type Cause = prevailing | change(Kind)
+
+// Ranks the causes, from the most certain. An FM takes no time, so it's never the cause of a
+// crossing. It has a rank because it can be the cause for a period that it splits, such as an hour.
+pub table doubt(cause: Cause) -> Int {
+  :prevailing            => 0
+  :change(:immediate)    => 1
+  :change(:gradual)      => 2
+  :change(:temporary)    => 3
+  :change(:chance_40)    => 4
+  :change(:temporary_40) => 5
+  :change(:chance_30)    => 6
+  :change(:temporary_30) => 7
 }
 
 // A lasting change is complete at the end of its period. An immediate one has an empty period.
@@ -115,11 +119,10 @@ pub fn Forecast.worst(self, period: Period, measure: Measure) -> Conditions {
   worst
 }
 
-// With no cause, whether the figure prevails at this moment. Otherwise, whether such a change is
-// under way and would make it so.
-pub spec fn Forecast.gives(self, figure: Figure, moment: Moment, cause: Kind?) -> Bool {
+// Whether the figure prevails at this moment, or such a change is under way and would make it so.
+pub spec fn Forecast.gives(self, figure: Figure, moment: Moment, cause: Cause) -> Bool {
   prevailing = in_force(@initial, @changes, moment)
-  kind = cause else return prevailing.figure(figure.measure()) == figure
+  :change(kind) = cause else return prevailing.figure(figure.measure()) == figure
   any change in @changes {
     change.kind == kind
       and change.period.start <= moment < change.period.end
@@ -129,10 +132,10 @@ pub spec fn Forecast.gives(self, figure: Figure, moment: Moment, cause: Kind?) -
 
 // Returns the worst figure of one measure that each cause gives at this moment. Of two that are
 // equally bad, that's the earlier change's.
-pub fn Forecast.worst_by_cause(self, moment: Moment, measure: Measure) -> Map<Kind?, Figure> {
+pub fn Forecast.worst_by_cause(self, moment: Moment, measure: Measure) -> Map<Cause, Figure> {
   // **Nothing is missed, or made up.**
   claim every figure: Figure {
-    every cause: Kind? {
+    every cause: Cause {
       if figure.measure() == measure and @gives(figure, moment, cause) {
         result.has(cause) and figure.severity() <= result[cause].severity()
       }
@@ -144,23 +147,26 @@ pub fn Forecast.worst_by_cause(self, moment: Moment, measure: Measure) -> Map<Ki
   }
 
   prevailing = @prevailing(moment)
-  var found = Map<Kind?, Figure>()
-  found[none] = prevailing.figure(measure)
+  var found = Map<Cause, Figure>()
+  found[:prevailing] = prevailing.figure(measure)
   for index, change in @changes {
-    invariant found.has(none) and found[none] == prevailing.figure(measure)
+    invariant found.has(:prevailing) and found[:prevailing] == prevailing.figure(measure)
     invariant every earlier in @changes[..index] {
       if earlier.period.has(moment) {
-        found.has(earlier.kind)
+        found.has(:change(earlier.kind))
           and prevailing.changed_by(earlier.stated).severity(measure)
-            <= found[earlier.kind].severity()
+            <= found[:change(earlier.kind)].severity()
       }
     }
 
     if not change.period.has(moment) { continue }
 
     figure = (copy prevailing).changed_by(change.stated).figure(measure)
-    if found.get(change.kind) is some(worst) and worst.severity() >= figure.severity() { continue }
-    found[change.kind] = figure
+    if found.get(:change(change.kind)) is some(worst) and worst.severity() >= figure.severity() {
+      continue
+    }
+
+    found[:change(change.kind)] = figure
   }
 
   found
@@ -186,10 +192,9 @@ pub spec fn Forecast.states_at(self, hazard: Hazard, moment: Moment) -> Bool {
   }
 }
 
-// With no cause, whether it prevails as the period begins. Otherwise, whether such a change falls
-// in the period and states it.
-pub spec fn Forecast.brings(self, hazard: Hazard, period: Period, cause: Kind?) -> Bool {
-  kind = cause else return @prevails(hazard, period.start)
+// Whether it prevails as the period begins, or such a change falls in the period and states it.
+pub spec fn Forecast.brings(self, hazard: Hazard, period: Period, cause: Cause) -> Bool {
+  :change(kind) = cause else return @prevails(hazard, period.start)
   any change in @changes {
     change.kind == kind
       and change.period.start < period.end
@@ -199,8 +204,8 @@ pub spec fn Forecast.brings(self, hazard: Hazard, period: Period, cause: Kind?) 
 }
 
 // Returns each wind and weather group that's stated for any part of the period, with its most
-// certain cause. That's none if it prevails as the period begins.
-pub fn Forecast.hazards(self, period: Period) -> Map<Hazard, Kind?> {
+// certain cause.
+pub fn Forecast.hazards(self, period: Period) -> Map<Hazard, Cause> {
   // **Nothing is missed, or made up.**
   claim every hazard: Hazard {
     every moment: Moment {
@@ -210,23 +215,23 @@ pub fn Forecast.hazards(self, period: Period) -> Map<Hazard, Kind?> {
 
   claim every hazard, cause in result { @brings(hazard, period, cause) }
   claim every hazard: Hazard {
-    every cause: Kind? {
+    every cause: Cause {
       if @brings(hazard, period, cause) { has_as_certain(result, hazard, cause) }
     }
   }
 
   prevailing = @prevailing(period.start)
-  var found = Map<Hazard, Kind?>()
-  add_hazards(edit found, conditions.hazards(prevailing.wind, prevailing.weather), none)
+  var found = Map<Hazard, Cause>()
+  add_hazards(edit found, conditions.hazards(prevailing.wind, prevailing.weather), :prevailing)
   for index, change in @changes {
     invariant every hazard: Hazard {
-      if @prevails(hazard, period.start) { has_as_certain(found, hazard, none) }
+      if @prevails(hazard, period.start) { has_as_certain(found, hazard, :prevailing) }
     }
 
     invariant every earlier in @changes[..index] {
       every hazard: Hazard {
         if earlier.period.overlaps(period) and earlier.states(hazard) {
-          has_as_certain(found, hazard, earlier.kind)
+          has_as_certain(found, hazard, :change(earlier.kind))
         }
       }
     }
@@ -235,7 +240,7 @@ pub fn Forecast.hazards(self, period: Period) -> Map<Hazard, Kind?> {
     add_hazards(
       edit found,
       conditions.hazards(change.stated.wind, change.stated.weather else []),
-      change.kind,
+      :change(change.kind),
     )
   }
 
@@ -251,11 +256,11 @@ pub fn Forecast.hazards(self, period: Period) -> Map<Hazard, Kind?> {
 }
 
 // Whether it's there with this cause, or a more certain one.
-pub spec fn has_as_certain(found: Map<Hazard, Kind?>, hazard: Hazard, cause: Kind?) -> Bool {
+pub spec fn has_as_certain(found: Map<Hazard, Cause>, hazard: Hazard, cause: Cause) -> Bool {
   found.has(hazard) and doubt(found[hazard]) <= doubt(cause)
 }
 
-fn add_hazards(edit found: Map<Hazard, Kind?>, hazards: [Hazard], cause: Kind?) {
+fn add_hazards(edit found: Map<Hazard, Cause>, hazards: [Hazard], cause: Cause) {
   claim every hazard: Hazard {
     found.has(hazard) == ((old found).has(hazard) or hazards.has(hazard))
   }

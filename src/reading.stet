@@ -168,6 +168,5 @@ pub fn crossing_text(crossing: Crossing, limits: LimitSet) -> Text {
     :forbidden(:weather(group)) => "{group.description}, to be avoided"
   }
 
-  cause = if crossing.cause is some(kind) { kind.title.lower_ascii() } else { "prevailing" }
-  "{crossing.period.text()}: {what} ({cause})."
+  "{crossing.period.text()}: {what} ({wording.cause(crossing.cause)})."
 }

@@ -36,7 +36,10 @@ test "the crossings and the verdict agree with the model, minute by minute" (sam
     :beyond(figure, limit) = listed.breach else panic("not a figure")
     expect limit == found.limits.figures[crossing.measure]
     expect wording.amount(figure) == crossing.value.words
-    expect listed.cause?.code == crossing.cause?.code
+    match listed.cause {
+      :prevailing => expect crossing.cause is none
+      :change(kind) => expect crossing.cause?.code == kind.code
+    }
   }
 
   expect found.verdict

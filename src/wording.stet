@@ -1,6 +1,6 @@
 // Puts conditions into plain words. Each phrase begins in lower case, to fit in a sentence.
 import ./conditions { Conditions, Figure, Layer, Sixteenths, Speed, Stated, Visibility, Wind }
-import ./forecast { Change, Kind }
+import ./forecast { Cause, Change }
 import ./calendar { moment_text }
 import ./groups { Temperature, WindShear }
 import ./runways { Component, Landing }
@@ -115,6 +115,13 @@ pub fn heading(change: Change) -> Text {
   }
 
   "{change.kind.title}, {change.period.text()}"
+}
+
+pub fn cause(value: Cause) -> Text {
+  match value {
+    :prevailing => "prevailing"
+    :change(kind) => kind.title.lower_ascii()
+  }
 }
 
 // As in "400 ft".
