@@ -23,46 +23,24 @@ pub fn is_beyond_any(figure: Figure, limits: [Figure]) -> Bool {
   limits.any(limit => limit.measure() == figure.measure() and is_beyond(figure, limit))
 }
 
-// Whether all that's stated for every moment of the period is within the limit.
-spec fn stays_within(forecast: Forecast, period: Period, limit: Figure) -> Bool {
-  every moment: Moment {
-    if period.start <= moment < period.end {
-      forecast.is_no_worse_at(moment, limit.measure(), limit.severity())
-    }
-  }
-}
-
-// Whether the figure prevails as the period begins, or a change that falls in the period brings it.
-spec fn is_stated(forecast: Forecast, period: Period, figure: Figure) -> Bool {
-  prevailing = in_force(forecast.initial, forecast.changes, period.start)
-  prevailing.figure(figure.measure()) == figure or any change in forecast.changes {
-    change.period.start < period.end
-      and period.start < change.period.end
-      and prevailing.changed_by(change.stated).figure(figure.measure()) == figure
-  }
-}
-
-spec fn is_worst(forecast: Forecast, period: Period, figure: Figure) -> Bool {
-  is_stated(forecast, period, figure) and stays_within(forecast, period, figure)
-}
-
 fn worst_figure(forecast: Forecast, period: Period, measure: Measure) -> Figure {
-  claim result.measure() == measure and is_worst(forecast, period, result)
+  claim result.measure() == measure and forecast.is_worst_figure_in(result, period)
 
   forecast.worst(period, measure).figure(measure)
 }
 
-spec fn is_stated_beyond(forecast: Forecast, period: Period, limit: Figure) -> Bool {
+spec fn states_figure_beyond(forecast: Forecast, period: Period, limit: Figure) -> Bool {
   any figure: Figure {
-    is_stated(forecast, period, figure) and is_worse_for_flying(figure, limit)
+    is_worse_for_flying(figure, limit)
+      and any cause: Cause { forecast.states_figure_in(figure, period, cause) }
   }
 }
 
 fn crosses(forecast: Forecast, period: Period, limit: Figure) -> Bool {
-  claim result or stays_within(forecast, period, limit)
+  claim result or forecast.has_no_worse_figure_in(period, limit)
 
   // **No false alarm.**
-  claim if result { is_stated_beyond(forecast, period, limit) }
+  claim if result { states_figure_beyond(forecast, period, limit) }
 
   is_beyond(worst_figure(forecast, period, limit.measure()), limit)
 }
@@ -77,20 +55,24 @@ spec fn are_forbidden(
 ) -> Bool {
   (every hazard: Hazard {
     every moment: Moment {
-      if period.start <= moment < period.end and forecast.states_at(hazard, moment) {
-        limits.allows(hazard) or found.has(hazard)
+      every cause: Cause {
+        if period.start <= moment < period.end
+            and forecast.states_hazard_at(hazard, moment, cause) {
+          limits.allows(hazard) or found.has(hazard)
+        }
       }
     }
-  }) and every hazard in found { is_stated_and_forbidden(hazard, forecast, period, limits) }
+  }) and every hazard in found { is_forbidden_hazard_in(hazard, forecast, period, limits) }
 }
 
-spec fn is_stated_and_forbidden(
+spec fn is_forbidden_hazard_in(
   hazard: Hazard,
   forecast: Forecast,
   period: Period,
   limits: LimitSet,
 ) -> Bool {
-  not limits.allows(hazard) and any cause: Cause { forecast.brings(hazard, period, cause) }
+  not limits.allows(hazard)
+    and any cause: Cause { forecast.states_hazard_in(hazard, period, cause) }
 }
 
 fn forbidden(forecast: Forecast, period: Period, limits: LimitSet) -> List<Hazard> {
@@ -128,7 +110,7 @@ spec fn Hour.has_right_figures(self, forecast: Forecast) -> Bool {
   @prevailing == in_force(forecast.initial, forecast.changes, @period.start)
     and @worst.size == Measure.all.size
     and every index, figure in @worst {
-      Int(figure.measure()) == index and is_worst(forecast, @period, figure)
+      Int(figure.measure()) == index and forecast.is_worst_figure_in(figure, @period)
     }
 }
 
@@ -145,7 +127,7 @@ fn assess_hour(forecast: Forecast, period: Period, limits: LimitSet) -> Hour {
   claim result.has_right_figures(forecast) and result.has_right_marks(limits.figures)
   claim are_forbidden(result.forbidden, forecast, period, limits)
   claim every limit in limits.figures {
-    result.crossed.has(limit) or stays_within(forecast, period, limit)
+    result.crossed.has(limit) or forecast.has_no_worse_figure_in(period, limit)
   }
 
   prevailing = forecast.prevailing(period.start)
@@ -192,17 +174,22 @@ fn verdict(draft: Draft, found: Forecast?, limits: LimitSet) -> Verdict {
   }
 }
 
+// Whether each wind that's stated for this moment has a runway, if one is needed, and no weather to
+// avoid is stated.
 spec fn is_safe_at(forecast: Forecast, moment: Moment, limits: LimitSet) -> Bool {
-  (every wind: Wind {
-    if forecast.states_at(:wind(wind), moment) and limits.on_runway != WindLimits {} {
-      any runway in limits.runways { runway.can_take(wind, limits.on_runway) }
-    }
-  })
-    and every group: Weather {
-      if forecast.states_at(:weather(group), moment) {
-        every entry in limits.avoid { not weather.matches(group, entry) }
+  every cause: Cause {
+    (every wind: Wind {
+      if forecast.states_hazard_at(:wind(wind), moment, cause)
+          and limits.on_runway != WindLimits {} {
+        any runway in limits.runways { runway.can_take(wind, limits.on_runway) }
       }
-    }
+    })
+      and every group: Weather {
+        if forecast.states_hazard_at(:weather(group), moment, cause) {
+          every entry in limits.avoid { not weather.matches(group, entry) }
+        }
+      }
+  }
 }
 
 pub data Assessment {
@@ -251,7 +238,7 @@ pub fn assess(take draft: Draft, desk: Limits) -> Assessment {
     every crossing in result.crossings { crossing.is_true(forecast, result.limits) }
       and lists_hazards(result.crossings, forecast, forecast.validity, result.limits)
       and every limit in result.limits.figures {
-        lists_all(result.crossings, forecast, forecast.validity, limit)
+        lists_figures(result.crossings, forecast, forecast.validity, limit)
       }
   }
 
@@ -271,10 +258,10 @@ pub fn assess(take draft: Draft, desk: Limits) -> Assessment {
   claim if result.verdict is :crosses_limits {
     result.draft.forecast() is some(forecast)
       and ((any limit in result.limits.figures {
-        is_stated_beyond(forecast, forecast.validity, limit)
+        states_figure_beyond(forecast, forecast.validity, limit)
       })
         or any hazard: Hazard {
-          is_stated_and_forbidden(hazard, forecast, forecast.validity, result.limits)
+          is_forbidden_hazard_in(hazard, forecast, forecast.validity, result.limits)
         })
   }
 
@@ -289,7 +276,9 @@ pub fn assess(take draft: Draft, desk: Limits) -> Assessment {
       and result.draft.forecast() is some(forecast)
       and are_forbidden([], forecast, forecast.validity, result.limits)
       and every problem in result.draft.problems { problem.severity is :caution }
-      and every limit in result.limits.figures { stays_within(forecast, forecast.validity, limit) }
+      and every limit in result.limits.figures {
+        forecast.has_no_worse_figure_in(forecast.validity, limit)
+      }
   }
 
   // **Within limits, there's always a runway to land on, and never weather to avoid.** So a limit
@@ -315,7 +304,7 @@ pub fn assess(take draft: Draft, desk: Limits) -> Assessment {
   claim if result.draft.forecast() is some(forecast) {
     every hour in result.hours {
       every limit in result.limits.figures {
-        hour.crossed.has(limit) or stays_within(forecast, hour.period, limit)
+        hour.crossed.has(limit) or forecast.has_no_worse_figure_in(hour.period, limit)
       }
     }
   }

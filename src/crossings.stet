@@ -69,10 +69,16 @@ fn periods_between(cuts: [Moment]) -> List<Period> {
 }
 
 // Whether the figure is its cause's worst at this moment, and worse than any more certain one.
-spec fn is_worst_at(forecast: Forecast, moment: Moment, figure: Figure, cause: Cause) -> Bool {
-  forecast.gives(figure, moment, cause) and every other: Figure {
+spec fn is_figure_to_list(
+  forecast: Forecast,
+  moment: Moment,
+  figure: Figure,
+  cause: Cause,
+) -> Bool {
+  forecast.states_figure_at(figure, moment, cause) and every other: Figure {
     every other_cause: Cause {
-      if other.measure() == figure.measure() and forecast.gives(other, moment, other_cause) {
+      if other.measure() == figure.measure()
+          and forecast.states_figure_at(other, moment, other_cause) {
         (other_cause != cause or not is_worse_for_flying(other, figure))
           and (doubt(other_cause) >= doubt(cause) or is_worse_for_flying(figure, other))
       }
@@ -86,7 +92,9 @@ spec fn Crossing.is_true_figure(self, forecast: Forecast, limits: [Figure]) -> B
     and is_worse_for_flying(figure, limit)
     and forecast.validity.start <= @period.start < @period.end <= forecast.validity.end
     and every moment: Moment {
-      if @period.start <= moment < @period.end { is_worst_at(forecast, moment, figure, @cause) }
+      if @period.start <= moment < @period.end {
+        is_figure_to_list(forecast, moment, figure, @cause)
+      }
     }
 }
 
@@ -95,23 +103,21 @@ spec fn Crossing.is_true_hazard(self, forecast: Forecast, limits: LimitSet) -> B
     and not limits.allows(hazard)
     and forecast.validity.start <= @period.start < @period.end <= forecast.validity.end
     and every moment: Moment {
-      if @period.start <= moment < @period.end { is_surest_at(forecast, moment, hazard, @cause) }
+      if @period.start <= moment < @period.end {
+        is_hazard_to_list(forecast, moment, hazard, @cause)
+      }
     }
 }
 
-// Whether this cause brings it at this moment, and no more certain one does.
-spec fn is_surest_at(forecast: Forecast, moment: Moment, hazard: Hazard, cause: Cause) -> Bool {
-  is_brought_at(forecast, moment, hazard, cause) and every other: Cause {
-    if is_brought_at(forecast, moment, hazard, other) { doubt(cause) <= doubt(other) }
-  }
-}
-
-spec fn is_brought_at(forecast: Forecast, moment: Moment, hazard: Hazard, cause: Cause) -> Bool {
-  :change(kind) = cause else return forecast.prevails(hazard, moment)
-  any change in forecast.changes {
-    change.kind == kind
-      and change.period.start <= moment < change.period.end
-      and change.states(hazard)
+// Whether the hazard is stated for this moment by this cause, and by no more certain one.
+spec fn is_hazard_to_list(
+  forecast: Forecast,
+  moment: Moment,
+  hazard: Hazard,
+  cause: Cause,
+) -> Bool {
+  forecast.states_hazard_at(hazard, moment, cause) and every other: Cause {
+    if forecast.states_hazard_at(hazard, moment, other) { doubt(cause) <= doubt(other) }
   }
 }
 
@@ -135,7 +141,8 @@ spec fn lists_hazards(
   every hazard: Hazard {
     every moment: Moment {
       every cause: Cause {
-        if period.start <= moment < period.end and is_brought_at(forecast, moment, hazard, cause) {
+        if period.start <= moment < period.end
+            and forecast.states_hazard_at(hazard, moment, cause) {
           limits.allows(hazard) or any crossing in found {
             crossing.breach == :forbidden(hazard) and crossing.stands_for(moment, cause)
           }
@@ -147,12 +154,17 @@ spec fn lists_hazards(
 
 // Whether each figure that's beyond the limit at any moment of the period has a crossing that's at
 // least as bad, and at least as certain.
-spec fn lists_all(found: [Crossing], forecast: Forecast, period: Period, limit: Figure) -> Bool {
+spec fn lists_figures(
+  found: [Crossing],
+  forecast: Forecast,
+  period: Period,
+  limit: Figure,
+) -> Bool {
   every figure: Figure {
     every moment: Moment {
       every cause: Cause {
         if period.start <= moment < period.end
-            and forecast.gives(figure, moment, cause)
+            and forecast.states_figure_at(figure, moment, cause)
             and is_worse_for_flying(figure, limit) {
           any crossing in found {
             crossing.breach is :beyond(listed, crossed)
@@ -171,7 +183,7 @@ fn steady_figures(forecast: Forecast, period: Period, limit: Figure) -> List<Cro
   proved require is_steady(forecast, period)
 
   claim every crossing in result { crossing.is_true_figure(forecast, [limit]) }
-  claim lists_all(result, forecast, period, limit)
+  claim lists_figures(result, forecast, period, limit)
 
   prove every moment: Moment {
     if period.has(moment) {
@@ -275,7 +287,7 @@ fn steady_crossings(forecast: Forecast, period: Period, limits: LimitSet) -> Lis
   proved require is_steady(forecast, period)
 
   claim every crossing in result { crossing.is_true(forecast, limits) }
-  claim every limit in limits.figures { lists_all(result, forecast, period, limit) }
+  claim every limit in limits.figures { lists_figures(result, forecast, period, limit) }
   claim lists_hazards(result, forecast, period, limits)
 
   limits.figures.flat_map(limit => steady_figures(forecast, period, limit))
@@ -286,7 +298,7 @@ fn steady_crossings(forecast: Forecast, period: Period, limits: LimitSet) -> Lis
 // to extend isn't always the last.
 fn crossings(forecast: Forecast, limits: LimitSet) -> List<Crossing> {
   claim every crossing in result { crossing.is_true(forecast, limits) }
-  claim every limit in limits.figures { lists_all(result, forecast, forecast.validity, limit) }
+  claim every limit in limits.figures { lists_figures(result, forecast, forecast.validity, limit) }
   claim lists_hazards(result, forecast, forecast.validity, limits)
 
   var found = List<Crossing>(), latest = Map<Breach, Size>()
@@ -295,7 +307,7 @@ fn crossings(forecast: Forecast, limits: LimitSet) -> List<Crossing> {
     invariant every breach, at in latest { at < found.size and found[at].breach == breach }
     invariant every piece in pieces[..done] { lists_hazards(found, forecast, piece, limits) }
     invariant every piece in pieces[..done] {
-      every limit in limits.figures { lists_all(found, forecast, piece, limit) }
+      every limit in limits.figures { lists_figures(found, forecast, piece, limit) }
     }
 
     here = steady_crossings(forecast, period, limits)

@@ -1,5 +1,7 @@
 // A forecast, and how its changes unfold over time. Nothing here assumes that the changes are in
 // order or apart, since the editor draws a forecast while it still has mistakes.
+part statements
+
 import ./calendar { Period }
 import ./conditions { Conditions, Figure, Hazard, Measure, Stated }
 
@@ -11,22 +13,6 @@ pub table Kind | code: Str      | title: Str                         | is_lastin
   chance_40    | "PROB40"       | "40% chance"                       | false
   temporary_30 | "PROB30 TEMPO" | "30% chance of a temporary change" | false
   temporary_40 | "PROB40 TEMPO" | "40% chance of a temporary change" | false
-}
-
-// Why a forecast states something: it prevails, or a change of this kind is under way.
-pub type Cause = prevailing | change(Kind)
-
-// Ranks the causes, from the most certain. An FM takes no time, so it's never the cause of a
-// crossing. It has a rank because it can be the cause for a period that it splits, such as an hour.
-pub table doubt(cause: Cause) -> Int {
-  :prevailing            => 0
-  :change(:immediate)    => 1
-  :change(:gradual)      => 2
-  :change(:temporary)    => 3
-  :change(:chance_40)    => 4
-  :change(:temporary_40) => 5
-  :change(:chance_30)    => 6
-  :change(:temporary_30) => 7
 }
 
 // A lasting change is complete at the end of its period. An immediate one has an empty period.
@@ -81,7 +67,9 @@ proof fn in_force_without_temporary(initial: Conditions, changes: [Change], mome
 pub fn Forecast.worst(self, period: Period, measure: Measure) -> Conditions {
   // **Nothing is missed.**
   claim every moment: Moment {
-    if period.has(moment) { @is_no_worse_at(moment, measure, result.severity(measure)) }
+    if period.has(moment) {
+      @has_no_worse_figure_at(moment, measure, result.severity(measure))
+    }
   }
 
   // **Nothing is made up,** and a temporary change that has ended doesn't count.
@@ -111,23 +99,14 @@ pub fn Forecast.worst(self, period: Period, measure: Measure) -> Conditions {
   }
 
   prove every moment: Moment {
-    if period.has(moment) { @is_no_worse_at(moment, measure, worst.severity(measure)) }
+    if period.has(moment) {
+      @has_no_worse_figure_at(moment, measure, worst.severity(measure))
+    }
   } by {
     bound_holds_throughout(self, period, moment, measure, worst.severity(measure))
   }
 
   worst
-}
-
-// Whether the figure prevails at this moment, or such a change is under way and would make it so.
-pub spec fn Forecast.gives(self, figure: Figure, moment: Moment, cause: Cause) -> Bool {
-  prevailing = in_force(@initial, @changes, moment)
-  :change(kind) = cause else return prevailing.figure(figure.measure()) == figure
-  any change in @changes {
-    change.kind == kind
-      and change.period.start <= moment < change.period.end
-      and prevailing.changed_by(change.stated).figure(figure.measure()) == figure
-  }
 }
 
 // Returns the worst figure of one measure that each cause gives at this moment. Of two that are
@@ -136,14 +115,14 @@ pub fn Forecast.worst_by_cause(self, moment: Moment, measure: Measure) -> Map<Ca
   // **Nothing is missed, or made up.**
   claim every figure: Figure {
     every cause: Cause {
-      if figure.measure() == measure and @gives(figure, moment, cause) {
+      if figure.measure() == measure and @states_figure_at(figure, moment, cause) {
         result.has(cause) and figure.severity() <= result[cause].severity()
       }
     }
   }
 
   claim every cause, figure in result {
-    figure.measure() == measure and @gives(figure, moment, cause)
+    figure.measure() == measure and @states_figure_at(figure, moment, cause)
   }
 
   prevailing = @prevailing(moment)
@@ -172,51 +151,22 @@ pub fn Forecast.worst_by_cause(self, moment: Moment, measure: Measure) -> Map<Ca
   found
 }
 
-pub spec fn Change.states(self, hazard: Hazard) -> Bool {
-  match hazard {
-    :wind(wind) => @stated.wind == wind
-    :weather(group) => @stated.weather is some(groups) and groups.has(group)
-  }
-}
-
-pub spec fn Forecast.prevails(self, hazard: Hazard, moment: Moment) -> Bool {
-  prevailing = in_force(@initial, @changes, moment)
-  hazard.is_among(prevailing.wind, prevailing.weather)
-}
-
-// Whether it prevails, or a change that's under way states it. During a gradual change, that's both
-// the old and the new.
-pub spec fn Forecast.states_at(self, hazard: Hazard, moment: Moment) -> Bool {
-  @prevails(hazard, moment) or any change in @changes {
-    change.period.start <= moment < change.period.end and change.states(hazard)
-  }
-}
-
-// Whether it prevails as the period begins, or such a change falls in the period and states it.
-pub spec fn Forecast.brings(self, hazard: Hazard, period: Period, cause: Cause) -> Bool {
-  :change(kind) = cause else return @prevails(hazard, period.start)
-  any change in @changes {
-    change.kind == kind
-      and change.period.start < period.end
-      and period.start < change.period.end
-      and change.states(hazard)
-  }
-}
-
 // Returns each wind and weather group that's stated for any part of the period, with its most
 // certain cause.
 pub fn Forecast.hazards(self, period: Period) -> Map<Hazard, Cause> {
   // **Nothing is missed, or made up.**
   claim every hazard: Hazard {
     every moment: Moment {
-      if period.has(moment) and @states_at(hazard, moment) { result.has(hazard) }
+      every cause: Cause {
+        if period.has(moment) and @states_hazard_at(hazard, moment, cause) { result.has(hazard) }
+      }
     }
   }
 
-  claim every hazard, cause in result { @brings(hazard, period, cause) }
+  claim every hazard, cause in result { @states_hazard_in(hazard, period, cause) }
   claim every hazard: Hazard {
     every cause: Cause {
-      if @brings(hazard, period, cause) { has_as_certain(result, hazard, cause) }
+      if @states_hazard_in(hazard, period, cause) { has_as_certain(result, hazard, cause) }
     }
   }
 
@@ -225,12 +175,14 @@ pub fn Forecast.hazards(self, period: Period) -> Map<Hazard, Cause> {
   add_hazards(edit found, conditions.hazards(prevailing.wind, prevailing.weather), :prevailing)
   for index, change in @changes {
     invariant every hazard: Hazard {
-      if @prevails(hazard, period.start) { has_as_certain(found, hazard, :prevailing) }
+      if @states_hazard_at(hazard, period.start, :prevailing) {
+        has_as_certain(found, hazard, :prevailing)
+      }
     }
 
     invariant every earlier in @changes[..index] {
       every hazard: Hazard {
-        if earlier.period.overlaps(period) and earlier.states(hazard) {
+        if earlier.period.overlaps(period) and earlier.has_hazard(hazard) {
           has_as_certain(found, hazard, :change(earlier.kind))
         }
       }
@@ -246,7 +198,7 @@ pub fn Forecast.hazards(self, period: Period) -> Map<Hazard, Cause> {
 
   prove every hazard: Hazard {
     every moment: Moment {
-      if period.has(moment) and @prevails(hazard, moment) { found.has(hazard) }
+      if period.has(moment) and @states_hazard_at(hazard, moment, :prevailing) { found.has(hazard) }
     }
   } by {
     prevails_only_by_a_change(@initial, @changes, period.start, moment, hazard)
@@ -296,7 +248,10 @@ proof fn prevails_only_by_a_change(
     hazard.is_among(
       in_force(initial, changes, start).wind,
       in_force(initial, changes, start).weather,
-    ) or any change in changes { start < change.period.end <= end and change.states(hazard) }
+    )
+      or any change in changes {
+        start < change.period.end <= end and change.has_hazard(hazard)
+      }
   }
 
   if changes.size > 0 {
@@ -321,17 +276,6 @@ pub proof fn both_ends_of_a_gradual_change_count(
   )
 }
 
-// Whether all that is stated for a moment is at most this severe. That's what prevails, and what
-// each change under way would make of it: for a gradual change, the old conditions and the new.
-pub spec fn Forecast.is_no_worse_at(self, moment: Moment, measure: Measure, severity: Int) -> Bool {
-  prevailing = in_force(@initial, @changes, moment)
-  prevailing.severity(measure) <= severity and every change in @changes {
-    if change.period.start <= moment < change.period.end {
-      prevailing.changed_by(change.stated).severity(measure) <= severity
-    }
-  }
-}
-
 proof fn bound_holds_throughout(
   forecast: Forecast,
   period: Period,
@@ -350,7 +294,7 @@ proof fn bound_holds_throughout(
     }
   }
 
-  claim forecast.is_no_worse_at(moment, measure, bound)
+  claim forecast.has_no_worse_figure_at(moment, measure, bound)
 
   at_start = in_force(forecast.initial, forecast.changes, period.start)
   differs_only_by_a_change(
