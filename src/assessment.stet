@@ -23,12 +23,6 @@ pub fn is_beyond_any(figure: Figure, limits: [Figure]) -> Bool {
   limits.any(limit => limit.measure() == figure.measure() and is_beyond(figure, limit))
 }
 
-fn worst_figure(forecast: Forecast, period: Period, measure: Measure) -> Figure {
-  claim result.measure() == measure and forecast.is_worst_figure_in(result, period)
-
-  forecast.worst(period, measure).figure(measure)
-}
-
 spec fn states_figure_beyond(forecast: Forecast, period: Period, limit: Figure) -> Bool {
   any figure: Figure {
     is_worse_for_flying(figure, limit)
@@ -42,7 +36,7 @@ fn crosses(forecast: Forecast, period: Period, limit: Figure) -> Bool {
   // **No false alarm.**
   claim if result { states_figure_beyond(forecast, period, limit) }
 
-  is_beyond(worst_figure(forecast, period, limit.measure()), limit)
+  is_beyond(forecast.worst_figure_in(period, limit.measure()), limit)
 }
 
 // Whether these have each wind and weather group that's stated for any moment of the period and
@@ -78,7 +72,7 @@ spec fn is_forbidden_hazard_in(
 fn forbidden(forecast: Forecast, period: Period, limits: LimitSet) -> List<Hazard> {
   claim are_forbidden(result, forecast, period, limits)
 
-  forecast.hazards(period).keys().filter(hazard => limits.forbids(hazard))
+  forecast.hazards_in(period).keys().filter(hazard => limits.forbids(hazard))
 }
 
 pub data Hour {
@@ -143,7 +137,7 @@ fn assess_hour(forecast: Forecast, period: Period, limits: LimitSet) -> Hour {
   Hour {
     period,
     prevailing,
-    worst: Measure.all.map(measure => worst_figure(forecast, period, measure)),
+    worst: Measure.all.map(measure => forecast.worst_figure_in(period, measure)),
     weather,
     changes,
     crossed: limits.figures.filter(limit => crosses(forecast, period, limit)),

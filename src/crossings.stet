@@ -194,7 +194,7 @@ fn steady_figures(forecast: Forecast, period: Period, limit: Figure) -> List<Cro
     same_until_a_change_ends(forecast.initial, forecast.changes, period.start, moment)
   }
 
-  worst = forecast.worst_by_cause(period.start, limit.measure())
+  worst = forecast.worst_figures_at(period.start, limit.measure())
   causes_to_list(worst, limit)
     .map(cause => Crossing { period, breach: :beyond(worst[cause], limit), cause })
 }
@@ -273,7 +273,7 @@ fn steady_hazards(forecast: Forecast, period: Period, limits: LimitSet) -> List<
   }
 
   var found = List<Crossing>()
-  for hazard, cause in forecast.hazards(period) {
+  for hazard, cause in forecast.hazards_in(period) {
     if limits.forbids(hazard) {
       found.push(Crossing { period, breach: :forbidden(hazard), cause })
     }

@@ -62,56 +62,49 @@ proof fn in_force_without_temporary(initial: Conditions, changes: [Change], mome
   }
 }
 
-// Returns the conditions that are worst in one measure, among all that are stated for any part of
-// the period. Of two that are equally bad, it returns the one that prevails.
-pub fn Forecast.worst(self, period: Period, measure: Measure) -> Conditions {
-  // **Nothing is missed.**
-  claim every moment: Moment {
-    if period.has(moment) {
-      @has_no_worse_figure_at(moment, measure, result.severity(measure))
-    }
-  }
-
-  // **Nothing is made up,** and a temporary change that has ended doesn't count.
-  claim result == in_force(@initial, @changes, period.start) or any change in @changes {
-    change.period.start < period.end
-      and period.start < change.period.end
-      and result == in_force(@initial, @changes, period.start).changed_by(change.stated)
-  }
+// Returns the worst figure of one measure that's stated for any part of the period. Of two that are
+// equally bad, it returns the one that prevails.
+pub fn Forecast.worst_figure_in(self, period: Period, measure: Measure) -> Figure {
+  // **Nothing is missed, or made up,** and a temporary change that has ended doesn't count.
+  claim result.measure() == measure and @is_worst_figure_in(result, period)
 
   prevailing = @prevailing(period.start)
-  var worst = prevailing
+  var worst = prevailing.figure(measure)
+  spec var cause = Cause.prevailing
   for index, change in @changes {
+    invariant worst.measure() == measure and @states_figure_in(worst, period, cause)
+
     // The worst so far is no better than what prevails.
-    invariant worst.severity(measure) >= prevailing.severity(measure)
+    invariant worst.severity() >= prevailing.severity(measure)
 
     // Nor is it better than what any change so far would make of that.
     invariant every earlier in @changes[..index] {
       if earlier.period.overlaps(period) {
-        prevailing.changed_by(earlier.stated).severity(measure) <= worst.severity(measure)
+        prevailing.changed_by(earlier.stated).severity(measure) <= worst.severity()
       }
     }
 
     if not change.period.overlaps(period) { continue }
 
-    conditions = prevailing.changed_by(change.stated)
-    if conditions.severity(measure) > worst.severity(measure) { worst = conditions }
+    figure = (copy prevailing).changed_by(change.stated).figure(measure)
+    if figure.severity() > worst.severity() {
+      worst = figure
+      spec cause = :change(change.kind)
+    }
   }
 
   prove every moment: Moment {
-    if period.has(moment) {
-      @has_no_worse_figure_at(moment, measure, worst.severity(measure))
-    }
+    if period.has(moment) { @has_no_worse_figure_at(moment, measure, worst.severity()) }
   } by {
-    bound_holds_throughout(self, period, moment, measure, worst.severity(measure))
+    bound_holds_throughout(self, period, moment, measure, worst.severity())
   }
 
   worst
 }
 
-// Returns the worst figure of one measure that each cause gives at this moment. Of two that are
+// Returns the worst figure of one measure that each cause states for this moment. Of two that are
 // equally bad, that's the earlier change's.
-pub fn Forecast.worst_by_cause(self, moment: Moment, measure: Measure) -> Map<Cause, Figure> {
+pub fn Forecast.worst_figures_at(self, moment: Moment, measure: Measure) -> Map<Cause, Figure> {
   // **Nothing is missed, or made up.**
   claim every figure: Figure {
     every cause: Cause {
@@ -153,7 +146,7 @@ pub fn Forecast.worst_by_cause(self, moment: Moment, measure: Measure) -> Map<Ca
 
 // Returns each wind and weather group that's stated for any part of the period, with its most
 // certain cause.
-pub fn Forecast.hazards(self, period: Period) -> Map<Hazard, Cause> {
+pub fn Forecast.hazards_in(self, period: Period) -> Map<Hazard, Cause> {
   // **Nothing is missed, or made up.**
   claim every hazard: Hazard {
     every moment: Moment {
@@ -270,7 +263,7 @@ pub proof fn both_ends_of_a_gradual_change_count(
   require forecast.changes.has(change) and change.kind is :gradual
   require change.period.has(moment) and period.has(moment)
 
-  claim forecast.worst(period, measure).severity(measure) >= max(
+  claim forecast.worst_figure_in(period, measure).severity() >= max(
     forecast.prevailing(moment).severity(measure),
     forecast.prevailing(moment).changed_by(change.stated).severity(measure),
   )

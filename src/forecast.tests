@@ -18,14 +18,17 @@ fn forecast_with(changes: List<Change>) -> Forecast {
   }
 }
 
-fn meters(conditions: Conditions) -> Int { conditions.visibility.millimeters() / 1000 }
+fn meters(figure: Figure) -> Int {
+  :visibility(visibility) = figure else panic("not a visibility")
+  visibility.millimeters() / 1000
+}
 
 fn prevailing_meters(forecast: Forecast) -> List<Int> {
-  forecast.validity.hours().map(hour => meters(forecast.prevailing(hour.start)))
+  forecast.validity.hours().map(hour => meters(forecast.prevailing(hour.start).figure(:visibility)))
 }
 
 fn worst_meters(forecast: Forecast) -> List<Int> {
-  forecast.validity.hours().map(hour => meters(forecast.worst(hour, :visibility)))
+  forecast.validity.hours().map(hour => meters(forecast.worst_figure_in(hour, :visibility)))
 }
 
 test "a temporary change leaves nothing behind" {
@@ -50,8 +53,8 @@ test "one gradual change can be worse before in one measure and worse after in a
   stated = Stated { wind: wind(40), visibility: :meters(9000) }
   period = Period { start: at(1), end: at(3) }
   forecast = forecast_with([Change { kind: :gradual, period, stated }])
-  expect meters(forecast.worst(period, :visibility)) == 5000
-  expect forecast.worst(period, :wind).wind == wind(40)
+  expect meters(forecast.worst_figure_in(period, :visibility)) == 5000
+  expect forecast.worst_figure_in(period, :wind) == :wind(knots(40))
 }
 
 test "both sides of an immediate change count in the hour that it splits" {
@@ -71,5 +74,6 @@ test "an immediate change on the hour doesn't reach into the hour before" {
 test "a temporary improvement doesn't hide what prevails" {
   forecast = forecast_with([change(:temporary, at(0), at(6), 9000)])
   expect worst_meters(forecast) == [5000, 5000, 5000, 5000, 5000, 5000]
-  expect forecast.worst(forecast.validity, :visibility) == forecast.initial
+  expect forecast.worst_figure_in(forecast.validity, :visibility)
+    == forecast.initial.figure(:visibility)
 }
