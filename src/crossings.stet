@@ -15,6 +15,36 @@ spec fn is_steady(forecast: Forecast, piece: Period) -> Bool {
     }
 }
 
+// So what's stated as a steady piece begins is stated for all of it.
+proof fn same_conditions_prevail(forecast: Forecast, piece: Period) {
+  require is_steady(forecast, piece)
+
+  claim every moment: Moment {
+    if piece.has(moment) {
+      in_force(forecast.initial, forecast.changes, moment)
+        == in_force(forecast.initial, forecast.changes, piece.start)
+    }
+  } by {
+    same_until_a_change_ends(forecast.initial, forecast.changes, piece.start, moment)
+  }
+}
+
+proof fn same_until_a_change_ends(
+  initial: Conditions,
+  changes: [Change],
+  start: Moment,
+  end: Moment,
+) {
+  require start <= end
+  require every change in changes { not start < change.period.end <= end }
+
+  claim in_force(initial, changes, end) == in_force(initial, changes, start)
+
+  if changes.size > 0 {
+    same_until_a_change_ends(initial, changes[..changes.size - 1], start, end)
+  }
+}
+
 // Cuts the validity wherever a change starts or ends, so that nothing changes within a piece.
 fn steady_periods(forecast: Forecast) -> List<Period> {
   claim every piece in result { is_steady(forecast, piece) }
@@ -185,15 +215,7 @@ fn steady_figures(forecast: Forecast, period: Period, limit: Figure) -> List<Cro
   claim every crossing in result { crossing.is_true_figure(forecast, [limit]) }
   claim lists_figures(result, forecast, period, limit)
 
-  prove every moment: Moment {
-    if period.has(moment) {
-      in_force(forecast.initial, forecast.changes, moment)
-        == in_force(forecast.initial, forecast.changes, period.start)
-    }
-  } by {
-    same_until_a_change_ends(forecast.initial, forecast.changes, period.start, moment)
-  }
-
+  proof same_conditions_prevail(forecast, period)
   worst = forecast.worst_figures_at(period.start, limit.measure())
   causes_to_list(worst, limit)
     .map(cause => Crossing { period, breach: :beyond(worst[cause], limit), cause })
@@ -238,22 +260,6 @@ fn causes_to_list(worst: Map<Cause, Figure>, limit: Figure) -> List<Cause> {
   found
 }
 
-proof fn same_until_a_change_ends(
-  initial: Conditions,
-  changes: [Change],
-  start: Moment,
-  end: Moment,
-) {
-  require start <= end
-  require every change in changes { not start < change.period.end <= end }
-
-  claim in_force(initial, changes, end) == in_force(initial, changes, start)
-
-  if changes.size > 0 {
-    same_until_a_change_ends(initial, changes[..changes.size - 1], start, end)
-  }
-}
-
 // Returns the crossings of winds and weather in a period in which nothing changes.
 fn steady_hazards(forecast: Forecast, period: Period, limits: LimitSet) -> List<Crossing> {
   proved require is_steady(forecast, period)
@@ -261,17 +267,11 @@ fn steady_hazards(forecast: Forecast, period: Period, limits: LimitSet) -> List<
   claim every crossing in result { crossing.is_true_hazard(forecast, limits) }
   claim lists_hazards(result, forecast, period, limits)
 
+  // A wind can cross only where there are runways, and weather only where some is to be avoided.
+  // With neither, this saves going through all of the changes for each piece.
   if limits.runways.is_empty() and limits.avoid.is_empty() { return [] }
 
-  prove every moment: Moment {
-    if period.has(moment) {
-      in_force(forecast.initial, forecast.changes, moment)
-        == in_force(forecast.initial, forecast.changes, period.start)
-    }
-  } by {
-    same_until_a_change_ends(forecast.initial, forecast.changes, period.start, moment)
-  }
-
+  proof same_conditions_prevail(forecast, period)
   var found = List<Crossing>()
   for hazard, cause in forecast.hazards_in(period) {
     if limits.forbids(hazard) {
@@ -301,6 +301,9 @@ fn crossings(forecast: Forecast, limits: LimitSet) -> List<Crossing> {
   claim every limit in limits.figures { lists_figures(result, forecast, forecast.validity, limit) }
   claim lists_hazards(result, forecast, forecast.validity, limits)
 
+  // `latest` has the position of each breach's last line, and needs no cause in its key, because a
+  // piece lists a breach just once. A hazard comes under its most certain cause alone, and a figure
+  // only if it's worse than those of more certain causes. So no earlier line can reach this piece.
   var found = List<Crossing>(), latest = Map<Breach, Size>()
   pieces = steady_periods(forecast)
   for done, period in pieces {
