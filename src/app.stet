@@ -6,7 +6,7 @@ import ./assessment { Assessment }
 import ./calendar { Dating }
 import ./document
 import ./draft
-import ./limits { Limits }
+import ./desk_file { DeskFile }
 
 // What the lower half of the screen shows.
 pub table Pane | title: Str {
@@ -41,14 +41,14 @@ pub type App {
   saved_issue_date: Date?,
   // After a save that was refused or failed, the file may not hold even `saved_code`.
   has_failed_to_save: Bool = false,
-  desk: Limits,
+  desk: DeskFile,
   // What the text was last read with.
   dating: Dating,
 }
   // **Never stale.** What's shown and saved is about the text that's in the editor.
   claim @assessed == assessment.assess(draft.read(@editor.text(), @dating), @desk)
 
-pub fn App.new(take file_text: Text?, take desk: Limits, today: Date, month: YearMonth?) -> App {
+pub fn App.new(take file_text: Text?, take desk: DeskFile, today: Date, month: YearMonth?) -> App {
   saved = document.parse(file_text else "")
   dating = Dating { today, month, saved: saved.issue_date }
   editor = Editor.with_text(saved.code, [])
@@ -67,7 +67,7 @@ pub fn App.has_unsaved_changes(self) -> Bool {
   @has_failed_to_save or @editor.text() != @saved_code
 }
 
-pub fn App.use_limits(edit self, take desk: Limits) {
+pub fn App.use_desk_file(edit self, take desk: DeskFile) {
   claim identical(@desk, old desk)
 
   @assessed = assessment.assess(draft.read(@editor.text(), @dating), desk)

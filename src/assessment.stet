@@ -6,7 +6,7 @@ import ./conditions { Conditions, Figure, Hazard, Measure, Weather, Wind, is_wor
 import ./draft { Draft }
 import ./forecast { Cause, Change, Forecast, Kind, doubt, in_force }
 import ./groups { Absence }
-import ./limits { LimitSet, Limits }
+import ./desk_file { DeskFile, Limits }
 import ./runways { WindLimits }
 import ./weather
 
@@ -41,12 +41,7 @@ fn crosses(forecast: Forecast, period: Period, limit: Figure) -> Bool {
 
 // Whether these have each wind and weather group that's stated for any moment of the period and
 // crosses the limits, and have nothing that's allowed or that the period doesn't have.
-spec fn are_forbidden(
-  found: [Hazard],
-  forecast: Forecast,
-  period: Period,
-  limits: LimitSet,
-) -> Bool {
+spec fn are_forbidden(found: [Hazard], forecast: Forecast, period: Period, limits: Limits) -> Bool {
   (every hazard: Hazard {
     every moment: Moment {
       every cause: Cause {
@@ -63,13 +58,13 @@ spec fn is_forbidden_hazard_in(
   hazard: Hazard,
   forecast: Forecast,
   period: Period,
-  limits: LimitSet,
+  limits: Limits,
 ) -> Bool {
   not limits.allows(hazard)
     and any cause: Cause { forecast.states_hazard_in(hazard, period, cause) }
 }
 
-fn forbidden(forecast: Forecast, period: Period, limits: LimitSet) -> List<Hazard> {
+fn forbidden(forecast: Forecast, period: Period, limits: Limits) -> List<Hazard> {
   claim are_forbidden(result, forecast, period, limits)
 
   forecast.hazards_in(period).keys().filter(hazard => limits.forbids(hazard))
@@ -116,7 +111,7 @@ spec fn Hour.has_right_marks(self, limits: [Figure]) -> Bool {
   }
 }
 
-fn assess_hour(forecast: Forecast, period: Period, limits: LimitSet) -> Hour {
+fn assess_hour(forecast: Forecast, period: Period, limits: Limits) -> Hour {
   claim result.period == period
   claim result.has_right_figures(forecast) and result.has_right_marks(limits.figures)
   claim are_forbidden(result.forbidden, forecast, period, limits)
@@ -153,7 +148,7 @@ pub type Verdict =
   | no_runways
   | within_limits
 
-fn verdict(draft: Draft, found: Forecast?, limits: LimitSet) -> Verdict {
+fn verdict(draft: Draft, found: Forecast?, limits: Limits) -> Verdict {
   if draft.has_mistakes() { return :has_mistakes }
   if draft.absence is some(absence) { return :absent(absence) }
   forecast = found else return :has_mistakes
@@ -170,7 +165,7 @@ fn verdict(draft: Draft, found: Forecast?, limits: LimitSet) -> Verdict {
 
 // Whether each wind that's stated for this moment has a runway, if one is needed, and no weather to
 // avoid is stated.
-spec fn is_safe_at(forecast: Forecast, moment: Moment, limits: LimitSet) -> Bool {
+spec fn is_safe_at(forecast: Forecast, moment: Moment, limits: Limits) -> Bool {
   every cause: Cause {
     (every wind: Wind {
       if forecast.states_hazard_at(:wind(wind), moment, cause)
@@ -189,15 +184,15 @@ spec fn is_safe_at(forecast: Forecast, moment: Moment, limits: LimitSet) -> Bool
 pub data Assessment {
   draft: Draft,
   // Those that apply to the draft's airport.
-  limits: LimitSet,
+  limits: Limits,
   // Why the desk's file couldn't be used.
-  limits_trouble: Text?,
+  desk_trouble: Text?,
   verdict: Verdict,
   hours: List<Hour> = [],
   crossings: List<Crossing> = [],
 }
 
-pub fn assess(take draft: Draft, desk: Limits) -> Assessment {
+pub fn assess(take draft: Draft, desk: DeskFile) -> Assessment {
   // It's about this draft, and all of the desk's limits for its airport.
   claim identical(result.draft, old draft)
   claim every limit: Figure {
@@ -208,12 +203,12 @@ pub fn assess(take draft: Draft, desk: Limits) -> Assessment {
   claim if result.draft.airport is some(airport) {
     desk.gives(result.limits, airport)
   } else {
-    result.limits == LimitSet {}
+    result.limits == Limits {}
   }
 
   // If the desk's file couldn't be used, it says why, and nothing is compared.
-  claim result.limits_trouble == desk.trouble
-  claim if desk.trouble is not none { result.limits == LimitSet {} }
+  claim result.desk_trouble == desk.trouble
+  claim if desk.trouble is not none { result.limits == Limits {} }
 
   // **Every hour is there,** with the right figures, and marked only if they cross a limit.
   claim if result.draft.forecast() is some(forecast) {
@@ -242,7 +237,7 @@ pub fn assess(take draft: Draft, desk: Limits) -> Assessment {
       or any problem in result.draft.problems { problem.severity is :mistake })
   claim if result.verdict is :absent(absence) { result.draft.absence == absence }
   claim if result.verdict is :no_limits {
-    result.limits == LimitSet { runways: result.limits.runways }
+    result.limits == Limits { runways: result.limits.runways }
   }
 
   claim if result.verdict is :no_runways {
@@ -266,7 +261,7 @@ pub fn assess(take draft: Draft, desk: Limits) -> Assessment {
 
   // **Never wrongly called within limits.** A lack of runways hides no crossing of another limit.
   claim if result.verdict is :within_limits | :no_runways {
-    result.limits != LimitSet { runways: result.limits.runways }
+    result.limits != Limits { runways: result.limits.runways }
       and result.draft.forecast() is some(forecast)
       and are_forbidden([], forecast, forecast.validity, result.limits)
       and every problem in result.draft.problems { problem.severity is :caution }
@@ -303,10 +298,10 @@ pub fn assess(take draft: Draft, desk: Limits) -> Assessment {
     }
   }
 
-  limits = if draft.airport is some(airport) { desk.for_airport(airport) } else { LimitSet {} }
-  limits_trouble = desk.trouble
+  limits = if draft.airport is some(airport) { desk.for_airport(airport) } else { Limits {} }
+  desk_trouble = desk.trouble
   forecast = draft.forecast()
-    else return Assessment { draft, limits, limits_trouble, verdict: verdict(draft, none, limits) }
+    else return Assessment { draft, limits, desk_trouble, verdict: verdict(draft, none, limits) }
 
   Assessment {
     verdict: verdict(draft, forecast, limits),
@@ -314,6 +309,6 @@ pub fn assess(take draft: Draft, desk: Limits) -> Assessment {
     crossings: crossings(forecast, limits),
     draft,
     limits,
-    limits_trouble,
+    desk_trouble,
   }
 }

@@ -27,7 +27,7 @@ test verdict_after_opening {
 }
 
 test "an airport that has no limits isn't called within them" {
-  expect assess(draft.read(fair_on_31st, the_31st), limits.read("[KJFK]\nwind 30 kt")).verdict
+  expect assess(draft.read(fair_on_31st, the_31st), desk_file.read("[KJFK]\nwind 30 kt")).verdict
     is :no_limits
 }
 

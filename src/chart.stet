@@ -5,7 +5,7 @@ import extra/tui { Frame, Run, Style }
 import ./assessment { Assessment, Hour }
 import ./calendar { Period }
 import ./conditions { Figure, Measure }
-import ./limits { LimitSet }
+import ./desk_file { Limits }
 import ./styles
 import ./wording
 
@@ -102,7 +102,7 @@ fn draw_axis(edit frame: Frame, hours: [Hour], hour_width: Size, highlighted: Pe
 }
 
 // How many of the rows for the runway and the weather the chart has.
-pub fn extra_rows(allowed: LimitSet) -> Size {
+pub fn extra_rows(allowed: Limits) -> Size {
   [allowed.runways.size, allowed.avoid.size].count(size => size > 0)
 }
 
@@ -115,7 +115,7 @@ fn rows(assessed: Assessment) -> List<Row> {
       cells: hours.map(
         hour => figure_cell(hour.prevailing.figure(measure), assessed.limits.figures, styles.plain)
       ),
-      limit: limit_text(limits.find(assessed.limits.figures, measure)),
+      limit: limit_text(desk_file.find(assessed.limits.figures, measure)),
     })
 
     found.push(Row {
@@ -184,7 +184,7 @@ fn shaded(take labels: List<Text>) -> Cell {
   Cell { labels, fill: "░", style: styles.beyond_limit }
 }
 
-fn runway_cell(hour: Hour, allowed: LimitSet) -> Cell {
+fn runway_cell(hour: Hour, allowed: Limits) -> Cell {
   landing = allowed.landing(hour.prevailing.wind) else panic("this row needs runways")
   labels: List<Text> = [landing.runway.name]
   if hour.has_no_runway() { return shaded(labels) }

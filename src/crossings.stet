@@ -128,7 +128,7 @@ spec fn Crossing.is_true_figure(self, forecast: Forecast, limits: [Figure]) -> B
     }
 }
 
-spec fn Crossing.is_true_hazard(self, forecast: Forecast, limits: LimitSet) -> Bool {
+spec fn Crossing.is_true_hazard(self, forecast: Forecast, limits: Limits) -> Bool {
   @breach is :forbidden(hazard)
     and not limits.allows(hazard)
     and forecast.validity.start <= @period.start < @period.end <= forecast.validity.end
@@ -151,7 +151,7 @@ spec fn is_hazard_to_list(
   }
 }
 
-spec fn Crossing.is_true(self, forecast: Forecast, limits: LimitSet) -> Bool {
+spec fn Crossing.is_true(self, forecast: Forecast, limits: Limits) -> Bool {
   @is_true_figure(forecast, limits.figures) or @is_true_hazard(forecast, limits)
 }
 
@@ -166,7 +166,7 @@ spec fn lists_hazards(
   found: [Crossing],
   forecast: Forecast,
   period: Period,
-  limits: LimitSet,
+  limits: Limits,
 ) -> Bool {
   every hazard: Hazard {
     every moment: Moment {
@@ -261,7 +261,7 @@ fn causes_to_list(worst: Map<Cause, Figure>, limit: Figure) -> List<Cause> {
 }
 
 // Returns the crossings of winds and weather in a period in which nothing changes.
-fn steady_hazards(forecast: Forecast, period: Period, limits: LimitSet) -> List<Crossing> {
+fn steady_hazards(forecast: Forecast, period: Period, limits: Limits) -> List<Crossing> {
   proved require is_steady(forecast, period)
 
   claim every crossing in result { crossing.is_true_hazard(forecast, limits) }
@@ -283,7 +283,7 @@ fn steady_hazards(forecast: Forecast, period: Period, limits: LimitSet) -> List<
 }
 
 // Returns all of the crossings in a period in which nothing changes, in the order of the list.
-fn steady_crossings(forecast: Forecast, period: Period, limits: LimitSet) -> List<Crossing> {
+fn steady_crossings(forecast: Forecast, period: Period, limits: Limits) -> List<Crossing> {
   proved require is_steady(forecast, period)
 
   claim every crossing in result { crossing.is_true(forecast, limits) }
@@ -296,7 +296,7 @@ fn steady_crossings(forecast: Forecast, period: Period, limits: LimitSet) -> Lis
 
 // Each crossing runs on while its breach and its cause last. Several may cross at once, so the one
 // to extend isn't always the last.
-fn crossings(forecast: Forecast, limits: LimitSet) -> List<Crossing> {
+fn crossings(forecast: Forecast, limits: Limits) -> List<Crossing> {
   claim every crossing in result { crossing.is_true(forecast, limits) }
   claim every limit in limits.figures { lists_figures(result, forecast, forecast.validity, limit) }
   claim lists_hazards(result, forecast, forecast.validity, limits)

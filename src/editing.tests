@@ -7,7 +7,7 @@ import ./app { App }
 import ./calendar { Dating }
 import ./document
 import ./keystrokes { ctrl_s, left }
-import ./limits
+import ./desk_file
 import ./samples
 import ./view { Files }
 
@@ -23,9 +23,9 @@ pub fn Editing.new(
   path: Path = "egll.taf",
   dating: Dating = in_january,
 ) -> Editing {
-  files = Files { forecast: path, limits: "limits.txt" }
-  io.save(files.limits, desk)
-  var app = App.new(document.load(path), limits.load(files.limits), dating.today, dating.month)
+  files = Files { forecast: path, desk: "limits.txt" }
+  io.save(files.desk, desk)
+  var app = App.new(document.load(path), desk_file.load(files.desk), dating.today, dating.month)
   if not pasted.is_empty() { _ = app.handle_event(:paste(pasted), size.0, dating.today) }
   Editing { app, session: ui.Session.new(size), files }
 }

@@ -10,7 +10,7 @@ import time
 import extra/term_ui as ui
 import ./app { App }
 import ./document
-import ./limits
+import ./desk_file
 import ./view
 
 // Edits a coded airport forecast (TAF), and compares it with the airline's limits.
@@ -29,9 +29,9 @@ const time_to_stop = 5s
 
 type Failure { message: LogLine }
 
-fn load_forecast(path: Path, limits_path: Path) -> Text? {
+fn load_forecast(path: Path, desk_path: Path) -> Text? {
   {
-    if io.is_same_file(path, limits_path) {
+    if io.is_same_file(path, desk_path) {
       fail Failure { message: "the forecast and the limits are the same file" }
     }
 
@@ -59,11 +59,11 @@ fn run_on_screen(edit app: App, files: view.Files) -> ui.Ending {
 }
 
 fn run(options: Options) {
-  (path, limits_path) = (options.forecast.path(), options.limits.path())
-  desk = limits.load(limits_path) catch e { fail Failure { message: e.message } }
-  file_text = load_forecast(path, limits_path)
+  (path, desk_path) = (options.forecast.path(), options.limits.path())
+  desk = desk_file.load(desk_path) catch e { fail Failure { message: e.message } }
+  file_text = load_forecast(path, desk_path)
   var app = App.new(file_text, desk, time.date(Clock.now()), options.month)
-  ending = run_on_screen(edit app, view.Files { forecast: path, limits: limits_path })
+  ending = run_on_screen(edit app, view.Files { forecast: path, desk: desk_path })
 
   // There was no chance to ask, and a half-typed draft mustn't replace the saved forecast.
   if ending is :interrupted and app.has_unsaved_changes() {

@@ -5,7 +5,7 @@ import ./conditions { Figure, Stated }
 import ./draft { Draft }
 import ./explanation
 import ./groups { WindShear }
-import ./limits { LimitSet }
+import ./desk_file { Limits }
 import ./problems { Problem }
 import ./runways { Runway }
 import ./wording
@@ -77,7 +77,7 @@ fn paragraph(heading: Str, items: [Text]) -> List<Text> {
 }
 
 // The opening conditions, or a change.
-fn part_paragraph(heading: Str, stated: Stated, shear: WindShear?, limits: LimitSet) -> List<Text> {
+fn part_paragraph(heading: Str, stated: Stated, shear: WindShear?, limits: Limits) -> List<Text> {
   var phrases = wording.phrases(stated)
 
   // The wind's phrase is the first.
@@ -110,7 +110,7 @@ fn introduction(draft: Draft) -> List<Text> {
 
 pub fn problem_text(problem: Problem) -> Text { "{problem.severity.title}: {problem.message}" }
 
-fn limit_lines(limits: LimitSet) -> List<Text> {
+fn limit_lines(limits: Limits) -> List<Text> {
   var found = limits.figures.map(limit_text)
   if limits.on_runway.crosswind is some(most) {
     found.push("Crosswind at most {wording.speed(most)}.")
@@ -134,7 +134,7 @@ fn runway_text(runway: Runway) -> Text {
 }
 
 pub fn trouble_text(assessed: Assessment) -> Text? {
-  "Not compared with any limits: {try assessed.limits_trouble}."
+  "Not compared with any limits: {try assessed.desk_trouble}."
 }
 
 fn comparison(assessed: Assessment) -> List<Text> {
@@ -143,7 +143,7 @@ fn comparison(assessed: Assessment) -> List<Text> {
     :within_limits => ["Within limits for the whole validity."]
     :no_runways => ["No runways for this airport. No other limit is crossed."]
     :absent(absence) => ["{absence.title}. There are no hours to compare with the limits."]
-    :no_limits if assessed.limits_trouble is not none => ["Mend the desk's file, and save again."]
+    :no_limits if assessed.desk_trouble is not none => ["Mend the desk's file, and save again."]
     :no_limits => ["Not compared with any limits, since the desk's file has none for this airport."]
     :crosses_limits => paragraph("Crosses the limits", crossings)
     :has_mistakes if crossings.is_empty() => [
@@ -154,7 +154,7 @@ fn comparison(assessed: Assessment) -> List<Text> {
 }
 
 // As in "Mon 1 Feb 02:00 to 06:00 (4 hours): visibility 600 m, below 1500 m (temporary change)."
-pub fn crossing_text(crossing: Crossing, limits: LimitSet) -> Text {
+pub fn crossing_text(crossing: Crossing, limits: Limits) -> Text {
   what = match crossing.breach {
     :beyond(figure, limit) => {
       measure = limit.measure()

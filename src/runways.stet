@@ -75,9 +75,9 @@ spec fn is_within(exact: Int, limit: Speed?) -> Bool {
   exact <= meters_in_an_hour(most) * whole
 }
 
-pub spec fn Runway.can_take(self, wind: Wind, limits: WindLimits) -> Bool {
-  is_within(@exact_crosswind(wind), limits.crosswind)
-    and is_within(@exact_tailwind(wind), limits.tailwind)
+pub spec fn Runway.can_take(self, wind: Wind, wind_limits: WindLimits) -> Bool {
+  is_within(@exact_crosswind(wind), wind_limits.crosswind)
+    and is_within(@exact_tailwind(wind), wind_limits.tailwind)
 }
 
 spec fn Component.is_rounded_up_from(self, exact: Int, limit: Speed?) -> Bool {
@@ -85,13 +85,13 @@ spec fn Component.is_rounded_up_from(self, exact: Int, limit: Speed?) -> Bool {
   @unit == (limit?.unit else SpeedUnit.knots) and (@amount - 1) * step < exact <= @amount * step
 }
 
-fn Runway.landing(self, wind: Wind, limits: WindLimits) -> Landing {
+fn Runway.landing(self, wind: Wind, wind_limits: WindLimits) -> Landing {
   claim result.runway == self
-  claim result.crosswind.is_rounded_up_from(@exact_crosswind(wind), limits.crosswind)
-  claim result.tailwind.is_rounded_up_from(@exact_tailwind(wind), limits.tailwind)
+  claim result.crosswind.is_rounded_up_from(@exact_crosswind(wind), wind_limits.crosswind)
+  claim result.tailwind.is_rounded_up_from(@exact_tailwind(wind), wind_limits.tailwind)
 
   // **Rounding never hides a crossing, or makes one up.**
-  claim result.is_usable == @can_take(wind, limits)
+  claim result.is_usable == @can_take(wind, wind_limits)
 
   angle = @angle_to(wind)
   (across, behind): (Share, Share) = if wind.direction is none {
@@ -103,26 +103,26 @@ fn Runway.landing(self, wind: Wind, limits: WindLimits) -> Landing {
   }
 
   speed = wind.gust else wind.speed
-  crosswind = component(speed, across, limits.crosswind)
-  tailwind = component(speed, behind, limits.tailwind)
-  is_usable = crosswind.meets(limits.crosswind) and tailwind.meets(limits.tailwind)
+  crosswind = component(speed, across, wind_limits.crosswind)
+  tailwind = component(speed, behind, wind_limits.tailwind)
+  is_usable = crosswind.meets(wind_limits.crosswind) and tailwind.meets(wind_limits.tailwind)
   Landing { runway: self, crosswind, tailwind, is_usable }
 }
 
 // Returns the usable runway that points most nearly into the wind, or else the nearest of all. A
 // tie goes to the first.
-pub fn choose(wind: Wind, runways: [Runway], limits: WindLimits) -> Landing? {
+pub fn choose(wind: Wind, runways: [Runway], wind_limits: WindLimits) -> Landing? {
   claim (result is none) == runways.is_empty()
   claim if result is some(found) {
-    runways.has(found.runway) and found == found.runway.landing(wind, limits)
+    runways.has(found.runway) and found == found.runway.landing(wind, wind_limits)
   }
 
   // **A usable runway is found if there is one.**
   claim if result is some(found) {
-    found.is_usable == any runway in runways { runway.can_take(wind, limits) }
+    found.is_usable == any runway in runways { runway.can_take(wind, wind_limits) }
   }
 
   runways
-    .map(runway => runway.landing(wind, limits))
+    .map(runway => runway.landing(wind, wind_limits))
     .min_by(landing => (not landing.is_usable, landing.runway.angle_to(wind)))
 }

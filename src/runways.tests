@@ -5,8 +5,8 @@ import ./samples { knots }
 fn chosen(code: Str, headings: [Heading], crosswind: conditions.ThreeDigits) -> Text {
   :wind(wind) = groups.tokens(code)[0].group else panic("not a wind")
   runways = headings.map(heading => Runway { name: "{heading}", heading })
-  limits = WindLimits { crosswind: knots(crosswind), tailwind: knots(10) }
-  found = choose(wind, runways, limits) else return "none"
+  wind_limits = WindLimits { crosswind: knots(crosswind), tailwind: knots(10) }
+  found = choose(wind, runways, wind_limits) else return "none"
   "{found.runway.name}: {found.crosswind.amount} {found.tailwind.amount}{if found.is_usable { "" } else { " !" }}"
 }
 
@@ -65,7 +65,7 @@ fn is_rounded_up(found: Component, speed: Speed, low: i128, high: i128) -> Bool 
 test "every speed at every angle is rounded up from its true figures, in either unit" {
   (unit, limit_unit) = (each(SpeedUnit.all), each(SpeedUnit.all))
   limit = Speed { amount: 25, unit: limit_unit }
-  limits = WindLimits { crosswind: limit, tailwind: limit }
+  wind_limits = WindLimits { crosswind: limit, tailwind: limit }
   for heading in 1..=360 {
     runway = Runway { name: "", heading }
     (sine, cosine) = (sine_bounds(70 - heading), sine_bounds(70 - heading + 90))
@@ -73,7 +73,7 @@ test "every speed at every angle is rounded up from its true figures, in either 
     behind = (max(-cosine.1, 0), max(-cosine.0, 0))
     for amount in 0..=999 {
       speed = Speed { amount, unit }
-      found = runway.landing(Wind { direction: 70, speed }, limits)
+      found = runway.landing(Wind { direction: 70, speed }, wind_limits)
       expect found.crosswind.unit == limit_unit and found.tailwind.unit == limit_unit
       expect is_rounded_up(found.crosswind, speed, across.0, across.1)
       expect is_rounded_up(found.tailwind, speed, behind.0, behind.1)

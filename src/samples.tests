@@ -5,7 +5,7 @@ import ./assessment { Assessment }
 import ./calendar { Dating }
 import ./conditions { Speed, ThreeDigits }
 import ./draft
-import ./limits { Limits }
+import ./desk_file { DeskFile }
 import ./model { Model }
 
 pub const the_9th = Dating { today: Date { year: 2027, month: 1, day: 9 } }
@@ -58,8 +58,8 @@ pub const runway_desk_text = """
   avoid VA
   """
 
-pub fn desk() -> Limits {
-  limits.read(desk_text) catch _ { panic("the sample is wrong") }
+pub fn desk(text: Str = desk_text) -> DeskFile {
+  desk_file.read(text) catch _ { panic("the sample is wrong") }
 }
 
 pub fn disk_with_limits(text: Str) -> FakeDisk {
@@ -68,17 +68,16 @@ pub fn disk_with_limits(text: Str) -> FakeDisk {
   disk
 }
 
-fn assessed(code: Str, desk_file: Str, dating: Dating) -> Assessment {
-  desk = limits.read(desk_file) catch _ { panic("the sample is wrong") }
-  assessment.assess(draft.read(code, dating), desk)
+fn assessed(code: Str, text: Str, dating: Dating) -> Assessment {
+  assessment.assess(draft.read(code, dating), desk(text))
 }
 
-pub fn assessed_on_9th(code: Str, desk_file: Str = airports_desk_text) -> Assessment {
-  assessed(code, desk_file, the_9th)
+pub fn assessed_on_9th(code: Str, text: Str = airports_desk_text) -> Assessment {
+  assessed(code, text, the_9th)
 }
 
-pub fn assessed_on_31st(code: Str, desk_file: Str = desk_text) -> Assessment {
-  assessed(code, desk_file, the_31st)
+pub fn assessed_on_31st(code: Str, text: Str = desk_text) -> Assessment {
+  assessed(code, text, the_31st)
 }
 
 // Assesses any code on a drawn forecast's day, and with its desk's file.

@@ -10,7 +10,7 @@ import ./chart
 import ./document
 import ./explanation
 import ./groups
-import ./limits
+import ./desk_file
 import ./panes
 import ./reading
 import ./styles
@@ -18,7 +18,7 @@ import ./wording
 
 const example = "TAF EGLL 091700Z 0918/1018 24010KT 9999 SCT030"
 
-pub data Files { forecast: Path, limits: Path }
+pub data Files { forecast: Path, desk: Path }
 
 // On 24 rows the code gets five lines, which leaves just enough for the chart. It gets a third of
 // any further rows, and gives up a line for each row that's added to the chart.
@@ -67,7 +67,7 @@ pub fn show(edit app: App, files: Files) {
 
 fn save(edit app: App, files: Files, is_forced: Bool = false) {
   app.question = none
-  app.use_limits(limits.reload(files.limits))
+  app.use_desk_file(desk_file.reload(files.desk))
   text = app.text_to_save()
   {
     if is_forced {
@@ -98,11 +98,11 @@ fn save(edit app: App, files: Files, is_forced: Bool = false) {
 
 // A save reads the desk's file again, so it can write a verdict that she hasn't seen.
 fn save_and_quit(edit app: App, files: Files) {
-  (seen_limits, was_usable) = (app.assessed.limits, app.assessed.limits_trouble is none)
+  (seen_limits, was_usable) = (app.assessed.limits, app.assessed.desk_trouble is none)
   save(edit app, files)
   if app.has_unsaved_changes() { return }
 
-  why = if was_usable and app.assessed.limits_trouble is not none {
+  why = if was_usable and app.assessed.desk_trouble is not none {
     "the desk's file can't be used"
   } else if app.assessed.limits != seen_limits {
     "this airport's limits have changed"
@@ -247,10 +247,7 @@ fn summary(assessed: Assessment) -> List<Run> {
   runs.push(match assessed.verdict {
     :has_mistakes => Run { text: mistakes.with_noun("mistake", "mistakes"), style: styles.bad }
     :absent(absence) => Run { text: absence.title, style: styles.doubtful }
-    :no_limits if assessed.limits_trouble is not none => Run {
-      text: "No limits",
-      style: styles.bad,
-    }
+    :no_limits if assessed.desk_trouble is not none => Run { text: "No limits", style: styles.bad }
     :no_limits => Run { text: "No limits for this airport", style: styles.doubtful }
     :no_runways => Run { text: "No runways for this airport", style: styles.doubtful }
     :crosses_limits => Run { text: "Crosses limits", style: styles.bad }

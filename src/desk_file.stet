@@ -18,7 +18,7 @@ import ./runways { Heading, Landing, Runway, WindLimits }
 import ./weather
 
 // What one section of the file sets, or all that applies to one airport.
-pub data LimitSet {
+pub data Limits {
   // Each is the worst figure that's still allowed.
   figures: List<Figure> = [],
   on_runway: WindLimits = WindLimits {},
@@ -27,18 +27,18 @@ pub data LimitSet {
   runways: List<Runway> = [],
 }
 
-pub fn LimitSet.has_limits(self) -> Bool {
+pub fn Limits.has_limits(self) -> Bool {
   not @figures.is_empty() or @on_runway.has_any() or not @avoid.is_empty()
 }
 
 // Whether there's a limit on crosswind or tailwind that can't be tested.
-pub fn LimitSet.lacks_runways(self) -> Bool { @on_runway.has_any() and @runways.is_empty() }
+pub fn Limits.lacks_runways(self) -> Bool { @on_runway.has_any() and @runways.is_empty() }
 
 // It's none if there are no runways.
-pub fn LimitSet.landing(self, wind: Wind) -> Landing? { runways.choose(wind, @runways, @on_runway) }
+pub fn Limits.landing(self, wind: Wind) -> Landing? { runways.choose(wind, @runways, @on_runway) }
 
 // A wind can't be beyond the limits where there's no runway to test it on.
-pub spec fn LimitSet.allows(self, hazard: Hazard) -> Bool {
+pub spec fn Limits.allows(self, hazard: Hazard) -> Bool {
   match hazard {
     :wind(wind) => @runways.is_empty()
       or any runway in @runways { runway.can_take(wind, @on_runway) }
@@ -46,7 +46,7 @@ pub spec fn LimitSet.allows(self, hazard: Hazard) -> Bool {
   }
 }
 
-pub fn LimitSet.forbids(self, hazard: Hazard) -> Bool {
+pub fn Limits.forbids(self, hazard: Hazard) -> Bool {
   claim result != @allows(hazard)
 
   match hazard {
@@ -55,13 +55,14 @@ pub fn LimitSet.forbids(self, hazard: Hazard) -> Bool {
   }
 }
 
-pub type Limits {
-  pub readonly general: LimitSet = LimitSet {},
-  pub readonly by_airport: Map<Text, LimitSet> = Map(),
+// All that the file holds. `for_airport` picks out the limits for one forecast.
+pub type DeskFile {
+  pub readonly general: Limits = Limits {},
+  pub readonly by_airport: Map<Text, Limits> = Map(),
   // Why the desk's file couldn't be used. Then there are no limits at all.
   pub readonly trouble: Text? = none,
 }
-  claim @trouble is none or (@general == LimitSet {} and @by_airport.is_empty())
+  claim @trouble is none or (@general == Limits {} and @by_airport.is_empty())
   claim has_no_measure_twice(@general.figures)
   claim every _, own in @by_airport { has_no_measure_twice(own.figures) }
 
@@ -88,7 +89,7 @@ pub table Reason   | message: LogLine {
 
 pub data Unusable { message: LogLine }
 
-pub fn load(path: Path) -> Limits {
+pub fn load(path: Path) -> DeskFile {
   text = io.read_text(path) catch e { fail unreadable(e) }
   read(text) catch bad {
     fail Unusable { message: "line {bad.number} of the limits: {bad.reason.message}" }
@@ -100,7 +101,7 @@ fn unreadable(error: io.Error) -> Unusable {
 }
 
 // Loads the file for a save, which nothing about it may stop. A pipe could keep it waiting forever.
-pub fn reload(path: Path) -> Limits {
+pub fn reload(path: Path) -> DeskFile {
   claim succeeds
 
   {
@@ -108,29 +109,29 @@ pub fn reload(path: Path) -> Limits {
     if kind is not none | some(:file) { fail unreadable(io.error(path, :not_file)) }
     load(path)
   } catch unusable {
-    Limits { trouble: unusable.message.unquoted() }
+    DeskFile { trouble: unusable.message.unquoted() }
   }
 }
 
 // A line that can't be understood is refused, since skipping it would drop a limit unseen.
-pub fn read(text: Str) -> Limits {
-  var limits = Limits {}, airport: Text? = none
+pub fn read(text: Str) -> DeskFile {
+  var desk = DeskFile {}, airport: Text? = none
   for index, full_line in lines(text) {
     line = full_line.cut('#').0.trim().upper_ascii()
     if line.is_empty() { continue }
 
     number = index + 1
     if line.strip_prefix("[")?.strip_suffix("]") is some(code) and groups.is_airport(code) {
-      if limits.by_airport.has(code) { fail BadLine { number, reason: :repeated_airport } }
-      limits.by_airport[code] = LimitSet {}
+      if desk.by_airport.has(code) { fail BadLine { number, reason: :repeated_airport } }
+      desk.by_airport[code] = Limits {}
       airport = code
       continue
     }
 
     edit section = if airport is some(code) {
-      limits.by_airport.get_or_insert(code, LimitSet {})
+      desk.by_airport.get_or_insert(code, Limits {})
     } else {
-      limits.general
+      desk.general
     }
 
     section.add_line(line.words().list(), is_general: airport is none) catch reason {
@@ -138,7 +139,7 @@ pub fn read(text: Str) -> Limits {
     }
   }
 
-  limits
+  desk
 }
 
 const other_line_breaks = ["\r\n", "\r", "\x0b", "\x0c", "\u{85}", "\u{2028}", "\u{2029}"]
@@ -150,7 +151,7 @@ fn lines(text: Str) -> List<Text> {
   plain.lines().map(line => Text(line))
 }
 
-fn LimitSet.add_line(edit self, words: [Str], is_general: Bool) {
+fn Limits.add_line(edit self, words: [Str], is_general: Bool) {
   match words[0] {
     "CROSSWIND" => set_speed(edit @on_runway.crosswind, words[1..])
     "TAILWIND" => set_speed(edit @on_runway.tailwind, words[1..])
@@ -229,7 +230,7 @@ pub fn find(limits: [Figure], measure: Measure) -> Figure? {
 }
 
 // An airport has its own limits, and the general ones for the measures that those leave out.
-pub spec fn Limits.applies(self, limit: Figure, airport: Str) -> Bool {
+pub spec fn DeskFile.applies(self, limit: Figure, airport: Str) -> Bool {
   own = @by_airport.get(airport)?.figures else return @general.figures.has(limit)
   own.has(limit)
     or (@general.figures.has(limit) and every other in own { other.measure() != limit.measure() })
@@ -237,8 +238,8 @@ pub spec fn Limits.applies(self, limit: Figure, airport: Str) -> Bool {
 
 // Whether these are the airport's own runways, and its own line or else the general one for each of
 // crosswind, tailwind and the weather to avoid.
-pub spec fn Limits.gives(self, found: LimitSet, airport: Str) -> Bool {
-  own = @by_airport.get(airport) else LimitSet {}
+pub spec fn DeskFile.gives(self, found: Limits, airport: Str) -> Bool {
+  own = @by_airport.get(airport) else Limits {}
   found.runways == own.runways
     and found.on_runway.crosswind
       == (if own.on_runway.crosswind is none { @general } else { own }).on_runway.crosswind
@@ -247,14 +248,14 @@ pub spec fn Limits.gives(self, found: LimitSet, airport: Str) -> Bool {
     and found.avoid == (if own.avoid.is_empty() { @general } else { own }).avoid
 }
 
-pub fn Limits.for_airport(self, airport: Str) -> LimitSet {
+pub fn DeskFile.for_airport(self, airport: Str) -> Limits {
   // **No limit is dropped,** and none is taken from another airport.
   claim every limit: Figure { result.figures.has(limit) == @applies(limit, airport) }
   claim @gives(result, airport)
   claim has_no_measure_twice(result.figures)
 
-  own = @by_airport.get(airport) else LimitSet {}
-  LimitSet {
+  own = @by_airport.get(airport) else Limits {}
+  Limits {
     figures: Measure.all.filter_map(
       measure => find(own.figures, measure) else find(@general.figures, measure)
     ),

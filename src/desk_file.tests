@@ -1,4 +1,4 @@
-const desk = """
+const winter_text = """
   # Winter limits
   gust 40 kt
   Visibility 1500 m   # Take-off and landing
@@ -12,10 +12,9 @@ const desk = """
 const gust = Figure.gust(Speed { amount: 40, unit: :knots })
 
 test "an airport's own limits replace the general ones, measure by measure" {
-  limits = read(desk)
-  expect limits.for_airport("EGLL").figures
-    == [Figure.visibility(:meters(1500)), :ceiling(400), gust]
-  expect limits.for_airport("KJFK").figures == [
+  desk = read(winter_text)
+  expect desk.for_airport("EGLL").figures == [Figure.visibility(:meters(1500)), :ceiling(400), gust]
+  expect desk.for_airport("KJFK").figures == [
     Figure.visibility(:miles(24)),
     :ceiling(400),
     :wind(Speed { amount: 15, unit: :meters_per_second }),
@@ -24,7 +23,7 @@ test "an airport's own limits replace the general ones, measure by measure" {
 }
 
 test "one airport's limits aren't another's" {
-  expect read("[KJFK]\nwind 30 kt").for_airport("EGLL") == LimitSet {}
+  expect read("[KJFK]\nwind 30 kt").for_airport("EGLL") == Limits {}
 }
 
 test "a file from Windows is read" {
@@ -59,12 +58,12 @@ test read {
 }
 
 test "runways belong to their own airport, in the order of the file" {
-  limits =
+  desk =
     read("[EGLL]\nRunway 27l 271  # North\nrunway 27 360\nrunway 01C 001\n[KJFK]\nrunway 27L 031")
-  expect limits.for_airport("EGLL").runways.map(runway => "{runway.name} {runway.heading}")
+  expect desk.for_airport("EGLL").runways.map(runway => "{runway.name} {runway.heading}")
     == ["27L 271", "27 360", "01C 1"]
-  expect limits.for_airport("KJFK").runways == [Runway { name: "27L", heading: 31 }]
-  expect limits.for_airport("EGXX") == LimitSet {} and not limits.for_airport("EGLL").has_limits()
+  expect desk.for_airport("KJFK").runways == [Runway { name: "27L", heading: 31 }]
+  expect desk.for_airport("EGXX") == Limits {} and not desk.for_airport("EGLL").has_limits()
 }
 
 test "a runway needs a name from 01 to 36 and a heading from 001 to 360, and nothing else" {
@@ -93,9 +92,9 @@ test "a runway needs a name from 01 to 36 and a heading from 001 to 360, and not
 }
 
 test "an airport's own weather to avoid replaces the general line whole" {
-  limits = read("avoid TS fzra +SN TS\n[KJFK]\navoid VA\n[EGLL]\nwind 30 kt")
+  desk = read("avoid TS fzra +SN TS\n[KJFK]\navoid VA\n[EGLL]\nwind 30 kt")
   for (airport, codes) in [("KJFK", "VA"), ("EGLL", "TS FZRA +SN TS"), ("EGXX", "TS FZRA +SN TS")] {
-    expect limits.for_airport(airport).avoid.map(entry => entry.code).join(" ") == codes
+    expect desk.for_airport(airport).avoid.map(entry => entry.code).join(" ") == codes
   }
 }
 
@@ -162,9 +161,9 @@ test "every line of a file is a limit in its own section, or else the file is re
   if has_repeat {
     expect read(text) fails BadLine { reason: :repeated_limit, .. }
   } else {
-    limits = read(text)
-    expect [limits.general, limits.by_airport["EGLL"], limits.by_airport["KJFK"]]
-      == sections.map(figures => LimitSet { figures })
+    desk = read(text)
+    expect [desk.general, desk.by_airport["EGLL"], desk.by_airport["KJFK"]]
+      == sections.map(figures => Limits { figures })
   }
 }
 
