@@ -6,22 +6,9 @@ import ./conditions { Conditions, Figure, Hazard, Measure, Weather, Wind, is_wor
 import ./draft { Draft }
 import ./forecast { Cause, Change, Forecast, Kind, doubt, in_force }
 import ./groups { Absence }
-import ./desk_file { DeskFile, Limits }
+import ./desk_file { DeskFile, Limits, is_beyond }
 import ./runways { WindLimits }
 import ./weather
-
-// A figure that equals its limit is still allowed.
-pub fn is_beyond(figure: Figure, limit: Figure) -> Bool {
-  claim if figure.measure() == limit.measure() { result == is_worse_for_flying(figure, limit) }
-
-  figure.severity() > limit.severity()
-}
-
-pub fn is_beyond_any(figure: Figure, limits: [Figure]) -> Bool {
-  claim result == any limit in limits { is_worse_for_flying(figure, limit) }
-
-  limits.any(limit => limit.measure() == figure.measure() and is_beyond(figure, limit))
-}
 
 spec fn states_figure_beyond(forecast: Forecast, period: Period, limit: Figure) -> Bool {
   any figure: Figure {
@@ -47,7 +34,7 @@ spec fn are_forbidden(found: [Hazard], forecast: Forecast, period: Period, limit
       every cause: Cause {
         if period.start <= moment < period.end
             and forecast.states_hazard_at(hazard, moment, cause) {
-          limits.allows(hazard) or found.has(hazard)
+          limits.allows_hazard(hazard) or found.has(hazard)
         }
       }
     }
@@ -60,14 +47,14 @@ spec fn is_forbidden_hazard_in(
   period: Period,
   limits: Limits,
 ) -> Bool {
-  not limits.allows(hazard)
+  not limits.allows_hazard(hazard)
     and any cause: Cause { forecast.states_hazard_in(hazard, period, cause) }
 }
 
 fn forbidden(forecast: Forecast, period: Period, limits: Limits) -> List<Hazard> {
   claim are_forbidden(result, forecast, period, limits)
 
-  forecast.hazards_in(period).keys().filter(hazard => limits.forbids(hazard))
+  forecast.hazards_in(period).keys().filter(hazard => limits.forbids_hazard(hazard))
 }
 
 pub data Hour {
@@ -104,16 +91,16 @@ spec fn Hour.has_right_figures(self, forecast: Forecast) -> Bool {
 }
 
 // Whether the hour is marked for just those limits that its worst figures are beyond.
-spec fn Hour.has_right_marks(self, limits: [Figure]) -> Bool {
+spec fn Hour.has_right_marks(self, limits: Limits) -> Bool {
   every limit: Figure {
     @crossed.has(limit)
-      == (limits.has(limit) and any figure in @worst { is_worse_for_flying(figure, limit) })
+      == (limits.figures.has(limit) and any figure in @worst { is_worse_for_flying(figure, limit) })
   }
 }
 
 fn assess_hour(forecast: Forecast, period: Period, limits: Limits) -> Hour {
   claim result.period == period
-  claim result.has_right_figures(forecast) and result.has_right_marks(limits.figures)
+  claim result.has_right_figures(forecast) and result.has_right_marks(limits)
   claim are_forbidden(result.forbidden, forecast, period, limits)
   claim every limit in limits.figures {
     result.crossed.has(limit) or forecast.has_no_worse_figure_in(period, limit)
@@ -215,7 +202,7 @@ pub fn assess(take draft: Draft, desk: DeskFile) -> Assessment {
     are_hours_of(result.hours.map(hour => hour.period), forecast.validity)
       and every hour in result.hours {
         hour.has_right_figures(forecast)
-          and hour.has_right_marks(result.limits.figures)
+          and hour.has_right_marks(result.limits)
           and are_forbidden(hour.forbidden, forecast, hour.period, result.limits)
       }
   } else {

@@ -102,8 +102,8 @@ fn draw_axis(edit frame: Frame, hours: [Hour], hour_width: Size, highlighted: Pe
 }
 
 // How many of the rows for the runway and the weather the chart has.
-pub fn extra_rows(allowed: Limits) -> Size {
-  [allowed.runways.size, allowed.avoid.size].count(size => size > 0)
+pub fn extra_rows(limits: Limits) -> Size {
+  [limits.runways.size, limits.avoid.size].count(size => size > 0)
 }
 
 fn rows(assessed: Assessment) -> List<Row> {
@@ -113,9 +113,9 @@ fn rows(assessed: Assessment) -> List<Row> {
     found.push(Row {
       title: measure.title,
       cells: hours.map(
-        hour => figure_cell(hour.prevailing.figure(measure), assessed.limits.figures, styles.plain)
+        hour => figure_cell(hour.prevailing.figure(measure), assessed.limits, styles.plain)
       ),
-      limit: limit_text(desk_file.find(assessed.limits.figures, measure)),
+      limit: limit_text(assessed.limits.figure(measure)),
     })
 
     found.push(Row {
@@ -124,7 +124,7 @@ fn rows(assessed: Assessment) -> List<Row> {
         is_worse = hour.worst[index] != hour.prevailing.figure(measure)
         figure_cell(
           hour.worst[index],
-          assessed.limits.figures,
+          assessed.limits,
           if is_worse { styles.change } else { styles.muted },
         )
       }),
@@ -174,9 +174,9 @@ fn change_cell(hour: Hour) -> Cell {
   }
 }
 
-fn figure_cell(figure: Figure, allowed: [Figure], style: Style) -> Cell {
+fn figure_cell(figure: Figure, limits: Limits, style: Style) -> Cell {
   labels: List<Text> = [wording.short(figure)]
-  if assessment.is_beyond_any(figure, allowed) { return shaded(labels) }
+  if limits.forbids_figure(figure) { return shaded(labels) }
   Cell { labels, fill: bar(figure), style }
 }
 
@@ -184,8 +184,8 @@ fn shaded(take labels: List<Text>) -> Cell {
   Cell { labels, fill: "░", style: styles.beyond_limit }
 }
 
-fn runway_cell(hour: Hour, allowed: Limits) -> Cell {
-  landing = allowed.landing(hour.prevailing.wind) else panic("this row needs runways")
+fn runway_cell(hour: Hour, limits: Limits) -> Cell {
+  landing = limits.landing(hour.prevailing.wind) else panic("this row needs runways")
   labels: List<Text> = [landing.runway.name]
   if hour.has_no_runway() { return shaded(labels) }
   Cell { labels, fill: "·", style: styles.plain }

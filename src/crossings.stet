@@ -116,9 +116,9 @@ spec fn is_figure_to_list(
   }
 }
 
-spec fn Crossing.is_true_figure(self, forecast: Forecast, limits: [Figure]) -> Bool {
-  @breach is :beyond(figure, limit)
-    and limits.has(limit)
+spec fn Crossing.is_true_figure(self, forecast: Forecast, limit: Figure) -> Bool {
+  @breach is :beyond(figure, crossed)
+    and crossed == limit
     and is_worse_for_flying(figure, limit)
     and forecast.validity.start <= @period.start < @period.end <= forecast.validity.end
     and every moment: Moment {
@@ -130,7 +130,7 @@ spec fn Crossing.is_true_figure(self, forecast: Forecast, limits: [Figure]) -> B
 
 spec fn Crossing.is_true_hazard(self, forecast: Forecast, limits: Limits) -> Bool {
   @breach is :forbidden(hazard)
-    and not limits.allows(hazard)
+    and not limits.allows_hazard(hazard)
     and forecast.validity.start <= @period.start < @period.end <= forecast.validity.end
     and every moment: Moment {
       if @period.start <= moment < @period.end {
@@ -152,7 +152,8 @@ spec fn is_hazard_to_list(
 }
 
 spec fn Crossing.is_true(self, forecast: Forecast, limits: Limits) -> Bool {
-  @is_true_figure(forecast, limits.figures) or @is_true_hazard(forecast, limits)
+  @is_true_hazard(forecast, limits)
+    or any limit in limits.figures { @is_true_figure(forecast, limit) }
 }
 
 // Whether it's listed for this moment, with this cause or a more certain one.
@@ -173,7 +174,7 @@ spec fn lists_hazards(
       every cause: Cause {
         if period.start <= moment < period.end
             and forecast.states_hazard_at(hazard, moment, cause) {
-          limits.allows(hazard) or any crossing in found {
+          limits.allows_hazard(hazard) or any crossing in found {
             crossing.breach == :forbidden(hazard) and crossing.stands_for(moment, cause)
           }
         }
@@ -212,7 +213,7 @@ spec fn lists_figures(
 fn steady_figures(forecast: Forecast, period: Period, limit: Figure) -> List<Crossing> {
   proved require is_steady(forecast, period)
 
-  claim every crossing in result { crossing.is_true_figure(forecast, [limit]) }
+  claim every crossing in result { crossing.is_true_figure(forecast, limit) }
   claim lists_figures(result, forecast, period, limit)
 
   proof same_conditions_prevail(forecast, period)
@@ -274,7 +275,7 @@ fn steady_hazards(forecast: Forecast, period: Period, limits: Limits) -> List<Cr
   proof same_conditions_prevail(forecast, period)
   var found = List<Crossing>()
   for hazard, cause in forecast.hazards_in(period) {
-    if limits.forbids(hazard) {
+    if limits.forbids_hazard(hazard) {
       found.push(Crossing { period, breach: :forbidden(hazard), cause })
     }
   }

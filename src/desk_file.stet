@@ -12,6 +12,7 @@
 import io
 import ./conditions {
   Feet, Figure, Hazard, Measure, Meters, Speed, SpeedUnit, ThreeDigits, Weather, Wind,
+  is_worse_for_flying,
 }
 import ./groups
 import ./runways { Heading, Landing, Runway, WindLimits }
@@ -34,11 +35,28 @@ pub fn Limits.has_limits(self) -> Bool {
 // Whether there's a limit on crosswind or tailwind that can't be tested.
 pub fn Limits.lacks_runways(self) -> Bool { @on_runway.has_any() and @runways.is_empty() }
 
+pub fn Limits.figure(self, measure: Measure) -> Figure? {
+  @figures.first_where(limit => limit.measure() == measure)
+}
+
 // It's none if there are no runways.
 pub fn Limits.landing(self, wind: Wind) -> Landing? { runways.choose(wind, @runways, @on_runway) }
 
+// A figure that equals its limit is still allowed.
+pub fn is_beyond(figure: Figure, limit: Figure) -> Bool {
+  claim if figure.measure() == limit.measure() { result == is_worse_for_flying(figure, limit) }
+
+  figure.severity() > limit.severity()
+}
+
+pub fn Limits.forbids_figure(self, figure: Figure) -> Bool {
+  claim result == any limit in @figures { is_worse_for_flying(figure, limit) }
+
+  @figures.any(limit => limit.measure() == figure.measure() and is_beyond(figure, limit))
+}
+
 // A wind can't be beyond the limits where there's no runway to test it on.
-pub spec fn Limits.allows(self, hazard: Hazard) -> Bool {
+pub spec fn Limits.allows_hazard(self, hazard: Hazard) -> Bool {
   match hazard {
     :wind(wind) => @runways.is_empty()
       or any runway in @runways { runway.can_take(wind, @on_runway) }
@@ -46,8 +64,8 @@ pub spec fn Limits.allows(self, hazard: Hazard) -> Bool {
   }
 }
 
-pub fn Limits.forbids(self, hazard: Hazard) -> Bool {
-  claim result != @allows(hazard)
+pub fn Limits.forbids_hazard(self, hazard: Hazard) -> Bool {
+  claim result != @allows_hazard(hazard)
 
   match hazard {
     :wind(wind) => @landing(wind) is some(landing) and not landing.is_usable
@@ -66,9 +84,9 @@ pub type DeskFile {
   claim has_no_measure_twice(@general.figures)
   claim every _, own in @by_airport { has_no_measure_twice(own.figures) }
 
-pub spec fn has_no_measure_twice(limits: [Figure]) -> Bool {
-  every later in 0..limits.size {
-    every earlier in 0..later { limits[earlier].measure() != limits[later].measure() }
+pub spec fn has_no_measure_twice(figures: [Figure]) -> Bool {
+  every later in 0..figures.size {
+    every earlier in 0..later { figures[earlier].measure() != figures[later].measure() }
   }
 }
 
@@ -169,7 +187,7 @@ fn Limits.add_line(edit self, words: [Str], is_general: Bool) {
     }
     else => {
       limit = read_limit(words)
-      if find(@figures, limit.measure()) is not none { fail Reason.repeated_limit }
+      if @figure(limit.measure()) is not none { fail Reason.repeated_limit }
       @figures.push(limit)
     }
   }
@@ -225,10 +243,6 @@ fn speed(amount: Str, unit: Str) -> Speed? {
   }
 }
 
-pub fn find(limits: [Figure], measure: Measure) -> Figure? {
-  limits.first_where(limit => limit.measure() == measure)
-}
-
 // An airport has its own limits, and the general ones for the measures that those leave out.
 pub spec fn DeskFile.applies(self, limit: Figure, airport: Str) -> Bool {
   own = @by_airport.get(airport)?.figures else return @general.figures.has(limit)
@@ -256,9 +270,7 @@ pub fn DeskFile.for_airport(self, airport: Str) -> Limits {
 
   own = @by_airport.get(airport) else Limits {}
   Limits {
-    figures: Measure.all.filter_map(
-      measure => find(own.figures, measure) else find(@general.figures, measure)
-    ),
+    figures: Measure.all.filter_map(measure => own.figure(measure) else @general.figure(measure)),
     on_runway: WindLimits {
       crosswind: own.on_runway.crosswind else @general.on_runway.crosswind,
       tailwind: own.on_runway.tailwind else @general.on_runway.tailwind,

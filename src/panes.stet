@@ -55,7 +55,7 @@ fn chart_pane(assessed: Assessment, caret: Size) {
 }
 
 fn hours_pane(assessed: Assessment, is_short: Bool) {
-  widths = timetable.Widths(assessed.hours, assessed.limits.figures)
+  widths = timetable.Widths(assessed.hours, assessed.limits)
   for heading in timetable.headings(widths) { ui.label(heading, style: styles.strong) }
   if assessed.hours.is_empty() { ui.text(why_no_hours(assessed), style: styles.muted) }
   if is_short and assessed.hours.last() is some(last) {
@@ -76,10 +76,7 @@ fn hours_pane(assessed: Assessment, is_short: Bool) {
 }
 
 fn hour_line(assessed: Assessment, index: Size, widths: timetable.Widths) {
-  ui.styled_text(
-    timetable.row(assessed.hours[index], assessed.limits.figures, widths),
-    wraps: false,
-  )
+  ui.styled_text(timetable.row(assessed.hours[index], assessed.limits, widths), wraps: false)
 }
 
 // A line that isn't indented is a heading.

@@ -3,6 +3,7 @@ import extra/tui { Run }
 import ./assessment { Hour }
 import ./calendar
 import ./conditions { Figure, Measure }
+import ./desk_file { Limits }
 import ./styles
 import ./wording
 
@@ -25,7 +26,7 @@ table least_width(measure: Measure) -> Size {
 pub type Widths { by_measure: List<Size> }
 
 // Each column has room for its widest figure, and a space.
-pub fn Widths.new(hours: [Hour], limits: [Figure]) -> Widths {
+pub fn Widths.new(hours: [Hour], limits: Limits) -> Widths {
   var by_measure = Measure.all.map(least_width)
   for hour in hours {
     for figure in Measure.all.map(measure => hour.prevailing.figure(measure)) + hour.worst {
@@ -112,7 +113,7 @@ fn time_run(moment: Moment) -> Run {
   }
 }
 
-pub fn row(hour: Hour, limits: [Figure], widths: Widths) -> List<Run> {
+pub fn row(hour: Hour, limits: Limits, widths: Widths) -> List<Run> {
   var runs: List<Run> = [time_run(hour.period.start)]
   for measure in Measure.all {
     runs.push(figure_run(hour.prevailing.figure(measure), limits, widths, styles.plain))
@@ -141,13 +142,13 @@ pub fn row(hour: Hour, limits: [Figure], widths: Widths) -> List<Run> {
 }
 
 // A figure that's beyond its limit has a mark as well as a color.
-fn figure_text(figure: Figure, limits: [Figure]) -> Text {
-  "{wording.short(figure)}{if assessment.is_beyond_any(figure, limits) { "!" } else { "" }}"
+fn figure_text(figure: Figure, limits: Limits) -> Text {
+  "{wording.short(figure)}{if limits.forbids_figure(figure) { "!" } else { "" }}"
 }
 
-fn figure_run(figure: Figure, limits: [Figure], widths: Widths, style: tui.Style) -> Run {
+fn figure_run(figure: Figure, limits: Limits, widths: Widths, style: tui.Style) -> Run {
   Run {
     text: widths.cell(figure_text(figure, limits), figure.measure()),
-    style: if assessment.is_beyond_any(figure, limits) { styles.bad } else { style },
+    style: if limits.forbids_figure(figure) { styles.bad } else { style },
   }
 }
