@@ -182,13 +182,8 @@ pub data Assessment {
 pub fn assess(take draft: Draft, desk: DeskFile) -> Assessment {
   // It's about this draft, and all of the desk's limits for its airport.
   claim identical(result.draft, old draft)
-  claim every limit: Figure {
-    result.limits.figures.has(limit)
-      == (result.draft.airport is some(airport) and desk.applies(limit, airport))
-  }
-
   claim if result.draft.airport is some(airport) {
-    desk.gives(result.limits, airport)
+    desk.sets_for_airport(result.limits, airport)
   } else {
     result.limits == Limits {}
   }

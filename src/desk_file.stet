@@ -243,29 +243,25 @@ fn speed(amount: Str, unit: Str) -> Speed? {
   }
 }
 
-// An airport has its own limits, and the general ones for the measures that those leave out.
-pub spec fn DeskFile.applies(self, limit: Figure, airport: Str) -> Bool {
-  own = @by_airport.get(airport)?.figures else return @general.figures.has(limit)
-  own.has(limit)
-    or (@general.figures.has(limit) and every other in own { other.measure() != limit.measure() })
-}
-
-// Whether these are the airport's own runways, and its own line or else the general one for each of
-// crosswind, tailwind and the weather to avoid.
-pub spec fn DeskFile.gives(self, found: Limits, airport: Str) -> Bool {
+// Whether these are just the airport's limits. It has its own runways and its own lines, and the
+// general line for each limit that those leave out.
+pub spec fn DeskFile.sets_for_airport(self, limits: Limits, airport: Str) -> Bool {
   own = @by_airport.get(airport) else Limits {}
-  found.runways == own.runways
-    and found.on_runway.crosswind
+  limits.runways == own.runways
+    and limits.on_runway.crosswind
       == (if own.on_runway.crosswind is none { @general } else { own }).on_runway.crosswind
-    and found.on_runway.tailwind
+    and limits.on_runway.tailwind
       == (if own.on_runway.tailwind is none { @general } else { own }).on_runway.tailwind
-    and found.avoid == (if own.avoid.is_empty() { @general } else { own }).avoid
+    and limits.avoid == (if own.avoid.is_empty() { @general } else { own }).avoid
+    and every limit: Figure {
+      is_left_out = every other in own.figures { other.measure() != limit.measure() }
+      limits.figures.has(limit) == (if is_left_out { @general } else { own }).figures.has(limit)
+    }
 }
 
 pub fn DeskFile.for_airport(self, airport: Str) -> Limits {
   // **No limit is dropped,** and none is taken from another airport.
-  claim every limit: Figure { result.figures.has(limit) == @applies(limit, airport) }
-  claim @gives(result, airport)
+  claim @sets_for_airport(result, airport)
   claim has_no_measure_twice(result.figures)
 
   own = @by_airport.get(airport) else Limits {}
