@@ -130,15 +130,17 @@ fn assess_hour(forecast: Forecast, period: Period, limits: Limits) -> Hour {
 pub type Verdict =
   | has_mistakes
   | absent(Absence)
+  | unusable_desk_file
   | no_limits
   | crosses_limits
   | no_runways
   | within_limits
 
-fn verdict(draft: Draft, found: Forecast?, limits: Limits) -> Verdict {
+fn judge(draft: Draft, found: Forecast?, limits: Limits, is_desk_usable: Bool) -> Verdict {
   if draft.has_mistakes() { return :has_mistakes }
   if draft.absence is some(absence) { return :absent(absence) }
   forecast = found else return :has_mistakes
+  if not is_desk_usable { return :unusable_desk_file }
   if not limits.has_limits() { return :no_limits }
   if limits.figures.any(limit => crosses(forecast, forecast.validity, limit))
       or not forbidden(forecast, forecast.validity, limits).is_empty() {
@@ -218,8 +220,9 @@ pub fn assess(take draft: Draft, desk: DeskFile) -> Assessment {
     == ((result.draft.forecast() is none and result.draft.absence is none)
       or any problem in result.draft.problems { problem.severity is :mistake })
   claim if result.verdict is :absent(absence) { result.draft.absence == absence }
+  claim if result.verdict is :unusable_desk_file { desk.trouble is not none }
   claim if result.verdict is :no_limits {
-    result.limits == Limits { runways: result.limits.runways }
+    desk.trouble is none and result.limits == Limits { runways: result.limits.runways }
   }
 
   claim if result.verdict is :no_runways {
@@ -281,16 +284,16 @@ pub fn assess(take draft: Draft, desk: DeskFile) -> Assessment {
   }
 
   limits = if draft.airport is some(airport) { desk.for_airport(airport) } else { Limits {} }
-  desk_trouble = desk.trouble
-  forecast = draft.forecast()
-    else return Assessment { draft, limits, desk_trouble, verdict: verdict(draft, none, limits) }
+  (found, desk_trouble) = (draft.forecast(), desk.trouble)
+  verdict = judge(draft, found, limits, is_desk_usable: desk_trouble is none)
+  forecast = found else return Assessment { draft, limits, desk_trouble, verdict }
 
   Assessment {
-    verdict: verdict(draft, forecast, limits),
     hours: forecast.validity.hours().map(period => assess_hour(forecast, period, limits)),
     crossings: crossings(forecast, limits),
     draft,
     limits,
     desk_trouble,
+    verdict,
   }
 }

@@ -203,7 +203,7 @@ fn verdict_cell(hour: Hour, assessed: Assessment) -> Cell {
   if hour.is_marked() { return Cell { fill: "X", style: styles.bad } }
   is_trusted = match assessed.verdict {
     :within_limits | :crosses_limits => not assessed.limits.lacks_runways()
-    :has_mistakes | :absent(_) | :no_limits | :no_runways => false
+    :has_mistakes | :absent(_) | :unusable_desk_file | :no_limits | :no_runways => false
   }
 
   if is_trusted {

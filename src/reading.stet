@@ -143,7 +143,7 @@ fn comparison(assessed: Assessment) -> List<Text> {
     :within_limits => ["Within limits for the whole validity."]
     :no_runways => ["No runways for this airport. No other limit is crossed."]
     :absent(absence) => ["{absence.title}. There are no hours to compare with the limits."]
-    :no_limits if assessed.desk_trouble is not none => ["Mend the desk's file, and save again."]
+    :unusable_desk_file => ["Mend the desk's file, and save again."]
     :no_limits => ["Not compared with any limits, since the desk's file has none for this airport."]
     :crosses_limits => paragraph("Crosses the limits", crossings)
     :has_mistakes if crossings.is_empty() => [

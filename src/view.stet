@@ -247,7 +247,7 @@ fn summary(assessed: Assessment) -> List<Run> {
   runs.push(match assessed.verdict {
     :has_mistakes => Run { text: mistakes.with_noun("mistake", "mistakes"), style: styles.bad }
     :absent(absence) => Run { text: absence.title, style: styles.doubtful }
-    :no_limits if assessed.desk_trouble is not none => Run { text: "No limits", style: styles.bad }
+    :unusable_desk_file => Run { text: "No limits", style: styles.bad }
     :no_limits => Run { text: "No limits for this airport", style: styles.doubtful }
     :no_runways => Run { text: "No runways for this airport", style: styles.doubtful }
     :crosses_limits => Run { text: "Crosses limits", style: styles.bad }
