@@ -1,5 +1,8 @@
-// The text that's being edited, and what the program makes of it. There are no ports here, so the
+// The text that's being edited, and what the program makes of it. It never reads the clock, so the
 // caller says what day it is.
+part saving
+
+import io
 import time { Date, YearMonth }
 import extra/tui { Editor, Event }
 import ./assessment { Assessment }
@@ -20,27 +23,16 @@ pub fn Pane.step(self, steps: Int) -> Pane {
   Pane.all[(Int(self) + steps).floor_mod(Pane.all.size)]
 }
 
-// What a dialog is asking.
-pub type Question = quit_unsaved | overwrite
-
-// The outcome of a save, which is shown until the next key.
-pub data Notice { text: Text, is_warning: Bool = false }
-
 pub type App {
   pub readonly editor: Editor,
   // This is worked out again whenever the text or the limits change.
   pub readonly assessed: Assessment,
-  // What the file held when it was last read or written. It's none if there was no file.
-  pub readonly file_text: Text?,
   pub pane: Pane = :chart,
   // Whether Hours leaves out each hour that only repeats the one before.
   pub readonly has_short_list: Bool = false,
   pub question: Question? = none,
   pub notice: Notice? = none,
-  saved_code: Text,
-  saved_issue_date: Date?,
-  // After a save that was refused or failed, the file may not hold even `saved_code`.
-  has_failed_to_save: Bool = false,
+  last_save: LastSave,
   desk: DeskFile,
   // What the text was last read with.
   dating: Dating,
@@ -49,41 +41,17 @@ pub type App {
   claim @assessed == assessment.assess(draft.read(@editor.text(), @dating), @desk)
 
 pub fn App.new(take file_text: Text?, take desk: DeskFile, today: Date, month: YearMonth?) -> App {
-  saved = document.parse(file_text else "")
-  dating = Dating { today, month, saved: saved.issue_date }
-  editor = Editor.with_text(saved.code, [])
+  last_save = LastSave.of_opened(file_text)
+  dating = Dating { today, month, saved: last_save.issue_date }
+  editor = Editor.with_text(last_save.code, [])
   App {
     assessed: assessment.assess(draft.read(editor.text(), dating), desk),
     editor,
-    file_text,
-    saved_code: saved.code,
-    saved_issue_date: saved.issue_date,
+    last_save,
     desk,
     dating,
   }
 }
-
-pub fn App.has_unsaved_changes(self) -> Bool {
-  @has_failed_to_save or @editor.text() != @saved_code
-}
-
-pub fn App.use_desk_file(edit self, take desk: DeskFile) {
-  claim identical(@desk, old desk)
-
-  @assessed = assessment.assess(draft.read(@editor.text(), @dating), desk)
-  @desk = desk
-}
-
-pub fn App.text_to_save(self) -> Text { document.contents(@editor.text(), @assessed) }
-
-pub fn App.mark_saved(edit self) {
-  @file_text = @text_to_save()
-  @saved_code = @editor.text()
-  @saved_issue_date = @assessed.draft.issue_date
-  @has_failed_to_save = false
-}
-
-pub fn App.mark_not_saved(edit self) { @has_failed_to_save = true }
 
 pub fn App.switch_list(edit self) {
   // **The code and its verdict are left alone,** as is all else but what's shown.
@@ -102,7 +70,13 @@ pub fn App.handle_event(edit self, event: Event, columns: Size, today: Date) -> 
 
   code = @editor.text()
   if code != before {
-    @dating = Dating { ..@dating, today, saved: @saved_issue_date, is_edited: code != @saved_code }
+    @dating = Dating {
+      ..@dating,
+      today,
+      saved: @last_save.issue_date,
+      is_edited: code != @last_save.code,
+    }
+
     @assessed = assessment.assess(draft.read(code, @dating), @desk)
   }
 

@@ -26,10 +26,11 @@ test "odd characters come back as they were pasted" {
     and not reopened(app).has_unsaved_changes()
 }
 
-test "a forecast that was saved keeps its month while it's edited weeks later" {
+test "a forecast that was saved keeps its month while it's edited weeks later"
+    with Fs, Disk, FileInfo, FileControl = samples.disk_with_limits(samples.desk_text) {
   var app = App.new(none, samples.desk(), samples.the_31st.today, none)
   _ = app.handle_event(:paste(samples.fair_on_31st), 80, samples.the_31st.today)
-  app.mark_saved()
+  expect app.save(Files { forecast: "egll.taf", desk: "limits.txt" })
   _ = app.handle_event(:paste(" TEMPO 0102/0104 RA"), 80, Date { year: 2027, month: 3, day: 29 })
   expect app.assessed.draft.issue_date == samples.the_31st.today
 }

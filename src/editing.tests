@@ -3,13 +3,13 @@ import io
 import time { YearMonth }
 import extra/term_ui as ui
 import extra/tui { Frame }
-import ./app { App }
+import ./app { App, Files }
 import ./calendar { Dating }
 import ./document
 import ./keystrokes { ctrl_s, left }
 import ./desk_file
 import ./samples
-import ./view { Files }
+import ./view
 
 pub data Editing { app: App, session: ui.Session, files: Files }
 

@@ -8,7 +8,7 @@ import screen_io { ScreenIo }
 import terminal
 import time
 import extra/term_ui as ui
-import ./app { App }
+import ./app { App, Files }
 import ./document
 import ./desk_file
 import ./view
@@ -42,7 +42,7 @@ fn load_forecast(path: Path, desk_path: Path) -> Text? {
 }
 
 // Takes over the terminal, runs the view until it ends, and then puts the terminal back.
-fn run_on_screen(edit app: App, files: view.Files) -> ui.Ending {
+fn run_on_screen(edit app: App, files: Files) -> ui.Ending {
   // With the mouse off, the terminal lets the forecaster select and copy the code.
   options = ui.Options { uses_mouse: false }
   (ending, received) = terminal.full_screen(time_to_stop, screen => with ScreenIo = screen.io() {
@@ -63,7 +63,7 @@ fn run(options: Options) {
   desk = desk_file.load(desk_path) catch e { fail Failure { message: e.message } }
   file_text = load_forecast(path, desk_path)
   var app = App.new(file_text, desk, time.date(Clock.now()), options.month)
-  ending = run_on_screen(edit app, view.Files { forecast: path, desk: desk_path })
+  ending = run_on_screen(edit app, Files { forecast: path, desk: desk_path })
 
   // There was no chance to ask, and a half-typed draft mustn't replace the saved forecast.
   if ending is :interrupted and app.has_unsaved_changes() {

@@ -1,8 +1,5 @@
 // Saves and quits by the keys, on a fake disk.
-import io
 import system { FakeDisk }
-import ./app
-import ./document
 import ./editing { Editing, wide }
 import ./keystrokes {
   backspace, ctrl_c, ctrl_d, ctrl_g, ctrl_k, ctrl_o, ctrl_q, ctrl_r, ctrl_s, ctrl_w, ctrl_y, ctrl_z,
@@ -165,7 +162,7 @@ test "at any question, no key but Ctrl-D ends the program with her work unsaved"
   keys.extend([left, up, page_down, f1, f2, "\x1b[3~", "\x1bn", "é", "\x1b[200~n{ctrl_d}\x1b[201~"])
 
   var screen = Editing(fair_on_31st)
-  (question, key) = (each(app.Question.all), each(keys))
+  (question, key) = (each(Question.all), each(keys))
   screen.app.question = question
   _ = screen.press(key)
   expect screen.app.editor.text() == fair_on_31st
@@ -183,7 +180,7 @@ test "Ctrl-Z takes back the question about quitting" {
 // The library ends the program at the one and suspends it at the other.
 test "every question takes both Ctrl-C and Ctrl-Z" {
   var screen = Editing(fair_on_31st)
-  screen.app.question = each(app.Question.all)
+  screen.app.question = each(Question.all)
   _ = screen.press(each(ctrl_c, ctrl_z))
   expect screen.app.question is none and not screen.session.has_quit()
   expect screen.app.editor.text() == fair_on_31st and saved_code() is none

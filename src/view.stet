@@ -1,24 +1,19 @@
 // What the screen shows, and what each key does.
-import io
 import time
 import extra/term_ui as ui
 import extra/tui { Frame, Run, Style, StyledRange }
-import ./app { App, Notice }
+import ./app { App, Files }
 import ./assessment { Assessment }
 import ./calendar
 import ./chart
-import ./document
 import ./explanation
 import ./groups
-import ./desk_file
 import ./panes
 import ./reading
 import ./styles
 import ./wording
 
 const example = "TAF EGLL 091700Z 0918/1018 24010KT 9999 SCT030"
-
-pub data Files { forecast: Path, desk: Path }
 
 // On 24 rows the code gets five lines, which leaves just enough for the chart. It gets a third of
 // any further rows, and gives up a line for each row that's added to the chart.
@@ -49,7 +44,7 @@ pub fn show(edit app: App, files: Files) {
     false
   })
 
-  if ui.is_pressed(:char('s'), mods: :ctrl, help: "save") { save(edit app, files) }
+  if ui.is_pressed(:char('s'), mods: :ctrl, help: "save") { _ = app.save(files) }
   if ui.is_pressed(:char('q'), mods: :ctrl, help: "quit") { ask_to_quit(edit app) }
   if ui.is_pressed(:char('c'), mods: :ctrl) { ask_to_quit(edit app) }
   if ui.is_pressed(:tab, help: "next view") { app.pane = app.pane.step(1) }
@@ -65,54 +60,6 @@ pub fn show(edit app: App, files: Files) {
   }
 }
 
-fn save(edit app: App, files: Files, is_forced: Bool = false) {
-  app.question = none
-  app.use_desk_file(desk_file.reload(files.desk))
-  text = app.text_to_save()
-  {
-    if is_forced {
-      document.overwrite(files.forecast, text)
-    } else {
-      document.save(files.forecast, text, app.file_text)
-    }
-  } catch e {
-    app.mark_not_saved()
-    match e {
-      document.ChangedElsewhere(_) => app.question = :overwrite
-      io.Error(error) => app.notice = Notice { text: "Not saved: {error}", is_warning: true }
-    }
-
-    return
-  }
-
-  app.mark_saved()
-  has_mistakes = app.assessed.verdict is :has_mistakes
-  app.notice = Notice {
-    text: if has_mistakes {
-      "Saved, and marked as a draft with mistakes."
-    } else {
-      "Saved, with its reading."
-    },
-  }
-}
-
-// A save reads the desk's file again, so it can write a verdict that she hasn't seen.
-fn save_and_quit(edit app: App, files: Files) {
-  (seen_limits, was_usable) = (app.assessed.limits, app.assessed.desk_trouble is none)
-  save(edit app, files)
-  if app.has_unsaved_changes() { return }
-
-  why = if was_usable and app.assessed.desk_trouble is not none {
-    "the desk's file can't be used"
-  } else if app.assessed.limits != seen_limits {
-    "this airport's limits have changed"
-  } else {
-    return ui.quit()
-  }
-
-  app.notice = Notice { text: "Saved, but still open because {why}.", is_warning: true }
-}
-
 fn ask_to_quit(edit app: App) {
   if app.has_unsaved_changes() { app.question = :quit_unsaved } else { ui.quit() }
 }
@@ -120,7 +67,7 @@ fn ask_to_quit(edit app: App) {
 fn quit_dialog(edit app: App, files: Files) {
   ui.dialog("quit", "Save your changes before quitting?", () => {
     if ui.is_pressed(:char('y'), help: "save") or ui.is_pressed(:char('Y')) {
-      save_and_quit(edit app, files)
+      if app.save_before_quitting(files) { ui.quit() }
     }
 
     // She may have hit Ctrl-Q for Ctrl-W and be typing on, so no letter discards.
@@ -133,7 +80,7 @@ fn quit_dialog(edit app: App, files: Files) {
 fn overwrite_dialog(edit app: App, files: Files) {
   ui.dialog("overwrite", "Someone else has changed this file", () => {
     if ui.is_pressed(:char('o'), mods: :ctrl, help: "overwrite their version") {
-      save(edit app, files, is_forced: true)
+      _ = app.save(files, is_forced: true)
     }
 
     way_back(edit app)

@@ -1,3 +1,4 @@
+import io
 import system { FakeDisk }
 import ./editing { Editing, wide }
 import ./keystrokes { backspace, ctrl_g, ctrl_r, ctrl_w, ctrl_y, ctrl_z, f1, f2, left, up }
