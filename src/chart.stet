@@ -13,12 +13,20 @@ import ./wording
 const title_width = 11
 const least_limit_width = 7
 
-// What's drawn for one hour of one row. Neighbors that are equal are drawn as one band.
-data Cell { labels: List<Text> = [], fill: Text, style: Style }
+// What's drawn for one hour of one row. Neighbors that are equal are drawn as one band, which
+// begins with the first of its labels that fits.
+data Cell { labels: List<Text> = [], fill: Text, style: Style, has_star: Bool = false }
 
-// A band that has no room for a label begins with `stand_in`, or it could pass for more of the one
-// before.
-data Row { title: Text, cells: List<Cell>, limit: Text = "", stand_in: Text = "*" }
+// A figure, a runway or some weather. If no label fits, it begins with a star, or it could pass for
+// more of the one before.
+fn labeled(take labels: List<Text>, fill: Str, style: Style) -> Cell {
+  Cell { labels, fill, style, has_star: true }
+}
+
+// An hour with nothing to show has no label, and so no star.
+fn blank(style: Style) -> Cell { Cell { fill: " ", style } }
+
+data Row { title: Text, title_style: Style = styles.strong, cells: List<Cell>, limit: Text = "" }
 
 // `highlighted` is the period of the change at the caret.
 pub fn lines(assessed: Assessment, columns: Size, highlighted: Period?) -> List<List<Run>> {
@@ -35,16 +43,11 @@ pub fn lines(assessed: Assessment, columns: Size, highlighted: Period?) -> List<
   var frame = Frame.new((limit_column + widest_limit, 2 + all_rows.size))
   draw_axis(edit frame, hours, hour_width, highlighted)
   for index, row in all_rows {
-    frame.put(
-      0,
-      2 + index,
-      row.title,
-      if row.title.starts_with(" ") { styles.plain } else { styles.strong },
-    )
+    frame.put(0, 2 + index, row.title, row.title_style)
     var column = title_width
     for band in row.cells.chunks_by(cell => cell) {
       width = band.size * hour_width
-      frame.put(column, 2 + index, band_text(band[0], width, row.stand_in), band[0].style)
+      frame.put(column, 2 + index, band_text(band[0], width), band[0].style)
       column += width
     }
 
@@ -55,7 +58,8 @@ pub fn lines(assessed: Assessment, columns: Size, highlighted: Period?) -> List<
 }
 
 // A label is never cut short, since 1200 would read as 12.
-fn band_text(cell: Cell, width: Size, stand_in: Str) -> Text {
+fn band_text(cell: Cell, width: Size) -> Text {
+  stand_in = if cell.has_star { "*" } else { "" }
   label = cell.labels.first_where(text => text.size < width) else stand_in
   "{label}{cell.fill.repeat(width - label.size)}"
 }
@@ -64,16 +68,8 @@ fn draw_axis(edit frame: Frame, hours: [Hour], hour_width: Size, highlighted: Pe
   var column = title_width
   for day in hours.chunks_by(hour => time.date(hour.period.start)) {
     (name, width) = (calendar.day_text(day[0].period.start), day.size * hour_width)
-    frame.put(
-      column,
-      0,
-      band_text(
-        Cell { labels: [name, name.cut_last(' ').0, name[..3]], fill: " ", style: styles.plain },
-        width,
-        "",
-      ),
-      styles.plain,
-    )
+    cell = Cell { labels: [name, name.cut_last(' ').0, name[..3]], fill: " ", style: styles.plain }
+    frame.put(column, 0, band_text(cell, width), cell.style)
     column += width
   }
 
@@ -101,53 +97,44 @@ fn draw_axis(edit frame: Frame, hours: [Hour], hour_width: Size, highlighted: Pe
   }
 }
 
-// How many of the rows for the runway and the weather the chart has.
-pub fn extra_rows(limits: Limits) -> Size {
-  [limits.runways.size, limits.avoid.size].count(size => size > 0)
+// The rows that only some airports have.
+pub type ExtraRow = runway | weather
+
+pub fn extra_rows(limits: Limits) -> List<ExtraRow> {
+  var found = List<ExtraRow>()
+  if not limits.runways.is_empty() { found.push(:runway) }
+  if not limits.avoid.is_empty() { found.push(:weather) }
+  found
 }
 
 fn rows(assessed: Assessment) -> List<Row> {
-  hours = assessed.hours
-  var found: List<Row> = [Row { title: "Changes", cells: hours.map(change_cell), stand_in: "" }]
+  (hours, limits) = (assessed.hours, assessed.limits)
+  var found: List<Row> = [Row { title: "Changes", cells: hours.map(change_cell) }]
   for index, measure in Measure.all {
     found.push(Row {
       title: measure.title,
-      cells: hours.map(
-        hour => figure_cell(hour.prevailing.figure(measure), assessed.limits, styles.plain)
-      ),
-      limit: limit_text(assessed.limits.figure(measure)),
+      cells: hours.map(hour => figure_cell(hour.prevailing.figure(measure), limits, styles.plain)),
+      limit: limit_text(limits.figure(measure)),
     })
 
     found.push(Row {
       title: " at worst",
+      title_style: styles.plain,
       cells: hours.map(hour => {
-        is_worse = hour.worst[index] != hour.prevailing.figure(measure)
-        figure_cell(
-          hour.worst[index],
-          assessed.limits,
-          if is_worse { styles.change } else { styles.muted },
-        )
+        worst = hour.worst[index]
+        figure_cell(worst, limits, styles.of_worst(worst, hour.prevailing))
       }),
     })
   }
 
-  if not assessed.limits.runways.is_empty() {
-    found.push(Row {
-      title: "Runway",
-      cells: hours.map(hour => runway_cell(hour, assessed.limits)),
+  for extra in extra_rows(limits) {
+    found.push(match extra {
+      :runway => Row { title: "Runway", cells: hours.map(hour => runway_cell(hour, limits)) }
+      :weather => Row { title: "Weather", cells: hours.map(weather_cell) }
     })
   }
 
-  if not assessed.limits.avoid.is_empty() {
-    found.push(Row { title: "Weather", cells: hours.map(weather_cell) })
-  }
-
-  found.push(Row {
-    title: "Limits",
-    cells: hours.map(hour => verdict_cell(hour, assessed)),
-    stand_in: "",
-  })
-
+  found.push(Row { title: "Limits", cells: hours.map(hour => verdict_cell(hour, assessed)) })
   found
 }
 
@@ -157,19 +144,14 @@ fn limit_text(limit: Figure?) -> Text {
 }
 
 fn change_cell(hour: Hour) -> Cell {
+  if hour.changes.is_empty() { return blank(styles.change) }
   Cell {
     labels: [
       hour.changes.map(kind => kind.code).join("+"),
       hour.changes.map(kind => kind.code[..1]).join(""),
       "+",
     ],
-    fill: if hour.changes.is_empty() {
-      " "
-    } else if hour.changes.all(kind => kind.is_lasting) {
-      "─"
-    } else {
-      "┄"
-    },
+    fill: if hour.changes.all(kind => kind.is_lasting) { "─" } else { "┄" },
     style: styles.change,
   }
 }
@@ -177,25 +159,23 @@ fn change_cell(hour: Hour) -> Cell {
 fn figure_cell(figure: Figure, limits: Limits, style: Style) -> Cell {
   labels: List<Text> = [wording.short(figure)]
   if limits.forbids_figure(figure) { return shaded(labels) }
-  Cell { labels, fill: bar(figure), style }
+  labeled(labels, bar(figure), style)
 }
 
-fn shaded(take labels: List<Text>) -> Cell {
-  Cell { labels, fill: "░", style: styles.beyond_limit }
-}
+fn shaded(take labels: List<Text>) -> Cell { labeled(labels, "░", styles.beyond_limit) }
 
 fn runway_cell(hour: Hour, limits: Limits) -> Cell {
   landing = limits.landing(hour.prevailing.wind) else panic("this row needs runways")
   labels: List<Text> = [landing.runway.name]
   if hour.has_no_runway() { return shaded(labels) }
-  Cell { labels, fill: "·", style: styles.plain }
+  labeled(labels, "·", styles.plain)
 }
 
 // If there's no room for all of the groups, there may be for those that cross.
 fn weather_cell(hour: Hour) -> Cell {
   (stated, to_avoid) = (hour.weather.join(" "), hour.weather_to_avoid())
   if not to_avoid.is_empty() { return shaded([stated, to_avoid.join(" ")]) }
-  Cell { labels: [stated], fill: if stated.is_empty() { " " } else { "·" }, style: styles.plain }
+  if stated.is_empty() { blank(styles.plain) } else { labeled([stated], "·", styles.plain) }
 }
 
 // An hour is only shown as good if the comparison can be trusted.

@@ -1,5 +1,6 @@
 // The colors mean the same thing everywhere on the screen.
 import extra/tui { Style }
+import ./conditions { Conditions, Figure }
 import ./problems { Severity }
 
 pub const plain = Style {}
@@ -14,4 +15,9 @@ pub const change = Style { color: :cyan }
 pub table of_severity(severity: Severity) -> Style {
   :mistake => bad
   :caution => doubtful
+}
+
+// An hour's worst figure stands out only if it isn't the one that prevails.
+pub fn of_worst(worst: Figure, prevailing: Conditions) -> Style {
+  if worst != prevailing.figure(worst.measure()) { change } else { muted }
 }

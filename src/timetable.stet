@@ -127,10 +127,7 @@ pub fn row(hour: Hour, limits: Limits, widths: Widths) -> List<Run> {
 
   runs.push(Run { text: "{direction.pad_end(direction_width)}│ " })
   for figure in hour.worst {
-    is_worse = figure != hour.prevailing.figure(figure.measure())
-    runs.push(
-      figure_run(figure, limits, widths, if is_worse { styles.change } else { styles.muted })
-    )
+    runs.push(figure_run(figure, limits, widths, styles.of_worst(figure, hour.prevailing)))
   }
 
   // What crosses comes first, with its mark before it, since the screen may cut this column short.

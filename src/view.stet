@@ -16,7 +16,7 @@ import ./summary
 // On 24 rows the code gets five lines, which leaves just enough for the chart. It gets a third of
 // any further rows, and gives up a line for each row that's added to the chart.
 fn code_lines(screen_rows: Size, assessed: Assessment) -> Size {
-  max(5 + (screen_rows - 24) / 3 - chart.extra_rows(assessed.limits), 1)
+  max(5 + (screen_rows - 24) / 3 - chart.extra_rows(assessed.limits).size, 1)
 }
 
 pub fn show(edit app: App, files: Files) {
