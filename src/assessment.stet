@@ -152,6 +152,132 @@ fn judge(draft: Draft, found: Forecast?, limits: Limits, is_desk_usable: Bool) -
   }
 }
 
+pub data Assessment {
+  draft: Draft,
+  // Those that apply to the draft's airport.
+  limits: Limits,
+  // Why the desk's file couldn't be used.
+  desk_trouble: Text?,
+  verdict: Verdict,
+  hours: List<Hour> = [],
+  crossings: List<Crossing> = [],
+}
+
+// The claims come in this order: the hours, the crossings, the verdict and what was compared.
+pub fn assess(take draft: Draft, desk: DeskFile) -> Assessment {
+  // **Nothing is missed.** An hour is marked if anything stated for any moment of it crosses a
+  // limit.
+  claim if result.draft.forecast() is some(forecast) { result.misses_nothing(forecast) }
+
+  // **Every hour is there,** with the right figures, and marked only if they cross a limit.
+  claim if result.draft.forecast() is some(forecast) {
+    result.has_right_hours(forecast)
+  } else {
+    result.hours.is_empty() and result.crossings.is_empty()
+  }
+
+  // **The list of crossings is exact,** to the moment, and calls none less certain than it is.
+  claim if result.draft.forecast() is some(forecast) { result.has_right_crossings(forecast) }
+
+  // **Never wrongly called within limits.** A lack of runways hides no crossing of another limit.
+  claim if result.verdict is :within_limits | :no_runways {
+    result.draft.forecast() is some(forecast) and result.passes_each_test(forecast)
+  }
+
+  // **Within limits, there's always a runway to land on, and never weather to avoid.** So a limit
+  // on crosswind or tailwind is never called met at an airport with no runways.
+  claim if result.verdict is :within_limits and result.draft.forecast() is some(forecast) {
+    every moment: Moment {
+      if forecast.validity.start <= moment < forecast.validity.end {
+        is_safe_at(forecast, moment, result.limits)
+      }
+    }
+  }
+
+  // **A cancelled or missing forecast is never called within limits,** and has no hours.
+  claim if result.draft.absence is not none {
+    result.verdict is :absent(_) | :has_mistakes and result.hours.is_empty()
+  }
+
+  // **Never wrongly refused.** Each of the other verdicts has its reason.
+  claim (result.verdict is :has_mistakes)
+    == ((result.draft.forecast() is none and result.draft.absence is none)
+      or any problem in result.draft.problems { problem.severity is :mistake })
+  claim if result.verdict is :absent(absence) { result.draft.absence == absence }
+  claim if result.verdict is :unusable_desk_file { desk.trouble is not none }
+  claim if result.verdict is :no_limits { desk.trouble is none and sets_no_limit(result.limits) }
+  claim if result.verdict is :crosses_limits {
+    result.draft.forecast() is some(forecast) and states_a_breach(forecast, result.limits)
+  }
+
+  claim if result.verdict is :no_runways {
+    result.limits.runways.is_empty() and result.limits.on_runway != WindLimits {}
+  }
+
+  // **It's about this draft,** and all of the desk's limits for its airport.
+  claim identical(result.draft, old draft)
+  claim if result.draft.airport is some(airport) {
+    desk.sets_for_airport(result.limits, airport)
+  } else {
+    result.limits == Limits {}
+  }
+
+  // **If the desk's file couldn't be used,** it says why, and nothing is compared.
+  claim result.desk_trouble == desk.trouble
+  claim if desk.trouble is not none { result.limits == Limits {} }
+
+  limits = if draft.airport is some(airport) { desk.for_airport(airport) } else { Limits {} }
+  (found, desk_trouble) = (draft.forecast(), desk.trouble)
+  verdict = judge(draft, found, limits, is_desk_usable: desk_trouble is none)
+  forecast = found else return Assessment { draft, limits, desk_trouble, verdict }
+
+  Assessment {
+    hours: forecast.validity.hours().map(period => assess_hour(forecast, period, limits)),
+    crossings: crossings(forecast, limits),
+    draft,
+    limits,
+    desk_trouble,
+    verdict,
+  }
+}
+
+// Whether each moment is in an hour, and each hour is marked for all that crosses a limit in it.
+spec fn Assessment.misses_nothing(self, forecast: Forecast) -> Bool {
+  (every moment: Moment {
+    if forecast.validity.start <= moment < forecast.validity.end {
+      any hour in @hours { hour.period.start <= moment < hour.period.end }
+    }
+  })
+    and every hour in @hours {
+      are_forbidden(hour.forbidden, forecast, hour.period, @limits)
+        and every limit in @limits.figures {
+          hour.crossed.has(limit) or forecast.has_no_worse_figure_in(hour.period, limit)
+        }
+    }
+}
+
+spec fn Assessment.has_right_hours(self, forecast: Forecast) -> Bool {
+  are_hours_of(@hours.map(hour => hour.period), forecast.validity) and every hour in @hours {
+    hour.has_right_figures(forecast) and hour.has_right_marks(@limits)
+  }
+}
+
+spec fn Assessment.has_right_crossings(self, forecast: Forecast) -> Bool {
+  every crossing in @crossings { crossing.is_true(forecast, @limits) }
+    and lists_hazards(@crossings, forecast, forecast.validity, @limits)
+    and every limit in @limits.figures {
+      lists_figures(@crossings, forecast, forecast.validity, limit)
+    }
+}
+
+// Whether there's no mistake, there's some limit, and nothing that's stated crosses one.
+spec fn Assessment.passes_each_test(self, forecast: Forecast) -> Bool {
+  not sets_no_limit(@limits)
+    and are_forbidden([], forecast, forecast.validity, @limits)
+    and every problem in @draft.problems { problem.severity is :caution }
+    and every limit in @limits.figures { forecast.has_no_worse_figure_in(forecast.validity, limit) }
+}
+
 // Whether each wind that's stated for this moment has a runway, if one is needed, and no weather to
 // avoid is stated.
 spec fn is_safe_at(forecast: Forecast, moment: Moment, limits: Limits) -> Bool {
@@ -170,130 +296,11 @@ spec fn is_safe_at(forecast: Forecast, moment: Moment, limits: Limits) -> Bool {
   }
 }
 
-pub data Assessment {
-  draft: Draft,
-  // Those that apply to the draft's airport.
-  limits: Limits,
-  // Why the desk's file couldn't be used.
-  desk_trouble: Text?,
-  verdict: Verdict,
-  hours: List<Hour> = [],
-  crossings: List<Crossing> = [],
-}
+spec fn sets_no_limit(limits: Limits) -> Bool { limits == Limits { runways: limits.runways } }
 
-pub fn assess(take draft: Draft, desk: DeskFile) -> Assessment {
-  // It's about this draft, and all of the desk's limits for its airport.
-  claim identical(result.draft, old draft)
-  claim if result.draft.airport is some(airport) {
-    desk.sets_for_airport(result.limits, airport)
-  } else {
-    result.limits == Limits {}
-  }
-
-  // If the desk's file couldn't be used, it says why, and nothing is compared.
-  claim result.desk_trouble == desk.trouble
-  claim if desk.trouble is not none { result.limits == Limits {} }
-
-  // **Every hour is there,** with the right figures, and marked only if they cross a limit.
-  claim if result.draft.forecast() is some(forecast) {
-    are_hours_of(result.hours.map(hour => hour.period), forecast.validity)
-      and every hour in result.hours {
-        hour.has_right_figures(forecast)
-          and hour.has_right_marks(result.limits)
-          and are_forbidden(hour.forbidden, forecast, hour.period, result.limits)
-      }
-  } else {
-    result.hours.is_empty() and result.crossings.is_empty()
-  }
-
-  // **The list of crossings is exact,** to the moment, and calls none less certain than it is.
-  claim if result.draft.forecast() is some(forecast) {
-    every crossing in result.crossings { crossing.is_true(forecast, result.limits) }
-      and lists_hazards(result.crossings, forecast, forecast.validity, result.limits)
-      and every limit in result.limits.figures {
-        lists_figures(result.crossings, forecast, forecast.validity, limit)
-      }
-  }
-
-  // **Never wrongly refused.** Each of the other verdicts has its reason.
-  claim (result.verdict is :has_mistakes)
-    == ((result.draft.forecast() is none and result.draft.absence is none)
-      or any problem in result.draft.problems { problem.severity is :mistake })
-  claim if result.verdict is :absent(absence) { result.draft.absence == absence }
-  claim if result.verdict is :unusable_desk_file { desk.trouble is not none }
-  claim if result.verdict is :no_limits {
-    desk.trouble is none and result.limits == Limits { runways: result.limits.runways }
-  }
-
-  claim if result.verdict is :no_runways {
-    result.limits.runways.is_empty() and result.limits.on_runway != WindLimits {}
-  }
-
-  claim if result.verdict is :crosses_limits {
-    result.draft.forecast() is some(forecast)
-      and ((any limit in result.limits.figures {
-        states_figure_beyond(forecast, forecast.validity, limit)
-      })
-        or any hazard: Hazard {
-          is_forbidden_hazard_in(hazard, forecast, forecast.validity, result.limits)
-        })
-  }
-
-  // **A cancelled or missing forecast is never called within limits,** and has no hours.
-  claim if result.draft.absence is not none {
-    result.verdict is :absent(_) | :has_mistakes and result.hours.is_empty()
-  }
-
-  // **Never wrongly called within limits.** A lack of runways hides no crossing of another limit.
-  claim if result.verdict is :within_limits | :no_runways {
-    result.limits != Limits { runways: result.limits.runways }
-      and result.draft.forecast() is some(forecast)
-      and are_forbidden([], forecast, forecast.validity, result.limits)
-      and every problem in result.draft.problems { problem.severity is :caution }
-      and every limit in result.limits.figures {
-        forecast.has_no_worse_figure_in(forecast.validity, limit)
-      }
-  }
-
-  // **Within limits, there's always a runway to land on, and never weather to avoid.** So a limit
-  // on crosswind or tailwind is never called met at an airport with no runways.
-  claim if result.verdict is :within_limits and result.draft.forecast() is some(forecast) {
-    every moment: Moment {
-      if forecast.validity.start <= moment < forecast.validity.end {
-        is_safe_at(forecast, moment, result.limits)
-      }
+spec fn states_a_breach(forecast: Forecast, limits: Limits) -> Bool {
+  (any limit in limits.figures { states_figure_beyond(forecast, forecast.validity, limit) })
+    or any hazard: Hazard {
+      is_forbidden_hazard_in(hazard, forecast, forecast.validity, limits)
     }
-  }
-
-  // **Nothing is missed.** An hour is marked if anything stated for any moment of it crosses a
-  // limit.
-  claim if result.draft.forecast() is some(forecast) {
-    every moment: Moment {
-      if forecast.validity.start <= moment < forecast.validity.end {
-        any hour in result.hours { hour.period.start <= moment < hour.period.end }
-      }
-    }
-  }
-
-  claim if result.draft.forecast() is some(forecast) {
-    every hour in result.hours {
-      every limit in result.limits.figures {
-        hour.crossed.has(limit) or forecast.has_no_worse_figure_in(hour.period, limit)
-      }
-    }
-  }
-
-  limits = if draft.airport is some(airport) { desk.for_airport(airport) } else { Limits {} }
-  (found, desk_trouble) = (draft.forecast(), desk.trouble)
-  verdict = judge(draft, found, limits, is_desk_usable: desk_trouble is none)
-  forecast = found else return Assessment { draft, limits, desk_trouble, verdict }
-
-  Assessment {
-    hours: forecast.validity.hours().map(period => assess_hour(forecast, period, limits)),
-    crossings: crossings(forecast, limits),
-    draft,
-    limits,
-    desk_trouble,
-    verdict,
-  }
 }
