@@ -25,6 +25,8 @@ pub fn date_near(reference: Date, day: Day) -> Date {
 }
 
 pub fn CodedTime.moment(self, issue_date: Date) -> Moment {
+  // **Exact length.** A time within twelve days of the issue date is read as just that time, across
+  // any midnight, month's end or year's end.
   claim every date: Date {
     if @falls_on(date, issue_date) { succeeds and result.micros() == @micros_on(date) }
   }
@@ -47,22 +49,6 @@ pub spec fn CodedTime.is_read_as(self, moment: Moment, issue_date: Date) -> Bool
   every date: Date {
     if @falls_on(date, issue_date) { moment.micros() == @micros_on(date) }
   }
-}
-
-// **Exact length.** A time within twelve days of the issue date is read as just that time, across
-// any midnight, month's end or year's end.
-pub fn is_read_exactly(
-  issue_date: Date,
-  date: Date,
-  hour: CodedHour,
-  minute: time.MinuteOrSecond,
-) -> Bool {
-  require -12 <= time.days_between(issue_date, date) <= 12
-
-  claim succeeds and result
-
-  moment = CodedTime { day: date.day, hour, minute }.moment(issue_date)
-  moment.micros() == ((date.day_number() * 24 + hour) * 60 + minute) * 60_000_000
 }
 
 // The time from `start` up to, but not including, `end`. An immediate change has an empty period.
