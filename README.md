@@ -1,10 +1,25 @@
 # Airport forecast drafter
-A terminal editor for coded airport forecasts (TAFs). As you type, it explains the group at the caret, draws the prevailing and the worst stated conditions for each hour, catches overlapping and out-of-range periods, and shows where the forecast crosses the airline's limits. It saves the code with a plain-language reading below it.
+This is a terminal editor in which an airline's forecaster writes a coded airport forecast (TAF). As you type, it explains the group at the caret, draws the conditions for each hour, catches overlapping and out-of-range periods, and shows where the forecast crosses the airline's limits. It saves the code with a plain-language reading below it.
+
+## An example
+Build the program and open the example, in a terminal of at least 80 by 24:
 
     stet build
     tmp/main example/egll.taf --limits example/limits.txt --month 2027-01
 
-The forecast's file needn't exist yet. Leave out `--month` for a forecast that's issued around today. The example is drawn like this, on a screen of at least 80 by 24:
+The first file holds the forecast, and needn't exist yet. The second is the desk's file of limits. The code has no month, so `--month` gives it, and you can leave that out for a forecast that's issued around today.
+
+The top of the screen has the code, which scrolls if it doesn't fit. This one is for Heathrow, for thirty hours from 18:00 UTC on 31 January. It starts fair, turns misty (BECMG), has fog at times (TEMPO), becomes windy from 09:30 (FM), and has a 30% chance of thunderstorms (PROB30 TEMPO).
+
+```text
+TAF EGLL 311700Z 3118/0124 24010KT 9999 SCT030
+  BECMG 3122/0101 VRB03KT 4000 BR BKN008
+  TEMPO 0102/0106 0600 FG OVC002
+  FM010930 27022G38KT 8000 -SHRA BKN025CB
+  PROB30 TEMPO 0114/0118 28030G48KT TSRA=
+```
+
+Below the code are the verdict, "Crosses limits", and the chart. On 80 columns it looks like this:
 
 ```text
            Sun 31 Jan  Mon 1 Feb
@@ -12,12 +27,44 @@ UTC        18  20  22  00  02  04  06  08  10  12  14  16  18  20  22
 Changes            BECMG─  TEMPO┄┄┄      F─        P┄┄┄┄┄┄┄
 Visibility 10km+▇▇▇▇▇▇▇▇▇4000▅▅▅▅▅▅▅▅▅▅▅▅▅▅8000▆▆▆▆▆▆▆▆▆▆▆▆▆▆▆▆▆▆▆▆▆▆▆▆ ≥1500
  at worst  10km+▇▇▇4000▅▅*▅600░░░░░4000▅▅▅▅8000▆▆▆▆▆▆▆▆▆▆▆▆▆▆▆▆▆▆▆▆▆▆▆▆
-           (and the same for ceiling, wind and gust)
+Ceiling    none▇▇▇▇▇▇▇▇▇▇800▃▃▃▃▃▃▃▃▃▃▃▃▃▃▃2500▅▅▅▅▅▅▅▅▅▅▅▅▅▅▅▅▅▅▅▅▅▅▅▅ ≥400
+ at worst  none▇▇▇▇800▃▃▃*▃200░░░░░800▃▃▃▃▃2500▅▅▅▅▅▅▅▅▅▅▅▅▅▅▅▅▅▅▅▅▅▅▅▅
+Wind       10▃▃▃▃▃▃▃▃▃▃▃▃3▁▁▁▁▁▁▁▁▁▁▁▁▁▁▁▁▁22▄▄▄▄▄▄▄▄▄▄▄▄▄▄▄▄▄▄▄▄▄▄▄▄▄▄ ≤30
+ at worst  10▃▃▃▃▃▃▃▃▃▃▃▃3▁▁▁▁▁▁▁▁▁▁▁▁▁▁▁*▄22▄▄▄▄▄▄30▅▅▅▅▅▅22▄▄▄▄▄▄▄▄▄▄
+Gust       10▃▃▃▃▃▃▃▃▃▃▃▃3▁▁▁▁▁▁▁▁▁▁▁▁▁▁▁▁▁38▆▆▆▆▆▆▆▆▆▆▆▆▆▆▆▆▆▆▆▆▆▆▆▆▆▆ ≤40
+ at worst  10▃▃▃▃▃▃▃▃▃▃▃▃3▁▁▁▁▁▁▁▁▁▁▁▁▁▁▁*▆38▆▆▆▆▆▆48░░░░░░38▆▆▆▆▆▆▆▆▆▆
+Runway     27R···········09L···············27R·························
+Weather            BR······BR FG···BR····*·-SHRA···TSRA░░░░-SHRA·······
 Limits     ────────────────XXXXXXXX────────────────XXXXXXXX────────────
 ```
 
-In the rows of figures, runway and weather, a stretch that has no room for its label begins with `*`, as in `1400░░░░░░*░`. Hours has its figure or weather, and the reading has each wind's runway. A new color or shading begins a stretch too, so the `*` above is 4000 m again, which by then prevails.
+- Time runs from left to right, and the Changes row shows when each change is under way.
+- Visibility, ceiling, wind and gust have two rows each, in meters, feet and knots. The first has what prevails as the hour begins, with the limit on its right. The second has the worst that's stated for any part of the hour.
+- The Runway row names the runway for the prevailing wind, and the Weather row has all of the stated weather. They appear if the airport has runways, or weather to avoid.
+- Whatever crosses a limit is shaded with `░`, and the Limits row marks those hours with `X`.
+- A figure, a runway or weather is written where its stretch begins. A stretch that has no room for its label begins with `*`. The Hours view has its figure or weather, and the reading has each wind's runway. A new color or shading begins a stretch too, so the first `*` above is 4000 m again, which by then prevails.
 
+Press Page Down to see the crossings, which are listed below the chart:
+
+```text
+Mon 1 Feb 02:00 to 06:00 (4 hours): visibility 600 m, below 1500 m (temporary change).
+Mon 1 Feb 02:00 to 06:00 (4 hours): ceiling 200 ft, below 400 ft (temporary change).
+Mon 1 Feb 14:00 to 18:00 (4 hours): gust 48 kt, above 40 kt (30% chance of a temporary change).
+Mon 1 Feb 14:00 to 18:00 (4 hours): thunderstorm with rain, to be avoided (30% chance of a temporary change).
+```
+
+Press Tab twice to see the reading, which Ctrl-S saves below the code. It has a paragraph for each part of the forecast, such as the one below, and ends with the limits and the crossings. Ctrl-Q quits.
+
+```text
+Immediate change at Mon 1 Feb 09:30:
+  Wind from 270 degrees at 22 kt, gusting to 38 kt.
+  On runway 27R: crosswind 1 kt, tailwind 0 kt.
+  Visibility 8000 m.
+  Light showers of rain.
+  Broken cloud at 2500 ft (cumulonimbus).
+```
+
+## Using the editor
 | Key | What it does |
 |-|-|
 | Ctrl-S, Ctrl-Q | Save, quit. With unsaved work, quitting asks first: Y saves, Ctrl-D discards and Escape goes back |
@@ -32,16 +79,25 @@ The short list leaves out each hour that has the same figures, direction, weathe
 
 Each crossing is listed with its cause. From the most certain, those are prevailing, a gradual change, a temporary change, a 40% chance, a 40% chance of a temporary change, a 30% chance, and a 30% chance of a temporary change. A less certain figure gets a line of its own only while it's worse than all the more certain ones.
 
-The desk's file sets a least visibility (`m` or `SM`), a least ceiling (`ft`), and a most wind and gust (`kt` or `m/s`), for every airport or for one. See [example/limits.txt](example/limits.txt). It's read again at each save. If it can't be used then, the code is still saved, and the screen and the reading say why nothing was compared. If you save on the way out, and this airport's limits have changed or the file has just become unusable, the editor saves and stays open to show the new verdict. Ctrl-Q then quits.
+Besides the usual groups, the editor knows `M1/4SM`, wind shear such as `WS020/08045KT`, remarks (`RMK`, `AMD NOT SKED` and `AMD LTD TO`), `CNL` and `NIL`.
 
-It can also limit the wind on the runway, and list weather to avoid:
+## The desk's file
+The desk's file sets a least visibility (`m` or `SM`), a least ceiling (`ft`), and a most wind and gust (`kt` or `m/s`), for every airport or for one. It's read again at each save. If it can't be used then, the code is still saved, and the screen and the reading say why nothing was compared. If you save on the way out, and this airport's limits have changed or the file has just become unusable, the editor saves and stays open to show the new verdict. Ctrl-Q then quits.
+
+It can also limit the crosswind and tailwind on the runway, and list weather to avoid. This is how [example/limits.txt](example/limits.txt) begins:
 
 ```text
-crosswind 25 kt
-tailwind 10 kt
+# These are made up. Lines at the top are for every airport.
+visibility 1500 m
+ceiling 400 ft
+wind 30 kt
+gust 40 kt
 avoid TS FZRA +SN
 
+# A line under an airport replaces the one above for that airport.
 [EGLL]
+crosswind 25 kt
+tailwind 10 kt
 runway 09L 089
 runway 27R 269
 ```
@@ -49,9 +105,7 @@ runway 27R 269
 - A `runway` is one direction of landing, with its true heading. Each stated wind needs one runway that meets both limits, with its gust if it has one. VRB counts in full as both. The caret and the reading give each wind's runway and both figures, rounded up.
 - If one of those limits applies and the airport has no runways, it's never called within limits. The verdict is "No runways for this airport", unless something else is wrong.
 - A weather group crosses if it has all the two-letter parts of an entry, so `FZRA` catches `-FZDZRA`, and `TS` catches `VCTS`. An entry with `+` catches only heavy weather. An airport's own `avoid` replaces the general one whole.
-- The chart gains a row for the runway and one for the weather, and the list of hours marks `!RWY` or the group, as `!TSRA`.
-
-Besides the usual groups, the editor knows `M1/4SM`, wind shear such as `WS020/08045KT`, remarks (`RMK`, `AMD NOT SKED` and `AMD LTD TO`), `CNL` and `NIL`.
+- The list of hours marks a wind with no usable runway as `!RWY`, and weather to avoid by its group, as `!TSRA`.
 
 ## Before you rely on it
 - `P99KT` isn't known, so it's called a mistake.
@@ -104,14 +158,16 @@ The editor
 - Its hours, crossings and verdict are always those of the text that's in it now, and of the limits that it was last given.
 
 ## What's only tested
-- Decoding the groups, finding the airport and the date of issue, and gathering the rest into the opening conditions and the changes, each with its kind. That a change which can't be read is a mistake, and is left out.
-- Where a remark ends, that it hides no correctly written change, and that wind shear alters no hour. That CNL and NIL are accepted only in their own places.
-- Reading the desk's file, at the start and at each save, and saying why it can't be used.
-- Which weather groups match an entry to avoid.
-- Which overlaps are mistakes and which are cautions, and the problems that aren't about a change's period.
-- Which runway a wind is given, beyond that it's a usable one if there is any.
-- An hour's weather and kinds of change, how the crossings are joined and ordered, and that none is listed twice.
-- What F2 does in each view and at a question, how the short list's lines are drawn, and its closing line.
-- The explanations, the screen, the wording of the reading, and saving and quitting, including a full disk, a power cut and two people who save at once.
+Tests check each of these, but no proof covers them.
+- The groups are decoded, the airport and the date of issue are found, and the rest is gathered into the opening conditions and the changes, each with its kind. A change that can't be read is a mistake, and is left out.
+- A remark ends where it should, and hides no correctly written change. Wind shear alters no hour. CNL and NIL are accepted only in their own places.
+- The desk's file is read at the start and at each save, and the program says why if it can't be used.
+- The right weather groups match an entry to avoid.
+- Each overlap is rightly called a mistake or a caution, and the problems that aren't about a change's period are reported.
+- A wind is given the right runway. It's proved only that this is a usable one if there is any.
+- Each hour has the right weather and kinds of change. The crossings are rightly joined and ordered, and none is listed twice.
+- F2 does what it should in each view and at a question, and the short list's lines and its closing line are rightly drawn.
+- The explanations, the screen and the wording of the reading are right, and so is the example above.
+- Saving and quitting keep your work, even with a full disk, a power cut or two people who save at once.
 
 Generated forecasts, with every kind of change and a validity of up to 30 hours from any hour, are compared with a minute-by-minute model in src/model.tests. That covers the assessment and its problems, the chart and both lists of hours as they're on the screen, and the saved reading, with and without runways and weather to avoid.
