@@ -69,8 +69,8 @@ The list of crossings
 
 The screen
 - The caret and the reading say so if no runway is usable for a wind. At the caret, a problem with the group comes first.
-- With runways, the chart has a row for the runway of the wind that prevails as the hour begins, shaded if any wind stated in the hour has none usable. With `avoid`, it has a row of the stated weather, shaded where that crosses, which names just the groups that cross if there's no room for all. The code gives up a line for each row.
-- A stretch in the chart lasts while its label, color and shading do, so a new color or shading begins one, and may have a `*`. A label fits only if there's room for some of its bar, dots or shading after it. A stretch of no weather is blank, and has no `*`.
+- The Runway row is for the wind that prevails as the hour begins, but is shaded if any wind stated in the hour has no usable runway. The Weather row names just the groups that cross if there's no room for all. The code gives up a line for each of those rows.
+- A stretch in the chart lasts while its label, color and shading do. A label fits only if there's room for some of its bar, dots or shading after it. A stretch of no weather is blank, and has no `*`.
 - In Hours, the last column begins with `!RWY` for a wind with no usable runway, and then the weather to avoid, as `!TSRA`. The mark comes first so that a narrow screen can't cut it off.
 
 The short list of hours
