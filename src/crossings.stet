@@ -273,8 +273,16 @@ fn steady_hazards(forecast: Forecast, period: Period, limits: Limits) -> List<Cr
   if limits.runways.is_empty() and limits.avoid.is_empty() { return [] }
 
   proof same_conditions_prevail(forecast, period)
+  stated = forecast.hazards_in(period)
   var found = List<Crossing>()
-  for hazard, cause in forecast.hazards_in(period) {
+  for hazard, cause in stated {
+    // The prover can find this by itself, but only after a long search that doesn't always succeed.
+    invariant every done, surest in stated {
+      _rest.has(done)
+        or limits.allows_hazard(done)
+        or found.has(Crossing { period, breach: :forbidden(done), cause: surest })
+    }
+
     if limits.forbids_hazard(hazard) {
       found.push(Crossing { period, breach: :forbidden(hazard), cause })
     }
