@@ -20,7 +20,7 @@ The code
 - The code is the ICAO aerodrome forecast (TAF), with the statute miles that North America uses.
 - The header needs an airport, a time of issue and a validity. TAF, AMD, COR and the closing = are optional.
 - `CNL` straight after the validity cancels the forecast, and `NIL` straight after the time of issue says that there is none, and needs no validity. There are no hours, and the verdicts are "Cancelled" and "No forecast". Only a remark and = may follow. Any mistake still makes it a draft with mistakes, and either word is a mistake anywhere else outside a remark.
-- TX and TN groups are explained, and don't affect the hours.
+- TX and TN groups are explained, and don't affect the hours. One whose time is outside the validity is a mistake, but either end of it will do.
 - The opening conditions and each FM need wind, visibility and cloud. An FM ends any weather that it doesn't repeat, and the cloud of any change replaces all layers.
 - Wind shear, as `WS020/08045KT`, may come once in the opening conditions and once in each FM, at any place among their groups. Elsewhere it's a mistake. It's no surface wind, and alters no hour.
 - After the header, `RMK`, `AMD NOT SKED` or `AMD LTD TO` begins a remark, which runs to the = or the end. The reading copies it, on one line. It alters no hour, and doesn't make the forecast an amended one.
@@ -81,7 +81,7 @@ The short list of hours
 
 Saving
 - A draft with mistakes can be saved, and its reading begins by saying so.
-- Text that was added below the divider before the file was opened is dropped without asking. A file with no divider is all code.
+- Text that was added below the divider before the file was opened is dropped without asking. A file with no divider is all code. Its lines may end in LF, CR LF or CR, and are saved with LF.
 - If someone else has changed the file since it was opened, saving asks before replacing it. Only Ctrl-O says yes, so typing on can't answer.
 - Once a save has been refused or has failed, the code counts as unsaved until a save succeeds, whatever is edited or undone. So the title says "(not saved)", and quitting asks.
 - When Y finds this airport's limits changed, the editor stays open even if the verdict is the same. Any difference in what the reading lists under Limits and Runways is a change, even of order.
