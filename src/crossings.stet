@@ -241,6 +241,8 @@ fn causes_to_list(worst: Map<Cause, Figure>, limit: Figure) -> List<Cause> {
   var found = List<Cause>(), to_exceed = limit
   for index, cause in causes {
     invariant every listed in found { worst.has(listed) }
+
+    // The figure to exceed starts at the limit, and only gets worse.
     invariant not is_beyond(limit, to_exceed)
     invariant every earlier in causes[..index] { not is_beyond(worst[earlier], to_exceed) }
     invariant to_exceed == limit
